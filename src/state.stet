@@ -1,0 +1,29 @@
+// The stored data, and the rules that every change to it follows.
+import server/saved_state { Tx }
+import server/store
+import ./roles { RoleName }
+
+// The rank that server/members gives the administrator, who manages the accounts.
+pub const administrator_rank = 1
+
+pub data Employee { name: Text, role: RoleName }
+
+pub type State {
+  pub staff: store.Table<Text, Employee> = store.Table(),  // by member id
+}
+
+pub State is store.Tables
+
+pub const database = saved_state.Database<State>.new()
+
+pub State is saved_state.Stored {
+  keeps_members = true
+
+  // This runs after every change, whichever route made it. If a rule is broken, nothing is saved.
+  fn rules(before: State, after: State, edit tx: Tx) {
+    State { staff } = after  // A new table won't compile until it's listed here.
+
+    by_administrator = staff.all_changes(before.staff, (_, _, _) => tx.role >= administrator_rank)
+    tx.guard_rule("only the administrator gives out roles", by_administrator)
+  }
+}
