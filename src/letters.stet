@@ -1,0 +1,44 @@
+// A circular's text is a list of letters, each of which says who may read it. A passage is a run of
+// letters that aren't for everyone.
+
+pub const max_teams = 32
+
+// A team's position in its circular's list of teams, which only grows.
+pub type Seat = Int where 0 <= it < max_teams
+
+// Someone's role in one circular.
+pub type Role = custodian | team(Seat)
+
+// A set of teams, with a bit for each seat.
+pub type Teams = u32
+
+// Custodians may read everything, so they aren't listed. `everyone` includes teams that are added
+// to the circular later.
+pub type Readers = everyone | only(Teams)
+
+// Any character, including a space or a line break.
+pub data Letter { char: Char, readers: Readers = :everyone }
+
+pub fn team_at(seat: Seat) -> Teams { u32(1) << seat }
+
+pub fn Readers.include_any(self, teams: Teams) -> Bool {
+  match self {
+    :everyone => teams != 0
+    :only(listed) => (listed & teams) != 0
+  }
+}
+
+pub fn Role.sees(self, letter: Letter) -> Bool {
+  match self {
+    :custodian => true
+    :team(seat) => letter.readers.include_any(team_at(seat))
+  }
+}
+
+pub fn visible(text: [Letter], role: Role) -> List<Letter> {
+  text.filter(letter => role.sees(letter))
+}
+
+pub fn hidden(text: [Letter], role: Role) -> List<Letter> {
+  text.filter(letter => not role.sees(letter))
+}

@@ -1,0 +1,96 @@
+// The text that editors download and send back. A passage is written between marks that name its
+// readers, as in "Pay rises by ⟦finance,hr|3%⟧ in April."
+//
+// The marks travel with the wording, so the service never has to guess whether something that was
+// typed or moved is confidential. They're rare characters, so nothing else needs escaping.
+import ./letters { Letter, Readers, Seat, Teams, team_at }
+import ./roles { RoleName }
+
+const opening = '⟦'
+const closing = '⟧'
+
+table Problem | message: Str {
+  unclosed    | "a passage isn't closed"
+  unopened    | "a passage is closed that wasn't opened"
+  nested      | "a passage is opened inside another"
+  bad_readers | "a passage has to begin with teams of this circular, and then a |"
+}
+
+// This holds no wording, since it's sent to the client and logged.
+pub type Malformed { pub readonly line: Int, problem: Problem }
+
+pub fn Malformed.message(self) -> Str { @problem.message }
+
+// Neighboring letters with the same readers share one pair of marks, so a copy doesn't show where
+// something was left out of it.
+pub fn render(text: [Letter], teams: [RoleName]) -> Text {
+  var out = "", readers = Readers.everyone
+  for letter in text {
+    if letter.readers != readers {
+      if readers is :only(_) { out.push_char(closing) }
+      readers = letter.readers
+      if readers is :only(listed) { out.add("{opening}{names_of(listed, teams)}|") }
+    }
+
+    out.push_char(letter.char)
+  }
+
+  if readers is :only(_) { out.push_char(closing) }
+  out
+}
+
+fn names_of(listed: Teams, teams: [RoleName]) -> Text {
+  var names = List<Str>()
+  for seat, name in teams {
+    if (listed & team_at(seat)) != 0 { names.push(name) }
+  }
+
+  if names.is_empty() { roles.custodian } else { names.join(",") }
+}
+
+// Where the parser is: in public text, in a passage's list of readers, or in its wording.
+type Place = outside | in_names | inside(Teams)
+
+pub fn parse(source: Str, teams: [RoleName]) -> List<Letter> {
+  var text = List<Letter>(), place = Place.outside, names = "", line = 1, opened_on = 1
+  for char in source.chars {
+    match place {
+      :outside if char == opening => {
+        place = :in_names
+        opened_on = line
+        names.clear()
+      }
+      :outside if char == closing => fail Malformed { line, problem: :unopened }
+      :outside => text.push(Letter { char })
+      :in_names if char == '|' => {
+        listed = teams_named(names, teams)
+          else fail Malformed { line: opened_on, problem: :bad_readers }
+        place = :inside(listed)
+      }
+      :in_names => names.push_char(char)
+      :inside(_) if char == opening => fail Malformed { line, problem: :nested }
+      :inside(_) if char == closing => place = :outside
+      :inside(listed) => text.push(Letter { char, readers: :only(listed) })
+    }
+
+    if char == '\n' { line += 1 }
+  }
+
+  match place {
+    :outside => text
+    :in_names => fail Malformed { line: opened_on, problem: :bad_readers }
+    :inside(_) => fail Malformed { line: opened_on, problem: :unclosed }
+  }
+}
+
+fn teams_named(names: Str, teams: [RoleName]) -> Teams? {
+  var listed: Teams = 0
+  for written in names.split(',') {
+    name = written.trim()
+    if name != roles.custodian {
+      listed |= team_at(try teams.find_where(team => team == name))
+    }
+  }
+
+  listed
+}

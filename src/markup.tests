@@ -1,0 +1,39 @@
+import ./letters { visible }
+import ./samples { Piece, finance, hr, parsed, press, shown, spelled, teams }
+
+test "each role's copy has the passages that it may read, and no trace of the others" {
+  text = parsed("Up ⟦finance|3⟧⟦hr|?⟧⟦finance|%⟧ in ⟦finance,hr|May⟧.⟦custodian| Or not.⟧")
+  expect shown(visible(text, finance)) == "Up ⟦finance|3%⟧ in ⟦finance,hr|May⟧."
+  expect shown(visible(text, hr)) == "Up ⟦hr|?⟧ in ⟦finance,hr|May⟧."
+  expect shown(visible(text, press)) == "Up  in ."
+  expect visible(text, :custodian) == text
+}
+
+test "marks are tidied" {
+  expect shown(parsed("⟦hr, custodian, finance|a|⟧⟦finance,hr|b⟧⟦hr|⟧")) == "⟦finance,hr|a|b⟧"
+}
+
+test "broken marks are refused, with their line" {
+  expect parse("a\n⟦hr|b\nc", teams) fails Malformed { line: 2, problem: :unclosed }
+  expect parse("a\n\nb⟧", teams) fails Malformed { line: 3, problem: :unopened }
+  expect parse("⟦hr|a⟦hr|b⟧⟧", teams) fails Malformed { line: 1, problem: :nested }
+  expect parse(
+    each("⟦3%⟧", "⟦|3%⟧", "⟦legal|3%⟧", "⟦hr,|3%⟧", "⟦3%⟧ ⟦hr|a⟧"),
+    teams,
+  ) fails Malformed { line: 1, problem: :bad_readers }
+}
+
+test "what is written reads back the same" (pieces: List<Piece>) {
+  expect parsed(shown(spelled(pieces))) == spelled(pieces)
+}
+
+test "text without marks is left exactly as it is" (source: Text) {
+  plain = source.replace("⟦", "").replace("⟧", "")
+  expect shown(parsed(plain)) == plain
+}
+
+test "the last seat is a team like any other" {
+  many: List<RoleName> = List.filled_by(letters.max_teams, seat => "t{seat}")
+  text = parse("a⟦t31|b⟧⟦t0|c⟧", many)
+  expect render(visible(text, :team(31)), many) == "a⟦t31|b⟧"
+}
