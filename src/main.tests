@@ -1,7 +1,7 @@
 import server/scenarios { anonymous, kill, start }
-import ./office { hire, log_in, try_hire }
+import ./scene { Office, administrator, hire, log_in, try_draft, try_hire, try_log_in }
 
-fn with_server(scene: fn()) { scenarios.run(main, settings: office.administrator, scene) }
+fn with_server(steps: fn()) { scenarios.run(main, settings: administrator, steps) }
 
 test "only the administrator adds staff, and they outlast a crash" with scenarios {
   with_server(() => {
@@ -39,7 +39,61 @@ test "staff replace the password that they were given" with scenarios {
     bob = hire("bob", "hr")
     form = `{"old_password":"bob password","new_password":"only bob knows"}`
     expect bob.post("/password", form).status() == 200
-    expect office.try_log_in("bob", "bob password").status() == 401
-    expect office.try_log_in("bob", "only bob knows").status() == 200
+    expect try_log_in("bob", "bob password").status() == 401
+    expect try_log_in("bob", "only bob knows").status() == 200
+  })
+}
+
+const april = """
+  Pay rises by ⟦finance|3.25%⟧ from April.
+  ⟦hr|Twelve posts will close.
+  ⟧Leave is unchanged.
+
+  """
+
+test "each role downloads its own copy" with scenarios {
+  with_server(() => {
+    office = Office(april)
+    expect office.copy_of(office.custodian) == (1, april)
+    expect office.copy_of(office.press) == (1, "Pay rises by  from April.\nLeave is unchanged.\n")
+    expect office.copy_of(office.finance)
+      == (1, "Pay rises by ⟦finance|3.25%⟧ from April.\nLeave is unchanged.\n")
+    expect anonymous().get(office.path).status() == 401
+  })
+}
+
+test "a team finds a circular only once a custodian shares it" with scenarios {
+  with_server(() => {
+    (office, legal) = (Office(april), hire("lee", "legal"))
+    expect legal.get(office.path).status() == 404
+    expect legal.get("/circulars").int_at("circulars.size") == 0
+    expect office.hr.post("{office.path}/teams", `{"team":"legal"}`).status() == 403
+
+    expect office.custodian.post("{office.path}/teams", `{"team":"legal"}`).status() == 204
+    expect office.copy_of(legal) == office.copy_of(office.press)
+    expect legal.get("/circulars").text_at("circulars.0.title") == "Pay 2027"
+    expect office.custodian.post("{office.path}/teams", `{"team":"legal"}`).status() == 400
+  })
+}
+
+test "someone who moves to another team loses their old team's passages" with scenarios {
+  with_server(() => {
+    (office, admin) = (Office(april), log_in("admin"))
+    id = try_log_in("fay", "fay password").text_at("id")
+    expect admin.put("/staff/{id}", `{"role":"press"}`).status() == 204
+    expect office.copy_of(office.finance) == office.copy_of(office.press)
+  })
+}
+
+test "a bad draft is refused" with scenarios {
+  with_server(() => {
+    admin = log_in("admin")
+    expect try_draft(hire("hal", "hr"), ["hr"], "Pay").status() == 403
+    expect try_draft(admin, ["hr", "hr"], "Pay").text_at("error") == "bad_teams"
+    expect try_draft(admin, ["custodian"], "Pay").text_at("error") == "bad_teams"
+    expect try_draft(admin, ["hr"], "a".repeat(200_001)).status() == 413
+    expect try_draft(admin, ["hr"], "Pay\n⟦hr|3%").text_at("message")
+      == "On line 2, a passage isn't closed."
+    expect admin.get("/circulars").int_at("circulars.size") == 0
   })
 }

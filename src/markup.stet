@@ -9,7 +9,7 @@ import ./roles { RoleName }
 const opening = '⟦'
 const closing = '⟧'
 
-table Problem | message: Str {
+table Problem | message: Literal {
   unclosed    | "a passage isn't closed"
   unopened    | "a passage is closed that wasn't opened"
   nested      | "a passage is opened inside another"
@@ -19,7 +19,7 @@ table Problem | message: Str {
 // This holds no wording, since it's sent to the client and logged.
 pub type Malformed { pub readonly line: Int, problem: Problem }
 
-pub fn Malformed.message(self) -> Str { @problem.message }
+pub fn Malformed.message(self) -> Literal { @problem.message }
 
 // Neighboring letters with the same readers share one pair of marks, so a copy doesn't show where
 // something was left out of it.

@@ -16,21 +16,21 @@ pub fn shown(text: [Letter]) -> Text { markup.render(text, teams) }
 
 // Generated texts have few words and few sets of readers, so that two of them have much in common.
 pub table Word | spelling: Str {
-  pay        | "pay"
-  rate       | "rate"
-  figure     | "£3"
-  space      | " "
-  comma      | ", "
-  full_stop  | ". "
-  line_break | "\n"
+  pay          | "pay"
+  rate         | "rate"
+  figure       | "£3"
+  space        | " "
+  comma        | ", "
+  full_stop    | ". "
+  line_break   | "\n"
 }
 
 pub table Audience | readers: Readers {
-  public     | :everyone
-  custodians | :only(0)
-  finance    | :only(1)
-  hr         | :only(2)
-  both       | :only(3)
+  public           | :everyone
+  custodians       | :only(0)
+  finance          | :only(1)
+  hr               | :only(2)
+  both             | :only(3)
 }
 
 pub data Piece { word: Word, audience: Audience }

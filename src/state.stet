@@ -1,6 +1,7 @@
 // The stored data, and the rules that every change to it follows.
 import server/saved_state { Tx }
 import server/store
+import ./circular { Circular }
 import ./roles { RoleName }
 
 // The rank that server/members gives the administrator, who manages the accounts.
@@ -8,8 +9,18 @@ pub const administrator_rank = 1
 
 pub data Employee { name: Text, role: RoleName }
 
+pub data CircularIndexes { role: store.Index<Text> }
+
+pub CircularIndexes is store.Indexes<Text, Circular> {
+  fn add_keys(edit self, _id: Text, circular: Circular) {
+    @role.add(roles.custodian)
+    for team in circular.teams { @role.add(team) }
+  }
+}
+
 pub type State {
   pub staff: store.Table<Text, Employee> = store.Table(),  // by member id
+  pub circulars: store.Table<Text, Circular, store.InMemory, CircularIndexes> = store.Table(),
 }
 
 pub State is store.Tables
@@ -21,7 +32,7 @@ pub State is saved_state.Stored {
 
   // This runs after every change, whichever route made it. If a rule is broken, nothing is saved.
   fn rules(before: State, after: State, edit tx: Tx) {
-    State { staff } = after  // A new table won't compile until it's listed here.
+    State { staff, circulars: _ } = after  // A new table won't compile until it's listed here.
 
     by_administrator = staff.all_changes(before.staff, (_, _, _) => tx.role >= administrator_rank)
     tx.guard_rule("only the administrator gives out roles", by_administrator)
