@@ -1,0 +1,150 @@
+// Works out what an editor changed, given only their copy before and after.
+//
+// Many lists of edits give the same text, and the choice decides where hidden passages end up. So
+// this matches the most telling things first: the text that some team still reads unchanged, then
+// whole sentences, and then words.
+import diff
+import ./letters { Letter, Teams, max_teams, team_at }
+import ./prose { Span }
+
+// Replaces the letters from `start` up to `end`.
+pub data Edit { start: Size, end: Size, added: List<Letter> }
+
+// A stretch of each text that hasn't been matched yet.
+data Region { before: Span, after: Span }
+
+// The edits are in order, and have at least one kept letter between them.
+pub fn edits(before: [Letter], after: [Letter]) -> List<Edit> {
+  rewritten = around_untouched_teams(before, after)
+    .flat_map(region => unmatched(before, after, region, prose.sentences))
+  moved = moved_sentences(before, after, rewritten)
+
+  // If two rows that look alike change places, matching their words would swap their labels and
+  // leave their hidden figures behind. So a region that a sentence leaves or enters is one edit.
+  regions = rewritten.flat_map(region => {
+    if has_any(before, region.before, moved) or has_any(after, region.after, moved) {
+      [region]
+    } else {
+      unmatched(before, after, region, prose.tokens)
+    }
+  })
+
+  regions.map(region => edit_of(before, after, region))
+}
+
+pub fn applied(text: [Letter], changes: [Edit]) -> List<Letter> {
+  var out = List<Letter>(), done: Size = 0
+  for change in changes {
+    out.extend(text[done..change.start])
+    out.extend(change.added)
+    done = change.end
+  }
+
+  out.extend(text[done..])
+  out
+}
+
+// An edit that is confined to passages mustn't disturb those who can't read them, even if the new
+// wording looks just like the text around it. So this first matches all the letters of each team
+// whose share of the text is unchanged.
+fn around_untouched_teams(before: [Letter], after: [Letter]) -> List<Region> {
+  whole = Region {
+    before: Span { start: 0, end: before.size },
+    after: Span { start: 0, end: after.size },
+  }
+
+  var regions: List<Region> = if before == after { [] } else { [whole] }, untouched: Teams = 0
+  for seat in 0..max_teams {
+    regions = around_share(before, after, untouched | team_at(seat)) else continue
+    untouched |= team_at(seat)
+  }
+
+  regions
+}
+
+// Returns what differs between the letters that these teams may read, or none if those differ.
+fn around_share(before: [Letter], after: [Letter], teams: Teams) -> List<Region>? {
+  var regions = List<Region>(), old_at: Size = 0, new_at: Size = 0
+  loop {
+    region = Region {
+      before: unshared(before, old_at, teams),
+      after: unshared(after, new_at, teams),
+    }
+
+    if region.differs(before, after) { regions.push(region) }
+    if before.get(region.before.end) != after.get(region.after.end) { return none }
+    if region.before.end == before.size { return regions }
+    old_at = region.before.end + 1
+    new_at = region.after.end + 1
+  }
+}
+
+// The run of letters from `start` that none of these teams may read.
+fn unshared(text: [Letter], start: Size, teams: Teams) -> Span {
+  var end = start
+  while end < text.size and not text[end].readers.include_any(teams) { end += 1 }
+  Span { start, end }
+}
+
+fn Region.differs(self, before: [Letter], after: [Letter]) -> Bool {
+  @before.of(before) != @after.of(after)
+}
+
+// Splits both sides of a region into pieces, matches as many as it can, and returns what differs
+// between those.
+fn unmatched(
+  before: [Letter],
+  after: [Letter],
+  within: Region,
+  split: fn([Letter], Span) -> List<Span>,
+) -> List<Region> {
+  (old_pieces, new_pieces) = (split(before, within.before), split(after, within.after))
+  changes =
+    diff.items(old_pieces.map(piece => piece.of(before)), new_pieces.map(piece => piece.of(after)))
+
+  var regions = List<Region>(), rest = within
+  for change in changes {
+    :same(old_index, new_index) = change else continue
+    (old_piece, new_piece) = (old_pieces[old_index], new_pieces[new_index])
+    regions.push(Region {
+      before: Span { start: rest.before.start, end: old_piece.start },
+      after: Span { start: rest.after.start, end: new_piece.start },
+    })
+
+    rest.before.start = old_piece.end
+    rest.after.start = new_piece.end
+  }
+
+  regions.push(rest)
+  regions.filter(region => region.differs(before, after))
+}
+
+fn sentences_in(text: [Letter], span: Span) -> List<List<Letter>> {
+  prose.sentences(text, span).map(sentence => copy sentence.of(text))
+}
+
+// The sentences that were removed in one place and added in another.
+fn moved_sentences(before: [Letter], after: [Letter], regions: [Region]) -> Set<List<Letter>> {
+  removed = Set.of(regions.flat_map(region => sentences_in(before, region.before)))
+  removed.intersection(Set.of(regions.flat_map(region => sentences_in(after, region.after))))
+}
+
+fn has_any(text: [Letter], span: Span, sentences: Set<List<Letter>>) -> Bool {
+  sentences_in(text, span).any(sentence => sentences.has(sentence))
+}
+
+// Keeps the white space that both sides begin or end with.
+fn edit_of(before: [Letter], after: [Letter], region: Region) -> Edit {
+  var start = region.before.start, end = region.before.end, added = region.after.of(after)
+  while start < end and added.first() == before[start] and before[start].char.is_space() {
+    start += 1
+    added = added[1..]
+  }
+
+  while start < end and added.last() == before[end - 1] and before[end - 1].char.is_space() {
+    end -= 1
+    added = added[..added.size - 1]
+  }
+
+  Edit { start, end, added: copy added }
+}
