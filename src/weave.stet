@@ -1,0 +1,59 @@
+// Carries a role's edits from its copy over to the full text, around what is hidden from it.
+import ./align { Edit }
+import ./letters { Letter, Role }
+import ./prose
+
+pub type Fate = kept | removed | added
+
+// A list of these tells what becomes of each letter of the full text, and where new ones go.
+pub data Step { letter: Letter, fate: Fate }
+
+pub fn text_before(steps: [Step]) -> List<Letter> {
+  steps.filter(step => step.fate is not :added).map(step => step.letter)
+}
+
+pub fn text_after(steps: [Step]) -> List<Letter> {
+  steps.filter(step => step.fate is not :removed).map(step => step.letter)
+}
+
+// The edits' positions count only the letters that the role sees.
+pub fn weave(text: [Letter], role: Role, edits: [Edit]) -> List<Step> {
+  seen = letters.visible(text, role)
+  var steps = List<Step>(), position: Size = 0, next: Size = 0
+  for letter in text {
+    is_visible = role.sees(letter)
+    while next < edits.size and edits[next].end <= position {
+      if not is_visible and follows_hidden(seen, edits[next]) { break }
+      steps.append(additions(edits[next]))
+      next += 1
+    }
+
+    is_removed = is_visible and next < edits.size and edits[next].start <= position
+    steps.push(Step { letter, fate: if is_removed { :removed } else { :kept } })
+    if is_visible { position += 1 }
+  }
+
+  for change in edits[next..] { steps.append(additions(change)) }
+  steps
+}
+
+fn additions(change: Edit) -> List<Step> {
+  change.added.map(letter => Step { letter, fate: :added })
+}
+
+// New text takes the place of what it replaces. But if it replaces nothing, and is typed right
+// where something is hidden, it could go on either side. This guesses from what the editor can see.
+fn follows_hidden(seen: [Letter], change: Edit) -> Bool {
+  if change.start < change.end { return false }
+  first = change.added.first() else return false
+  previous = seen.get(change.start - 1) else Letter { char: '\n' }
+
+  is_whole_lines = previous.char == '\n' and change.added.last()?.char == '\n'
+  if is_whole_lines { return false }
+
+  match first.char {
+    '\r' | '\n' | ',' | '.' | ';' | ':' | '%' | ')' => true  // It closes what comes before it.
+    ' ' | '\t' => not prose.ends_sentence(previous)  // After a full stop, it begins a sentence.
+    else => seen.get(change.end) is some(following) and prose.is_in_word(following)
+  }
+}
