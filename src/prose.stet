@@ -28,6 +28,11 @@ pub fn starts_sentence(text: [Letter], at: Size) -> Bool {
   at >= 2 and text[at - 1].char == ' ' and ends_sentence(text[at - 2])
 }
 
+pub fn starts_clause(text: [Letter], at: Size) -> Bool {
+  if starts_sentence(text, at) { return true }
+  at >= 2 and text[at - 1].char == ' ' and text[at - 2].char is ',' | ';'
+}
+
 // Returns the sentences within a span, without the space around them. A paragraph's number, such
 // as "2.", isn't one, since it says nothing about which paragraph follows it.
 pub fn sentences(text: [Letter], within: Span) -> List<Span> {

@@ -1,0 +1,69 @@
+import ./letters { visible }
+import ./samples { Piece, finance, parsed, press, spelled }
+
+fn stranded_by(full: [Letter], role: Role, wanted: [Letter]) -> List<Span> {
+  stranded(full, role, align.edits(visible(full, role), wanted))
+}
+
+// The wording that is stranded if the press office, which sees no passage, saves `wanted`.
+fn lost(full: Str, wanted: Str) -> Text {
+  text = parsed(full)
+  var wording = ""
+  for span in stranded_by(text, press, parsed(wanted)) {
+    for letter in span.of(text) { wording.push_char(letter.char) }
+  }
+
+  wording
+}
+
+test "deleting the text on both sides strands a figure" {
+  full = "Pay rises by ⟦hr|3%⟧ from April."
+  expect lost(full, "Pay rises April.") == "3%"
+  expect lost(full, "") == "3%"
+  expect lost(full, "Pay rises by .") == ""
+  expect lost(full, "Pay rises to  until April.") == ""
+  expect lost(full, "Pay rises by from April.") == ""
+}
+
+test "deleting its sentence or its row strands a figure, wherever in it the figure is" {
+  expect lost("One. The rate is ⟦hr|3⟧. Two.", "One. Two.") == "3"
+  expect lost("One. The rate is ⟦hr|3⟧.", "One.") == "3"
+  expect lost("One.\n⟦hr|3⟧ is the rate.\nTwo.\n", "One.\nTwo.\n") == "3"
+  expect lost("One.\nRate: ⟦hr|3⟧", "One.\n") == "3"
+  expect lost("A, ⟦hr|1⟧\nB, ⟦hr|2⟧\nC, ⟦hr|3⟧\n", "A, \nC, \n") == "2"
+  expect lost("1. Grade A gets ⟦hr|x⟧.\n2. Grade B gets ⟦hr|y⟧.\n", "1. Grade B gets .\n") == "x"
+}
+
+test "so does deleting its clause, or rewriting all its words" {
+  expect lost("Pay rises, by ⟦hr|3%⟧, in May.", "Pay rises, in May.") == "3%"
+  expect lost("Pay rises, by ⟦hr|3%⟧, in May.", "Pay rises, by .") == ""
+  expect lost("The rate is ⟦hr|3⟧.", "Leave was .") == "3"
+  expect lost("The rate is ⟦hr|3⟧.", "The rate was .") == ""
+}
+
+test "rows that change places don't swap their figures" {
+  expect lost("Grade A: ⟦hr|1⟧\nGrade B: ⟦hr|2⟧\n", "Grade B: \nGrade A: \n") == "1"
+}
+
+test "a hidden paragraph needs one of its neighbors" {
+  full = "One.\n⟦hr|Secret.\n⟧Two.\nThree.\n"
+  expect lost(full, "Two.\nThree.\n") == ""
+  expect lost(full, "One.\nThree.\n") == ""
+  expect lost(full, "Three.\n") == "Secret.\n"
+  expect lost(full, "First.\nSecond.\nThree.\n") == "Secret.\n"
+  expect lost("⟦hr|Secret.\n⟧One.\n", "") == "Secret.\n"
+  expect lost("⟦hr|Secret.\n⟧", "One.") == ""
+}
+
+test "adding text strands nothing" (pieces: List<Piece>, at: Size, added: List<Piece>) {
+  full = spelled(pieces)
+  position = at % (visible(full, finance).size + 1)
+  change = Edit { start: position, end: position, added: spelled(added) }
+  expect stranded(full, finance, [change]).is_empty()
+}
+
+test "deleting every word strands all that is hidden" (pieces: List<Piece>) {
+  full = spelled(pieces) + parsed("end")
+  expect stranded_by(full, finance, []).flat_map(span => copy span.of(full))
+    == letters.hidden(full, finance)
+}
