@@ -1,8 +1,11 @@
 // One circular. Its text is private to this module, which only gives out a role's copy of it.
 import server/store
+import ./align
 import ./letters { Letter, Role, max_teams, visible }
 import ./markup
 import ./roles { RoleName }
+import ./stranding
+import ./weave
 
 pub type Title = Text where 1 <= it.char_count() <= 200
 
@@ -30,12 +33,20 @@ pub fn Circular.role_named(self, name: Str) -> Role? {
   :team(try @teams.find_where(team => team == name))
 }
 
-pub fn Circular.revision(self, role: Role) -> Revision {
+pub fn Circular.revision(self, role: Role) -> Revision { @revisions[index_of(role)] }
+
+fn index_of(role: Role) -> Size {
   match role {
-    :custodian => @revisions[0]
-    :team(seat) => @revisions[seat + 1]
+    :custodian => 0
+    :team(seat) => seat + 1
   }
 }
+
+fn role_at(index: Size) -> Role {
+  if index == 0 { :custodian } else { :team(index - 1) }
+}
+
+pub fn Circular.all_roles(self) -> List<Role> { List.filled_by(@revisions.size, role_at) }
 
 pub fn Circular.copy_for(self, role: Role) -> List<Letter> { visible(@text, role) }
 
@@ -48,4 +59,52 @@ pub fn Circular.share_with(edit self, team: RoleName) {
 
   @teams.push(team)
   @revisions.push(1)
+}
+
+// Makes `wanted` the role's copy. Returns false and changes nothing if a custodian has to decide.
+pub fn Circular.save(edit self, role: Role, wanted: [Letter]) -> Bool {
+  require wanted.all(letter => role.sees(letter))
+
+  plan = @plan(role, wanted)
+  if not plan.concerns.is_empty() { return false }
+  @revise(plan.text)
+  true
+}
+
+// Why a save needs a custodian.
+pub type Concern = strands_passage | disturbs_team
+
+// The full text that a save would give.
+type Plan { text: List<Letter>, concerns: List<Concern> }
+
+fn Circular.plan(self, role: Role, wanted: [Letter]) -> Plan {
+  seen = @copy_for(role)
+  edits = align.edits(seen, wanted)
+  text = weave.text_after(weave.weave(@text, role, edits))
+  if visible(text, role) != wanted { panic("the edits don't give the copy that was sent") }
+
+  var concerns = List<Concern>()
+  if not stranding.stranded(@text, role, edits).is_empty() { concerns.push(:strands_passage) }
+
+  // An editor who reorders passages that they share with different teams can carry one past
+  // something hidden. That changes a team's copy, though nothing in it was edited.
+  disturbs = @all_roles().any(other => {
+    is_same_for(other, seen, wanted) and not is_same_for(other, @text, text)
+  })
+
+  if disturbs { concerns.push(:disturbs_team) }
+  Plan { text, concerns }
+}
+
+// The only way that the text changes.
+fn Circular.revise(edit self, take text: List<Letter>) {
+  for index in 0..@revisions.size {
+    if not is_same_for(role_at(index), @text, text) { @revisions[index] += 1 }
+  }
+
+  @text = text
+}
+
+fn is_same_for(role: Role, one: [Letter], other: [Letter]) -> Bool {
+  visible(one, role) == visible(other, role)
 }

@@ -11,11 +11,13 @@ import server/members
 import server/saved_state
 import ./accounts
 import ./circular_routes
+import ./saving
 import ./state { database }
 
 fn add_routes(edit router: http.Router<Text>) {
   accounts.add_routes(edit router)
   circular_routes.add_routes(edit router)
+  saving.add_routes(edit router)
   router.health("/healthz", () => true)
 }
 

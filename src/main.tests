@@ -97,3 +97,58 @@ test "a bad draft is refused" with scenarios {
     expect admin.get("/circulars").int_at("circulars.size") == 0
   })
 }
+
+test "a save goes around hidden passages, and outlasts a crash" with scenarios {
+  with_server(() => {
+    office = Office(april)
+    reply = office.save(office.press, 1, "All pay rises by  from May.\nLeave is longer.\n")
+    expect reply.status() == 200 and reply.int_at("revision") == 2
+
+    kill()
+    start([])
+    edited = april.replace("Pay", "All pay").replace("April", "May").replace("unchanged", "longer")
+    expect office.copy_of(office.custodian) == (2, edited)
+  })
+}
+
+test "changing, adding or removing a passage doesn't show to outsiders" with scenarios {
+  with_server(() => {
+    office = Office(april)
+    before = (office.copy_of(office.hr), office.copy_of(office.press))
+    expect office.replace(office.finance, "3.25%", "4%").status() == 200
+    expect office.replace(office.finance, "Leave", "⟦finance|Sick ⟧Leave").status() == 200
+    expect office.replace(office.custodian, "⟦finance|4%⟧", "").status() == 200
+    expect office.copy_of(office.finance).0 == 4
+    expect (office.copy_of(office.hr), office.copy_of(office.press)) == before
+  })
+}
+
+test "a bad copy is refused" with scenarios {
+  with_server(() => {
+    office = Office(april)
+    expect office.replace(office.finance, "⟧", "").text_at("error") == "bad_marks"
+    expect office.replace(office.finance, "⟦finance", "⟦hr").text_at("error") == "not_your_passage"
+    expect office.replace(office.press, "Pay", "a".repeat(200_000)).text_at("error") == "too_long"
+    expect office.save(hire("lee", "legal"), 1, "").status() == 404
+    expect office.copy_of(office.custodian) == (1, april)
+  })
+}
+
+test "the limit on a copy's size doesn't count what is hidden" with scenarios {
+  with_server(() => {
+    office = Office("Pay ⟦hr|{"x".repeat(150_000)}⟧")
+    expect office.save(office.press, 1, "y".repeat(199_995) + " Pay ").status() == 200
+
+    // The others' copies are over the limit now. They can be edited, but can't grow.
+    expect office.replace(office.hr, "x⟧", "z⟧").status() == 200
+    expect office.replace(office.hr, "z⟧", "zz⟧").status() == 413
+  })
+}
+
+test "a deletion that would strand a passage changes nothing" with scenarios {
+  with_server(() => {
+    office = Office(april)
+    expect office.save(office.press, 1, "Leave is unchanged.\n").status() == 409
+    expect office.copy_of(office.custodian) == (1, april)
+  })
+}

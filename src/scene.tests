@@ -48,3 +48,14 @@ pub fn Office.copy_of(self, client: TestClient) -> (Int, Text) {
   reply = client.get(@path)
   (reply.int_at("revision"), reply.text_at("text"))
 }
+
+pub fn Office.save(self, client: TestClient, revision: Int, text: Str) -> Reply {
+  client.put(@path, json.object().put("revision", revision).put("text", text).finish())
+}
+
+// Downloads the client's copy, replaces some of it, and sends it back.
+pub fn Office.replace(self, client: TestClient, from: Str, to: Str) -> Reply {
+  (revision, text) = @copy_of(client)
+  expect text.contains(from)
+  @save(client, revision, text.replace(from, to))
+}

@@ -1,0 +1,62 @@
+import ./letters { hidden }
+import ./samples { Piece, finance, hr, parsed, press, spelled, teams }
+
+fn drafted(text: [Letter]) -> Circular { Circular("Pay", teams, copy text) }
+
+test "a save counts as a revision only for the roles whose copy it changes" {
+  var circular = drafted(parsed("Up ⟦finance|3%⟧ in ⟦hr|May⟧ or so."))
+  expect circular.save(finance, parsed("Up ⟦finance|4%⟧ in  or so."))
+  expect circular.revisions == [2, 2, 1, 1]
+  expect circular.save(press, parsed("Up  in  or later."))
+  expect circular.revisions == [3, 3, 2, 2]
+  expect circular.save(hr, circular.copy_for(hr))
+  expect circular.revisions == [3, 3, 2, 2]
+  expect circular.text == parsed("Up ⟦finance|4%⟧ in ⟦hr|May⟧ or later.")
+}
+
+test "a passage that is moved stays hidden" {
+  var circular = drafted(parsed("Up ⟦finance|3%⟧.\nLeave stays.\n"))
+  expect circular.save(finance, parsed("Leave stays.\nUp ⟦finance|3%⟧.\n"))
+  expect circular.text_for(press) == "Leave stays.\nUp .\n"
+}
+
+test "a passage may come to repeat the text around it" {
+  var circular = drafted(parsed("a ⟦finance|x⟧ b ⟦hr|y⟧ c"))
+  expect circular.save(finance, parsed("a ⟦finance|x b  c a⟧ b  c"))
+  expect circular.text == parsed("a ⟦finance|x b  c a⟧ b ⟦hr|y⟧ c")
+}
+
+test "reordering passages can't shuffle another team's copy" {
+  var circular = drafted(parsed("So ⟦finance,hr|a⟧⟦press|b⟧⟦finance,press|c⟧ then."))
+  wanted = parsed("So ⟦finance,press|c⟧⟦finance,hr|a⟧ then.")
+  expect circular.plan(finance, wanted).concerns == [:disturbs_team]
+  expect not circular.save(finance, wanted)
+}
+
+test "a save keeps what is hidden, and a held one changes nothing" (
+  old_pieces: List<Piece>,
+  new_pieces: List<Piece>,
+) {
+  (before, wanted) = (drafted(spelled(old_pieces)), visible(spelled(new_pieces), finance))
+  var after = copy before
+  if after.save(finance, wanted) {
+    expect after.copy_for(finance) == wanted
+    expect hidden(after.text, finance) == hidden(before.text, finance)
+  } else {
+    expect after == before
+  }
+}
+
+test "an edit to one team's passages leaves the others alone" (pieces: List<(Piece, Bool, Bool)>) {
+  before =
+    drafted(spelled(pieces.filter(it => it.0.audience is not :finance or it.1).map(it => it.0)))
+  edited = spelled(pieces.filter(it => it.0.audience is not :finance or it.2).map(it => it.0))
+  role = each(finance, Role.custodian)
+  expect not before.plan(role, visible(edited, role)).concerns.has(:disturbs_team)
+
+  var after = copy before
+  expect after.save(role, visible(edited, role)) or role == finance
+  for outsider in [hr, press] {
+    expect after.text_for(outsider) == before.text_for(outsider) and after.revision(outsider) == 1
+  }
+}
