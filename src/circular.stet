@@ -33,6 +33,10 @@ pub fn Circular.role_named(self, name: Str) -> Role? {
   :team(try @teams.find_where(team => team == name))
 }
 
+pub fn Circular.name_of(self, role: Role) -> RoleName {
+  if role is :team(seat) { @teams[seat] } else { roles.custodian }
+}
+
 pub fn Circular.revision(self, role: Role) -> Revision { @revisions[index_of(role)] }
 
 fn index_of(role: Role) -> Size {

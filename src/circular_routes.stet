@@ -41,11 +41,11 @@ data NewCircular is Json { title: Title, teams: List<RoleName>, text: Text }
 fn create(caller: SignedIn<Text>, request: Request, new: NewCircular) -> Response {
   id = requests.random_id()
   database.write(request, caller, (state, tx) => {
-    _ = access.custodian(state, tx.user_id)
+    author = access.custodian(state, tx.user_id)
     check_teams(new.teams)
     requests.check_growth(0, new.text.size)
     circular = Circular(new.title, new.teams, requests.parse_text(new.text, new.teams))
-    state.circulars.insert(id, circular)
+    state.put_circular(id, circular, author.name, tx.now)
     Created(Summary { id, title: new.title, revision: 1 }).respond()
   })
 }
@@ -75,11 +75,11 @@ data NewTeam is Json { team: RoleName }
 
 fn share(caller: SignedIn<Text>, request: Request, id: Str, new: NewTeam) -> Response {
   database.write(request, caller, (state, tx) => {
-    _ = access.custodian(state, tx.user_id)
+    author = access.custodian(state, tx.user_id)
     var circular = error.found(state.circulars.get(id))
     check_teams(circular.teams + [new.team])
     circular.share_with(new.team)
-    state.circulars.put(id, circular)
+    state.put_circular(id, circular, author.name, tx.now)
     http.empty(204)
   })
 }

@@ -11,6 +11,7 @@ import server/members
 import server/saved_state
 import ./accounts
 import ./circular_routes
+import ./feed
 import ./saving
 import ./state { database }
 
@@ -18,6 +19,7 @@ fn add_routes(edit router: http.Router<Text>) {
   accounts.add_routes(edit router)
   circular_routes.add_routes(edit router)
   saving.add_routes(edit router)
+  feed.add_routes(edit router)
   router.health("/healthz", () => true)
 }
 

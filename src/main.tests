@@ -152,3 +152,41 @@ test "a deletion that would strand a passage changes nothing" with scenarios {
     expect office.copy_of(office.custodian) == (1, april)
   })
 }
+
+test "each role's feed has only the changes to its own copy" with scenarios {
+  with_server(() => {
+    office = Office(april)
+    expect office.replace(office.finance, "3.25%", "4%").status() == 200
+    expect office.replace(office.hr, "Pay", "All pay").status() == 200
+
+    whole = office.finance.get("{office.path}/changes")
+    expect [0, 1, 2].map(i => whole.text_at("entries.{i}.author")) == ["cora", "fay", "hal"]
+
+    feed = office.press.get("{office.path}/changes?after=1")
+    expect feed.int_at("revision") == 2 and feed.int_at("entries.size") == 1
+    expect feed.int_at("entries.0.revision") == 2 and feed.text_at("entries.0.author") == "hal"
+    expect feed.int_at("entries.0.bytes_added") == 5 and feed.int_at("entries.0.bytes_removed") == 1
+    expect feed.json_at("patch") == `[{"at":0,"remove":1,"insert":"All p"}]`
+
+    expect office.press.get("{office.path}/changes?after=2").body
+      == `{"revision":2,"entries":[],"patch":[]}`
+    expect office.press.get("{office.path}/changes?after=3").status() == 400
+  })
+}
+
+test "wording that is hidden later leaves the feed, and isn't replayed" with scenarios {
+  with_server(() => {
+    office = Office("Pay is under review.")
+    retrying = office.press.with_header("idempotency-key", "k")
+    expect office.save(retrying, 1, "Pay is frozen.").status() == 200
+    expect office.replace(office.custodian, "frozen", "⟦hr|frozen⟧").status() == 200
+
+    for after in 0..=3 {
+      feed = office.press.get("{office.path}/changes?after={after}")
+      expect feed.status() == 200 and not feed.contains("frozen")
+    }
+
+    repeat = office.save(retrying, 1, "Pay is frozen.")
+    expect repeat.text_at("error") == "already_done" and not repeat.contains("frozen")
+  })
+}

@@ -36,7 +36,7 @@ fn save(caller: SignedIn<Text>, request: Request, id: Str, sent: EditedCopy) -> 
       text: circular.text_for(visit.role),
     }
 
-    state.circulars.put(id, circular)
+    state.put_circular(id, circular, visit.employee.name, tx.now)
     tx.mark_response_secret()  // Some of its wording may be hidden by the time of a repeat.
     http.json_of(200, reply)
   })

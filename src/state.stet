@@ -2,6 +2,7 @@
 import server/saved_state { Tx }
 import server/store
 import ./circular { Circular }
+import ./history { History }
 import ./roles { RoleName }
 
 // The rank that server/members gives the administrator, who manages the accounts.
@@ -20,19 +21,28 @@ pub CircularIndexes is store.Indexes<Text, Circular> {
 
 pub type State {
   pub staff: store.Table<Text, Employee> = store.Table(),  // by member id
-  pub circulars: store.Table<Text, Circular, store.InMemory, CircularIndexes> = store.Table(),
+  pub readonly history: History = History(),
+  pub readonly circulars: store.Table<Text, Circular, store.InMemory, CircularIndexes> =
+    store.Table(),
 }
 
 pub State is store.Tables
 
 pub const database = saved_state.Database<State>.new()
 
+// The only way to store a circular, so that the feeds miss nothing.
+pub fn State.put_circular(edit self, id: Str, take circular: Circular, author: Str, now: Moment) {
+  @history.record(id, @circulars.get(id), circular, author, now)
+  @circulars.put(id, circular)
+}
+
 pub State is saved_state.Stored {
   keeps_members = true
 
   // This runs after every change, whichever route made it. If a rule is broken, nothing is saved.
   fn rules(before: State, after: State, edit tx: Tx) {
-    State { staff, circulars: _ } = after  // A new table won't compile until it's listed here.
+    // A new table won't compile until it's listed here.
+    State { staff, circulars: _, history: _ } = after
 
     by_administrator = staff.all_changes(before.staff, (_, _, _) => tx.role >= administrator_rank)
     tx.guard_rule("only the administrator gives out roles", by_administrator)

@@ -1,0 +1,72 @@
+// The difference between two downloaded texts, in a form that is small to keep and easy to apply.
+import diff
+
+// Replaces `remove` bytes at offset `at`. In a list, they're in order, and every offset is into the
+// original text.
+pub data Splice { at: Size, remove: Size, insert: Text }
+
+pub fn between(before: Str, after: Str) -> List<Splice> {
+  var splices = List<Splice>()
+  var old_start: Size = 0, old_end: Size = 0, new_start: Size = 0, new_end: Size = 0
+  for row in diff.lines(before, after, 0) {
+    match row.kind {
+      :removed => old_end += row.text.size
+      :added => new_end += row.text.size
+      :same | :collapsed => {
+        add_splice(edit splices, old_start, before[old_start..old_end], after[new_start..new_end])
+        old_end += row.text.size
+        new_end += row.text.size
+        old_start = old_end
+        new_start = new_end
+      }
+    }
+  }
+
+  add_splice(edit splices, old_start, before[old_start..], after[new_start..])
+  splices
+}
+
+// A line is often a long paragraph, so this leaves out what both sides begin and end with.
+fn add_splice(edit splices: List<Splice>, at: Size, removed: Str, added: Str) {
+  if removed == added { return }
+  shorter = min(removed.size, added.size)
+  var same_first: Size = 0, same_last: Size = 0
+  while same_first < shorter and removed[same_first] == added[same_first] { same_first += 1 }
+  head = added.first_bytes(same_first).size
+
+  while head + same_last < shorter
+      and removed[removed.size - 1 - same_last] == added[added.size - 1 - same_last] {
+    same_last += 1
+  }
+
+  tail = added.last_bytes(same_last).size
+  splices.push(Splice {
+    at: at + head,
+    remove: removed.size - head - tail,
+    insert: added[head..added.size - tail],
+  })
+}
+
+pub fn applied(text: Str, splices: [Splice]) -> Text {
+  var out = "", done: Size = 0
+  for splice in splices {
+    out.add(text[done..splice.at])
+    out.add(splice.insert)
+    done = splice.at + splice.remove
+  }
+
+  out.add(text[done..])
+  out
+}
+
+expect between("a 3% b\nsame\nx\n", "a 4% b\nsame\n")
+  == [Splice { at: 2, remove: 1, insert: "4" }, Splice { at: 12, remove: 2, insert: "" }]
+
+// These characters share their first byte, or their last.
+expect between("é", "è") == [Splice { at: 0, remove: 2, insert: "è" }]
+expect between("é", "©") == [Splice { at: 0, remove: 2, insert: "©" }]
+
+test "a patch turns one text into the other" (old_lines: List<Text>, new_lines: List<Text>) {
+  (before, after) = (old_lines.join("\n"), new_lines.join("\n"))
+  expect applied(before, between(before, after)) == after
+}
