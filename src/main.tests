@@ -1,3 +1,4 @@
+import tasks
 import server/scenarios { anonymous, kill, start }
 import ./scene { Office, administrator, hire, log_in, try_draft, try_hire, try_log_in }
 
@@ -188,5 +189,60 @@ test "wording that is hidden later leaves the feed, and isn't replayed" with sce
 
     repeat = office.save(retrying, 1, "Pay is frozen.")
     expect repeat.text_at("error") == "already_done" and not repeat.contains("frozen")
+  })
+}
+
+test "a stale copy is merged with what was saved meanwhile" with scenarios {
+  with_server(() => {
+    office = Office(april)
+    (_, stale) = office.copy_of(office.press)
+    expect office.replace(office.finance, "3.25%", "4%").status() == 200
+    expect office.replace(office.hr, "April", "May").status() == 200
+    expect office.replace(office.hr, "Pay", "Salary").status() == 200
+
+    for _ in 0..2 {
+      reply = office.save(office.press, 1, stale.replace("unchanged", "longer"))
+      expect reply.text_at("text") == "Salary rises by  from May.\nLeave is longer.\n"
+      expect reply.int_at("revision") == 4
+    }
+
+    expect office.copy_of(office.finance).1.contains("by ⟦finance|4%⟧ from")
+    expect office.save(office.press, 5, stale).text_at("error") == "unknown_revision"
+  })
+}
+
+test "a conflict report has no hidden wording, even what the editor once saw" with scenarios {
+  with_server(() => {
+    office = Office(april)
+    (_, stale) = office.copy_of(office.press)
+    expect office.replace(office.custodian, "is unchanged", "⟦hr|is unchanged⟧").status() == 200
+
+    reply = office.save(office.press, 1, stale.replace("is unchanged", "was unchanged"))
+    expect reply.status() == 409 and reply.text_at("error") == "conflict"
+    expect reply.json_at("conflicts") == `[{"your_line":2,"current_line":2}]`
+    expect (reply.int_at("revision"), reply.text_at("text")) == office.copy_of(office.press)
+    expect ["3.25", "Twelve", "unchanged"].all(secret => not reply.contains(secret))
+  })
+}
+
+test "saves that race are all kept, unless they change the same word" with scenarios {
+  with_server(() => {
+    office = Office(april)
+    edits = [
+      (office.finance, "3.25%", "4%"),
+      (office.hr, "Twelve", "Ten"),
+      (office.press, "unchanged", "longer"),
+      (office.custodian, "unchanged", "shorter"),
+    ]
+
+    texts = edits.map(((client, from, to)) => office.copy_of(client).1.replace(from, to))
+    statuses = simulate(only: [], () => {
+      tasks.map_index(4, i => office.save(edits[i].0, 1, texts[i]).status())
+    })
+
+    expect statuses == [200, 200, 200, 409] or statuses == [200, 200, 409, 200]
+    winner = if statuses[2] == 200 { "longer" } else { "shorter" }
+    expect office.copy_of(office.custodian)
+      == (4, april.replace("3.25%", "4%").replace("Twelve", "Ten").replace("unchanged", winner))
   })
 }

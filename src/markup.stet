@@ -83,6 +83,11 @@ pub fn parse(source: Str, teams: [RoleName]) -> List<Letter> {
   }
 }
 
+// For a text that the service wrote or has already read. A circular never loses a team.
+pub fn parse_stored(source: Str, teams: [RoleName]) -> List<Letter> {
+  parse(source, teams) catch _ { panic("a stored text is malformed") }
+}
+
 fn teams_named(names: Str, teams: [RoleName]) -> Teams? {
   var listed: Teams = 0
   for written in names.split(',') {

@@ -75,3 +75,10 @@ pub fn tokens(text: [Letter], within: Span) -> List<Span> {
 fn is_one_token(left: Letter, right: Letter) -> Bool {
   left.readers == right.readers and kind_of(left) == kind_of(right) and kind_of(left) is not :other
 }
+
+// Returns just the words and numbers.
+pub fn words(text: [Letter]) -> List<List<Letter>> {
+  tokens(text, Span { start: 0, end: text.size })
+    .filter(token => is_in_word(text[token.start]))
+    .map(token => copy token.of(text))
+}

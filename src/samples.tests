@@ -8,9 +8,7 @@ pub const finance = Role.team(0)
 pub const hr = Role.team(1)
 pub const press = Role.team(2)
 
-pub fn parsed(source: Str) -> List<Letter> {
-  markup.parse(source, teams) catch _ { panic("a test's text is malformed") }
-}
+pub fn parsed(source: Str) -> List<Letter> { markup.parse_stored(source, teams) }
 
 pub fn shown(text: [Letter]) -> Text { markup.render(text, teams) }
 

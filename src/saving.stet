@@ -6,6 +6,8 @@ import server/verbs { Verbs }
 import ./access { Visit }
 import ./circular { Revision }
 import ./letters { Letter }
+import ./markup
+import ./merge { Conflict }
 import ./requests
 import ./state { database }
 
@@ -20,12 +22,21 @@ data SavedReply is Json { status: Text = "saved", revision: Int, text: Text }
 fn save(caller: SignedIn<Text>, request: Request, id: Str, sent: EditedCopy) -> Response {
   database.write(request, caller, (state, tx) => {
     visit = access.open(state, tx.user_id, id)
-    if sent.revision != visit.circular.revision(visit.role) {
-      fail error.conflict("The circular has changed.", code: "conflict")
+    teams = visit.circular.teams
+    base_text = state.history.text_at(id, visit.circular, visit.role, sent.revision)
+      else fail error.conflict("That revision is unknown or too old.", code: "unknown_revision")
+
+    requests.check_growth(base_text.size, sent.text.size)
+    (base, edited) = (markup.parse_stored(base_text, teams), parse_copy(visit, sent.text))
+    wanted = match merge.merge(base, edited, visit.circular.copy_for(visit.role)) {
+      :merged(text) => text
+      :conflicts(conflicts) => return conflict_report(visit, conflicts)
     }
 
-    requests.check_growth(visit.circular.text_for(visit.role).size, sent.text.size)
-    wanted = parse_copy(visit, sent.text)
+    requests.check_growth(
+      visit.circular.text_for(visit.role).size,
+      markup.render(wanted, teams).size,
+    )
     var circular = copy visit.circular
     if not circular.save(visit.role, wanted) {
       fail error.conflict("A custodian has to make this change.", code: "needs_custodian")
@@ -49,4 +60,19 @@ fn parse_copy(visit: Visit, source: Str) -> List<Letter> {
   }
 
   text
+}
+
+// This quotes only the caller's current copy. Their own text and the version that they began from
+// may have wording that has since been hidden.
+data ConflictReport is Json {
+  error: Text = "conflict",
+  message: Text = "Someone else has changed the same text.",
+  conflicts: List<Conflict>,
+  revision: Int,
+  text: Text,
+}
+
+fn conflict_report(visit: Visit, take conflicts: List<Conflict>) -> Response {
+  (revision, text) = (visit.circular.revision(visit.role), visit.circular.text_for(visit.role))
+  http.json(409, json.encode(ConflictReport { conflicts, revision, text }))
 }

@@ -1,0 +1,84 @@
+// Combines an editor's changes with those that were saved since they downloaded their copy.
+//
+// All three texts are copies for the editor's own role, so nothing here can depend on what is
+// hidden from them, and an edit that they can't see never conflicts with theirs.
+import json { Json }
+import ./align { Edit }
+import ./letters { Letter }
+import ./prose
+
+// Where two changes clash, by their lines in the text that was sent and in the current one.
+pub data Conflict is Json { your_line: Int, current_line: Int }
+
+pub type Merge = merged(List<Letter>) | conflicts(List<Conflict>)
+
+pub fn merge(base: [Letter], sent: [Letter], current: [Letter]) -> Merge {
+  if current == base { return :merged(copy sent) }
+
+  (yours, theirs) = (align.edits(base, sent), align.edits(base, current))
+  (your_lines, their_lines) = (lines_of(base, yours), lines_of(base, theirs))
+  new_words = words_added(yours, except: theirs)
+
+  var combined = List<Edit>(), conflicts = List<Conflict>(), i: Size = 0, j: Size = 0
+  while i < yours.size and j < theirs.size {
+    if is_clear_before(base, yours[i], theirs[j]) {
+      combined.push(yours[i])
+      i += 1
+    } else if is_clear_before(base, theirs[j], yours[i]) {
+      combined.push(theirs[j])
+      j += 1
+    } else if yours[i] == theirs[j] and not is_move(base, yours[i], new_words) {
+      combined.push(yours[i])
+      i += 1
+      j += 1
+    } else {
+      conflicts.push(Conflict { your_line: your_lines[i], current_line: their_lines[j] })
+      if yours[i].end <= theirs[j].end { i += 1 } else { j += 1 }
+    }
+  }
+
+  conflicts.dedup()
+  if not conflicts.is_empty() { return :conflicts(conflicts) }
+
+  combined.extend(yours[i..])
+  combined.extend(theirs[j..])
+  :merged(align.applied(base, combined))
+}
+
+// Two edits need white space between them. Otherwise 25,000 could be changed to 26,000 by one
+// person and to 25,500 by another, and end up as a figure that neither wrote.
+fn is_clear_before(base: [Letter], first: Edit, second: Edit) -> Bool {
+  if first.end >= second.start { return false }
+  base[first.end..second.start].any(letter => letter.char.is_space())
+    or first.added.last()?.char.is_space() == true
+    or second.added.first()?.char.is_space() == true
+}
+
+// To an outsider, text that has been hidden looks deleted. If their stale copy moves that text,
+// both sides seem to agree on removing it, and the merge would publish it again in its new place.
+fn is_move(base: [Letter], change: Edit, new_words: Set<List<Letter>>) -> Bool {
+  removed = prose.words(base[change.start..change.end])
+  not removed.is_empty() and removed.all(word => new_words.has(word))
+}
+
+fn words_added(edits: [Edit], except: [Edit]) -> Set<List<Letter>> {
+  left_out = Set.of(except)
+  Set.of(
+    edits.filter(change => not left_out.has(change)).flat_map(change => prose.words(change.added))
+  )
+}
+
+// Returns the line that each edit begins on, in the edited text.
+fn lines_of(base: [Letter], edits: [Edit]) -> List<Int> {
+  var lines = List<Int>(), line = 1, done: Size = 0
+  for change in edits {
+    line += line_breaks(base[done..change.start])
+    lines.push(line)
+    line += line_breaks(change.added)
+    done = change.end
+  }
+
+  lines
+}
+
+fn line_breaks(text: [Letter]) -> Int { text.count(letter => letter.char == '\n') }
