@@ -1,6 +1,7 @@
 // Who may do what. Handlers don't work out the caller's role themselves.
 import error
 import ./circular { Circular }
+import ./held { HeldSave }
 import ./letters { Role }
 import ./state { Employee, State }
 import ./roles
@@ -31,4 +32,12 @@ pub fn open(state: State, user_id: Str, id: Str) -> Visit {
   circular = error.found(state.circulars.get(id))
   role = error.found(circular.role_named(caller.role))
   Visit { circular, employee: caller, role }
+}
+
+// A held save is for its author and the custodians.
+pub fn held_save(state: State, user_id: Str, id: Str) -> HeldSave {
+  is_custodian = employee(state, user_id).role == roles.custodian
+  save = error.found(state.held.get(id))
+  if not is_custodian and save.author_id != user_id { fail error.not_found() }
+  save
 }

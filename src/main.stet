@@ -12,6 +12,7 @@ import server/saved_state
 import ./accounts
 import ./circular_routes
 import ./feed
+import ./held_routes
 import ./saving
 import ./state { database }
 
@@ -20,6 +21,7 @@ fn add_routes(edit router: http.Router<Text>) {
   circular_routes.add_routes(edit router)
   saving.add_routes(edit router)
   feed.add_routes(edit router)
+  held_routes.add_routes(edit router)
   router.health("/healthz", () => true)
 }
 

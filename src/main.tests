@@ -146,11 +146,37 @@ test "the limit on a copy's size doesn't count what is hidden" with scenarios {
   })
 }
 
-test "a deletion that would strand a passage changes nothing" with scenarios {
+test "a deletion that would strand a passage is held, and changes nothing" with scenarios {
   with_server(() => {
     office = Office(april)
-    expect office.save(office.press, 1, "Leave is unchanged.\n").status() == 409
+    reply = office.save(office.press, 1, "Leave is unchanged.\n")
+    id = reply.text_at("id")
+    expect reply.status() == 202 and reply.body == `{"status":"held","id":"` + id + `"}`
+    expect office.save(office.press, 1, "Leave is unchanged.\n").text_at("id") == id
+
+    kill()
+    start([])
     expect office.copy_of(office.custodian) == (1, april)
+    for client in [office.custodian, office.press] {
+      expect client.get("/held").int_at("held.size") == 1
+      expect client.get("/held/{id}").text_at("status") == "held"
+    }
+
+    expect office.hr.get("/held").int_at("held.size") == 0
+    expect office.hr.get("/held/{id}").status() == 404
+  })
+}
+
+test "one editor can't flood the custodians' queue" with scenarios {
+  with_server(() => {
+    office = Office(april)
+    for i in 0..20 {
+      expect office.save(office.press, 1, "Draft {i}").status() == 202
+    }
+
+    expect office.save(office.press, 1, "Draft 20").text_at("error") == "too_many_held"
+    expect office.save(office.hr, 1, "Draft 20").status() == 202
+    expect office.replace(office.press, "April", "May").status() == 200
   })
 }
 

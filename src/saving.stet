@@ -5,11 +5,12 @@ import server/http { Request, Response, SignedIn }
 import server/verbs { Verbs }
 import ./access { Visit }
 import ./circular { Revision }
+import ./held { HeldSave, Proposal }
 import ./letters { Letter }
 import ./markup
 import ./merge { Conflict }
 import ./requests
-import ./state { database }
+import ./state { database, State }
 
 pub fn add_routes(edit router: http.Router<Text>) {
   router.with(requests.whole_circular, group => group.write("PUT /circulars/:id", save))
@@ -18,8 +19,10 @@ pub fn add_routes(edit router: http.Router<Text>) {
 // `revision` is the one that the editor downloaded.
 data EditedCopy is Json { revision: Revision, text: Text }
 data SavedReply is Json { status: Text = "saved", revision: Int, text: Text }
+data HeldReply is Json { status: Text = "held", id: Text }
 
 fn save(caller: SignedIn<Text>, request: Request, id: Str, sent: EditedCopy) -> Response {
+  new_id = requests.random_id()
   database.write(request, caller, (state, tx) => {
     visit = access.open(state, tx.user_id, id)
     teams = visit.circular.teams
@@ -33,13 +36,24 @@ fn save(caller: SignedIn<Text>, request: Request, id: Str, sent: EditedCopy) -> 
       :conflicts(conflicts) => return conflict_report(visit, conflicts)
     }
 
-    requests.check_growth(
-      visit.circular.text_for(visit.role).size,
-      markup.render(wanted, teams).size,
-    )
+    proposal = Proposal {
+      base: visit.circular.text_for(visit.role),
+      text: markup.render(wanted, teams),
+    }
+
+    requests.check_growth(proposal.base.size, proposal.text.size)
     var circular = copy visit.circular
     if not circular.save(visit.role, wanted) {
-      fail error.conflict("A custodian has to make this change.", code: "needs_custodian")
+      held_id = hold(edit state, new_id, HeldSave {
+        circular: id,
+        author_id: tx.user_id,
+        author: visit.employee.name,
+        role: visit.employee.role,
+        held_at: tx.now,
+        status: :waiting(proposal),
+      })
+
+      return http.json_of(202, HeldReply { id: held_id })
     }
 
     reply = SavedReply {
@@ -60,6 +74,26 @@ fn parse_copy(visit: Visit, source: Str) -> List<Letter> {
   }
 
   text
+}
+
+const max_waiting_per_author = 20
+
+// Returns the held save's id. An editor who sends the same copy again gets the same one.
+fn hold(edit state: State, new_id: Str, take held: HeldSave) -> Text {
+  waiting = state.held.all_by(it => it.author).under(held.author_id).to_list()
+  for (id, earlier) in waiting {
+    if earlier == (HeldSave { ..held, held_at: earlier.held_at }) { return id }
+  }
+
+  if waiting.size >= max_waiting_per_author {
+    fail error.conflict(
+      "Too many of your saves are waiting for a custodian.",
+      code: "too_many_held",
+    )
+  }
+
+  state.held.insert(new_id, held)
+  new_id
 }
 
 // This quotes only the caller's current copy. Their own text and the version that they began from

@@ -2,6 +2,7 @@
 import server/saved_state { Tx }
 import server/store
 import ./circular { Circular }
+import ./held { HeldIndexes, HeldSave }
 import ./history { History }
 import ./roles { RoleName }
 
@@ -21,6 +22,7 @@ pub CircularIndexes is store.Indexes<Text, Circular> {
 
 pub type State {
   pub staff: store.Table<Text, Employee> = store.Table(),  // by member id
+  pub held: store.Table<Text, HeldSave, store.InMemory, HeldIndexes> = store.Table(),
   pub readonly history: History = History(),
   pub readonly circulars: store.Table<Text, Circular, store.InMemory, CircularIndexes> =
     store.Table(),
@@ -42,7 +44,7 @@ pub State is saved_state.Stored {
   // This runs after every change, whichever route made it. If a rule is broken, nothing is saved.
   fn rules(before: State, after: State, edit tx: Tx) {
     // A new table won't compile until it's listed here.
-    State { staff, circulars: _, history: _ } = after
+    State { staff, circulars: _, history: _, held: _ } = after
 
     by_administrator = staff.all_changes(before.staff, (_, _, _) => tx.role >= administrator_rank)
     tx.guard_rule("only the administrator gives out roles", by_administrator)

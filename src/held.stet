@@ -1,0 +1,28 @@
+// Saves that wait for a custodian.
+import server/store
+import ./roles { RoleName }
+
+// Both are copies for the editor's role: the one that was current, and the one that they want.
+pub data Proposal { base: Text, text: Text }
+
+pub type Status = waiting(Proposal) | accepted(by: Text) | rejected(by: Text)
+
+pub data HeldSave {
+  circular: Text,
+  author_id: Text,
+  author: Text,
+  role: RoleName,
+  held_at: Moment,
+  status: Status,
+}
+
+// These find only the saves that still wait, oldest first.
+pub data HeldIndexes { queue: store.Index<Moment>, author: store.Index<(Text, Moment)> }
+
+pub HeldIndexes is store.Indexes<Text, HeldSave> {
+  fn add_keys(edit self, _id: Text, save: HeldSave) {
+    if save.status is not :waiting(_) { return }
+    @queue.add(save.held_at)
+    @author.add((save.author_id, save.held_at))
+  }
+}
