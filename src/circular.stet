@@ -1,8 +1,9 @@
 // One circular. Its text is private to this module, which only gives out a role's copy of it.
 import server/store
-import ./align
+import ./align { Edit }
 import ./letters { Letter, Role, max_teams, visible }
 import ./markup
+import ./prose { Span }
 import ./roles { RoleName }
 import ./stranding
 import ./weave
@@ -75,20 +76,46 @@ pub fn Circular.save(edit self, role: Role, wanted: [Letter]) -> Bool {
   true
 }
 
+// Makes a save that a custodian has accepted.
+pub fn Circular.accept(edit self, role: Role, wanted: [Letter], removes_stranded: Bool) {
+  require wanted.all(letter => role.sees(letter))
+
+  plan = @plan(role, wanted)
+  if removes_stranded {
+    removals = plan.stranded.map(span => Edit { start: span.start, end: span.end, added: [] })
+    @revise(woven(align.applied(@text, removals), role, plan.edits, wanted))
+  } else {
+    @revise(plan.text)
+  }
+}
+
+// What a save would do. It has hidden wording, so it's only for custodians.
+pub data Preview { concerns: List<Concern>, stranded: List<Text>, text: Text }
+
+pub fn Circular.preview(self, role: Role, wanted: [Letter]) -> Preview {
+  plan = @plan(role, wanted)
+  stranded = plan.stranded.map(span => markup.render(span.of(@text), @teams))
+  Preview { concerns: plan.concerns, stranded, text: markup.render(plan.text, @teams) }
+}
+
 // Why a save needs a custodian.
 pub type Concern = strands_passage | disturbs_team
 
-// The full text that a save would give.
-type Plan { text: List<Letter>, concerns: List<Concern> }
+type Plan {
+  edits: List<Edit>,     // to the editor's copy
+  stranded: List<Span>,  // in the full text as it is
+  text: List<Letter>,    // the full text after the save, with all that's hidden kept
+  concerns: List<Concern>,
+}
 
 fn Circular.plan(self, role: Role, wanted: [Letter]) -> Plan {
   seen = @copy_for(role)
   edits = align.edits(seen, wanted)
-  text = weave.text_after(weave.weave(@text, role, edits))
-  if visible(text, role) != wanted { panic("the edits don't give the copy that was sent") }
+  stranded = stranding.stranded(@text, role, edits)
+  text = woven(@text, role, edits, wanted)
 
   var concerns = List<Concern>()
-  if not stranding.stranded(@text, role, edits).is_empty() { concerns.push(:strands_passage) }
+  if not stranded.is_empty() { concerns.push(:strands_passage) }
 
   // An editor who reorders passages that they share with different teams can carry one past
   // something hidden. That changes a team's copy, though nothing in it was edited.
@@ -97,7 +124,13 @@ fn Circular.plan(self, role: Role, wanted: [Letter]) -> Plan {
   })
 
   if disturbs { concerns.push(:disturbs_team) }
-  Plan { text, concerns }
+  Plan { edits, stranded, text, concerns }
+}
+
+fn woven(text: [Letter], role: Role, edits: [Edit], wanted: [Letter]) -> List<Letter> {
+  after = weave.text_after(weave.weave(text, role, edits))
+  if visible(after, role) != wanted { panic("the edits don't give the copy that was sent") }
+  after
 }
 
 // The only way that the text changes.

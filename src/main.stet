@@ -11,6 +11,7 @@ import server/members
 import server/saved_state
 import ./accounts
 import ./circular_routes
+import ./decisions
 import ./feed
 import ./held_routes
 import ./saving
@@ -22,6 +23,7 @@ fn add_routes(edit router: http.Router<Text>) {
   saving.add_routes(edit router)
   feed.add_routes(edit router)
   held_routes.add_routes(edit router)
+  decisions.add_routes(edit router)
   router.health("/healthz", () => true)
 }
 

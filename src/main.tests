@@ -272,3 +272,92 @@ test "saves that race are all kept, unless they change the same word" with scena
       == (4, april.replace("3.25%", "4%").replace("Twelve", "Ten").replace("unchanged", winner))
   })
 }
+
+const grades = "Grade A gets ⟦finance|£100⟧.\nGrade B gets ⟦hr|£200⟧.\nLeave is unchanged.\n"
+
+// Has the press office delete the first line of `grades`, and returns the held save's id.
+fn delete_grade_a(office: Office) -> Text {
+  office.replace(office.press, "Grade A gets .\n", "").text_at("id")
+}
+
+test "only a custodian reviews a held save or decides on it" with scenarios {
+  with_server(() => {
+    office = Office(grades)
+    id = delete_grade_a(office)
+    review = office.custodian.get("/held/{id}/review")
+    expect review.json_at("concerns") == `["strands_passage"]`
+    expect review.json_at("stranded") == `["⟦finance|£100⟧"]`
+    expect review.text_at("text_if_kept")
+      == grades.replace("Grade A gets ", "").replace("⟧.\nG", "⟧G")
+
+    for client in [office.press, office.finance] {
+      expect client.get("/held/{id}/review").status() == 403
+      expect client.post("/held/{id}/decision", `{"verdict":"remove","revision":1}`).status() == 403
+    }
+  })
+}
+
+test "a custodian keeps what is stranded, removes it, or rejects the save" with scenarios {
+  rest = "Grade B gets ⟦hr|£200⟧.\nLeave is longer.\n"
+  (verdict, status, text) = each(
+    ("keep", "accepted", "⟦finance|£150⟧" + rest),
+    ("remove", "accepted", copy rest),
+    ("reject", "rejected", "Grade A gets ⟦finance|£150⟧.\n" + rest),
+  )
+
+  with_server(() => {
+    office = Office(grades)
+    id = delete_grade_a(office)
+
+    // Work goes on while the save waits.
+    expect office.replace(office.hr, "unchanged", "longer").status() == 200
+    expect office.replace(office.finance, "100", "150").status() == 200
+
+    expect office.decide(id, verdict).status() == 204
+    expect office.copy_of(office.custodian).1 == text
+    expect office.press.get("/held/{id}").text_at("status") == status
+    expect office.custodian.get("/held").int_at("held.size") == 0
+    expect office.decide(id, "keep").text_at("error") == "already_decided"
+  })
+}
+
+test "a decision can't remove wording that the custodian hasn't reviewed" with scenarios {
+  with_server(() => {
+    office = Office(grades)
+    id = delete_grade_a(office)
+    expect office.custodian.get("/held/{id}/review").int_at("revision") == 1
+    expect office.replace(office.finance, "100", "100 plus a bonus").status() == 200
+    reply = office.custodian.post("/held/{id}/decision", `{"verdict":"remove","revision":1}`)
+    expect reply.text_at("error") == "stale_review"
+  })
+}
+
+test "a held save can only be rejected once it conflicts or its author has left" with scenarios {
+  obstacle = each("conflict", "author_left")
+  with_server(() => {
+    office = Office(grades)
+    id = delete_grade_a(office)
+    if obstacle == "conflict" {
+      expect office.replace(office.hr, "A gets", "A earns").status() == 200
+    } else {
+      author_id = try_log_in("pat", "pat password").text_at("id")
+      expect log_in("admin").delete("/staff/{author_id}").status() == 204
+    }
+
+    expect office.custodian.get("/held/{id}/review").text_at("obstacle") == obstacle
+    expect office.decide(id, "keep").text_at("error") == obstacle
+    expect office.decide(id, "reject").status() == 204
+  })
+}
+
+test "when two decisions race, just one is made" with scenarios {
+  with_server(() => {
+    office = Office(grades)
+    id = delete_grade_a(office)
+    verdicts = ["remove", "reject"]
+    statuses =
+      simulate(only: [], () => tasks.map_index(2, i => office.decide(id, verdicts[i]).status()))
+    expect statuses == [204, 409] or statuses == [409, 204]
+    expect office.copy_of(office.custodian).1.contains("£100") == (statuses[1] == 204)
+  })
+}

@@ -59,3 +59,9 @@ pub fn Office.replace(self, client: TestClient, from: Str, to: Str) -> Reply {
   expect text.contains(from)
   @save(client, revision, text.replace(from, to))
 }
+
+// Has the custodian decide on a held save, as the circular is now.
+pub fn Office.decide(self, id: Str, verdict: Str) -> Reply {
+  body = json.object().put("verdict", verdict).put("revision", @copy_of(@custodian).0)
+  @custodian.post("/held/{id}/decision", body.finish())
+}

@@ -1,0 +1,110 @@
+// A custodian reviews a held save, and decides.
+import error
+import json { Json }
+import server/http { Request, Response, SignedIn }
+import server/verbs { Verbs }
+import ./access
+import ./circular { Circular, Concern, Revision }
+import ./held { HeldSave, Proposal }
+import ./letters { Letter, Role }
+import ./markup
+import ./merge
+import ./requests
+import ./state { database, State }
+
+pub fn add_routes(edit router: http.Router<Text>) {
+  router.with(requests.whole_circular, group => {
+    group.read("GET /held/:id/review", review)
+    group.write("POST /held/:id/decision", decide)
+  })
+}
+
+// A save that still waits, and its circular as it is now.
+type Case { save: HeldSave, proposal: Proposal, circular: Circular, role: Role }
+
+fn open_case(state: State, id: Str) -> Case {
+  save = error.found(state.held.get(id))
+  :waiting(proposal) = save.status
+    else fail error.conflict("That save has already been decided.", code: "already_decided")
+
+  circular = state.circulars.get(save.circular) else panic("a held save's circular is gone")
+  role = circular.role_named(save.role) else panic("a held save's team is gone")
+  Case { save, proposal, circular, role }
+}
+
+// Why a held save can now only be rejected.
+table Obstacle | message: Literal {
+  author_left  | "The editor is no longer in that team."
+  conflict     | "Someone else has since changed the same text."
+}
+
+// Returns the copy that the editor wants, with whatever was saved while they waited.
+fn Case.wanted(self, state: State) -> List<Letter> {
+  if state.staff.get(@save.author_id)?.role != @save.role { fail Obstacle.author_left }
+
+  base = markup.parse_stored(@proposal.base, @circular.teams)
+  sent = markup.parse_stored(@proposal.text, @circular.teams)
+  :merged(text) = merge.merge(base, sent, @circular.copy_for(@role)) else fail Obstacle.conflict
+  text
+}
+
+data ReviewReply is Json {
+  revision: Int,   // The custodians' own, which the decision has to name.
+  proposed: Text,  // The editor's copy, as they wanted it.
+  obstacle: Obstacle? = none,
+  concerns: List<Concern> = [],
+  stranded: List<Text> = [],
+  text_if_kept: Text? = none,
+}
+
+fn review(caller: SignedIn<Text>, request: Request, id: Str) -> ReviewReply {
+  database.read(request, state => {
+    _ = access.custodian(state, caller.id)
+    case = open_case(state, id)
+    reply = ReviewReply {
+      revision: case.circular.revision(:custodian),
+      proposed: case.proposal.text,
+    }
+
+    wanted = case.wanted(state) catch obstacle { return ReviewReply { ..reply, obstacle } }
+
+    preview = case.circular.preview(case.role, wanted)
+    ReviewReply {
+      ..reply,
+      concerns: preview.concerns,
+      stranded: preview.stranded,
+      text_if_kept: preview.text,
+    }
+  })
+}
+
+// The first two accept the save, and say what becomes of the material that it strands.
+type Verdict = keep | remove | reject
+
+data Decision is Json { verdict: Verdict, revision: Revision }
+
+fn decide(caller: SignedIn<Text>, request: Request, id: Str, decision: Decision) -> Response {
+  database.write(request, caller, (state, tx) => {
+    custodian = access.custodian(state, tx.user_id)
+    case = open_case(state, id)
+    if decision.verdict is :reject {
+      state.held.put(id, HeldSave { ..case.save, status: :rejected(custodian.name) })
+      return http.empty(204)
+    }
+
+    // Otherwise this could remove a passage that was written after the custodian looked.
+    if decision.revision != case.circular.revision(:custodian) {
+      fail error.conflict("The circular has changed since your review.", code: "stale_review")
+    }
+
+    wanted = case.wanted(state) catch obstacle {
+      fail error.conflict("{obstacle.message}", code: "{obstacle}")
+    }
+
+    var circular = copy case.circular
+    circular.accept(case.role, wanted, removes_stranded: decision.verdict is :remove)
+    state.put_circular(case.save.circular, circular, case.save.author, tx.now)
+    state.held.put(id, HeldSave { ..case.save, status: :accepted(custodian.name) })
+    http.empty(204)
+  })
+}
