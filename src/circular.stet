@@ -4,6 +4,7 @@ import ./align { Edit }
 import ./letters { Letter, Role, max_teams, visible }
 import ./markup
 import ./prose { Span }
+import ./release
 import ./roles { RoleName }
 import ./stranding
 import ./weave
@@ -99,7 +100,7 @@ pub fn Circular.preview(self, role: Role, wanted: [Letter]) -> Preview {
 }
 
 // Why a save needs a custodian.
-pub type Concern = strands_passage | disturbs_team
+pub type Concern = strands_passage | releases_wording | disturbs_team
 
 type Plan {
   edits: List<Edit>,     // to the editor's copy
@@ -116,6 +117,9 @@ fn Circular.plan(self, role: Role, wanted: [Letter]) -> Plan {
 
   var concerns = List<Concern>()
   if not stranded.is_empty() { concerns.push(:strands_passage) }
+  if role is :team(_) and release.releases_wording(seen, wanted) {
+    concerns.push(:releases_wording)
+  }
 
   // An editor who reorders passages that they share with different teams can carry one past
   // something hidden. That changes a team's copy, though nothing in it was edited.

@@ -361,3 +361,17 @@ test "when two decisions race, just one is made" with scenarios {
     expect office.copy_of(office.custodian).1.contains("£100") == (statuses[1] == 204)
   })
 }
+
+test "it takes a custodian to release a passage" with scenarios {
+  with_server(() => {
+    office = Office(grades)
+    id = office.replace(office.finance, "⟦finance|£100⟧", "£100").text_at("id")
+    expect not office.press.get(office.path).contains("£100")
+    expect office.custodian.get("/held/{id}/review").json_at("concerns") == `["releases_wording"]`
+
+    expect office.decide(id, "keep").status() == 204
+    expect office.replace(office.custodian, "⟦hr|£200⟧", "£200").status() == 200
+    expect office.copy_of(office.press)
+      == (3, "Grade A gets £100.\nGrade B gets £200.\nLeave is unchanged.\n")
+  })
+}

@@ -1,0 +1,21 @@
+import ./samples { parsed }
+
+fn releases(before: Str, after: Str) -> Bool { releases_wording(parsed(before), parsed(after)) }
+
+test "taking the marks off wording, or adding a reader, releases it" {
+  full = "Up by ⟦finance|3.25%⟧ now."
+  expect releases(full, "Up by 3.25% now.")
+  expect releases(full, "3.25% is the rise.")
+  expect releases(full, "Up by ⟦finance|3⟧.25% now.")
+  expect releases(full, "Up by ⟦finance,hr|3.25%⟧ now.")
+  expect releases("⟦hr|the cut in ⟧the pay", "the cut in the pay")
+  expect releases("GBP⟦hr|300⟧", "GBP300")
+}
+
+test "editing, moving, deleting or narrowing a passage doesn't" {
+  full = "Up by ⟦finance,hr|the 3%⟧ in the year."
+  expect not releases(full, "Up by ⟦finance,hr|the 4%⟧ in the next year.")
+  expect not releases(full, "In the year, up by ⟦finance,hr|the 3%⟧, the most.")
+  expect not releases(full, "Up in the year.")
+  expect not releases(full, "Up by ⟦hr|the 3% in the year⟧.")
+}
