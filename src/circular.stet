@@ -1,7 +1,7 @@
 // One circular. Its text is private to this module, which only gives out a role's copy of it.
 import server/store
 import ./align { Edit }
-import ./letters { Letter, Role, max_teams, visible }
+import ./letters { Letter, Role, hidden, max_teams, visible }
 import ./markup
 import ./prose { Span }
 import ./release
@@ -58,6 +58,11 @@ pub fn Circular.copy_for(self, role: Role) -> List<Letter> { visible(@text, role
 
 // The same, as the text that is downloaded.
 pub fn Circular.text_for(self, role: Role) -> Text { markup.render(@copy_for(role), @teams) }
+
+// Whether the same letters are hidden from this role in both, in the same order.
+pub fn Circular.hides_the_same(self, other: Circular, role: Role) -> Bool {
+  hidden(@text, role) == hidden(other.text, role)
+}
 
 // The new team can read the public text, and no passage yet.
 pub fn Circular.share_with(edit self, team: RoleName) {

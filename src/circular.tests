@@ -1,4 +1,3 @@
-import ./letters { hidden }
 import ./samples { Piece, finance, hr, parsed, press, spelled, teams }
 
 fn drafted(text: [Letter]) -> Circular { Circular("Pay", teams, copy text) }

@@ -44,9 +44,29 @@ pub State is saved_state.Stored {
   // This runs after every change, whichever route made it. If a rule is broken, nothing is saved.
   fn rules(before: State, after: State, edit tx: Tx) {
     // A new table won't compile until it's listed here.
-    State { staff, circulars: _, history: _, held: _ } = after
+    State { staff, circulars, held, history: _ } = after
 
     by_administrator = staff.all_changes(before.staff, (_, _, _) => tx.role >= administrator_rank)
     tx.guard_rule("only the administrator gives out roles", by_administrator)
+
+    role_name = before.staff.get(tx.user_id)?.role
+    keeps_hidden = circulars.all_changes(before.circulars, (_, old_row, new_row) => {
+      role_name == roles.custodian or keeps_hidden_from(role_name, old_row, new_row)
+    })
+
+    tx.guard_rule("a team's change alters nothing that is hidden from it", keeps_hidden)
+
+    by_custodian = held.all_old_rows(before.held, save => {
+      role_name == roles.custodian and save.status is :waiting(_)
+    })
+
+    tx.guard_rule("a held save is decided once, by a custodian", by_custodian)
   }
+}
+
+// This is false for a change that adds or removes a circular, or by a team that it isn't shared
+// with.
+fn keeps_hidden_from(role_name: RoleName?, old_row: Circular?, new_row: Circular?) -> Bool {
+  (some(name), some(before), some(after)) = (role_name, old_row, new_row) else return false
+  before.role_named(name) is some(role) and after.hides_the_same(before, role)
 }
