@@ -1,6 +1,9 @@
 import tasks
+import server/access_test { Customer }
+import server/request_search
 import server/scenarios { anonymous, kill, start }
-import ./scene { Office, administrator, hire, log_in, try_draft, try_hire, try_log_in }
+import server/two_worlds
+import ./scene { Office, administrator, hire, log_in, save_at, try_draft, try_hire, try_log_in }
 
 fn with_server(steps: fn()) { scenarios.run(main, settings: administrator, steps) }
 
@@ -374,4 +377,112 @@ test "it takes a custodian to release a passage" with scenarios {
     expect office.copy_of(office.press)
       == (3, "Grade A gets £100.\nGrade B gets £200.\nLeave is unchanged.\n")
   })
+}
+
+// two_worlds can't make these requests up by itself.
+fn try_forbidden_writes(office: Office, held_id: Str) {
+  staff_id = try_log_in("fay", "fay password").text_at("id")
+  for client in [office.press, office.hr, anonymous()] {
+    status = if client.name == "guest" { 401 } else { 403 }
+    expect client.delete("/staff/{staff_id}").status() == status
+    expect client.post("/held/{held_id}/decision", `{"verdict":"keep","revision":1}`).status()
+      == status
+  }
+}
+
+// The next two run in two worlds. The outsiders then try every route, and the test fails if they're
+// sent anything different.
+test "outsiders can't tell that a passage was edited" with scenarios {
+  set_time_limit(5m)
+  two_worlds.run(with_server, worlds => {
+    office = Office(grades)
+    (_, stale) = office.copy_of(office.press)
+    _ = worlds.secretly(
+      owner: office.finance,
+      outsiders: [office.press, office.hr, anonymous()],
+      () => {
+        office.replace(office.finance, "£100⟧.", "£2,500 and a car⟧.⟦finance| Tell nobody.⟧")
+      },
+    )
+
+    expect office.replace(office.hr, "unchanged", "longer").status() == 200
+    expect office.save(office.press, 1, stale.replace("B gets", "B earns")).status() == 200
+    expect office.save(office.press, 1, stale.replace("unchanged", "shorter")).status() == 409
+    try_forbidden_writes(office, delete_grade_a(office))
+    worlds.also_get(["{office.path}/changes?after=1"])
+  })
+}
+
+test "outsiders can't tell what became of a stranded passage" with scenarios {
+  set_time_limit(5m)
+  two_worlds.run(with_server, worlds => {
+    office = Office(grades)
+    id = delete_grade_a(office)
+    _ = worlds.secretly_either(
+      owner: office.finance,
+      outsiders: [office.press, anonymous()],
+      () => office.decide(id, "keep"),
+      () => office.decide(id, "remove"),
+    )
+
+    try_forbidden_writes(office, id)
+  })
+}
+
+// This runs many times, with a crash, a power loss, a full disk or a failed sync at each step.
+test "whatever fails, an acknowledged save is kept, and a retry doesn't make it twice"
+    with scenarios {
+  set_time_limit(5m)
+  with_server(() => {
+    office = Office(grades)
+    edits = [(office.finance, "£100", "£100 a week"), (office.press, "Leave", "Sick Leave")]
+    texts = edits.map(((client, from, to)) => office.copy_of(client).1.replace(from, to))
+    replies = simulate(() => tasks.map_index(2, i => office.save(edits[i].0, 1, texts[i])))
+    for i, reply in replies {
+      if reply.end is :status(200) {
+        expect office.copy_of(office.custodian).1.contains(edits[i].2)
+      }
+    }
+
+    for i, text in texts { expect office.save(edits[i].0, 1, text).status() == 200 }
+    expect office.copy_of(office.custodian)
+      == (3, grades.replace("£100", "£100 a week").replace("Leave", "Sick Leave"))
+    expect office.custodian.get("{office.path}/changes").int_at("entries.size") == 3
+    expect office.press.get("{office.path}/changes").int_at("entries.size") == 2
+  })
+}
+
+// For the next two tests, a "customer" is a team with a circular of its own. They find each route
+// by themselves, and copy the requests that are sent here.
+fn set_up_team(name: Str) -> Customer {
+  (admin, editor, spare) = (log_in("admin"), hire(name, name), hire("{name}-spare", name))
+  text = "{name} gets ⟦custodian|£100⟧.\n{name} has ⟦{name}|leave⟧.\n"
+  path = "/circulars/{try_draft(admin, [name], text).text_at("id")}"
+  expect admin.post("{path}/teams", `{"team":"audit"}`).status() == 204
+
+  edited = "{name} gets .\n{name} has ⟦{name}|no leave⟧.\n"
+  expect save_at(editor, path, 1, edited).status() == 200
+  decided = save_at(editor, path, 2, "").text_at("id")
+  expect admin.post("/held/{decided}/decision", `{"verdict":"reject","revision":2}`).status() == 204
+  expect save_at(editor, path, 2, "Nothing").status() == 202
+
+  spare_id = try_log_in("{name}-spare", "{name}-spare password").text_at("id")
+  Customer {
+    people: [editor],
+    staff: [admin],
+    staff_only: [
+      "/staff/*", "POST /circulars", "/circulars/:id/teams", "/held/:id/review",
+      "/held/:id/decision",
+    ],
+    leavers: [(spare, admin.new_request("DELETE", "/staff/{spare_id}", ""))],
+  }
+}
+
+test "each route keeps one team out of another's circulars" with scenarios {
+  set_time_limit(5m)
+  access_test.run(with_server, set_up_team)
+}
+
+test "no sequence of requests breaks a rule" (seed: request_search.Seed) with scenarios {
+  request_search.run(with_server, seed, set_up_team)
 }

@@ -49,8 +49,12 @@ pub fn Office.copy_of(self, client: TestClient) -> (Int, Text) {
   (reply.int_at("revision"), reply.text_at("text"))
 }
 
+pub fn save_at(client: TestClient, path: Str, revision: Int, text: Str) -> Reply {
+  client.put(path, json.object().put("revision", revision).put("text", text).finish())
+}
+
 pub fn Office.save(self, client: TestClient, revision: Int, text: Str) -> Reply {
-  client.put(@path, json.object().put("revision", revision).put("text", text).finish())
+  save_at(client, @path, revision, text)
 }
 
 // Downloads the client's copy, replaces some of it, and sends it back.
