@@ -51,7 +51,11 @@ fn create(caller: SignedIn<Text>, request: Request, new: NewCircular) -> Respons
 }
 
 fn check_teams(teams: [RoleName]) {
-  error.check(teams.size <= max_teams, "A circular has at most 32 teams.", code: "bad_teams")
+  error.check(
+    teams.size <= max_teams,
+    "A circular has at most {max_teams} teams.",
+    code: "bad_teams",
+  )
   error.check(Set.of(teams).size == teams.size, "A team is named twice.", code: "bad_teams")
   error.check(not teams.has(roles.custodian), "Custodians aren't a team.", code: "bad_teams")
 }

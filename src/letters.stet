@@ -1,7 +1,8 @@
 // A circular's text is a list of letters, each of which says who may read it. A passage is a run of
 // letters that aren't for everyone.
 
-pub const max_teams = 32
+// The work of the largest save grows with the square of this.
+pub const max_teams = 16
 
 // A team's position in its circular's list of teams, which only grows.
 pub type Seat = Int where 0 <= it < max_teams
@@ -10,7 +11,7 @@ pub type Seat = Int where 0 <= it < max_teams
 pub type Role = custodian | team(Seat)
 
 // A set of teams, with a bit for each seat.
-pub type Teams = u32
+pub type Teams = u16
 
 // Custodians may read everything, so they aren't listed. `everyone` includes teams that are added
 // to the circular later.
@@ -19,7 +20,7 @@ pub type Readers = everyone | only(Teams)
 // Any character, including a space or a line break.
 pub data Letter { char: Char, readers: Readers = :everyone }
 
-pub fn team_at(seat: Seat) -> Teams { u32(1) << seat }
+pub fn team_at(seat: Seat) -> Teams { u16(1) << seat }
 
 pub fn Readers.include_any(self, teams: Teams) -> Bool {
   match self {

@@ -34,6 +34,6 @@ test "text without marks is left exactly as it is" (source: Text) {
 
 test "the last seat is a team like any other" {
   many: List<RoleName> = List.filled_by(letters.max_teams, seat => "t{seat}")
-  text = parse("a⟦t31|b⟧⟦t0|c⟧", many)
-  expect render(visible(text, :team(31)), many) == "a⟦t31|b⟧"
+  text = parse("a⟦t15|b⟧⟦t0|c⟧", many)
+  expect render(visible(text, :team(15)), many) == "a⟦t15|b⟧"
 }
