@@ -42,6 +42,8 @@ pub fn Circular.name_of(self, role: Role) -> RoleName {
 pub fn Circular.revision(self, role: Role) -> Revision { @revisions[index_of(role)] }
 
 fn index_of(role: Role) -> Size {
+  claim role_at(result) == role
+
   match role {
     :custodian => 0
     :team(seat) => seat + 1
@@ -54,10 +56,22 @@ fn role_at(index: Size) -> Role {
 
 pub fn Circular.all_roles(self) -> List<Role> { List.filled_by(@revisions.size, role_at) }
 
-pub fn Circular.copy_for(self, role: Role) -> List<Letter> { visible(@text, role) }
+pub fn Circular.copy_for(self, role: Role) -> List<Letter> {
+  claim every letter in result { role.sees(letter) }
+  claim result.size == @text.count(letter => role.sees(letter))
+
+  visible(@text, role)
+}
 
 // The same, as the text that is downloaded.
 pub fn Circular.text_for(self, role: Role) -> Text { markup.render(@copy_for(role), @teams) }
+
+// What is hidden from a role makes no difference to its download.
+pub proof fn download_ignores_hidden(one: Circular, other: Circular, role: Role) {
+  require one.teams == other.teams and visible(one.text, role) == visible(other.text, role)
+
+  claim one.text_for(role) == other.text_for(role)
+}
 
 // Whether the same letters are hidden from this role in both, in the same order.
 pub fn Circular.hides_the_same(self, other: Circular, role: Role) -> Bool {
@@ -76,6 +90,18 @@ pub fn Circular.share_with(edit self, team: RoleName) {
 pub fn Circular.save(edit self, role: Role, wanted: [Letter]) -> Bool {
   require wanted.all(letter => role.sees(letter))
 
+  claim hidden(@text, role) == hidden(old @text, role)
+  claim if result { visible(@text, role) == wanted } else { identical(self, old self) }
+  claim counts_revisions(old self, self)
+
+  // An edit confined to what another role can't read leaves its copy and its revision alone.
+  claim every index in 0..@revisions.size {
+    if visible(wanted, role_at(index)) == visible(visible(old @text, role), role_at(index)) {
+      visible(@text, role_at(index)) == visible(old @text, role_at(index))
+        and @revisions[index] == (old @revisions)[index]
+    }
+  }
+
   plan = @plan(role, wanted)
   if not plan.concerns.is_empty() { return false }
   @revise(plan.text)
@@ -85,6 +111,10 @@ pub fn Circular.save(edit self, role: Role, wanted: [Letter]) -> Bool {
 // Makes a save that a custodian has accepted.
 pub fn Circular.accept(edit self, role: Role, wanted: [Letter], removes_stranded: Bool) {
   require wanted.all(letter => role.sees(letter))
+
+  claim removes_stranded or hidden(@text, role) == hidden(old @text, role)
+  claim visible(@text, role) == wanted
+  claim counts_revisions(old self, self)
 
   plan = @plan(role, wanted)
   if removes_stranded {
@@ -142,8 +172,22 @@ fn woven(text: [Letter], role: Role, edits: [Edit], wanted: [Letter]) -> List<Le
   after
 }
 
+// Each role's revision goes up by one if its copy changed, and otherwise stays as it was.
+spec fn counts_revisions(before: Circular, after: Circular) -> Bool {
+  after.revisions.size == before.revisions.size and every index in 0..before.revisions.size {
+    after.revisions[index] - before.revisions[index]
+      == if visible(after.text, role_at(index)) == visible(before.text, role_at(index)) {
+        0
+      } else {
+        1
+      }
+  }
+}
+
 // The only way that the text changes.
 fn Circular.revise(edit self, take text: List<Letter>) {
+  claim @text == old text and counts_revisions(old self, self)
+
   for index in 0..@revisions.size {
     if not is_same_for(role_at(index), @text, text) { @revisions[index] += 1 }
   }

@@ -30,6 +30,12 @@ pub fn Readers.include_any(self, teams: Teams) -> Bool {
 }
 
 pub fn Role.sees(self, letter: Letter) -> Bool {
+  // A passage is hidden from just the teams that it doesn't list.
+  claim result == match (self, letter.readers) {
+    (:team(seat), :only(listed)) => ((listed >> seat) & 1) == 1
+    else => true
+  }
+
   match self {
     :custodian => true
     :team(seat) => letter.readers.include_any(team_at(seat))

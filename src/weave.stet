@@ -18,6 +18,14 @@ pub fn text_after(steps: [Step]) -> List<Letter> {
 
 // The edits' positions count only the letters that the role sees.
 pub fn weave(text: [Letter], role: Role, edits: [Edit]) -> List<Step> {
+  require edits.all(change => change.added.all(letter => role.sees(letter)))
+
+  // Whatever the edits are, the old letters all come in their old order, so each hidden one has the
+  // same surviving text before and after it. And no hidden letter is removed or added.
+  claim text_before(result) == text
+  claim every step in result { step.fate is :kept or role.sees(step.letter) }
+  claim letters.hidden(text_after(result), role) == letters.hidden(text, role)
+
   seen = letters.visible(text, role)
   var steps = List<Step>(), position: Size = 0, next: Size = 0
   for letter in text {
@@ -34,7 +42,16 @@ pub fn weave(text: [Letter], role: Role, edits: [Edit]) -> List<Step> {
   }
 
   for change in edits[next..] { steps.append(additions(change)) }
+  proof hidden_letters_stay(steps, role)
   steps
+}
+
+proof fn hidden_letters_stay(steps: [Step], role: Role) {
+  require every step in steps { step.fate is :kept or role.sees(step.letter) }
+
+  claim letters.hidden(text_after(steps), role) == letters.hidden(text_before(steps), role)
+
+  if not steps.is_empty() { hidden_letters_stay(steps[..steps.size - 1], role) }
 }
 
 fn additions(change: Edit) -> List<Step> {
