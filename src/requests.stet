@@ -11,8 +11,8 @@ import ./roles { RoleName }
 pub const max_copy_size = 200_000
 
 // For the routes that work through a whole circular. Other people's saves can take a copy well past
-// max_copy_size, and it still has to be sent back whole. The slowest save that test/largest.py
-// finds takes under 3 s.
+// max_copy_size, and it still has to be sent back whole. The slowest save that slow/extremes.py
+// finds takes about 3 s.
 pub const whole_circular = http.Options { max_body: 32 << 20, cpu: 15s, memory: 1 << 30 }
 
 pub fn check_growth(size_before: Int, size_after: Int) {
