@@ -1,3 +1,95 @@
 # Circular with hidden passages
 
-An HTTP service where staff edit the parts of a pay circular that they may see. SPEC.md describes it.
+An HTTP service where staff edit a pay circular that has confidential figures and paragraphs in it.
+Each editor downloads the text that their team may read, changes it freely and sends it back whole.
+The service merges that around what is hidden from them, and asks a custodian when it can't.
+
+## Running it
+
+    stet build
+    ADMIN_NAME=admin ADMIN_PASSWORD='a long password' tmp/main
+
+It listens on `HOST` and `PORT` (127.0.0.1:8080), and keeps its data in `DATA` (data/). The
+administrator makes the accounts, and is also the first custodian. In another shell:
+
+```sh
+api() { curl -s -H "Authorization: Bearer $1" -X "$2" "127.0.0.1:8080$3" ${4:+--json "$4"}; echo; }
+field() { sed "s/.*\"$1\":\"\([^\"]*\)\".*/\1/"; }
+log_in() { curl -s 127.0.0.1:8080/login --json "{\"name\":\"$1\",\"password\":\"$2\"}" | field token; }
+
+admin=$(log_in admin 'a long password')
+api $admin POST /staff '{"name":"pat","password":"another password","role":"press"}'
+pat=$(log_in pat 'another password')
+id=$(api $admin POST /circulars '{"title":"Pay 2027","teams":["finance","press"],
+  "text":"Pay rises by ⟦finance|3%⟧ from April.\nLeave is unchanged.\n"}' | field id)
+
+api $pat GET /circulars/$id      # Pay rises by  from April.
+api $pat PUT /circulars/$id '{"revision":1,"text":"Pay rises by  from May.\nLeave is unchanged.\n"}'
+api $admin GET /circulars/$id    # Pay rises by ⟦finance|3%⟧ from May.
+
+held=$(api $pat PUT /circulars/$id '{"revision":2,"text":"Leave is unchanged.\n"}' | field id)
+api $admin GET /held/$held/review
+api $admin POST /held/$held/decision '{"verdict":"remove","revision":2}'
+api $pat GET "/circulars/$id/changes?after=1"
+```
+
+## How it works
+
+**Roles.** Each person is a `custodian`, who sees everything, or belongs to one team. A team sees the
+circulars that are shared with it. Each role numbers the revisions of its own copy, from 1.
+
+**Passages.** `⟦finance,hr|wording⟧` may be read by those teams, and `⟦custodian|wording⟧` by no team.
+Readers see the marks, and everyone else sees nothing in its place. To hide or release something, add
+or remove the marks and save. Only these two brackets are marks, so `[[…]]` is public text.
+
+**Saving.** Name the revision that you downloaded. If others have saved since, their changes are
+merged with yours. Changes conflict if they overlap or touch, or are to one word or figure.
+
+**A save is held** whole, until a custodian decides, if it would:
+- strand hidden material, by removing the characters on both sides of it, or every word of its
+  clause, sentence or line. A hidden paragraph is stranded when the sentences on both sides of it
+  go. Moving text counts as removing it.
+- show a passage's words to more readers, unless a custodian is the one saving.
+- reorder another team's copy without editing any of it.
+
+| Route | Who | What it does |
+|-|-|-|
+| `POST /login`, `/logout`, `/password` | anyone with an account | `{name, password}` gives a `token`. `/password` takes `{old_password, new_password}` |
+| `GET`, `POST /staff` | administrator | Lists staff, or adds `{name, password, role}` |
+| `PUT`, `DELETE /staff/:id` | administrator | Sets `{role}`, or removes them |
+| `POST /circulars` | custodian | Drafts `{title, teams, text}` |
+| `POST /circulars/:id/teams` | custodian | Shares it with `{team}` |
+| `GET /circulars` | staff | Lists your circulars, 100 at a time. Pass `next` as `?from=` |
+| `GET /circulars/:id` | staff | Your `text` and `revision` |
+| `PUT /circulars/:id` | staff | Saves `{revision, text}`. 200 has your new copy, 202 the held save's `id`, and 409 `conflict` the lines that clash and your current copy |
+| `GET /circulars/:id/changes?after=N` | staff | The next 200 `entries` of your role's feed, and a `patch` from revision N to the latest. Its `{at, remove, insert}` count UTF-8 bytes of revision N |
+| `GET /held`, `/held/:id` | its author, custodian | The saves that wait, paged like circulars, or one save's status |
+| `GET /held/:id/review` | custodian | Why it's held, what is stranded, and the text that it would give |
+| `POST /held/:id/decision` | custodian | `{verdict, revision}`, with the review's revision. `keep` and `remove` accept the save, and keep or remove what is stranded. `reject` drops it |
+
+A circular has at most 16 teams, a save can't grow its copy past 200,000 bytes, and an editor may have
+20 saves waiting. You can save from, or get a patch from, any of your role's last 1,000 revisions.
+
+## What is proved, and what is tested
+
+These are about the stored circular. That each route passes it the caller's own role and text is
+only tested.
+
+**Proved:**
+- Saving a copy leaves the hidden characters as they were, in their order and with their readers. So
+  does a custodian's `keep`. A save that is held leaves the circular unchanged.
+- A download is made from just the characters that its role may read.
+- A save moves a role's revision number by one if it changes that role's copy, and otherwise not at all.
+- A hidden character keeps its order with every character that the edits keep. Working out the edits
+  from the two texts is only tested.
+
+**Checked on every save,** with a proof that no save gets past the check:
+- The editor ends up with exactly the copy that they sent, once it's merged with later saves.
+- An edit confined to what another role can't read leaves that role's text and revision alone.
+
+**Only tested:** which saves are held, merging and conflicts, reading and writing the marks, the feed,
+who may call each route, and that saves survive crashes and races. That no reply has hidden wording is
+tested by running the server with and without a secret edit, and comparing what outsiders get from
+every route. Response times aren't compared.
+
+Nothing can stop someone who knows a secret from typing it into the public text.
