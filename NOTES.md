@@ -28,6 +28,8 @@
 - Marks come back tidied: readers in the circular's order, neighbors joined, and empty passages dropped.
 - Text that is typed exactly where something is hidden goes before it, unless it begins with a line
   break, closing punctuation or a space within a sentence, or is joined to the word that follows.
+- A row that is overwritten with one much like it counts as edited, and keeps its hidden figure. The
+  service sees only the two texts, so it can't tell that from a new row.
 - If two people make the same edit, it's made once. It's a conflict if one deleted what the other moved.
 - Sending a held copy again gives the same held save. Its author is told only whether it was accepted
   or rejected, and by whom.

@@ -48,7 +48,7 @@ merged with yours. Changes conflict if they overlap or touch, or are to one word
 **A save is held** whole, until a custodian decides, if it would:
 - strand hidden material, by removing the characters on both sides of it, or every word of its
   clause, sentence or line. A hidden paragraph is stranded when the sentences on both sides of it
-  go. Moving text counts as removing it.
+  go. Moving text counts as removing it, and so does swapping two rows' labels.
 - show a passage's words to more readers, unless a custodian is the one saving.
 - reorder another team's copy without editing any of it.
 

@@ -19,15 +19,18 @@ pub fn edits(before: [Letter], after: [Letter]) -> List<Edit> {
     .flat_map(region => unmatched(before, after, region, prose.sentences))
   moved = moved_sentences(before, after, rewritten)
 
+  by_words = rewritten.map(region => unmatched(before, after, region, prose.tokens))
+  renamings = Set.of(by_words.flat_map(parts => renamings_in(before, after, parts)))
+
   // If two rows that look alike change places, matching their words would swap their labels and
-  // leave their hidden figures behind. So a region that a sentence leaves or enters is one edit.
-  regions = rewritten.flat_map(region => {
-    if has_any(before, region.before, moved) or has_any(after, region.after, moved) {
-      [region]
-    } else {
-      unmatched(before, after, region, prose.tokens)
-    }
-  })
+  // leave their hidden figures behind. So a region is one edit if a sentence leaves or enters it,
+  // or if it trades a word with another place, as rows do that were edited as well as moved.
+  var regions = List<Region>()
+  for i, region in rewritten {
+    is_move = has_any(before, region.before, moved) or has_any(after, region.after, moved)
+    is_trade = renamings_in(before, after, by_words[i]).any(it => renamings.has(it.reversed()))
+    if is_move or is_trade { regions.push(region) } else { regions.extend(by_words[i]) }
+  }
 
   regions.map(region => edit_of(before, after, region))
 }
@@ -131,6 +134,19 @@ fn moved_sentences(before: [Letter], after: [Letter], regions: [Region]) -> Set<
 
 fn has_any(text: [Letter], span: Span, sentences: Set<List<Letter>>) -> Bool {
   sentences_in(text, span).any(sentence => sentences.has(sentence))
+}
+
+// The first word that an edit removes, and the first that it puts there instead.
+data Renaming { from: List<Letter>, to: List<Letter> }
+
+fn Renaming.reversed(self) -> Renaming { Renaming { from: @to, to: @from } }
+
+fn renamings_in(before: [Letter], after: [Letter], regions: [Region]) -> List<Renaming> {
+  regions.filter_map(region => {
+    (removed, added) = (prose.words(region.before.of(before)), prose.words(region.after.of(after)))
+    renaming = Renaming { from: try removed.first(), to: try added.first() }
+    if renaming.from == renaming.to { none } else { renaming }
+  })
 }
 
 // Keeps the white space that both sides begin or end with.

@@ -45,6 +45,15 @@ test "rows that change places don't swap their figures" {
   expect lost("Grade A: ⟦hr|1⟧\nGrade B: ⟦hr|2⟧\n", "Grade B: \nGrade A: \n") == "1"
 }
 
+test "nor do rows that are edited as they change places" {
+  full = "Grade A | 25,000 | ⟦hr|1⟧\nGrade B | 31,000 | ⟦hr|2⟧\nGrade C | 40,000 | ⟦hr|3⟧\n"
+  expect lost(full, "Grade B | 31,500 | \nGrade A | 25,500 | \nGrade C | 40,000 | \n") == "12"
+  expect lost(full, "Grade C | 40,500 | \nGrade B | 31,000 | \nGrade A | 25,500 | \n") == "13"
+
+  // Each grade moving up to the next one's salary is an ordinary edit.
+  expect lost(full, "Grade A | 31,000 | \nGrade B | 40,000 | \nGrade C | 45,000 | \n") == ""
+}
+
 test "a hidden paragraph needs one of its neighbors" {
   full = "One.\n⟦hr|Secret.\n⟧Two.\nThree.\n"
   expect lost(full, "Two.\nThree.\n") == ""
