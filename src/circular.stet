@@ -94,6 +94,12 @@ pub fn Circular.save(edit self, role: Role, wanted: [Letter]) -> Bool {
   claim if result { visible(@text, role) == wanted } else { identical(self, old self) }
   claim counts_revisions(old self, self)
 
+  // So what weave claims about the places of hidden letters holds for the stored text.
+  spec sent_edits = align.edits(visible(old @text, role), wanted)
+  claim if result {
+    @text == weave.text_after(weave.weave(old @text, role, sent_edits))
+  }
+
   // An edit confined to what another role can't read leaves its copy and its revision alone.
   claim every index in 0..@revisions.size {
     if visible(wanted, role_at(index)) == visible(visible(old @text, role), role_at(index)) {

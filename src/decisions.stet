@@ -102,6 +102,8 @@ fn decide(caller: SignedIn<Text>, request: Request, id: Str, decision: Decision)
     }
 
     var circular = copy case.circular
+
+    // allow(slow-guard): One more pass over the copy is little beside the save itself.
     circular.accept(case.role, wanted, removes_stranded: decision.verdict is :remove)
     state.put_circular(case.save.circular, circular, case.save.author, tx.now)
     state.held.put(id, HeldSave { ..case.save, status: :accepted(custodian.name) })

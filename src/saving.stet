@@ -43,6 +43,8 @@ fn save(caller: SignedIn<Text>, request: Request, id: Str, sent: EditedCopy) -> 
 
     requests.check_growth(proposal.base.size, proposal.text.size)
     var circular = copy visit.circular
+
+    // allow(slow-guard): One more pass over the copy is little beside the save itself.
     if not circular.save(visit.role, wanted) {
       held_id = hold(edit state, new_id, HeldSave {
         circular: id,
