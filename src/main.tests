@@ -1,8 +1,10 @@
 import tasks
 import server/access_test { Customer }
 import server/request_search
-import server/scenarios { anonymous, kill, start }
+import server/scenarios { Reply, anonymous, kill, start }
 import server/two_worlds
+import ./letters
+import ./samples
 import ./scene { Office, administrator, hire, log_in, save_at, try_draft, try_hire, try_log_in }
 
 fn with_server(steps: fn()) { scenarios.run(main, settings: administrator, steps) }
@@ -376,6 +378,96 @@ test "it takes a custodian to release a passage" with scenarios {
     expect office.replace(office.custodian, "⟦hr|£200⟧", "£200").status() == 200
     expect office.copy_of(office.press)
       == (3, "Grade A gets £100.\nGrade B gets £200.\nLeave is unchanged.\n")
+  })
+}
+
+const pay_table = """
+  Grade A: ⟦finance|£21,000⟧ a year
+  Grade B: ⟦finance|£25,500⟧ a year
+  Grade C: ⟦finance|£31,200⟧ a year
+
+  """
+
+const allowances = """
+  1. The London allowance is ⟦finance|£4,100⟧ a year.
+  2. Overtime is paid at ⟦finance|£19⟧ an hour.
+  3. Send questions to the pay office.
+
+  """
+
+// Expects that a save was held, and returns what its review lists as stranded, as JSON.
+fn stranded_by(office: Office, reply: Reply) -> Text {
+  expect reply.status() == 202
+  office.custodian.get("/held/{reply.text_at("id")}/review").json_at("stranded")
+}
+
+test "rows that are reordered and reworded are held, and nothing changes" with scenarios {
+  with_server(() => {
+    office = Office(pay_table)
+    everyone = [office.custodian, office.finance, office.hr, office.press]
+    before = everyone.map(client => office.copy_of(client))
+    reply = office.save(office.press, 1, "Band C:  a year\nBand B:  a year\nBand A:  a year\n")
+    expect reply.status() == 202
+    expect everyone.map(client => office.copy_of(client)) == before
+  })
+}
+
+test "a row that is dropped from a reworded table strands its figure" with scenarios {
+  with_server(() => {
+    office = Office(pay_table)
+    rows = "Grade B:  per annum\nGrade C:  per annum\nGrade D:  per annum\n"
+    expect stranded_by(office, office.save(office.press, 1, rows)).contains("£21,000")
+  })
+}
+
+test "a row that gets a new label keeps its figure only if a custodian says so" with scenarios {
+  with_server(() => {
+    office = Office(pay_table)
+    reply = office.replace(office.press, "Grade B", "Grade X")
+    expect stranded_by(office, reply) == `["⟦finance|£25,500⟧"]`
+    expect office.decide(reply.text_at("id"), "keep").status() == 204
+    expect office.copy_of(office.finance) == (2, pay_table.replace("Grade B", "Grade X"))
+  })
+}
+
+test "a paragraph that is replaced by another strands its figure" with scenarios {
+  with_server(() => {
+    office = Office(allowances)
+    reply =
+      office.replace(office.press, "Overtime is paid at  an hour", "Parking is free at all sites")
+    expect stranded_by(office, reply) == `["⟦finance|£19⟧"]`
+  })
+}
+
+test "losing exactly half of a sentence's own words strands its figure" with scenarios {
+  with_server(() => {
+    office = Office("Mileage is repaid at ⟦finance|45p⟧.\n")
+    expect office.save(office.press, 1, "Mileage was paid at .\n").status() == 202
+    expect office.save(office.press, 1, "Mileage was repaid at .\n").status() == 200
+  })
+}
+
+const points = """
+  Point 1 | 21,000 | 23,000 | ⟦finance|£900⟧
+  Point 2 | 24,000 | 26,000 | ⟦finance|£950⟧
+
+  """
+
+test "a rewording that keeps most own words is saved at once" with scenarios {
+  per_annum = pay_table.replace("a year", "per annum")
+  raised = points.replace("21", "22").replace("23", "25").replace("24", "27").replace("26", "28")
+  (before, after) = each(
+    (copy pay_table, per_annum.replace("Grade", "Band")),
+    (copy pay_table, per_annum.replace("Grade B", "Grade A2:  per annum\nGrade B")),
+    (copy allowances, allowances.replace("an hour", "per shift")),
+    (copy points, raised),
+  )
+
+  with_server(() => {
+    office = Office(before)
+    sent = samples.shown(letters.visible(samples.parsed(after), samples.press))
+    expect office.save(office.press, 1, sent).status() == 200
+    expect office.copy_of(office.finance) == (2, after)
   })
 }
 
