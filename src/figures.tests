@@ -1,0 +1,132 @@
+// Draws the saves that could put a hidden figure against the wrong words. These tests read only the
+// text that results, and share no code with the rule that they check.
+import ./circular { Circular }
+import ./letters
+import ./samples { finance, parsed, press, teams }
+
+// Press sends back its share of `after`. Returns what finance then reads, or none if it's held.
+fn saved(before: Str, after: Str) -> Text? {
+  var circular = Circular("Pay", teams, parsed(before))
+  if not circular.save(press, letters.visible(parsed(after), press)) { return none }
+  circular.text_for(finance)
+}
+
+// The public words of the line that has this figure.
+fn words_beside(figure: Str, text: Str) -> List<Text> {
+  line = text.lines().first_where(it => it.contains(figure)) else panic("a figure is gone")
+  public = samples.shown(letters.visible(parsed(line), press))
+  public.split_in(ascii_set(" :|.")).map(word => "{word}")
+}
+
+table Label | spelling: Str {
+  a         | "A"
+  b         | "B"
+  a2        | "A2"
+  seven     | "7"
+  seventeen | "17"
+  senior    | "Senior"
+}
+
+// A row, with @ for its label and # for its figure.
+table Wording | pattern: Str {
+  grade       | "Grade @: # a year"
+  band        | "Band @: # per annum"
+  short       | "Grade @: #"
+  columns     | "| Level @ | # | gross |"
+  sentence    | "Staff in grade @ get # each year."
+  pay_for     | "Pay of # for grade @"
+  goes_to     | "Salary of # goes to band @."
+}
+
+fn rows(labels: [Label], wording: Wording) -> Text {
+  row = wording.pattern.replace("#", "⟦finance|pay@⟧") + "\n"
+  labels.map(label => row.replace("@", label.spelling)).join("")
+}
+
+type Labels = List<Label> where it.size <= 6
+
+test "however rows are added, dropped, reordered and reworded, a figure stays with its label" (
+  old_labels: Labels,
+  new_labels: Labels,
+) {
+  labels = Set.of(old_labels).keys()
+  for from in Wording.all {
+    for to in Wording.all {
+      text = saved("Rates\n" + rows(labels, from), "Rates\n" + rows(new_labels, to)) else continue
+
+      // In a table of one row, nothing shows which word is the label.
+      for label in labels.filter(_ => labels.size > 1) {
+        expect words_beside("pay{label.spelling}⟧", text).has(label.spelling)
+      }
+    }
+  }
+}
+
+table Word | spelling: Str {
+  pay      | "pay"
+  capital  | "Pay"
+  rate     | "rate"
+  at       | "at"
+  hour     | "hour"
+  b2       | "B2"
+  cafe     | "café"
+  seven    | "7"
+  twelve   | "12"
+}
+
+type Words = List<Word> where it.size <= 4
+type Edited = List<(Word, Bool)> where 1 <= it.size <= 4
+
+fn spelled(words: [Word]) -> Text { words.map(word => "{word.spelling} ").join("") }
+
+// Each word whose Bool is true becomes `pattern`, with the old word in place of any @.
+fn reworded(words: [(Word, Bool)], pattern: Str) -> Text {
+  words.map(it => (if it.1 { pattern } else { "@" }).replace("@", it.0.spelling)).join(" ")
+}
+
+fn own_words(sentence: [Word], neighbors: [Word]) -> List<Word> {
+  own = Set.of(sentence).keys().filter(word => not neighbors.has(word))
+  lettered = own.filter(word => word is not :seven | :twelve)
+  if lettered.is_empty() { copy own.first_items(1) } else { lettered }
+}
+
+test "replacing words is held just when half or more of the sentence's own words go" (
+  previous: Words,
+  head: Edited,
+  tail: Edited,
+  next: Words,
+) {
+  kept = (head + tail).filter(it => not it.1).map(it => it.0)
+  own = own_words((head + tail).map(it => it.0), previous + next)
+  lost = own.count(word => not kept.has(word))
+  is_held = if own.is_empty() { kept.is_empty() } else { 2 * lost >= own.size }
+
+  // The rule for a sentence with no own words is about letters, which a longer word keeps.
+  patterns: List<Str> = if own.is_empty() { ["new"] } else { ["new", "@0", "x@"] }
+  for (first_break, second_break) in [(" ", " "), ("\n\n", "\n\n"), ("\n7. ", "\n12. ")] {
+    texts = (["@"] + patterns).map(pattern => {
+      sentence = "{reworded(head, pattern)} ⟦finance|£1⟧ {reworded(tail, pattern)}!"
+      "{spelled(previous)}first.{first_break}{sentence}{second_break}{spelled(next)}last.\n"
+    })
+
+    for after in texts[1..] {
+      expect saved(texts[0], after) == if is_held { none } else { after }
+    }
+  }
+}
+
+test "whatever replaces a paragraph, a figure stays only with most of its own words" (
+  head: Words,
+  tail: Words,
+  paragraphs: List<(Words, Words)>,
+) {
+  before = "First.\n{spelled(head)}due ⟦finance|£1⟧ {spelled(tail)}now.\nLast.\n"
+  added = paragraphs.map(((one, other)) => "{spelled(one)} {spelled(other)}now.\n").join("")
+  text = saved(before, "First.\n{added}Last.\n") else return
+
+  own = own_words(head + tail, [])
+      .filter(word => word is not :seven | :twelve)
+      .map(word => "{word.spelling}")
+    + ["due", "now"]
+  expect 2 * own.count(word => words_beside("£1", text).has(word)) > own.size
+}
