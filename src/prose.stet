@@ -22,9 +22,11 @@ pub fn is_in_word(letter: Letter) -> Bool { kind_of(letter) is :alphabetic | :di
 
 pub fn ends_sentence(letter: Letter) -> Bool { letter.char is '.' | '!' | '?' }
 
+pub fn starts_line(text: [Letter], at: Size) -> Bool { at == 0 or text[at - 1].char == '\n' }
+
 // Each line begins a sentence, so that a heading or a table's row counts as one.
 pub fn starts_sentence(text: [Letter], at: Size) -> Bool {
-  if at == 0 or text[at - 1].char == '\n' { return true }
+  if starts_line(text, at) { return true }
   at >= 2 and text[at - 1].char == ' ' and ends_sentence(text[at - 2])
 }
 
@@ -47,14 +49,14 @@ pub fn sentences(text: [Letter], within: Span) -> List<Span> {
   found
 }
 
-fn trimmed(text: [Letter], span: Span) -> Span {
+pub fn trimmed(text: [Letter], span: Span) -> Span {
   var start = span.start, end = span.end
   while start < end and text[start].char.is_space() { start += 1 }
   while start < end and text[end - 1].char.is_space() { end -= 1 }
   Span { start, end }
 }
 
-fn is_only_number(text: [Letter]) -> Bool {
+pub fn is_only_number(text: [Letter]) -> Bool {
   text.all(letter => letter.char.is_digit() or letter.char == '.')
 }
 
