@@ -1,13 +1,10 @@
 # Notes
 
 ## Open questions
-- **May an editor learn that something is hidden?** A save that would strand a hidden passage waits
-  for a custodian, and its editor is told that it waits. So they can learn that something hidden lies
-  in what they deleted, and by trying smaller deletions, where. They never learn its wording, its
-  length or its readers, and custodians see each try that is held. The other reading is to apply the
-  deletion at once and ask afterward, which would show the other teams a broken circular meanwhile.
-- **What counts as stranded?** The spec doesn't say. README.md gives the rule that was chosen, which
-  asks a custodian when in doubt.
+- **Should rewording every row be saved at once, even where it deletes around the figures?** The
+  owner asks for that, and also that what was held before is still held. Those clash when a rewording
+  removes the characters on both sides of each figure, as from `Grade A (…)` to `Grade A: …`, or every
+  word of its clause, or when it swaps two words. Such a save is held, by rule 4.
 
 ## What must always hold
 1. Saving my copy never alters, removes or reorders a character that is hidden from me.
@@ -17,6 +14,12 @@
 4. Hidden passages keep their place among the text that survives. A deletion that would strand one
    changes nothing until a custodian decides.
 5. A save that is accepted is kept, and never silently undoes someone else's.
+6. A figure never stays in a sentence that has lost half or more of its own words, unless a custodian
+   decides so.
+7. Rewording every row of a table in the same way, with its labels left alone, is saved at once, and
+   each figure stays with its label. The open question has the exception.
+8. Whether my save is held never depends on the wording that is hidden from me. I may learn that it's
+   held, and so that something hidden lies there, but never its wording, length or readers.
 
 ## Other rules
 - To an outsider, hiding public text looks like deleting it, and counts as a revision of their copy.
@@ -28,8 +31,14 @@
 - Marks come back tidied: readers in the circular's order, neighbors joined, and empty passages dropped.
 - Text that is typed exactly where something is hidden goes before it, unless it begins with a line
   break, closing punctuation or a space within a sentence, or is joined to the word that follows.
-- A row that is overwritten with one much like it counts as edited, and keeps its hidden figure. The
-  service sees only the two texts, so it can't tell that from a new row.
+- An own word that is used twice in its sentence is lost only if both uses go. Changing who may read
+  a word replaces it.
+- A sentence ends at a line break, or at `.`, `!` or `?` and a space. For own words, a line of dots
+  doesn't end one, a line with no words isn't one, and "2.1." and "2)" are paragraph numbers too.
+- Splitting a sentence is held if the figure's part has half of the own words or fewer. But a row,
+  which is a whole line with no full stop, may gain one, as in "approx.".
+- A hidden sentence with a space on each side, in the middle of a line, counts as inside the sentence
+  after it. To the editor it looks just like a figure that begins that sentence.
 - If two people make the same edit, it's made once. It's a conflict if one deleted what the other moved.
 - Sending a held copy again gives the same held save. Its author is told only whether it was accepted
   or rejected, and by whom.

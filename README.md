@@ -49,8 +49,31 @@ merged with yours. Changes conflict if they overlap or touch, or are to one word
 - strand hidden material, by removing the characters on both sides of it, or every word of its
   clause, sentence or line. A hidden paragraph is stranded when the sentences on both sides of it
   go. Moving text counts as removing it, and so does swapping two rows' labels.
+- strand the hidden material inside a sentence, by removing half or more of its own words.
 - show a passage's words to more readers, unless a custodian is the one saving.
 - reorder another team's copy without editing any of it.
+
+**A sentence's own words** are the distinct words in it that neither the sentence before it nor the
+one after it has, in the editor's copy before the save. In a table, they're usually a row's label.
+- A row is a sentence, and a paragraph's number such as "2." is no part of any.
+- A word is a run of letters and digits, and case matters. Words that are all digits are left out,
+  unless the sentence has no other own word. Then the first of them is its only one.
+- Replacing a word or moving it counts as removing it. So does leaving it in another sentence than
+  the figure.
+
+So changing "Grade B" to "Grade X" is held, even if it's harmless, and changing "Grade" to "Band" in
+every row isn't.
+
+**What this can still miss.** The service sees two texts, and not what the editor meant. These can be
+saved at once, and leave a figure against the wrong words:
+- Changing fewer than half of the own words, even the one that matters, as from "The London allowance
+  is" to "The Leeds allowance is". Several small saves can replace a whole sentence that way.
+- Changing a number in a sentence that has other own words, as from "Clerk, point 1" to "Clerk, point
+  2", or any number but the first in one that hasn't.
+- Changing a word that a neighbor has too, or a sentence that has no own words.
+- Changing what a figure means from outside its sentence, as in a table's heading.
+- Rewording next to a figure that looks like a hidden paragraph: one that has a line to itself, comes
+  after a full stop (`p.a. ⟦finance|£900⟧`), or touches a sentence's first word (`⟦finance|£900 ⟧is due`).
 
 | Route | Who | What it does |
 |-|-|-|

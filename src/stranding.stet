@@ -1,27 +1,48 @@
 // Finds the hidden material that an edit would leave without the text that it belongs to.
 //
-// The editor learns whether there is any. So `Survey` is given only what they can see, and never
-// the hidden wording.
+// The editor learns whether there is any. So `Survey` and `Rewording` are given only what they can
+// see, and never the hidden wording.
 import ./align { Edit }
 import ./letters { Letter, Role }
 import ./prose { Span }
+import ./rewording { Rewording }
+import ./weave { Step }
 
 // Returns the runs of hidden letters that these edits strand, as positions in the full text.
 pub fn stranded(text: [Letter], role: Role, edits: [Edit]) -> List<Span> {
-  survey = Survey(letters.visible(text, role), edits)
-  var found = List<Span>(), run_start: Size = 0, gap: Size = 0
-  for at in 0..=text.size {
-    if at < text.size and not role.sees(text[at]) { continue }
-    if run_start < at and survey.strands(gap) { found.push(Span { start: run_start, end: at }) }
-    run_start = at + 1
-    gap += 1
-  }
+  if text.all(letter => role.sees(letter)) { return [] }
 
-  found
+  steps = weave.weave(text, role, edits)
+  survey = Survey(letters.visible(text, role), edits)
+  rewording = Rewording(steps.filter(step => role.sees(step.letter)))
+  hidden_runs(steps, role)
+    .filter(run => survey.strands(run.gap) or rewording.strands(run.gap, run.new_gap))
+    .map(run => run.span)
 }
 
-// A sentence or a clause that has words, with the gaps that lie in it. Gap n is the place in the
-// editor's copy that has n letters before it.
+// Gap n is the place in the editor's copy that has n letters before it. A run of hidden letters is
+// at `gap` before the save, and at `new_gap` after it.
+data Run { span: Span, gap: Size, new_gap: Size }
+
+fn hidden_runs(steps: [Step], role: Role) -> List<Run> {
+  var runs = List<Run>(), at: Size = 0, gap: Size = 0, new_gap: Size = 0
+  for step in steps {
+    if role.sees(step.letter) {
+      if step.fate is not :added { gap += 1 }
+      if step.fate is not :removed { new_gap += 1 }
+    } else if edit runs.last() is some(run) and run.gap == gap {
+      run.span.end += 1
+    } else {
+      runs.push(Run { span: Span { start: at, end: at + 1 }, gap, new_gap })
+    }
+
+    if step.fate is not :added { at += 1 }
+  }
+
+  runs
+}
+
+// A sentence or a clause that has words, with the gaps that lie in it.
 data Unit { gaps: Span, keeps_a_word: Bool }
 
 type Survey { is_removed: List<Bool>, sentences: List<Unit>, clauses: List<Unit> }

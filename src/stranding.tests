@@ -1,5 +1,5 @@
 import ./letters { visible }
-import ./samples { Piece, finance, parsed, press, spelled }
+import ./samples { Piece, finance, parsed, press, shown, spelled }
 
 fn stranded_by(full: [Letter], role: Role, wanted: [Letter]) -> List<Span> {
   stranded(full, role, align.edits(visible(full, role), wanted))
@@ -54,6 +54,62 @@ test "nor do rows that are edited as they change places" {
   expect lost(full, "Grade A | 31,000 | \nGrade B | 40,000 | \nGrade C | 45,000 | \n") == ""
 }
 
+test "a word that is lengthened, joined to another or moved is lost" {
+  full = "Grade A for all staff: ⟦hr|1⟧\nGrade B for all staff: ⟦hr|2⟧\n"
+  row = each(
+    "Grade A2 for all staff: ",
+    "Grade 2A for all staff: ",
+    "Grade a for all staff: ",
+    "GradeA for all staff: ",
+    "Grade for all staff A: ",
+  )
+
+  expect lost(full, "{row}\nGrade B for all staff: \n") == "1"
+}
+
+test "a word that is used twice is lost when both go" {
+  full = "Point 1 | 1,000 | ⟦hr|x⟧\nPoint 2 | 3,000 | ⟦hr|y⟧\n"
+  expect lost(full, "Point 1 | 4,000 | \nPoint 2 | 5,000 | \n") == ""
+  expect lost(full, "Point 6 | 4,000 | \nPoint 2 | 5,000 | \n") == "x"
+}
+
+test "a word that ends up in another sentence or row than the figure is lost" {
+  full = "Overtime is paid at ⟦hr|£19⟧ now."
+  expect lost(full, "Overtime is paid. Parking is at  now.") == "£19"
+  expect lost(full, "Overtime is new. It is paid at  now.") == ""
+
+  rows = "Grade A: ⟦hr|1⟧ a year\nGrade B: ⟦hr|2⟧ a year\n"
+  expect lost(rows, "Grade A: none\nOthers:  a year\nGrade B:  a year\n") == "1"
+  expect lost(rows, "Grade A: approx.  a year\nGrade B: approx.  a year\n") == ""
+}
+
+test "a figure is inside its row at either end of it, or after a line of dots" {
+  row = each(
+    "⟦hr|#⟧ for grade @\n",
+    "Grade @: ⟦hr|#⟧\n",
+    "Grade @...⟦hr|#⟧\n",
+    "Grade @ ... ⟦hr|#⟧\r\n",
+  )
+  full = row.replace("@", "A").replace("#", "1") + row.replace("@", "B").replace("#", "2")
+  expect lost(full, shown(visible(parsed(full), press)).replace("B", "X")) == "2"
+}
+
+test "a sentence with no own words needs only one of its words" {
+  full = "The rate is ⟦hr|1⟧.\nThe rate is ⟦hr|2⟧ now.\n"
+  expect lost(full, "A fee is .\nThe rate is  now.\n") == ""
+}
+
+test "own words make no difference to a hidden paragraph" {
+  full = each(
+    "Pay rises.\n⟦hr|Secret.\n⟧Leave stays.\n",
+    "Pay rises.\n⟦hr|Secret.⟧\nLeave stays.\n",
+    "Pay rises.⟦hr|\nSecret.⟧\nLeave stays.\n",
+  )
+
+  seen = shown(visible(parsed(full), press))
+  expect lost(full, seen.replace("rises", "falls").replace("stays", "ends")) == ""
+}
+
 test "a hidden paragraph needs one of its neighbors" {
   full = "One.\n⟦hr|Secret.\n⟧Two.\nThree.\n"
   expect lost(full, "Two.\nThree.\n") == ""
@@ -64,11 +120,24 @@ test "a hidden paragraph needs one of its neighbors" {
   expect lost("⟦hr|Secret.\n⟧", "One.") == ""
 }
 
-test "adding text strands nothing" (pieces: List<Piece>, at: Size, added: List<Piece>) {
+test "adding text is never taken for a deletion" (
+  pieces: List<Piece>,
+  at: Size,
+  added: List<Piece>,
+) {
+  seen = visible(spelled(pieces), finance)
+  position = at % (seen.size + 1)
+  survey = Survey(seen, [Edit { start: position, end: position, added: spelled(added) }])
+  for gap in 0..=seen.size { expect not survey.strands(gap) }
+}
+
+test "adding lines strands nothing" (pieces: List<Piece>, added: List<Piece>) {
   full = spelled(pieces)
-  position = at % (visible(full, finance).size + 1)
-  change = Edit { start: position, end: position, added: spelled(added) }
-  expect stranded(full, finance, [change]).is_empty()
+  (seen, lines) = (visible(full, finance), visible(spelled(added), finance) + parsed("\n"))
+  for at in 0..=seen.size {
+    if not prose.starts_line(seen, at) { continue }
+    expect stranded(full, finance, [Edit { start: at, end: at, added: lines }]).is_empty()
+  }
 }
 
 test "deleting every word strands all that is hidden" (pieces: List<Piece>) {
