@@ -62,6 +62,21 @@ test "however rows are added, dropped, reordered and reworded, a figure stays wi
   }
 }
 
+test "a row's words aren't taken for its neighbor's" {
+  (before, after) = each(
+    (
+      "⟦finance|£1⟧ a year for Grade A\n⟦finance|£2⟧ a year for Grade B\n",
+      "⟦finance|£1⟧ for Grade A a year\n⟦finance|£2⟧ for Grade B a year\n",
+    ),
+    (
+      "Grade A: ⟦finance|£1⟧ a year\nGrade B: ⟦finance|£2⟧ a year\n",
+      "Grade A2:  per annum\nGrade A: ⟦finance|£1⟧ per annum\nGrade B: ⟦finance|£2⟧ per annum\n",
+    ),
+  )
+
+  expect saved(before, after) == after
+}
+
 table Word | spelling: Str {
   pay      | "pay"
   capital  | "Pay"
