@@ -27,15 +27,21 @@ table Label | spelling: Str {
   senior    | "Senior"
 }
 
+// Rewording a row within one layout keeps the spaces that mark its figure's place.
+type Layout = label_first | label_last | figure_first | figure_last
+
 // A row, with @ for its label and # for its figure.
-table Wording | pattern: Str {
-  grade       | "Grade @: # a year"
-  band        | "Band @: # per annum"
-  short       | "Grade @: #"
-  columns     | "| Level @ | # | gross |"
-  sentence    | "Staff in grade @ get # each year."
-  pay_for     | "Pay of # for grade @"
-  goes_to     | "Salary of # goes to band @."
+table Wording | layout: Layout | pattern: Str {
+  grade       | :label_first   | "Grade @: # a year"
+  band        | :label_first   | "Band @: # per annum"
+  columns     | :label_first   | "| Level @ | # | gross |"
+  sentence    | :label_first   | "Staff in grade @ get # each year."
+  pay_for     | :label_last    | "Pay of # for grade @"
+  goes_to     | :label_last    | "Salary of # goes to band @."
+  yearly      | :figure_first  | "# a year for grade @"
+  reversed    | :figure_first  | "# for grade @ a year"
+  short       | :figure_last   | "Grade @: #"
+  long        | :figure_last   | "The yearly pay of band @ is #"
 }
 
 fn rows(labels: [Label], wording: Wording) -> Text {
@@ -58,6 +64,23 @@ test "however rows are added, dropped, reordered and reworded, a figure stays wi
       for label in labels.filter(_ => labels.size > 1) {
         expect words_beside("pay{label.spelling}⟧", text).has(label.spelling)
       }
+    }
+  }
+}
+
+test "rewording every row, and adding rows, is saved at once with each figure in its place" (
+  drawn: Labels,
+  added: Set<Label>,
+) {
+  labels = Set.of(drawn).keys()
+  old_labels = labels.filter(label => not added.has(label))
+  if old_labels.size < 2 { return }
+
+  for from in Wording.all {
+    for to in Wording.all.filter(it => it.layout == from.layout) {
+      var after = "Rates\n" + rows(labels, to)
+      for label in added { after = after.replace("⟦finance|pay{label.spelling}⟧", "") }
+      expect saved("Rates\n" + rows(old_labels, from), after) == after
     }
   }
 }
