@@ -4,7 +4,9 @@
 - **Should rewording every row be saved at once, even where it deletes around the figures?** The
   owner asks for that, and also that what was held before is still held. Those clash when a rewording
   removes the characters on both sides of each figure, as from `Grade A (…)` to `Grade A: …`, or every
-  word of its clause, or when it swaps two words. Such a save is held, by rule 4.
+  word of its clause. They also clash when it moves words in a way that looks like such a deletion.
+  Those saves are held, by rule 4. A label that changes places with a word, as from "A Grade" to "Grade
+  A", may count as moved.
 
 ## What must always hold
 1. Saving my copy never alters, removes or reorders a character that is hidden from me.
@@ -37,8 +39,8 @@
   doesn't end one, a line with no words isn't one, and "2.1." and "2)" are paragraph numbers too.
 - Splitting a sentence is held if the figure's part has half of the own words or fewer. But a row,
   which is a whole line with no full stop, may gain one, as in "approx.".
-- A hidden sentence with a space on each side, in the middle of a line, counts as inside the sentence
-  after it. To the editor it looks just like a figure that begins that sentence.
+- A hidden sentence or paragraph counts as inside the next sentence if that begins with a space or a
+  mark, such as a bullet. To the editor it looks just like a figure that begins that sentence.
 - If two people make the same edit, it's made once. It's a conflict if one deleted what the other moved.
 - Sending a held copy again gives the same held save. Its author is told only whether it was accepted
   or rejected, and by whom.

@@ -5,6 +5,7 @@
 // whole sentences, and then words.
 import diff
 import ./letters { Letter, Teams, max_teams, team_at }
+import ./own_words { Sentence }
 import ./prose { Span }
 
 // Replaces the letters from `start` up to `end`.
@@ -13,14 +14,23 @@ pub data Edit { start: Size, end: Size, added: List<Letter> }
 // A stretch of each text that hasn't been matched yet.
 data Region { before: Span, after: Span }
 
-// The edits are in order, and have at least one kept letter between them.
-pub fn edits(before: [Letter], after: [Letter]) -> List<Edit> {
-  rewritten = around_untouched_teams(before, after)
-    .flat_map(region => unmatched(before, after, region, prose.sentences))
+// `by_words` matches as many words as it can, even between one row and the next. `by_rows` first
+// pairs the sentences that have the same own words, and matches words only within each pair.
+pub type Matching = by_words | by_rows
+
+// The edits are in order. By words, they have at least one kept letter between them.
+pub fn edits(before: [Letter], after: [Letter], matching: Matching = :by_words) -> List<Edit> {
+  rewritten = around_untouched_teams(before, after).flat_map(region => match matching {
+    :by_words => unmatched(before, after, region, prose.sentences)
+    :by_rows => unmatched(before, after, region, sentences_with_indents)
+  })
+
   moved = moved_sentences(before, after, rewritten)
 
   by_words = rewritten.map(region => unmatched(before, after, region, prose.tokens))
   renamings = Set.of(by_words.flat_map(parts => renamings_in(before, after, parts)))
+
+  (old_rows, new_rows) = (rows_to_pair(before, matching), rows_to_pair(after, matching))
 
   // If two rows that look alike change places, matching their words would swap their labels and
   // leave their hidden figures behind. So a region is one edit if a sentence leaves or enters it,
@@ -29,7 +39,13 @@ pub fn edits(before: [Letter], after: [Letter]) -> List<Edit> {
   for i, region in rewritten {
     is_move = has_any(before, region.before, moved) or has_any(after, region.after, moved)
     is_trade = renamings_in(before, after, by_words[i]).any(it => renamings.has(it.reversed()))
-    if is_move or is_trade { regions.push(region) } else { regions.extend(by_words[i]) }
+    if is_move or is_trade {
+      regions.push(region)
+    } else if row_by_row(region, old_rows, new_rows) is some(rows) {
+      for row in rows { regions.extend(unmatched(before, after, row, prose.tokens)) }
+    } else {
+      regions.extend(by_words[i])
+    }
   }
 
   regions.map(region => edit_of(before, after, region))
@@ -104,7 +120,16 @@ fn unmatched(
   (old_pieces, new_pieces) = (split(before, within.before), split(after, within.after))
   changes =
     diff.items(old_pieces.map(piece => piece.of(before)), new_pieces.map(piece => piece.of(after)))
+  cut(within, old_pieces, new_pieces, changes).filter(region => region.differs(before, after))
+}
 
+// Cuts a region into the pairs of pieces that were matched, and what lies between them.
+fn cut(
+  within: Region,
+  old_pieces: [Span],
+  new_pieces: [Span],
+  changes: [diff.ItemChange],
+) -> List<Region> {
   var regions = List<Region>(), rest = within
   for change in changes {
     :same(old_index, new_index) = change else continue
@@ -114,12 +139,42 @@ fn unmatched(
       after: Span { start: rest.after.start, end: new_piece.start },
     })
 
+    regions.push(Region { before: old_piece, after: new_piece })
     rest.before.start = old_piece.end
     rest.after.start = new_piece.end
   }
 
   regions.push(rest)
-  regions.filter(region => region.differs(before, after))
+  regions
+}
+
+// A figure that begins a sentence leaves a space, which has to be matched along with that sentence.
+fn sentences_with_indents(text: [Letter], within: Span) -> List<Span> {
+  prose.sentences(text, within).map(sentence => {
+    var start = sentence.start
+    while start > within.start and not prose.starts_sentence(text, start) { start -= 1 }
+    Span { start, end: sentence.end }
+  })
+}
+
+fn rows_to_pair(text: [Letter], matching: Matching) -> List<Sentence> {
+  match matching {
+    :by_words => []
+    :by_rows => own_words.sentences(text).filter(sentence => not sentence.own.is_empty())
+  }
+}
+
+// Cuts a region around each row whose own words are unchanged. Returns none if there are none.
+fn row_by_row(within: Region, old_rows: [Sentence], new_rows: [Sentence]) -> List<Region>? {
+  (from, to) = (rows_in(old_rows, within.before), rows_in(new_rows, within.after))
+  changes = diff.items(from.map(row => row.own_spellings()), to.map(row => row.own_spellings()))
+  if not changes.any(change => change is :same(_, _)) { return none }
+  cut(within, from.map(row => row.span), to.map(row => row.span), changes)
+}
+
+fn rows_in(rows: [Sentence], span: Span) -> [Sentence] {
+  rest = rows[rows.partition_point(row => row.span.start < span.start)..]
+  rest[..rest.partition_point(row => row.span.end <= span.end)]
 }
 
 fn sentences_in(text: [Letter], span: Span) -> List<List<Letter>> {

@@ -50,6 +50,14 @@ test "the edits are apart, and turn one text into the other" (
   for i in 1..changes.size { expect changes[i - 1].end < changes[i].start }
 }
 
+test "matching by rows turns one text into the other too" (
+  old_pieces: List<Piece>,
+  new_pieces: List<Piece>,
+) {
+  (before, after) = (spelled(old_pieces), spelled(new_pieces))
+  expect applied(before, edits(before, after, :by_rows)) == after
+}
+
 test "an edit to passages touches no public letter" (pieces: List<(Piece, Bool, Bool)>) {
   before = spelled(pieces.filter(it => it.0.audience is :public or it.1).map(it => it.0))
   after = spelled(pieces.filter(it => it.0.audience is :public or it.2).map(it => it.0))

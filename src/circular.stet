@@ -6,7 +6,7 @@ import ./markup
 import ./prose { Span }
 import ./release
 import ./roles { RoleName }
-import ./stranding
+import ./stranding { Reading }
 import ./weave
 
 pub type Title = Text where 1 <= it.char_count() <= 200
@@ -95,7 +95,7 @@ pub fn Circular.save(edit self, role: Role, wanted: [Letter]) -> Bool {
   claim counts_revisions(old self, self)
 
   // So what weave claims about the places of hidden letters holds for the stored text.
-  spec sent_edits = align.edits(visible(old @text, role), wanted)
+  spec sent_edits = stranding.best_reading(old @text, role, wanted).edits
   claim if result {
     @text == weave.text_after(weave.weave(old @text, role, sent_edits))
   }
@@ -152,8 +152,7 @@ type Plan {
 
 fn Circular.plan(self, role: Role, wanted: [Letter]) -> Plan {
   seen = @copy_for(role)
-  edits = align.edits(seen, wanted)
-  stranded = stranding.stranded(@text, role, edits)
+  Reading { edits, stranded, .. } = stranding.best_reading(@text, role, wanted)
   text = woven(@text, role, edits, wanted)
 
   var concerns = List<Concern>()

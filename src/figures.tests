@@ -78,6 +78,9 @@ test "rewording every row, and adding rows, is saved at once with each figure in
 
   for from in Wording.all {
     for to in Wording.all.filter(it => it.layout == from.layout) {
+      // Moving words past the label while adding a row can look like a deletion, which is held.
+      if from != to and from.layout is :figure_first and old_labels != labels { continue }
+
       var after = "Rates\n" + rows(labels, to)
       for label in added { after = after.replace("⟦finance|pay{label.spelling}⟧", "") }
       expect saved("Rates\n" + rows(old_labels, from), after) == after
@@ -90,6 +93,10 @@ test "a row's words aren't taken for its neighbor's" {
     (
       "⟦finance|£1⟧ a year for Grade A\n⟦finance|£2⟧ a year for Grade B\n",
       "⟦finance|£1⟧ for Grade A a year\n⟦finance|£2⟧ for Grade B a year\n",
+    ),
+    (
+      "⟦finance|£1⟧ for A\n⟦finance|£2⟧ for B\n",
+      "⟦finance|£1⟧ for A\n for X\n⟦finance|£2⟧ for B\n",
     ),
     (
       "Grade A: ⟦finance|£1⟧ a year\nGrade B: ⟦finance|£2⟧ a year\n",

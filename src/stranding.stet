@@ -8,16 +8,49 @@ import ./prose { Span }
 import ./rewording { Rewording }
 import ./weave { Step }
 
-// Returns the runs of hidden letters that these edits strand, as positions in the full text.
-pub fn stranded(text: [Letter], role: Role, edits: [Edit]) -> List<Span> {
-  if text.all(letter => role.sees(letter)) { return [] }
+// One way to tell what an editor did, and what that would do to the hidden material.
+pub data Reading {
+  edits: List<Edit>,          // to the editor's copy
+  stranded: List<Span> = [],  // in the full text as it is
+  is_deletion: Bool = false,  // whether any is stranded even without counting own words
+  loosened: Size = 0,         // how many hidden runs lose a character that they touch
+}
 
+// Matching by words can pair a row's words with its neighbor's, and so misplace figures whose
+// labels the editor left alone. So if it strands something or joins lines, this tries by rows too.
+pub fn best_reading(text: [Letter], role: Role, wanted: [Letter]) -> Reading {
+  seen = letters.visible(text, role)
+  edits = align.edits(seen, wanted, :by_words)
+  if seen.size == text.size { return Reading { edits } }
+
+  joins_lines = edits.any(change => seen[change.start..change.end].any(it => it.char == '\n'))
+  by_words = Reading(text, role, edits)
+  if by_words.stranded.is_empty() and not joins_lines { return by_words }
+
+  by_rows = Reading(text, role, align.edits(seen, wanted, :by_rows))
+  if is_better(by_rows, by_words) { by_rows } else { by_words }
+}
+
+// A custodian is asked when in doubt. So matching by rows never clears what looks like a deletion,
+// and can't clear a save by pulling figures out of their places.
+fn is_better(by_rows: Reading, by_words: Reading) -> Bool {
+  if not by_rows.stranded.is_empty() { return by_rows.stranded.size < by_words.stranded.size }
+  not by_words.is_deletion and by_rows.loosened <= by_words.loosened
+}
+
+fn Reading.new(text: [Letter], role: Role, take edits: List<Edit>) -> Reading {
   steps = weave.weave(text, role, edits)
   survey = Survey(letters.visible(text, role), edits)
   rewording = Rewording(steps.filter(step => role.sees(step.letter)))
-  hidden_runs(steps, role)
-    .filter(run => survey.strands(run.gap) or rewording.strands(run.gap, run.new_gap))
-    .map(run => run.span)
+  runs = hidden_runs(steps, role)
+  stranded = runs.filter(run => survey.strands(run.gap) or rewording.strands(run.gap, run.new_gap))
+
+  Reading {
+    edits,
+    stranded: stranded.map(run => run.span),
+    is_deletion: stranded.any(run => survey.strands(run.gap)),
+    loosened: runs.count(run => survey.loosens(run.gap)),
+  }
 }
 
 // Gap n is the place in the editor's copy that has n letters before it. A run of hidden letters is
@@ -70,6 +103,10 @@ fn Survey.strands(self, gap: Size) -> Bool {
   next = first_not_before(@sentences, gap)
   neighbors = @sentences[max(next - 1, 0)..min(next + 1, @sentences.size)]
   not neighbors.is_empty() and not neighbors.any(sentence => sentence.keeps_a_word)
+}
+
+fn Survey.loosens(self, gap: Size) -> Bool {
+  @is_removed.get(gap - 1) == true or @is_removed.get(gap) == true
 }
 
 fn first_not_before(all: [Unit], gap: Size) -> Size {

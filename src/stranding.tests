@@ -2,7 +2,7 @@ import ./letters { visible }
 import ./samples { Piece, finance, parsed, press, shown, spelled }
 
 fn stranded_by(full: [Letter], role: Role, wanted: [Letter]) -> List<Span> {
-  stranded(full, role, align.edits(visible(full, role), wanted))
+  best_reading(full, role, wanted).stranded
 }
 
 // The wording that is stranded if the press office, which sees no passage, saves `wanted`.
@@ -52,6 +52,26 @@ test "nor do rows that are edited as they change places" {
 
   // Each grade moving up to the next one's salary is an ordinary edit.
   expect lost(full, "Grade A | 31,000 | \nGrade B | 40,000 | \nGrade C | 45,000 | \n") == ""
+}
+
+test "dropping a row from a reworded table strands just that row's figure" {
+  full = "Grade A: ⟦hr|1⟧ a year\nGrade B: ⟦hr|2⟧ a year\nGrade C: ⟦hr|3⟧ a year\n"
+  expect lost(full, "Band B:  per annum\nBand C:  per annum\n") == "1"
+  expect lost(full, "Band A:  per annum\nBand C:  per annum\n") == "2"
+  expect lost(full, "Band A:  per annum\nBand B:  per annum\n") == "3"
+}
+
+test "matching by rows doesn't clear what looks like a deletion by words" {
+  full = "Grade A gets ⟦hr|1⟧ a year.\nGrade B gets ⟦hr|2⟧ a year.\n"
+  expect lost(full, "Pay a year for Grade A: \nPay a year for Grade B: \n") != ""
+
+  rows = "⟦hr|1⟧ for grade Senior a year\n⟦hr|2⟧ for grade A a year\n"
+  expect lost(rows, " a year for grade A2\n a year for grade Senior\n a year for grade A\n") != ""
+}
+
+test "nor does it pull a figure out of a row that is broken in two" {
+  full = "Grade A gets a yearly ⟦hr|1⟧\nGrade B gets a yearly ⟦hr|2⟧\n"
+  expect lost(full, "Grade A gets a yearly \nGrade B gets\na yearly \n") == "2"
 }
 
 test "a word that is lengthened, joined to another or moved is lost" {
@@ -136,7 +156,7 @@ test "adding lines strands nothing" (pieces: List<Piece>, added: List<Piece>) {
   (seen, lines) = (visible(full, finance), visible(spelled(added), finance) + parsed("\n"))
   for at in 0..=seen.size {
     if not prose.starts_line(seen, at) { continue }
-    expect stranded(full, finance, [Edit { start: at, end: at, added: lines }]).is_empty()
+    expect Reading(full, finance, [Edit { start: at, end: at, added: lines }]).stranded.is_empty()
   }
 }
 
