@@ -32,6 +32,12 @@ test "reordering passages can't shuffle another team's copy" {
   expect not circular.save(finance, wanted)
 }
 
+test "reordering passages is held whoever may read what is hidden between them" {
+  readers = each("press", "hr", "custodian")
+  var circular = drafted(parsed("So ⟦finance,hr|a⟧⟦{readers}|b⟧⟦finance,press|c⟧ then."))
+  expect not circular.save(finance, parsed("So ⟦finance,press|c⟧⟦finance,hr|a⟧ then."))
+}
+
 test "a save keeps what is hidden, and a held one changes nothing" (
   old_pieces: List<Piece>,
   new_pieces: List<Piece>,
