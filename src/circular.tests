@@ -1,4 +1,5 @@
-import ./samples { Piece, finance, hr, parsed, press, spelled, teams }
+import ./letters
+import ./samples { Piece, Word, finance, hr, parsed, press, spelled, teams }
 
 fn drafted(text: [Letter]) -> Circular { Circular("Pay", teams, copy text) }
 
@@ -63,5 +64,45 @@ test "an edit to one team's passages leaves the others alone" (pieces: List<(Pie
   expect after.save(role, visible(edited, role)) or role == finance
   for outsider in [hr, press] {
     expect after.text_for(outsider) == before.text_for(outsider) and after.revision(outsider) == 1
+  }
+}
+
+// Sets of readers that have finance, and sets that don't.
+type Colleagues = u16 where it == 1 or it == 3 or it == 5 or it == 7
+type Others = u16 where it == 0 or it == 2 or it == 4 or it == 6
+
+// A word that finance can read, and perhaps something hidden after it, in each of two circulars.
+data Slot { word: Word, readers: Colleagues?, secrets: ((Word, Others), (Word, Others))? }
+type Slots = List<Slot> where it.size <= 6
+
+fn letters_of(word: Word, readers: letters.Teams?) -> List<Letter> {
+  word.spelling.char_list().map(char => {
+    Letter { char, readers: if readers is some(listed) { :only(listed) } else { :everyone } }
+  })
+}
+
+test "whether a save is held doesn't depend on hidden wording, its length or its readers" (
+  slots: Slots,
+  rewritten: List<Piece>,
+) {
+  var one = List<Letter>(), other = List<Letter>()
+  words = slots.map(slot => letters_of(slot.word, slot.readers))
+  for i, slot in slots {
+    one.extend(words[i])
+    other.extend(words[i])
+    (first, second) = slot.secrets else continue
+    one.extend(letters_of(first.0, first.1))
+    other.extend(letters_of(second.0, second.1))
+  }
+
+  var copies: List<List<Letter>> = [visible(spelled(rewritten), finance)]
+  for i in 0..words.size {
+    copies.push((words[i..] + words[..i]).join([]))
+    copies.push((words[..i] + words[i + 1..]).join([]))
+  }
+
+  for wanted in copies {
+    expect drafted(one).plan(finance, wanted).concerns
+      == drafted(other).plan(finance, wanted).concerns
   }
 }
