@@ -51,7 +51,8 @@ merged with yours. Changes conflict if they overlap or touch, or are to one word
   go. Moving text counts as removing it, and so does swapping two rows' labels.
 - strand the hidden material inside a sentence, by removing half or more of its own words.
 - show a passage's words to more readers, unless a custodian is the one saving.
-- reorder another team's copy without editing any of it.
+- reorder another team's copy without editing any of it, supposing that they may read all that is
+  hidden from the editor.
 
 **A sentence's own words** are the distinct words in it that neither the sentence before it nor the
 one after it has, in the editor's copy before the save. In a table, they're usually a row's label.

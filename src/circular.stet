@@ -162,13 +162,22 @@ fn Circular.plan(self, role: Role, wanted: [Letter]) -> Plan {
   }
 
   // An editor who reorders passages that they share with different teams can carry one past
-  // something hidden. That changes a team's copy, though nothing in it was edited.
+  // something hidden. That changes a team's copy, though nothing in it was edited. The
+  // editor mustn't learn who may read what is hidden, so this supposes that every team may.
   disturbs = @all_roles().any(other => {
-    is_same_for(other, seen, wanted) and not is_same_for(other, @text, text)
+    is_same_for(other, seen, wanted)
+      and might_read(@text, other, role) != might_read(text, other, role)
   })
 
   if disturbs { concerns.push(:disturbs_team) }
   Plan { edits, stranded, text, concerns }
+}
+
+// The letters that `reader` might be able to read, for all that `editor` knows.
+fn might_read(text: [Letter], reader: Role, editor: Role) -> List<Letter> {
+  claim visible(result, reader) == visible(text, reader)
+
+  text.filter(letter => reader.sees(letter) or not editor.sees(letter))
 }
 
 fn woven(text: [Letter], role: Role, edits: [Edit], wanted: [Letter]) -> List<Letter> {
