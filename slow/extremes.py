@@ -8,13 +8,20 @@ import sys
 sys.path.insert(0, str(pathlib.Path(__file__).resolve().parent.parent / "test"))
 from driver import MAX_COPY, TEAMS, call, draft, hire, log_in, prose, save, start
 
+ROWS = [f"{label} {word} {word}\n" for label in "abc" for word in "xy"]
+
 
 def repetitive_copies(admin, editor):
-    for name, pieces in [("lines", ["a\n", "b\n"]), ("words", ["a ", "b "]), ("marks", ".,")]:
+    for name, pieces in [("lines", ["a\n", "b\n"]), ("words", ["a ", "b "]), ("marks", ".,"), ("rows", ROWS)]:
         one, other, third = ("".join(random.choices(pieces, k=MAX_COPY))[:MAX_COPY] for _ in range(3))
         path = draft(admin, one)
         assert save(editor, path, 1, other, label=f"shuffle repeated {name}")["text"] == other
         save(editor, path, 1, third, 409, "and from a stale copy")
+
+        # What is hidden at the end is stranded, so this is matched by rows as well as by words.
+        path = draft(admin, one[: MAX_COPY - 50] + "\nIt is ⟦custodian|1⟧ now.")
+        held = "/held/" + save(editor, path, 1, other, 202, "and with a hidden figure")["id"]
+        call(admin, "POST", held + "/decision", {"verdict": "keep", "revision": 1}, 204, "and accept that")
 
 
 def largest_circular(admin, editors):

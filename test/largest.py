@@ -28,10 +28,24 @@ def longest_copy(admin, editors):
     return path
 
 
+def longest_table(admin, editor):
+    def table(row, labels):
+        return "".join(row.replace("#", f"⟦custodian|{n}⟧" if n % 100 else "").replace("@", str(n)) for n in labels)
+
+    labels = range(1001, 1001 + MAX_COPY // len("Pay of ⟦custodian|1001⟧ for grade 1001\n".encode()))
+    path = draft(admin, table("Pay of # for grade @\n", [n for n in labels if n % 100]))
+    sent = "".join(f"Wage:  to band {n}\n" for n in labels)
+    save(editor, path, 1, sent, label="reword the longest table, and add rows")
+    assert call(admin, "GET", path)["text"] == table("Wage: # to band @\n", labels)
+    sent = "".join(f"Fee:  to band {n}\n" for n in reversed(labels))
+    save(editor, path, 2, sent, 202, "reword and reverse it")
+
+
 server = start()
 try:
     admin = log_in("admin")
     editors = [hire(admin, team) for team in TEAMS]
+    longest_table(admin, editors[0])
     path = longest_copy(admin, editors)
 
     saved = call(admin, "GET", path)
