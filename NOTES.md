@@ -7,6 +7,9 @@
   word of its clause. They also clash when it moves words in a way that looks like such a deletion.
   Those saves are held, by rule 4. A label that changes places with a word, as from "A Grade" to "Grade
   A", may count as moved.
+- **Should a figure that is written into a stale copy conflict with a later change of its row's
+  label?** Today they're merged, so the figure lands against the new label. The rule on own words
+  covers only what is hidden from the one who saves, and this editor can see the result.
 
 ## What must always hold
 1. Saving my copy never alters, removes or reorders a character that is hidden from me.

@@ -75,6 +75,8 @@ saved at once, and leave a figure against the wrong words:
 - Changing what a figure means from outside its sentence, as in a table's heading.
 - Rewording next to a figure that looks like a hidden paragraph: one that has a line to itself, comes
   after a full stop (`p.a. ⟦finance|£900⟧`), or touches a sentence's first word (`⟦finance|£900 ⟧is due`).
+- Writing a figure into a stale copy, when someone else has since given that row another label. The
+  two changes are merged, and the reply shows the figure's writer where it went.
 
 | Route | Who | What it does |
 |-|-|-|
@@ -114,6 +116,8 @@ only tested.
 **Only tested:** which saves are held, merging and conflicts, reading and writing the marks, the feed,
 who may call each route, and that saves survive crashes and races. That no reply has hidden wording is
 tested by running the server with and without a secret edit, and comparing what outsiders get from
-every route. Response times aren't compared.
+every route. Response times aren't compared. The rule on own words is tested on drawn tables and
+paragraphs. That being held doesn't depend on hidden wording, its length or its readers is tested on
+drawn pairs of circulars.
 
 Nothing can stop someone who knows a secret from typing it into the public text.
