@@ -22,7 +22,7 @@
 6. A figure never stays in a sentence that has lost half or more of its own words, unless a custodian
    decides so.
 7. Rewording every row of a table in the same way, with its labels left alone, is saved at once, and
-   each figure stays with its label. The open question has the exception.
+   each figure stays with its label. The first open question has the exceptions.
 8. Whether my save is held never depends on the wording that is hidden from me. I may learn that it's
    held, and so that something hidden lies there, but never its wording, length or readers.
 
