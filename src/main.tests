@@ -1,7 +1,7 @@
 import tasks
 import server/access_test { Customer }
 import server/request_search
-import server/scenarios { Reply, anonymous, kill, start }
+import server/scenarios { Reply, TestClient, anonymous, kill, start }
 import server/two_worlds
 import ./letters
 import ./samples
@@ -468,6 +468,154 @@ test "a rewording that keeps most own words is saved at once" with scenarios {
     sent = samples.shown(letters.visible(samples.parsed(after), samples.press))
     expect office.save(office.press, 1, sent).status() == 200
     expect office.copy_of(office.finance) == (2, after)
+  })
+}
+
+const blank_table = "Grade A: TBC a year\nGrade B: TBC a year\nGrade C: TBC a year\n"
+
+// Replaces the TBC in each of these grades' rows with its pay, marked for finance.
+fn filled(grades_to_fill: [Str]) -> Text {
+  var text = copy blank_table
+  for (grade, pay) in [("A", "£21,000"), ("B", "£25,500"), ("C", "£31,200")] {
+    if grades_to_fill.has(grade) {
+      text = text.replace("{grade}: TBC", "{grade}: ⟦finance|{pay}⟧")
+    }
+  }
+
+  text
+}
+
+// Saves from revision 1, and expects a conflict that changes nothing. Returns its lines, as JSON.
+fn refused_lines(office: Office, client: TestClient, text: Str) -> Text {
+  everyone = [office.custodian, office.finance, office.hr, office.press]
+  before = everyone.map(it => office.copy_of(it))
+  reply = office.save(client, 1, text)
+  expect reply.status() == 409 and reply.text_at("error") == "conflict"
+  expect (reply.int_at("revision"), reply.text_at("text")) == office.copy_of(client)
+  expect everyone.map(it => office.copy_of(it)) == before
+  reply.json_at("conflicts")
+}
+
+test "figures conflict with a table that has since been reordered and reworded" with scenarios {
+  with_server(() => {
+    office = Office(blank_table)
+    rows = "Band C: TBC a year\nBand A: TBC a year\nBand B: TBC a year\n"
+    expect office.save(office.press, 1, rows).status() == 200
+    _ = refused_lines(office, office.finance, pay_table)
+    expect office.copy_of(office.finance) == (2, rows)
+  })
+}
+
+test "figures merge with a table whose rows have since been reworded alike" with scenarios {
+  with_server(() => {
+    office = Office(blank_table)
+    rows = blank_table.replace("Grade", "Band").replace("a year", "per annum")
+    expect office.save(office.press, 1, rows).status() == 200
+    expect office.save(office.finance, 1, pay_table).text_at("text")
+      == pay_table.replace("Grade", "Band").replace("a year", "per annum")
+  })
+}
+
+test "a figure conflicts with its own row's new label, and no other's" with scenarios {
+  with_server(() => {
+    office = Office(blank_table)
+    expect office.replace(office.press, "Grade B", "Grade X").status() == 200
+    expect refused_lines(office, office.finance, filled(["B"]))
+      == `[{"your_line":2,"current_line":2}]`
+    expect office.save(office.finance, 1, filled(["A"])).status() == 200
+    expect office.copy_of(office.finance).1 == filled(["A"]).replace("Grade B", "Grade X")
+  })
+}
+
+test "a figure merges with a new label that both sides gave its row" with scenarios {
+  with_server(() => {
+    office = Office(blank_table)
+    expect office.replace(office.press, "Grade B", "Grade X").status() == 200
+    both = filled(["B"]).replace("Grade B", "Grade X")
+    expect office.save(office.finance, 1, both).status() == 200
+    expect office.copy_of(office.finance).1 == both
+  })
+}
+
+test "a new label conflicts with a public figure that has since been changed" with scenarios {
+  with_server(() => {
+    public = pay_table.replace("⟦finance|", "").replace("⟧", "")
+    office = Office(public)
+    expect office.replace(office.hr, "25,500", "26,000").status() == 200
+    _ = refused_lines(office, office.press, public.replace("Grade B", "Grade X"))
+
+    relabeled = public.replace("Grade C", "Grade X")
+    expect office.save(office.press, 1, relabeled).status() == 200
+    expect office.copy_of(office.press).1 == relabeled.replace("25,500", "26,000")
+  })
+}
+
+const overtime = "Overtime is paid at £18.\n"
+
+test "a new rate merges with a sentence that has kept most of its own words" with scenarios {
+  with_server(() => {
+    office = Office(overtime)
+    expect office.replace(office.press, "paid", "set").status() == 200
+    expect office.save(office.finance, 1, "Overtime is paid at ⟦finance|£19⟧.\n").text_at("text")
+      == "Overtime is set at ⟦finance|£19⟧.\n"
+  })
+}
+
+test "a new rate conflicts with losing half of the own words, whichever is first" with scenarios {
+  parking = "Parking is set at £18.\n"
+  is_rate_first = each(true, false)
+  with_server(() => {
+    office = Office(overtime)
+    if is_rate_first {
+      expect office.replace(office.hr, "18", "19").status() == 200
+      _ = refused_lines(office, office.press, parking)
+    } else {
+      expect office.save(office.press, 1, parking).status() == 200
+      _ = refused_lines(office, office.finance, "Overtime is paid at ⟦finance|£19⟧.\n")
+    }
+  })
+}
+
+test "when a new label and a figure race, just one is saved" with scenarios {
+  with_server(() => {
+    office = Office(blank_table)
+    clients = [office.press, office.finance]
+    texts = [blank_table.replace("Grade B", "Grade X"), filled(["B"])]
+    statuses = simulate(
+      only: [],
+      () => tasks.map_index(2, i => office.save(clients[i], 1, texts[i]).status()),
+    )
+    expect statuses == [200, 409] or statuses == [409, 200]
+    expect office.copy_of(office.finance) == (2, texts[if statuses[0] == 200 { 0 } else { 1 }])
+  })
+}
+
+test "a new label doesn't conflict with a hidden edit to its row" with scenarios {
+  with_server(() => {
+    office = Office(pay_table)
+    (_, stale) = office.copy_of(office.press)
+    expect office.replace(office.finance, "25,500", "26,000").status() == 200
+    expect office.replace(office.hr, "C:  a year", "C:  a month").status() == 200
+    expect office.save(office.press, 1, stale.replace("Grade B", "Grade X")).status() == 202
+  })
+}
+
+fn expect_only_rejection(office: Office, held_id: Str) {
+  expect office.custodian.get("/held/{held_id}/review").json_at("obstacle") == `"conflict"`
+  for verdict in ["keep", "remove"] {
+    reply = office.decide(held_id, verdict)
+    expect reply.status() == 409 and reply.text_at("error") == "conflict"
+  }
+
+  expect office.decide(held_id, "reject").status() == 204
+}
+
+test "a held new label conflicts with a later change to its row" with scenarios {
+  with_server(() => {
+    office = Office(pay_table)
+    id = office.replace(office.press, "Grade B", "Grade X").text_at("id")
+    expect office.replace(office.hr, "B:  a year", "B:  a month").status() == 200
+    expect_only_rejection(office, id)
   })
 }
 
