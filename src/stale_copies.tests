@@ -1,0 +1,133 @@
+// Draws pairs of saves from one revision, whose merge could give pay that neither editor wrote.
+// These tests read only the text that results, and share no code with the rule that they check.
+import ./merge
+import ./samples { parsed, shown }
+
+// The merged text, or none for a conflict, with each of the two saves as the later one.
+fn both_ways(base: Str, one: Str, other: Str) -> List<Text?> {
+  [(one, other), (other, one)].map(((sent, current)) => {
+    :merged(text) = merge.merge(parsed(base), parsed(sent), parsed(current)) else return none
+    shown(text)
+  })
+}
+
+table Label | spelling: Str {
+  a         | "A"
+  b         | "B"
+  a2        | "A2"
+  seven     | "7"
+  seventeen | "17"
+  senior    | "Senior"
+}
+
+// A row, with @ for its label and # for its figure. Those of one layout differ only away from it.
+type Layout = label_first | label_last | figure_first | figure_last | appended
+
+table Wording | layout: Layout | blank: Str | pattern: Str {
+  grade       | :label_first   | "TBC"      | "Grade @: # a year"
+  band        | :label_first   | "TBC"      | "Band @: # per annum"
+  columns     | :label_first   | "TBC"      | "| Level @ | # | gross |"
+  sentence    | :label_first   | "TBC"      | "Staff in grade @ get # each year."
+  pay_for     | :label_last    | "TBC"      | "Pay of # for grade @"
+  goes_to     | :label_last    | "TBC"      | "Salary of # goes to band @."
+  yearly      | :figure_first  | "TBC"      | "# a year for grade @"
+  reversed    | :figure_first  | "TBC"      | "# for grade @ a year"
+  short       | :figure_last   | "TBC"      | "Grade @: #"
+  long        | :figure_last   | "TBC"      | "The yearly pay of band @ is #"
+  open        | :appended      | ""         | "Grade @ basic pay: #"
+  open_band   | :appended      | ""         | "Band @ gross pay: #"
+}
+
+fn rows(labels: [Label], wording: Wording, filled: [Label] = []) -> Text {
+  "Rates\n"
+    + labels
+      .map(label => {
+        figure = if filled.has(label) { "⟦finance|pay@⟧" } else { wording.blank }
+        wording.pattern.replace("#", figure).replace("@", label.spelling) + "\n"
+      })
+      .join("")
+}
+
+type Labels = List<Label> where it.size <= 6
+
+test "however a table is changed, a figure from another save lands by its label or not at all" (
+  drawn: Labels,
+  new_labels: Labels,
+  left_blank: Labels,
+) {
+  // In a table of one row, nothing shows which word is the label.
+  labels = Set.of(drawn + [:a, :b]).keys()
+  filled = labels.filter(label => not left_blank.has(label))
+  for from in Wording.all {
+    for to in Wording.all {
+      for outcome in both_ways(
+        rows(labels, from),
+        rows(labels, from, filled),
+        rows(new_labels, to),
+      ) {
+        text = outcome else continue
+        for label in filled {
+          line = text.lines().first_where(it => it.contains("pay{label.spelling}⟧"))
+          expect line is some(found) and found.split_in(ascii_set(" :|.")).has(label.spelling)
+        }
+      }
+    }
+  }
+}
+
+type Editor = nobody | one | other | both
+
+// A word of a sentence, and who replaces it. It's either the sentence's alone, or in all of them.
+data Slot { is_own: Bool, editor: Editor }
+type Slots = List<Slot> where it.size <= 5
+type Sentences = List<(Editor, Slots)> where 2 <= it.size <= 4
+
+fn slots_of(sentence: (Editor, Slots)) -> List<Slot> {
+  [Slot { is_own: true, editor: sentence.0 }, Slot { is_own: false, editor: :nobody }] + sentence.1
+}
+
+// A number after each word keeps the edits apart, and is never an own word.
+fn prose(sentences: Sentences, separator: Str, editors: [Editor]) -> Text {
+  var text = ""
+  for i, sentence in sentences {
+    for j, slot in slots_of(sentence) {
+      word = "w".repeat(10 * i + j + 1)
+      text += if editors.has(slot.editor) {
+        "new{word}"
+      } else if slot.is_own {
+        word
+      } else {
+        "pay"
+      }
+
+      text += " {i}{j} "
+    }
+
+    text += separator
+  }
+
+  text
+}
+
+fn strips_and_changes(slots: [Slot], stripper: Editor, changer: Editor) -> Bool {
+  own = slots.filter(slot => slot.is_own)
+  2 * own.count(slot => slot.editor == stripper) >= own.size
+    and slots.any(slot => slot.editor == changer)
+}
+
+test "saves conflict just when one takes half of a sentence's own words and the other changes it" (
+  sentences: Sentences,
+) {
+  is_conflict = sentences.map(slots_of).any(slots => {
+    strips_and_changes(slots, :one, :other) or strips_and_changes(slots, :other, :one)
+  })
+
+  for separator in ["\n", "\r\n\r\n", "now. ", "now.\n"] {
+    (one, other) =
+      (prose(sentences, separator, [:one, :both]), prose(sentences, separator, [:other, :both]))
+    merged = prose(sentences, separator, [:one, :other, :both])
+    for outcome in both_ways(prose(sentences, separator, []), one, other) {
+      expect outcome == if is_conflict { none } else { merged }
+    }
+  }
+}
