@@ -63,6 +63,27 @@ pub fn applied(text: [Letter], changes: [Edit]) -> List<Letter> {
   out
 }
 
+// Where each letter of a text, and then its end, is once the edits are applied. A letter that is
+// removed is where its replacement begins.
+pub fn places(size: Size, changes: [Edit]) -> List<Size> {
+  var found = List<Size>(), at: Size = 0
+  for change in changes {
+    while found.size < change.end {
+      found.push(at)
+      if found.size <= change.start { at += 1 }
+    }
+
+    at += change.added.size
+  }
+
+  found + List.filled_by(size + 1 - found.size, i => at + i)
+}
+
+pub fn without(changes: [Edit], others: [Edit]) -> List<Edit> {
+  left_out = Set.of(others)
+  changes.filter(change => not left_out.has(change))
+}
+
 // An edit that is confined to passages mustn't disturb those who can't read them, even if the new
 // wording looks just like the text around it. So this first matches all the letters of each team
 // whose share of the text is unchanged.

@@ -6,6 +6,7 @@ import json { Json }
 import ./align { Edit }
 import ./letters { Letter }
 import ./prose
+import ./stripping
 
 // Where two changes clash, by their lines in the text that was sent and in the current one.
 pub data Conflict is Json { your_line: Int, current_line: Int }
@@ -17,7 +18,7 @@ pub fn merge(base: [Letter], sent: [Letter], current: [Letter]) -> Merge {
 
   (yours, theirs) = (align.edits(base, sent), align.edits(base, current))
   (your_lines, their_lines) = (lines_of(base, yours), lines_of(base, theirs))
-  new_words = words_added(yours, except: theirs)
+  new_words = Set.of(align.without(yours, theirs).flat_map(change => prose.words(change.added)))
 
   var combined = List<Edit>(), conflicts = List<Conflict>(), i: Size = 0, j: Size = 0
   while i < yours.size and j < theirs.size {
@@ -37,6 +38,14 @@ pub fn merge(base: [Letter], sent: [Letter], current: [Letter]) -> Merge {
     }
   }
 
+  stripped = stripping.clashes(base, yours, theirs)
+  (sent_lines, current_lines) =
+    (lines_at(stripped, base, yours, sent), lines_at(stripped, base, theirs, current))
+  for k, your_line in sent_lines {
+    conflicts.push(Conflict { your_line, current_line: current_lines[k] })
+  }
+
+  conflicts.sort_by(conflict => (conflict.your_line, conflict.current_line))
   conflicts.dedup()
   if not conflicts.is_empty() { return :conflicts(conflicts) }
 
@@ -61,13 +70,6 @@ fn is_move(base: [Letter], change: Edit, new_words: Set<List<Letter>>) -> Bool {
   not removed.is_empty() and removed.all(word => new_words.has(word))
 }
 
-fn words_added(edits: [Edit], except: [Edit]) -> Set<List<Letter>> {
-  left_out = Set.of(except)
-  Set.of(
-    edits.filter(change => not left_out.has(change)).flat_map(change => prose.words(change.added))
-  )
-}
-
 // Returns the line that each edit begins on, in the edited text.
 fn lines_of(base: [Letter], edits: [Edit]) -> List<Int> {
   var lines = List<Int>(), line = 1, done: Size = 0
@@ -76,6 +78,19 @@ fn lines_of(base: [Letter], edits: [Edit]) -> List<Int> {
     lines.push(line)
     line += line_breaks(change.added)
     done = change.end
+  }
+
+  lines
+}
+
+// Returns the line that each of these letters of the base is on, in the edited text.
+fn lines_at(positions: [Size], base: [Letter], edits: [Edit], edited: [Letter]) -> List<Int> {
+  places = align.places(base.size, edits)
+  var lines = List<Int>(), line = 1, done: Size = 0
+  for at in positions {
+    line += line_breaks(edited[done..places[at]])
+    lines.push(line)
+    done = places[at]
   }
 
   lines

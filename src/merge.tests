@@ -10,7 +10,8 @@ fn outcome(base: Str, sent: Str, current: Str) -> Text {
 
 test "changes to different words of a line are both kept" {
   base = "Pay rises in April."
-  expect outcome(base, "Pay rises in May.", "Wages rise in April.") == "Wages rise in May."
+  expect outcome(base, "Pay rises in May.", "Wage rises in April.") == "Wage rises in May."
+  expect outcome(base, "Pay rises in May.", "Wages rise in April.") == "conflicts [(1, 1)]"
   expect outcome(base, "Pay rises in May.", "Pay rises in April. Good.")
     == "Pay rises in May. Good."
   expect outcome("Up ⟦hr|3 or 4⟧.", "Up ⟦hr|2 or 4⟧.", "Up ⟦hr|3 or 5⟧.") == "Up ⟦hr|2 or 5⟧."
@@ -35,6 +36,91 @@ test "a stale copy doesn't bring back wording that has been hidden" {
   expect outcome("Up by a lot.", "Up by one lot.", "Up ⟦hr|by a lot⟧.") == "conflicts [(1, 1)]"
 }
 
+const grades = "Grade A: TBC a year\nGrade B: TBC a year\nGrade C: TBC a year\n"
+
+// The outcome if the later save relabels row B, which has to be the same if the earlier one does.
+fn with_new_label(base: Str, edited: Str) -> Text? {
+  relabeled = base.replace("Grade B", "Grade X")
+  (one, other) = (outcome(base, relabeled, edited), outcome(base, edited, relabeled))
+  if one.starts_with("conflicts") and other.starts_with("conflicts") { return none }
+  expect one == other
+  one
+}
+
+test "text that is added at either end of a row is inside it" {
+  base =
+    grades.replace("\n", each("\n", "\r\n", "\n\n")).replace("Grade", each("Grade", "1. Grade"))
+  (from, to) = each(
+    ("Grade B", "⟦hr|£1⟧ Grade B"),
+    ("Grade B", "New. Grade B"),
+    ("Grade B", " Grade B"),
+    ("B: TBC a year", "B: TBC a year ⟦hr|£1⟧"),
+    ("B: TBC a year", "B: TBC a year. Or more."),
+    ("B: TBC a year", "B: TBC a year "),
+    ("B: TBC a year", "B: TBC a year or so\nGrade B2: TBC"),
+  )
+
+  expect with_new_label(base, base.replace(from, to)) is none
+}
+
+test "a whole new line before or after a row isn't inside it" {
+  (line_break, indent) = (each("\n", "\r\n", "\n\n"), each("", "  ", "- "))
+  rows = grades.lines().map(row => "{indent}{row}")
+  added = each("{indent}Grade B2: TBC a year", "⟦hr|Note⟧", "")
+  (size, at) = (each(2, 3), each(1, 2))
+  edited = (rows[..at] + [added] + rows[at..size]).join(line_break)
+  expect with_new_label(rows[..size].join(line_break), edited)
+    == edited.replace("Grade B:", "Grade X:")
+}
+
+test "a paragraph's number isn't inside it" {
+  mark = each(". ", ") ", ".\t")
+  base = "1{mark}Grade A gets TBC.\n2{mark}Grade B gets TBC.\n"
+  edited = base.replace("2", "3").replace("1", "2")
+  expect with_new_label(base, edited) == edited.replace("Grade B", "Grade X")
+}
+
+test "after a full stop, a whole sentence is outside a line's only one, and a figure is inside" {
+  base = "Grade A gets TBC p.a.\nGrade B gets TBC p.a.\n"
+  expect with_new_label(base, base.trim() + " ⟦hr|£1⟧\n") is none
+  expect with_new_label(base, base.trim() + " Leave stays.\n")
+    == "Grade A gets TBC p.a.\nGrade X gets TBC p.a. Leave stays.\n"
+}
+
+test "a word that is lengthened, hidden, moved or split off from the change is removed" {
+  row = each(
+    "Grade B2: TBC a year",
+    "Grade ⟦hr|B⟧: TBC a year",
+    "Grade: TBC a year B",
+    "Grade B: none\nOthers: TBC a year",
+  )
+
+  current = grades.replace("Grade B: TBC a year", row)
+  expect outcome(grades, grades.replace("B: TBC", "B: £1"), current).starts_with("conflicts")
+}
+
+test "a change merges into the part of a split sentence that has most of its own words" {
+  (base, sent) = ("Overtime is paid at £18.", "Overtime is paid at £19.")
+  expect outcome(base, sent, "Overtime is paid. Parking is at £18.") == "conflicts [(1, 1)]"
+  expect outcome(base, sent, "Overtime rises. It is paid at £18.")
+    == "Overtime rises. It is paid at £19."
+}
+
+test "a change that both made counts for neither" {
+  relabeled = grades.replace("Grade B", "Grade X")
+  both = grades.replace("year", "month")
+  expect outcome(grades, both, both.replace("Grade B", "Grade X"))
+    == relabeled.replace("year", "month")
+  expect outcome(grades, relabeled.replace("TBC", "£1"), relabeled.replace("year", "month"))
+    == relabeled.replace("TBC", "£1").replace("year", "month")
+}
+
+test "each clash is reported once, in order, by its line in each text" {
+  sent = "Draft\nRates\nGrade A: £1 a year\nGrade B: £2 a year\nGrade C: £3 a week\n"
+  current = "Rates\nBand X: TBC a year\n\n\nGrade B: £4 a year\nGrade Y: TBC a day\n"
+  expect outcome("Rates\n" + grades, sent, current) == "conflicts [(3, 2), (4, 5), (5, 6)]"
+}
+
 test "a copy that is unedited, or was already saved, changes nothing" (
   one: List<Piece>,
   other: List<Piece>,
@@ -44,7 +130,7 @@ test "a copy that is unedited, or was already saved, changes nothing" (
   expect merge(base, current, current) == :merged(current)
 }
 
-// Every word is different, so what a merge has to give is plain.
+// Every word is different, so each is one of its sentence's own, and the outcome is plain.
 table Change | suffix: Str {
   nobody     | ""
   sent       | "s"
@@ -63,5 +149,11 @@ test "nobody's edit is lost" (changes: List<Change>) {
     both += edited + rest
   }
 
-  expect outcome(base, sent, current) == both
+  // The first sentence has one word, and the others have up to three.
+  is_conflict = changes[min(1, changes.size)..].chunks(3).any(words => {
+    words.has(:sent) and words.has(:current) and (words.size == 2 or not words.has(:nobody))
+  })
+
+  text = outcome(base, sent, current)
+  expect if is_conflict { text.starts_with("conflicts") } else { text == both }
 }

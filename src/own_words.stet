@@ -51,7 +51,7 @@ fn own_among(words: [Word], neighbors: [List<Word>]) -> List<Word> {
 }
 
 // Leaves out a paragraph's number, such as "2.", "2.1." or "2)".
-fn without_number(text: [Letter], sentence: Span) -> Span {
+pub fn without_number(text: [Letter], sentence: Span) -> Span {
   start = prose.trimmed(text, sentence).start
   var end = start
   while end < sentence.end and not text[end].char.is_space() { end += 1 }

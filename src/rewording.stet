@@ -58,7 +58,7 @@ fn final_stop(text: [Letter], sentence: Sentence) -> Size? {
 }
 
 // What is hidden right before the first word, or after the full stop, stands between sentences.
-fn gaps_inside(text: [Letter], sentence: Sentence) -> Span {
+pub fn gaps_inside(text: [Letter], sentence: Sentence) -> Span {
   Span { start, end } = sentence.span
   last_gap =
     final_stop(text, sentence) else (if prose.starts_line(text, end) { end - 1 } else { end })
