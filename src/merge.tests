@@ -115,6 +115,21 @@ test "a change that both made counts for neither" {
     == relabeled.replace("TBC", "£1").replace("year", "month")
 }
 
+test "a reworded row's words aren't taken for a new row's" {
+  current = "Grade A2: TBC per annum\n" + grades.replace("a year", "per annum")
+  expect outcome(grades, grades.replace("A: TBC", "A: £1"), current)
+    == current.replace("A: TBC", "A: £1")
+}
+
+test "what looks like an overlap is a conflict, though the labels are left alone" {
+  base = "TBC a year for Grade A\nTBC a year for Grade B\n"
+  current = each(
+    "TBC for Grade A a year\nTBC for Grade B a year\n",
+    base.replace("A\n", "A\nTBC a year for Grade A2\n"),
+  )
+  expect outcome(base, base.replace("A\nTBC", "A\n£2"), current).starts_with("conflicts")
+}
+
 test "each clash is reported once, in order, by its line in each text" {
   sent = "Draft\nRates\nGrade A: £1 a year\nGrade B: £2 a year\nGrade C: £3 a week\n"
   current = "Rates\nBand X: TBC a year\n\n\nGrade B: £4 a year\nGrade Y: TBC a day\n"

@@ -75,6 +75,26 @@ test "however a table is changed, a figure from another save lands by its label 
   }
 }
 
+test "if every row is reworded alike, and rows are added, figures merge, each by its label" (
+  drawn: Labels,
+  added: Labels,
+  left_blank: Labels,
+) {
+  new_labels = Set.of(drawn + [:a, :b]).keys()
+  labels = new_labels.filter(label => label is :a | :b or not added.has(label))
+  filled = labels.filter(label => not left_blank.has(label))
+
+  // With the figure first, both changes count as overlaps. merge.tests has an example of each.
+  for from in Wording.all.filter(it => it.layout is not :figure_first) {
+    for to in Wording.all.filter(it => it.layout == from.layout) {
+      (base, reworded) = (rows(labels, from), rows(new_labels, to))
+      for outcome in both_ways(base, rows(labels, from, filled), reworded) {
+        expect outcome == rows(new_labels, to, filled)
+      }
+    }
+  }
+}
+
 type Editor = nobody | one | other | both
 
 // A word of a sentence, and who replaces it. It's either the sentence's alone, or in all of them.
