@@ -3,7 +3,7 @@
 // All three texts are copies for the editor's own role, so nothing here can depend on what is
 // hidden from them, and an edit that they can't see never conflicts with theirs.
 import json { Json }
-import ./align { Edit }
+import ./align { Edit, Matching }
 import ./letters { Letter }
 import ./prose
 import ./stripping
@@ -11,12 +11,23 @@ import ./stripping
 // Where two changes clash, by their lines in the text that was sent and in the current one.
 pub data Conflict is Json { your_line: Int, current_line: Int }
 
-pub type Merge = merged(List<Letter>) | conflicts(List<Conflict>)
+// `overlaps` lists every conflict, if any is between edits that overlap or touch. With `strips`,
+// all are in sentences that one side has stripped of their own words.
+pub type Merge = merged(List<Letter>) | overlaps(List<Conflict>) | strips(List<Conflict>)
 
 pub fn merge(base: [Letter], sent: [Letter], current: [Letter]) -> Merge {
   if current == base { return :merged(copy sent) }
 
-  (yours, theirs) = (align.edits(base, sent), align.edits(base, current))
+  // Matching by words can pair a row's words with its neighbor's, so that a label which was left
+  // alone seems to be gone. As with holding, matching by rows never clears anything else.
+  by_words = merge_by(:by_words, base, sent, current)
+  if by_words is not :strips(_) { return by_words }
+  by_rows = merge_by(:by_rows, base, sent, current)
+  if by_rows is :merged(_) { by_rows } else { by_words }
+}
+
+fn merge_by(matching: Matching, base: [Letter], sent: [Letter], current: [Letter]) -> Merge {
+  (yours, theirs) = (align.edits(base, sent, matching), align.edits(base, current, matching))
   (your_lines, their_lines) = (lines_of(base, yours), lines_of(base, theirs))
   new_words = Set.of(align.without(yours, theirs).flat_map(change => prose.words(change.added)))
 
@@ -38,6 +49,7 @@ pub fn merge(base: [Letter], sent: [Letter], current: [Letter]) -> Merge {
     }
   }
 
+  has_overlap = not conflicts.is_empty()
   stripped = stripping.clashes(base, yours, theirs)
   (sent_lines, current_lines) =
     (lines_at(stripped, base, yours, sent), lines_at(stripped, base, theirs, current))
@@ -47,7 +59,8 @@ pub fn merge(base: [Letter], sent: [Letter], current: [Letter]) -> Merge {
 
   conflicts.sort_by(conflict => (conflict.your_line, conflict.current_line))
   conflicts.dedup()
-  if not conflicts.is_empty() { return :conflicts(conflicts) }
+  if has_overlap { return :overlaps(conflicts) }
+  if not conflicts.is_empty() { return :strips(conflicts) }
 
   combined.extend(yours[i..])
   combined.extend(theirs[j..])

@@ -4,7 +4,7 @@ import ./samples { Piece, parsed, shown, spelled }
 fn outcome(base: Str, sent: Str, current: Str) -> Text {
   match merge(parsed(base), parsed(sent), parsed(current)) {
     :merged(text) => shown(text)
-    :conflicts(all) => "conflicts {all.map(it => (it.your_line, it.current_line))}"
+    :overlaps(all) | :strips(all) => "conflicts {all.map(it => (it.your_line, it.current_line))}"
   }
 }
 

@@ -33,7 +33,7 @@ fn save(caller: SignedIn<Text>, request: Request, id: Str, sent: EditedCopy) -> 
     (base, edited) = (markup.parse_stored(base_text, teams), parse_copy(visit, sent.text))
     wanted = match merge.merge(base, edited, visit.circular.copy_for(visit.role)) {
       :merged(text) => text
-      :conflicts(conflicts) => return conflict_report(visit, conflicts)
+      :overlaps(conflicts) | :strips(conflicts) => return conflict_report(visit, conflicts)
     }
 
     proposal = Proposal {
