@@ -619,6 +619,61 @@ test "a held new label conflicts with a later change to its row" with scenarios 
   })
 }
 
+// The press office deletes this line, so that its save is held.
+const bonus = "Bonuses reach ⟦finance|£500⟧.\n"
+
+// Has HR make these edits in turn. After `held_after` of them, the press office saves `edited` from
+// revision 1. Returns the held save's id.
+fn hold_among(office: Office, edited: Str, edits: [(Str, Str)], held_after: Size) -> Text {
+  for (from, to) in edits[..held_after] {
+    expect office.replace(office.hr, from, to).status() == 200
+  }
+
+  id = office.save(office.press, 1, edited).text_at("id")
+  expect office.save(office.press, 1, edited).text_at("id") == id
+
+  kill()
+  start([])
+  for (from, to) in edits[held_after..] {
+    expect office.replace(office.hr, from, to).status() == 200
+  }
+
+  id
+}
+
+test "a held save counts the words that were removed before it was sent, too" with scenarios {
+  held_after = each(0, 1)
+  with_server(() => {
+    office = Office(overtime + bonus)
+    edits: List<(Str, Str)> = [("paid", "set"), ("Overtime", "Parking")]
+    expect_only_rejection(
+      office,
+      hold_among(office, overtime.replace("18", "19"), edits, held_after),
+    )
+  })
+}
+
+test "a held save merges with a rewording of every row, whenever it was sent" with scenarios {
+  held_after = each(0..=3)
+  with_server(() => {
+    office = Office(blank_table + bonus)
+    edits: List<(Str, Str)> = [("Grade C", "Band C"), ("Grade A", "Band A"), ("Grade B", "Band B")]
+    edited = blank_table.replace("B: TBC", "B: £25,500")
+    expect office.decide(hold_among(office, edited, edits, held_after), "remove").status() == 204
+    expect office.copy_of(office.finance).1 == edited.replace("Grade", "Band")
+  })
+}
+
+test "a held save doesn't redo a change that both sides made, once it's undone" with scenarios {
+  with_server(() => {
+    office = Office(overtime + bonus)
+    edits: List<(Str, Str)> = [("18", "19"), ("19", "18")]
+    id = hold_among(office, overtime.replace("18", "19"), edits, 1)
+    expect office.decide(id, "remove").status() == 204
+    expect office.copy_of(office.finance).1 == overtime
+  })
+}
+
 // two_worlds can't make these requests up by itself.
 fn try_forbidden_writes(office: Office, held_id: Str) {
   staff_id = try_log_in("fay", "fay password").text_at("id")
