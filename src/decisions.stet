@@ -8,7 +8,7 @@ import ./circular { Circular, Concern, Revision }
 import ./held { HeldSave, Proposal }
 import ./letters { Letter, Role }
 import ./markup
-import ./merge
+import ./merge { Merge }
 import ./requests
 import ./state { database, State }
 
@@ -42,9 +42,26 @@ table Obstacle | message: Literal {
 fn Case.wanted(self, state: State) -> List<Letter> {
   if state.staff.get(@save.author_id)?.role != @save.role { fail Obstacle.author_left }
 
-  base = markup.parse_stored(@proposal.base, @circular.teams)
-  sent = markup.parse_stored(@proposal.text, @circular.teams)
-  :merged(text) = merge.merge(base, sent, @circular.copy_for(@role)) else fail Obstacle.conflict
+  since_held = @merge_from(@proposal.base, @proposal.text)
+  stale = @proposal.stale_copy else return without_conflict(since_held)
+
+  // Own words are judged from the copy that was downloaded. But what was merged before the save was
+  // held stays merged, so that a change which both sides made isn't made again once it's undone.
+  since_downloaded = without_conflict(@merge_from(stale.downloaded, stale.sent))
+  if since_held is :strips(_) { since_downloaded } else { without_conflict(since_held) }
+}
+
+fn Case.merge_from(self, base: Str, sent: Str) -> Merge {
+  teams = @circular.teams
+  merge.merge(
+    markup.parse_stored(base, teams),
+    markup.parse_stored(sent, teams),
+    @circular.copy_for(@role),
+  )
+}
+
+fn without_conflict(take outcome: Merge) -> List<Letter> {
+  :merged(text) = take outcome else fail Obstacle.conflict
   text
 }
 

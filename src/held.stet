@@ -3,7 +3,10 @@ import server/store
 import ./roles { RoleName }
 
 // Both are copies for the editor's role: the one that was current, and the one that they want.
-pub data Proposal { base: Text, text: Text }
+pub data Proposal { base: Text, text: Text, stale_copy: StaleCopy? = none }
+
+// What the editor downloaded and sent, if others had saved in between.
+pub data StaleCopy { downloaded: Text, sent: Text }
 
 pub type Status = waiting(Proposal) | accepted(by: Text) | rejected(by: Text)
 
@@ -14,6 +17,15 @@ pub data HeldSave {
   role: RoleName,
   held_at: Moment,
   status: Status,
+}
+
+// Whether both wait to make the same change to the same copy, whichever revision they came from.
+pub fn HeldSave.asks_the_same(self, other: HeldSave) -> Bool {
+  (:waiting(one), :waiting(another)) = (@status, other.status) else return false
+  @circular == other.circular
+    and @role == other.role
+    and one.base == another.base
+    and one.text == another.text
 }
 
 // These find only the saves that still wait, oldest first.

@@ -664,6 +664,14 @@ test "a held save merges with a rewording of every row, whenever it was sent" wi
   })
 }
 
+test "a held change is the same save whichever revision it's sent from" with scenarios {
+  with_server(() => {
+    office = Office(overtime + bonus)
+    id = hold_among(office, overtime, [("paid", "set")], 1)
+    expect office.replace(office.press, "Bonuses reach .\n", "").text_at("id") == id
+  })
+}
+
 test "a held save doesn't redo a change that both sides made, once it's undone" with scenarios {
   with_server(() => {
     office = Office(overtime + bonus)

@@ -5,7 +5,7 @@ import server/http { Request, Response, SignedIn }
 import server/verbs { Verbs }
 import ./access { Visit }
 import ./circular { Revision }
-import ./held { HeldSave, Proposal }
+import ./held { HeldSave, Proposal, StaleCopy }
 import ./letters { Letter }
 import ./markup
 import ./merge { Conflict }
@@ -36,8 +36,14 @@ fn save(caller: SignedIn<Text>, request: Request, id: Str, sent: EditedCopy) -> 
       :overlaps(conflicts) | :strips(conflicts) => return conflict_report(visit, conflicts)
     }
 
+    current = visit.circular.text_for(visit.role)
     proposal = Proposal {
-      base: visit.circular.text_for(visit.role),
+      stale_copy: if base_text == current {
+        none
+      } else {
+        StaleCopy { downloaded: base_text, sent: sent.text }
+      },
+      base: current,
       text: markup.render(wanted, teams),
     }
 
@@ -84,7 +90,7 @@ const max_waiting_per_author = 20
 fn hold(edit state: State, new_id: Str, take held: HeldSave) -> Text {
   waiting = state.held.all_by(it => it.author).under(held.author_id).to_list()
   for (id, earlier) in waiting {
-    if earlier == (HeldSave { ..held, held_at: earlier.held_at }) { return id }
+    if earlier.asks_the_same(held) { return id }
   }
 
   if waiting.size >= max_waiting_per_author {
