@@ -7,12 +7,80 @@ import ./prose { Span }
 import ./rewording { Rewording }
 import ./weave
 
-// Returns where each such sentence's first own word is, in order.
-pub fn clashes(base: [Letter], yours: [Edit], theirs: [Edit]) -> List<Size> {
+// Returns where each such sentence's first own word is, in order. Judging takes hundreds of bytes a
+// letter, so this goes a block of lines at a time, and skips those that only one side has edited.
+pub fn clashes(
+  base: [Letter],
+  yours: [Edit],
+  theirs: [Edit],
+  block_size: Size = 10_000,
+) -> List<Size> {
   (only_yours, only_theirs) = (align.without(yours, theirs), align.without(theirs, yours))
-  if only_yours.is_empty() or only_theirs.is_empty() { return [] }
+  var found = List<Size>(), start: Size = 0
+  for end in 1..=base.size {
+    if end < base.size {
+      if end - start < block_size or not prose.starts_line(base, end) { continue }
+      if joins_at(only_yours, end) or joins_at(only_theirs, end) { continue }
+    }
 
-  (original, you, they) = (Layout(base), Side(base, only_yours), Side(base, only_theirs))
+    block = Span { start, end }
+    start = end
+    (your_part, their_part) =
+      (edits_in(base, block, only_yours), edits_in(base, block, only_theirs))
+    if your_part.is_empty() or their_part.is_empty() or not has_words(block.of(base)) { continue }
+
+    part = with_neighbors(base, block)
+    in_part = clashes_in(
+      part.of(base),
+      counted_from(part.start, your_part),
+      counted_from(part.start, their_part),
+    )
+    found.extend(in_part.map(at => part.start + at))
+  }
+
+  found
+}
+
+// Whether an edit removes the line break before this line.
+fn joins_at(edits: [Edit], line_start: Size) -> Bool {
+  edits.get(edits.partition_point(change => change.end < line_start)) is some(change)
+    and change.start < line_start
+}
+
+// The edits that begin in these lines. An edit at the very end of the text goes with its last line.
+fn edits_in(text: [Letter], lines: Span, edits: [Edit]) -> [Edit] {
+  rest = edits[edits.partition_point(change => change.start < lines.start)..]
+  rest[..rest.partition_point(change => change.start < lines.end or lines.end == text.size)]
+}
+
+fn counted_from(origin: Size, edits: [Edit]) -> List<Edit> {
+  edits.map(change => Edit { ..change, start: change.start - origin, end: change.end - origin })
+}
+
+fn has_words(text: [Letter]) -> Bool { not own_words.sentences(text).is_empty() }
+
+// Adds lines on each side, as far as the neighboring sentences that own words depend on.
+fn with_neighbors(text: [Letter], lines: Span) -> Span {
+  var start = lines.start, end = lines.end
+  while start > 0 {
+    line_end = start
+    start -= 1
+    while not prose.starts_line(text, start) { start -= 1 }
+    if has_words(text[start..line_end]) { break }
+  }
+
+  while end < text.size {
+    line_start = end
+    end += 1
+    while end < text.size and not prose.starts_line(text, end) { end += 1 }
+    if has_words(text[line_start..end]) { break }
+  }
+
+  Span { start, end }
+}
+
+fn clashes_in(base: [Letter], take yours: List<Edit>, take theirs: List<Edit>) -> List<Size> {
+  (original, you, they) = (Layout(base), Side(base, yours), Side(base, theirs))
   own_words.sentences(base).filter_map(sentence => {
     anchor = (try sentence.own.first()).span.start
     gaps = rewording.gaps_inside(base, sentence)
