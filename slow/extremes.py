@@ -24,6 +24,22 @@ def repetitive_copies(admin, editor):
         call(admin, "POST", held + "/decision", {"verdict": "keep", "revision": 1}, 204, "and accept that")
 
 
+def repetitive_held_saves(admin, editor):
+    """Both sides shuffle their half, and a row that only seems stripped has each merge tried twice."""
+    rows = "Grade A: TBC a year\nGrade B: TBC a year\n"
+    reworded = "Grade A2: TBC a week\n" + rows.replace("year", "week")
+    bonus = "Leave stays.\nBonuses reach ⟦custodian|1⟧.\n"
+    for name, pieces in [("lines", ["a\n", "b\n"]), ("marks", ".,"), ("rows", ROWS)]:
+        size = MAX_COPY // 2 - 200
+        halves = ["".join(random.choices(pieces, k=size))[:size] + "\n" for _ in range(5)]
+        path = draft(admin, halves[0] + "Rates\n" + rows + "End\n" + halves[1] + bonus)
+        save(admin, path, 1, halves[2] + "Rates\n" + rows + "End\n" + halves[1] + bonus)
+        sent = halves[0] + "Rates\n" + rows.replace("TBC", "1") + "End\n" + halves[3] + "Leave stays.\n"
+        held = "/held/" + save(editor, path, 1, sent, 202, f"hold a stale shuffle of {name}")["id"]
+        save(admin, path, 2, halves[4] + "Rates\n" + reworded + "End\n" + halves[1] + bonus)
+        call(admin, "POST", held + "/decision", {"verdict": "keep", "revision": 3}, 204, "and accept that")
+
+
 def largest_circular(admin, editors):
     """Each team fills its own copy with a passage, so the custodians' copy is far over the limit."""
     path = draft(admin, "Pay.\n")
@@ -33,10 +49,24 @@ def largest_circular(admin, editors):
     whole = call(admin, "GET", path, label="download the largest circular")
     save(admin, path, whole["revision"], whole["text"].replace("Pay", "Fee"), label="send it back")
     save(admin, path, whole["revision"], whole["text"].replace("year", "week"), label="and edit every line")
-    held = "/held/" + save(editors[0], path, 4, "", 202, "strand it all")["id"]
+    save(admin, path, whole["revision"], whole["text"].replace("year", "hour"), 409, "conflict on every line")
+    save(admin, path, whole["revision"], whole["text"].replace(" a year", " I year"), label="merge on every line")
+    held = "/held/" + save(editors[0], path, 5, "", 202, "strand it all")["id"]
     revision = call(admin, "GET", held + "/review", label="review that")["revision"]
     call(admin, "POST", held + "/decision", {"verdict": "remove", "revision": revision}, 204, "remove it")
     assert call(admin, "GET", path)["text"] == ""
+
+
+def most_sentences(admin, editors):
+    """Judging every sentence of this at once would take more memory than a request may have."""
+    path = draft(admin, "Pay is due in May.\n")
+    lines = "a\nb\n" * (MAX_COPY // 4 - 20)
+    for team, editor in zip(TEAMS, editors):
+        save(editor, path, 1, f"Pay is due in May.\n⟦{team}|{lines}⟧")
+    whole = call(admin, "GET", path)
+    save(admin, path, whole["revision"], whole["text"].replace("Pay", "Fee"))
+    merged = save(admin, path, whole["revision"], whole["text"].replace("May", "Jun"), label="merge the most sentences")
+    assert merged["text"] == whole["text"].replace("Pay", "Fee").replace("May", "Jun")
 
 
 server = start()
@@ -44,6 +74,8 @@ try:
     admin = log_in("admin")
     editors = [hire(admin, team) for team in TEAMS]
     repetitive_copies(admin, editors[0])
+    repetitive_held_saves(admin, editors[0])
     largest_circular(admin, editors)
+    most_sentences(admin, editors)
 finally:
     server.kill()

@@ -12,8 +12,8 @@ pub const max_copy_size = 200_000
 
 // For the routes that work through a whole circular. Other people's saves can take a copy well past
 // max_copy_size, and it still has to be sent back whole. The slowest save that slow/extremes.py
-// finds takes about 3 s.
-pub const whole_circular = http.Options { max_body: 32 << 20, cpu: 15s, memory: 1 << 30 }
+// finds takes about 5 s, and the slowest decision about 10 s.
+pub const whole_circular = http.Options { max_body: 32 << 20, cpu: 30s, memory: 1 << 30 }
 
 pub fn check_growth(size_before: Int, size_after: Int) {
   if size_after > max(size_before, max_copy_size) {

@@ -41,11 +41,32 @@ def longest_table(admin, editor):
     save(editor, path, 2, sent, 202, "reword and reverse it")
 
 
+def longest_stale_table(admin, editor):
+    labels = range(1001, 1001 + MAX_COPY // len("Grade 1001: TBC a year\n") - 100)
+    blank = "".join(f"Grade {n}: TBC a year\n" for n in labels)
+    filled = blank.replace("TBC", "900")
+
+    path = draft(admin, blank)
+    save(editor, path, 1, "".join(f"Band X{n}: TBC a week\n" for n in labels))
+    clashes = save(admin, path, 1, filled, 409, "fill the longest table after it's relabeled")["conflicts"]
+    assert clashes == [{"your_line": n, "current_line": n} for n in range(1, len(labels) + 1)]
+
+    path = draft(admin, blank + "Bonuses reach ⟦custodian|1⟧.\n")
+    reworded = "Band 1000: TBC a week\n" + blank.replace("Grade", "Band").replace("year", "week")
+    save(admin, path, 1, reworded + "Bonuses reach ⟦custodian|1⟧.\n")
+    held = "/held/" + save(editor, path, 1, filled, 202, "and after it's reworded and gains a row")["id"]
+    save(admin, path, 2, "Pay\n" + reworded + "Bonuses reach ⟦custodian|1⟧.\n")
+    call(admin, "GET", held + "/review", label="review that")
+    call(admin, "POST", held + "/decision", {"verdict": "remove", "revision": 3}, 204, "accept it")
+    assert call(admin, "GET", path)["text"] == "Pay\n" + reworded.replace("TBC", "900").replace("900", "TBC", 1)
+
+
 server = start()
 try:
     admin = log_in("admin")
     editors = [hire(admin, team) for team in TEAMS]
     longest_table(admin, editors[0])
+    longest_stale_table(admin, editors[0])
     path = longest_copy(admin, editors)
 
     saved = call(admin, "GET", path)
