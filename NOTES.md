@@ -1,15 +1,12 @@
 # Notes
 
 ## Open questions
-- **Should rewording every row be saved at once, even where it deletes around the figures?** The
-  owner asks for that, and also that what was held before is still held. Those clash when a rewording
-  removes the characters on both sides of each figure, as from `Grade A (…)` to `Grade A: …`, or every
-  word of its clause. They also clash when it moves words in a way that looks like such a deletion.
-  Those saves are held, by rule 4. A label that changes places with a word, as from "A Grade" to "Grade
-  A", may count as moved.
-- **Should a figure that is written into a stale copy conflict with a later change of its row's
-  label?** Today they're merged, so the figure lands against the new label. The rule on own words
-  covers only what is hidden from the one who saves, and this editor can see the result.
+- **Should figures merge with every rewording of a table that leaves its labels alone?** The owner
+  asks for that (rule 10), but also for rule 9, and that what was a conflict still is. Where those
+  clash, the save is a conflict:
+  - If just one row says "TBC", that is one of its own words. Filling it in then takes half of them,
+    and conflicts with any other change to that row.
+  - Moving words past the label or the figure can look like moving the label, or editing the figure.
 
 ## What must always hold
 1. Saving my copy never alters, removes or reorders a character that is hidden from me.
@@ -22,9 +19,16 @@
 6. A figure never stays in a sentence that has lost half or more of its own words, unless a custodian
    decides so.
 7. Rewording every row of a table in the same way, with its labels left alone, is saved at once, and
-   each figure stays with its label. The first open question has the exceptions.
+   each figure stays with its label. But it's held, by rule 4, if it removes the characters on both
+   sides of each figure or every word of its clause, or moves words in a way that looks like that. A
+   label that changes places with a word, as from "A Grade" to "Grade A", may count as moved.
 8. Whether my save is held never depends on the wording that is hidden from me. I may learn that it's
    held, and so that something hidden lies there, but never its wording, length or readers.
+9. My change never lands in a sentence that someone else has since stripped of half or more of its own
+   words, nor theirs in one that I have, unless we both removed them alike.
+10. If someone rewords every row of a table in the same way, away from the figures and with the labels
+    left alone, my figures still merge, each by its label. The open question has the exceptions.
+11. An edit that is hidden from me never makes my save a conflict.
 
 ## Other rules
 - To an outsider, hiding public text looks like deleting it, and counts as a revision of their copy.
@@ -45,11 +49,18 @@
 - A hidden sentence or paragraph counts as inside the next sentence if that begins with a space or a
   mark, such as a bullet. To the editor it looks just like a figure that begins that sentence.
 - If two people make the same edit, it's made once. It's a conflict if one deleted what the other moved.
+- An own word that both sides removed alike still counts among the sentence's own words, as a kept one.
+- If one side splits a sentence, the other's change merges only into a part that has more than half
+  of the own words.
+- A space that is added at either end of a row changes it. After a line's only sentence and its full
+  stop, added text is inside that sentence unless it ends in a full stop too.
 - Sending a held copy again gives the same held save. Its author is told only whether it was accepted
   or rejected, and by whom.
 - A held save is merged with later saves when it's decided. It can only be rejected if they conflict,
   or if its author has left the team. Accepting it isn't subject to the size limit, and the feeds
   credit it to its author.
+- A held save from an earlier release has no record of the copy that was downloaded. Its own words are
+  taken in the copy that was current when it was held.
 - A circular can't be deleted, retitled or taken back from a team. Its title and its list of teams are
   visible to all of those teams.
 - The administrator chooses each first password, so staff should change theirs.

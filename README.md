@@ -45,6 +45,15 @@ or remove the marks and save. Only these two brackets are marks, so `[[…]]` is
 **Saving.** Name the revision that you downloaded. If others have saved since, their changes are
 merged with yours. Changes conflict if they overlap or touch, or are to one word or figure.
 
+They also conflict if one side removes half or more of a sentence's own words (see below), and the
+other side changes anything inside that sentence. That refuses some harmless saves.
+- The two sides are your changes, and all those saved since you downloaded your copy. It doesn't
+  matter which is yours, or whether the sentence has a hidden figure.
+- Only what shows in your role's copy counts, and own words are taken in the copy that you downloaded.
+- Text added at either end of a row is inside it. A whole new line before or after it isn't.
+- A change that both sides made alike is made once, and counts for neither.
+- A held save is judged the same way when it's reviewed or decided.
+
 **A save is held** whole, until a custodian decides, if it would:
 - strand hidden material, by removing the characters on both sides of it, or every word of its
   clause, sentence or line. A hidden paragraph is stranded when the sentences on both sides of it
@@ -60,23 +69,25 @@ one after it has, in the editor's copy before the save. In a table, they're usua
 - A word is a run of letters and digits, and case matters. Words that are all digits are left out,
   unless the sentence has no other own word. Then the first of them is its only one.
 - Replacing a word or moving it counts as removing it. So does leaving it in another sentence than
-  the figure.
+  the figure or, in a merge, the other side's change.
 
 So changing "Grade B" to "Grade X" is held, even if it's harmless, and changing "Grade" to "Band" in
-every row isn't.
+every row isn't. In the same way, the first conflicts with filling in B's pay, and the second merges.
 
 **What this can still miss.** The service sees two texts, and not what the editor meant. These can be
-saved at once, and leave a figure against the wrong words:
+saved at once, or merged with someone else's figure, and leave a figure against the wrong words:
 - Changing fewer than half of the own words, even the one that matters, as from "The London allowance
-  is" to "The Leeds allowance is". Several small saves can replace a whole sentence that way.
+  is" to "The Leeds allowance is". Several small saves can replace a whole sentence around a hidden figure that way. So
+  can the two sides of a merge between them, since each is counted alone.
+- Adding words and removing none, as from "Grade B" to "Grade B trainee".
 - Changing a number in a sentence that has other own words, as from "Clerk, point 1" to "Clerk, point
   2", or any number but the first in one that hasn't.
-- Changing a word that a neighbor has too, or a sentence that has no own words.
-- Changing what a figure means from outside its sentence, as in a table's heading.
+- Changing a word that a neighbor has too, or a sentence that has no own words, such as the row
+  "Clerk" next to "Senior Clerk".
+- Changing what a figure means from outside its sentence, as in a table's heading, or a label
+  that a full stop parts from the figure (`Grade B: approx. £900`).
 - Rewording next to a figure that looks like a hidden paragraph: one that has a line to itself, comes
   after a full stop (`p.a. ⟦finance|£900⟧`), or touches a sentence's first word (`⟦finance|£900 ⟧is due`).
-- Writing a figure into a stale copy, when someone else has since given that row another label. The
-  two changes are merged, and the reply shows the figure's writer where it went.
 
 | Route | Who | What it does |
 |-|-|-|
@@ -116,8 +127,8 @@ only tested.
 **Only tested:** which saves are held, merging and conflicts, reading and writing the marks, the feed,
 who may call each route, and that saves survive crashes and races. That no reply has hidden wording is
 tested by running the server with and without a secret edit, and comparing what outsiders get from
-every route. Response times aren't compared. The rule on own words is tested on drawn tables and
-paragraphs. That being held doesn't depend on hidden wording, its length or its readers is tested on
-drawn pairs of circulars.
+every route. Response times aren't compared. The rules on own words, for holding and for conflicts, are
+tested on drawn tables and paragraphs. That being held doesn't depend on hidden wording, its length or
+its readers is tested on drawn pairs of circulars.
 
 Nothing can stop someone who knows a secret from typing it into the public text.
