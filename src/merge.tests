@@ -36,6 +36,17 @@ test "a stale copy doesn't bring back wording that has been hidden" {
   expect outcome("Up by a lot.", "Up by one lot.", "Up ⟦hr|by a lot⟧.") == "conflicts [(1, 1)]"
 }
 
+test "deleting a line conflicts with someone else's earlier move of it" {
+  without = "Pay rises.\nLeave stays.\n"
+  expect outcome("Posts close.\n" + without, without, without + "Posts close.\n")
+    == "conflicts [(1, 1)]"
+}
+
+test "a deletion that both made is made once, though one uses its words in a new line" {
+  added = "Pay rises.\nNo Posts close in May.\n"
+  expect outcome("Posts close.\nPay rises.\n", "Pay rises.\n", added) == added
+}
+
 const grades = "Grade A: TBC a year\nGrade B: TBC a year\nGrade C: TBC a year\n"
 
 // The outcome if the later save relabels row B, which has to be the same if the earlier one does.

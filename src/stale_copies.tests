@@ -95,6 +95,20 @@ test "if every row is reworded alike, and rows are added, figures merge, each by
   }
 }
 
+test "however a table is reordered, a row that another save deleted is gone, or they conflict" (
+  drawn: Labels,
+  first: Labels,
+) {
+  labels = Set.of(drawn).keys()
+  reordered = Set.of(first.filter(label => labels.has(label)) + labels).keys()
+  for deleted in labels {
+    without = rows(labels.filter(label => label != deleted), :grade)
+    for outcome in both_ways(rows(labels, :grade), without, rows(reordered, :grade)) {
+      expect outcome is none or outcome == rows(reordered.filter(label => label != deleted), :grade)
+    }
+  }
+}
+
 type Editor = nobody | one | other | both
 
 // A word of a sentence, and who replaces it. It's either the sentence's alone, or in all of them.
