@@ -198,7 +198,7 @@ fn rows_in(rows: [Sentence], span: Span) -> [Sentence] {
   rest[..rest.partition_point(row => row.span.end <= span.end)]
 }
 
-fn sentences_in(text: [Letter], span: Span) -> List<List<Letter>> {
+pub fn sentences_in(text: [Letter], span: Span) -> List<List<Letter>> {
   prose.sentences(text, span).map(sentence => copy sentence.of(text))
 }
 
@@ -208,7 +208,7 @@ fn moved_sentences(before: [Letter], after: [Letter], regions: [Region]) -> Set<
   removed.intersection(Set.of(regions.flat_map(region => sentences_in(after, region.after))))
 }
 
-fn has_any(text: [Letter], span: Span, sentences: Set<List<Letter>>) -> Bool {
+pub fn has_any(text: [Letter], span: Span, sentences: Set<List<Letter>>) -> Bool {
   sentences_in(text, span).any(sentence => sentences.has(sentence))
 }
 

@@ -5,7 +5,7 @@
 import json { Json }
 import ./align { Edit, Matching }
 import ./letters { Letter }
-import ./prose
+import ./prose { Span }
 import ./stripping
 
 // Where two changes clash, by their lines in the text that was sent and in the current one.
@@ -30,6 +30,9 @@ fn merge_by(matching: Matching, base: [Letter], sent: [Letter], current: [Letter
   (yours, theirs) = (align.edits(base, sent, matching), align.edits(base, current, matching))
   (your_lines, their_lines) = (lines_of(base, yours), lines_of(base, theirs))
   new_words = Set.of(align.without(yours, theirs).flat_map(change => prose.words(change.added)))
+  their_sentences = Set.of(align.without(theirs, yours).flat_map(change => {
+    align.sentences_in(change.added, Span { start: 0, end: change.added.size })
+  }))
 
   var combined = List<Edit>(), conflicts = List<Conflict>(), i: Size = 0, j: Size = 0
   while i < yours.size and j < theirs.size {
@@ -39,7 +42,9 @@ fn merge_by(matching: Matching, base: [Letter], sent: [Letter], current: [Letter
     } else if is_clear_before(base, theirs[j], yours[i]) {
       combined.push(theirs[j])
       j += 1
-    } else if yours[i] == theirs[j] and not is_move(base, yours[i], new_words) {
+    } else if yours[i] == theirs[j]
+        and not is_move(base, yours[i], new_words)
+        and not deletes_any(base, yours[i], their_sentences) {
       combined.push(yours[i])
       i += 1
       j += 1
@@ -81,6 +86,12 @@ fn is_clear_before(base: [Letter], first: Edit, second: Edit) -> Bool {
 fn is_move(base: [Letter], change: Edit, new_words: Set<List<Letter>>) -> Bool {
   removed = prose.words(base[change.start..change.end])
   not removed.is_empty() and removed.all(word => new_words.has(word))
+}
+
+// If the other side has moved what this deletes, both seem to agree too, and it would survive.
+fn deletes_any(base: [Letter], change: Edit, sentences: Set<List<Letter>>) -> Bool {
+  change.added.is_empty()
+    and align.has_any(base, Span { start: change.start, end: change.end }, sentences)
 }
 
 // Returns the line that each edit begins on, in the edited text.
