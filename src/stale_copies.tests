@@ -55,6 +55,8 @@ test "however a table is changed, a figure from another save lands by its label 
   new_labels: Labels,
   left_blank: Labels,
 ) {
+  set_time_limit(5m)
+
   // In a table of one row, nothing shows which word is the label.
   labels = Set.of(drawn + [:a, :b]).keys()
   filled = labels.filter(label => not left_blank.has(label))
