@@ -41,26 +41,32 @@ pub fn State.put_circular(edit self, id: Str, take circular: Circular, author: S
 pub State is saved_state.Stored {
   keeps_members = true
 
-  // This runs after every change, whichever route made it. If a rule is broken, nothing is saved.
+  // This runs after every change, whichever route made it. It's proved that no route breaks a
+  // rule, and nothing would be saved if one did.
   fn rules(before: State, after: State, edit tx: Tx) {
     // A new table won't compile until it's listed here.
     State { staff, circulars, held, history: _ } = after
 
     by_administrator = staff.all_changes(before.staff, (_, _, _) => tx.role >= administrator_rank)
-    tx.guard_rule("only the administrator gives out roles", by_administrator)
+    kept_by_administrator =
+      tx.keeps_rule("only the administrator gives out roles", by_administrator)
+    proved require kept_by_administrator
 
     role_name = before.staff.get(tx.user_id)?.role
     keeps_hidden = circulars.all_changes(before.circulars, (_, old_row, new_row) => {
       role_name == roles.custodian or keeps_hidden_from(role_name, old_row, new_row)
     })
 
-    tx.guard_rule("a team's change alters nothing that is hidden from it", keeps_hidden)
+    kept_hidden =
+      tx.keeps_rule("a team's change alters nothing that is hidden from it", keeps_hidden)
+    proved require kept_hidden
 
     by_custodian = held.all_old_rows(before.held, save => {
       role_name == roles.custodian and save.status is :waiting(_)
     })
 
-    tx.guard_rule("a held save is decided once, by a custodian", by_custodian)
+    kept_by_custodian = tx.keeps_rule("a held save is decided once, by a custodian", by_custodian)
+    proved require kept_by_custodian
   }
 }
 
