@@ -48,7 +48,8 @@
   which is a whole line with no full stop, may gain one, as in "approx.".
 - A hidden sentence or paragraph counts as inside the next sentence if that begins with a space or a
   mark, such as a bullet. To the editor it looks just like a figure that begins that sentence.
-- If two people make the same edit, it's made once. It's a conflict if one deleted what the other moved.
+- If two people make the same edit, it's made once. It's a conflict if one deleted what the other moved,
+  or replaced a whole sentence that the other moved.
 - An own word that both sides removed alike still counts among the sentence's own words, as a kept one.
 - If one side splits a sentence, the other's change merges only into a part that has more than half
   of the own words.

@@ -208,7 +208,7 @@ fn moved_sentences(before: [Letter], after: [Letter], regions: [Region]) -> Set<
   removed.intersection(Set.of(regions.flat_map(region => sentences_in(after, region.after))))
 }
 
-pub fn has_any(text: [Letter], span: Span, sentences: Set<List<Letter>>) -> Bool {
+fn has_any(text: [Letter], span: Span, sentences: Set<List<Letter>>) -> Bool {
   sentences_in(text, span).any(sentence => sentences.has(sentence))
 }
 

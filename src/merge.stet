@@ -29,8 +29,9 @@ pub fn merge(base: [Letter], sent: [Letter], current: [Letter]) -> Merge {
 fn merge_by(matching: Matching, base: [Letter], sent: [Letter], current: [Letter]) -> Merge {
   (yours, theirs) = (align.edits(base, sent, matching), align.edits(base, current, matching))
   (your_lines, their_lines) = (lines_of(base, yours), lines_of(base, theirs))
-  new_words = Set.of(align.without(yours, theirs).flat_map(change => prose.words(change.added)))
-  their_sentences = Set.of(align.without(theirs, yours).flat_map(change => {
+  (only_yours, only_theirs) = (align.without(yours, theirs), align.without(theirs, yours))
+  new_words = Set.of(only_yours.flat_map(change => prose.words(change.added)))
+  new_sentences = Set.of((only_yours + only_theirs).flat_map(change => {
     align.sentences_in(change.added, Span { start: 0, end: change.added.size })
   }))
 
@@ -44,7 +45,7 @@ fn merge_by(matching: Matching, base: [Letter], sent: [Letter], current: [Letter
       j += 1
     } else if yours[i] == theirs[j]
         and not is_move(base, yours[i], new_words)
-        and not deletes_any(base, yours[i], their_sentences) {
+        and not removes_any(base, yours[i], new_sentences) {
       combined.push(yours[i])
       i += 1
       j += 1
@@ -88,10 +89,13 @@ fn is_move(base: [Letter], change: Edit, new_words: Set<List<Letter>>) -> Bool {
   not removed.is_empty() and removed.all(word => new_words.has(word))
 }
 
-// If the other side has moved what this deletes, both seem to agree too, and it would survive.
-fn deletes_any(base: [Letter], change: Edit, sentences: Set<List<Letter>>) -> Bool {
-  change.added.is_empty()
-    and align.has_any(base, Span { start: change.start, end: change.end }, sentences)
+// If one side has moved a sentence that the other deletes or replaces, both seem to agree too, and
+// it would survive. A word that both replace isn't moved just because one uses it somewhere else.
+fn removes_any(base: [Letter], change: Edit, sentences: Set<List<Letter>>) -> Bool {
+  prose.sentences(base, Span { start: change.start, end: change.end }).any(removed => {
+    sentences.has(removed.of(base))
+      and (change.added.is_empty() or prose.is_whole_sentence(base, removed))
+  })
 }
 
 // Returns the line that each edit begins on, in the edited text.

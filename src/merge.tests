@@ -42,6 +42,27 @@ test "deleting a line conflicts with someone else's earlier move of it" {
     == "conflicts [(1, 1)]"
 }
 
+test "moving one of two lines that someone else deleted conflicts, in either order" {
+  rest = "Pay rises.\nLeave stays.\nAsk us.\n"
+  (base, moved) = ("Posts close.\nBonuses end.\n" + rest, rest + "Posts close.\n")
+  expect outcome(base, moved, rest) == "conflicts [(1, 1)]"
+  expect outcome(base, rest, moved) == "conflicts [(1, 1)]"
+}
+
+test "replacing a line conflicts with a move of it, though both write the same in its place" {
+  (indent, line_break) = (each("", "  "), each("\n", " \r\n"))
+  (line, rest) = ("{indent}Posts close{line_break}", "Pay rises{line_break}Leave stays{line_break}")
+  replaced = "{indent}Nothing new{line_break}{rest}"
+  expect outcome(line + rest, replaced, replaced + line) == "conflicts [(1, 1)]"
+  expect outcome(line + rest, replaced + line, replaced) == "conflicts [(1, 1)]"
+}
+
+test "a word that both replaced isn't moved, though someone else has since used it" {
+  current = "Pay rises in May.\nLeave ends in April.\n"
+  base = "Pay rises in April.\nLeave ends in March.\n"
+  expect outcome(base, base.replace("April", "May"), current) == current
+}
+
 test "a deletion that both made is made once, though one uses its words in a new line" {
   added = "Pay rises.\nNo Posts close in May.\n"
   expect outcome("Posts close.\nPay rises.\n", "Pay rises.\n", added) == added

@@ -49,6 +49,17 @@ pub fn sentences(text: [Letter], within: Span) -> List<Span> {
   found
 }
 
+// Whether one that `sentences` found is whole, and wasn't cut short by the span that it was given.
+pub fn is_whole_sentence(text: [Letter], found: Span) -> Bool {
+  var start = found.start, end = found.end
+  while not starts_sentence(text, start) and text[start - 1].char.is_space() { start -= 1 }
+  while end < text.size and not starts_sentence(text, end) and text[end].char.is_space() {
+    end += 1
+  }
+
+  starts_sentence(text, start) and (end == text.size or starts_sentence(text, end))
+}
+
 pub fn trimmed(text: [Letter], span: Span) -> Span {
   var start = span.start, end = span.end
   while start < end and text[start].char.is_space() { start += 1 }

@@ -167,3 +167,38 @@ test "saves conflict just when one takes half of a sentence's own words and the 
     }
   }
 }
+
+// What one save does to a line. If both rewrite a line, they do so alike.
+type Fate = keep | delete | move | rewrite | move_and_rewrite
+type Fates = List<(Fate, Fate)> where it.size <= 5
+
+// No two lines share a word. `move_and_rewrite` moves a line, and writes another in its place.
+fn lines_after(fates: [Fate], stop: Str) -> Text {
+  var text = "Rates{stop}\n", moved = ""
+  for i, fate in fates {
+    line = "old{"o".repeat(i)} line{"l".repeat(i)}{stop}\n"
+    if fate is :keep { text += line }
+    if fate is :rewrite | :move_and_rewrite { text += "new{"n".repeat(i)}{stop}\n" }
+    if fate is :move | :move_and_rewrite { moved += line }
+  }
+
+  text + ["a", "b", "c", "d", "e", "f"].map(note => "{note}{stop}\n").join("") + moved
+}
+
+test "a merge has just the lines that neither save removed, and all that either wrote" (
+  fates: Fates,
+) {
+  for stop in ["", "."] {
+    base = lines_after(fates.map(_ => Fate.keep), stop)
+    (one, other) =
+      (lines_after(fates.map(it => it.0), stop), lines_after(fates.map(it => it.1), stop))
+    expected = Set.of((base + one + other).lines()).keys().filter(line => {
+      not base.lines().has(line) or (one.lines().has(line) and other.lines().has(line))
+    })
+
+    for outcome in both_ways(base, one, other) {
+      text = outcome else continue
+      expect text.lines().sorted() == expected.sorted()
+    }
+  }
+}
