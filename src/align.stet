@@ -20,6 +20,9 @@ pub type Matching = by_words | by_rows
 
 // The edits are in order. By words, they have at least one kept letter between them.
 pub fn edits(before: [Letter], after: [Letter], matching: Matching = :by_words) -> List<Edit> {
+  // This is checked on every call.
+  claim applied(before, result) == after
+
   rewritten = around_untouched_teams(before, after).flat_map(region => match matching {
     :by_words => unmatched(before, after, region, prose.sentences)
     :by_rows => unmatched(before, after, region, sentences_with_indents)
@@ -48,12 +51,23 @@ pub fn edits(before: [Letter], after: [Letter], matching: Matching = :by_words) 
     }
   }
 
-  regions.map(region => edit_of(before, after, region))
+  found = regions.map(region => edit_of(before, after, region))
+  if applied(before, found) != after { panic("the edits don't turn one text into the other") }
+  found
 }
 
 pub fn applied(text: [Letter], changes: [Edit]) -> List<Letter> {
+  claim in_order(changes)
+  claim result == edited(text, changes, text.size)
+
   var out = List<Letter>(), done: Size = 0
-  for change in changes {
+  for i, change in changes {
+    invariant in_order(changes[..i])
+    invariant done == if i == 0 { 0 } else { changes[i - 1].end }
+    invariant every end in done..=text.size {
+      out + text[done..end] == edited(text, changes[..i], end)
+    }
+
     out.extend(text[done..change.start])
     out.extend(change.added)
     done = change.end
@@ -61,6 +75,18 @@ pub fn applied(text: [Letter], changes: [Edit]) -> List<Letter> {
 
   out.extend(text[done..])
   out
+}
+
+pub spec fn in_order(changes: [Edit]) -> Bool {
+  every i in 1..changes.size { changes[i - 1].end <= changes[i].start }
+}
+
+// The text up to `end`, with each edit's letters in place of those that it removes.
+pub spec fn edited(text: [Letter], changes: [Edit], end: Int) -> [Letter] {
+  if not (0 <= end <= text.size) { return [] }
+  last = changes.last() else return text[..end]
+  if last.end > end { return [] }
+  edited(text, changes[..changes.size - 1], last.start) + last.added + text[last.end..end]
 }
 
 // Where each letter of a text, and then its end, is once the edits are applied. A letter that is
@@ -80,6 +106,10 @@ pub fn places(size: Size, changes: [Edit]) -> List<Size> {
 }
 
 pub fn without(changes: [Edit], others: [Edit]) -> List<Edit> {
+  claim every change: Edit {
+    result.has(change) == (changes.has(change) and not others.has(change))
+  }
+
   left_out = Set.of(others)
   changes.filter(change => not left_out.has(change))
 }

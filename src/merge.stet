@@ -16,6 +16,25 @@ pub data Conflict is Json { your_line: Int, current_line: Int }
 pub type Merge = merged(List<Letter>) | overlaps(List<Conflict>) | strips(List<Conflict>)
 
 pub fn merge(base: [Letter], sent: [Letter], current: [Letter]) -> Merge {
+  // If nobody else has changed the editor's copy, there's no conflict.
+  claim if current == base { result is :merged(text) and text == sent }
+
+  // Otherwise a merged text has every edit of both sides, by one way of matching or the other.
+  claim if current != base and result is :merged(text) {
+    keeps_both(
+      text,
+      base,
+      align.edits(base, sent, :by_words),
+      align.edits(base, current, :by_words),
+    )
+      or keeps_both(
+        text,
+        base,
+        align.edits(base, sent, :by_rows),
+        align.edits(base, current, :by_rows),
+      )
+  }
+
   if current == base { return :merged(copy sent) }
 
   // Matching by words can pair a row's words with its neighbor's, so that a label which was left
@@ -26,37 +45,31 @@ pub fn merge(base: [Letter], sent: [Letter], current: [Letter]) -> Merge {
   if by_rows is :merged(_) { by_rows } else { by_words }
 }
 
-fn merge_by(matching: Matching, base: [Letter], sent: [Letter], current: [Letter]) -> Merge {
-  (yours, theirs) = (align.edits(base, sent, matching), align.edits(base, current, matching))
-  (your_lines, their_lines) = (lines_of(base, yours), lines_of(base, theirs))
-  (only_yours, only_theirs) = (align.without(yours, theirs), align.without(theirs, yours))
-  new_words = Set.of(only_yours.flat_map(change => prose.words(change.added)))
-  new_sentences = Set.of((only_yours + only_theirs).flat_map(change => {
-    align.sentences_in(change.added, Span { start: 0, end: change.added.size })
-  }))
+// Whether `text` is the base with all the edits of both sides, and no others.
+spec fn keeps_both(text: [Letter], base: [Letter], yours: [Edit], theirs: [Edit]) -> Bool {
+  any all: List<Authored> {
+    edits_by(all, :you) == yours
+      and edits_by(all, :them) == theirs
+      and align.in_order(all.map(it => it.made))
+      and text == align.edited(base, all.map(it => it.made), base.size)
+  }
+}
 
-  var combined = List<Edit>(), conflicts = List<Conflict>(), i: Size = 0, j: Size = 0
-  while i < yours.size and j < theirs.size {
-    if is_clear_before(base, yours[i], theirs[j]) {
-      combined.push(yours[i])
-      i += 1
-    } else if is_clear_before(base, theirs[j], yours[i]) {
-      combined.push(theirs[j])
-      j += 1
-    } else if yours[i] == theirs[j]
-        and not is_move(base, yours[i], new_words)
-        and not removes_any(base, yours[i], new_sentences) {
-      combined.push(yours[i])
-      i += 1
-      j += 1
-    } else {
-      conflicts.push(Conflict { your_line: your_lines[i], current_line: their_lines[j] })
-      if yours[i].end <= theirs[j].end { i += 1 } else { j += 1 }
-    }
+fn merge_by(matching: Matching, base: [Letter], sent: [Letter], current: [Letter]) -> Merge {
+  claim if result is :merged(text) {
+    keeps_both(text, base, align.edits(base, sent, matching), align.edits(base, current, matching))
   }
 
-  has_overlap = not conflicts.is_empty()
+  (yours, theirs) = (align.edits(base, sent, matching), align.edits(base, current, matching))
+  Combined { changes, overlaps } = combine(base, yours, theirs)
   stripped = stripping.clashes(base, yours, theirs)
+  if overlaps.is_empty() and stripped.is_empty() {
+    return :merged(align.applied(base, changes.map(it => it.made)))
+  }
+
+  (your_lines, their_lines) = (lines_of(base, yours), lines_of(base, theirs))
+  var conflicts =
+    overlaps.map(((i, j)) => Conflict { your_line: your_lines[i], current_line: their_lines[j] })
   (sent_lines, current_lines) =
     (lines_at(stripped, base, yours, sent), lines_at(stripped, base, theirs, current))
   for k, your_line in sent_lines {
@@ -65,12 +78,57 @@ fn merge_by(matching: Matching, base: [Letter], sent: [Letter], current: [Letter
 
   conflicts.sort_by(conflict => (conflict.your_line, conflict.current_line))
   conflicts.dedup()
-  if has_overlap { return :overlaps(conflicts) }
-  if not conflicts.is_empty() { return :strips(conflicts) }
+  if overlaps.is_empty() { :strips(conflicts) } else { :overlaps(conflicts) }
+}
 
-  combined.extend(yours[i..])
-  combined.extend(theirs[j..])
-  :merged(align.applied(base, combined))
+type Side = you | them | both
+
+data Authored { made: Edit, by: Side }
+
+spec fn edits_by(changes: [Authored], side: Side) -> [Edit] {
+  changes.filter(it => it.by == side or it.by is :both).map(it => it.made)
+}
+
+// Each overlap is an index among your edits, and one among theirs.
+data Combined { changes: List<Authored>, overlaps: List<(Size, Size)> }
+
+fn combine(base: [Letter], yours: [Edit], theirs: [Edit]) -> Combined {
+  claim if result.overlaps.is_empty() {
+    edits_by(result.changes, :you) == yours and edits_by(result.changes, :them) == theirs
+  }
+
+  (only_yours, only_theirs) = (align.without(yours, theirs), align.without(theirs, yours))
+  new_words = Set.of(only_yours.flat_map(change => prose.words(change.added)))
+  new_sentences = Set.of((only_yours + only_theirs).flat_map(change => {
+    align.sentences_in(change.added, Span { start: 0, end: change.added.size })
+  }))
+
+  var changes = List<Authored>(), overlaps = List<(Size, Size)>(), i: Size = 0, j: Size = 0
+  while i < yours.size or j < theirs.size {
+    invariant i <= yours.size and j <= theirs.size
+    invariant if overlaps.is_empty() {
+      edits_by(changes, :you) == yours[..i] and edits_by(changes, :them) == theirs[..j]
+    }
+
+    if j == theirs.size or (i < yours.size and is_clear_before(base, yours[i], theirs[j])) {
+      changes.push(Authored { made: yours[i], by: :you })
+      i += 1
+    } else if i == yours.size or is_clear_before(base, theirs[j], yours[i]) {
+      changes.push(Authored { made: theirs[j], by: :them })
+      j += 1
+    } else if yours[i] == theirs[j]
+        and not is_move(base, yours[i], new_words)
+        and not removes_any(base, yours[i], new_sentences) {
+      changes.push(Authored { made: yours[i], by: :both })
+      i += 1
+      j += 1
+    } else {
+      overlaps.push((i, j))
+      if yours[i].end <= theirs[j].end { i += 1 } else { j += 1 }
+    }
+  }
+
+  Combined { changes, overlaps }
 }
 
 // Two edits need white space between them. Otherwise 25,000 could be changed to 26,000 by one
