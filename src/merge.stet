@@ -45,12 +45,14 @@ pub fn merge(base: [Letter], sent: [Letter], current: [Letter]) -> Merge {
   if by_rows is :merged(_) { by_rows } else { by_words }
 }
 
-// Whether `text` is the base with all the edits of both sides, and no others.
+// Whether `text` is the base with all the edits of both sides, and no others. Each is made whole,
+// and neither side's runs into the other's.
 spec fn keeps_both(text: [Letter], base: [Letter], yours: [Edit], theirs: [Edit]) -> Bool {
   any all: List<Authored> {
     edits_by(all, :you) == yours
       and edits_by(all, :them) == theirs
       and align.in_order(all.map(it => it.made))
+      and sides_are_apart(all)
       and text == align.edited(base, all.map(it => it.made), base.size)
   }
 }
@@ -89,6 +91,17 @@ spec fn edits_by(changes: [Authored], side: Side) -> [Edit] {
   changes.filter(it => it.by == side or it.by is :both).map(it => it.made)
 }
 
+spec fn sides_are_apart(changes: [Authored]) -> Bool {
+  every i in 1..changes.size {
+    (changes[i - 1].by, changes[i].by) is not (:you, :them) | (:them, :you)
+      or changes[i - 1].made.end < changes[i].made.start
+  }
+}
+
+spec fn has_space_between(base: [Letter], first: Edit, second: Edit) -> Bool {
+  any at in first.end..second.start { at < base.size and base[at].char.is_space() }
+}
+
 // Each overlap is an index among your edits, and one among theirs.
 data Combined { changes: List<Authored>, overlaps: List<(Size, Size)> }
 
@@ -97,17 +110,49 @@ fn combine(base: [Letter], yours: [Edit], theirs: [Edit]) -> Combined {
     edits_by(result.changes, :you) == yours and edits_by(result.changes, :them) == theirs
   }
 
+  claim if result.overlaps.is_empty() { sides_are_apart(result.changes) }
+
+  // Edits with white space between them never count as an overlap.
+  claim every pair in result.overlaps {
+    pair.0 < yours.size
+      and pair.1 < theirs.size
+      and not has_space_between(base, yours[pair.0], theirs[pair.1])
+      and not has_space_between(base, theirs[pair.1], yours[pair.0])
+  }
+
+  // A deletion is never lost to a move, whichever side made which. If both removed a sentence from
+  // its place, no edit of just one side adds it somewhere else.
+  claim every shared in result.changes {
+    every other in yours + theirs {
+      if shared.by is :both and yours.has(other) != theirs.has(other) {
+        every sentence in removed_sentences(base, shared.made) {
+          not added_sentences(other).has(sentence)
+        }
+      }
+    }
+  }
+
   (only_yours, only_theirs) = (align.without(yours, theirs), align.without(theirs, yours))
   new_words = Set.of(only_yours.flat_map(change => prose.words(change.added)))
-  new_sentences = Set.of((only_yours + only_theirs).flat_map(change => {
-    align.sentences_in(change.added, Span { start: 0, end: change.added.size })
-  }))
+  new_sentences = sentences_added_by(only_yours + only_theirs)
 
   var changes = List<Authored>(), overlaps = List<(Size, Size)>(), i: Size = 0, j: Size = 0
   while i < yours.size or j < theirs.size {
     invariant i <= yours.size and j <= theirs.size
     invariant if overlaps.is_empty() {
       edits_by(changes, :you) == yours[..i] and edits_by(changes, :them) == theirs[..j]
+    }
+
+    invariant if overlaps.is_empty() { sides_are_apart(changes) }
+    invariant if overlaps.is_empty() and changes.last() is some(last) {
+      (last.by is not :you or j == theirs.size or last.made.end < theirs[j].start)
+        and (last.by is not :them or i == yours.size or last.made.end < yours[i].start)
+    }
+
+    invariant every shared in changes {
+      if shared.by is :both {
+        every sentence in removed_sentences(base, shared.made) { not new_sentences.has(sentence) }
+      }
     }
 
     if j == theirs.size or (i < yours.size and is_clear_before(base, yours[i], theirs[j])) {
@@ -118,7 +163,7 @@ fn combine(base: [Letter], yours: [Edit], theirs: [Edit]) -> Combined {
       j += 1
     } else if yours[i] == theirs[j]
         and not is_move(base, yours[i], new_words)
-        and not removes_any(base, yours[i], new_sentences) {
+        and not removed_sentences(base, yours[i]).any(it => new_sentences.has(it)) {
       changes.push(Authored { made: yours[i], by: :both })
       i += 1
       j += 1
@@ -134,6 +179,8 @@ fn combine(base: [Letter], yours: [Edit], theirs: [Edit]) -> Combined {
 // Two edits need white space between them. Otherwise 25,000 could be changed to 26,000 by one
 // person and to 25,500 by another, and end up as a figure that neither wrote.
 fn is_clear_before(base: [Letter], first: Edit, second: Edit) -> Bool {
+  claim if has_space_between(base, first, second) { result }
+
   if first.end >= second.start { return false }
   base[first.end..second.start].any(letter => letter.char.is_space())
     or first.added.last()?.char.is_space() == true
@@ -149,11 +196,31 @@ fn is_move(base: [Letter], change: Edit, new_words: Set<List<Letter>>) -> Bool {
 
 // If one side has moved a sentence that the other deletes or replaces, both seem to agree too, and
 // it would survive. A word that both replace isn't moved just because one uses it somewhere else.
-fn removes_any(base: [Letter], change: Edit, sentences: Set<List<Letter>>) -> Bool {
-  prose.sentences(base, Span { start: change.start, end: change.end }).any(removed => {
-    sentences.has(removed.of(base))
-      and (change.added.is_empty() or prose.is_whole_sentence(base, removed))
-  })
+fn removed_sentences(base: [Letter], change: Edit) -> List<List<Letter>> {
+  prose.sentences(base, Span { start: change.start, end: change.end })
+    .filter(found => change.added.is_empty() or prose.is_whole_sentence(base, found))
+    .map(found => copy found.of(base))
+}
+
+fn sentences_added_by(changes: [Edit]) -> Set<List<Letter>> {
+  claim every change in changes {
+    every sentence in added_sentences(change) { result.has(sentence) }
+  }
+
+  var found = Set<List<Letter>>()
+  for i, change in changes {
+    invariant every earlier in changes[..i] {
+      every sentence in added_sentences(earlier) { found.has(sentence) }
+    }
+
+    found.extend(added_sentences(change))
+  }
+
+  found
+}
+
+fn added_sentences(change: Edit) -> List<List<Letter>> {
+  align.sentences_in(change.added, Span { start: 0, end: change.added.size })
 }
 
 // Returns the line that each edit begins on, in the edited text.
