@@ -1,13 +1,10 @@
 // One circular. Its text is private to this module, which only gives out a role's copy of it.
 import server/store
-import ./align { Edit }
 import ./letters { Letter, Role, hidden, max_teams, visible }
 import ./markup
-import ./prose { Span }
-import ./release
+import ./outline
+import ./planning { Concern, Plan }
 import ./roles { RoleName }
-import ./stranding { Reading }
-import ./weave
 
 pub type Title = Text where 1 <= it.char_count() <= 200
 
@@ -94,11 +91,12 @@ pub fn Circular.save(edit self, role: Role, wanted: [Letter]) -> Bool {
   claim if result { visible(@text, role) == wanted } else { identical(self, old self) }
   claim counts_revisions(old self, self)
 
-  // So what weave claims about the places of hidden letters holds for the stored text.
-  spec sent_edits = stranding.best_reading(old @text, role, wanted).edits
-  claim if result {
-    @text == weave.text_after(weave.weave(old @text, role, sent_edits))
-  }
+  // Whether it's held depends only on the role's outline. If it isn't, each hidden run goes where
+  // the plan has put its blank.
+  spec before = outline.split(old @text, role)
+  spec planned = Plan(before.outline, role, wanted, (old self).all_roles())
+  claim result == planned.concerns.is_empty()
+  claim if result { @text == outline.filled(planned.outline, before.runs, role) }
 
   // An edit confined to what another role can't read leaves its copy and its revision alone.
   claim every index in 0..@revisions.size {
@@ -108,9 +106,21 @@ pub fn Circular.save(edit self, role: Role, wanted: [Letter]) -> Bool {
     }
   }
 
-  plan = @plan(role, wanted)
+  parts = outline.split(@text, role)
+  plan = Plan(parts.outline, role, wanted, @all_roles())
   if not plan.concerns.is_empty() { return false }
-  @revise(plan.text)
+
+  text = outline.fill(plan.outline, parts.runs, role)
+  prove every index in 0..@revisions.size {
+    if visible(wanted, role_at(index)) == visible(visible(@text, role), role_at(index)) {
+      visible(text, role_at(index)) == visible(@text, role_at(index))
+    }
+  } by {
+    prove @all_roles()[index] == role_at(index)
+    outline.same_for_a_reader(parts.outline, plan.outline, parts.runs, role, role_at(index))
+  }
+
+  @revise(text)
   true
 }
 
@@ -122,68 +132,33 @@ pub fn Circular.accept(edit self, role: Role, wanted: [Letter], removes_stranded
   claim visible(@text, role) == wanted
   claim counts_revisions(old self, self)
 
-  plan = @plan(role, wanted)
-  if removes_stranded {
-    removals = plan.stranded.map(span => Edit { start: span.start, end: span.end, added: [] })
-    @revise(woven(align.applied(@text, removals), role, plan.edits, wanted))
-  } else {
-    @revise(plan.text)
+  parts = outline.split(@text, role)
+  plan = Plan(parts.outline, role, wanted, @all_roles())
+  kept = if removes_stranded { emptied(parts.runs, plan.stranded) } else { parts.runs }
+  @revise(outline.fill(plan.outline, kept, role))
+}
+
+fn emptied(take runs: List<List<Letter>>, indexes: [Size]) -> List<List<Letter>> {
+  claim result.size == (old runs).size
+  claim every i in 0..result.size {
+    result[i] == if indexes.has(i) { [] } else { (old runs)[i] }
   }
+
+  for index in indexes { runs[index].clear() }
+  runs
 }
 
 // What a save would do. It has hidden wording, so it's only for custodians.
 pub data Preview { concerns: List<Concern>, stranded: List<Text>, text: Text }
 
 pub fn Circular.preview(self, role: Role, wanted: [Letter]) -> Preview {
-  plan = @plan(role, wanted)
-  stranded = plan.stranded.map(span => markup.render(span.of(@text), @teams))
-  Preview { concerns: plan.concerns, stranded, text: markup.render(plan.text, @teams) }
-}
-
-// Why a save needs a custodian.
-pub type Concern = strands_passage | releases_wording | disturbs_team
-
-type Plan {
-  edits: List<Edit>,     // to the editor's copy
-  stranded: List<Span>,  // in the full text as it is
-  text: List<Letter>,    // the full text after the save, with all that's hidden kept
-  concerns: List<Concern>,
-}
-
-fn Circular.plan(self, role: Role, wanted: [Letter]) -> Plan {
-  seen = @copy_for(role)
-  Reading { edits, stranded, .. } = stranding.best_reading(@text, role, wanted)
-  text = woven(@text, role, edits, wanted)
-
-  var concerns = List<Concern>()
-  if not stranded.is_empty() { concerns.push(:strands_passage) }
-  if role is :team(_) and release.releases_wording(seen, wanted) {
-    concerns.push(:releases_wording)
+  parts = outline.split(@text, role)
+  plan = Plan(parts.outline, role, wanted, @all_roles())
+  Preview {
+    concerns: plan.concerns,
+    stranded: plan.stranded.map(index => markup.render(parts.runs[index], @teams)),
+    text: markup.render(outline.fill(plan.outline, parts.runs, role), @teams),
   }
-
-  // An editor who reorders passages that they share with different teams can carry one past
-  // something hidden. That changes a team's copy, though nothing in it was edited. The
-  // editor mustn't learn who may read what is hidden, so this supposes that every team may.
-  disturbs = @all_roles().any(other => {
-    is_same_for(other, seen, wanted)
-      and might_read(@text, other, role) != might_read(text, other, role)
-  })
-
-  if disturbs { concerns.push(:disturbs_team) }
-  Plan { edits, stranded, text, concerns }
-}
-
-// The letters that `reader` might be able to read, for all that `editor` knows.
-fn might_read(text: [Letter], reader: Role, editor: Role) -> List<Letter> {
-  claim visible(result, reader) == visible(text, reader)
-
-  text.filter(letter => reader.sees(letter) or not editor.sees(letter))
-}
-
-fn woven(text: [Letter], role: Role, edits: [Edit], wanted: [Letter]) -> List<Letter> {
-  after = weave.text_after(weave.weave(text, role, edits))
-  if visible(after, role) != wanted { panic("the edits don't give the copy that was sent") }
-  after
 }
 
 // Each role's revision goes up by one if its copy changed, and otherwise stays as it was.

@@ -29,7 +29,7 @@ test "a passage may come to repeat the text around it" {
 test "reordering passages can't shuffle another team's copy" {
   var circular = drafted(parsed("So ⟦finance,hr|a⟧⟦press|b⟧⟦finance,press|c⟧ then."))
   wanted = parsed("So ⟦finance,press|c⟧⟦finance,hr|a⟧ then.")
-  expect circular.plan(finance, wanted).concerns == [:disturbs_team]
+  expect circular.preview(finance, wanted).concerns == [:disturbs_team]
   expect not circular.save(finance, wanted)
 }
 
@@ -58,7 +58,7 @@ test "an edit to one team's passages leaves the others alone" (pieces: List<(Pie
     drafted(spelled(pieces.filter(it => it.0.audience is not :finance or it.1).map(it => it.0)))
   edited = spelled(pieces.filter(it => it.0.audience is not :finance or it.2).map(it => it.0))
   role = each(finance, Role.custodian)
-  expect not before.plan(role, visible(edited, role)).concerns.has(:disturbs_team)
+  expect not before.preview(role, visible(edited, role)).concerns.has(:disturbs_team)
 
   var after = copy before
   expect after.save(role, visible(edited, role)) or role == finance
@@ -102,7 +102,7 @@ test "whether a save is held doesn't depend on hidden wording, its length or its
   }
 
   for wanted in copies {
-    expect drafted(one).plan(finance, wanted).concerns
-      == drafted(other).plan(finance, wanted).concerns
+    expect drafted(one).preview(finance, wanted).concerns
+      == drafted(other).preview(finance, wanted).concerns
   }
 }

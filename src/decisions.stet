@@ -4,11 +4,12 @@ import json { Json }
 import server/http { Request, Response, SignedIn }
 import server/verbs { Verbs }
 import ./access
-import ./circular { Circular, Concern, Revision }
+import ./circular { Circular, Revision }
 import ./held { HeldSave, Proposal }
 import ./letters { Letter, Role }
 import ./markup
 import ./merge { Merge }
+import ./planning { Concern }
 import ./requests
 import ./state { database, State }
 

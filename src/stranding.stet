@@ -1,7 +1,6 @@
 // Finds the hidden material that an edit would leave without the text that it belongs to.
 //
-// The editor learns whether there is any. So `Survey` and `Rewording` are given only what they can
-// see, and never the hidden wording.
+// It's given the editor's outline, which has a blank for each run of hidden letters.
 import ./align { Edit }
 import ./letters { Letter, Role }
 import ./prose { Span }
@@ -11,23 +10,23 @@ import ./weave { Step }
 // One way to tell what an editor did, and what that would do to the hidden material.
 pub data Reading {
   edits: List<Edit>,          // to the editor's copy
-  stranded: List<Span> = [],  // in the full text as it is
+  stranded: List<Size> = [],  // which of the blanks, counted from 0
   is_deletion: Bool = false,  // whether any is stranded even without counting own words
-  loosened: Size = 0,         // how many hidden runs lose a character that they touch
+  loosened: Size = 0,         // how many blanks lose a character that they touch
 }
 
 // Matching by words can pair a row's words with its neighbor's, and so misplace figures whose
 // labels the editor left alone. So if it strands something or joins lines, this tries by rows too.
-pub fn best_reading(text: [Letter], role: Role, wanted: [Letter]) -> Reading {
-  seen = letters.visible(text, role)
+pub fn best_reading(outline: [Letter], role: Role, wanted: [Letter]) -> Reading {
+  seen = letters.visible(outline, role)
   edits = align.edits(seen, wanted, :by_words)
-  if seen.size == text.size { return Reading { edits } }
+  if seen.size == outline.size { return Reading { edits } }
 
   joins_lines = edits.any(change => seen[change.start..change.end].any(it => it.char == '\n'))
-  by_words = Reading(text, role, edits)
+  by_words = Reading(outline, role, edits)
   if by_words.stranded.is_empty() and not joins_lines { return by_words }
 
-  by_rows = Reading(text, role, align.edits(seen, wanted, :by_rows))
+  by_rows = Reading(outline, role, align.edits(seen, wanted, :by_rows))
   if is_better(by_rows, by_words) { by_rows } else { by_words }
 }
 
@@ -38,41 +37,43 @@ fn is_better(by_rows: Reading, by_words: Reading) -> Bool {
   not by_words.is_deletion and by_rows.loosened <= by_words.loosened
 }
 
-fn Reading.new(text: [Letter], role: Role, take edits: List<Edit>) -> Reading {
-  steps = weave.weave(text, role, edits)
-  survey = Survey(letters.visible(text, role), edits)
+fn Reading.new(outline: [Letter], role: Role, take edits: List<Edit>) -> Reading {
+  steps = weave.weave(outline, role, edits)
+  survey = Survey(letters.visible(outline, role), edits)
   rewording = Rewording(steps.filter(step => role.sees(step.letter)))
-  runs = hidden_runs(steps, role)
-  stranded = runs.filter(run => survey.strands(run.gap) or rewording.strands(run.gap, run.new_gap))
+  blanks = blanks_of(steps, role)
+
+  var stranded = List<Size>()
+  for index, blank in blanks {
+    if survey.strands(blank.gap) or rewording.strands(blank.gap, blank.new_gap) {
+      stranded.push(index)
+    }
+  }
 
   Reading {
     edits,
-    stranded: stranded.map(run => run.span),
-    is_deletion: stranded.any(run => survey.strands(run.gap)),
-    loosened: runs.count(run => survey.loosens(run.gap)),
+    stranded,
+    is_deletion: blanks.any(blank => survey.strands(blank.gap)),
+    loosened: blanks.count(blank => survey.loosens(blank.gap)),
   }
 }
 
-// Gap n is the place in the editor's copy that has n letters before it. A run of hidden letters is
-// at `gap` before the save, and at `new_gap` after it.
-data Run { span: Span, gap: Size, new_gap: Size }
+// Gap n is the place in the editor's copy that has n letters before it. A blank is at `gap` before
+// the save, and at `new_gap` after it.
+data Blank { gap: Size, new_gap: Size }
 
-fn hidden_runs(steps: [Step], role: Role) -> List<Run> {
-  var runs = List<Run>(), at: Size = 0, gap: Size = 0, new_gap: Size = 0
+fn blanks_of(steps: [Step], role: Role) -> List<Blank> {
+  var blanks = List<Blank>(), gap: Size = 0, new_gap: Size = 0
   for step in steps {
     if role.sees(step.letter) {
       if step.fate is not :added { gap += 1 }
       if step.fate is not :removed { new_gap += 1 }
-    } else if edit runs.last() is some(run) and run.gap == gap {
-      run.span.end += 1
     } else {
-      runs.push(Run { span: Span { start: at, end: at + 1 }, gap, new_gap })
+      blanks.push(Blank { gap, new_gap })
     }
-
-    if step.fate is not :added { at += 1 }
   }
 
-  runs
+  blanks
 }
 
 // A sentence or a clause that has words, with the gaps that lie in it.

@@ -1,18 +1,16 @@
 import ./letters { visible }
+import ./outline
 import ./samples { Piece, finance, parsed, press, shown, spelled }
 
-fn stranded_by(full: [Letter], role: Role, wanted: [Letter]) -> List<Span> {
-  best_reading(full, role, wanted).stranded
+fn stranded_by(full: [Letter], role: Role, wanted: [Letter]) -> List<Letter> {
+  parts = outline.split(full, role)
+  best_reading(parts.outline, role, wanted).stranded.flat_map(index => parts.runs[index])
 }
 
 // The wording that is stranded if the press office, which sees no passage, saves `wanted`.
 fn lost(full: Str, wanted: Str) -> Text {
-  text = parsed(full)
   var wording = ""
-  for span in stranded_by(text, press, parsed(wanted)) {
-    for letter in span.of(text) { wording.push_char(letter.char) }
-  }
-
+  for letter in stranded_by(parsed(full), press, parsed(wanted)) { wording.push_char(letter.char) }
   wording
 }
 
@@ -152,7 +150,7 @@ test "adding text is never taken for a deletion" (
 }
 
 test "adding lines strands nothing" (pieces: List<Piece>, added: List<Piece>) {
-  full = spelled(pieces)
+  full = outline.split(spelled(pieces), finance).outline
   (seen, lines) = (visible(full, finance), visible(spelled(added), finance) + parsed("\n"))
   for at in 0..=seen.size {
     if not prose.starts_line(seen, at) { continue }
@@ -162,6 +160,5 @@ test "adding lines strands nothing" (pieces: List<Piece>, added: List<Piece>) {
 
 test "deleting every word strands all that is hidden" (pieces: List<Piece>) {
   full = spelled(pieces) + parsed("end")
-  expect stranded_by(full, finance, []).flat_map(span => copy span.of(full))
-    == letters.hidden(full, finance)
+  expect stranded_by(full, finance, []) == letters.hidden(full, finance)
 }

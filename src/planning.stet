@@ -1,0 +1,58 @@
+// Works out what a save would do, and whether a custodian has to decide on it.
+//
+// The editor learns whether their save is held. So this is given only their outline of the
+// circular.
+import ./letters { Letter, Role, visible }
+import ./outline { might_read }
+import ./release
+import ./stranding { Reading }
+import ./weave
+
+// Why a save needs a custodian.
+pub type Concern = strands_passage | releases_wording | disturbs_team
+
+pub data Plan {
+  outline: List<Letter>,  // after the save, with every blank kept
+  stranded: List<Size>,   // which of the blanks, counted from 0
+  concerns: List<Concern>,
+}
+
+pub fn Plan.new(before: [Letter], role: Role, wanted: [Letter], all_roles: [Role]) -> Plan {
+  // So what weave claims about the places of hidden letters holds for the blanks.
+  spec reading = stranding.best_reading(before, role, wanted)
+  claim result.outline == weave.text_after(weave.weave(before, role, reading.edits))
+  claim outline.blanks_in(result.outline, role) == outline.blanks_in(before, role)
+  claim visible(result.outline, role) == wanted
+
+  claim result.stranded == reading.stranded
+  claim if result.concerns.is_empty() { result.stranded.is_empty() }
+
+  claim every other in all_roles {
+    if result.concerns.is_empty()
+        and visible(visible(before, role), other) == visible(wanted, other) {
+      might_read(result.outline, other, role) == might_read(before, other, role)
+    }
+  }
+
+  seen = visible(before, role)
+  Reading { edits, stranded, .. } = stranding.best_reading(before, role, wanted)
+  after = weave.text_after(weave.weave(before, role, edits))
+  if visible(after, role) != wanted { panic("the edits don't give the copy that was sent") }
+
+  var concerns = List<Concern>()
+  if not stranded.is_empty() { concerns.push(:strands_passage) }
+  if role is :team(_) and release.releases_wording(seen, wanted) {
+    concerns.push(:releases_wording)
+  }
+
+  // An editor who reorders passages that they share with different teams can carry one past
+  // something hidden. That changes a team's copy, though nothing in it was edited. The
+  // editor mustn't learn who may read what is hidden, so this supposes that every team may.
+  disturbs = all_roles.any(other => {
+    visible(seen, other) == visible(wanted, other)
+      and might_read(before, other, role) != might_read(after, other, role)
+  })
+
+  if disturbs { concerns.push(:disturbs_team) }
+  Plan { outline: after, stranded, concerns }
+}
