@@ -132,17 +132,27 @@ pub fn Circular.accept(edit self, role: Role, wanted: [Letter], removes_stranded
   claim visible(@text, role) == wanted
   claim counts_revisions(old self, self)
 
+  // Removing takes out the runs that the preview lists as stranded, and no other hidden letter.
+  // Everything else ends up just where keeping would have put it.
+  spec before = outline.split(old @text, role)
+  spec planned = Plan(before.outline, role, wanted, (old self).all_roles())
+  spec left = if removes_stranded { all_but(before.runs, planned.stranded) } else { before.runs }
+  claim hidden(@text, role) == outline.joined(left)
+  claim @text == outline.filled(planned.outline, left, role)
+
   parts = outline.split(@text, role)
   plan = Plan(parts.outline, role, wanted, @all_roles())
   kept = if removes_stranded { emptied(parts.runs, plan.stranded) } else { parts.runs }
   @revise(outline.fill(plan.outline, kept, role))
 }
 
+// The same runs, with nothing left of those at these indexes.
+spec fn all_but(runs: [List<Letter>], indexes: [Size]) -> [List<Letter>] {
+  range_list(0, runs.size).map(i => if indexes.has(i) { [] } else { runs[i] })
+}
+
 fn emptied(take runs: List<List<Letter>>, indexes: [Size]) -> List<List<Letter>> {
-  claim result.size == (old runs).size
-  claim every i in 0..result.size {
-    result[i] == if indexes.has(i) { [] } else { (old runs)[i] }
-  }
+  claim result == all_but(old runs, indexes)
 
   for index in indexes { runs[index].clear() }
   runs
@@ -152,6 +162,16 @@ fn emptied(take runs: List<List<Letter>>, indexes: [Size]) -> List<List<Letter>>
 pub data Preview { concerns: List<Concern>, stranded: List<Text>, text: Text }
 
 pub fn Circular.preview(self, role: Role, wanted: [Letter]) -> Preview {
+  // It shows what `accept` would remove, and what it would give if that were kept.
+  spec before = outline.split(@text, role)
+  spec planned = Plan(before.outline, role, wanted, @all_roles())
+  claim result.stranded.size == planned.stranded.size
+  claim every i, index in planned.stranded {
+    result.stranded[i] == markup.render(before.runs[index], @teams)
+  }
+
+  claim result.text == markup.render(outline.fill(planned.outline, before.runs, role), @teams)
+
   parts = outline.split(@text, role)
   plan = Plan(parts.outline, role, wanted, @all_roles())
   Preview {

@@ -39,6 +39,16 @@ test "reordering passages is held whoever may read what is hidden between them" 
   expect not circular.save(finance, parsed("So ⟦finance,press|c⟧⟦finance,hr|a⟧ then."))
 }
 
+test "removing takes out the stranded figure, and leaves the others in their places" {
+  rows = ["Grade A: ⟦hr|1⟧\n", "Grade B: ⟦hr|2⟧⟦finance|3⟧\n", "Grade C: ⟦hr|4⟧\n"]
+  dropped = each(0..3)
+  var circular = drafted(parsed(rows.join("")))
+  rest = parsed((rows[..dropped] + rows[dropped + 1..]).join(""))
+  expect circular.preview(press, visible(rest, press)).stranded == [rows[dropped][9..].trim()]
+  circular.accept(press, visible(rest, press), removes_stranded: true)
+  expect circular.text == rest
+}
+
 test "a save keeps what is hidden, and a held one changes nothing" (
   old_pieces: List<Piece>,
   new_pieces: List<Piece>,
