@@ -1,8 +1,9 @@
 // Who may do what. Handlers don't work out the caller's role themselves.
 import error
-import ./circular { Circular }
+import ./circular { Circular, Revision }
 import ./held { HeldSave }
-import ./letters { Role }
+import ./history { History }
+import ./letters { Letter, Role }
 import ./state { Employee, State }
 import ./roles
 
@@ -19,19 +20,44 @@ pub fn custodian(state: State, user_id: Str) -> Employee {
   found
 }
 
+// The role in which the user sees a stored circular, if they may.
+pub spec fn role_in(state: State, user_id: Str, id: Str) -> Role? {
+  (try state.circulars.row(id)).role_named((try state.staff.row(user_id)).role)
+}
+
 // A circular that someone has opened, and the role in which they see it.
 pub check Visit {
+  pub readonly id: Text,
   pub readonly circular: Circular,
   pub readonly employee: Employee,
   pub readonly role: Role,
 }
 
+// Routes read a circular's text through these, so they can't ask for another role's.
+pub fn Visit.letters(self) -> List<Letter> { @circular.copy_for(@role) }
+
+pub fn Visit.text(self) -> Text { @circular.text_for(@role) }
+
+pub fn Visit.revision(self) -> Revision { @circular.revision(@role) }
+
+pub fn Visit.text_at(self, history: History, revision: Revision) -> Text? {
+  history.text_at(@id, @circular, @role, revision)
+}
+
 // A circular that isn't shared with the caller's team gets 404, as if it didn't exist.
 pub fn open(state: State, user_id: Str, id: Str) -> Visit {
+  claim succeeds == (role_in(state, user_id, id) is not none)
+  claim if succeeds {
+    result.id == id
+      and state.circulars.row(id) == result.circular
+      and state.staff.row(user_id) == result.employee
+      and role_in(state, user_id, id) == result.role
+  }
+
   caller = employee(state, user_id)
   circular = error.found(state.circulars.get(id))
   role = error.found(circular.role_named(caller.role))
-  Visit { circular, employee: caller, role }
+  Visit { id, circular, employee: caller, role }
 }
 
 // A held save is for its author and the custodians.

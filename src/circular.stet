@@ -28,6 +28,12 @@ pub fn Circular.new(title: Title, teams: [RoleName], take text: List<Letter>) ->
 
 // Returns none if the circular isn't shared with that role.
 pub fn Circular.role_named(self, name: Str) -> Role? {
+  claim match result {
+    some(:custodian) => name == roles.custodian
+    some(:team(seat)) => name != roles.custodian and seat < @teams.size and @teams[seat] == name
+    none => name != roles.custodian and @teams.all(team => team != name)
+  }
+
   if name == roles.custodian { return :custodian }
   :team(try @teams.find_where(team => team == name))
 }

@@ -11,6 +11,7 @@ import ./markup
 import ./merge { Merge }
 import ./planning { Concern }
 import ./requests
+import ./roles
 import ./state { database, State }
 
 pub fn add_routes(edit router: http.Router<Text>) {
@@ -34,9 +35,9 @@ fn open_case(state: State, id: Str) -> Case {
 }
 
 // Why a held save can now only be rejected.
-table Obstacle | message: Literal {
-  author_left  | "The editor is no longer in that team."
-  conflict     | "Someone else has since changed the same text."
+pub table Obstacle | message: Literal {
+  author_left      | "The editor is no longer in that team."
+  conflict         | "Someone else has since changed the same text."
 }
 
 // Returns the copy that the editor wants, with whatever was saved while they waited.
@@ -66,7 +67,7 @@ fn without_conflict(take outcome: Merge) -> List<Letter> {
   text
 }
 
-data ReviewReply is Json {
+pub data ReviewReply is Json {
   revision: Int,   // The custodians' own, which the decision has to name.
   proposed: Text,  // The editor's copy, as they wanted it.
   obstacle: Obstacle? = none,
@@ -76,24 +77,30 @@ data ReviewReply is Json {
 }
 
 fn review(caller: SignedIn<Text>, request: Request, id: Str) -> ReviewReply {
-  database.read(request, state => {
-    _ = access.custodian(state, caller.id)
-    case = open_case(state, id)
-    reply = ReviewReply {
-      revision: case.circular.revision(:custodian),
-      proposed: case.proposal.text,
-    }
+  claim before review_for(_, user_id, asked) { user_id == caller.id and asked == id }
+  claim if succeeds {
+    any review_for(_, _, _) returned reply { reply == result }
+  }
 
-    wanted = case.wanted(state) catch obstacle { return ReviewReply { ..reply, obstacle } }
+  database.read(request, state => review_for(state, caller.id, id))
+}
 
-    preview = case.circular.preview(case.role, wanted)
-    ReviewReply {
-      ..reply,
-      concerns: preview.concerns,
-      stranded: preview.stranded,
-      text_if_kept: preview.text,
-    }
-  })
+pub fn review_for(state: State, user_id: Str, id: Str) -> ReviewReply {
+  claim if succeeds { state.staff.row(user_id)?.role == roles.custodian }
+
+  _ = access.custodian(state, user_id)
+  case = open_case(state, id)
+  reply = ReviewReply { revision: case.circular.revision(:custodian), proposed: case.proposal.text }
+
+  wanted = case.wanted(state) catch obstacle { return ReviewReply { ..reply, obstacle } }
+
+  preview = case.circular.preview(case.role, wanted)
+  ReviewReply {
+    ..reply,
+    concerns: preview.concerns,
+    stranded: preview.stranded,
+    text_if_kept: preview.text,
+  }
 }
 
 // The first two accept the save, and say what becomes of the material that it strands.

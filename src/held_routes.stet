@@ -3,9 +3,9 @@ import json { Json }
 import server/http { Request, SignedIn }
 import server/verbs { Verbs }
 import ./access
-import ./held { HeldSave }
+import ./held { HeldSave, Proposal }
 import ./roles
-import ./state { database }
+import ./state { database, State }
 
 pub fn add_routes(edit router: http.Router<Text>) {
   router.read("GET /held", list)
@@ -13,7 +13,7 @@ pub fn add_routes(edit router: http.Router<Text>) {
 }
 
 // An editor gets this too, so it has no wording, and doesn't say why the save was held.
-data HeldReply is Json {
+pub data HeldReply is Json {
   id: Text,
   circular: Text,
   author: Text,
@@ -34,21 +34,56 @@ fn reply_for(id: Str, save: HeldSave) -> HeldReply {
   HeldReply { id, circular, author, role, held_at, status, decided_by }
 }
 
+// What a waiting save proposes makes no difference to that.
+pub proof fn reply_ignores_proposal(id: Str, save: HeldSave, one: Proposal, other: Proposal) {
+  claim reply_for(id, HeldSave { ..save, status: :waiting(one) })
+    == reply_for(id, HeldSave { ..save, status: :waiting(other) })
+}
+
 data ListQuery is http.Query { from: Text = "" }
-data ListReply is Json { held: List<HeldReply>, next: Text? }
+pub data ListReply is Json { held: List<HeldReply>, next: Text? }
 
 fn list(caller: SignedIn<Text>, request: Request, wanted: ListQuery) -> ListReply {
-  database.read(request, state => {
-    page = if access.employee(state, caller.id).role == roles.custodian {
-      state.held.all_by(it => it.queue).page(wanted.from, 100, reply_for)
-    } else {
-      state.held.all_by(it => it.author).under(caller.id).page(wanted.from, 100, reply_for)
-    }
+  claim before list_for(_, user_id, _) { user_id == caller.id }
+  claim if succeeds {
+    any list_for(_, _, _) returned reply { reply == result }
+  }
 
-    ListReply { held: page.items, next: page.next }
-  })
+  database.read(request, state => list_for(state, caller.id, wanted.from))
+}
+
+pub fn list_for(state: State, user_id: Str, from: Str) -> ListReply {
+  // That an editor is shown only their own saves is only tested.
+  claim if succeeds {
+    every item in result.held {
+      state.held.row(item.id) is some(save) and item == reply_for(item.id, save)
+    }
+  }
+
+  page = if access.employee(state, user_id).role == roles.custodian {
+    state.held.all_by(it => it.queue).page(from, 100, reply_for)
+  } else {
+    state.held.all_by(it => it.author).under(user_id).page(from, 100, reply_for)
+  }
+
+  ListReply { held: page.items, next: page.next }
 }
 
 fn show(caller: SignedIn<Text>, request: Request, id: Str) -> HeldReply {
-  database.read(request, state => reply_for(id, access.held_save(state, caller.id, id)))
+  claim before status_for(_, user_id, _) { user_id == caller.id }
+  claim if succeeds {
+    any status_for(_, _, _) returned reply { reply == result }
+  }
+
+  database.read(request, state => status_for(state, caller.id, id))
+}
+
+pub fn status_for(state: State, user_id: Str, id: Str) -> HeldReply {
+  claim if succeeds {
+    state.held.row(id) is some(save)
+      and result == reply_for(id, save)
+      and (save.author_id == user_id or state.staff.row(user_id)?.role == roles.custodian)
+  }
+
+  reply_for(id, access.held_save(state, user_id, id))
 }

@@ -6,14 +6,20 @@ import diff
 pub data Splice { at: Size, remove: Size, insert: Text }
 
 pub fn between(before: Str, after: Str) -> List<Splice> {
+  // A patch quotes only the later text.
+  claim every splice in result { is_part_of(splice.insert, after) }
+
   var splices = List<Splice>()
   var old_start: Size = 0, old_end: Size = 0, new_start: Size = 0, new_end: Size = 0
   for row in diff.lines(before, after, 0) {
+    invariant every splice in splices { is_part_of(splice.insert, after) }
+
     match row.kind {
       :removed => old_end += row.text.size
       :added => new_end += row.text.size
       :same | :collapsed => {
         add_splice(edit splices, old_start, before[old_start..old_end], after[new_start..new_end])
+        proof part_of_a_slice(after, new_start, new_end)
         old_end += row.text.size
         new_end += row.text.size
         old_start = old_end
@@ -23,11 +29,32 @@ pub fn between(before: Str, after: Str) -> List<Splice> {
   }
 
   add_splice(edit splices, old_start, before[old_start..], after[new_start..])
+  proof part_of_a_slice(after, new_start, after.size)
   splices
+}
+
+pub spec fn is_part_of(part: [u8], whole: [u8]) -> Bool {
+  any at in 0..=whole.size { appears_at(whole, part, at) }
+}
+
+proof fn part_of_a_slice(whole: [u8], start: Size, end: Size) {
+  require start <= end <= whole.size
+
+  claim every part: Text {
+    if is_part_of(part, whole[start..end]) { is_part_of(part, whole) }
+  } by {
+    prove every at in 0..=end - start {
+      if appears_at(whole[start..end], part, at) { appears_at(whole, part, start + at) }
+    }
+  }
 }
 
 // A line is often a long paragraph, so this leaves out what both sides begin and end with.
 fn add_splice(edit splices: List<Splice>, at: Size, removed: Str, added: Str) {
+  claim every splice in splices {
+    (old splices).has(splice) or is_part_of(splice.insert, added)
+  }
+
   if removed == added { return }
   shorter = min(removed.size, added.size)
   var same_first: Size = 0, same_last: Size = 0
@@ -40,6 +67,10 @@ fn add_splice(edit splices: List<Splice>, at: Size, removed: Str, added: Str) {
   }
 
   tail = added.last_bytes(same_last).size
+  prove if head <= added.size - tail {
+    appears_at(added, added.bytes[head..added.size - tail], head)
+  }
+
   splices.push(Splice {
     at: at + head,
     remove: removed.size - head - tail,

@@ -26,17 +26,17 @@ fn save(caller: SignedIn<Text>, request: Request, id: Str, sent: EditedCopy) -> 
   database.write(request, caller, (state, tx) => {
     visit = access.open(state, tx.user_id, id)
     teams = visit.circular.teams
-    base_text = state.history.text_at(id, visit.circular, visit.role, sent.revision)
+    base_text = visit.text_at(state.history, sent.revision)
       else fail error.conflict("That revision is unknown or too old.", code: "unknown_revision")
 
     requests.check_growth(base_text.size, sent.text.size)
     (base, edited) = (markup.parse_stored(base_text, teams), parse_copy(visit, sent.text))
-    wanted = match merge.merge(base, edited, visit.circular.copy_for(visit.role)) {
+    wanted = match merge.merge(base, edited, visit.letters()) {
       :merged(text) => text
       :overlaps(conflicts) | :strips(conflicts) => return conflict_report(visit, conflicts)
     }
 
-    current = visit.circular.text_for(visit.role)
+    current = visit.text()
     proposal = Proposal {
       stale_copy: if base_text == current {
         none
@@ -115,6 +115,6 @@ data ConflictReport is Json {
 }
 
 fn conflict_report(visit: Visit, take conflicts: List<Conflict>) -> Response {
-  (revision, text) = (visit.circular.revision(visit.role), visit.circular.text_for(visit.role))
+  (revision, text) = (visit.revision(), visit.text())
   http.json(409, json.encode(ConflictReport { conflicts, revision, text }))
 }
