@@ -25,6 +25,13 @@ pub fn add_routes(edit router: http.Router<Text>) {
 type Case { save: HeldSave, proposal: Proposal, circular: Circular, role: Role }
 
 fn open_case(state: State, id: Str) -> Case {
+  claim if succeeds {
+    state.held.row(id) == result.save
+      and result.save.status == :waiting(result.proposal)
+      and state.circulars.row(result.save.circular) == result.circular
+      and result.circular.role_named(result.save.role) == result.role
+  }
+
   save = error.found(state.held.get(id))
   :waiting(proposal) = save.status
     else fail error.conflict("That save has already been decided.", code: "already_decided")
@@ -42,6 +49,13 @@ pub table Obstacle | message: Literal {
 
 // Returns the copy that the editor wants, with whatever was saved while they waited.
 fn Case.wanted(self, state: State) -> List<Letter> {
+  // It's always a merge with the copy as it is now, so it keeps what others have saved.
+  claim if succeeds {
+    @merge_from(@proposal.base, @proposal.text) == :merged(result)
+      or (@proposal.stale_copy is some(stale)
+        and @merge_from(stale.downloaded, stale.sent) == :merged(result))
+  }
+
   if state.staff.get(@save.author_id)?.role != @save.role { fail Obstacle.author_left }
 
   since_held = @merge_from(@proposal.base, @proposal.text)
@@ -54,6 +68,8 @@ fn Case.wanted(self, state: State) -> List<Letter> {
 }
 
 fn Case.merge_from(self, base: Str, sent: Str) -> Merge {
+  claim before merge.merge(_, _, current) { current == @circular.copy_for(@role) }
+
   teams = @circular.teams
   merge.merge(
     markup.parse_stored(base, teams),
@@ -110,28 +126,60 @@ data Decision is Json { verdict: Verdict, revision: Revision }
 
 fn decide(caller: SignedIn<Text>, request: Request, id: Str, decision: Decision) -> Response {
   database.write(request, caller, (state, tx) => {
-    custodian = access.custodian(state, tx.user_id)
-    case = open_case(state, id)
-    if decision.verdict is :reject {
-      state.held.put(id, HeldSave { ..case.save, status: :rejected(custodian.name) })
-      return http.empty(204)
+    claim before decide_for(_, user_id, asked, sent, _) {
+      user_id == old tx.user_id and asked == id and sent == decision
     }
 
-    // Otherwise this could remove a passage that was written after the custodian looked.
-    if decision.revision != case.circular.revision(:custodian) {
-      fail error.conflict("The circular has changed since your review.", code: "stale_review")
-    }
-
-    wanted = case.wanted(state) catch obstacle {
-      fail error.conflict("{obstacle.message}", code: "{obstacle}")
-    }
-
-    var circular = copy case.circular
-
-    // allow(slow-guard): One more pass over the copy is little beside the save itself.
-    circular.accept(case.role, wanted, removes_stranded: decision.verdict is :remove)
-    state.put_circular(case.save.circular, circular, case.save.author, tx.now)
-    state.held.put(id, HeldSave { ..case.save, status: :accepted(custodian.name) })
+    decide_for(edit state, tx.user_id, id, decision, tx.now)
     http.empty(204)
   })
+}
+
+fn decide_for(edit state: State, user_id: Str, id: Str, decision: Decision, now: Moment) {
+  claim if succeeds { (old state).staff.row(user_id)?.role == roles.custodian }
+  claim if fails or decision.verdict is :reject {
+    identical(state.circulars, (old state).circulars)
+  }
+
+  // A save is accepted in its author's role, and only in the circular that the custodian reviewed.
+  // Nothing hidden is removed unless they chose that.
+  spec opened = open_case(old state, id)
+  claim before Circular.accept(stored, role, wanted, removes) {
+    stored == opened.circular
+      and role == opened.role
+      and stored.revision(:custodian) == decision.revision
+      and opened.wanted(old state) returns merged
+      and wanted == merged
+      and removes == (decision.verdict is :remove)
+  }
+
+  claim if succeeds and decision.verdict is not :reject {
+    state.circulars.row(opened.save.circular) is some(after)
+      and opened.wanted(old state) returns merged
+      and after.copy_for(opened.role) == merged
+      and (decision.verdict is :remove or after.hides_the_same(opened.circular, opened.role))
+  }
+
+  custodian = access.custodian(state, user_id)
+  case = open_case(state, id)
+  if decision.verdict is :reject {
+    state.held.put(id, HeldSave { ..case.save, status: :rejected(custodian.name) })
+    return
+  }
+
+  // Otherwise this could remove a passage that was written after the custodian looked.
+  if decision.revision != case.circular.revision(:custodian) {
+    fail error.conflict("The circular has changed since your review.", code: "stale_review")
+  }
+
+  wanted = case.wanted(state) catch obstacle {
+    fail error.conflict("{obstacle.message}", code: "{obstacle}")
+  }
+
+  var circular = copy case.circular
+
+  // allow(slow-guard): One more pass over the copy is little beside the save itself.
+  circular.accept(case.role, wanted, removes_stranded: decision.verdict is :remove)
+  state.put_circular(case.save.circular, circular, case.save.author, now)
+  state.held.put(id, HeldSave { ..case.save, status: :accepted(custodian.name) })
 }

@@ -28,6 +28,8 @@ pub fn HeldSave.asks_the_same(self, other: HeldSave) -> Bool {
     and one.text == another.text
 }
 
+pub type HeldSaves = store.Table<Text, HeldSave, store.InMemory, HeldIndexes>
+
 // These find only the saves that still wait, oldest first.
 pub data HeldIndexes { queue: store.Index<Moment>, author: store.Index<(Text, Moment)> }
 
