@@ -17,6 +17,15 @@ pub type Circular {
   text: List<Letter>,
   revisions: List<Revision>,  // The custodians' comes first, and then each team's.
 } where teams.size <= max_teams and revisions.size == teams.size + 1
+  // Whatever is done to a circular, a role's revision changes just when its copy does.
+  claim every method {
+    @title == old @title
+      and (old @teams).is_prefix_of(@teams)
+      and every index in 0..(old @revisions).size {
+        (@revisions[index] == (old @revisions)[index])
+          == (visible(@text, role_at(index)) == visible(old @text, role_at(index)))
+      }
+  }
 
 pub Circular is store.Row
 
@@ -74,6 +83,14 @@ pub proof fn download_ignores_hidden(one: Circular, other: Circular, role: Role)
   require one.teams == other.teams and visible(one.text, role) == visible(other.text, role)
 
   claim one.text_for(role) == other.text_for(role)
+}
+
+// Whether the two differ only in what is hidden from this role.
+pub spec fn Circular.looks_like(self, other: Circular, role: Role) -> Bool {
+  @title == other.title
+    and @teams == other.teams
+    and @revision(role) == other.revision(role)
+    and visible(@text, role) == visible(other.text, role)
 }
 
 // Whether the same letters are hidden from this role in both, in the same order.

@@ -4,6 +4,7 @@ import json { Json }
 import server/http { Request, SignedIn }
 import server/verbs { Verbs }
 import ./access
+import ./history { Entry }
 import ./patch
 import ./requests
 import ./state { database, State }
@@ -57,20 +58,20 @@ pub fn feed_for(state: State, user_id: Str, id: Str, after: Size) -> FeedReply {
   revision = visit.revision()
   error.check(after <= revision, "There is no such revision.", code: "unknown_revision")
 
-  name = visit.employee.role
-  rows = state.history.feed.all().under((id, name)).after((id, name, after))
-  entries = rows.limit(page_size).to_list().map(((key, entry)) => EntryReply {
-    revision: key.2,
-    author: entry.author,
-    saved_at: entry.saved_at,
-    bytes_added: entry.bytes_added,
-    bytes_removed: entry.bytes_removed,
-  })
+  page = state.history.entries(id, visit.employee.role, after, min(revision - after, page_size))
+  entries = entry_replies(page, after)
 
   known: Text? = if after == 0 { "" } else { visit.text_at(state.history, after) }
 
   splices = known.map(text => patch.between(text, visit.text()))
   FeedReply { revision, entries, patch: splices.map(all => all.map(splice_reply)) }
+}
+
+fn entry_replies(page: [Entry], after: Size) -> List<EntryReply> {
+  List.filled_by(page.size, i => {
+    Entry { author, saved_at, bytes_added, bytes_removed } = page[i]
+    EntryReply { revision: after + 1 + i, author, saved_at, bytes_added, bytes_removed }
+  })
 }
 
 fn splice_reply(splice: patch.Splice) -> SpliceReply {

@@ -18,7 +18,7 @@ data Undo { splices: List<Splice> }
 
 // The keys are a circular's id, a role's name and a revision of that role's.
 pub type History {
-  pub readonly feed: store.Table<(Text, Text, Int), Entry> = store.Table(),
+  feed: store.Table<(Text, Text, Int), Entry> = store.Table(),
   undo: store.Table<(Text, Text, Int), Undo> = store.Table(),
 }
 
@@ -35,9 +35,18 @@ pub fn History.record(
   author: Str,
   now: Moment,
 ) {
+  // No other role's feed or earlier versions change.
+  claim every key: (Text, Text, Int) {
+    if key.0 != id or has_no_news(before, after, key.1) { @agrees_with(old self, key) }
+  }
+
   for role in after.all_roles() {
+    invariant every key: (Text, Text, Int) {
+      if key.0 != id or has_no_news(before, after, key.1) { @agrees_with(old self, key) }
+    }
+
     (name, revision) = (after.name_of(role), after.revision(role))
-    if @feed.has((id, name, revision)) { continue }
+    if has_no_news(before, after, name) { continue }
 
     previous = if revision > 1 and before is some(earlier) { earlier.text_for(role) } else { "" }
     splices = patch.between(after.text_for(role), previous)
@@ -53,16 +62,95 @@ pub fn History.record(
   }
 }
 
+// Whether the role with this name has the same revision in both, or has none after.
+fn has_no_news(before: Circular?, after: Circular, name: Str) -> Bool {
+  role = after.role_named(name) else return true
+  before is some(earlier)
+    and earlier.role_named(name) == role
+    and earlier.revision(role) == after.revision(role)
+}
+
+pub spec fn History.agrees_with(self, other: History, key: (Text, Text, Int)) -> Bool {
+  @feed.row(key) == other.feed.row(key) and @undo.row(key) == other.undo.row(key)
+}
+
+// The entries of the `count` revisions that follow `after`.
+pub fn History.entries(self, id: Str, name: Str, after: Size, count: Size) -> List<Entry> {
+  claim result.size == count
+  claim every i, entry in result { @feed.row((id, name, after + 1 + i)) == entry }
+
+  List.filled_by(
+    count,
+    i => @feed.get((id, name, after + 1 + i)) else panic("a revision has no entry"),
+  )
+}
+
 // Returns none if that revision is too old, or doesn't exist yet.
 pub fn History.text_at(self, id: Str, circular: Circular, role: Role, wanted: Revision) -> Text? {
+  claim (result is none)
+    == not (circular.revision(role) - kept_versions <= wanted <= circular.revision(role))
+  claim if result is some(earlier) {
+    earlier.bytes == @rewound(
+      id,
+      circular.name_of(role),
+      circular.text_for(role),
+      circular.revision(role),
+      wanted,
+    )
+  }
+
   (name, latest) = (circular.name_of(role), circular.revision(role))
   if not (latest - kept_versions <= wanted <= latest) { return none }
 
   var text = circular.text_for(role)
-  for revision in reverse wanted + 1..=latest {
-    undo = @undo.get((id, name, revision)) else panic("a recent revision can't be undone")
+  for revision in reverse wanted..latest {
+    invariant text.bytes == @rewound(id, name, circular.text_for(role), latest, revision)
+
+    undo = @undo.get((id, name, revision + 1)) else panic("a recent revision can't be undone")
     text = patch.applied(text, undo.splices)
   }
 
   text
+}
+
+// A role's text at the revision `wanted`, given its text at `latest`.
+pub spec fn History.rewound(
+  self,
+  id: Str,
+  name: Str,
+  text: [u8],
+  latest: Int,
+  wanted: Int,
+) -> [u8] {
+  decreases latest - wanted
+
+  if wanted >= latest { return text }
+  later = @rewound(id, name, text, latest, wanted + 1)
+  revision = Revision.of(wanted + 1) else return []
+  undo = @undo.row((id, name, revision)) else return []
+  patch.patched(later, undo.splices, later.size)
+}
+
+pub spec fn History.is_same_for(self, other: History, id: Str, name: Str) -> Bool {
+  every revision: Int { @agrees_with(other, (id, name, revision)) }
+}
+
+// A role's earlier versions are rebuilt from its own rows alone.
+pub proof fn rewinds_alike(
+  one: History,
+  other: History,
+  id: Str,
+  name: Str,
+  text: [u8],
+  latest: Int,
+  wanted: Int,
+) {
+  require one.is_same_for(other, id, name)
+  decreases latest - wanted
+
+  claim one.rewound(id, name, text, latest, wanted) == other.rewound(id, name, text, latest, wanted)
+
+  if wanted < latest {
+    rewinds_alike(one, other, id, name, text, latest, wanted + 1)
+  }
 }

@@ -14,6 +14,7 @@ import ./circular_routes
 import ./decisions
 import ./feed
 import ./held_routes
+import ./privacy
 import ./saving
 import ./state { database }
 

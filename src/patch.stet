@@ -79,8 +79,15 @@ fn add_splice(edit splices: List<Splice>, at: Size, removed: Str, added: Str) {
 }
 
 pub fn applied(text: Str, splices: [Splice]) -> Text {
+  claim result.bytes == patched(text, splices, text.size)
+
   var out = "", done: Size = 0
-  for splice in splices {
+  for i, splice in splices {
+    invariant done == if i == 0 { 0 } else { splices[i - 1].at + splices[i - 1].remove }
+    invariant every end in done..=text.size {
+      out.bytes + text.bytes[done..end] == patched(text, splices[..i], end)
+    }
+
     out.add(text[done..splice.at])
     out.add(splice.insert)
     done = splice.at + splice.remove
@@ -88,6 +95,16 @@ pub fn applied(text: Str, splices: [Splice]) -> Text {
 
   out.add(text[done..])
   out
+}
+
+// The text up to `end`, with each splice made.
+pub spec fn patched(text: [u8], splices: [Splice], end: Int) -> [u8] {
+  if not (0 <= end <= text.size) { return [] }
+  last = splices.last() else return text[..end]
+  if last.at + last.remove > end { return [] }
+  patched(text, splices[..splices.size - 1], last.at)
+    + last.insert.bytes
+    + text[last.at + last.remove..end]
 }
 
 expect between("a 3% b\nsame\nx\n", "a 4% b\nsame\n")
