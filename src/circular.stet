@@ -93,6 +93,18 @@ pub spec fn Circular.looks_like(self, other: Circular, role: Role) -> Bool {
     and visible(@text, role) == visible(other.text, role)
 }
 
+// Whether something is hidden from this role at the same places in both, whatever it is.
+pub spec fn Circular.has_outline_of(self, other: Circular, role: Role) -> Bool {
+  outline.outline_of(@text, role) == outline.outline_of(other.text, role)
+}
+
+pub proof fn planned_alike(one: Circular, other: Circular, role: Role) {
+  require one.teams == other.teams and one.has_outline_of(other, role)
+
+  claim one.all_roles() == other.all_roles()
+  claim outline.split(one.text, role).outline == outline.split(other.text, role).outline
+}
+
 // Whether the same letters are hidden from this role in both, in the same order.
 pub fn Circular.hides_the_same(self, other: Circular, role: Role) -> Bool {
   hidden(@text, role) == hidden(other.text, role)

@@ -2,14 +2,15 @@
 // a refusal. Each proof makes a reply, stores such a change, and makes the reply again. Nothing
 // calls this code.
 import error
-import ./access
+import ./access { Visit }
 import ./circular { Circular }
 import ./circular_routes { Download }
 import ./decisions { ReviewReply }
 import ./feed { FeedReply }
 import ./held_routes
-import ./history
+import ./history { History }
 import ./roles
+import ./saving { EditedCopy, Outcome }
 import ./state { State }
 
 // Someone stores a new version of a circular.
@@ -71,17 +72,99 @@ pub fn hidden_change_alters_no_get(
   proof if is_hidden
       and get is :changes(id, from)
       and access.open(old state, user_id, id) returns visit {
-    history.rewinds_alike(
-      (old state).history,
-      state.history,
-      id,
-      visit.employee.role,
-      visit.text(),
-      visit.revision(),
-      from,
-    )
+    rebuilds_alike(visit, (old state).history, state.history, from)
   }
 
   after = answer(() => reply_to(get, state, user_id))
   proof_only(not is_hidden or identical(before, after))
+}
+
+// The inputs of `PUT /circulars/:id`.
+pub data Put { id: Text, sent: EditedCopy, new_id: Text, at: Moment }
+
+fn answer_to(put: Put, take state: State, user_id: Str) -> Answer<Outcome> {
+  // allow(lost-edit): Only the reply is compared.
+  outcome = saving.save_for(edit state, user_id, put.id, put.sent, put.new_id, put.at) catch e {
+    return :refused(e)
+  }
+
+  :replied(outcome)
+}
+
+// A save gets the same reply too, so a hidden change never causes a conflict or shows in its
+// report. The one exception is a save that is held in just one of the two, and only if the change
+// hid something in a new place or emptied one.
+pub fn hidden_change_alters_no_save(
+  edit state: State,
+  user_id: Str,
+  put: Put,
+  change: Change,
+) -> ProofOnly<Bool> fails nothing {
+  claim result
+
+  before = answer_to(put, copy state, user_id)
+  state.put_circular(change.id, change.circular, change.author, change.at)
+  spec is_hidden = change.is_hidden_from(user_id, old state)
+  proof if is_hidden
+      and access.open(old state, user_id, put.id) returns one
+      and access.open(state, user_id, put.id) returns other {
+    rebuilds_alike(one, (old state).history, state.history, put.sent.revision)
+    prove one.role == other.role
+      and one.employee == other.employee
+      and one.circular.looks_like(other.circular, one.role)
+    prove one.letters() == other.letters()
+    prove one.text() == other.text()
+    prove one.circular.name_of(one.role) == one.employee.role
+    prove other.circular.name_of(one.role) == one.employee.role
+    if saving.copies_for(one, (old state).history, put.sent.revision) returns first
+        and saving.copies_for(other, state.history, put.sent.revision) returns second {
+      prove (first.downloaded is none) == (second.downloaded is none)
+      prove if first.downloaded is some(a) and second.downloaded is some(b) { a.bytes == b.bytes }
+      prove first.downloaded == second.downloaded
+      prove first.teams == second.teams
+      prove first == second
+    }
+
+    if change.keeps_outline_of(user_id, old state) {
+      circular.planned_alike(one.circular, other.circular, one.role)
+    }
+  }
+
+  after = answer_to(put, copy state, user_id)
+
+  spec is_one_held = (before is :replied(:saved(_)) and is_held(after))
+    or (after is :replied(:saved(_)) and is_held(before))
+  proof_only(
+    not is_hidden
+      or identical(before, after)
+      or (is_one_held and not change.keeps_outline_of(user_id, old state))
+  )
+}
+
+spec fn Change.keeps_outline_of(self, user_id: Str, state: State) -> Bool {
+  stored = state.circulars.row(@id) else return true
+  role = access.role_in(state, user_id, @id) else return true
+  stored.has_outline_of(@circular, role)
+}
+
+spec fn is_held(outcome: Answer<Outcome>) -> Bool {
+  outcome is :replied(:held(_))
+    or (outcome is :refused(refusal) and identical(refusal, saving.too_many_held()))
+}
+
+proof fn rebuilds_alike(visit: Visit, one: History, other: History, wanted: Int) {
+  require one.is_same_for(other, visit.id, visit.employee.role)
+
+  claim one.rewound(visit.id, visit.employee.role, visit.text(), visit.revision(), wanted)
+    == other.rewound(visit.id, visit.employee.role, visit.text(), visit.revision(), wanted)
+
+  history.rewinds_alike(
+    one,
+    other,
+    visit.id,
+    visit.employee.role,
+    visit.text(),
+    visit.revision(),
+    wanted,
+  )
 }

@@ -7,10 +7,11 @@ import ./access { Visit }
 import ./circular { Revision }
 import ./held { HeldSave, HeldSaves, Proposal, StaleCopy }
 import ./history { History }
-import ./letters { Letter }
+import ./letters { Letter, Role }
 import ./markup
-import ./merge { Conflict, Merge }
+import ./merge { Conflict }
 import ./requests
+import ./roles { RoleName }
 import ./state { database, State }
 
 pub fn add_routes(edit router: http.Router<Text>) {
@@ -65,8 +66,10 @@ pub fn save_for(
     access.role_in(old state, user_id, id) is some(role)
       and (old state).circulars.row(id) is some(before)
       and state.circulars.row(id) is some(after)
-      and merged(access.open(old state, user_id, id), (old state).history, sent).outcome
-        is :merged(wanted)
+      and prepared(
+        copies_for(access.open(old state, user_id, id), (old state).history, sent.revision),
+        sent.text,
+      ) is :ready(wanted, _)
       and after.copy_for(role) == wanted
       and after.hides_the_same(before, role)
       and reply.text == after.text_for(role)
@@ -82,38 +85,29 @@ pub fn save_for(
   }
 
   visit = access.open(state, user_id, id)
-  Merged { downloaded, outcome } = merged(visit, state.history, sent)
-  wanted = match take outcome {
-    :merged(text) => text
-    :overlaps(conflicts) | :strips(conflicts) => return :conflict(conflict_report(visit, conflicts))
+  (wanted, proposal) = match prepared(copies_for(visit, state.history, sent.revision), sent.text) {
+    :ready(text, proposed) => (text, proposed)
+    :conflicts(conflicts) => return :conflict(conflict_report(visit, conflicts))
   }
 
-  current = visit.text()
-  proposal = Proposal {
-    stale_copy: if downloaded == current {
-      none
-    } else {
-      StaleCopy { downloaded, sent: sent.text }
-    },
-    base: current,
-    text: markup.render(wanted, visit.circular.teams),
-  }
-
-  requests.check_growth(proposal.base.size, proposal.text.size)
   var circular = copy visit.circular
 
   // allow(slow-guard): One more pass over the copy is little beside the save itself.
   if not circular.save(visit.role, wanted) {
-    held_id = hold(edit state.held, new_id, HeldSave {
+    held = HeldSave {
       circular: id,
       author_id: user_id,
       author: visit.employee.name,
       role: visit.employee.role,
       held_at: now,
       status: :waiting(proposal),
-    })
+    }
 
-    return :held(HeldReply { id: held_id })
+    waiting = waiting_for(state.held, user_id)
+    if same_save(waiting, held) is some(earlier) { return :held(HeldReply { id: earlier }) }
+    if waiting.size >= max_waiting_per_author { fail too_many_held() }
+    state.held.insert(new_id, held)
+    return :held(HeldReply { id: new_id })
   }
 
   reply = SavedReply {
@@ -125,32 +119,58 @@ pub fn save_for(
   :saved(reply)
 }
 
-data Merged { downloaded: Text, outcome: Merge }
+// All that a save is merged with. Both texts are copies for the user's own role.
+pub data Copies { role: Role, teams: List<RoleName>, downloaded: Text?, current: List<Letter> }
 
-// Merges what was sent with the changes to the user's copy since the revision that they name.
-fn merged(visit: Visit, history: History, sent: EditedCopy) -> Merged {
-  claim if succeeds {
-    visit.text_at(history, sent.revision) == result.downloaded
-      and markup.parse(sent.text, visit.circular.teams) returns edited
-      and result.outcome == merge.merge(
-        markup.parse_stored(result.downloaded, visit.circular.teams),
-        edited,
-        visit.letters(),
-      )
+pub fn copies_for(visit: Visit, history: History, downloaded: Revision) -> Copies {
+  claim result.role == visit.role and result.current == visit.circular.copy_for(visit.role)
+  claim result.downloaded == history.text_at(visit.id, visit.circular, visit.role, downloaded)
+
+  Copies {
+    role: visit.role,
+    teams: visit.circular.teams,
+    downloaded: visit.text_at(history, downloaded),
+    current: visit.letters(),
   }
-
-  downloaded = visit.text_at(history, sent.revision)
-    else fail error.conflict("That revision is unknown or too old.", code: "unknown_revision")
-
-  requests.check_growth(downloaded.size, sent.text.size)
-  (base, edited) =
-    (markup.parse_stored(downloaded, visit.circular.teams), parse_copy(visit, sent.text))
-  Merged { outcome: merge.merge(base, edited, visit.letters()), downloaded }
 }
 
-fn parse_copy(visit: Visit, source: Str) -> List<Letter> {
-  text = requests.parse_text(source, visit.circular.teams)
-  if not text.all(letter => visit.role.sees(letter)) {
+// The copy that the user wants once it's merged, and what to keep of it if it's held.
+type Prepared = ready(List<Letter>, Proposal) | conflicts(List<Conflict>)
+
+fn prepared(copies: Copies, sent: Str) -> Prepared {
+  claim if succeeds and result is :ready(wanted, proposal) {
+    copies.downloaded is some(downloaded)
+      and markup.parse(sent, copies.teams) returns edited
+      and merge.merge(markup.parse_stored(downloaded, copies.teams), edited, copies.current)
+        == :merged(wanted)
+      and proposal.base == markup.render(copies.current, copies.teams)
+      and proposal.text == markup.render(wanted, copies.teams)
+  }
+
+  downloaded = copies.downloaded
+    else fail error.conflict("That revision is unknown or too old.", code: "unknown_revision")
+
+  requests.check_growth(downloaded.size, sent.size)
+  (base, edited) = (markup.parse_stored(downloaded, copies.teams), parse_copy(copies, sent))
+  wanted = match merge.merge(base, edited, copies.current) {
+    :merged(text) => text
+    :overlaps(conflicts) | :strips(conflicts) => return :conflicts(conflicts)
+  }
+
+  current = markup.render(copies.current, copies.teams)
+  proposal = Proposal {
+    stale_copy: if downloaded == current { none } else { StaleCopy { downloaded, sent } },
+    base: current,
+    text: markup.render(wanted, copies.teams),
+  }
+
+  requests.check_growth(proposal.base.size, proposal.text.size)
+  :ready(wanted, proposal)
+}
+
+fn parse_copy(copies: Copies, source: Str) -> List<Letter> {
+  text = requests.parse_text(source, copies.teams)
+  if not text.all(letter => copies.role.sees(letter)) {
     fail error.forbidden("Each passage has to name your own team.", code: "not_your_passage")
   }
 
@@ -159,22 +179,21 @@ fn parse_copy(visit: Visit, source: Str) -> List<Letter> {
 
 const max_waiting_per_author = 20
 
-// Returns the held save's id. An editor who sends the same copy again gets the same one.
-fn hold(edit saves: HeldSaves, new_id: Str, take held: HeldSave) -> Text {
-  waiting = saves.all_by(it => it.author).under(held.author_id).to_list()
+fn waiting_for(saves: HeldSaves, author_id: Str) -> List<(Text, HeldSave)> {
+  saves.all_by(it => it.author).under(author_id).to_list()
+}
+
+// An editor who sends the same copy again gets the same held save.
+fn same_save(waiting: [(Text, HeldSave)], held: HeldSave) -> Text? {
   for (id, earlier) in waiting {
     if earlier.asks_the_same(held) { return id }
   }
 
-  if waiting.size >= max_waiting_per_author {
-    fail error.conflict(
-      "Too many of your saves are waiting for a custodian.",
-      code: "too_many_held",
-    )
-  }
+  none
+}
 
-  saves.insert(new_id, held)
-  new_id
+pub fn too_many_held() -> error.Error {
+  error.conflict("Too many of your saves are waiting for a custodian.", code: "too_many_held")
 }
 
 // This quotes only the caller's current copy. Their own text and the version that they began from
