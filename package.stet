@@ -7,3 +7,9 @@ limits src/main.stet
   // `including` lets an operator link a subfolder to another disk, which they name in MORE_DATA.
   may edit ($DATA or data) including $MORE_DATA
   nobody may use saved_state.Tx.skip_proof
+
+  // Other routes get a circular's text only from a Visit, which is in the caller's own role.
+  only src/access, src/history, src/saving may use src/circular.Circular.text_for
+  only src/access, src/decisions may use src/circular.Circular.copy_for
+  only src/access may use src/history.History.text_at
+  only src/decisions may use src/circular.Circular.preview, src/circular.Circular.accept
