@@ -61,6 +61,16 @@ pub fn is_whole_sentence(text: [Letter], found: Span) -> Bool {
 }
 
 pub fn trimmed(text: [Letter], span: Span) -> Span {
+  claim if span.start <= span.end { span.start <= result.start <= result.end <= span.end }
+  claim if span.start <= span.end {
+    every at in span.start..span.end {
+      result.start <= at < result.end or (at < text.size and text[at].char.is_space())
+    }
+  }
+
+  claim result.start >= result.end
+    or (result.end <= text.size and not text[result.end - 1].char.is_space())
+
   var start = span.start, end = span.end
   while start < end and text[start].char.is_space() { start += 1 }
   while start < end and text[end - 1].char.is_space() { end -= 1 }

@@ -1,7 +1,7 @@
 // Notices a sentence that loses half or more of its own words, and so may no longer be about the
 // same thing as the figures that are hidden in it.
 import ./letters { Letter }
-import ./own_words { Sentence }
+import ./own_words { Sentence, Word }
 import ./prose { Span }
 import ./weave { Step }
 
@@ -10,46 +10,218 @@ import ./weave { Step }
 data OldSentence { gaps: Span, is_row: Bool, homes: Set<Size> }
 
 pub type Rewording { sentences: List<OldSentence>, numbers: Numbers }
+  claim every sentence in @sentences { sentence.gaps.start <= sentence.gaps.end }
+  claim every j in 0..@sentences.size {
+    every i in 0..j { @sentences[i].gaps.end <= @sentences[j].gaps.start }
+  }
 
 // For each place in the new copy, which sentence and which line it's in.
 data Numbers { sentences: List<Size>, lines: List<Size> }
 
+fn Numbers.new(text: [Letter]) -> Numbers {
+  Numbers {
+    sentences: numbered(text, own_words.starts_sentence),
+    lines: numbered(text, prose.starts_line),
+  }
+}
+
 // A row is one sentence, even if it gains an abbreviation with a full stop.
-fn Numbers.at(self, place: Size, is_row: Bool) -> Size {
-  if is_row { @lines[place] } else { @sentences[place] }
+fn Numbers.of(self, is_row: Bool) -> [Size] {
+  if is_row { @lines } else { @sentences }
+}
+
+// The new copy, and where each letter of the old one is in it.
+data NewCopy { text: List<Letter>, places: List<Size?>, numbers: Numbers }
+
+fn NewCopy.new(steps: [Step]) -> NewCopy {
+  text = weave.text_after(steps)
+  NewCopy { numbers: Numbers(text), places: new_places(steps), text }
 }
 
 // Takes the steps of the editor's own copy.
 pub fn Rewording.new(steps: [Step]) -> Rewording {
-  (before, after, places) = (weave.text_before(steps), weave.text_after(steps), new_places(steps))
-  numbers = Numbers {
-    sentences: numbered(after, own_words.starts_sentence),
-    lines: numbered(after, prose.starts_line),
+  claim every gap: Size {
+    every new_gap: Size {
+      result.has_no_home(gap, new_gap) == is_stripped(steps, gap, new_gap)
+    }
   }
 
-  sentences = own_words.sentences(before).filter(it => not it.own.is_empty()).map(sentence => {
-    stop = final_stop(before, sentence)
-    is_row = stop is none and prose.starts_line(before, sentence.span.start)
-
-    var kept = Map<Size, Set<Text>>()
-    for word in sentence.own {
-      place = new_place(word.span, places, after) else continue
-      _ = kept.get_or_insert(numbers.at(place, is_row), Set()).add(word.spelling)
+  (before, after) = (weave.text_before(steps), NewCopy(steps))
+  all = own_words.sentences(before)
+  var sentences = List<OldSentence>()
+  for done, sentence in all {
+    invariant every earlier in sentences {
+      earlier.gaps.start <= earlier.gaps.end
+        and (done == all.size or earlier.gaps.end <= all[done].span.start)
     }
 
-    count = sentence.own_spellings().size
-    homes = kept.filter_map((home, words) => if 2 * words.size > count { home } else { none })
-    OldSentence { gaps: gaps_inside(before, sentence), is_row, homes: Set.of(homes) }
-  })
+    invariant every j in 0..sentences.size {
+      every i in 0..j { sentences[i].gaps.end <= sentences[j].gaps.start }
+    }
 
-  Rewording { sentences, numbers }
+    invariant every gap: Size {
+      every new_gap: Size {
+        (any it in sentences {
+          it.gaps.start <= gap < it.gaps.end
+            and after.numbers.of(it.is_row).get(new_gap) is some(unit)
+            and not it.homes.has(unit)
+        }) == any it in all[..done] { strips(it, before, after, gap, new_gap) }
+      }
+    }
+
+    if sentence.own.is_empty() { continue }
+    is_row = is_a_row(before, sentence)
+    sentences.push(OldSentence {
+      gaps: gaps_inside(before, sentence),
+      is_row,
+      homes: homes_of(sentence, is_row, after),
+    })
+  }
+
+  Rewording { sentences, numbers: after.numbers }
+}
+
+// Whether `gap` is inside a sentence of the old copy, and the sentence or row that has `new_gap` is
+// left with half of that one's own words, or fewer.
+pub spec fn is_stripped(steps: [Step], gap: Size, new_gap: Size) -> Bool {
+  before = weave.text_before(steps)
+  any sentence in own_words.sentences(before) {
+    strips(sentence, before, NewCopy(steps), gap, new_gap)
+  }
+}
+
+spec fn strips(
+  sentence: Sentence,
+  before: [Letter],
+  after: NewCopy,
+  gap: Size,
+  new_gap: Size,
+) -> Bool {
+  if sentence.own.is_empty() { return false }
+  gaps = gaps_inside(before, sentence)
+  units = after.numbers.of(is_a_row(before, sentence))
+  gaps.start <= gap < gaps.end
+    and units.get(new_gap) is some(unit)
+    and not has_most(sentence.own, sentence.own_spellings(), after, units, unit)
+}
+
+fn is_a_row(text: [Letter], sentence: Sentence) -> Bool {
+  final_stop(text, sentence) is none and prose.starts_line(text, sentence.span.start)
+}
+
+fn homes_of(sentence: Sentence, is_row: Bool, after: NewCopy) -> Set<Size> {
+  spec spellings = sentence.own_spellings()
+  spec units = after.numbers.of(is_row)
+  claim every home: Size {
+    result.has(home) == has_most(sentence.own, spellings, after, units, home)
+  }
+
+  var kept = Map<Size, Set<Text>>()
+  for done, word in sentence.own {
+    invariant every home: Size {
+      every spelling: Text {
+        (kept.get(home) is some(words) and words.has(spelling))
+          == has_spelling(sentence.own[..done], spelling, after, units, home)
+      }
+    }
+
+    place = new_place(word.span, after) else continue
+    _ = kept.get_or_insert(after.numbers.of(is_row)[place], Set()).add(word.spelling)
+  }
+
+  count = sentence.own_spellings().size
+  prove every home: Size {
+    (kept.get(home)?.size else 0)
+      == spellings.count(spelling => has_spelling(sentence.own, spelling, after, units, home))
+  } by {
+    if kept.get(home) is some(words) {
+      size_of_subset(words, spellings)
+      count_same(
+        spellings,
+        spelling => words.has(spelling),
+        spelling => has_spelling(sentence.own, spelling, after, units, home),
+      )
+    } else {
+      count_range(spellings, spelling => has_spelling(sentence.own, spelling, after, units, home))
+    }
+  }
+
+  var homes = Set<Size>()
+  for home, words in kept {
+    invariant every unit: Size {
+      homes.has(unit) == (not _rest.has(unit) and 2 * (kept.get(unit)?.size else 0) > count)
+    }
+
+    if 2 * words.size > count { _ = homes.add(home) }
+  }
+
+  homes
+}
+
+proof fn size_of_subset(some_words: Set<Text>, all: [Text]) {
+  require every j in 0..all.size {
+    every i in 0..j { all[i] != all[j] }
+  }
+
+  require every word in some_words { all.has(word) }
+
+  claim some_words.size == all.count(word => some_words.has(word))
+
+  pigeonhole(some_words.keys(), word => word, all.filter(word => some_words.has(word)))
+  pigeonhole(all.filter(word => some_words.has(word)), word => word, some_words.keys())
+}
+
+// Whether more than half of the spellings are in this one sentence or line of the new copy.
+spec fn has_most(
+  own: [Word],
+  spellings: [Text],
+  after: NewCopy,
+  units: [Size],
+  unit: Size,
+) -> Bool {
+  2 * spellings.count(spelling => has_spelling(own, spelling, after, units, unit)) > spellings.size
+}
+
+spec fn has_spelling(
+  own: [Word],
+  spelling: Text,
+  after: NewCopy,
+  units: [Size],
+  unit: Size,
+) -> Bool {
+  any word in own {
+    word.spelling == spelling
+      and after.places.get(word.span.start) is some(some(place))
+      and is_whole_at(word.span, place, after)
+      and units.get(place) == unit
+  }
+}
+
+// Whether the word's letters are all kept, with none put into it or joined to it.
+spec fn is_whole_at(word: Span, place: Int, after: NewCopy) -> Bool {
+  end = place + word.end - word.start
+  every at in word.start..word.end {
+    after.places.get(at) is some(some(found)) and found == place + at - word.start
+  }
+    and not (1 <= place <= after.text.size and prose.is_in_word(after.text[place - 1]))
+    and not (0 <= end < after.text.size and prose.is_in_word(after.text[end]))
 }
 
 // Whether what is hidden at `gap` would be left with half of its sentence's own words, or fewer.
 // Words that survive somewhere else don't count, since they no longer say what it is.
 pub fn Rewording.strands(self, gap: Size, new_gap: Size) -> Bool {
+  claim result == @has_no_home(gap, new_gap)
+
   sentence = @sentences.get(@sentences.partition_point(it => it.gaps.end <= gap)) else return false
-  sentence.gaps.start <= gap and not sentence.homes.has(@numbers.at(new_gap, sentence.is_row))
+  sentence.gaps.start <= gap and not sentence.homes.has(@numbers.of(sentence.is_row)[new_gap])
+}
+
+pub spec fn Rewording.has_no_home(self, gap: Size, new_gap: Size) -> Bool {
+  any sentence in @sentences {
+    sentence.gaps.start <= gap < sentence.gaps.end
+      and @numbers.of(sentence.is_row).get(new_gap) is some(unit)
+      and not sentence.homes.has(unit)
+  }
 }
 
 fn final_stop(text: [Letter], sentence: Sentence) -> Size? {
@@ -59,6 +231,12 @@ fn final_stop(text: [Letter], sentence: Sentence) -> Size? {
 
 // What is hidden right before the first word, or after the full stop, stands between sentences.
 pub fn gaps_inside(text: [Letter], sentence: Sentence) -> Span {
+  claim if own_words.is_sentence(text, sentence.span) {
+    sentence.span.start <= result.start <= sentence.span.start + 1
+      and result.start <= result.end
+      and (result.end <= sentence.span.end or sentence.span.end == text.size)
+  }
+
   Span { start, end } = sentence.span
   last_gap =
     final_stop(text, sentence) else (if prose.starts_line(text, end) { end - 1 } else { end })
@@ -67,6 +245,15 @@ pub fn gaps_inside(text: [Letter], sentence: Sentence) -> Span {
 
 // Where each letter of the old copy is in the new one, or none if it's removed.
 fn new_places(steps: [Step]) -> List<Size?> {
+  claim result.size == steps.count(step => step.fate is not :added)
+  claim every i, step in steps {
+    step.fate is :added
+      or (result.get(steps[..i].count(it => it.fate is not :added)) is some(place) and match place {
+        some(at) => step.fate is :kept and at == steps[..i].count(it => it.fate is not :removed)
+        none => step.fate is :removed
+      })
+  }
+
   var places = List<Size?>(), at: Size = 0
   for step in steps {
     if step.fate is not :added {
@@ -79,21 +266,33 @@ fn new_places(steps: [Step]) -> List<Size?> {
   places
 }
 
-// Returns none unless the word is still whole, with no letter removed, put into it or joined to it.
-fn new_place(word: Span, places: [Size?], after: [Letter]) -> Size? {
-  start = try places[word.start]
+// Returns none unless the word is still whole.
+fn new_place(word: Span, after: NewCopy) -> Size? {
+  claim after.places.get(word.start) is some(first)
+    and result
+      == if first is some(place) and is_whole_at(word, place, after) { first } else { none }
+
+  start = try after.places[word.start]
   for at in word.start..word.end {
-    if places[at] != start + at - word.start { return none }
+    invariant every done in word.start..at {
+      after.places.get(done) is some(some(found)) and found == start + done - word.start
+    }
+
+    if after.places[at] != start + at - word.start { return none }
   }
 
   is_joined = [start - 1, start + word.end - word.start].any(at => {
-    after.get(at) is some(letter) and prose.is_in_word(letter)
+    after.text.get(at) is some(letter) and prose.is_in_word(letter)
   })
 
   if is_joined { none } else { start }
 }
 
 fn numbered(text: [Letter], starts_unit: fn([Letter], Size) -> Bool) -> List<Size> {
+  // The number goes up just where a unit starts.
+  claim result.size == text.size + 1
+  claim every at in 1..result.size { result[at] == result[at - 1] + Int(starts_unit(text, at)) }
+
   var numbers = List<Size>(), number: Size = 0
   for at in 0..=text.size {
     if starts_unit(text, at) { number += 1 }
