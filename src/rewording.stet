@@ -237,6 +237,11 @@ pub fn gaps_inside(text: [Letter], sentence: Sentence) -> Span {
       and (result.end <= sentence.span.end or sentence.span.end == text.size)
   }
 
+  // Whatever directly follows one of its words is inside it.
+  claim every at in sentence.span.start..min(sentence.span.end, text.size) {
+    if prose.is_in_word(text[at]) { at + 1 < result.end }
+  }
+
   Span { start, end } = sentence.span
   last_gap =
     final_stop(text, sentence) else (if prose.starts_line(text, end) { end - 1 } else { end })

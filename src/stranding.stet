@@ -5,7 +5,7 @@ import ./align { Edit }
 import ./letters { Letter, Role }
 import ./prose { Span }
 import ./rewording { Rewording }
-import ./weave { Step }
+import ./weave { Fate, Step }
 
 // One way to tell what an editor did, and what that would do to the hidden material.
 pub data Reading {
@@ -18,6 +18,8 @@ pub data Reading {
 // Matching by words can pair a row's words with its neighbor's, and so misplace figures whose
 // labels the editor left alone. So if it strands something or joins lines, this tries by rows too.
 pub fn best_reading(outline: [Letter], role: Role, wanted: [Letter]) -> Reading {
+  claim if result.stranded.is_empty() { keeps_context(outline, role, result.edits) }
+
   seen = letters.visible(outline, role)
   edits = align.edits(seen, wanted, :by_words)
   if seen.size == outline.size { return Reading { edits } }
@@ -30,6 +32,39 @@ pub fn best_reading(outline: [Letter], role: Role, wanted: [Letter]) -> Reading 
   if is_better(by_rows, by_words) { by_rows } else { by_words }
 }
 
+// Whether every blank keeps a character that it touches, and more than half of the own words of
+// any sentence that it's in.
+pub spec fn keeps_context(outline: [Letter], role: Role, edits: [Edit]) -> Bool {
+  if outline.all(letter => role.sees(letter)) { return true }
+  steps = weave.weave(outline, role, edits)
+  every i, step in steps {
+    role.sees(step.letter)
+      or not loses_context(
+        steps,
+        role,
+        edits,
+        gap_after(steps[..i], role, :added),
+        gap_after(steps[..i], role, :removed),
+      )
+  }
+}
+
+spec fn loses_context(steps: [Step], role: Role, edits: [Edit], gap: Int, new_gap: Int) -> Bool {
+  (removes(edits, gap - 1) and removes(edits, gap))
+    or (Size.of(gap) is some(from)
+      and Size.of(new_gap) is some(to)
+      and rewording.is_stripped(steps.filter(step => role.sees(step.letter)), from, to))
+}
+
+spec fn removes(edits: [Edit], at: Int) -> Bool {
+  edits.any(change => change.start <= at < change.end)
+}
+
+// How many of these letters are in the role's copy, without those that are added or removed.
+spec fn gap_after(steps: [Step], role: Role, without: Fate) -> Int {
+  steps.count(step => role.sees(step.letter) and step.fate != without)
+}
+
 // A custodian is asked when in doubt. So matching by rows never clears what looks like a deletion,
 // and can't clear a save by pulling figures out of their places.
 fn is_better(by_rows: Reading, by_words: Reading) -> Bool {
@@ -38,14 +73,23 @@ fn is_better(by_rows: Reading, by_words: Reading) -> Bool {
 }
 
 fn Reading.new(outline: [Letter], role: Role, take edits: List<Edit>) -> Reading {
+  claim result.edits == old edits
+  claim if result.stranded.is_empty() { keeps_context(outline, role, result.edits) }
+
   steps = weave.weave(outline, role, edits)
   survey = Survey(letters.visible(outline, role), edits)
-  rewording = Rewording(steps.filter(step => role.sees(step.letter)))
+  reworded = Rewording(steps.filter(step => role.sees(step.letter)))
   blanks = blanks_of(steps, role)
 
   var stranded = List<Size>()
   for index, blank in blanks {
-    if survey.strands(blank.gap) or rewording.strands(blank.gap, blank.new_gap) {
+    invariant if stranded.is_empty() {
+      every done in blanks[..index] {
+        not loses_context(steps, role, edits, done.gap, done.new_gap)
+      }
+    }
+
+    if survey.strands(blank.gap) or reworded.strands(blank.gap, blank.new_gap) {
       stranded.push(index)
     }
   }
@@ -63,6 +107,14 @@ fn Reading.new(outline: [Letter], role: Role, take edits: List<Edit>) -> Reading
 data Blank { gap: Size, new_gap: Size }
 
 fn blanks_of(steps: [Step], role: Role) -> List<Blank> {
+  claim result.size == steps.count(step => not role.sees(step.letter))
+  claim every i, step in steps {
+    role.sees(step.letter)
+      or (result.get(steps[..i].count(it => not role.sees(it.letter))) is some(blank)
+        and blank.gap == gap_after(steps[..i], role, :added)
+        and blank.new_gap == gap_after(steps[..i], role, :removed))
+  }
+
   var blanks = List<Blank>(), gap: Size = 0, new_gap: Size = 0
   for step in steps {
     if role.sees(step.letter) {
@@ -82,6 +134,10 @@ data Unit { gaps: Span, keeps_a_word: Bool }
 type Survey { is_removed: List<Bool>, sentences: List<Unit>, clauses: List<Unit> }
 
 fn Survey.new(seen: [Letter], edits: [Edit]) -> Survey {
+  claim result.is_removed.size == seen.size
+  claim every at in 0..seen.size { result.is_removed[at] == removes(edits, at) }
+  claim every change in edits { change.start >= change.end or change.end <= seen.size }
+
   var is_removed = List.filled(seen.size, false)
   for change in edits {
     for at in change.start..change.end { is_removed[at] = true }
