@@ -46,9 +46,9 @@ pub fn merge(base: [Letter], sent: [Letter], current: [Letter]) -> Merge {
 }
 
 // Whether `text` is the base with all the edits of both sides, and no others. Each is made whole,
-// and neither side's runs into the other's.
+// and neither side's runs into the other's, or into a sentence that the other has stripped.
 spec fn keeps_both(text: [Letter], base: [Letter], yours: [Edit], theirs: [Edit]) -> Bool {
-  any all: List<Authored> {
+  stripping.clashes(base, yours, theirs).is_empty() and any all: List<Authored> {
     edits_by(all, :you) == yours
       and edits_by(all, :them) == theirs
       and align.in_order(all.map(it => it.made))

@@ -7,17 +7,26 @@ import ./prose { Span }
 import ./rewording { Rewording }
 import ./weave
 
+pub const usual_block_size = 10_000
+
 // Returns where each such sentence's first own word is, in order. Judging takes hundreds of bytes a
 // letter, so this goes a block of lines at a time, and skips those that only one side has edited.
 pub fn clashes(
   base: [Letter],
   yours: [Edit],
   theirs: [Edit],
-  block_size: Size = 10_000,
+  block_size: Size = usual_block_size,
 ) -> List<Size> {
+  // That a longer text is judged as if it were one block is only tested.
+  claim if base.size <= block_size and result.is_empty() {
+    not has_clash(base, align.without(yours, theirs), align.without(theirs, yours))
+  }
+
   (only_yours, only_theirs) = (align.without(yours, theirs), align.without(theirs, yours))
   var found = List<Size>(), start: Size = 0
   for end in 1..=base.size {
+    invariant if base.size <= block_size { start == 0 and found.is_empty() }
+
     if end < base.size {
       if end - start < block_size or not prose.starts_line(base, end) { continue }
       if joins_at(only_yours, end) or joins_at(only_theirs, end) { continue }
@@ -41,6 +50,27 @@ pub fn clashes(
   found
 }
 
+// Whether either side changes a sentence, at a place where the other has stripped it. Each is given
+// only the edits that the other didn't make.
+pub spec fn has_clash(base: [Letter], yours: [Edit], theirs: [Edit]) -> Bool {
+  if base.is_empty() or yours.is_empty() or theirs.is_empty() { return false }
+  (original, you, they) = (Layout(base), Side(base, yours), Side(base, theirs))
+  any sentence in own_words.sentences(base) {
+    not sentence.own.is_empty()
+      and (is_stripped_at(base, theirs, sentence, you.changes(original, sentence))
+        or is_stripped_at(base, yours, sentence, they.changes(original, sentence)))
+  }
+}
+
+// Whether these edits strip the sentence around any of the gaps.
+spec fn is_stripped_at(base: [Letter], edits: [Edit], sentence: Sentence, gaps: [Size]) -> Bool {
+  any gap in gaps {
+    nearest = nearest_inside(base, sentence, gap)
+    align.places(base.size, edits).get(nearest) is some(new_gap)
+      and rewording.is_stripped(weave.weave(base, :custodian, edits), nearest, new_gap)
+  }
+}
+
 // Whether an edit removes the line break before this line.
 fn joins_at(edits: [Edit], line_start: Size) -> Bool {
   edits.get(edits.partition_point(change => change.end < line_start)) is some(change)
@@ -49,11 +79,15 @@ fn joins_at(edits: [Edit], line_start: Size) -> Bool {
 
 // The edits that begin in these lines. An edit at the very end of the text goes with its last line.
 fn edits_in(text: [Letter], lines: Span, edits: [Edit]) -> [Edit] {
+  claim if lines.start == 0 and lines.end == text.size { result == edits }
+
   rest = edits[edits.partition_point(change => change.start < lines.start)..]
   rest[..rest.partition_point(change => change.start < lines.end or lines.end == text.size)]
 }
 
 fn counted_from(origin: Size, edits: [Edit]) -> List<Edit> {
+  claim if origin == 0 { result == edits }
+
   edits.map(change => Edit { ..change, start: change.start - origin, end: change.end - origin })
 }
 
@@ -61,6 +95,8 @@ fn has_words(text: [Letter]) -> Bool { not own_words.sentences(text).is_empty() 
 
 // Adds lines on each side, as far as the neighboring sentences that own words depend on.
 fn with_neighbors(text: [Letter], lines: Span) -> Span {
+  claim if lines.start == 0 and lines.end == text.size { result == lines }
+
   var start = lines.start, end = lines.end
   while start > 0 {
     line_end = start
@@ -79,33 +115,70 @@ fn with_neighbors(text: [Letter], lines: Span) -> Span {
   Span { start, end }
 }
 
-fn clashes_in(base: [Letter], take yours: List<Edit>, take theirs: List<Edit>) -> List<Size> {
+fn clashes_in(base: [Letter], yours: [Edit], theirs: [Edit]) -> List<Size> {
+  claim if not base.is_empty() and not yours.is_empty() and not theirs.is_empty() {
+    result.is_empty() != has_clash(base, yours, theirs)
+  }
+
   (original, you, they) = (Layout(base), Side(base, yours), Side(base, theirs))
-  own_words.sentences(base).filter_map(sentence => {
-    anchor = (try sentence.own.first()).span.start
-    gaps = rewording.gaps_inside(base, sentence)
-    is_clash = you.changes(original, sentence).any(gap => they.strips_at(gap, gaps))
-      or they.changes(original, sentence).any(gap => you.strips_at(gap, gaps))
-    if is_clash { anchor } else { none }
-  })
+  var found = List<Size>()
+  all = own_words.sentences(base)
+  for done, sentence in all {
+    invariant found.is_empty() == every i in 0..done {
+      all[i].own.is_empty()
+        or not (is_stripped_at(base, theirs, all[i], you.changes(original, all[i]))
+          or is_stripped_at(base, yours, all[i], they.changes(original, all[i])))
+    }
+
+    first = sentence.own.first() else continue
+    (your_gaps, their_gaps) = (you.changes(original, sentence), they.changes(original, sentence))
+    (they_strip, you_strip) =
+      (they.strips_any(base, sentence, your_gaps), you.strips_any(base, sentence, their_gaps))
+    prove they_strip == is_stripped_at(base, theirs, sentence, your_gaps)
+    prove you_strip == is_stripped_at(base, yours, sentence, their_gaps)
+    if they_strip or you_strip { found.push(first.span.start) }
+  }
+
+  found
 }
 
 // The edits that just one side made, and what they alone would do to the base.
 type Side { edits: List<Edit>, places: List<Size>, layout: Layout, rewording: Rewording }
 
-fn Side.new(base: [Letter], take edits: List<Edit>) -> Side {
+fn Side.new(base: [Letter], edits: [Edit]) -> Side {
+  claim result.places == align.places(base.size, edits)
+  claim every gap: Size {
+    every new_gap: Size {
+      result.rewording.has_no_home(gap, new_gap)
+        == rewording.is_stripped(weave.weave(base, :custodian, edits), gap, new_gap)
+    }
+  }
+
   Side {
     places: align.places(base.size, edits),
     layout: Layout(align.applied(base, edits)),
     rewording: Rewording(weave.weave(base, :custodian, edits)),
-    edits,
+    edits: copy edits,
   }
 }
 
 // The other side's change is judged as a figure would be, if it were hidden at the same place.
-fn Side.strips_at(self, gap: Size, inside: Span) -> Bool {
-  nearest = gap.clamp(inside.start, inside.end - 1)
-  @rewording.strands(nearest, @places[nearest])
+fn Side.strips_any(self, base: [Letter], sentence: Sentence, gaps: [Size]) -> Bool {
+  claim result == any gap in gaps {
+    nearest = nearest_inside(base, sentence, gap)
+    @places.get(nearest) is some(new_gap) and @rewording.has_no_home(nearest, new_gap)
+  }
+
+  inside = rewording.gaps_inside(base, sentence)
+  gaps.any(gap => {
+    nearest = gap.clamp(inside.start, inside.end - 1)
+    @rewording.strands(nearest, @places[nearest])
+  })
+}
+
+spec fn nearest_inside(base: [Letter], sentence: Sentence, gap: Size) -> Size {
+  inside = rewording.gaps_inside(base, sentence)
+  max(inside.start, min(gap, inside.end - 1))
 }
 
 // Returns where each edit to the sentence begins. An edit at its edge may only add a line or a
