@@ -77,6 +77,10 @@ pub fn applied(text: [Letter], changes: [Edit]) -> List<Letter> {
   out
 }
 
+pub spec fn removes(changes: [Edit], at: Int) -> Bool {
+  changes.any(change => change.start <= at < change.end)
+}
+
 pub spec fn in_order(changes: [Edit]) -> Bool {
   every i in 1..changes.size { changes[i - 1].end <= changes[i].start }
 }

@@ -1,11 +1,11 @@
 // Finds the hidden material that an edit would leave without the text that it belongs to.
 //
 // It's given the editor's outline, which has a blank for each run of hidden letters.
-import ./align { Edit }
+import ./align { Edit, removes }
 import ./letters { Letter, Role }
 import ./prose { Span }
 import ./rewording { Rewording }
-import ./weave { Fate, Step }
+import ./weave { Step, gap_after }
 
 // One way to tell what an editor did, and what that would do to the hidden material.
 pub data Reading {
@@ -54,15 +54,6 @@ spec fn loses_context(steps: [Step], role: Role, edits: [Edit], gap: Int, new_ga
     or (Size.of(gap) is some(from)
       and Size.of(new_gap) is some(to)
       and rewording.is_stripped(steps.filter(step => role.sees(step.letter)), from, to))
-}
-
-spec fn removes(edits: [Edit], at: Int) -> Bool {
-  edits.any(change => change.start <= at < change.end)
-}
-
-// How many of these letters are in the role's copy, without those that are added or removed.
-spec fn gap_after(steps: [Step], role: Role, without: Fate) -> Int {
-  steps.count(step => role.sees(step.letter) and step.fate != without)
 }
 
 // A custodian is asked when in doubt. So matching by rows never clears what looks like a deletion,

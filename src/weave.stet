@@ -26,11 +26,20 @@ pub fn weave(text: [Letter], role: Role, edits: [Edit]) -> List<Step> {
   claim every step in result { step.fate is :kept or role.sees(step.letter) }
   claim letters.hidden(text_after(result), role) == letters.hidden(text, role)
 
+  // A letter survives unless an edit removes it.
+  claim removes_as_told(result, role, edits)
+
   seen = letters.visible(text, role)
   var steps = List<Step>(), position: Size = 0, next: Size = 0
   for letter in text {
+    invariant position == gap_after(steps, role, :added)
+    invariant removes_as_told(steps, role, edits)
+
     is_visible = role.sees(letter)
     while next < edits.size and edits[next].end <= position {
+      invariant position == gap_after(steps, role, :added)
+      invariant removes_as_told(steps, role, edits)
+
       if not is_visible and follows_hidden(seen, edits[next]) { break }
       steps.append(additions(edits[next]))
       next += 1
@@ -44,6 +53,17 @@ pub fn weave(text: [Letter], role: Role, edits: [Edit]) -> List<Step> {
   for change in edits[next..] { steps.append(additions(change)) }
   proof hidden_letters_stay(steps, role)
   steps
+}
+
+spec fn removes_as_told(steps: [Step], role: Role, edits: [Edit]) -> Bool {
+  every i, step in steps {
+    step.fate is not :removed or align.removes(edits, gap_after(steps[..i], role, :added))
+  }
+}
+
+// How many of these letters are in the role's copy, without those that are added or removed.
+pub spec fn gap_after(steps: [Step], role: Role, without: Fate) -> Int {
+  steps.count(step => role.sees(step.letter) and step.fate != without)
 }
 
 proof fn hidden_letters_stay(steps: [Step], role: Role) {
