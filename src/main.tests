@@ -4,6 +4,7 @@ import server/request_search
 import server/scenarios { Reply, TestClient, anonymous, kill, start }
 import server/two_worlds
 import ./letters
+import ./pay_model
 import ./samples
 import ./scene { Office, administrator, hire, log_in, save_at, try_draft, try_hire, try_log_in }
 
@@ -203,6 +204,23 @@ test "each role's feed has only the changes to its own copy" with scenarios {
     expect office.press.get("{office.path}/changes?after=2").body
       == `{"revision":2,"entries":[],"patch":[]}`
     expect office.press.get("{office.path}/changes?after=3").status() == 400
+  })
+}
+
+test "the feed comes 200 entries at a time" with scenarios {
+  set_time_limit(2m)
+  with_server(() => {
+    office = Office("Draft 1")
+    for revision in 1..=201 {
+      expect office.save(office.hr, revision, "Draft {revision + 1}").status() == 200
+    }
+
+    for (after, size) in [(0, 200), (1, 200), (200, 2)] {
+      feed = office.press.get("{office.path}/changes?after={after}")
+      expect feed.int_at("revision") == 202 and feed.int_at("entries.size") == size
+      expect feed.int_at("entries.{size - 1}.revision") == after + size
+      expect feed.text_at("entries.0.author") == if after == 0 { "cora" } else { "hal" }
+    }
   })
 }
 
@@ -788,4 +806,11 @@ test "each route keeps one team out of another's circulars" with scenarios {
 
 test "no sequence of requests breaks a rule" (seed: request_search.Seed) with scenarios {
   request_search.run(with_server, seed, set_up_team)
+}
+
+test "the server agrees with a plain table, whoever saves from whichever revision" (
+  actions: pay_model.Actions,
+) with scenarios {
+  set_time_limit(5m)
+  with_server(() => pay_model.compare(actions))
 }
