@@ -92,6 +92,28 @@ test "someone who moves to another team loses their old team's passages" with sc
   })
 }
 
+test "a custodian who moves to a team isn't sent a custodian's reply again" with scenarios {
+  with_server(() => {
+    retrying = hire("cora", "custodian").with_header("idempotency-key", "k")
+    expect try_draft(retrying, ["hr"], "Pay").status() == 201
+    id = try_log_in("cora", "cora password").text_at("id")
+    expect log_in("admin").put("/staff/{id}", `{"role":"press"}`).status() == 204
+
+    repeat = try_draft(retrying, ["hr"], "Pay")
+    expect repeat.text_at("error") == "already_done" and not repeat.contains("Pay 2027")
+  })
+}
+
+test "a circular has up to 16 teams" with scenarios {
+  with_server(() => {
+    (admin, names) = (log_in("admin"), List.filled_by(17, i => "t{i}"))
+    teams = names.map(name => name[..])
+    expect try_draft(admin, teams, "Pay").text_at("error") == "bad_teams"
+    id = try_draft(admin, teams[..16], "Pay").text_at("id")
+    expect admin.post("/circulars/{id}/teams", `{"team":"t16"}`).text_at("error") == "bad_teams"
+  })
+}
+
 test "a bad draft is refused" with scenarios {
   with_server(() => {
     admin = log_in("admin")
@@ -152,6 +174,14 @@ test "the limit on a copy's size doesn't count what is hidden" with scenarios {
   })
 }
 
+test "a merge can't take a copy past the limit" with scenarios {
+  with_server(() => {
+    (office, half) = (Office("One.\nTwo.\n"), "x".repeat(100_000) + "\n")
+    expect office.save(office.hr, 1, half + "One.\nTwo.\n").status() == 200
+    expect office.save(office.press, 1, "One.\nTwo.\n" + half).status() == 413
+  })
+}
+
 test "a deletion that would strand a passage is held, and changes nothing" with scenarios {
   with_server(() => {
     office = Office(april)
@@ -170,6 +200,25 @@ test "a deletion that would strand a passage is held, and changes nothing" with 
 
     expect office.hr.get("/held").int_at("held.size") == 0
     expect office.hr.get("/held/{id}").status() == 404
+  })
+}
+
+test "the same copy is another held save if its circular, base or team is another" with scenarios {
+  with_server(() => {
+    (office, rest) = (Office(april), "Leave is unchanged.\n")
+    var ids = Set.of([office.save(office.press, 1, rest).text_at("id")])
+
+    twin = try_draft(office.custodian, ["finance", "hr", "press"], april).text_at("id")
+    expect ids.add(save_at(office.press, "/circulars/{twin}", 1, rest).text_at("id"))
+
+    expect office.replace(office.hr, "April", "May").status() == 200
+    expect ids.add(office.save(office.press, 2, rest).text_at("id"))
+
+    // The new team's copy is just like the old one's.
+    expect office.custodian.post("{office.path}/teams", `{"team":"legal"}`).status() == 204
+    author_id = try_log_in("pat", "pat password").text_at("id")
+    expect log_in("admin").put("/staff/{author_id}", `{"role":"legal"}`).status() == 204
+    expect ids.add(office.save(office.press, 1, rest).text_at("id"))
   })
 }
 
@@ -370,6 +419,25 @@ test "a held save can only be rejected once it conflicts or its author has left"
     expect office.custodian.get("/held/{id}/review").text_at("obstacle") == obstacle
     expect office.decide(id, "keep").text_at("error") == obstacle
     expect office.decide(id, "reject").status() == 204
+  })
+}
+
+test "a held save can only be rejected once its author has moved to another team" with scenarios {
+  with_server(() => {
+    office = Office(grades)
+    id = delete_grade_a(office)
+    author_id = try_log_in("pat", "pat password").text_at("id")
+    expect log_in("admin").put("/staff/{author_id}", `{"role":"hr"}`).status() == 204
+    expect office.decide(id, "keep").text_at("error") == "author_left"
+    expect office.decide(id, "reject").status() == 204
+  })
+}
+
+test "the feeds credit an accepted save to its author" with scenarios {
+  with_server(() => {
+    office = Office(grades)
+    expect office.decide(delete_grade_a(office), "remove").status() == 204
+    expect office.hr.get("{office.path}/changes?after=1").text_at("entries.0.author") == "pat"
   })
 }
 

@@ -17,6 +17,12 @@ test "changes to different words of a line are both kept" {
   expect outcome("Up ⟦hr|3 or 4⟧.", "Up ⟦hr|2 or 4⟧.", "Up ⟦hr|3 or 5⟧.") == "Up ⟦hr|2 or 5⟧."
 }
 
+test "a new line is clear of a figure that begins the next, in either order" {
+  (base, titled, raised) = ("£100 is due.\n", "Rates\n£100 is due.\n", "£200 is due.\n")
+  expect outcome(base, titled, raised) == "Rates\n£200 is due.\n"
+  expect outcome(base, raised, titled) == "Rates\n£200 is due.\n"
+}
+
 test "a change that both made is made once" {
   expect outcome("Pay rises.", "Pay rises soon.", "All Pay rises soon.") == "All Pay rises soon."
 }
@@ -34,6 +40,12 @@ test "a stale copy doesn't bring back wording that has been hidden" {
   expect outcome(base, base.replace("stays", "grows"), without) == "Pay rises.\nLeave grows.\n"
   expect outcome(base, without + "Posts close.\n", without) == "conflicts [(1, 1)]"
   expect outcome("Up by a lot.", "Up by one lot.", "Up ⟦hr|by a lot⟧.") == "conflicts [(1, 1)]"
+}
+
+test "a stale copy doesn't bring back hidden words inside another sentence" {
+  (base, without) = ("Pay rises despite closures.\nLeave stays.\n", "Pay rises.\nLeave stays.\n")
+  sent = "Pay rises.\nLeave stays despite all closures.\n"
+  expect outcome(base, sent, without) == "conflicts [(1, 1)]"
 }
 
 test "deleting a line conflicts with someone else's earlier move of it" {

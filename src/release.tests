@@ -12,6 +12,12 @@ test "taking the marks off wording, or adding a reader, releases it" {
   expect releases("GBP⟦hr|300⟧", "GBP300")
 }
 
+test "a word is released just when it gains a reader" {
+  readers: List<Str> = ["finance", "hr", "press", "finance,hr", "hr,press", "finance,hr,press"]
+  (from, to) = (each(readers), each(readers))
+  expect releases("⟦{from}|3%⟧", "⟦{to}|3%⟧") == to.split(',').any(team => not from.contains(team))
+}
+
 test "editing, moving, deleting or narrowing a passage doesn't" {
   full = "Up by ⟦finance,hr|the 3%⟧ in the year."
   expect not releases(full, "Up by ⟦finance,hr|the 4%⟧ in the next year.")
