@@ -62,8 +62,6 @@ pub fn applied(text: [Letter], changes: [Edit]) -> List<Letter> {
 
   var out = List<Letter>(), done: Size = 0
   for i, change in changes {
-    invariant in_order(changes[..i])
-    invariant done == if i == 0 { 0 } else { changes[i - 1].end }
     invariant every end in done..=text.size {
       out + text[done..end] == edited(text, changes[..i], end)
     }

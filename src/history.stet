@@ -41,10 +41,6 @@ pub fn History.record(
   }
 
   for role in after.all_roles() {
-    invariant every key: (Text, Text, Int) {
-      if key.0 != id or has_no_news(before, after, key.1) { @agrees_with(old self, key) }
-    }
-
     (name, revision) = (after.name_of(role), after.revision(role))
     if has_no_news(before, after, name) { continue }
 

@@ -138,21 +138,13 @@ fn combine(base: [Letter], yours: [Edit], theirs: [Edit]) -> Combined {
 
   var changes = List<Authored>(), overlaps = List<(Size, Size)>(), i: Size = 0, j: Size = 0
   while i < yours.size or j < theirs.size {
-    invariant i <= yours.size and j <= theirs.size
     invariant if overlaps.is_empty() {
       edits_by(changes, :you) == yours[..i] and edits_by(changes, :them) == theirs[..j]
     }
 
-    invariant if overlaps.is_empty() { sides_are_apart(changes) }
     invariant if overlaps.is_empty() and changes.last() is some(last) {
       (last.by is not :you or j == theirs.size or last.made.end < theirs[j].start)
         and (last.by is not :them or i == yours.size or last.made.end < yours[i].start)
-    }
-
-    invariant every shared in changes {
-      if shared.by is :both {
-        every sentence in removed_sentences(base, shared.made) { not new_sentences.has(sentence) }
-      }
     }
 
     if j == theirs.size or (i < yours.size and is_clear_before(base, yours[i], theirs[j])) {
@@ -208,13 +200,7 @@ fn sentences_added_by(changes: [Edit]) -> Set<List<Letter>> {
   }
 
   var found = Set<List<Letter>>()
-  for i, change in changes {
-    invariant every earlier in changes[..i] {
-      every sentence in added_sentences(earlier) { found.has(sentence) }
-    }
-
-    found.extend(added_sentences(change))
-  }
+  for change in changes { found.extend(added_sentences(change)) }
 
   found
 }

@@ -26,7 +26,6 @@ pub fn split(text: [Letter], role: Role) -> Split {
   for at, letter in text {
     invariant outline == outline_of(text[..at], role)
     invariant runs.size == blanks_in(outline, role)
-    invariant are_hidden(runs, role)
     invariant filled(outline, runs, role) == text[..at]
     invariant if at > 0 and not role.sees(text[at - 1]) {
       outline.last() == blank and not role.sees(blank)

@@ -160,7 +160,6 @@ fn words_in(text: [Letter], within: Span) -> List<Word> {
     invariant every inside in start..at { inside < text.size and prose.is_in_word(text[inside]) }
     invariant start == at and spelling == ""
       or (at <= text.size and spelling.char_list() == text[start..at].map(letter => letter.char))
-    invariant every word in found { is_word(text, within, word) }
     invariant every done in within.start..min(start, within.end) {
       done < text.size
         and if prose.is_in_word(text[done]) {

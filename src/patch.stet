@@ -12,14 +12,11 @@ pub fn between(before: Str, after: Str) -> List<Splice> {
   var splices = List<Splice>()
   var old_start: Size = 0, old_end: Size = 0, new_start: Size = 0, new_end: Size = 0
   for row in diff.lines(before, after, 0) {
-    invariant every splice in splices { is_part_of(splice.insert, after) }
-
     match row.kind {
       :removed => old_end += row.text.size
       :added => new_end += row.text.size
       :same | :collapsed => {
         add_splice(edit splices, old_start, before[old_start..old_end], after[new_start..new_end])
-        proof part_of_a_slice(after, new_start, new_end)
         old_end += row.text.size
         new_end += row.text.size
         old_start = old_end
@@ -29,24 +26,11 @@ pub fn between(before: Str, after: Str) -> List<Splice> {
   }
 
   add_splice(edit splices, old_start, before[old_start..], after[new_start..])
-  proof part_of_a_slice(after, new_start, after.size)
   splices
 }
 
 pub spec fn is_part_of(part: [u8], whole: [u8]) -> Bool {
   any at in 0..=whole.size { appears_at(whole, part, at) }
-}
-
-proof fn part_of_a_slice(whole: [u8], start: Size, end: Size) {
-  require start <= end <= whole.size
-
-  claim every part: Text {
-    if is_part_of(part, whole[start..end]) { is_part_of(part, whole) }
-  } by {
-    prove every at in 0..=end - start {
-      if appears_at(whole[start..end], part, at) { appears_at(whole, part, start + at) }
-    }
-  }
 }
 
 // A line is often a long paragraph, so this leaves out what both sides begin and end with.
@@ -83,7 +67,6 @@ pub fn applied(text: Str, splices: [Splice]) -> Text {
 
   var out = "", done: Size = 0
   for i, splice in splices {
-    invariant done == if i == 0 { 0 } else { splices[i - 1].at + splices[i - 1].remove }
     invariant every end in done..=text.size {
       out.bytes + text.bytes[done..end] == patched(text, splices[..i], end)
     }

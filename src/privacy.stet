@@ -112,16 +112,10 @@ pub fn hidden_change_alters_no_save(
     prove one.role == other.role
       and one.employee == other.employee
       and one.circular.looks_like(other.circular, one.role)
-    prove one.letters() == other.letters()
     prove one.text() == other.text()
     prove one.circular.name_of(one.role) == one.employee.role
-    prove other.circular.name_of(one.role) == one.employee.role
     if saving.copies_for(one, (old state).history, put.sent.revision) returns first
         and saving.copies_for(other, state.history, put.sent.revision) returns second {
-      prove (first.downloaded is none) == (second.downloaded is none)
-      prove if first.downloaded is some(a) and second.downloaded is some(b) { a.bytes == b.bytes }
-      prove first.downloaded == second.downloaded
-      prove first.teams == second.teams
       prove first == second
     }
 

@@ -38,7 +38,6 @@ pub fn weave(text: [Letter], role: Role, edits: [Edit]) -> List<Step> {
     is_visible = role.sees(letter)
     while next < edits.size and edits[next].end <= position {
       invariant position == gap_after(steps, role, :added)
-      invariant removes_as_told(steps, role, edits)
 
       if not is_visible and follows_hidden(seen, edits[next]) { break }
       steps.append(additions(edits[next]))
