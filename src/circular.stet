@@ -172,13 +172,25 @@ pub fn Circular.accept(edit self, role: Role, wanted: [Letter], removes_stranded
   spec before = outline.split(old @text, role)
   spec planned = Plan(before.outline, role, wanted, (old self).all_roles())
   spec left = if removes_stranded { all_but(before.runs, planned.stranded) } else { before.runs }
-  claim hidden(@text, role) == outline.joined(left)
+  claim if removes_stranded { @lacks_just_stranded(old self, role, wanted) }
   claim @text == outline.filled(planned.outline, left, role)
 
   parts = outline.split(@text, role)
   plan = Plan(parts.outline, role, wanted, @all_roles())
   kept = if removes_stranded { emptied(parts.runs, plan.stranded) } else { parts.runs }
   @revise(outline.fill(plan.outline, kept, role))
+}
+
+// Whether this hides all that `before` did from the role, but for what that save strands.
+pub spec fn Circular.lacks_just_stranded(
+  self,
+  before: Circular,
+  role: Role,
+  wanted: [Letter],
+) -> Bool {
+  parts = outline.split(before.text, role)
+  stranded = Plan(parts.outline, role, wanted, before.all_roles()).stranded
+  hidden(@text, role) == outline.joined(all_but(parts.runs, stranded))
 }
 
 // The same runs, with nothing left of those at these indexes.

@@ -104,6 +104,14 @@ fn review(caller: SignedIn<Text>, request: Request, id: Str) -> ReviewReply {
 pub fn review_for(state: State, user_id: Str, id: Str) -> ReviewReply {
   claim if succeeds { state.staff.row(user_id)?.role == roles.custodian }
 
+  // It lists what a decision that names its revision would remove.
+  spec opened = open_case(state, id)
+  claim if succeeds and result.obstacle is none {
+    result.revision == opened.circular.revision(:custodian)
+      and opened.wanted(state) returns merged
+      and result.stranded == opened.circular.preview(opened.role, merged).stranded
+  }
+
   _ = access.custodian(state, user_id)
   case = open_case(state, id)
   reply = ReviewReply { revision: case.circular.revision(:custodian), proposed: case.proposal.text }
@@ -157,7 +165,11 @@ fn decide_for(edit state: State, user_id: Str, id: Str, decision: Decision, now:
     state.circulars.row(opened.save.circular) is some(after)
       and opened.wanted(old state) returns merged
       and after.copy_for(opened.role) == merged
-      and (decision.verdict is :remove or after.hides_the_same(opened.circular, opened.role))
+      and if decision.verdict is :remove {
+        after.lacks_just_stranded(opened.circular, opened.role, merged)
+      } else {
+        after.hides_the_same(opened.circular, opened.role)
+      }
   }
 
   custodian = access.custodian(state, user_id)

@@ -7,15 +7,13 @@ import ./prose { Span }
 import ./rewording { Rewording }
 import ./weave
 
-pub const usual_block_size = 10_000
-
 // Returns where each such sentence's first own word is, in order. Judging takes hundreds of bytes a
 // letter, so this goes a block of lines at a time, and skips those that only one side has edited.
 pub fn clashes(
   base: [Letter],
   yours: [Edit],
   theirs: [Edit],
-  block_size: Size = usual_block_size,
+  block_size: Size = 10_000,
 ) -> List<Size> {
   // That a longer text is judged as if it were one block is only tested.
   claim if base.size <= block_size and result.is_empty() {
