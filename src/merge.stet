@@ -53,6 +53,7 @@ spec fn keeps_both(text: [Letter], base: [Letter], yours: [Edit], theirs: [Edit]
       and edits_by(all, :them) == theirs
       and align.in_order(all.map(it => it.made))
       and sides_are_apart(all)
+      and undoes_no_removal(all, base, yours, theirs)
       and text == align.edited(base, all.map(it => it.made), base.size)
   }
 }
@@ -98,6 +99,25 @@ spec fn sides_are_apart(changes: [Authored]) -> Bool {
   }
 }
 
+// A deletion is never lost to a move, whichever side made which. If both removed a sentence from
+// its place, no edit of just one side adds it somewhere else.
+spec fn undoes_no_removal(
+  changes: [Authored],
+  base: [Letter],
+  yours: [Edit],
+  theirs: [Edit],
+) -> Bool {
+  every shared in changes {
+    every other in yours + theirs {
+      if shared.by is :both and yours.has(other) != theirs.has(other) {
+        every sentence in removed_sentences(base, shared.made) {
+          not added_sentences(other).has(sentence)
+        }
+      }
+    }
+  }
+}
+
 spec fn has_space_between(base: [Letter], first: Edit, second: Edit) -> Bool {
   any at in first.end..second.start { at < base.size and base[at].char.is_space() }
 }
@@ -120,17 +140,7 @@ fn combine(base: [Letter], yours: [Edit], theirs: [Edit]) -> Combined {
       and not has_space_between(base, theirs[pair.1], yours[pair.0])
   }
 
-  // A deletion is never lost to a move, whichever side made which. If both removed a sentence from
-  // its place, no edit of just one side adds it somewhere else.
-  claim every shared in result.changes {
-    every other in yours + theirs {
-      if shared.by is :both and yours.has(other) != theirs.has(other) {
-        every sentence in removed_sentences(base, shared.made) {
-          not added_sentences(other).has(sentence)
-        }
-      }
-    }
-  }
+  claim undoes_no_removal(result.changes, base, yours, theirs)
 
   (only_yours, only_theirs) = (align.without(yours, theirs), align.without(theirs, yours))
   new_words = Set.of(only_yours.flat_map(change => prose.words(change.added)))
