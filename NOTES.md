@@ -7,6 +7,9 @@
   - If just one row says "TBC", that is one of its own words. Filling it in then takes half of them,
     and conflicts with any other change to that row.
   - Moving words past the label or the figure can look like moving the label, or editing the figure.
+- **Should deleting a line conflict with a save that moves it and also edits it?** Rule 5 suggests so.
+  But that save looks just like one that deletes the line too, and writes a new one with some of its
+  words. So they merge, and the edited line stays, even if the first save had hidden the old one.
 
 ## What must always hold
 1. Saving my copy never alters, removes or reorders a character that is hidden from me.

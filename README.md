@@ -89,6 +89,9 @@ saved at once, or merged with someone else's figure, and leave a figure against 
 - Rewording next to a figure that looks like a hidden paragraph: one that has a line to itself, comes
   after a full stop (`p.a. ⟦finance|£900⟧`), or touches a sentence's first word (`⟦finance|£900 ⟧is due`).
 
+A deleted line can also come back, if another save moves it and edits it too. That looks like deleting
+the line and writing a new one.
+
 | Route | Who | What it does |
 |-|-|-|
 | `POST /login`, `/logout`, `/password` | anyone with an account | `{name, password}` gives a `token`. `/password` takes `{old_password, new_password}` |
@@ -109,26 +112,62 @@ A circular has at most 16 teams, a save can't grow its copy past 200,000 bytes, 
 
 ## What is proved, and what is tested
 
-These are about the stored circular. That each route passes it the caller's own role and text is
-only tested.
+The proofs are about requests that finish, and say nothing of panics, time or memory. They trust the
+server library to know who is calling and to store the rows. `stet prove --list-claims` lists them.
 
-**Proved:**
-- Saving a copy leaves the hidden characters as they were, in their order and with their readers. So
-  does a custodian's `keep`. A save that is held leaves the circular unchanged.
-- A download is made from just the characters that its role may read.
-- A save moves a role's revision number by one if it changes that role's copy, and otherwise not at all.
-- A hidden character keeps its order with every character that the edits keep. Working out the edits
-  from the two texts is only tested.
+### Proved
 
-**Checked on every save,** with a proof that no save gets past the check:
-- The editor ends up with exactly the copy that they sent, once it's merged with later saves.
+**Hidden text is kept.**
+- No route lets a team alter, remove or reorder a character that is hidden from it, or change its
+  readers. Only the administrator gives out roles, and a held save is decided once, by a custodian.
+  These three are also checked on every change.
+- A custodian's `keep` leaves all the hidden characters too. `remove` takes out just the runs that
+  the review lists as stranded, and puts the rest where `keep` would. Either is refused unless it
+  names the circular's current revision.
+- A hidden character keeps its order with every character that the edits keep.
+- A save that is held, conflicts or is refused leaves every circular unchanged.
+
+**Hidden text isn't shown.**
+- A download is made from just the characters that the caller's role may read. The text in a save's
+  reply or a conflict report is that same copy, and a feed's patch quotes only that copy.
+- A role's revision number moves just when its copy changes, by one for a save or a decision.
+- A change to what is hidden from you makes no difference to your next download, feed, list of held
+  saves, held save's status or request for a review, even if it's refused.
+- Nor to the reply to your next save, so it never causes a conflict. The one exception is whether the
+  save is held. That depends on where something is hidden, and never on its wording, length or readers.
+- Those routes answer for the real caller, and send the reply that the proof is about.
+- The list of circulars has only ids, titles and your own revisions, and a held save's status has none
+  of its text. Only a custodian gets a review.
+
+**Merging.** "Edits" here are those that the service works out from the two texts.
+- A save that gets 200 is stored as the caller's own copy, and is the merge of what they sent with
+  that copy as it was. An accepted held save is also merged with its author's copy as it is then.
+- If nobody has changed your copy, there's no conflict. Edits with white space between them never
+  count as overlapping.
+- Otherwise a merged text has every edit of both sides, whole, and no others. If both deleted a
+  sentence, neither has put that very sentence somewhere else. Both hold whichever save is later.
+
+**Own words.**
+- A sentence's own words are found as described above, given where sentences and their numbers end.
+- A save is held if its edits leave a hidden figure with half or fewer of its sentence's own words,
+  or remove the characters on both sides of it.
+- In a copy of up to 10,000 characters, a merge never puts one side's change where the other has
+  left half or fewer of the own words. Finding which sentences a side has changed is only tested.
+
+### Checked on every save
+It's proved that no save gets past these checks.
+- The edits turn the one text into the other, and the editor ends up with exactly the merged copy.
 - An edit confined to what another role can't read leaves that role's text and revision alone.
 
-**Only tested:** which saves are held, merging and conflicts, reading and writing the marks, the feed,
-who may call each route, and that saves survive crashes and races. That no reply has hidden wording is
-tested by running the server with and without a secret edit, and comparing what outsiders get from
-every route. Response times aren't compared. The rules on own words, for holding and for conflicts, are
-tested on drawn tables and paragraphs. That being held doesn't depend on hidden wording, its length or
-its readers is tested on drawn pairs of circulars.
+### Only tested
+- That the edits are the ones that a person would say were made, so that figures stay with their
+  labels. Tables and paragraphs are drawn for this, and pairs of saves are merged in both orders.
+- The other reasons for holding a save or for a conflict, and that a harmless save gets neither.
+- Where sentences end and what is inside one, and judging a longer copy in blocks.
+- Reading and writing the marks, rebuilding an earlier revision, and that a feed's patch gives the
+  latest text. The server is compared with a plain model, as four roles save from copies of any age.
+- That whole sequences of replies, from every route, have no trace of a hidden edit. The server runs
+  with and without one, and what outsiders get is compared. Response times aren't.
+- Which rows the two lists have, who may call the other routes, and that saves survive crashes and races.
 
 Nothing can stop someone who knows a secret from typing it into the public text.
