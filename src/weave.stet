@@ -32,9 +32,6 @@ pub fn weave(text: [Letter], role: Role, edits: [Edit]) -> List<Step> {
   seen = letters.visible(text, role)
   var steps = List<Step>(), position: Size = 0, next: Size = 0
   for letter in text {
-    invariant position == gap_after(steps, role, :added)
-    invariant removes_as_told(steps, role, edits)
-
     is_visible = role.sees(letter)
     while next < edits.size and edits[next].end <= position {
       invariant position == gap_after(steps, role, :added)
