@@ -142,10 +142,10 @@ server library to know who is calling and to store the rows. `stet prove --list-
 **Merging.** "Edits" here are those that the service works out from the two texts.
 - A save that gets 200 is stored as the caller's own copy, and is the merge of what they sent with
   that copy as it was. An accepted held save is also merged with its author's copy as it is then.
-- If nobody has changed your copy, there's no conflict. Edits with white space between them never
-  count as overlapping.
-- Otherwise a merged text has every edit of both sides, whole, and no others. If both deleted a
-  sentence, neither has put that very sentence somewhere else. Both hold whichever save is later.
+- If nobody has changed your copy, there's no conflict.
+- Otherwise a merged text has every edit of both sides, whole, and no others. If both removed a
+  sentence, that very sentence isn't put somewhere else by just one of them. These hold whichever
+  save is the later one.
 
 **Own words.**
 - A sentence's own words are found as described above, given where sentences and their numbers end.
