@@ -1,3 +1,4 @@
+import json
 import tasks
 import server/access_test { Customer }
 import server/request_search
@@ -89,6 +90,26 @@ test "someone who moves to another team loses their old team's passages" with sc
     id = try_log_in("fay", "fay password").text_at("id")
     expect admin.put("/staff/{id}", `{"role":"press"}`).status() == 204
     expect office.copy_of(office.finance) == office.copy_of(office.press)
+  })
+}
+
+// Has the administrator give someone another role.
+fn move(name: Str, role: Str) {
+  id = try_log_in(name, "{name} password").text_at("id")
+  expect log_in("admin").put("/staff/{id}", json.object().put("role", role).finish()).status()
+    == 204
+}
+
+test "a filtered copy doesn't delete the passages that its editor has since been let into"
+    with scenarios {
+  with_server(() => {
+    office = Office(april)
+    (revision, filtered) = office.copy_of(office.press)
+    move("pat", "custodian")
+
+    reply = office.save(office.press, revision, filtered.replace("April", "May"))
+    expect office.copy_of(office.custodian) == (1, april)
+    expect reply.status() == 409 and reply.text_at("error") == "role_changed"
   })
 }
 
