@@ -113,6 +113,64 @@ test "a filtered copy doesn't delete the passages that its editor has since been
   })
 }
 
+fn save_as(client: TestClient, path: Str, role: Str, revision: Int, text: Str) -> Reply {
+  client.put(
+    path,
+    json.object().put("role", role).put("revision", revision).put("text", text).finish(),
+  )
+}
+
+test "whatever roles someone moves between, one's revision is never taken for another's"
+    with scenarios {
+  set_time_limit(5m)
+  all_roles: List<Str> = ["custodian", "finance", "press"]
+  from = each(all_roles)
+  to = each(all_roles.filter(role => role != from))
+  with_server(() => {
+    (office, mo) = (Office(april), hire("mo", from))
+    expect office.replace(office.finance, "3.25%", "4%").status() == 200
+    expect office.replace(office.hr, "April", "May").status() == 200
+    (revision, text) = office.copy_of(mo)
+
+    // The role in between can't open the circular.
+    for role in ["legal", to] { move("mo", role) }
+    expect office.replace(office.hr, "unchanged", "longer").status() == 200
+
+    before = office.copy_of(office.custodian)
+    feed = "{office.path}/changes?after={revision}"
+    for reply in [
+      office.save(mo, revision, "Draft\n" + text),
+      save_as(mo, office.path, from, revision, "Draft\n" + text),
+      mo.get(feed),
+      mo.get("{feed}&role={from}"),
+    ] {
+      expect reply.status() == 409 and reply.text_at("error") == "role_changed"
+    }
+
+    expect office.copy_of(office.custodian) == before
+
+    (latest, fresh) = office.copy_of(mo)
+    expect save_as(mo, office.path, to, latest, "Draft\n" + fresh).status() == 200
+    expect office.copy_of(office.custodian).1 == "Draft\n" + before.1
+    expect mo.get("{office.path}/changes?after={latest}&role={to}").json_at("patch")
+      == `[{"at":0,"remove":0,"insert":"Draft\n"}]`
+  })
+}
+
+test "a revision that can only be the present role's needs no role with it" with scenarios {
+  with_server(() => {
+    office = Office(april)
+    move("hal", "hr")
+    move("pat", "finance")
+    expect office.replace(office.hr, "April", "May").status() == 200
+    expect office.replace(office.press, "3.25%", "4%").status() == 200
+    expect office.press.get("{office.path}/changes").status() == 200
+
+    later = try_draft(office.custodian, ["finance", "press"], "Pay").text_at("id")
+    expect save_at(office.press, "/circulars/{later}", 1, "Fee").status() == 200
+  })
+}
+
 test "a custodian who moves to a team isn't sent a custodian's reply again" with scenarios {
   with_server(() => {
     retrying = hire("cora", "custodian").with_header("idempotency-key", "k")
