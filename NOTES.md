@@ -10,6 +10,9 @@
 - **Should deleting a line conflict with a save that moves it and also edits it?** Rule 5 suggests so.
   But that save looks just like one that deletes the line too, and writes a new one with some of its
   words. So they merge, and the edited line stays, even if the first save had hidden the old one.
+- **Should every save have to name its `role`?** It's optional, so that existing clients go on working,
+  and is asked for only after the administrator moves someone. So a filtered copy can still delete
+  passages if it's sent without one from another account, or by someone moved in an earlier release.
 
 ## What must always hold
 1. Saving my copy never alters, removes or reorders a character that is hidden from me.
@@ -32,6 +35,7 @@
 10. If someone rewords every row of a table in the same way, away from the figures and with the labels
     left alone, my figures still merge, each by its label. The open question has the exceptions.
 11. An edit that is hidden from me never makes my save a conflict.
+12. A copy that I downloaded in one role is never saved as another role's.
 
 ## Other rules
 - To an outsider, hiding public text looks like deleting it, and counts as a revision of their copy.

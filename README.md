@@ -42,7 +42,11 @@ circulars that are shared with it. Each role numbers the revisions of its own co
 Readers see the marks, and everyone else sees nothing in its place. To hide or release something, add
 or remove the marks and save. Only these two brackets are marks, so `[[…]]` is public text.
 
-**Saving.** Name the revision that you downloaded. If others have saved since, their changes are
+**Saving.** Name the revision that you downloaded, and its `role`. You can leave that out unless your
+role has changed, and the number could be from your old one. Then you get 409 `role_changed`, as you
+do for a copy that isn't your present role's. The feed has the same rule.
+
+If others have saved since, their changes are
 merged with yours. Changes conflict if they overlap or touch, or are to one word or figure.
 
 They also conflict if one side removes half or more of a sentence's own words (see below), and the
@@ -100,9 +104,9 @@ the line and writing a new one.
 | `POST /circulars` | custodian | Drafts `{title, teams, text}` |
 | `POST /circulars/:id/teams` | custodian | Shares it with `{team}` |
 | `GET /circulars` | staff | Lists your circulars, 100 at a time. Pass `next` as `?from=` |
-| `GET /circulars/:id` | staff | Your `text` and `revision` |
-| `PUT /circulars/:id` | staff | Saves `{revision, text}`. 200 has your new copy, 202 the held save's `id`, and 409 `conflict` the lines that clash and your current copy |
-| `GET /circulars/:id/changes?after=N` | staff | The next 200 `entries` of your role's feed, and a `patch` from revision N to the latest. Its `{at, remove, insert}` count UTF-8 bytes of revision N |
+| `GET /circulars/:id` | staff | Your `text`, `revision` and `role` |
+| `PUT /circulars/:id` | staff | Saves `{revision, role, text}`. 200 has your new copy, 202 the held save's `id`, and 409 `conflict` the lines that clash and your current copy |
+| `GET /circulars/:id/changes?after=N&role=R` | staff | The next 200 `entries` of your role's feed, and a `patch` from revision N to the latest. Its `{at, remove, insert}` count UTF-8 bytes of revision N |
 | `GET /held`, `/held/:id` | its author, custodian | The saves that wait, paged like circulars, or one save's status |
 | `GET /held/:id/review` | custodian | Why it's held, what is stranded, and the text that it would give |
 | `POST /held/:id/decision` | custodian | `{verdict, revision}`, with the review's revision. `keep` and `remove` accept the save, and keep or remove what is stranded. `reject` drops it |
@@ -168,6 +172,7 @@ It's proved that no save gets past these checks.
   latest text. The server is compared with a plain model, as four roles save from copies of any age.
 - That whole sequences of replies, from every route, have no trace of a hidden edit. The server runs
   with and without one, and what outsiders get is compared. Response times aren't.
+- That a copy from a role that you have left is refused. The proofs are about your present role.
 - Which rows the two lists have, who may call the other routes, and that saves survive crashes and races.
 
 Nothing can stop someone who knows a secret from typing it into the public text.

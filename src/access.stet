@@ -5,7 +5,7 @@ import ./held { HeldSave }
 import ./history { History }
 import ./letters { Letter, Role }
 import ./state { Employee, State }
-import ./roles
+import ./roles { RoleName }
 
 pub fn employee(state: State, user_id: Str) -> Employee {
   state.staff.get(user_id) else fail error.forbidden("You have no role.", code: "no_role")
@@ -42,6 +42,23 @@ pub fn Visit.revision(self) -> Revision { @circular.revision(@role) }
 
 pub fn Visit.text_at(self, history: History, revision: Revision) -> Text? {
   history.text_at(@id, @circular, @role, revision)
+}
+
+// Each role numbers its own revisions. If one were taken for another role's, all that differs
+// between the two copies would look like the editor's work, and hidden passages would look deleted.
+// So a client has to say whose it is, if it could be from a role that the caller has left.
+pub fn Visit.check_own_revision(self, revision: Size, stated_role: RoleName?) {
+  is_own = match stated_role {
+    some(name) => name == @employee.role
+    none => not (1 <= revision <= (@employee.former_revisions.get(@id) else 0))
+  }
+
+  if not is_own {
+    fail error.conflict(
+      "That revision may be another role's. Download the circular again, and send its role too.",
+      code: "role_changed",
+    )
+  }
 }
 
 // A circular that isn't shared with the caller's team gets 404, as if it didn't exist.

@@ -80,10 +80,7 @@ data NewRole is Json { role: RoleName }
 
 fn change_role(caller: Staff<Text>, request: Request, id: Str, new: NewRole) -> Response {
   database.write(request, caller, (state, tx) => {
-    if not state.staff.update(id, employee => { employee.role = new.role }) {
-      fail error.not_found()
-    }
-
+    state.move_employee(id, error.found(state.staff.get(id)), new.role)
     tx.withhold_stored_responses(id)  // They were written for the old role.
     http.empty(204)
   })

@@ -7,6 +7,7 @@ import ./access
 import ./history { Entry }
 import ./patch
 import ./requests
+import ./roles { RoleName }
 import ./state { database, State }
 
 pub fn add_routes(edit router: http.Router<Text>) {
@@ -15,8 +16,8 @@ pub fn add_routes(edit router: http.Router<Text>) {
 
 const page_size = 200
 
-// `after` is the last revision that the client has, or 0 if it has none.
-data FeedQuery is http.Query { after: Size = 0 }
+// `after` is the last revision that the client has, or 0 if it has none. `role` is whose that is.
+pub data FeedQuery is http.Query { after: Size = 0, role: RoleName? = none }
 
 pub data EntryReply is Json {
   revision: Int,
@@ -35,18 +36,18 @@ pub data FeedReply { revision: Int, entries: List<EntryReply>, patch: List<Splic
 FeedReply is Json { writes_null = true }
 
 fn changes(caller: SignedIn<Text>, request: Request, id: Str, query: FeedQuery) -> FeedReply {
-  claim before feed_for(_, user_id, asked, after) {
-    user_id == caller.id and asked == id and after == query.after
+  claim before feed_for(_, user_id, asked, sent) {
+    user_id == caller.id and asked == id and sent == query
   }
 
   claim if succeeds {
     any feed_for(_, _, _, _) returned reply { reply == result }
   }
 
-  database.read(request, state => feed_for(state, caller.id, id, query.after))
+  database.read(request, state => feed_for(state, caller.id, id, query))
 }
 
-pub fn feed_for(state: State, user_id: Str, id: Str, after: Size) -> FeedReply {
+pub fn feed_for(state: State, user_id: Str, id: Str, query: FeedQuery) -> FeedReply {
   // All the wording that it sends is in the user's copy now, whatever they could read earlier.
   claim if succeeds and result.patch is some(splices) {
     state.circulars.row(id) is some(stored)
@@ -55,7 +56,8 @@ pub fn feed_for(state: State, user_id: Str, id: Str, after: Size) -> FeedReply {
   }
 
   visit = access.open(state, user_id, id)
-  revision = visit.revision()
+  (after, revision) = (query.after, visit.revision())
+  visit.check_own_revision(after, query.role)
   error.check(after <= revision, "There is no such revision.", code: "unknown_revision")
 
   page = state.history.entries(id, visit.employee.role, after, min(revision - after, page_size))

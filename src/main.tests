@@ -295,9 +295,8 @@ test "the same copy is another held save if its circular, base or team is anothe
 
     // The new team's copy is just like the old one's.
     expect office.custodian.post("{office.path}/teams", `{"team":"legal"}`).status() == 204
-    author_id = try_log_in("pat", "pat password").text_at("id")
-    expect log_in("admin").put("/staff/{author_id}", `{"role":"legal"}`).status() == 204
-    expect ids.add(office.save(office.press, 1, rest).text_at("id"))
+    move("pat", "legal")
+    expect ids.add(save_as(office.press, office.path, "legal", 1, rest).text_at("id"))
   })
 }
 

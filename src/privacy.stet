@@ -6,7 +6,7 @@ import ./access { Visit }
 import ./circular { Circular }
 import ./circular_routes { Download }
 import ./decisions { ReviewReply }
-import ./feed { FeedReply }
+import ./feed { FeedQuery, FeedReply }
 import ./held_routes
 import ./history { History }
 import ./roles
@@ -27,7 +27,7 @@ spec fn Change.is_hidden_from(self, user_id: Str, state: State) -> Bool {
 // of its own. Add a case for each new one.
 pub type Get =
   | download(id: Text)
-  | changes(id: Text, after: Size)
+  | changes(id: Text, query: FeedQuery)
   | held_list(from: Text)
   | held_status(id: Text)
   | review(id: Text)
@@ -48,7 +48,7 @@ fn answer<T>(reply: fn() -> T fails error.Error) -> Answer<T> {
 fn reply_to(get: Get, state: State, user_id: Str) -> Reply {
   match get {
     :download(id) => :download(circular_routes.download_for(state, user_id, id))
-    :changes(id, after) => :changes(feed.feed_for(state, user_id, id, after))
+    :changes(id, query) => :changes(feed.feed_for(state, user_id, id, query))
     :held_list(from) => :held_list(held_routes.list_for(state, user_id, from))
     :held_status(id) => :held_status(held_routes.status_for(state, user_id, id))
     :review(id) => :review(decisions.review_for(state, user_id, id))
@@ -70,9 +70,9 @@ pub fn hidden_change_alters_no_get(
   state.put_circular(change.id, change.circular, change.author, change.at)
   spec is_hidden = change.is_hidden_from(user_id, old state)
   proof if is_hidden
-      and get is :changes(id, from)
+      and get is :changes(id, query)
       and access.open(old state, user_id, id) returns visit {
-    rebuilds_alike(visit, (old state).history, state.history, from)
+    rebuilds_alike(visit, (old state).history, state.history, query.after)
   }
 
   after = answer(() => reply_to(get, state, user_id))

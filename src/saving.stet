@@ -18,8 +18,8 @@ pub fn add_routes(edit router: http.Router<Text>) {
   router.with(requests.whole_circular, group => group.write("PUT /circulars/:id", save))
 }
 
-// `revision` is the one that the editor downloaded.
-pub data EditedCopy is Json { revision: Revision, text: Text }
+// `revision` and `role` are those that the editor downloaded.
+pub data EditedCopy is Json { revision: Revision, role: RoleName? = none, text: Text }
 pub data SavedReply is Json { status: Text = "saved", revision: Int, text: Text }
 pub data HeldReply is Json { status: Text = "held", id: Text }
 
@@ -85,6 +85,7 @@ pub fn save_for(
   }
 
   visit = access.open(state, user_id, id)
+  visit.check_own_revision(sent.revision, sent.role)
   (wanted, proposal) = match prepared(copies_for(visit, state.history, sent.revision), sent.text) {
     :ready(text, proposed) => (text, proposed)
     :conflicts(conflicts) => return :conflict(conflict_report(visit, conflicts))
