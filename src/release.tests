@@ -25,3 +25,18 @@ test "editing, moving, deleting or narrowing a passage doesn't" {
   expect not releases(full, "Up in the year.")
   expect not releases(full, "Up by ⟦hr|the 3% in the year⟧.")
 }
+
+test "a figure is released though the same number goes from the public text" {
+  expect releases(
+    "1. Up ⟦finance|3%⟧.\n2. Leave stays.\n3. Ask us.\n",
+    "1. Up 3%.\n2. Leave stays.\n",
+  )
+  expect releases("Grade A: ⟦finance|£500⟧\nBonus: £500\n", "Grade A: £500\n")
+  expect releases("A: ⟦finance|500⟧\nB: 500\n", "A: 500\nB: ⟦finance|500⟧\n")
+}
+
+test "so is part of a figure" {
+  expect releases("Pay is £2⟦finance|5⟧,000.", "Pay is £25,000.")
+  expect releases("Pay is £⟦finance|25000⟧.", "Pay is £25⟦finance|000⟧.")
+  expect releases("Pay changes by ⟦finance|-⟧3%.", "Pay changes by -3%.")
+}
