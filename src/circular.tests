@@ -116,3 +116,49 @@ test "whether a save is held doesn't depend on hidden wording, its length or its
       == drafted(other).preview(finance, wanted).concerns
   }
 }
+
+// A line of digits, and what the editor does to it. Those that are true are marked for finance.
+data Line { digits: Digits, fate: Fate }
+type Digits = List<(Digit, Bool)> where 1 <= it.size <= 3
+type Digit = Int where 1 <= it <= 3
+type Fate = keep | delete | hide | unmark_first | unmark_all
+type Lines = List<Line> where it.size <= 4
+
+fn line_text(number: Size, digits: [(Digit, Bool)], label: Str) -> Text {
+  figure =
+    digits.map(((digit, is_marked)) => if is_marked { "⟦finance|{digit}⟧" } else { "{digit}" })
+  "{label} {"x".repeat(number + 1)}: {figure.join("")}\n"
+}
+
+test "whatever else a team does to its copy, it can't take the marks off a digit" (lines: Lines) {
+  var before = "", after = "", is_release = false
+  for i, line in lines {
+    first = line.digits.find_where(it => it.1)
+    digits = List.filled_by(line.digits.size, at => {
+      (digit, is_marked) = line.digits[at]
+      (
+        digit,
+        match line.fate {
+          :keep | :delete => is_marked
+          :hide => true
+          :unmark_first => is_marked and first != at
+          :unmark_all => false
+        },
+      )
+    })
+
+    before += line_text(i, line.digits, "Grade")
+    if line.fate is not :delete { after += line_text(i, digits, "Grade") }
+    if first is not none and line.fate is :unmark_first | :unmark_all { is_release = true }
+  }
+
+  circular = drafted(parsed(before))
+  expect circular.preview(finance, parsed(after)).concerns.has(:releases_wording) == is_release
+
+  // With every line reworded too, deleting one can look like that, and be held though it's
+  // harmless.
+  if is_release and lines.all(line => line.fate is not :delete) {
+    expect circular.preview(finance, parsed(after.replace("Grade", "Band"))).concerns
+      == [:releases_wording]
+  }
+}
