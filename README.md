@@ -63,7 +63,8 @@ other side changes anything inside that sentence. That refuses some harmless sav
   clause, sentence or line. A hidden paragraph is stranded when the sentences on both sides of it
   go. Moving text counts as removing it, and so does swapping two rows' labels.
 - strand the hidden material inside a sentence, by removing half or more of its own words.
-- show a passage's words to more readers, unless a custodian is the one saving.
+- show a passage's words, or part of one, to more readers, unless a custodian is the one saving. A
+  sign or other punctuation counts too, if the rest of its sentence reads as it did.
 - reorder another team's copy without editing any of it, supposing that they may read all that is
   hidden from the editor.
 
@@ -92,6 +93,9 @@ saved at once, or merged with someone else's figure, and leave a figure against 
   that a full stop parts from the figure (`Grade B: approx. £900`).
 - Rewording next to a figure that looks like a hidden paragraph: one that has a line to itself, comes
   after a full stop (`p.a. ⟦finance|£900⟧`), or touches a sentence's first word (`⟦finance|£900 ⟧is due`).
+
+Taking the marks off a word can be missed if the same save rewords its sentence and also deletes or
+hides the same word in the public text.
 
 A deleted line can also come back, if another save moves it and edits it too. That looks like deleting
 the line and writing a new one.

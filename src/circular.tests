@@ -124,10 +124,10 @@ type Digit = Int where 1 <= it <= 3
 type Fate = keep | delete | hide | unmark_first | unmark_all
 type Lines = List<Line> where it.size <= 4
 
-fn line_text(number: Size, digits: [(Digit, Bool)], label: Str) -> Text {
+fn line_text(number: Size, digits: [(Digit, Bool)]) -> Text {
   figure =
     digits.map(((digit, is_marked)) => if is_marked { "⟦finance|{digit}⟧" } else { "{digit}" })
-  "{label} {"x".repeat(number + 1)}: {figure.join("")}\n"
+  "Grade {"x".repeat(number + 1)}: {figure.join("")}\n"
 }
 
 test "whatever else a team does to its copy, it can't take the marks off a digit" (lines: Lines) {
@@ -147,16 +147,15 @@ test "whatever else a team does to its copy, it can't take the marks off a digit
       )
     })
 
-    before += line_text(i, line.digits, "Grade")
-    if line.fate is not :delete { after += line_text(i, digits, "Grade") }
+    before += line_text(i, line.digits)
+    if line.fate is not :delete { after += line_text(i, digits) }
     if first is not none and line.fate is :unmark_first | :unmark_all { is_release = true }
   }
 
   circular = drafted(parsed(before))
   expect circular.preview(finance, parsed(after)).concerns.has(:releases_wording) == is_release
 
-  // With every line reworded too, deleting one can look like that, and be held though it's
-  // harmless.
+  // Nor if every line is reworded too. README.md says why deleted lines are left out.
   if is_release and lines.all(line => line.fate is not :delete) {
     expect circular.preview(finance, parsed(after.replace("Grade", "Band"))).concerns
       == [:releases_wording]

@@ -42,7 +42,7 @@ pub fn Plan.new(before: [Letter], role: Role, wanted: [Letter], all_roles: [Role
 
   var concerns = List<Concern>()
   if not stranded.is_empty() { concerns.push(:strands_passage) }
-  if role is :team(_) and release.releases_wording(seen, wanted) {
+  if role is :team(_) and release.releases_wording(seen, wanted, edits) {
     concerns.push(:releases_wording)
   }
 

@@ -1,30 +1,94 @@
 // Notices a save that shows a passage's wording to more readers, as when its marks are deleted by
 // accident. It can't stop someone who may read a secret from typing it out in public.
+import diff
+import ./align { Edit }
 import ./letters { Letter, Readers }
-import ./prose
+import ./prose { Span }
+import ./weave
 
-// Whether some word leaves a passage, and turns up for someone who couldn't read it there. This
-// counts words and doesn't follow edits, so it makes no difference where they move to.
-pub fn releases_wording(before: [Letter], after: [Letter]) -> Bool {
-  var gains = Map<List<Char>, Map<Readers, Int>>()
-  count_words(edit gains, before, -1)
-  count_words(edit gains, after, 1)
-  gains.any((_, by_readers) => {
-    by_readers.any((from, lost) => {
-      lost < 0 and by_readers.any((to, gained) => gained > 0 and adds_a_reader(from, to))
-    })
+// Counting over the whole copy finds a word wherever it moves to. But the same word may go from the
+// public text as well, and even out the count. So this also counts sentences, and matches words.
+pub fn releases_wording(before: [Letter], after: [Letter], edits: [Edit]) -> Bool {
+  gains_a_reader(before, after, text => prose.words(text))
+    or gains_a_reader(before, after, text => whole_words(text).map(word => copy word.of(text)))
+    or gains_a_reader(before, after, text => align.sentences_in(text, Span {
+      start: 0,
+      end: text.size,
+    }))
+    or unmarks_in_place(before, after, edits)
+}
+
+// Whether a piece goes, and one that is spelled the same turns up for another reader.
+fn gains_a_reader(
+  before: [Letter],
+  after: [Letter],
+  split: fn([Letter]) -> List<List<Letter>>,
+) -> Bool {
+  var gains = Map<List<Letter>, Int>()
+  for piece in split(before) { gains.get_or_insert(piece, 0) -= 1 }
+  for piece in split(after) { gains.get_or_insert(piece, 0) += 1 }
+
+  // For each spelling, who could read each of its letters in all the pieces that went.
+  var gone = Map<List<Char>, List<Readers>>()
+  for piece, gain in gains {
+    if gain >= 0 { continue }
+    edit readers = gone.get_or_insert(spelling(piece), List.filled(piece.size, Readers.everyone))
+    for at, letter in piece { readers[at] = in_both(readers[at], letter.readers) }
+  }
+
+  gains.any((piece, gain) => {
+    gain > 0 and gone.get(spelling(piece)) is some(readers) and is_wider(piece, readers)
   })
 }
 
-fn count_words(edit gains: Map<List<Char>, Map<Readers, Int>>, text: [Letter], each_counts: Int) {
-  for word in prose.words(text) {
-    edit by_readers = gains.get_or_insert(word.map(letter => letter.char), Map())
-    by_readers.get_or_insert(word[0].readers, 0) += each_counts
-  }
+// Matches the words by spelling alone. That can pair a public word with the same one in a passage
+// that was deleted beside it, so only those that an edit wrote to count.
+fn unmarks_in_place(before: [Letter], after: [Letter], edits: [Edit]) -> Bool {
+  (old_words, new_words) = (whole_words(before), whole_words(after))
+  changes = diff.items(
+    old_words.map(word => spelling(word.of(before))),
+    new_words.map(word => spelling(word.of(after))),
+  )
+
+  is_added = weave.weave(before, :custodian, edits)
+    .filter(step => step.fate is not :removed)
+    .map(step => step.fate is :added)
+  changes.any(change => {
+    :same(i, j) = change else return false
+    is_added[new_words[j].start..new_words[j].end].has(true)
+      and is_wider(new_words[j].of(after), old_words[i].of(before).map(letter => letter.readers))
+  })
 }
 
-fn adds_a_reader(from: Readers, to: Readers) -> Bool {
-  :only(old_teams) = from else return false
-  :only(new_teams) = to else return true
-  (new_teams & ~old_teams) != 0
+// Unlike those of prose.words, these run on through marks, which may be around part of a figure.
+fn whole_words(text: [Letter]) -> List<Span> {
+  var found = List<Span>(), start: Size = 0
+  for end in 0..=text.size {
+    if end < text.size and prose.is_in_word(text[end]) { continue }
+    if start < end { found.push(Span { start, end }) }
+    start = end + 1
+  }
+
+  found
+}
+
+fn spelling(piece: [Letter]) -> List<Char> { piece.map(letter => letter.char) }
+
+// Whether any letter but white space has a reader besides those that are listed for it.
+fn is_wider(piece: [Letter], readers: [Readers]) -> Bool {
+  for at, letter in piece {
+    if not letter.char.is_space() and in_both(readers[at], letter.readers) != letter.readers {
+      return true
+    }
+  }
+
+  false
+}
+
+fn in_both(one: Readers, other: Readers) -> Readers {
+  match (one, other) {
+    (:everyone, _) => other
+    (_, :everyone) => one
+    (:only(first), :only(second)) => :only(first & second)
+  }
 }

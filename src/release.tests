@@ -1,6 +1,9 @@
 import ./samples { parsed }
 
-fn releases(before: Str, after: Str) -> Bool { releases_wording(parsed(before), parsed(after)) }
+fn releases(before: Str, after: Str) -> Bool {
+  (from, to) = (parsed(before), parsed(after))
+  releases_wording(from, to, align.edits(from, to))
+}
 
 test "taking the marks off wording, or adding a reader, releases it" {
   full = "Up by ⟦finance|3.25%⟧ now."
@@ -23,6 +26,9 @@ test "editing, moving, deleting or narrowing a passage doesn't" {
   expect not releases(full, "Up by ⟦finance,hr|the 4%⟧ in the next year.")
   expect not releases(full, "In the year, up by ⟦finance,hr|the 3%⟧, the most.")
   expect not releases(full, "Up in the year.")
+  expect not releases(full, "Up by ⟦finance,hr|the⟧ ⟦finance,hr|3%⟧ in the year.")
+  expect not releases("⟦hr|Pay rises.\n⟧Pay rises.\n", "Pay rises.\n")
+  expect not releases("⟦hr|the cut in ⟧the pay", "the pay")
   expect not releases(full, "Up by ⟦hr|the 3% in the year⟧.")
 }
 
@@ -31,7 +37,10 @@ test "a figure is released though the same number goes from the public text" {
     "1. Up ⟦finance|3%⟧.\n2. Leave stays.\n3. Ask us.\n",
     "1. Up 3%.\n2. Leave stays.\n",
   )
+  expect releases("Up ⟦finance|3%⟧ now.\nLeave stays.\nAsk 3.\n", "Up 3% soon.\nLeave stays.\n")
   expect releases("Grade A: ⟦finance|£500⟧\nBonus: £500\n", "Grade A: £500\n")
+  expect releases("Grade x: ⟦hr|1⟧\nGrade y: 1\n", "Band x: 1\nBand y: ⟦hr|1⟧\n")
+  expect releases("Grade x: 1⟦hr|1⟧1\nGrade y: ⟦hr|11⟧1\n", "Band x: ⟦hr|111⟧\nBand y: 1⟦hr|1⟧1\n")
   expect releases("A: ⟦finance|500⟧\nB: 500\n", "A: 500\nB: ⟦finance|500⟧\n")
 }
 
