@@ -401,6 +401,19 @@ test "a conflict report has no hidden wording, even what the editor once saw" wi
   })
 }
 
+test "a stale copy that moves and edits a line doesn't publish it, once it's hidden"
+    with scenarios {
+  (line, rest) = ("Twelve posts will close in Leeds.\n", "Pay rises.\nLeave stays.\n")
+  with_server(() => {
+    office = Office(line + rest)
+    expect office.replace(office.custodian, line, "⟦hr|{line}⟧").status() == 200
+
+    reply = office.save(office.press, 1, rest + line.replace("close", "shut"))
+    expect office.copy_of(office.finance) == (2, rest)
+    expect reply.status() == 409 and not reply.contains("Twelve")
+  })
+}
+
 test "saves that race are all kept, unless they change the same word" with scenarios {
   with_server(() => {
     office = Office(april)
