@@ -202,3 +202,28 @@ test "a merge has just the lines that neither save removed, and all that either 
     }
   }
 }
+
+// A hidden sentence's words, and whether a stale copy keeps each of them when it moves it.
+type Kept = List<Bool> where 1 <= it.size <= 6
+type Place = Int where 0 <= it <= 2
+
+fn secret(kept: [Bool]) -> Text {
+  List.filled_by(kept.size, i => if kept[i] { "secret{"s".repeat(i)}" } else { "other" }).join(" ")
+    + "."
+}
+
+test "wherever a stale copy moves a sentence that is now hidden, under half of it comes back" (
+  kept: Kept,
+  from: Place,
+  to: Place,
+  hides_the_next_too: Bool,
+) {
+  public: List<Text> = ["Pay rises.", "Leave stays.", "Ask us.", "Hours fall.", "Desks move."]
+  next: List<Text> = if hides_the_next_too { ["Bonuses are cut by a third."] } else { [] }
+  for separator in [" ", "\n", "\n\n"] {
+    base = public[..from] + [secret(kept.map(_ => true))] + next + public[from..]
+    sent = public[..3 + to] + [secret(kept)] + public[3 + to..]
+    text = both_ways(base.join(separator), sent.join(separator), public.join(separator))[0]
+    expect 2 * (text?.count("secret") else 0) < kept.size
+  }
+}
