@@ -7,9 +7,10 @@
   - If just one row says "TBC", that is one of its own words. Filling it in then takes half of them,
     and conflicts with any other change to that row.
   - Moving words past the label or the figure can look like moving the label, or editing the figure.
-- **Should deleting a line conflict with a save that moves it and also edits it?** Rule 5 suggests so.
-  But that save looks just like one that deletes the line too, and writes a new one with some of its
-  words. So they merge, and the edited line stays, even if the first save had hidden the old one.
+- **Should deleting a line conflict with an earlier save that moved it and also edited it?** Rule 5
+  suggests so. But that save looks just like one that deleted the line too, and wrote a new one with
+  some of its words. So they merge, and the edited line stays. The other order is a conflict, since
+  there the line may have been hidden.
 - **Should every save have to name its `role`?** It's optional, so that existing clients go on working,
   and is asked for only after the administrator moves someone. So a filtered copy can still delete
   passages if it's sent without one from another account, or by someone moved in an earlier release.
@@ -56,7 +57,8 @@
 - A hidden sentence or paragraph counts as inside the next sentence if that begins with a space or a
   mark, such as a bullet. To the editor it looks just like a figure that begins that sentence.
 - If two people make the same edit, it's made once. It's a conflict if one deleted what the other moved,
-  or replaced a whole sentence that the other moved.
+  or replaced a whole sentence that the other moved. The later save counts as moving a sentence that
+  it removes if it adds half or more of its words, anywhere.
 - An own word that both sides removed alike still counts among the sentence's own words, as a kept one.
 - If one side splits a sentence, the other's change merges only into a part that has more than half
   of the own words.

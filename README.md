@@ -97,8 +97,9 @@ saved at once, or merged with someone else's figure, and leave a figure against 
 Taking the marks off a word can be missed if the same save rewords its sentence and also deletes or
 hides the same word in the public text.
 
-A deleted line can also come back, if another save moves it and edits it too. That looks like deleting
-the line and writing a new one.
+A line that is moved and also edited looks like one that is deleted, and a new one. So deleting it from
+a stale copy leaves the edited line. And a stale copy that moves a line which has since been deleted or
+hidden brings it back, if it keeps fewer than half of its words.
 
 | Route | Who | What it does |
 |-|-|-|

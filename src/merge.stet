@@ -191,9 +191,15 @@ fn is_clear_before(base: [Letter], first: Edit, second: Edit) -> Bool {
 
 // To an outsider, text that has been hidden looks deleted. If their stale copy moves that text,
 // both sides seem to agree on removing it, and the merge would publish it again in its new place.
+// They may have edited it too, so half of any one sentence's words are enough.
 fn is_move(base: [Letter], change: Edit, new_words: Set<List<Letter>>) -> Bool {
   removed = prose.words(base[change.start..change.end])
-  not removed.is_empty() and removed.all(word => new_words.has(word))
+  if not removed.is_empty() and removed.all(word => new_words.has(word)) { return true }
+
+  removed_sentences(base, change).any(sentence => {
+    words = prose.words(sentence)
+    not words.is_empty() and 2 * words.count(word => new_words.has(word)) >= words.size
+  })
 }
 
 // If one side has moved a sentence that the other deletes or replaces, both seem to agree too, and
