@@ -175,3 +175,23 @@ test "whatever replaces a paragraph, a figure stays only with most of its own wo
     + ["due", "now"]
   expect 2 * own.count(word => words_beside("£1", text).has(word)) > own.size
 }
+
+const numbered = "1. Pay rises.\n2. Leave stays.\n3. ⟦finance|Posts close.⟧\n4. Ask us.\n"
+
+test "a hidden paragraph keeps its own number when the others are renumbered" {
+  after = each(
+    "1. Pay rises.\n2. ⟦finance|Posts close.⟧\n3. Ask us.\n",
+    "1. Pay rises.\n2. Leave stays.\n3. Desks move.\n4. ⟦finance|Posts close.⟧\n5. Ask us.\n",
+  )
+
+  expect saved(numbered, after) == after
+}
+
+test "deleting its number strands it, though the next paragraph takes that number" {
+  expect saved(numbered, "1. Pay rises.\n2. Leave stays.\n3. Ask us.\n") is none
+}
+
+test "so does replacing the paragraphs on both sides of it, though their numbers stay" {
+  before = "1. Pay rises.\n⟦finance|Posts close.\n⟧2. Leave stays.\n"
+  expect saved(before, "1. Desks move.\n2. Hours fall.\n") is none
+}
