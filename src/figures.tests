@@ -195,3 +195,40 @@ test "so does replacing the paragraphs on both sides of it, though their numbers
   before = "1. Pay rises.\n⟦finance|Posts close.\n⟧2. Leave stays.\n"
   expect saved(before, "1. Desks move.\n2. Hours fall.\n") is none
 }
+
+// A numbered paragraph, and what the editor does to it.
+type Paragraph = public | hidden | added | deleted | deleted_hidden
+type Paragraphs = List<Paragraph> where it.size <= 6
+
+// No two public paragraphs share a word.
+fn listed(all: [Paragraph], left_out: [Paragraph], mark: Str, line_break: Str) -> Text {
+  var text = "Rates{line_break}", number = 0
+  for i, paragraph in all {
+    if left_out.has(paragraph) { continue }
+    number += 1
+    wording = "{"W".repeat(i + 1)} {"w".repeat(i + 1)}."
+    body = if paragraph is :hidden | :deleted_hidden { "⟦finance|{wording}⟧" } else { wording }
+    text += "{number}{mark}{body}{line_break}"
+  }
+
+  text
+}
+
+test "however paragraphs are added, deleted and renumbered, a hidden one stays whole or is held" (
+  all: Paragraphs,
+) {
+  // Replacing an empty paragraph with a new one looks just like typing in it.
+  is_typed_in = all.has(:added) and all.has(:deleted_hidden)
+
+  for mark in [". ", ") ", ".1.\t"] {
+    for line_break in ["\n", "\n\n", "\r\n"] {
+      after = listed(all, [:deleted, :deleted_hidden], mark, line_break)
+      outcome = saved(listed(all, [:added], mark, line_break), after)
+      if all.has(:deleted_hidden) {
+        expect outcome is none or is_typed_in
+      } else {
+        expect outcome == after or (outcome is none and all.has(:deleted))
+      }
+    }
+  }
+}
