@@ -61,7 +61,7 @@ other side changes anything inside that sentence. That refuses some harmless sav
 **A save is held** whole, until a custodian decides, if it would:
 - strand hidden material, by removing the characters on both sides of it, or every word of its
   clause, sentence or line. A hidden paragraph is stranded when the sentences on both sides of it
-  go. Moving text counts as removing it, and so does swapping two rows' labels.
+  go, or its number does. Moving text counts as removing it, and so does swapping two rows' labels.
 - strand the hidden material inside a sentence, by removing half or more of its own words.
 - show a passage's words, or part of one, to more readers, unless a custodian is the one saving. A
   sign or other punctuation counts too, if the rest of its sentence reads as it did.

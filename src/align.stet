@@ -2,9 +2,10 @@
 //
 // Many lists of edits give the same text, and the choice decides where hidden passages end up. So
 // this matches the most telling things first: the text that some team still reads unchanged, then
-// whole sentences, and then words.
+// whole sentences, then the numbered paragraphs that look empty, and then words.
 import diff
 import ./letters { Letter, Teams, max_teams, team_at }
+import ./numbering
 import ./own_words { Sentence }
 import ./prose { Span }
 
@@ -23,10 +24,12 @@ pub fn edits(before: [Letter], after: [Letter], matching: Matching = :by_words) 
   // This is checked on every call.
   claim applied(before, result) == after
 
-  rewritten = around_untouched_teams(before, after).flat_map(region => match matching {
-    :by_words => unmatched(before, after, region, prose.sentences)
-    :by_rows => unmatched(before, after, region, sentences_with_indents)
-  })
+  rewritten = around_untouched_teams(before, after)
+    .flat_map(region => match matching {
+      :by_words => unmatched(before, after, region, prose.sentences)
+      :by_rows => unmatched(before, after, region, sentences_with_indents)
+    })
+    .flat_map(region => unmatched(before, after, region, numbering.empty_paragraphs))
 
   moved = moved_sentences(before, after, rewritten)
 

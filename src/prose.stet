@@ -36,13 +36,15 @@ pub fn starts_clause(text: [Letter], at: Size) -> Bool {
 }
 
 // Returns the sentences within a span, without the space around them. A paragraph's number, such
-// as "2.", isn't one, since it says nothing about which paragraph follows it.
+// as "2." or "2)", isn't one, since it says nothing about which paragraph follows it.
 pub fn sentences(text: [Letter], within: Span) -> List<Span> {
   var found = List<Span>(), start = within.start
   for end in within.start + 1..=within.end {
     if end < within.end and not starts_sentence(text, end) { continue }
     sentence = trimmed(text, Span { start, end })
-    if not is_only_number(sentence.of(text)) { found.push(sentence) }
+    wording = sentence.of(text)
+    unclosed = if wording.last()?.char == ')' { wording[..wording.size - 1] } else { wording }
+    if not is_only_number(unclosed) { found.push(sentence) }
     start = end
   }
 

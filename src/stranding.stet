@@ -3,6 +3,7 @@
 // It's given the editor's outline, which has a blank for each run of hidden letters.
 import ./align { Edit, removes }
 import ./letters { Letter, Role }
+import ./numbering
 import ./prose { Span }
 import ./rewording { Rewording }
 import ./weave { Step, gap_after }
@@ -68,7 +69,9 @@ fn Reading.new(outline: [Letter], role: Role, take edits: List<Edit>) -> Reading
   claim if result.stranded.is_empty() { keeps_context(outline, role, result.edits) }
 
   steps = weave.weave(outline, role, edits)
-  survey = Survey(letters.visible(outline, role), edits)
+  seen = letters.visible(outline, role)
+  survey = Survey(seen, edits)
+  surroundings = Surroundings(seen, align.applied(seen, edits))
   reworded = Rewording(steps.filter(step => role.sees(step.letter)))
   blanks = blanks_of(steps, role)
 
@@ -80,7 +83,9 @@ fn Reading.new(outline: [Letter], role: Role, take edits: List<Edit>) -> Reading
       }
     }
 
-    if survey.strands(blank.gap) or reworded.strands(blank.gap, blank.new_gap) {
+    if survey.strands(blank.gap)
+        or reworded.strands(blank.gap, blank.new_gap)
+        or (survey.loosens(blank.gap) and surroundings.takes_its_number(blank)) {
       stranded.push(index)
     }
   }
@@ -117,6 +122,21 @@ fn blanks_of(steps: [Step], role: Role) -> List<Blank> {
   }
 
   blanks
+}
+
+// Which gaps are in a numbered paragraph that looks empty, before the save and after it.
+type Surroundings { was_alone: List<Bool>, is_alone: List<Bool> }
+
+fn Surroundings.new(before: [Letter], after: [Letter]) -> Surroundings {
+  Surroundings {
+    was_alone: numbering.in_empty_paragraphs(before),
+    is_alone: numbering.in_empty_paragraphs(after),
+  }
+}
+
+// Whether a hidden paragraph is left without a number to itself.
+fn Surroundings.takes_its_number(self, blank: Blank) -> Bool {
+  @was_alone[blank.gap] and not @is_alone[blank.new_gap]
 }
 
 // A sentence or a clause that has words, with the gaps that lie in it.
@@ -172,8 +192,9 @@ fn units(
   starts_unit: fn([Letter], Size) -> Bool,
 ) -> List<Unit> {
   var found = List<Unit>(), start: Size = 0, has_a_word = false, keeps_a_word = false
+  in_numbers = numbering.in_numbers(seen)
   for at, letter in seen {
-    if prose.is_in_word(letter) {
+    if prose.is_in_word(letter) and not in_numbers[at] {
       has_a_word = true
       if not is_removed[at] { keeps_a_word = true }
     }
