@@ -232,3 +232,8 @@ test "however paragraphs are added, deleted and renumbered, a hidden one stays w
     }
   }
 }
+
+test "trimming the end of a row doesn't run two figures together" {
+  expect saved("Grade A\t⟦finance|21000⟧\t⟦finance|900⟧\n", "Grade A\t\n") is none
+  expect saved("Pay at point 1 ⟦finance|21000⟧\n", "Pay at point 1\n") is none
+}
