@@ -237,3 +237,31 @@ test "trimming the end of a row doesn't run two figures together" {
   expect saved("Grade A\t⟦finance|21000⟧\t⟦finance|900⟧\n", "Grade A\t\n") is none
   expect saved("Pay at point 1 ⟦finance|21000⟧\n", "Pay at point 1\n") is none
 }
+
+// A number in a row, what comes before it, and whether the editor deletes that.
+data Cell { is_hidden: Bool, separator: Separator, is_trimmed: Bool }
+type Cells = List<Cell> where 1 <= it.size <= 4
+
+table Separator | spelling: Str {
+  space         | " "
+  tab           | "\t"
+  bar           | "|"
+}
+
+fn row_of(cells: [Cell], trims: Bool) -> Text {
+  var row = "Pay for grade A:"
+  for i, cell in cells {
+    if not (trims and cell.is_trimmed) { row += cell.separator.spelling }
+    row += if cell.is_hidden { "⟦finance|70{i}⟧" } else { "{i + 1}" }
+  }
+
+  row + "\n"
+}
+
+test "whichever separators are deleted from a row, each hidden figure reads as it did" (
+  cells: Cells,
+) {
+  text = saved(row_of(cells, false), row_of(cells, true)) else return
+  numbers = text.replace("⟦finance|", "").replace("⟧", "").split_in(ascii_set(": \t|\n"))
+  for i, cell in cells { expect not cell.is_hidden or numbers.has("70{i}") }
+}
