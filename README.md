@@ -62,6 +62,8 @@ other side changes anything inside that sentence. That refuses some harmless sav
 - strand hidden material, by removing the characters on both sides of it, or every word of its
   clause, sentence or line. A hidden paragraph is stranded when the sentences on both sides of it
   go, or its number does. Moving text counts as removing it, and so does swapping two rows' labels.
+- run a hidden figure into a digit or another hidden figure, as by trimming the tabs at the end of a row,
+  or typing a number just where one is hidden.
 - strand the hidden material inside a sentence, by removing half or more of its own words.
 - show a passage's words, or part of one, to more readers, unless a custodian is the one saving. A
   sign or other punctuation counts too, if the rest of its sentence reads as it did.

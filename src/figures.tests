@@ -236,6 +236,21 @@ test "however paragraphs are added, deleted and renumbered, a hidden one stays w
 test "trimming the end of a row doesn't run two figures together" {
   expect saved("Grade A\t⟦finance|21000⟧\t⟦finance|900⟧\n", "Grade A\t\n") is none
   expect saved("Pay at point 1 ⟦finance|21000⟧\n", "Pay at point 1\n") is none
+  expect saved("Rates\n⟦finance|21000⟧\t⟦finance|900⟧\n", "Rates\n\n") is none
+}
+
+test "nor does typing a number where one is hidden, or deleting what looks like that" {
+  expect saved("The rate is ⟦finance|300⟧.", "The rate is 250.") is none
+  expect saved("Pay for grade A:|⟦finance|700⟧|2|3|4\n", "Pay for grade A:|23|4\n") is none
+}
+
+test "two hidden paragraphs may come together, and a figure's public digits may change" {
+  (before, after) = each(
+    ("One.\n⟦finance|A.\n⟧Two.\n⟦finance|B.\n⟧Three.\n", "One.\n⟦finance|A.\nB.\n⟧Three.\n"),
+    ("The pay is £2⟦finance|5⟧,000.", "The pay is £3⟦finance|5⟧,000."),
+  )
+
+  expect saved(before, after) == after
 }
 
 // A number in a row, what comes before it, and whether the editor deletes that.

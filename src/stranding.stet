@@ -69,9 +69,9 @@ fn Reading.new(outline: [Letter], role: Role, take edits: List<Edit>) -> Reading
   claim if result.stranded.is_empty() { keeps_context(outline, role, result.edits) }
 
   steps = weave.weave(outline, role, edits)
-  seen = letters.visible(outline, role)
-  survey = Survey(seen, edits)
-  surroundings = Surroundings(seen, align.applied(seen, edits))
+  survey = Survey(letters.visible(outline, role), edits)
+  (old_settings, new_settings) =
+    (settings_in(outline, role), settings_in(weave.text_after(steps), role))
   reworded = Rewording(steps.filter(step => role.sees(step.letter)))
   blanks = blanks_of(steps, role)
 
@@ -85,7 +85,7 @@ fn Reading.new(outline: [Letter], role: Role, take edits: List<Edit>) -> Reading
 
     if survey.strands(blank.gap)
         or reworded.strands(blank.gap, blank.new_gap)
-        or (survey.loosens(blank.gap) and surroundings.takes_its_number(blank)) {
+        or survey.unsettles(blank.gap, old_settings[index], new_settings[index]) {
       stranded.push(index)
     }
   }
@@ -124,19 +124,48 @@ fn blanks_of(steps: [Step], role: Role) -> List<Blank> {
   blanks
 }
 
-// Which gaps are in a numbered paragraph that looks empty, before the save and after it.
-type Surroundings { was_alone: List<Bool>, is_alone: List<Bool> }
-
-fn Surroundings.new(before: [Letter], after: [Letter]) -> Surroundings {
-  Surroundings {
-    was_alone: numbering.in_empty_paragraphs(before),
-    is_alone: numbering.in_empty_paragraphs(after),
-  }
+// What is right next to a blank.
+data Setting {
+  is_numbered_paragraph: Bool,  // Its line has a number, and nothing else.
+  follows_number: Bool,         // It touches a digit or another blank on this side.
+  precedes_number: Bool,
+  is_mid_sentence: Bool,
 }
 
-// Whether a hidden paragraph is left without a number to itself.
-fn Surroundings.takes_its_number(self, blank: Blank) -> Bool {
-  @was_alone[blank.gap] and not @is_alone[blank.new_gap]
+// Returns one for each blank.
+fn settings_in(outline: [Letter], role: Role) -> List<Setting> {
+  seen = letters.visible(outline, role)
+  in_empty_paragraphs = numbering.in_empty_paragraphs(seen)
+  var found = List<Setting>()
+  for at, letter in outline {
+    if role.sees(letter) { continue }
+    gap = at - found.size
+    found.push(Setting {
+      is_numbered_paragraph: in_empty_paragraphs[gap],
+      follows_number: may_be_digit(outline.get(at - 1), role),
+      precedes_number: may_be_digit(outline.get(at + 1), role),
+      is_mid_sentence: not prose.starts_sentence(seen, gap)
+        and not prose.ends_sentence(seen[gap - 1]),
+    })
+  }
+
+  found
+}
+
+fn may_be_digit(letter: Letter?, role: Role) -> Bool {
+  letter is some(it) and (it.char.is_digit() or not role.sees(it))
+}
+
+// Whether a removal takes a hidden paragraph's number, or a hidden figure runs into another number.
+fn Survey.unsettles(self, gap: Size, before: Setting, after: Setting) -> Bool {
+  if @loosens(gap) and before.is_numbered_paragraph and not after.is_numbered_paragraph {
+    return true
+  }
+
+  is_figure = before.is_mid_sentence or unit_at(@sentences, gap) is not none
+  is_figure
+    and ((after.follows_number and not before.follows_number)
+      or (after.precedes_number and not before.precedes_number))
 }
 
 // A sentence or a clause that has words, with the gaps that lie in it.
