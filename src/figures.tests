@@ -280,3 +280,22 @@ test "whichever separators are deleted from a row, each hidden figure reads as i
   numbers = text.replace("⟦finance|", "").replace("⟧", "").split_in(ascii_set(": \t|\n"))
   for i, cell in cells { expect not cell.is_hidden or numbers.has("70{i}") }
 }
+
+// Every section has the same rows, so only its heading says whose figures they are.
+fn sections(headings: [Label], size: Size, added: [Label] = []) -> Text {
+  var text = ""
+  for heading in headings {
+    text += "Region {heading.spelling}\n"
+    for post in ["Clerk", "Porter", "Chief"][..size] {
+      figure = if added.has(heading) { "" } else { "⟦finance|{post} in {heading.spelling}⟧" }
+      text += "{post}: {figure}\n"
+    }
+  }
+
+  text
+}
+
+test "sections that change places don't swap their figures" {
+  expect saved(sections([:a, :b], 2), sections([:b, :a], 2)) is none
+  expect saved(sections([:a, :b], 2), sections([:b, :senior], 2, added: [:senior])) is none
+}
