@@ -299,3 +299,27 @@ test "sections that change places don't swap their figures" {
   expect saved(sections([:a, :b], 2), sections([:b, :a], 2)) is none
   expect saved(sections([:a, :b], 2), sections([:b, :senior], 2, added: [:senior])) is none
 }
+
+type SectionSize = Int where 1 <= it <= 3
+
+test "however sections are added, dropped and reordered, a figure stays under its heading" (
+  old_labels: Labels,
+  new_labels: Labels,
+  size: SectionSize,
+) {
+  (from, to) = (Set.of(old_labels).keys(), Set.of(new_labels).keys())
+  (dropped, added) = (from.filter(it => not to.has(it)), to.filter(it => not from.has(it)))
+  after = sections(to, size, added)
+  text = saved(sections(from, size), after)
+
+  if to.filter(it => from.has(it)) == from {
+    expect text == after
+  } else if dropped.is_empty() or added.is_empty() {
+    expect text is none
+  } else if text is some(renamed) {
+    // Putting a new section in a dropped one's place looks just like renaming its heading.
+    for heading in from.filter(it => to.has(it)) {
+      expect renamed.contains(sections([heading], size))
+    }
+  }
+}
