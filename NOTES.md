@@ -48,6 +48,8 @@
 - Marks come back tidied: readers in the circular's order, neighbors joined, and empty passages dropped.
 - Text that is typed exactly where something is hidden goes before it, unless it begins with a line
   break, closing punctuation or a space within a sentence, or is joined to the word that follows.
+- A row that a copy has more than once belongs to the last sentence before it that isn't repeated. If
+  that heading is moved, the row counts as moved too.
 - A number with nothing after it stands for the hidden paragraph that is there, however it's
   renumbered. Replacing it with a new paragraph counts as typing in it, so the two share that number.
 - An own word that is used twice in its sentence is lost only if both uses go. Changing who may read

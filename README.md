@@ -92,7 +92,8 @@ saved at once, or merged with someone else's figure, and leave a figure against 
 - Changing a word that a neighbor has too, or a sentence that has no own words, such as the row
   "Clerk" next to "Senior Clerk".
 - Changing what a figure means from outside its sentence, as in a table's heading, or a label
-  that a full stop parts from the figure (`Grade B: approx. £900`).
+  that a full stop parts from the figure (`Grade B: approx. £900`). Replacing a section with a new one
+  that has the same rows looks like that too.
 - Rewording next to a figure that looks like a hidden paragraph: one that has a line to itself, comes
   after a full stop (`p.a. ⟦finance|£900⟧`), or touches a sentence's first word (`⟦finance|£900 ⟧is due`).
 

@@ -26,8 +26,8 @@ pub fn edits(before: [Letter], after: [Letter], matching: Matching = :by_words) 
 
   rewritten = around_untouched_teams(before, after)
     .flat_map(region => match matching {
-      :by_words => unmatched(before, after, region, prose.sentences)
-      :by_rows => unmatched(before, after, region, sentences_with_indents)
+      :by_words => unmatched_sentences(before, after, region, prose.sentences)
+      :by_rows => unmatched_sentences(before, after, region, sentences_with_indents)
     })
     .flat_map(region => unmatched(before, after, region, numbering.empty_paragraphs))
 
@@ -177,6 +177,59 @@ fn unmatched(
   changes =
     diff.items(old_pieces.map(piece => piece.of(before)), new_pieces.map(piece => piece.of(after)))
   cut(within, old_pieces, new_pieces, changes).filter(region => region.differs(before, after))
+}
+
+// Several sections may have the same rows. Matching just any of those would leave their hidden
+// figures where they are, and move the headings. So a sentence that is repeated is first matched
+// under the same heading, which is the last sentence before it that isn't repeated.
+fn unmatched_sentences(
+  before: [Letter],
+  after: [Letter],
+  within: Region,
+  split: fn([Letter], Span) -> List<Span>,
+) -> List<Region> {
+  repeated = repeated_sentences(before, within.before)
+  if repeated.is_empty() { return unmatched(before, after, within, split) }
+
+  (old_pieces, new_pieces) = (split(before, within.before), split(after, within.after))
+  var numbers = Map<List<Letter>, Size>()
+  old_keys = keys_by_heading(before, old_pieces, repeated, edit numbers)
+  new_keys = keys_by_heading(after, new_pieces, repeated, edit numbers)
+  rest = cut(within, old_pieces, new_pieces, diff.items(old_keys, new_keys))
+    .filter(region => region.differs(before, after))
+
+  // Rows stay if their heading is reworded, but go with it if it's moved.
+  moved = moved_sentences(before, after, rest).difference(repeated)
+  rest.flat_map(region => {
+    is_move = has_any(before, region.before, moved) or has_any(after, region.after, moved)
+    if is_move { [region] } else { unmatched(before, after, region, split) }
+  })
+}
+
+fn repeated_sentences(text: [Letter], within: Span) -> Set<List<Letter>> {
+  var found = Set<List<Letter>>(), repeated = Set<List<Letter>>()
+  for sentence in prose.sentences(text, within) {
+    if not found.add(sentence.of(text)) { _ = repeated.add(sentence.of(text)) }
+  }
+
+  repeated
+}
+
+// Gives each wording a number. Returns that of each sentence's heading, and then its own.
+fn keys_by_heading(
+  text: [Letter],
+  pieces: [Span],
+  repeated: Set<List<Letter>>,
+  edit numbers: Map<List<Letter>, Size>,
+) -> List<(Size, Size)> {
+  var keys = List<(Size, Size)>(), heading: Size = 0
+  for piece in pieces {
+    number = numbers.get_or_insert(piece.of(text), numbers.size + 1)
+    if not repeated.has(prose.trimmed(text, piece).of(text)) { heading = number }
+    keys.push((heading, number))
+  }
+
+  keys
 }
 
 // Cuts a region into the pairs of pieces that were matched, and what lies between them.

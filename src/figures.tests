@@ -298,6 +298,12 @@ fn sections(headings: [Label], size: Size, added: [Label] = []) -> Text {
 test "sections that change places don't swap their figures" {
   expect saved(sections([:a, :b], 2), sections([:b, :a], 2)) is none
   expect saved(sections([:a, :b], 2), sections([:b, :senior], 2, added: [:senior])) is none
+  expect saved(sections([:a, :b], 1), sections([:senior, :b, :a], 1, added: [:senior])) is none
+}
+
+test "a section whose heading is reworded keeps its figures" {
+  after = sections([:a, :b, :senior], 2).replace(each("Region B", "Region"), "Area")
+  expect saved(sections([:a, :b, :senior], 2), after) == after
 }
 
 type SectionSize = Int where 1 <= it <= 3
