@@ -216,3 +216,11 @@ test "nobody's edit is lost" (changes: List<Change>) {
   text = outcome(base, sent, current)
   expect if is_conflict { text.starts_with("conflicts") } else { text == both }
 }
+
+test "a line that both added isn't doubled, though one also deleted the line before it" {
+  (one, other) =
+    ("Pay rises.\nDesks move.\nAsk us.\n", "Pay rises.\nLeave stays.\nDesks move.\nAsk us.\n")
+  base = "Pay rises.\nLeave stays.\nAsk us.\n"
+  expect outcome(base, one, other) == "conflicts [(2, 3)]"
+  expect outcome(base, other, one) == "conflicts [(3, 2)]"
+}
