@@ -227,3 +227,33 @@ test "wherever a stale copy moves a sentence that is now hidden, under half of i
     expect 2 * (text?.count("secret") else 0) < kept.size
   }
 }
+
+// Who deletes each old line, and whether both add the same new line after it.
+type Changes = List<(Editor, Bool)> where it.size <= 4
+type Overlap = Int where 0 <= it <= 2
+
+test "a line that both saves add is there once, whatever either deletes around it" (
+  changes: Changes,
+  shared_words: Overlap,
+) {
+  for separator in [" ", "\n", "\n\n"] {
+    texts = [Editor.nobody, :one, :other].map(editor => {
+      var lines: List<Text> = ["Rates."]
+      for i, (deleter, adds) in changes {
+        ending = " pay".repeat(shared_words) + "."
+        if editor is :nobody or (deleter != editor and deleter is not :both) {
+          lines.push("old{"o".repeat(i)}{ending}")
+        }
+
+        if adds and editor is not :nobody { lines.push("new{"n".repeat(i)}{ending}") }
+      }
+
+      (lines + ["End."]).join(separator)
+    })
+
+    for outcome in both_ways(texts[0], texts[1], texts[2]) {
+      text = outcome else continue
+      expect text.count("new") == changes.count(change => change.1)
+    }
+  }
+}
