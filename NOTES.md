@@ -63,6 +63,8 @@
 - If two people make the same edit, it's made once. It's a conflict if one deleted what the other moved,
   or replaced a whole sentence that the other moved. The later save counts as moving a sentence that
   it removes if it adds half or more of its words, anywhere.
+- It's a conflict if each side has a sentence once, and merging would give it twice running, as when
+  both add it and one also deletes the sentence before it.
 - An own word that both sides removed alike still counts among the sentence's own words, as a kept one.
 - If one side splits a sentence, the other's change merges only into a part that has more than half
   of the own words.

@@ -11,8 +11,8 @@ import ./stripping
 // Where two changes clash, by their lines in the text that was sent and in the current one.
 pub data Conflict is Json { your_line: Int, current_line: Int }
 
-// `overlaps` lists every conflict, if any is between edits that overlap or touch. With `strips`,
-// all are in sentences that one side has stripped of their own words.
+// `overlaps` lists every conflict, if any is between edits that overlap or touch, or add the same
+// sentence. With `strips`, all are in sentences that one side has stripped of their own words.
 pub type Merge = merged(List<Letter>) | overlaps(List<Conflict>) | strips(List<Conflict>)
 
 pub fn merge(base: [Letter], sent: [Letter], current: [Letter]) -> Merge {
@@ -67,7 +67,9 @@ fn merge_by(matching: Matching, base: [Letter], sent: [Letter], current: [Letter
   Combined { changes, overlaps } = combine(base, yours, theirs)
   stripped = stripping.clashes(base, yours, theirs)
   if overlaps.is_empty() and stripped.is_empty() {
-    return :merged(align.applied(base, changes.map(it => it.made)))
+    text = align.applied(base, changes.map(it => it.made))
+    doubles = doubled(text, sent, current)
+    return if doubles.is_empty() { :merged(text) } else { :overlaps(doubles) }
   }
 
   (your_lines, their_lines) = (lines_of(base, yours), lines_of(base, theirs))
@@ -82,6 +84,39 @@ fn merge_by(matching: Matching, base: [Letter], sent: [Letter], current: [Letter
   conflicts.sort_by(conflict => (conflict.your_line, conflict.current_line))
   conflicts.dedup()
   if overlaps.is_empty() { :strips(conflicts) } else { :overlaps(conflicts) }
+}
+
+// Both sides may add a sentence by edits that look different, as when one also deletes its
+// neighbor. Returns those that each side has once, and the merged text has twice running.
+fn doubled(merged: [Letter], sent: [Letter], current: [Letter]) -> List<Conflict> {
+  found = prose.sentences(merged, Span { start: 0, end: merged.size })
+  var repeated = Set<List<Letter>>()
+  for i in 1..found.size {
+    if found[i].of(merged) == found[i - 1].of(merged) { _ = repeated.add(found[i].of(merged)) }
+  }
+
+  (sent_lines, current_lines) = (lines_with(sent, repeated), lines_with(current, repeated))
+  var conflicts = List<Conflict>()
+  for sentence, lines in sent_lines {
+    if lines is [your_line] and current_lines.get(sentence) is some([current_line]) {
+      conflicts.push(Conflict { your_line, current_line })
+    }
+  }
+
+  conflicts.dedup()
+  conflicts
+}
+
+// Returns the line of each use of these sentences.
+fn lines_with(text: [Letter], sentences: Set<List<Letter>>) -> Map<List<Letter>, List<Int>> {
+  var lines = Map<List<Letter>, List<Int>>(), line = 1, done: Size = 0
+  for found in prose.sentences(text, Span { start: 0, end: text.size }) {
+    line += line_breaks(text[done..found.start])
+    done = found.start
+    if sentences.has(found.of(text)) { lines.get_or_insert(found.of(text), []).push(line) }
+  }
+
+  lines
 }
 
 type Side = you | them | both
