@@ -18,3 +18,21 @@ test "a copy can be rebuilt a thousand revisions back, and older versions are dr
   expect history.text_at("c", circular, press, 1) == "Up  now"
   expect history.undo.count_under(("c", "finance")) == 1_000
 }
+
+// Has the press office save `after`, and returns the memory that it takes to undo that.
+fn undo_size(before: Str, after: Str) -> Int {
+  var history = History {}, circular = Circular("Pay", teams, parsed(before))
+  first = copy circular
+  expect circular.save(press, parsed(after))
+  history.record("c", first, circular, "pat", Moment.epoch())
+  expect history.text_at("c", circular, press, 1) == before
+
+  // A splice was measured at about 60 bytes.
+  undo = history.undo.get(("c", "press", 2)) else return 0
+  undo.splices.sum(splice => 60 + splice.insert.size)
+}
+
+test "changing every other line doesn't store many times the copy" {
+  text = List.filled_by(1_000, i => "{i}\na\n").join("")
+  expect undo_size(text, text.replace("a", "b")) < 2 * text.size
+}
