@@ -36,3 +36,16 @@ test "changing every other line doesn't store many times the copy" {
   text = List.filled_by(1_000, i => "{i}\na\n").join("")
   expect undo_size(text, text.replace("a", "b")) < 2 * text.size
 }
+
+test "whichever lines change, undoing that takes little more than the copy or the changes do" (
+  lines: List<(Bool, Bool)>,
+) {
+  var before = "", after = ""
+  for i, (is_long, is_changed) in lines {
+    line = "{i}{"-".repeat(if is_long { 200 } else { 0 })}"
+    before += "{line}\na\n"
+    after += if is_changed { "{line}\nb\n" } else { "{line}\na\n" }
+  }
+
+  expect undo_size(before, after) <= min(60 + before.size, 61 * lines.count(line => line.1))
+}
