@@ -14,6 +14,10 @@
 - **Should every save have to name its `role`?** It's optional, so that existing clients go on working,
   and is asked for only after the administrator moves someone. So a filtered copy can still delete
   passages if it's sent without one from another account, or by someone moved in an earlier release.
+- **Should there be a limit on how much one editor can store, or how often they save?** There is none.
+  Each role's last 1,000 revisions are in memory, so rewriting the longest copy 1,000 times takes about
+  3.5 GB with 16 teams, and once memory is full nobody can save. The alternatives are a quota, fewer
+  revisions, or the store's experimental tables on disk.
 
 ## What must always hold
 1. Saving my copy never alters, removes or reorders a character that is hidden from me.

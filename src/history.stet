@@ -16,6 +16,18 @@ pub data Entry { author: Text, saved_at: Moment, bytes_added: Int, bytes_removed
 // Turns a revision's text into the one before it.
 data Undo { splices: List<Splice> }
 
+// About how many bytes of memory a splice takes, besides its text.
+const splice_overhead = 60
+
+// Many small splices take more room than the whole of the text that they give.
+fn Undo.new(take splices: List<Splice>, later_size: Size, earlier: Str) -> Undo {
+  if splices.sum(splice => splice_overhead + splice.insert.size) <= splice_overhead + earlier.size {
+    return Undo { splices }
+  }
+
+  Undo { splices: [Splice { at: 0, remove: later_size, insert: earlier }] }
+}
+
 // The keys are a circular's id, a role's name and a revision of that role's.
 pub type History {
   feed: store.Table<(Text, Text, Int), Entry> = store.Table(),
@@ -45,7 +57,8 @@ pub fn History.record(
     if has_no_news(before, after, name) { continue }
 
     previous = if revision > 1 and before is some(earlier) { earlier.text_for(role) } else { "" }
-    splices = patch.between(after.text_for(role), previous)
+    text = after.text_for(role)
+    splices = patch.between(text, previous)
     @feed.insert((id, name, revision), Entry {
       author,
       saved_at: now,
@@ -53,7 +66,7 @@ pub fn History.record(
       bytes_removed: splices.sum(splice => splice.insert.size),
     })
 
-    @undo.insert((id, name, revision), Undo { splices })
+    @undo.insert((id, name, revision), Undo(splices, text.size, previous))
     @undo.remove((id, name, revision - kept_versions))
   }
 }
