@@ -57,7 +57,7 @@ pub fn feed_for(state: State, user_id: Str, id: Str, query: FeedQuery) -> FeedRe
 
   visit = access.open(state, user_id, id)
   (after, revision) = (query.after, visit.revision())
-  visit.check_own_revision(after, query.role)
+  if not visit.owns_revision(after, query.role) { fail access.role_changed() }
   error.check(after <= revision, "There is no such revision.", code: "unknown_revision")
 
   page = state.history.entries(id, visit.employee.role, after, min(revision - after, page_size))

@@ -84,8 +84,12 @@ pub fn save_for(
       and report.text == stored.text_for(role)
   }
 
+  // A copy that names another role is never saved or held.
+  claim if succeeds and sent.role is some(name) { (old state).staff.row(user_id)?.role == name }
+
   visit = access.open(state, user_id, id)
-  visit.check_own_revision(sent.revision, sent.role)
+  if not visit.owns_revision(sent.revision, sent.role) { fail access.role_changed() }
+
   (wanted, proposal) = match prepared(copies_for(visit, state.history, sent.revision), sent.text) {
     :ready(text, proposed) => (text, proposed)
     :conflicts(conflicts) => return :conflict(conflict_report(visit, conflicts))
