@@ -1,4 +1,4 @@
-import ./samples { parsed }
+import ./samples { Piece, Word, parsed, spelled }
 
 fn releases(before: Str, after: Str) -> Bool {
   (from, to) = (parsed(before), parsed(after))
@@ -48,4 +48,17 @@ test "so is part of a figure" {
   expect releases("Pay is £2⟦finance|5⟧,000.", "Pay is £25,000.")
   expect releases("Pay is £⟦finance|25000⟧.", "Pay is £25⟦finance|000⟧.")
   expect releases("Pay changes by ⟦finance|-⟧3%.", "Pay changes by -3%.")
+}
+
+test "nor does a new public line that shares a word with the passage after it" {
+  passage = "⟦hr|London staff leave early.⟧\n"
+  expect not releases("Pay rises.\n{passage}", "Pay rises.\nIt is in London now.\n{passage}")
+}
+
+test "adding or deleting public lines releases nothing" (pieces: List<Piece>, added: List<Word>) {
+  (text, line) =
+    (spelled(pieces) + parsed("\n"), parsed(added.map(word => word.spelling).join(" ") + "\n"))
+  for (before, after) in [(text, line + text), (line + text, text), (text, text + line)] {
+    expect not releases_wording(before, after, align.edits(before, after))
+  }
 }
