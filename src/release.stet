@@ -42,22 +42,36 @@ fn gains_a_reader(
 }
 
 // Matches the words by spelling alone. That can pair a public word with the same one in a passage
-// that was deleted beside it, so only those that an edit wrote to count.
+// beside it, so a pair counts only if the edits touch both.
 fn unmarks_in_place(before: [Letter], after: [Letter], edits: [Edit]) -> Bool {
+  // Among repeated sentences, even the edits may take a mere addition or deletion for a move.
+  if is_within(before, after) or is_within(after, before) { return false }
+
   (old_words, new_words) = (whole_words(before), whole_words(after))
   changes = diff.items(
     old_words.map(word => spelling(word.of(before))),
     new_words.map(word => spelling(word.of(after))),
   )
 
-  is_added = weave.weave(before, :custodian, edits)
-    .filter(step => step.fate is not :removed)
-    .map(step => step.fate is :added)
+  steps = weave.weave(before, :custodian, edits)
+  is_removed = steps.filter(step => step.fate is not :added).map(step => step.fate is :removed)
+  is_added = steps.filter(step => step.fate is not :removed).map(step => step.fate is :added)
   changes.any(change => {
     :same(i, j) = change else return false
-    is_added[new_words[j].start..new_words[j].end].has(true)
+    is_removed[old_words[i].start..old_words[i].end].has(true)
+      and is_added[new_words[j].start..new_words[j].end].has(true)
       and is_wider(new_words[j].of(after), old_words[i].of(before).map(letter => letter.readers))
   })
+}
+
+// Whether `whole` has all the letters of `part`, in order.
+fn is_within(part: [Letter], whole: [Letter]) -> Bool {
+  var found: Size = 0
+  for letter in whole {
+    if part.get(found) == letter { found += 1 }
+  }
+
+  found == part.size
 }
 
 // Unlike those of prose.words, these run on through marks, which may be around part of a figure.

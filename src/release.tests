@@ -53,6 +53,9 @@ test "so is part of a figure" {
 test "nor does a new public line that shares a word with the passage after it" {
   passage = "⟦hr|London staff leave early.⟧\n"
   expect not releases("Pay rises.\n{passage}", "Pay rises.\nIt is in London now.\n{passage}")
+
+  repeated = "⟦hr|pay. ⟧, ⟦hr|\npay. ⟧\n"
+  expect not releases(repeated, ", \npay\n" + repeated)
 }
 
 test "adding or deleting public lines releases nothing" (pieces: List<Piece>, added: List<Word>) {
