@@ -152,6 +152,12 @@ fn prepared(copies: Copies, sent: Str) -> Prepared {
       and proposal.text == markup.render(wanted, copies.teams)
   }
 
+  // There's no conflict but the merge's, so there's none if nobody has changed the user's copy.
+  claim if succeeds and result is :conflicts(_) {
+    copies.downloaded is some(downloaded)
+      and markup.parse_stored(downloaded, copies.teams) != copies.current
+  }
+
   downloaded = copies.downloaded
     else fail error.conflict("That revision is unknown or too old.", code: "unknown_revision")
 
