@@ -16,8 +16,12 @@
   passages if it's sent without one from another account, or by someone moved in an earlier release.
 - **Should there be a limit on how much one editor can store, or how often they save?** There is none.
   Each role's last 1,000 revisions are in memory, so rewriting the longest copy 1,000 times takes about
-  3.5 GB with 16 teams, and once memory is full nobody can save. The alternatives are a quota, fewer
-  revisions, or the store's experimental tables on disk.
+  4 GB with 16 teams, and once memory is full nobody can save. The alternatives are a quota, fewer
+  revisions, or the store's experimental tables on disk. Nor is there a limit on a whole circular, and
+  two teams can grow one without end, if one writes passages that the other then hides from it.
+- **Should deleting a blank line be held, if something is hidden on it?** It's saved at once, which joins
+  `⟦hr|Secret.⟧` to the line beside it if its line break is public. Holding it would also stop harmless
+  tidying next to `⟦hr|Secret.\n⟧`, since by rule 8 the two have to be treated alike.
 
 ## What must always hold
 1. Saving my copy never alters, removes or reorders a character that is hidden from me.
@@ -31,8 +35,9 @@
    decides so.
 7. Rewording every row of a table in the same way, with its labels left alone, is saved at once, and
    each figure stays with its label. But it's held, by rule 4, if it removes the characters on both
-   sides of each figure or every word of its clause, or moves words in a way that looks like that. A
-   label that changes places with a word, as from "A Grade" to "Grade A", may count as moved.
+   sides of each figure or every word of its clause, runs it into a number, or moves words in a way
+   that looks like that. A label that changes places with a word, as from "A Grade" to "Grade A", may
+   count as moved.
 8. Whether my save is held never depends on the wording that is hidden from me. I may learn that it's
    held, and so that something hidden lies there, but never its wording, length or readers.
 9. My change never lands in a sentence that someone else has since stripped of half or more of its own

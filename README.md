@@ -46,8 +46,8 @@ or remove the marks and save. Only these two brackets are marks, so `[[…]]` is
 role has changed, and the number could be from your old one. Then you get 409 `role_changed`, as you
 do for a copy that isn't your present role's. The feed has the same rule.
 
-If others have saved since, their changes are
-merged with yours. Changes conflict if they overlap or touch, or are to one word or figure.
+If others have saved since, their changes are merged with yours. Changes conflict if they overlap or
+touch, or are to one word or figure.
 
 They also conflict if one side removes half or more of a sentence's own words (see below), and the
 other side changes anything inside that sentence. That refuses some harmless saves.
@@ -138,6 +138,7 @@ server library to know who is calling and to store the rows. `stet prove --list-
   names the circular's current revision.
 - A hidden character keeps its order with every character that the edits keep.
 - A save that is held, conflicts or is refused leaves every circular unchanged.
+- A save that names another role than the caller's is refused.
 
 **Hidden text isn't shown.**
 - A download is made from just the characters that the caller's role may read. The text in a save's
@@ -154,7 +155,7 @@ server library to know who is calling and to store the rows. `stet prove --list-
 **Merging.** "Edits" here are those that the service works out from the two texts.
 - A save that gets 200 is stored as the caller's own copy, and is the merge of what they sent with
   that copy as it was. An accepted held save is also merged with its author's copy as it is then.
-- If nobody has changed your copy, there's no conflict.
+- If your copy is as the service rebuilds it for the revision that you name, there's no conflict.
 - Otherwise a merged text has every edit of both sides, whole, and no others. If both removed a
   sentence, that very sentence isn't put somewhere else by just one of them. These hold whichever
   save is the later one.
@@ -173,14 +174,17 @@ It's proved that no save gets past these checks.
 
 ### Only tested
 - That the edits are the ones that a person would say were made, so that figures stay with their
-  labels. Tables and paragraphs are drawn for this, and pairs of saves are merged in both orders.
-- The other reasons for holding a save or for a conflict, and that a harmless save gets neither.
+  labels. Tables, sections and numbered paragraphs are drawn for this, and pairs of saves are merged
+  in both orders.
+- The other reasons for holding a save or for a conflict, such as releasing a passage or bringing back
+  a hidden line, and that a harmless save gets neither.
 - Where sentences end and what is inside one, and judging a longer copy in blocks.
 - Reading and writing the marks, rebuilding an earlier revision, and that a feed's patch gives the
   latest text. The server is compared with a plain model, as four roles save from copies of any age.
 - That whole sequences of replies, from every route, have no trace of a hidden edit. The server runs
   with and without one, and what outsiders get is compared. Response times aren't.
-- That a copy from a role that you have left is refused. The proofs are about your present role.
+- That a copy from a role that you have left is refused even if it doesn't name that role. The other
+  proofs take every copy to be from your present role.
 - Which rows the two lists have, who may call the other routes, and that saves survive crashes and races.
 
 Nothing can stop someone who knows a secret from typing it into the public text.
