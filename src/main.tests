@@ -383,7 +383,9 @@ test "a stale copy is merged with what was saved meanwhile" with scenarios {
     }
 
     expect office.copy_of(office.finance).1.contains("by ⟦finance|4%⟧ from")
-    expect office.save(office.press, 5, stale).text_at("error") == "unknown_revision"
+    for revision in [5, Int.max_value()] {
+      expect office.save(office.press, revision, stale).text_at("error") == "unknown_revision"
+    }
   })
 }
 
