@@ -47,7 +47,7 @@ pub fn Visit.text_at(self, history: History, revision: Revision) -> Text? {
 // Each role numbers its own revisions. If one were taken for another role's, all that differs
 // between the two copies would look like the editor's work, and hidden passages would look deleted.
 // So a client has to say whose it is, if it could be from a role that the caller has left.
-pub fn Visit.owns_revision(self, revision: Size, stated_role: RoleName?) -> Bool {
+pub fn Visit.owns_revision(self, revision: Int, stated_role: RoleName?) -> Bool {
   match stated_role {
     some(name) => name == @employee.role
     none => not (1 <= revision <= (@employee.former_revisions.get(@id) else 0))
