@@ -650,6 +650,77 @@ test "a rewording that keeps most own words is saved at once" with scenarios {
   })
 }
 
+const closures = "Pay rises in April.\n⟦hr|Twelve posts will close.⟧\nLeave is unchanged.\n"
+const spaced = "Pay rises in April.\n\n⟦hr|Twelve posts will close.⟧\n\nLeave is unchanged.\n"
+
+test "a hidden line keeps its line when a neighbor is added or deleted, or the gap is tidied"
+    with scenarios {
+  (before, sent, after) = each(
+    (
+      "Mileage is paid monthly.\n\n" + spaced,
+      "Mileage is paid monthly.\n\n\n\nLeave is unchanged.\n",
+      "Mileage is paid monthly.\n\n⟦hr|Twelve posts will close.⟧\n\nLeave is unchanged.\n",
+    ),
+    (
+      copy closures,
+      "Pay rises in April.\nHours stay at 37.\n\nLeave is unchanged.\n",
+      closures.replace("April.\n", "April.\nHours stay at 37.\n"),
+    ),
+    (copy spaced, "Pay rises in April.\n\nLeave is unchanged.\n", copy closures),
+  )
+
+  line_break = each("\n", "\r\n")
+  with_server(() => {
+    office = Office(before.replace("\n", line_break))
+    expect office.save(office.press, 1, sent.replace("\n", line_break)).status() == 200
+    expect office.copy_of(office.custodian).1 == after.replace("\n", line_break)
+  })
+}
+
+test "deleting a hidden line is held, whether or not it has a line break of its own"
+    with scenarios {
+  (london, listed) = each(
+    ("⟦finance|£4,100⟧", `["⟦finance|£4,100⟧"]`),
+    ("⟦finance|£4,100\n⟧", `["⟦finance|£4,100\n⟧"]`),
+  )
+  rest = "Leeds allowance\n⟦finance|£900⟧\nEnd.\n"
+  with_server(() => {
+    office = Office("London allowance\n{london}\n{rest}")
+    reply = office.save(office.press, 1, "London allowance\nLeeds allowance\n\nEnd.\n")
+    expect stranded_by(office, reply) == listed
+    expect office.copy_of(office.custodian) == (1, "London allowance\n{london}\n{rest}")
+
+    expect office.decide(reply.text_at("id"), "remove").status() == 204
+    expect office.copy_of(office.custodian).1 == "London allowance\n{rest}"
+  })
+}
+
+test "typing on a hidden line is held, and joins it only if a custodian says so" with scenarios {
+  with_server(() => {
+    office = Office(closures)
+    reply =
+      office.save(office.press, 1, "Pay rises in April.\nHours stay at 37.\nLeave is unchanged.\n")
+    expect stranded_by(office, reply) == `["⟦hr|Twelve posts will close.⟧"]`
+    expect office.decide(reply.text_at("id"), "keep").status() == 204
+    expect office.copy_of(office.custodian).1 == closures.replace("⟦", "Hours stay at 37.⟦")
+  })
+}
+
+test "a stale copy keeps a line that was hidden after it was downloaded" with scenarios {
+  with_server(() => {
+    office = Office("Pay rises in April.\n\nLeave is unchanged.\n")
+    expect office.save(office.hr, 1, closures.replace("unchanged", "longer")).status() == 200
+
+    joined = office.save(office.press, 1, "Pay rises in April.\nLeave is unchanged.\n")
+    expect stranded_by(office, joined) == `["⟦hr|Twelve posts will close.⟧"]`
+
+    sent = "Pay rises in April.\nHours stay at 37.\n\nLeave is unchanged.\n"
+    expect office.save(office.press, 1, sent).status() == 200
+    expect office.copy_of(office.custodian).1
+      == closures.replace("unchanged", "longer").replace("⟦", "Hours stay at 37.\n⟦")
+  })
+}
+
 const blank_table = "Grade A: TBC a year\nGrade B: TBC a year\nGrade C: TBC a year\n"
 
 // Replaces the TBC in each of these grades' rows with its pay, marked for finance.
