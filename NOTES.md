@@ -19,9 +19,10 @@
   4 GB with 16 teams, and once memory is full nobody can save. The alternatives are a quota, fewer
   revisions, or the store's experimental tables on disk. Nor is there a limit on a whole circular, and
   two teams can grow one without end, if one writes passages that the other then hides from it.
-- **Should deleting a blank line be held, if something is hidden on it?** It's saved at once, which joins
-  `⟦hr|Secret.⟧` to the line beside it if its line break is public. Holding it would also stop harmless
-  tidying next to `⟦hr|Secret.\n⟧`, since by rule 8 the two have to be treated alike.
+- **Should deleting the text next to a hidden line be held, if that text's line has something hidden
+  too?** Deleting `Two.` from `⟦hr|One. ⟧Two.` can leave `One.` on the hidden line below. The owner wants
+  a neighbor's deletion saved at once, but also rule 13. So it's held, even for a harmless `⟦hr|One.\n⟧`,
+  and the review lists `One.` as stranded.
 
 ## What must always hold
 1. Saving my copy never alters, removes or reorders a character that is hidden from me.
@@ -46,6 +47,9 @@
     left alone, my figures still merge, each by its label. The open question has the exceptions.
 11. An edit that is hidden from me never makes my save a conflict.
 12. A copy that I downloaded in one role is never saved as another role's.
+13. A hidden line keeps a line to itself, unless a custodian decides otherwise. Changing the text on
+    either side of it, or shortening its run of blank lines to no fewer than one for each hidden line,
+    is saved at once unless another rule holds it.
 
 ## Other rules
 - To an outsider, hiding public text looks like deleting it, and counts as a revision of their copy.
@@ -57,6 +61,12 @@
 - Marks come back tidied: readers in the circular's order, neighbors joined, and empty passages dropped.
 - Text that is typed exactly where something is hidden goes before it, unless it begins with a line
   break, closing punctuation or a space within a sentence, or is joined to the word that follows.
+- Text that takes the place of as many blank lines counts as typed on them, even if others are left.
+- A paragraph is deleted along with the blank lines below it. So if what is left is just the run that
+  was above it, a hidden line below it counts as deleted too.
+- If a run is left too short for its hidden lines, the last ones are stranded.
+- What follows a copy's last line break counts as a blank line. Whole lines that are added there go
+  before what is hidden on it.
 - A row that a copy has more than once belongs to the last sentence before it that isn't repeated. If
   that heading is moved, the row counts as moved too.
 - A number with nothing after it stands for the hidden paragraph that is there, however it's

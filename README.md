@@ -62,6 +62,8 @@ other side changes anything inside that sentence. That refuses some harmless sav
 - strand hidden material, by removing the characters on both sides of it, or every word of its
   clause, sentence or line. A hidden paragraph is stranded when the sentences on both sides of it
   go, or its number does. Moving text counts as removing it, and so does swapping two rows' labels.
+- join a hidden line (see below) to another line, by deleting it or typing on it. The review lists it
+  as stranded.
 - run a hidden figure into a digit or another hidden figure, as by trimming the tabs at the end of a row,
   or typing a number just where one is hidden.
 - strand the hidden material inside a sentence, by removing half or more of its own words.
@@ -69,6 +71,11 @@ other side changes anything inside that sentence. That refuses some harmless sav
   sign or other punctuation counts too, if the rest of its sentence reads as it did.
 - reorder another team's copy without editing any of it, supposing that they may read all that is
   hidden from the editor.
+
+**A hidden line** is whatever is hidden on a line that is empty, or only spaces and tabs, in the editor's
+copy. It keeps a line to itself, whether or not the passage has a line break of its own. You can add,
+delete or reword the text on either side, and shorten a run of blank lines as far as one for each
+hidden line in it. That's saved at once, unless another rule holds it.
 
 **A sentence's own words** are the distinct words in it that neither the sentence before it nor the
 one after it has, in the editor's copy before the save. In a table, they're usually a row's label.
@@ -96,6 +103,11 @@ saved at once, or merged with someone else's figure, and leave a figure against 
   that has the same rows looks like that too.
 - Rewording next to a figure that looks like a hidden paragraph: one that has a line to itself, comes
   after a full stop (`p.a. ⟦finance|£900⟧`), or touches a sentence's first word (`⟦finance|£900 ⟧is due`).
+
+Blank lines look alike, so a hidden line may end up on the other side of a new paragraph than you meant.
+If a save rewords a paragraph while it adds and deletes lines around it, or puts a very similar one on a
+hidden line's other side, the wrong two may be matched. The save is then held, or the line is misplaced
+in the same way.
 
 Taking the marks off a word can be missed if the same save rewords its sentence and also deletes or
 hides the same word in the public text.

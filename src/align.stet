@@ -13,7 +13,7 @@ import ./prose { Span }
 pub data Edit { start: Size, end: Size, added: List<Letter> }
 
 // A stretch of each text that hasn't been matched yet.
-data Region { before: Span, after: Span }
+pub data Region { before: Span, after: Span }
 
 // `by_words` matches as many words as it can, even between one row and the next. `by_rows` first
 // pairs the sentences that have the same own words, and matches words only within each pair.
@@ -161,7 +161,7 @@ fn unshared(text: [Letter], start: Size, teams: Teams) -> Span {
   Span { start, end }
 }
 
-fn Region.differs(self, before: [Letter], after: [Letter]) -> Bool {
+pub fn Region.differs(self, before: [Letter], after: [Letter]) -> Bool {
   @before.of(before) != @after.of(after)
 }
 
@@ -314,7 +314,7 @@ fn renamings_in(before: [Letter], after: [Letter], regions: [Region]) -> List<Re
 }
 
 // Keeps the white space that both sides begin or end with.
-fn edit_of(before: [Letter], after: [Letter], region: Region) -> Edit {
+pub fn edit_of(before: [Letter], after: [Letter], region: Region) -> Edit {
   var start = region.before.start, end = region.before.end, added = region.after.of(after)
   while start < end and added.first() == before[start] and before[start].char.is_space() {
     start += 1

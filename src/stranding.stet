@@ -2,8 +2,10 @@
 //
 // It's given the editor's outline, which has a blank for each run of hidden letters.
 import ./align { Edit, removes }
+import ./hidden_lines { Blank, Lines }
 import ./letters { Letter, Role }
 import ./numbering
+import ./pinning
 import ./prose { Span }
 import ./rewording { Rewording }
 import ./weave { Step, gap_after }
@@ -26,10 +28,11 @@ pub fn best_reading(outline: [Letter], role: Role, wanted: [Letter]) -> Reading 
   if seen.size == outline.size { return Reading { edits } }
 
   joins_lines = edits.any(change => seen[change.start..change.end].any(it => it.char == '\n'))
-  by_words = Reading(outline, role, edits)
+  by_words = Reading(outline, role, pinning.pinned(outline, role, wanted, edits))
   if by_words.stranded.is_empty() and not joins_lines { return by_words }
 
-  by_rows = Reading(outline, role, align.edits(seen, wanted, :by_rows))
+  row_edits = align.edits(seen, wanted, :by_rows)
+  by_rows = Reading(outline, role, pinning.pinned(outline, role, wanted, row_edits))
   if is_better(by_rows, by_words) { by_rows } else { by_words }
 }
 
@@ -90,6 +93,10 @@ fn Reading.new(outline: [Letter], role: Role, take edits: List<Edit>) -> Reading
     }
   }
 
+  new_lines = Lines(letters.visible(weave.text_after(steps), role))
+  stranded.extend(hidden_lines.joined(survey.lines, new_lines, blanks, Set.of(stranded)))
+  stranded.sort()
+
   Reading {
     edits,
     stranded,
@@ -97,10 +104,6 @@ fn Reading.new(outline: [Letter], role: Role, take edits: List<Edit>) -> Reading
     loosened: blanks.count(blank => survey.loosens(blank.gap)),
   }
 }
-
-// Gap n is the place in the editor's copy that has n letters before it. A blank is at `gap` before
-// the save, and at `new_gap` after it.
-data Blank { gap: Size, new_gap: Size }
 
 fn blanks_of(steps: [Step], role: Role) -> List<Blank> {
   claim result.size == steps.count(step => not role.sees(step.letter))
@@ -171,7 +174,7 @@ fn Survey.unsettles(self, gap: Size, before: Setting, after: Setting) -> Bool {
 // A sentence or a clause that has words, with the gaps that lie in it.
 data Unit { gaps: Span, keeps_a_word: Bool }
 
-type Survey { is_removed: List<Bool>, sentences: List<Unit>, clauses: List<Unit> }
+type Survey { is_removed: List<Bool>, lines: Lines, sentences: List<Unit>, clauses: List<Unit> }
 
 fn Survey.new(seen: [Letter], edits: [Edit]) -> Survey {
   claim result.is_removed.size == seen.size
@@ -184,6 +187,7 @@ fn Survey.new(seen: [Letter], edits: [Edit]) -> Survey {
   }
 
   Survey {
+    lines: Lines(seen),
     sentences: units(seen, is_removed, prose.starts_sentence),
     clauses: units(seen, is_removed, prose.starts_clause),
     is_removed,
@@ -192,7 +196,7 @@ fn Survey.new(seen: [Letter], edits: [Edit]) -> Survey {
 
 fn Survey.strands(self, gap: Size) -> Bool {
   is_inside_removal = 0 < gap < @is_removed.size and @is_removed[gap - 1] and @is_removed[gap]
-  if is_inside_removal { return true }
+  if is_inside_removal and not @keeps_empty_line(gap) { return true }
   if unit_at(@clauses, gap) is some(clause) and not clause.keeps_a_word { return true }
   if unit_at(@sentences, gap) is some(sentence) { return not sentence.keeps_a_word }
 
@@ -200,6 +204,12 @@ fn Survey.strands(self, gap: Size) -> Bool {
   next = first_not_before(@sentences, gap)
   neighbors = @sentences[max(next - 1, 0)..min(next + 1, @sentences.size)]
   not neighbors.is_empty() and not neighbors.any(sentence => sentence.keeps_a_word)
+}
+
+// A hidden line belongs to its line break, and not to the spaces and tabs around it.
+fn Survey.keeps_empty_line(self, gap: Size) -> Bool {
+  line_break = @lines.numbers.partition_point(line => line <= @lines.numbers[gap]) - 1
+  @lines.is_empty_at(gap) and @is_removed.get(line_break) == false
 }
 
 fn Survey.loosens(self, gap: Size) -> Bool {

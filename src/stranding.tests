@@ -135,7 +135,28 @@ test "a hidden paragraph needs one of its neighbors" {
   expect lost(full, "Three.\n") == "Secret.\n"
   expect lost(full, "First.\nSecond.\nThree.\n") == "Secret.\n"
   expect lost("⟦hr|Secret.\n⟧One.\n", "") == "Secret.\n"
-  expect lost("⟦hr|Secret.\n⟧", "One.") == ""
+  expect lost("⟦hr|Secret.\n⟧", "One.\n") == ""
+  expect lost("⟦hr|Secret.\n⟧", "One.") == "Secret.\n"
+}
+
+test "a hidden line that goes with its heading isn't given another's blank line" {
+  gap = each("\n", "\n\n")
+  (london, leeds) = ("London{gap}\n\n", "Leeds{gap}\n\n")
+  full = "Rates\n\nLondon{gap}⟦hr|1⟧\n\nLeeds{gap}⟦hr|2⟧\n\nEnd\n"
+  expect lost(full, "Rates\n\n{leeds}End\n") == "1"
+  expect lost(full, "Rates\n\n{london}End\n") == "2"
+  expect lost(full, "Rates\n\n{leeds}{london}End\n") != ""
+}
+
+test "of the hidden lines in a run, just those that are left without a line are stranded" {
+  expect lost("One.\n⟦hr|A⟧\n⟦hr|B⟧\nTwo.\n", "One.\n\nTwo.\n") == "B"
+  expect lost("One.\n⟦hr|A⟧\n⟦hr|B⟧\nTwo.\n", "One.\nNew.\n\nTwo.\n") == "A"
+  expect lost("One.\n⟦hr|A⟧ ⟦hr|B⟧\nTwo.\n", "One.\nTwo.\n") == "AB"
+}
+
+test "what would land on a hidden line is stranded, and the hidden line isn't" {
+  row = each("Rate: ⟦hr|A⟧", "⟦hr|A⟧Rate")
+  expect lost("One.\n{row}\n⟦hr|B⟧\nTwo.\n", "One.\n\nTwo.\n") == "A"
 }
 
 test "adding text is never taken for a deletion" (
