@@ -721,6 +721,19 @@ test "a stale copy keeps a line that was hidden after it was downloaded" with sc
   })
 }
 
+test "a paragraph that is added above a hidden line merges with a change below it" with scenarios {
+  (from, to) = each(("⟧\n", "⟧\n⟦hr|So will Dundee.⟧\n"), ("Leave", "Holiday"))
+  with_server(() => {
+    office = Office(closures)
+    expect office.replace(office.hr, from, to).status() == 200
+
+    sent = "Pay rises in April.\nHours stay at 37.\n\nLeave is unchanged.\n"
+    expect office.save(office.press, 1, sent).status() == 200
+    expect office.copy_of(office.custodian).1
+      == closures.replace(from, to).replace("April.\n", "April.\nHours stay at 37.\n")
+  })
+}
+
 const blank_table = "Grade A: TBC a year\nGrade B: TBC a year\nGrade C: TBC a year\n"
 
 // Replaces the TBC in each of these grades' rows with its pay, marked for finance.
