@@ -257,3 +257,48 @@ test "a line that both saves add is there once, whatever either deletes around i
     }
   }
 }
+
+// What a save does on its own side of a run of blank lines.
+type Beside = nothing | add_line | add_two | delete_line | reword | lengthen_run
+type RunSize = Int where 1 <= it <= 3
+
+fn above_run(change: Beside, gap: Str) -> Text {
+  match change {
+    :nothing | :lengthen_run => "Rates{gap}Pay rises in April"
+    :add_line => "Rates{gap}Pay rises in April{gap}Hours stay"
+    :add_two => "Rates{gap}Pay rises in April{gap}Hours stay{gap}Desks move"
+    :delete_line => "Rates"
+    :reword => "Rates{gap}Pay rises in May"
+  }
+}
+
+fn below_run(change: Beside, gap: Str) -> Text {
+  match change {
+    :nothing => "Leave is unchanged{gap}End"
+    :lengthen_run => "{gap}Leave is unchanged{gap}End"
+    :add_line => "Posts close{gap}Leave is unchanged{gap}End"
+    :add_two => "Posts close{gap}Ask us{gap}Leave is unchanged{gap}End"
+    :delete_line => "End"
+    :reword => "Holiday is unchanged{gap}End"
+  }
+}
+
+test "changes on the two sides of a run of blank lines merge, and leave the run as it is" (
+  upper: Beside,
+  lower: Beside,
+  size: RunSize,
+) {
+  for line_break in ["\n", "\r\n"] {
+    for gap in [line_break.repeat(1), line_break.repeat(2)] {
+      run = line_break.repeat(gap.count("\n") + size)
+      texts = [
+        (Beside.nothing, Beside.nothing),
+        (upper, Beside.nothing),
+        (Beside.nothing, lower),
+        (upper, lower),
+      ].map(((above, below)) => above_run(above, gap) + run + below_run(below, gap))
+
+      for outcome in both_ways(texts[0], texts[1], texts[2]) { expect outcome == texts[3] }
+    }
+  }
+}
