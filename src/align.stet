@@ -54,7 +54,7 @@ pub fn edits(before: [Letter], after: [Letter], matching: Matching = :by_words) 
     }
   }
 
-  found = regions.map(region => edit_of(before, after, region))
+  found = with_line_breaks(before, regions.map(region => edit_of(before, after, region)))
   if applied(before, found) != after { panic("the edits don't turn one text into the other") }
   found
 }
@@ -327,4 +327,37 @@ pub fn edit_of(before: [Letter], after: [Letter], region: Region) -> Edit {
   }
 
   Edit { start, end, added: copy added }
+}
+
+// Matching takes the first line breaks that it finds. So a line that is added above a blank one
+// looks typed on that, with its line break added further down, and a deleted line is split in the
+// same way. This joins the two edits, so that neither is merged with a change below the blank
+// lines.
+fn with_line_breaks(text: [Letter], take changes: List<Edit>) -> List<Edit> {
+  var found = List<Edit>()
+  for change in take changes {
+    if found.last() is some(last) and slid_together(text, last, change) is some(both) {
+      found[found.size - 1] = both
+    } else {
+      found.push(change)
+    }
+  }
+
+  found
+}
+
+fn slid_together(text: [Letter], first: Edit, second: Edit) -> Edit? {
+  breaks = text[first.end..second.start]
+  if breaks.is_empty() or not breaks.all(letter => letter.char is '\r' | '\n') { return none }
+  if not prose.starts_line(text, first.start) { return none }
+
+  if first.start == first.end and second.start == second.end {
+    added = breaks + second.added
+    if added[second.added.size..] != breaks { return none }
+    return Edit { ..first, added: first.added + added[..second.added.size] }
+  }
+
+  end = second.end - breaks.size
+  if not first.added.is_empty() or not second.added.is_empty() { return none }
+  if text[end..second.end] == breaks { Edit { ..first, end } } else { none }
 }
