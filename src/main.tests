@@ -120,6 +120,39 @@ fn save_as(client: TestClient, path: Str, role: Str, revision: Int, text: Str) -
   )
 }
 
+test "a filtered copy that a custodian sends doesn't delete what was hidden from it"
+    with scenarios {
+  with_server(() => {
+    (office, sent) =
+      (Office("Pay rises by ⟦finance|3%⟧ from April.\n"), "Pay rises by  from May.\n")
+    unnamed = json.object().put("revision", 1).put("text", sent).finish()
+    for client in [office.custodian, office.press] {
+      expect refusal(client.put(office.path, unnamed)) == (400, "bad_request")
+    }
+
+    expect refusal(save_as(office.custodian, office.path, "press", 1, sent))
+      == (409, "role_changed")
+    for client in [office.custodian, office.finance, office.hr, office.press] {
+      expect office.copy_of(client).0 == 1
+    }
+
+    expect save_as(office.press, office.path, "press", 1, sent).status() == 200
+    expect office.copy_of(office.finance).1 == "Pay rises by ⟦finance|3%⟧ from May.\n"
+
+    feed = "{office.path}/changes"
+    expect refusal(office.press.get("{feed}?after=1")) == (400, "bad_request")
+    expect refusal(office.press.get("{feed}?after=1&role=hr")) == (409, "role_changed")
+    for (query, size) in [("?after=1&role=press", 1), ("?after=0", 2), ("", 2)] {
+      expect office.press.get(feed + query).int_at("entries.size") == size
+    }
+  })
+}
+
+fn refusal(reply: Reply) -> (Int, Text) {
+  expect reply.status() >= 400
+  (reply.status(), reply.text_at("error"))
+}
+
 test "whatever roles someone moves between, one's revision is never taken for another's"
     with scenarios {
   set_time_limit(5m)
