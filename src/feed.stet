@@ -55,6 +55,11 @@ pub fn feed_for(state: State, user_id: Str, id: Str, query: FeedQuery) -> FeedRe
       and every splice in splices { patch.is_part_of(splice.insert, stored.text_for(role)) }
   }
 
+  // It starts from a revision only if that is named as the user's present role's.
+  claim if succeeds and query.after >= 1 {
+    state.staff.row(user_id) is some(user) and query.role == user.role
+  }
+
   visit = access.open(state, user_id, id)
   (after, revision) = (query.after, visit.revision())
   if not visit.owns_revision(after, query.role) { fail access.role_changed() }

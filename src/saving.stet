@@ -84,8 +84,8 @@ pub fn save_for(
       and report.text == stored.text_for(role)
   }
 
-  // A copy that names another role is never saved or held.
-  claim if succeeds and sent.role is some(name) { (old state).staff.row(user_id)?.role == name }
+  // A copy is never saved or held unless it names the user's present role.
+  claim if succeeds { (old state).staff.row(user_id) is some(user) and sent.role == user.role }
 
   visit = access.open(state, user_id, id)
   if not visit.owns_revision(sent.revision, sent.role) { fail access.role_changed() }
