@@ -11,9 +11,6 @@
   suggests so. But that save looks just like one that deleted the line too, and wrote a new one with
   some of its words. So they merge, and the edited line stays. The other order is a conflict, since
   there the line may have been hidden.
-- **Should every save have to name its `role`?** It's optional, so that existing clients go on working,
-  and is asked for only after the administrator moves someone. So a filtered copy can still delete
-  passages if it's sent without one from another account, or by someone moved in an earlier release.
 - **Should there be a limit on how much one editor can store, or how often they save?** There is none.
   Each role's last 1,000 revisions are in memory, so rewriting the longest copy 1,000 times takes about
   4 GB with 16 teams, and once memory is full nobody can save. The alternatives are a quota, fewer
@@ -46,7 +43,7 @@
 10. If someone rewords every row of a table in the same way, away from the figures and with the labels
     left alone, my figures still merge, each by its label. The open question has the exceptions.
 11. An edit that is hidden from me never makes my save a conflict.
-12. A copy that I downloaded in one role is never saved as another role's.
+12. A copy is never saved or held unless it names the caller's present role.
 13. A hidden line keeps a line to itself, unless a custodian decides otherwise. Changing the text on
     either side of it, or shortening its run of blank lines to no fewer than one for each hidden line,
     is saved at once unless another rule holds it.

@@ -24,13 +24,15 @@ id=$(api $admin POST /circulars '{"title":"Pay 2027","teams":["finance","press"]
   "text":"Pay rises by ⟦finance|3%⟧ from April.\nLeave is unchanged.\n"}' | field id)
 
 api $pat GET /circulars/$id      # Pay rises by  from April.
-api $pat PUT /circulars/$id '{"revision":1,"text":"Pay rises by  from May.\nLeave is unchanged.\n"}'
+api $pat PUT /circulars/$id '{"revision":1,"role":"press",
+  "text":"Pay rises by  from May.\nLeave is unchanged.\n"}'
 api $admin GET /circulars/$id    # Pay rises by ⟦finance|3%⟧ from May.
 
-held=$(api $pat PUT /circulars/$id '{"revision":2,"text":"Leave is unchanged.\n"}' | field id)
+held=$(api $pat PUT /circulars/$id '{"revision":2,"role":"press",
+  "text":"Leave is unchanged.\n"}' | field id)
 api $admin GET /held/$held/review
 api $admin POST /held/$held/decision '{"verdict":"remove","revision":2}'
-api $pat GET "/circulars/$id/changes?after=1"
+api $pat GET "/circulars/$id/changes?after=1&role=press"
 ```
 
 ## How it works
@@ -42,9 +44,9 @@ circulars that are shared with it. Each role numbers the revisions of its own co
 Readers see the marks, and everyone else sees nothing in its place. To hide or release something, add
 or remove the marks and save. Only these two brackets are marks, so `[[…]]` is public text.
 
-**Saving.** Name the revision that you downloaded, and its `role`. You can leave that out unless your
-role has changed, and the number could be from your old one. Then you get 409 `role_changed`, as you
-do for a copy that isn't your present role's. The feed has the same rule.
+**Saving.** Name the `revision` and the `role` that came with your download. Without a role you get 400
+`bad_request`, and if it isn't your present one, 409 `role_changed`. The feed has the same rule, but
+needs no role if `after` is 0.
 
 If others have saved since, their changes are merged with yours. Changes conflict if they overlap or
 touch, or are to one word or figure.
@@ -150,7 +152,8 @@ server library to know who is calling and to store the rows. `stet prove --list-
   names the circular's current revision.
 - A hidden character keeps its order with every character that the edits keep.
 - A save that is held, conflicts or is refused leaves every circular unchanged.
-- A save that names another role than the caller's is refused.
+- A copy is never saved or held unless it names the caller's present role. Nor does the feed start
+  from a revision without that.
 
 **Hidden text isn't shown.**
 - A download is made from just the characters that the caller's role may read. The text in a save's
@@ -195,8 +198,7 @@ It's proved that no save gets past these checks.
   latest text. The server is compared with a plain model, as four roles save from copies of any age.
 - That whole sequences of replies, from every route, have no trace of a hidden edit. The server runs
   with and without one, and what outsiders get is compared. Response times aren't.
-- That a copy from a role that you have left is refused even if it doesn't name that role. The other
-  proofs take every copy to be from your present role.
 - Which rows the two lists have, who may call the other routes, and that saves survive crashes and races.
 
-Nothing can stop someone who knows a secret from typing it into the public text.
+Nothing can stop someone who knows a secret from typing it into the public text. Nor can the service
+tell if a client names its own role for a copy that was downloaded in another.

@@ -46,19 +46,14 @@ pub fn Visit.text_at(self, history: History, revision: Revision) -> Text? {
 
 // Each role numbers its own revisions. If one were taken for another role's, all that differs
 // between the two copies would look like the editor's work, and hidden passages would look deleted.
-// So a client has to say whose it is, if it could be from a role that the caller has left.
-pub fn Visit.owns_revision(self, revision: Int, stated_role: RoleName?) -> Bool {
-  match stated_role {
-    some(name) => name == @employee.role
-    none => not (1 <= revision <= (@employee.former_revisions.get(@id) else 0))
+// So a client has to say whose it is.
+pub fn Visit.check_role(self, stated: RoleName) {
+  if stated != @employee.role {
+    fail error.conflict(
+      "That copy is another role's. Download the circular again.",
+      code: "role_changed",
+    )
   }
-}
-
-pub fn role_changed() -> error.Error {
-  error.conflict(
-    "That revision may be another role's. Download the circular again, and send its role too.",
-    code: "role_changed",
-  )
 }
 
 // A circular that isn't shared with the caller's team gets 404, as if it didn't exist.

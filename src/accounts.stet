@@ -80,7 +80,8 @@ data NewRole is Json { role: RoleName }
 
 fn change_role(caller: Staff<Text>, request: Request, id: Str, new: NewRole) -> Response {
   database.write(request, caller, (state, tx) => {
-    state.move_employee(id, error.found(state.staff.get(id)), new.role)
+    employee = error.found(state.staff.get(id))
+    state.staff.put(id, Employee { ..employee, role: new.role })
     tx.withhold_stored_responses(id)  // They were written for the old role.
     http.empty(204)
   })

@@ -60,9 +60,13 @@ pub fn feed_for(state: State, user_id: Str, id: Str, query: FeedQuery) -> FeedRe
     state.staff.row(user_id) is some(user) and query.role == user.role
   }
 
+  if query.after >= 1 and query.role is none {
+    fail error.bad_request("Name the role whose revision that is.")
+  }
+
   visit = access.open(state, user_id, id)
   (after, revision) = (query.after, visit.revision())
-  if not visit.owns_revision(after, query.role) { fail access.role_changed() }
+  if query.role is some(stated) { visit.check_role(stated) }
   error.check(after <= revision, "There is no such revision.", code: "unknown_revision")
 
   page = state.history.entries(id, visit.employee.role, after, min(revision - after, page_size))

@@ -7,7 +7,7 @@ import server/two_worlds
 import ./letters
 import ./pay_model
 import ./samples
-import ./scene { Office, administrator, hire, log_in, save_at, try_draft, try_hire, try_log_in }
+import ./scene { Office, administrator, hire, log_in, save_as, try_draft, try_hire, try_log_in }
 
 fn with_server(steps: fn()) { scenarios.run(main, settings: administrator, steps) }
 
@@ -113,13 +113,6 @@ test "a filtered copy doesn't delete the passages that its editor has since been
   })
 }
 
-fn save_as(client: TestClient, path: Str, role: Str, revision: Int, text: Str) -> Reply {
-  client.put(
-    path,
-    json.object().put("role", role).put("revision", revision).put("text", text).finish(),
-  )
-}
-
 test "a filtered copy that a custodian sends doesn't delete what was hidden from it"
     with scenarios {
   with_server(() => {
@@ -171,13 +164,16 @@ test "whatever roles someone moves between, one's revision is never taken for an
 
     before = office.copy_of(office.custodian)
     feed = "{office.path}/changes?after={revision}"
+    unnamed = json.object().put("revision", revision).put("text", "Draft\n" + text).finish()
+    for reply in [mo.put(office.path, unnamed), mo.get(feed)] {
+      expect refusal(reply) == (400, "bad_request")
+    }
+
     for reply in [
-      office.save(mo, revision, "Draft\n" + text),
       save_as(mo, office.path, from, revision, "Draft\n" + text),
-      mo.get(feed),
       mo.get("{feed}&role={from}"),
     ] {
-      expect reply.status() == 409 and reply.text_at("error") == "role_changed"
+      expect refusal(reply) == (409, "role_changed")
     }
 
     expect office.copy_of(office.custodian) == before
@@ -190,17 +186,30 @@ test "whatever roles someone moves between, one's revision is never taken for an
   })
 }
 
-test "a revision that can only be the present role's needs no role with it" with scenarios {
+test "a revision needs its role even if it can only be the present role's" with scenarios {
   with_server(() => {
     office = Office(april)
+    (_, text) = office.copy_of(office.press)
+    for role in ["", `"role":null,`] {
+      body = "\{{role}\"revision\":1,\"text\":{json.quote("Draft\n" + text)}}"
+      expect refusal(office.press.put(office.path, body)) == (400, "bad_request")
+
+      // This one would be held.
+      body_to_hold = "\{{role}\"revision\":1,\"text\":\"\"}"
+      expect refusal(office.press.put(office.path, body_to_hold)) == (400, "bad_request")
+    }
+
+    expect refusal(office.press.get("{office.path}/changes?after=1&role=")) == (400, "bad_request")
+    expect office.copy_of(office.custodian) == (1, april)
+    expect office.custodian.get("/held").int_at("held.size") == 0
+
     move("hal", "hr")
     move("pat", "finance")
     expect office.replace(office.hr, "April", "May").status() == 200
-    expect office.replace(office.press, "3.25%", "4%").status() == 200
+    (revision, fresh) = office.copy_of(office.press)
+    edited = fresh.replace("3.25%", "4%")
+    expect save_as(office.press, office.path, "finance", revision, edited).status() == 200
     expect office.press.get("{office.path}/changes").status() == 200
-
-    later = try_draft(office.custodian, ["finance", "press"], "Pay").text_at("id")
-    expect save_at(office.press, "/circulars/{later}", 1, "Fee").status() == 200
   })
 }
 
@@ -270,7 +279,7 @@ test "a bad copy is refused" with scenarios {
     expect office.replace(office.finance, "⟧", "").text_at("error") == "bad_marks"
     expect office.replace(office.finance, "⟦finance", "⟦hr").text_at("error") == "not_your_passage"
     expect office.replace(office.press, "Pay", "a".repeat(200_000)).text_at("error") == "too_long"
-    expect office.save(hire("lee", "legal"), 1, "").status() == 404
+    expect save_as(hire("lee", "legal"), office.path, "legal", 1, "").status() == 404
     expect office.copy_of(office.custodian) == (1, april)
   })
 }
@@ -321,7 +330,7 @@ test "the same copy is another held save if its circular, base or team is anothe
     var ids = Set.of([office.save(office.press, 1, rest).text_at("id")])
 
     twin = try_draft(office.custodian, ["finance", "hr", "press"], april).text_at("id")
-    expect ids.add(save_at(office.press, "/circulars/{twin}", 1, rest).text_at("id"))
+    expect ids.add(save_as(office.press, "/circulars/{twin}", "press", 1, rest).text_at("id"))
 
     expect office.replace(office.hr, "April", "May").status() == 200
     expect ids.add(office.save(office.press, 2, rest).text_at("id"))
@@ -355,15 +364,14 @@ test "each role's feed has only the changes to its own copy" with scenarios {
     whole = office.finance.get("{office.path}/changes")
     expect [0, 1, 2].map(i => whole.text_at("entries.{i}.author")) == ["cora", "fay", "hal"]
 
-    feed = office.press.get("{office.path}/changes?after=1")
+    feed = office.feed(office.press, 1)
     expect feed.int_at("revision") == 2 and feed.int_at("entries.size") == 1
     expect feed.int_at("entries.0.revision") == 2 and feed.text_at("entries.0.author") == "hal"
     expect feed.int_at("entries.0.bytes_added") == 5 and feed.int_at("entries.0.bytes_removed") == 1
     expect feed.json_at("patch") == `[{"at":0,"remove":1,"insert":"All p"}]`
 
-    expect office.press.get("{office.path}/changes?after=2").body
-      == `{"revision":2,"entries":[],"patch":[]}`
-    expect office.press.get("{office.path}/changes?after=3").status() == 400
+    expect office.feed(office.press, 2).body == `{"revision":2,"entries":[],"patch":[]}`
+    expect office.feed(office.press, 3).status() == 400
   })
 }
 
@@ -376,7 +384,7 @@ test "the feed comes 200 entries at a time" with scenarios {
     }
 
     for (after, size) in [(0, 200), (1, 200), (200, 2)] {
-      feed = office.press.get("{office.path}/changes?after={after}")
+      feed = office.feed(office.press, after)
       expect feed.int_at("revision") == 202 and feed.int_at("entries.size") == size
       expect feed.int_at("entries.{size - 1}.revision") == after + size
       expect feed.text_at("entries.0.author") == if after == 0 { "cora" } else { "hal" }
@@ -392,7 +400,7 @@ test "wording that is hidden later leaves the feed, and isn't replayed" with sce
     expect office.replace(office.custodian, "frozen", "⟦hr|frozen⟧").status() == 200
 
     for after in 0..=3 {
-      feed = office.press.get("{office.path}/changes?after={after}")
+      feed = office.feed(office.press, after)
       expect feed.status() == 200 and not feed.contains("frozen")
     }
 
@@ -563,7 +571,7 @@ test "the feeds credit an accepted save to its author" with scenarios {
   with_server(() => {
     office = Office(grades)
     expect office.decide(delete_grade_a(office), "remove").status() == 204
-    expect office.hr.get("{office.path}/changes?after=1").text_at("entries.0.author") == "pat"
+    expect office.feed(office.hr, 1).text_at("entries.0.author") == "pat"
   })
 }
 
@@ -1008,7 +1016,7 @@ test "outsiders can't tell that a passage was edited" with scenarios {
     expect office.save(office.press, 1, stale.replace("B gets", "B earns")).status() == 200
     expect office.save(office.press, 1, stale.replace("unchanged", "shorter")).status() == 409
     try_forbidden_writes(office, delete_grade_a(office))
-    worlds.also_get(["{office.path}/changes?after=1"])
+    worlds.also_get(["press", "hr"].map(role => "{office.path}/changes?after=1&role={role}"))
   })
 }
 
@@ -1060,10 +1068,10 @@ fn set_up_team(name: Str) -> Customer {
   expect admin.post("{path}/teams", `{"team":"audit"}`).status() == 204
 
   edited = "{name} gets .\n{name} has ⟦{name}|no leave⟧.\n"
-  expect save_at(editor, path, 1, edited).status() == 200
-  decided = save_at(editor, path, 2, "").text_at("id")
+  expect save_as(editor, path, name, 1, edited).status() == 200
+  decided = save_as(editor, path, name, 2, "").text_at("id")
   expect admin.post("/held/{decided}/decision", `{"verdict":"reject","revision":2}`).status() == 204
-  expect save_at(editor, path, 2, "Nothing").status() == 202
+  expect save_as(editor, path, name, 2, "Nothing").status() == 202
 
   spare_id = try_log_in("{name}-spare", "{name}-spare password").text_at("id")
   Customer {

@@ -144,7 +144,7 @@ fn Model.expect_copy_and_feed(self, office: Office, person: Person) {
   expect office.copy_of(client) == (revision, sheet_text(@sheet, person))
 
   (known, sheet) = @downloads[Int(person)]
-  feed = client.get("{office.path}/changes?after={known}")
+  feed = office.feed(client, known)
   @expect_no_secret(feed, person)
   expect feed.int_at("entries.size") == revision - known
 

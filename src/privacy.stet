@@ -113,8 +113,6 @@ pub fn hidden_change_alters_no_save(
       and one.employee == other.employee
       and one.circular.looks_like(other.circular, one.role)
     prove one.text() == other.text()
-    prove one.owns_revision(put.sent.revision, put.sent.role)
-      == other.owns_revision(put.sent.revision, put.sent.role)
     prove one.circular.name_of(one.role) == one.employee.role
     if saving.copies_for(one, (old state).history, put.sent.revision) returns first
         and saving.copies_for(other, state.history, put.sent.revision) returns second {

@@ -19,7 +19,7 @@ pub fn add_routes(edit router: http.Router<Text>) {
 }
 
 // `revision` and `role` are those that the editor downloaded.
-pub data EditedCopy is Json { revision: Revision, role: RoleName? = none, text: Text }
+pub data EditedCopy is Json { revision: Revision, role: RoleName, text: Text }
 pub data SavedReply is Json { status: Text = "saved", revision: Int, text: Text }
 pub data HeldReply is Json { status: Text = "held", id: Text }
 
@@ -85,10 +85,12 @@ pub fn save_for(
   }
 
   // A copy is never saved or held unless it names the user's present role.
-  claim if succeeds { (old state).staff.row(user_id) is some(user) and sent.role == user.role }
+  claim if succeeds {
+    (old state).staff.row(user_id) is some(user) and sent.role == user.role
+  }
 
   visit = access.open(state, user_id, id)
-  if not visit.owns_revision(sent.revision, sent.role) { fail access.role_changed() }
+  visit.check_role(sent.role)
 
   (wanted, proposal) = match prepared(copies_for(visit, state.history, sent.revision), sent.text) {
     :ready(text, proposed) => (text, proposed)

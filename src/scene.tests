@@ -49,12 +49,24 @@ pub fn Office.copy_of(self, client: TestClient) -> (Int, Text) {
   (reply.int_at("revision"), reply.text_at("text"))
 }
 
-pub fn save_at(client: TestClient, path: Str, revision: Int, text: Str) -> Reply {
-  client.put(path, json.object().put("revision", revision).put("text", text).finish())
+pub fn save_as(client: TestClient, path: Str, role: Str, revision: Int, text: Str) -> Reply {
+  client.put(
+    path,
+    json.object().put("role", role).put("revision", revision).put("text", text).finish(),
+  )
+}
+
+// The role that each of the office's people was hired in.
+pub table first_role(name: Str) -> Str {
+  "cora" => "custodian"
+  "fay"  => "finance"
+  "hal"  => "hr"
+  "pat"  => "press"
+  else   => panic("they aren't in the office")
 }
 
 pub fn Office.save(self, client: TestClient, revision: Int, text: Str) -> Reply {
-  save_at(client, @path, revision, text)
+  save_as(client, @path, first_role(client.name), revision, text)
 }
 
 // Downloads the client's copy, replaces some of it, and sends it back.
@@ -62,6 +74,10 @@ pub fn Office.replace(self, client: TestClient, from: Str, to: Str) -> Reply {
   (revision, text) = @copy_of(client)
   expect text.contains(from)
   @save(client, revision, text.replace(from, to))
+}
+
+pub fn Office.feed(self, client: TestClient, after: Int) -> Reply {
+  client.get("{@path}/changes?after={after}&role={first_role(client.name)}")
 }
 
 // Has the custodian decide on a held save, as the circular is now.

@@ -1,7 +1,7 @@
 // The stored data, and the rules that every change to it follows.
 import server/saved_state { Tx }
 import server/store
-import ./circular { Circular, Revision }
+import ./circular { Circular }
 import ./held { HeldIndexes, HeldSave }
 import ./history { History }
 import ./roles { RoleName }
@@ -9,13 +9,8 @@ import ./roles { RoleName }
 // The rank that server/members gives the administrator, who manages the accounts.
 pub const administrator_rank = 1
 
-pub data Employee {
-  name: Text,
-  role: RoleName,
-
-  // For each circular's id, the highest revision that they could have downloaded in a former role.
-  former_revisions: Map<Text, Revision> = Map(),
-}
+pub data Employee { name: Text, role: RoleName }
+pub Employee is store.Row { removed = ["former_revisions"] }
 
 pub data CircularIndexes { role: store.Index<Text> }
 
@@ -42,20 +37,6 @@ pub const database = saved_state.Database<State>.new()
 pub fn State.put_circular(edit self, id: Str, take circular: Circular, author: Str, now: Moment) {
   @history.record(id, @circulars.get(id), circular, author, now)
   @circulars.put(id, circular)
-}
-
-// Gives someone another role. They may still have copies that they downloaded in this one.
-pub fn State.move_employee(edit self, user_id: Str, take employee: Employee, role: RoleName) {
-  if role == employee.role { return }
-
-  for row in @circulars.all_with_key(it => it.role, employee.role) {
-    stored = row.value()
-    former = stored.role_named(employee.role) else panic("a circular is indexed by another role")
-    edit highest = employee.former_revisions.get_or_insert(row.key(), 1)
-    highest = max(highest, stored.revision(former))
-  }
-
-  @staff.put(user_id, Employee { ..employee, role })
 }
 
 pub State is saved_state.Stored {

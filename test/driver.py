@@ -9,6 +9,7 @@ import urllib.request
 
 MAX_COPY = 200_000
 TEAMS = [f"team{n}" for n in range(16)]
+ROLES = {}  # by token
 random.seed(1)
 WORDS = ["".join(random.choices("abcdefghijklmnop", k=random.randint(2, 9))) for _ in range(2000)]
 opener = urllib.request.build_opener(urllib.request.ProxyHandler({}))
@@ -39,7 +40,9 @@ def call(token, method, path, body=None, status=200, label=None):
 
 
 def log_in(name):
-    return call(None, "POST", "/login", {"name": name, "password": f"{name} password"})["token"]
+    token = call(None, "POST", "/login", {"name": name, "password": f"{name} password"})["token"]
+    ROLES[token] = name if name in TEAMS else "custodian"
+    return token
 
 
 def hire(admin, team):
@@ -53,7 +56,7 @@ def draft(admin, text, label=None):
 
 
 def save(token, path, revision, text, status=200, label=None):
-    return call(token, "PUT", path, {"revision": revision, "text": text}, status, label)
+    return call(token, "PUT", path, {"revision": revision, "role": ROLES[token], "text": text}, status, label)
 
 
 def prose(size, with_figures=False):

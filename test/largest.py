@@ -18,7 +18,7 @@ def longest_copy(admin, editors):
     merged = save(editors[1], path, 1, "Draft\n" + second, label="merge a stale copy")["text"]
     assert merged == "Draft\n" + second.replace("a year", "a week")
     save(editors[1], path, 1, second.replace("a year", "a day"), 409, "conflict on every line")
-    feed = call(editors[1], "GET", path + "/changes?after=1", label="read the feed")
+    feed = call(editors[1], "GET", f"{path}/changes?after=1&role={TEAMS[1]}", label="read the feed")
     assert patched(second, feed["patch"]) == merged
 
     held = "/held/" + save(editors[1], path, 3, prose(MAX_COPY), 202, "rewrite everything")["id"]
