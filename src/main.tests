@@ -457,6 +457,35 @@ test "a stale copy that moves and edits a line doesn't publish it, once it's hid
   })
 }
 
+test "deleting a line conflicts with moving half of its words, whichever is first" with scenarios {
+  first = "Mileage may be claimed monthly.\n"
+  rest = """
+    Apprentices get a review each autumn.
+    Annual leave stays at 25 days.
+    The Dundee office closes in June.
+
+    """
+
+  (last_line, is_move) = each(
+    ("Questions go to your line manager, as agreed.\n", true),
+    ("Questions go to payroll.\n", true),
+    ("Questions may be emailed.\n", false),
+  )
+
+  is_hr_first = each(true, false)
+  with_server(() => {
+    office = Office("{first}Questions go to your line manager.\n{rest}")
+    var saves = [(office.hr, first + rest + last_line), (office.press, first + rest)]
+    if not is_hr_first { saves.reverse() }
+
+    expect office.save(saves[0].0, 1, saves[0].1).status() == 200
+    reply = office.save(saves[1].0, 1, saves[1].1)
+    expect if is_move { refusal(reply) == (409, "conflict") } else { reply.status() == 200 }
+    expect office.copy_of(office.custodian).1
+      == if is_move { copy saves[0].1 } else { first + rest + last_line }
+  })
+}
+
 test "saves that race are all kept, unless they change the same word" with scenarios {
   with_server(() => {
     office = Office(april)

@@ -75,9 +75,10 @@ test "a word that both replaced isn't moved, though someone else has since used 
   expect outcome(base, base.replace("April", "May"), current) == current
 }
 
-test "a deletion that both made is made once, though one uses its words in a new line" {
+test "a deletion that both made conflicts, if one uses its words in a new line" {
   added = "Pay rises.\nNo Posts close in May.\n"
-  expect outcome("Posts close.\nPay rises.\n", "Pay rises.\n", added) == added
+  expect outcome("Posts close.\nPay rises.\n", "Pay rises.\n", added) == "conflicts [(1, 1)]"
+  expect outcome("Posts close.\nPay rises.\n", added, "Pay rises.\n") == "conflicts [(1, 1)]"
 }
 
 const grades = "Grade A: TBC a year\nGrade B: TBC a year\nGrade C: TBC a year\n"
