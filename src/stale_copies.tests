@@ -228,6 +228,33 @@ test "wherever a stale copy moves a sentence that is now hidden, under half of i
   }
 }
 
+test "removing a sentence conflicts just with a move that keeps half of its words, in either order" (
+  kept: Kept,
+  from: Place,
+  to: Place,
+  is_replaced: Bool,
+  is_marked: Bool,
+) {
+  public: List<Text> = [
+    "Rates apply.", "Read on.", "Pay rises.", "Leave stays.", "Ask us.", "Hours fall.",
+    "Desks move.",
+  ]
+  (above, below) = (public[..from + 2], public[from + 2..])
+  rest = above + (if is_replaced { ["Nothing, as yet."] } else { [] }) + below
+  moved = if is_marked { "⟦hr|{secret(kept)}⟧" } else { secret(kept) }
+  for separator in [" ", "\n", "\r\n\r\n"] {
+    base = (above + [secret(kept.map(_ => true))] + below).join(separator)
+    edited = (rest[..rest.size - to] + [moved] + rest[rest.size - to..]).join(separator)
+    for outcome in both_ways(base, rest.join(separator), edited) {
+      expect outcome == if 2 * kept.count(it => it) >= kept.size { none } else { edited }
+    }
+
+    // If both move it alike, that's made once.
+    retitled = edited.replace("Rates", "Fees")
+    for outcome in both_ways(base, edited, retitled) { expect outcome == retitled }
+  }
+}
+
 // Who deletes each old line, and whether both add the same new line after it.
 type Changes = List<(Editor, Bool)> where it.size <= 4
 type Overlap = Int where 0 <= it <= 2
