@@ -7,10 +7,6 @@
   - If just one row says "TBC", that is one of its own words. Filling it in then takes half of them,
     and conflicts with any other change to that row.
   - Moving words past the label or the figure can look like moving the label, or editing the figure.
-- **Should deleting a line conflict with an earlier save that moved it and also edited it?** Rule 5
-  suggests so. But that save looks just like one that deleted the line too, and wrote a new one with
-  some of its words. So they merge, and the edited line stays. The other order is a conflict, since
-  there the line may have been hidden.
 - **Should there be a limit on how much one editor can store, or how often they save?** There is none.
   Each role's last 1,000 revisions are in memory, so rewriting the longest copy 1,000 times takes about
   4 GB with 16 teams, and once memory is full nobody can save. The alternatives are a quota, fewer
@@ -76,9 +72,10 @@
   which is a whole line with no full stop, may gain one, as in "approx.".
 - A hidden sentence or paragraph counts as inside the next sentence if that begins with a space or a
   mark, such as a bullet. To the editor it looks just like a figure that begins that sentence.
-- If two people make the same edit, it's made once. It's a conflict if one deleted what the other moved,
-  or replaced a whole sentence that the other moved. The later save counts as moving a sentence that
-  it removes if it adds half or more of its words, anywhere.
+- Replacing a whole sentence conflicts with a move of it, as deleting it does, even if both sides write
+  the same in its place. Its words count as added whatever marks they're given.
+- If both sides remove just part of a sentence, it's a conflict if the later save adds those words
+  elsewhere, since they may have been hidden. It isn't if the earlier one does, along with others.
 - It's a conflict if each side has a sentence once, and merging would give it twice running, as when
   both add it and one also deletes the sentence before it.
 - An own word that both sides removed alike still counts among the sentence's own words, as a kept one.

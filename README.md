@@ -60,6 +60,10 @@ other side changes anything inside that sentence. That refuses some harmless sav
 - A change that both sides made alike is made once, and counts for neither.
 - A held save is judged the same way when it's reviewed or decided.
 
+Deleting a sentence conflicts with moving it, whichever is saved first. Either side counts as moving a
+sentence that it removes if it adds half or more of its words, anywhere. A move that both made alike
+is made once.
+
 **A save is held** whole, until a custodian decides, if it would:
 - strand hidden material, by removing the characters on both sides of it, or every word of its
   clause, sentence or line. A hidden paragraph is stranded when the sentences on both sides of it
@@ -114,9 +118,9 @@ in the same way.
 Taking the marks off a word can be missed if the same save rewords its sentence and also deletes or
 hides the same word in the public text.
 
-A line that is moved and also edited looks like one that is deleted, and a new one. So deleting it from
-a stale copy leaves the edited line. And a stale copy that moves a line which has since been deleted or
-hidden brings it back, if it keeps fewer than half of its words.
+A sentence that is moved, and keeps fewer than half of its words, looks like one that is deleted and a
+new one. So that merges with someone else's deleting or hiding it, in either order, and the edited
+sentence stays.
 
 | Route | Who | What it does |
 |-|-|-|
@@ -191,8 +195,8 @@ It's proved that no save gets past these checks.
 - That the edits are the ones that a person would say were made, so that figures stay with their
   labels. Tables, sections and numbered paragraphs are drawn for this, and pairs of saves are merged
   in both orders.
-- The other reasons for holding a save or for a conflict, such as releasing a passage or bringing back
-  a hidden line, and that a harmless save gets neither.
+- The other reasons for holding a save or for a conflict, such as releasing a passage, or moving and
+  editing a sentence that the other side has deleted or hidden, and that a harmless save gets neither.
 - Where sentences end and what is inside one, and judging a longer copy in blocks.
 - Reading and writing the marks, rebuilding an earlier revision, and that a feed's patch gives the
   latest text. The server is compared with a plain model, as four roles save from copies of any age.

@@ -180,6 +180,7 @@ fn combine(base: [Letter], yours: [Edit], theirs: [Edit]) -> Combined {
   (only_yours, only_theirs) = (align.without(yours, theirs), align.without(theirs, yours))
   new_words = Set.of(only_yours.flat_map(change => prose.words(change.added)))
   new_sentences = sentences_added_by(only_yours + only_theirs)
+  moved = moved_by_either(base, align.without(yours, only_yours), only_yours, only_theirs)
 
   var changes = List<Authored>(), overlaps = List<(Size, Size)>(), i: Size = 0, j: Size = 0
   while i < yours.size or j < theirs.size {
@@ -199,7 +200,8 @@ fn combine(base: [Letter], yours: [Edit], theirs: [Edit]) -> Combined {
       changes.push(Authored { made: theirs[j], by: :them })
       j += 1
     } else if yours[i] == theirs[j]
-        and not is_move(base, yours[i], new_words)
+        and not removes_any(yours[i], moved)
+        and not brings_back(base, yours[i], new_words)
         and not removed_sentences(base, yours[i]).any(it => new_sentences.has(it)) {
       changes.push(Authored { made: yours[i], by: :both })
       i += 1
@@ -224,21 +226,52 @@ fn is_clear_before(base: [Letter], first: Edit, second: Edit) -> Bool {
     or second.added.first()?.char.is_space() == true
 }
 
-// To an outsider, text that has been hidden looks deleted. If their stale copy moves that text,
-// both sides seem to agree on removing it, and the merge would publish it again in its new place.
-// They may have edited it too, so half of any one sentence's words are enough.
-fn is_move(base: [Letter], change: Edit, new_words: Set<List<Letter>>) -> Bool {
-  removed = prose.words(base[change.start..change.end])
-  if not removed.is_empty() and removed.all(word => new_words.has(word)) { return true }
+// If one side deletes a sentence and the other moves it, both seem to agree on removing it, and it
+// would survive. A move may be edited too, so adding half of its words anywhere is enough. Returns
+// each such sentence, in order.
+fn moved_by_either(base: [Letter], shared: [Edit], yours: [Edit], theirs: [Edit]) -> List<Span> {
+  if shared.is_empty() { return [] }
 
-  removed_sentences(base, change).any(sentence => {
-    words = prose.words(sentence)
-    not words.is_empty() and 2 * words.count(word => new_words.has(word)) >= words.size
+  var is_removed = List.filled(base.size, false)
+  for change in shared {
+    for at in change.start..change.end { is_removed[at] = true }
+  }
+
+  new_words = [yours, theirs].map(side => Set.of(side.flat_map(change => spellings(change.added))))
+  prose.sentences(base, Span { start: 0, end: base.size }).filter(sentence => {
+    for at in sentence.start..sentence.end {
+      if prose.is_in_word(base[at]) and not is_removed[at] { return false }
+    }
+
+    words = spellings(sentence.of(base))
+    new_words.any(added => has_half(added, words))
   })
 }
 
-// If one side has moved a sentence that the other deletes or replaces, both seem to agree too, and
-// it would survive. A word that both replace isn't moved just because one uses it somewhere else.
+fn spellings(text: [Letter]) -> List<List<Char>> {
+  prose.words(text).map(word => word.map(letter => letter.char))
+}
+
+fn has_half<Word: Key>(added: Set<Word>, words: [Word]) -> Bool {
+  not words.is_empty() and 2 * words.count(word => added.has(word)) >= words.size
+}
+
+fn removes_any(change: Edit, sentences: [Span]) -> Bool {
+  sentences.get(sentences.partition_point(it => it.end <= change.start)) is some(next)
+    and next.start < change.end
+}
+
+// To an outsider, text that has been hidden looks deleted. If their stale copy moves that text, the
+// merge would publish it again in its new place. So for the later save, part of a sentence counts
+// too.
+fn brings_back(base: [Letter], change: Edit, new_words: Set<List<Letter>>) -> Bool {
+  removed = prose.words(base[change.start..change.end])
+  if not removed.is_empty() and removed.all(word => new_words.has(word)) { return true }
+
+  removed_sentences(base, change).any(sentence => has_half(new_words, prose.words(sentence)))
+}
+
+// A word that both replace isn't moved just because one uses it somewhere else.
 fn removed_sentences(base: [Letter], change: Edit) -> List<List<Letter>> {
   prose.sentences(base, Span { start: change.start, end: change.end })
     .filter(found => change.added.is_empty() or prose.is_whole_sentence(base, found))
