@@ -68,7 +68,8 @@ is made once.
 - strand hidden material, by removing the characters on both sides of it, or every word of its
   clause, sentence or line. A hidden paragraph is stranded when the sentences on both sides of it
   go, or its number does. Moving text counts as removing it, and so does swapping two rows' labels.
-- join a hidden line (see below) to another line, by deleting it or typing on it. The review lists it
+  The spaces and tabs around a hidden line (see below) may go.
+- join a hidden line to another line, by deleting it or typing on it. The review lists it
   as stranded.
 - run a hidden figure into a digit or another hidden figure, as by trimming the tabs at the end of a row,
   or typing a number just where one is hidden.
@@ -155,6 +156,9 @@ server library to know who is calling and to store the rows. `stet prove --list-
   the review lists as stranded, and puts the rest where `keep` would. Either is refused unless it
   names the circular's current revision.
 - A hidden character keeps its order with every character that the edits keep.
+- A save that isn't held leaves each hidden line on a line with no text that the editor sees, and
+  nothing that was hidden on another line. That it's the right line, and that the saves described above
+  aren't held, is only tested.
 - A save that is held, conflicts or is refused leaves every circular unchanged.
 - A copy is never saved or held unless it names the caller's present role. Nor does the feed start
   from a revision without that.
@@ -182,7 +186,7 @@ server library to know who is calling and to store the rows. `stet prove --list-
 **Own words.**
 - A sentence's own words are found as described above, given where sentences and their numbers end.
 - A save is held if its edits leave a hidden figure with half or fewer of its sentence's own words,
-  or remove the characters on both sides of it.
+  or remove the characters on both sides of one that isn't a hidden line.
 - In a copy of up to 10,000 characters, a merge never puts one side's change where the other has
   left half or fewer of the own words. Finding which sentences a side has changed is only tested.
 
@@ -193,8 +197,8 @@ It's proved that no save gets past these checks.
 
 ### Only tested
 - That the edits are the ones that a person would say were made, so that figures stay with their
-  labels. Tables, sections and numbered paragraphs are drawn for this, and pairs of saves are merged
-  in both orders.
+  labels. Tables, sections, numbered paragraphs and blank lines are drawn for this, and pairs of saves
+  are merged in both orders.
 - The other reasons for holding a save or for a conflict, such as releasing a passage, or moving and
   editing a sentence that the other side has deleted or hidden, and that a harmless save gets neither.
 - Where sentences end and what is inside one, and judging a longer copy in blocks.

@@ -27,6 +27,7 @@ pub fn Plan.new(before: [Letter], role: Role, wanted: [Letter], all_roles: [Role
   claim result.stranded == reading.stranded
   claim result.concerns.has(:strands_passage) == not result.stranded.is_empty()
   claim if result.concerns.is_empty() { stranding.keeps_context(before, role, reading.edits) }
+  claim if result.concerns.is_empty() { stranding.keeps_lines(before, role, reading.edits) }
 
   claim every other in all_roles {
     if result.concerns.is_empty()

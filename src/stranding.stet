@@ -22,6 +22,7 @@ pub data Reading {
 // labels the editor left alone. So if it strands something or joins lines, this tries by rows too.
 pub fn best_reading(outline: [Letter], role: Role, wanted: [Letter]) -> Reading {
   claim if result.stranded.is_empty() { keeps_context(outline, role, result.edits) }
+  claim if result.stranded.is_empty() { keeps_lines(outline, role, result.edits) }
 
   seen = letters.visible(outline, role)
   edits = align.edits(seen, wanted, :by_words)
@@ -36,14 +37,26 @@ pub fn best_reading(outline: [Letter], role: Role, wanted: [Letter]) -> Reading 
   if is_better(by_rows, by_words) { by_rows } else { by_words }
 }
 
-// Whether every blank keeps a character that it touches, and more than half of the own words of
-// any sentence that it's in.
+// Whether every hidden line keeps a line to itself.
+pub spec fn keeps_lines(outline: [Letter], role: Role, edits: [Edit]) -> Bool {
+  if outline.all(letter => role.sees(letter)) { return true }
+  steps = weave.weave(outline, role, edits)
+  hidden_lines.are_apart(
+    letters.visible(outline, role),
+    letters.visible(weave.text_after(steps), role),
+    blanks_of(steps, role),
+  )
+}
+
+// Whether every blank but a hidden line keeps a character that it touches, and every one keeps more
+// than half of the own words of any sentence that it's in.
 pub spec fn keeps_context(outline: [Letter], role: Role, edits: [Edit]) -> Bool {
   if outline.all(letter => role.sees(letter)) { return true }
   steps = weave.weave(outline, role, edits)
   every i, step in steps {
     role.sees(step.letter)
       or not loses_context(
+        letters.visible(outline, role),
         steps,
         role,
         edits,
@@ -53,8 +66,15 @@ pub spec fn keeps_context(outline: [Letter], role: Role, edits: [Edit]) -> Bool 
   }
 }
 
-spec fn loses_context(steps: [Step], role: Role, edits: [Edit], gap: Int, new_gap: Int) -> Bool {
-  (removes(edits, gap - 1) and removes(edits, gap))
+spec fn loses_context(
+  seen: [Letter],
+  steps: [Step],
+  role: Role,
+  edits: [Edit],
+  gap: Int,
+  new_gap: Int,
+) -> Bool {
+  (removes(edits, gap - 1) and removes(edits, gap) and not hidden_lines.is_on_empty_line(seen, gap))
     or (Size.of(gap) is some(from)
       and Size.of(new_gap) is some(to)
       and rewording.is_stripped(steps.filter(step => role.sees(step.letter)), from, to))
@@ -70,9 +90,10 @@ fn is_better(by_rows: Reading, by_words: Reading) -> Bool {
 fn Reading.new(outline: [Letter], role: Role, take edits: List<Edit>) -> Reading {
   claim result.edits == old edits
   claim if result.stranded.is_empty() { keeps_context(outline, role, result.edits) }
+  claim if result.stranded.is_empty() { keeps_lines(outline, role, result.edits) }
 
-  steps = weave.weave(outline, role, edits)
-  survey = Survey(letters.visible(outline, role), edits)
+  (seen, steps) = (letters.visible(outline, role), weave.weave(outline, role, edits))
+  survey = Survey(seen, edits)
   (old_settings, new_settings) =
     (settings_in(outline, role), settings_in(weave.text_after(steps), role))
   reworded = Rewording(steps.filter(step => role.sees(step.letter)))
@@ -82,7 +103,7 @@ fn Reading.new(outline: [Letter], role: Role, take edits: List<Edit>) -> Reading
   for index, blank in blanks {
     invariant if stranded.is_empty() {
       every done in blanks[..index] {
-        not loses_context(steps, role, edits, done.gap, done.new_gap)
+        not loses_context(seen, steps, role, edits, done.gap, done.new_gap)
       }
     }
 
@@ -93,8 +114,8 @@ fn Reading.new(outline: [Letter], role: Role, take edits: List<Edit>) -> Reading
     }
   }
 
-  new_lines = Lines(letters.visible(weave.text_after(steps), role))
-  stranded.extend(hidden_lines.joined(survey.lines, new_lines, blanks, Set.of(stranded)))
+  new_copy = letters.visible(weave.text_after(steps), role)
+  stranded.extend(hidden_lines.joined(seen, new_copy, blanks, Set.of(stranded)))
   stranded.sort()
 
   Reading {
@@ -177,7 +198,7 @@ data Unit { gaps: Span, keeps_a_word: Bool }
 type Survey { is_removed: List<Bool>, lines: Lines, sentences: List<Unit>, clauses: List<Unit> }
 
 fn Survey.new(seen: [Letter], edits: [Edit]) -> Survey {
-  claim result.is_removed.size == seen.size
+  claim result.is_removed.size == seen.size and result.lines.are_of(seen)
   claim every at in 0..seen.size { result.is_removed[at] == removes(edits, at) }
   claim every change in edits { change.start >= change.end or change.end <= seen.size }
 
