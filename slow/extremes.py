@@ -40,12 +40,22 @@ def repetitive_held_saves(admin, editor):
         call(admin, "POST", held + "/decision", {"verdict": "keep", "revision": 3}, 204, "and accept that")
 
 
+def hidden_lines(admin, editor):
+    """Some have no blank line left, so each is placed twice, by words and again by rows."""
+    for name, pieces in [("lines", ["a\n", "b\n", "\n"]), ("line breaks", "\r\n"), ("rows", ROWS + ["\n"])]:
+        one, other = ("".join(random.choices(pieces, k=MAX_COPY))[:MAX_COPY] for _ in range(2))
+        secrets = one[: MAX_COPY * 3 // 4].replace("\n\n", "\n⟦custodian|1⟧\n", 2500)
+        path = draft(admin, secrets + "\nIt is ⟦custodian|1⟧ now.")
+        held = "/held/" + save(editor, path, 1, other, 202, f"shuffle {name} among hidden lines")["id"]
+        call(admin, "POST", held + "/decision", {"verdict": "keep", "revision": 1}, 204, "and accept that")
+
+
 def largest_circular(admin, editors):
     """Each team fills its own copy with a passage, so the custodians' copy is far over the limit."""
     path = draft(admin, "Pay.\n")
     for team, editor in zip(TEAMS, editors):
         label = "add the last team's passage" if team == TEAMS[-1] else None
-        save(editor, path, 1, f"Pay.\n⟦{team}|{prose(MAX_COPY - 20)}⟧", label=label)
+        save(editor, path, 1, f"Pay.\n⟦{team}|{prose(MAX_COPY - 21)}\n⟧", label=label)
     whole = call(admin, "GET", path, label="download the largest circular")
     save(admin, path, whole["revision"], whole["text"].replace("Pay", "Fee"), label="send it back")
     save(admin, path, whole["revision"], whole["text"].replace("year", "week"), label="and edit every line")
@@ -75,6 +85,7 @@ try:
     editors = [hire(admin, team) for team in TEAMS]
     repetitive_copies(admin, editors[0])
     repetitive_held_saves(admin, editors[0])
+    hidden_lines(admin, editors[0])
     largest_circular(admin, editors)
     most_sentences(admin, editors)
 finally:

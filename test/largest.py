@@ -61,12 +61,25 @@ def longest_stale_table(admin, editor):
     assert call(admin, "GET", path)["text"] == "Pay\n" + reworded.replace("TBC", "900").replace("900", "TBC", 1)
 
 
+def most_hidden_lines(admin, editor):
+    def paragraphs(above, hidden):
+        return "".join(f"Note {n}.\n{above.replace('@', str(n))}{hidden}\n" for n in labels)
+
+    secret = "⟦custodian|1⟧"
+    labels = range(1001, 1001 + MAX_COPY // len(f"Note 1001.\n{secret}\n".encode()))
+    path = draft(admin, paragraphs("", secret))
+    save(editor, path, 1, paragraphs("", "Typed."), 202, "type on every hidden line")
+    save(editor, path, 1, paragraphs("New @.\n", ""), label="add a line above each")
+    assert call(admin, "GET", path)["text"] == paragraphs("New @.\n", secret)
+
+
 server = start()
 try:
     admin = log_in("admin")
     editors = [hire(admin, team) for team in TEAMS]
     longest_table(admin, editors[0])
     longest_stale_table(admin, editors[0])
+    most_hidden_lines(admin, editors[0])
     path = longest_copy(admin, editors)
 
     saved = call(admin, "GET", path)
