@@ -1,17 +1,6 @@
 # Notes
 
 ## Open questions
-- **Should figures merge with every rewording of a table that leaves its labels alone?** The owner
-  asks for that (rule 10), but also for rule 9, and that what was a conflict still is. Where those
-  clash, the save is a conflict:
-  - If just one row says "TBC", that is one of its own words. Filling it in then takes half of them,
-    and conflicts with any other change to that row.
-  - Moving words past the label or the figure can look like moving the label, or editing the figure.
-- **Should there be a limit on how much one editor can store, or how often they save?** There is none.
-  Each role's last 1,000 revisions are in memory, so rewriting the longest copy 1,000 times takes about
-  4 GB with 16 teams, and once memory is full nobody can save. The alternatives are a quota, fewer
-  revisions, or the store's experimental tables on disk. Nor is there a limit on a whole circular, and
-  two teams can grow one without end, if one writes passages that the other then hides from it.
 - **Should deleting the text next to a hidden line be held, if that text's line has something hidden
   too?** Deleting `Two.` from `⟦hr|One. ⟧Two.` can leave `One.` on the hidden line below. The owner wants
   a neighbor's deletion saved at once, but also rule 13. So it's held, even for a harmless `⟦hr|One.\n⟧`,
@@ -37,7 +26,10 @@
 9. My change never lands in a sentence that someone else has since stripped of half or more of its own
    words, nor theirs in one that I have, unless we both removed them alike.
 10. If someone rewords every row of a table in the same way, away from the figures and with the labels
-    left alone, my figures still merge, each by its label. The open question has the exceptions.
+    left alone, my figures still merge, each by its label. Two such rewordings are conflicts:
+    - If just one row says "TBC", that is one of its own words. Filling it in then takes half of them,
+      and conflicts with any other change to that row.
+    - Moving words past the label or the figure can look like moving the label, or editing the figure.
 11. An edit that is hidden from me never makes my save a conflict.
 12. A copy is never saved or held unless it names the caller's present role.
 13. A hidden line keeps a line to itself, unless a custodian decides otherwise. Changing the text on

@@ -141,6 +141,12 @@ sentence stays.
 A circular has at most 16 teams, a save can't grow its copy past 200,000 bytes, and an editor may have
 20 saves waiting. You can save from, or get a patch from, any of your role's last 1,000 revisions.
 
+There is no storage quota, and no limit on a whole circular, since that would tell an editor how much
+is hidden. Those revisions are kept in memory, and once it's full nobody can save. The worst case for a
+200,000-byte circular is 16 teams and 1,000 rewrites of all of it, which takes about 4 GB. A longer one
+takes more in proportion, and two teams can grow one without end, if one writes passages that the other
+then hides from it.
+
 ## What is proved, and what is tested
 
 The proofs are about requests that finish, and say nothing of panics, time or memory. They trust the
