@@ -49,7 +49,8 @@ fn lines_of(text: [Letter], hidden_at: [Size]) -> List<Line> {
   var lines = List<Line>(), start: Size = 0
   for at in 0..=text.size {
     if at < text.size and text[at].char != '\n' { continue }
-    end = if start < at and text[at - 1].char == '\r' { at - 1 } else { at }
+    is_crlf = at < text.size and text.get(at - 1) == Letter { ..text[at], char: '\r' }
+    end = if is_crlf { at - 1 } else { at }
     hides = hidden_at.get(hidden_at.partition_point(gap => gap < start)) is some(gap) and gap <= at
     is_blank = text[start..end].all(hidden_lines.is_white)
     lines.push(Line {
