@@ -1,10 +1,10 @@
 # Notes
 
 ## Open questions
-- **Should deleting the text next to a hidden line be held, if that text's line has something hidden
-  too?** Deleting `Two.` from `⟦hr|One. ⟧Two.` can leave `One.` on the hidden line below. The owner wants
-  a neighbor's deletion saved at once, but also rule 13. So it's held, even for a harmless `⟦hr|One.\n⟧`,
-  and the review lists `One.` as stranded.
+- **Do two lines read alike if only their marks differ?** The ticket doesn't say. Here they don't, as for
+  own words. So a tag doesn't follow a line that the same save hides or releases part of.
+- **Is the space after a paragraph's number part of that number?** Here it isn't. So a tag follows a line
+  that is renumbered, but not one that gains or loses its number along with that space.
 
 ## What must always hold
 1. Saving my copy never alters, removes or reorders a character that is hidden from me.
@@ -35,6 +35,10 @@
 13. A hidden line keeps a line to itself, unless a custodian decides otherwise. Changing the text on
     either side of it, or shortening its run of blank lines to no fewer than one for each hidden line,
     is saved at once unless another rule holds it.
+14. Placing only moves or drops stranded passages, whole. It never copies one, changes its wording or
+    readers, or drops one that the custodian didn't name. Everything else is as `remove` would leave it.
+15. A team that can read none of the stranded passages gets the same text, revision and feed wherever
+    they're placed, and whichever are dropped.
 
 ## Other rules
 - To an outsider, hiding public text looks like deleting it, and counts as a revision of their copy.
@@ -49,6 +53,8 @@
 - Text that takes the place of as many blank lines counts as typed on them, even if others are left.
 - A paragraph is deleted along with the blank lines below it. So if what is left is just the run that
   was above it, a hidden line below it counts as deleted too.
+- Deleting `Two.` from `⟦hr|One. ⟧Two.` is held if that would leave `One.` on the hidden line below, even
+  for a harmless `⟦hr|One.\n⟧`. The review lists `One.` as stranded.
 - If a run is left too short for its hidden lines, the last ones are stranded.
 - What follows a copy's last line break counts as a blank line. Whole lines that are added there go
   before what is hidden on it.
@@ -80,6 +86,10 @@
 - A held save is merged with later saves when it's decided. It can only be rejected if they conflict,
   or if its author has left the team. Accepting it isn't subject to the size limit, and the feeds
   credit it to its author.
+- A tag is written just as the review has it, so `⟦01⟧` isn't one. It may go in a passage's wording, but
+  not in its list of readers. `⟦1|…⟧` is still a passage for a team named 1.
+- A `layout` or `drop` that is null counts as left out. An empty `drop` doesn't.
+- A tag that comes to the same place as a passage that isn't stranded keeps their old order too.
 - A held save from an earlier release has no record of the copy that was downloaded. Its own words are
   taken in the copy that was current when it was held.
 - A circular can't be deleted, retitled or taken back from a team. Its title and its list of teams are
