@@ -1,10 +1,12 @@
 // One circular. Its text is private to this module, which only gives out a role's copy of it.
 import server/store
+import ./layout { Layout }
 import ./letters { Letter, Role, hidden, max_teams, visible }
 import ./markup
 import ./outline
 import ./planning { Concern, Plan }
 import ./roles { RoleName }
+import ./suggesting { Origin, Suggestion }
 
 pub type Title = Text where 1 <= it.char_count() <= 200
 
@@ -206,7 +208,13 @@ fn emptied(take runs: List<List<Letter>>, indexes: [Size]) -> List<List<Letter>>
 }
 
 // What a save would do. It has hidden wording, so it's only for custodians.
-pub data Preview { concerns: List<Concern>, stranded: List<Text>, text: Text }
+pub data Preview {
+  concerns: List<Concern>,
+  stranded: List<Text>,
+  text: Text,
+  layout: Text,
+  origins: List<Origin>,
+}
 
 pub fn Circular.preview(self, role: Role, wanted: [Letter]) -> Preview {
   // It shows what `accept` would remove, and what it would give if that were kept.
@@ -221,10 +229,14 @@ pub fn Circular.preview(self, role: Role, wanted: [Letter]) -> Preview {
 
   parts = outline.split(@text, role)
   plan = Plan(parts.outline, role, wanted, @all_roles())
+  Suggestion { tags, origins } = Suggestion(parts, role, plan)
+  removed = outline.fill(plan.outline, emptied(parts.runs, plan.stranded), role)
   Preview {
     concerns: plan.concerns,
     stranded: plan.stranded.map(index => markup.render(parts.runs[index], @teams)),
     text: markup.render(outline.fill(plan.outline, parts.runs, role), @teams),
+    layout: markup.render_layout(Layout { text: removed, tags }, @teams),
+    origins,
   }
 }
 

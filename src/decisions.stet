@@ -13,6 +13,7 @@ import ./planning { Concern }
 import ./requests
 import ./roles
 import ./state { database, State }
+import ./suggesting { Origin }
 
 pub fn add_routes(edit router: http.Router<Text>) {
   router.with(requests.whole_circular, group => {
@@ -90,6 +91,8 @@ pub data ReviewReply is Json {
   concerns: List<Concern> = [],
   stranded: List<Text> = [],
   text_if_kept: Text? = none,
+  layout: Text??,  // With an obstacle this is null, and isn't left out.
+  tags: List<Origin> = [],
 }
 
 fn review(caller: SignedIn<Text>, request: Request, id: Str) -> ReviewReply {
@@ -114,7 +117,11 @@ pub fn review_for(state: State, user_id: Str, id: Str) -> ReviewReply {
 
   _ = access.custodian(state, user_id)
   case = open_case(state, id)
-  reply = ReviewReply { revision: case.circular.revision(:custodian), proposed: case.proposal.text }
+  reply = ReviewReply {
+    revision: case.circular.revision(:custodian),
+    proposed: case.proposal.text,
+    layout: some(none),
+  }
 
   wanted = case.wanted(state) catch obstacle { return ReviewReply { ..reply, obstacle } }
 
@@ -124,6 +131,8 @@ pub fn review_for(state: State, user_id: Str, id: Str) -> ReviewReply {
     concerns: preview.concerns,
     stranded: preview.stranded,
     text_if_kept: preview.text,
+    layout: some(preview.layout),
+    tags: preview.origins,
   }
 }
 

@@ -579,7 +579,9 @@ test "a held save can only be rejected once it conflicts or its author has left"
       expect log_in("admin").delete("/staff/{author_id}").status() == 204
     }
 
-    expect office.custodian.get("/held/{id}/review").text_at("obstacle") == obstacle
+    review = office.custodian.get("/held/{id}/review")
+    expect review.text_at("obstacle") == obstacle
+    expect review.json_at("layout") == "null" and review.json_at("tags") == "[]"
     expect office.decide(id, "keep").text_at("error") == obstacle
     expect office.decide(id, "reject").status() == 204
   })
@@ -1012,6 +1014,35 @@ test "a held save doesn't redo a change that both sides made, once it's undone" 
     id = hold_among(office, overtime.replace("18", "19"), edits, 1)
     expect office.decide(id, "remove").status() == 204
     expect office.copy_of(office.finance).1 == overtime
+  })
+}
+
+const c_first = "Grade C:  a year\nGrade A:  a year\nGrade B:  a year\n"
+const without_b = "Grade C:  a year\nGrade A:  a year\n"
+const without_b_layout = "⟦2⟧Grade C: ⟦finance|£31,200⟧ a year\nGrade A: ⟦1⟧ a year\n"
+
+// Has the press office save this from revision 1, and returns the held save's path.
+fn Office.hold(self, text: Str) -> Text {
+  reply = @save(@press, 1, text)
+  expect reply.status() == 202
+  "/held/{reply.text_at("id")}"
+}
+
+fn Office.review(self, held: Str) -> Reply { @custodian.get("{held}/review") }
+
+test "the review has a tag for each stranded figure, in its own row if that's left" with scenarios {
+  with_server(() => {
+    office = Office(pay_table)
+    sorted = office.review(office.hold(c_first))
+    expect sorted.text_at("layout")
+      == "Grade C: ⟦1⟧ a year\nGrade A: ⟦finance|£21,000⟧ a year\nGrade B: ⟦finance|£25,500⟧ a year\n"
+    expect sorted.json_at("tags") == `[{"tag":1,"line":3,"followed":true}]`
+
+    shortened = office.review(office.hold(without_b))
+    expect shortened.json_at("stranded") == `["⟦finance|£21,000⟧","⟦finance|£25,500⟧"]`
+    expect shortened.text_at("layout") == without_b_layout
+    expect shortened.json_at("tags")
+      == `[{"tag":1,"line":1,"followed":true},{"tag":2,"line":2,"followed":false}]`
   })
 }
 

@@ -3,6 +3,7 @@
 //
 // The marks travel with the wording, so the service never has to guess whether something that was
 // typed or moved is confidential. They're rare characters, so nothing else needs escaping.
+import ./layout { Layout }
 import ./letters { Letter, Readers, Seat, Teams, team_at }
 import ./roles { RoleName }
 
@@ -37,6 +38,18 @@ pub fn render(text: [Letter], teams: [RoleName]) -> Text {
 
   if readers is :only(_) { out.push_char(closing) }
   out
+}
+
+// A tag is written as in "⟦1⟧". A passage that it falls in is closed before it, and opened again.
+pub fn render_layout(layout: Layout, teams: [RoleName]) -> Text {
+  var out = "", done: Size = 0
+  for tag in layout.tags {
+    out.add(render(layout.text[done..tag.at], teams))
+    out.add("{opening}{tag.number}{closing}")
+    done = tag.at
+  }
+
+  out + render(layout.text[done..], teams)
 }
 
 fn names_of(listed: Teams, teams: [RoleName]) -> Text {

@@ -73,6 +73,16 @@ pub fn fill(outline: [Letter], runs: [List<Letter>], role: Role) -> List<Letter>
   text
 }
 
+// For each blank, how many letters of the role's copy come before it.
+pub fn hidden_gaps(outline: [Letter], role: Role) -> List<Size> {
+  var gaps = List<Size>()
+  for at, letter in outline {
+    if not role.sees(letter) { gaps.push(at - gaps.size) }
+  }
+
+  gaps
+}
+
 // The letters that `reader` might be able to read, for all that `editor` knows.
 pub fn might_read(text: [Letter], reader: Role, editor: Role) -> List<Letter> {
   text.filter(letter => reader.sees(letter) or not editor.sees(letter))

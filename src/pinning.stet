@@ -7,6 +7,7 @@ import ./blank_runs { Line, Pin }
 import ./hidden_lines
 import ./letters { Letter, Role, Teams }
 import ./numbering
+import ./outline { hidden_gaps }
 import ./prose { Span }
 import ./rewording { Rewording }
 import ./weave
@@ -33,15 +34,6 @@ pub fn pinned(
 
   pins = best_pins(seen, wanted, edits, anchors, old_lines)
   edits_between(seen, wanted, kept_around(pins, kept, seen, wanted), anchors)
-}
-
-fn hidden_gaps(outline: [Letter], role: Role) -> List<Size> {
-  var gaps = List<Size>()
-  for at, letter in outline {
-    if not role.sees(letter) { gaps.push(at - gaps.size) }
-  }
-
-  gaps
 }
 
 // What follows the last line break counts as a line, even if it's empty.
