@@ -13,3 +13,4 @@ limits src/main.stet
   only src/access, src/decisions may use src/circular.Circular.copy_for
   only src/access may use src/history.History.text_at
   only src/decisions may use src/circular.Circular.preview, src/circular.Circular.accept
+  only src/decisions may use src/circular.Circular.place

@@ -6,6 +6,7 @@ import server/verbs { Verbs }
 import ./access
 import ./circular { Circular, Revision }
 import ./held { HeldSave, Proposal }
+import ./layout { Fault }
 import ./letters { Letter, Role }
 import ./markup
 import ./merge { Merge }
@@ -136,12 +137,16 @@ pub fn review_for(state: State, user_id: Str, id: Str) -> ReviewReply {
   }
 }
 
-// The first two accept the save, and say what becomes of the material that it strands.
-type Verdict = keep | remove | reject
+// The first three accept the save, and say what becomes of the material that it strands.
+type Verdict = keep | remove | place | reject
 
-data Decision is Json { verdict: Verdict, revision: Revision }
+data Decision is Json { verdict: Verdict, revision: Revision, drop: List<Int>? = none }
 
 fn decide(caller: SignedIn<Text>, request: Request, id: Str, decision: Decision) -> Response {
+  if decision.verdict is not :place and decision.drop is not none {
+    fail error.bad_request("Only the verdict place takes a drop.")
+  }
+
   database.write(request, caller, (state, tx) => {
     claim before decide_for(_, user_id, asked, sent, _) {
       user_id == old tx.user_id and asked == id and sent == decision
@@ -177,7 +182,7 @@ fn decide_for(edit state: State, user_id: Str, id: Str, decision: Decision, now:
       and if decision.verdict is :remove {
         after.lacks_just_stranded(opened.circular, opened.role, merged)
       } else {
-        after.hides_the_same(opened.circular, opened.role)
+        decision.verdict is :place or after.hides_the_same(opened.circular, opened.role)
       }
   }
 
@@ -199,8 +204,24 @@ fn decide_for(edit state: State, user_id: Str, id: Str, decision: Decision, now:
 
   var circular = copy case.circular
 
-  // allow(slow-guard): One more pass over the copy is little beside the save itself.
-  circular.accept(case.role, wanted, removes_stranded: decision.verdict is :remove)
+  if decision.verdict is :place {
+    // allow(slow-guard): One more pass over the copy is little beside the save itself.
+    circular.place(case.role, wanted, decision.drop else []) catch fault { fail bad_layout(fault) }
+  } else {
+    // allow(slow-guard): The same goes for this.
+    circular.accept(case.role, wanted, removes_stranded: decision.verdict is :remove)
+  }
+
   state.put_circular(case.save.circular, circular, case.save.author, now)
   state.held.put(id, HeldSave { ..case.save, status: :accepted(custodian.name) })
+}
+
+fn bad_layout(fault: Fault) -> error.Error {
+  reason: error.Sentence = match fault {
+    :unknown(tag) => "The review has no tag {tag}."
+    :repeated(tag) => "Tag {tag} is placed or dropped more than once."
+    :missing(tag) => "Tag {tag} is neither placed nor dropped."
+  }
+
+  error.bad_request(reason, code: "bad_layout")
 }

@@ -6,3 +6,31 @@ pub data Tag { number: Int, at: Size }
 
 // The tags are in the order that they're read in.
 pub data Layout { text: List<Letter>, tags: List<Tag> }
+
+// What is wrong with a custodian's layout. It holds no wording, since it's logged.
+pub type Fault = unknown(tag: Int) | repeated(tag: Int) | missing(tag: Int)
+
+// Fails unless each of the `count` passages is either placed or dropped, just once.
+pub fn check_numbers(tags: [Tag], drop: [Int], count: Size) {
+  var is_used = List.filled(count, false)
+  for number in tags.map(tag => tag.number) + drop {
+    if not (1 <= number <= count) { fail Fault.unknown(number) }
+    if is_used[number - 1] { fail Fault.repeated(number) }
+    is_used[number - 1] = true
+  }
+
+  if is_used.find(false) is some(index) { fail Fault.missing(index + 1) }
+}
+
+// Puts each tag's passage in its place.
+pub fn fill(text: [Letter], tags: [Tag], passages: [List<Letter>]) -> List<Letter> {
+  var out = List<Letter>(), done: Size = 0
+  for tag in tags {
+    out.extend(text[done..tag.at])
+    out.extend(passages[tag.number - 1])
+    done = tag.at
+  }
+
+  out.extend(text[done..])
+  out
+}

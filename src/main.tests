@@ -583,6 +583,8 @@ test "a held save can only be rejected once it conflicts or its author has left"
     expect review.text_at("obstacle") == obstacle
     expect review.json_at("layout") == "null" and review.json_at("tags") == "[]"
     expect office.decide(id, "keep").text_at("error") == obstacle
+    expect refusal(office.place("/held/{id}", review.int_at("revision"), drop: [9]))
+      == (409, obstacle)
     expect office.decide(id, "reject").status() == 204
   })
 }
@@ -1043,6 +1045,101 @@ test "the review has a tag for each stranded figure, in its own row if that's le
     expect shortened.text_at("layout") == without_b_layout
     expect shortened.json_at("tags")
       == `[{"tag":1,"line":1,"followed":true},{"tag":2,"line":2,"followed":false}]`
+  })
+}
+
+fn Office.place(self, held: Str, revision: Int, drop: List<Int>? = none) -> Reply {
+  var body = json.object().put("verdict", "place").put("revision", revision)
+  if drop is some(numbers) { body = body.put("drop", numbers) }
+  @custodian.post("{held}/decision", body.finish())
+}
+
+fn Office.revisions(self) -> List<Int> {
+  [@custodian, @finance, @hr, @press].map(client => @copy_of(client).0)
+}
+
+test "placing a sorted table puts each figure by its label, and outlasts a crash" with scenarios {
+  with_server(() => {
+    office = Office(pay_table)
+    held = office.hold(c_first)
+    placed = office.review(held).text_at("layout").replace("⟦1⟧", "⟦finance|£31,200⟧")
+    expect office.place(held, 1).status() == 204
+    expect office.copy_of(office.finance) == (2, placed)
+
+    kill()
+    start([])
+    expect office.copy_of(office.finance) == (2, placed) and office.revisions() == [2, 2, 2, 2]
+    expect office.copy_of(office.press).1 == c_first and office.copy_of(office.hr).1 == c_first
+    expect office.press.get(held).text_at("status") == "accepted"
+    expect refusal(office.place(held, 2)) == (409, "already_decided")
+    expect refusal(office.save(office.finance, 1, pay_table.replace("31,200", "32,000")))
+      == (409, "conflict")
+  })
+}
+
+test "placing needs the present revision, and moves the present wording" with scenarios {
+  with_server(() => {
+    office = Office(pay_table)
+    held = office.hold(c_first)
+    expect office.review(held).int_at("revision") == 1
+    expect office.replace(office.finance, "31,200", "32,000").status() == 200
+    expect refusal(office.place(held, 1)) == (409, "stale_review")
+    expect office.place(held, 2).status() == 204
+    expect office.copy_of(office.finance).1.lines()[0] == "Grade C: ⟦finance|£32,000⟧ a year"
+  })
+}
+
+test "placing drops just the figures that are named, and a slip changes nothing" with scenarios {
+  with_server(() => {
+    office = Office(pay_table)
+    held = office.hold(without_b)
+    expect_bad_layout(
+      office.place(held, 1, drop: [2, 2]),
+      "Tag 2 is placed or dropped more than once.",
+    )
+    for number in [0, 3, -1, Int.min_value(), Int.max_value()] {
+      expect_bad_layout(office.place(held, 1, drop: [number]), "The review has no tag {number}.")
+    }
+
+    for verdict in ["keep", "remove", "reject"] {
+      for field in [`"drop":[2]`, `"drop":[]`] {
+        body = "\{\"verdict\":\"{verdict}\",\"revision\":1,{field}}"
+        expect refusal(office.custodian.post("{held}/decision", body)) == (400, "bad_request")
+      }
+    }
+
+    expect office.press.post("{held}/decision", `{"verdict":"place","revision":1}`).status() == 403
+    expect office.revisions() == [1, 1, 1, 1] and office.press.get(held).text_at("status") == "held"
+
+    expect office.place(held, 1, drop: [2]).status() == 204
+    expect office.copy_of(office.finance).1
+      == "Grade C: ⟦finance|£31,200⟧ a year\nGrade A: ⟦finance|£21,000⟧ a year\n"
+  })
+}
+
+fn expect_bad_layout(reply: Reply, message: Str) {
+  expect refusal(reply) == (400, "bad_layout") and reply.text_at("message") == message
+}
+
+test "a figure follows its paragraph when that's moved and renumbered" with scenarios {
+  with_server(() => {
+    (leave, hours) = ("Leave is unchanged.\n", "Hours stay at 37 a week for all staff.\n")
+    office = Office("1. {leave}2. {hours}3. Overtime is ⟦finance|£19⟧ an hour.\n")
+    held = office.hold("1. Overtime is  an hour.\n2. {leave}3. {hours}")
+    expect office.review(held).json_at("tags") == `[{"tag":1,"line":3,"followed":true}]`
+    expect office.place(held, 1).status() == 204
+    expect office.copy_of(office.finance).1
+      == "1. Overtime is ⟦finance|£19⟧ an hour.\n2. {leave}3. {hours}"
+  })
+}
+
+test "with nothing stranded, placing is the same as keeping" with scenarios {
+  with_server(() => {
+    office = Office(grades)
+    id = office.replace(office.finance, "⟦finance|£100⟧", "£100").text_at("id")
+    kept = office.review("/held/{id}").text_at("text_if_kept")
+    expect office.decide(id, "place").status() == 204
+    expect office.copy_of(office.custodian).1 == kept and office.revisions() == [2, 2, 2, 2]
   })
 }
 
