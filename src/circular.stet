@@ -183,16 +183,21 @@ pub fn Circular.accept(edit self, role: Role, wanted: [Letter], removes_stranded
   @revise(outline.fill(plan.outline, kept, role))
 }
 
-// Accepts a save, and puts each passage that it strands where the preview suggests, unless that's
-// in `drop`.
-pub fn Circular.place(edit self, role: Role, wanted: [Letter], drop: [Int]) {
+// Accepts a save, and puts each passage that it strands at its tag, unless that's in `drop`. With
+// no layout, the tags are where the preview has them.
+pub fn Circular.place(edit self, role: Role, wanted: [Letter], sent: Layout?, drop: [Int]) {
   require wanted.all(letter => role.sees(letter))
 
   parts = outline.split(@text, role)
   plan = Plan(parts.outline, role, wanted, @all_roles())
   removed = outline.fill(plan.outline, emptied(parts.runs, plan.stranded), role)
-  dropped = Set.of(drop)
-  tags = Suggestion(parts, role, plan).tags.filter(tag => not dropped.has(tag.number))
+  tags = if sent is some(chosen) {
+    chosen.check_text(removed)
+    chosen.tags
+  } else {
+    dropped = Set.of(drop)
+    Suggestion(parts, role, plan).tags.filter(tag => not dropped.has(tag.number))
+  }
 
   layout.check_numbers(tags, drop, plan.stranded.size)
   @revise(layout.fill(removed, tags, plan.stranded.map(index => parts.runs[index])))

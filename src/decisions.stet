@@ -6,13 +6,13 @@ import server/verbs { Verbs }
 import ./access
 import ./circular { Circular, Revision }
 import ./held { HeldSave, Proposal }
-import ./layout { Fault }
+import ./layout { Fault, Layout }
 import ./letters { Letter, Role }
 import ./markup
 import ./merge { Merge }
 import ./planning { Concern }
 import ./requests
-import ./roles
+import ./roles { RoleName }
 import ./state { database, State }
 import ./suggesting { Origin }
 
@@ -140,11 +140,16 @@ pub fn review_for(state: State, user_id: Str, id: Str) -> ReviewReply {
 // The first three accept the save, and say what becomes of the material that it strands.
 type Verdict = keep | remove | place | reject
 
-data Decision is Json { verdict: Verdict, revision: Revision, drop: List<Int>? = none }
+data Decision is Json {
+  verdict: Verdict,
+  revision: Revision,
+  layout: Text? = none,
+  drop: List<Int>? = none,
+}
 
 fn decide(caller: SignedIn<Text>, request: Request, id: Str, decision: Decision) -> Response {
-  if decision.verdict is not :place and decision.drop is not none {
-    fail error.bad_request("Only the verdict place takes a drop.")
+  if decision.verdict is not :place and (decision.layout is not none or decision.drop is not none) {
+    fail error.bad_request("Only the verdict place takes a layout or a drop.")
   }
 
   database.write(request, caller, (state, tx) => {
@@ -205,8 +210,12 @@ fn decide_for(edit state: State, user_id: Str, id: Str, decision: Decision, now:
   var circular = copy case.circular
 
   if decision.verdict is :place {
+    sent = parse_layout(decision.layout, circular.teams)
+
     // allow(slow-guard): One more pass over the copy is little beside the save itself.
-    circular.place(case.role, wanted, decision.drop else []) catch fault { fail bad_layout(fault) }
+    circular.place(case.role, wanted, sent, decision.drop else []) catch fault {
+      fail bad_layout(fault)
+    }
   } else {
     // allow(slow-guard): The same goes for this.
     circular.accept(case.role, wanted, removes_stranded: decision.verdict is :remove)
@@ -216,11 +225,18 @@ fn decide_for(edit state: State, user_id: Str, id: Str, decision: Decision, now:
   state.held.put(id, HeldSave { ..case.save, status: :accepted(custodian.name) })
 }
 
+fn parse_layout(source: Text?, teams: [RoleName]) -> Layout? {
+  markup.parse_layout(try source, teams) catch malformed {
+    fail error.bad_request("On line {malformed.line}, {malformed.message()}.", code: "bad_layout")
+  }
+}
+
 fn bad_layout(fault: Fault) -> error.Error {
   reason: error.Sentence = match fault {
     :unknown(tag) => "The review has no tag {tag}."
     :repeated(tag) => "Tag {tag} is placed or dropped more than once."
     :missing(tag) => "Tag {tag} is neither placed nor dropped."
+    :changed(line) => "On line {line}, the wording or its readers aren't those of the review."
   }
 
   error.bad_request(reason, code: "bad_layout")

@@ -8,7 +8,15 @@ pub data Tag { number: Int, at: Size }
 pub data Layout { text: List<Letter>, tags: List<Tag> }
 
 // What is wrong with a custodian's layout. It holds no wording, since it's logged.
-pub type Fault = unknown(tag: Int) | repeated(tag: Int) | missing(tag: Int)
+pub type Fault = unknown(tag: Int) | repeated(tag: Int) | missing(tag: Int) | changed(line: Int)
+
+// Fails unless this has the same characters and readers, and names the first line that differs.
+pub fn Layout.check_text(self, expected: [Letter]) {
+  if @text == expected { return }
+  var same: Size = 0
+  while same < @text.size and @text[same] == expected.get(same) { same += 1 }
+  fail Fault.changed(1 + @text[..same].count(letter => letter.char == '\n'))
+}
 
 // Fails unless each of the `count` passages is either placed or dropped, just once.
 pub fn check_numbers(tags: [Tag], drop: [Int], count: Size) {

@@ -583,7 +583,7 @@ test "a held save can only be rejected once it conflicts or its author has left"
     expect review.text_at("obstacle") == obstacle
     expect review.json_at("layout") == "null" and review.json_at("tags") == "[]"
     expect office.decide(id, "keep").text_at("error") == obstacle
-    expect refusal(office.place("/held/{id}", review.int_at("revision"), drop: [9]))
+    expect refusal(office.place("/held/{id}", review.int_at("revision"), "⟧", [9]))
       == (409, obstacle)
     expect office.decide(id, "reject").status() == 204
   })
@@ -1048,8 +1048,15 @@ test "the review has a tag for each stranded figure, in its own row if that's le
   })
 }
 
-fn Office.place(self, held: Str, revision: Int, drop: List<Int>? = none) -> Reply {
+fn Office.place(
+  self,
+  held: Str,
+  revision: Int,
+  layout: Str? = none,
+  drop: List<Int>? = none,
+) -> Reply {
   var body = json.object().put("verdict", "place").put("revision", revision)
+  if layout is some(text) { body = body.put("layout", text) }
   if drop is some(numbers) { body = body.put("drop", numbers) }
   @custodian.post("{held}/decision", body.finish())
 }
@@ -1084,6 +1091,7 @@ test "placing needs the present revision, and moves the present wording" with sc
     expect office.review(held).int_at("revision") == 1
     expect office.replace(office.finance, "31,200", "32,000").status() == 200
     expect refusal(office.place(held, 1)) == (409, "stale_review")
+    expect refusal(office.place(held, 1, each("nonsense", "⟧"))) == (409, "stale_review")
     expect office.place(held, 2).status() == 204
     expect office.copy_of(office.finance).1.lines()[0] == "Grade C: ⟦finance|£32,000⟧ a year"
   })
@@ -1101,8 +1109,29 @@ test "placing drops just the figures that are named, and a slip changes nothing"
       expect_bad_layout(office.place(held, 1, drop: [number]), "The review has no tag {number}.")
     }
 
+    changed = "the wording or its readers aren't those of the review."
+    for (from, to, message) in [
+      ("⟦2⟧", "", "Tag 2 is neither placed nor dropped."),
+      ("⟦2⟧", "⟦1⟧⟦2⟧", "Tag 1 is placed or dropped more than once."),
+      ("⟦2⟧", "⟦2⟧⟦3⟧", "The review has no tag 3."),
+      ("£31,200", "£31,300", "On line 1, {changed}"),
+      ("⟦finance|£31,200⟧", "£31,200", "On line 1, {changed}"),
+      ("finance", "finance,hr", "On line 1, {changed}"),
+      ("⟦1⟧ a year", "⟦1⟧ yearly", "On line 2, {changed}"),
+      ("⟦1⟧ a year\n", "⟦1⟧ a year", "On line 2, {changed}"),
+      ("⟦1⟧ a year\n", "⟦1⟧ a year\n\n", "On line 3, {changed}"),
+      ("⟦1⟧", "⟦1⟧⟧", "On line 2, a passage is closed that wasn't opened."),
+    ] {
+      expect_bad_layout(office.place(held, 1, without_b_layout.replace(from, to)), message)
+    }
+
+    expect_bad_layout(
+      office.place(held, 1, without_b_layout, [2]),
+      "Tag 2 is placed or dropped more than once.",
+    )
+
     for verdict in ["keep", "remove", "reject"] {
-      for field in [`"drop":[2]`, `"drop":[]`] {
+      for field in [`"drop":[2]`, `"drop":[]`, `"layout":""`] {
         body = "\{\"verdict\":\"{verdict}\",\"revision\":1,{field}}"
         expect refusal(office.custodian.post("{held}/decision", body)) == (400, "bad_request")
       }
@@ -1130,6 +1159,41 @@ test "a figure follows its paragraph when that's moved and renumbered" with scen
     expect office.place(held, 1).status() == 204
     expect office.copy_of(office.finance).1
       == "1. Overtime is ⟦finance|£19⟧ an hour.\n2. {leave}3. {hours}"
+  })
+}
+
+test "a custodian moves a tag that couldn't follow its line" with scenarios {
+  with_server(() => {
+    office = Office("London\nClerk: ⟦finance|£900⟧\nLeeds\nClerk: ⟦finance|£700⟧\n")
+    held = office.hold("Leeds\nClerk: \nLondon\nClerk: \n")
+    expect office.review(held).json_at("tags") == `[{"tag":1,"line":2,"followed":false}]`
+    expect office.review(held).text_at("layout")
+      == "⟦1⟧Leeds\nClerk: ⟦finance|£700⟧\nLondon\nClerk: \n"
+
+    figure = each("⟦finance|£700⟧", "⟦custodian, finance|£7⟧⟦hr|⟧⟦finance|00⟧")
+    expect office.place(held, 1, "Leeds\nClerk: {figure}\nLondon\nClerk: ⟦1⟧\n").status() == 204
+    expect office.copy_of(office.finance).1
+      == "Leeds\nClerk: ⟦finance|£700⟧\nLondon\nClerk: ⟦finance|£900⟧\n"
+  })
+}
+
+test "a figure that is placed in another passage keeps its own readers" with scenarios {
+  with_server(() => {
+    rest = "Leave is unchanged.\nHours stay at 37. "
+    office = Office("The reserve is ⟦finance|£2m⟧ now.\n{rest}⟦hr|Unions know of the fund.⟧\n")
+    held = office.hold("{rest}\n")
+    expect office.place(held, 1, "{rest}⟦hr|Unions know of the ⟦1⟧fund.⟧\n").status() == 204
+    expect office.copy_of(office.custodian).1
+      == "{rest}⟦hr|Unions know of the ⟧⟦finance|£2m⟧⟦hr|fund.⟧\n"
+    expect office.copy_of(office.hr) == (2, "{rest}⟦hr|Unions know of the fund.⟧\n")
+  })
+}
+
+test "a tag is a bad mark in a draft or a save" with scenarios {
+  with_server(() => {
+    (office, text) = (Office(pay_table), each("Pay ⟦1⟧", "⟦hr|Pay ⟦1⟧⟧"))
+    expect refusal(try_draft(office.custodian, ["hr"], text)) == (400, "bad_marks")
+    expect refusal(office.save(office.custodian, 1, text)) == (400, "bad_marks")
   })
 }
 

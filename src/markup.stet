@@ -3,7 +3,7 @@
 //
 // The marks travel with the wording, so the service never has to guess whether something that was
 // typed or moved is confidential. They're rare characters, so nothing else needs escaping.
-import ./layout { Layout }
+import ./layout { Layout, Tag }
 import ./letters { Letter, Readers, Seat, Teams, team_at }
 import ./roles { RoleName }
 
@@ -64,36 +64,80 @@ fn names_of(listed: Teams, teams: [RoleName]) -> Text {
 // Where the parser is: in public text, in a passage's list of readers, or in its wording.
 type Place = outside | in_names | inside(Teams)
 
-pub fn parse(source: Str, teams: [RoleName]) -> List<Letter> {
-  var text = List<Letter>(), place = Place.outside, names = "", line = 1, opened_on = 1
+type Parser {
+  text: List<Letter> = [],
+  place: Place = :outside,
+  names: Text = "",
+  line: Int = 1,
+  opened_on: Int = 1,
+}
+
+fn Parser.read(edit self, source: Str, teams: [RoleName]) {
   for char in source.chars {
-    match place {
+    match @place {
       :outside if char == opening => {
-        place = :in_names
-        opened_on = line
-        names.clear()
+        @place = :in_names
+        @opened_on = @line
+        @names.clear()
       }
-      :outside if char == closing => fail Malformed { line, problem: :unopened }
-      :outside => text.push(Letter { char })
+      :outside if char == closing => fail Malformed { line: @line, problem: :unopened }
+      :outside => @text.push(Letter { char })
       :in_names if char == '|' => {
-        listed = teams_named(names, teams)
-          else fail Malformed { line: opened_on, problem: :bad_readers }
-        place = :inside(listed)
+        listed = teams_named(@names, teams)
+          else fail Malformed { line: @opened_on, problem: :bad_readers }
+        @place = :inside(listed)
       }
-      :in_names => names.push_char(char)
-      :inside(_) if char == opening => fail Malformed { line, problem: :nested }
-      :inside(_) if char == closing => place = :outside
-      :inside(listed) => text.push(Letter { char, readers: :only(listed) })
+      :in_names => @names.push_char(char)
+      :inside(_) if char == opening => fail Malformed { line: @line, problem: :nested }
+      :inside(_) if char == closing => @place = :outside
+      :inside(listed) => @text.push(Letter { char, readers: :only(listed) })
     }
 
-    if char == '\n' { line += 1 }
+    if char == '\n' { @line += 1 }
+  }
+}
+
+fn Parser.finish(take self) -> List<Letter> {
+  match @place {
+    :outside => take @text
+    :in_names => fail Malformed { line: @opened_on, problem: :bad_readers }
+    :inside(_) => fail Malformed { line: @opened_on, problem: :unclosed }
+  }
+}
+
+pub fn parse(source: Str, teams: [RoleName]) -> List<Letter> {
+  var parser = Parser {}
+  parser.read(source, teams)
+  parser.finish()
+}
+
+// Only a layout may have tags. One may be in a passage's wording, but not among its readers.
+pub fn parse_layout(source: Str, teams: [RoleName]) -> Layout {
+  var parser = Parser {}, tags = List<Tag>(), rest = source
+  while rest.find_bytes("{opening}") is some(start) {
+    parser.read(rest[..start], teams)
+    after = start + opening.utf8_size()
+    if parser.place is not :in_names and tag_number(rest[after..]) is some((number, following)) {
+      tags.push(Tag { number, at: parser.text.size })
+      rest = following
+    } else {
+      parser.read(rest[start..after], teams)
+      rest = rest[after..]
+    }
   }
 
-  match place {
-    :outside => text
-    :in_names => fail Malformed { line: opened_on, problem: :bad_readers }
-    :inside(_) => fail Malformed { line: opened_on, problem: :unclosed }
-  }
+  parser.read(rest, teams)
+  Layout { text: parser.finish(), tags }
+}
+
+const digits = ascii_set("0123456789")
+
+// If this begins with a tag's number and its closing mark, returns the number and what follows.
+fn tag_number(source: Str) -> (Int, Str)? {
+  end = source.skip(0, digits)
+  following = try source[end..].strip_prefix("{closing}")
+  number = try source[..end].to_int()
+  if source[..end] == "{number}" { (number, following) } else { none }
 }
 
 // For a text that the service wrote or has already read. A circular never loses a team.
