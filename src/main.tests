@@ -1257,6 +1257,46 @@ test "outsiders can't tell what became of a stranded passage" with scenarios {
   })
 }
 
+test "outsiders can't tell where stranded passages were placed, or which were dropped"
+    with scenarios {
+  set_time_limit(5m)
+  two_worlds.run(with_server, worlds => {
+    office = Office(pay_table + "⟦hr|Unions know.⟧\n")
+    held = office.hold(without_b + "\n")
+    moved = without_b_layout.replace("⟦1⟧", "").replace("⟦2⟧", "") + "⟦hr|Unions ⟦2⟧know.⟧\n"
+    _ = worlds.secretly_either(
+      owner: office.finance,
+      outsiders: [office.press, office.hr, anonymous()],
+      () => office.place(held, 1),
+      () => office.place(held, 1, moved, drop: [1]),
+    )
+
+    expect office.revisions() == [2, 2, 2, 2]
+    try_forbidden_writes(office, held.trim_prefix("/held/"))
+    worlds.also_get(["press", "hr"].map(role => "{office.path}/changes?after=1&role={role}"))
+  })
+}
+
+test "when placing races with a change to the figure, neither is lost or copied" with scenarios {
+  with_server(() => {
+    office = Office(pay_table)
+    held = office.hold(c_first)
+    statuses = simulate(only: [], () => tasks.map_index(3, i => {
+      if i < 2 { return office.place(held, 1).status() }
+      office.save(office.finance, 1, pay_table.replace("31,200", "32,000")).status()
+    }))
+
+    rows = pay_table.lines()
+    expect statuses.sorted() == [200, 409, 409] or statuses.sorted() == [204, 409, 409]
+    expect office.copy_of(office.finance).1
+      == if statuses[2] == 200 {
+        pay_table.replace("31,200", "32,000")
+      } else {
+        "{rows[2]}\n{rows[0]}\n{rows[1]}\n"
+      }
+  })
+}
+
 // This runs many times, with a crash, a power loss, a full disk or a failed sync at each step.
 test "whatever fails, an acknowledged save is kept, and a retry doesn't make it twice"
     with scenarios {
