@@ -67,6 +67,23 @@ def largest_circular(admin, editors):
     assert call(admin, "GET", path)["text"] == ""
 
 
+def longest_layouts(admin, editors):
+    """The author shares a long passage with each team, and moves a figure from above them all."""
+    path = draft(admin, "It is ⟦custodian|1⟧ now.\nPay is due in May.\n")
+    lines = "a\nb\n" * (MAX_COPY // 4 - 30)
+    for team, editor in zip(TEAMS, editors):
+        save(editor, path, 1, f"It is  now.\nPay is due in May.\n⟦{team}|{lines}⟧")
+    held = "/held/" + save(editors[0], path, 2, f"Pay is due in May.\n⟦team0|{lines}⟧It is  now.", 202)["id"]
+    review = call(admin, "GET", held + "/review", label="review the longest layout")
+    decision = {"verdict": "place", "revision": review["revision"]}
+    for name, piece in [("letters", "a"), ("tags", "⟦1⟧"), ("marks", "⟦")]:
+        layout = piece * (((32 << 20) - 100) // len(piece.encode()))
+        refusal = call(admin, "POST", held + "/decision", decision | {"layout": layout}, 400, f"refuse 32 MB of {name}")
+        assert refusal["error"] == "bad_layout"
+    call(admin, "POST", held + "/decision", decision | {"layout": review["layout"]}, 204, "send the layout back")
+    assert call(admin, "GET", path)["text"].endswith("It is ⟦custodian|1⟧ now.")
+
+
 def most_sentences(admin, editors):
     """Judging every sentence of this at once would take more memory than a request may have."""
     path = draft(admin, "Pay is due in May.\n")
@@ -87,6 +104,7 @@ try:
     repetitive_held_saves(admin, editors[0])
     hidden_lines(admin, editors[0])
     largest_circular(admin, editors)
+    longest_layouts(admin, editors)
     most_sentences(admin, editors)
 finally:
     server.kill()

@@ -1,5 +1,7 @@
 #!/usr/bin/env python3
 """Takes the longest copy through each route of the built server, and prints the times."""
+import time
+
 from driver import MAX_COPY, TEAMS, call, draft, hire, log_in, prose, save, start
 
 
@@ -73,6 +75,33 @@ def most_hidden_lines(admin, editor):
     assert call(admin, "GET", path)["text"] == paragraphs("New @.\n", secret)
 
 
+def reversed_table(admin, editor, count):
+    rows = [f"Post P{n}x: ⟦team1|£{20000 + n}⟧ a year\n" for n in range(count)]
+    path = draft(admin, "".join(rows))
+    sent = "".join(f"Post P{n}x:  a year\n" for n in reversed(range(count)))
+    held = "/held/" + save(editor, path, 1, sent, 202, f"reverse {count} rows")["id"]
+    began = time.monotonic()
+    review = call(admin, "GET", held + "/review", label="review that")
+    assert len(review["tags"]) == len(review["stranded"]) > 0 and all(tag["followed"] for tag in review["tags"])
+    call(admin, "POST", held + "/decision", {"verdict": "place", "revision": 1}, 204, "place every figure")
+    assert time.monotonic() - began < 10
+    assert call(admin, "GET", path)["text"] == "".join(reversed(rows))
+
+
+def most_tags(admin, editor):
+    """They're all on one line, and the layout is longer than a copy may grow."""
+    count = (MAX_COPY - 100) // len("a⟦team1|1⟧".encode())
+    line, rest = "a⟦team1|1⟧" * count + "\n", "Leave is unchanged.\n"
+    path = draft(admin, line + rest)
+    sent = rest + "b" * (MAX_COPY - 100)
+    held = "/held/" + save(editor, path, 1, sent, 202, "strand the most passages")["id"]
+    assert len(call(admin, "GET", held + "/review", label="review that")["tags"]) == count
+    layout = sent + "".join(f"⟦{n}⟧" for n in range(count, 1, -1))
+    decision = {"verdict": "place", "revision": 1, "layout": layout, "drop": [1]}
+    call(admin, "POST", held + "/decision", decision, 204, "place them in reverse")
+    assert call(admin, "GET", path)["text"] == sent + f"⟦team1|{'1' * (count - 1)}⟧"
+
+
 server = start()
 try:
     admin = log_in("admin")
@@ -80,6 +109,9 @@ try:
     longest_table(admin, editors[0])
     longest_stale_table(admin, editors[0])
     most_hidden_lines(admin, editors[0])
+    reversed_table(admin, editors[0], 2000)
+    reversed_table(admin, editors[0], MAX_COPY // len("Post P1000x: ⟦team1|£20000⟧ a year\n".encode()))
+    most_tags(admin, editors[0])
     path = longest_copy(admin, editors)
 
     saved = call(admin, "GET", path)
