@@ -188,6 +188,28 @@ pub fn Circular.accept(edit self, role: Role, wanted: [Letter], removes_stranded
 pub fn Circular.place(edit self, role: Role, wanted: [Letter], sent: Layout?, drop: [Int]) {
   require wanted.all(letter => role.sees(letter))
 
+  claim if fails { identical(self, old self) }
+  claim if succeeds { @has_placed(old self, role, wanted, sent, drop) }
+  claim if succeeds {
+    visible(@text, role) == wanted and counts_revisions(old self, self)
+  }
+
+  // A layout is refused just if it isn't the text that removing gives, or its numbers are wrong.
+  spec before = outline.split(old @text, role)
+  spec planned = Plan(before.outline, role, wanted, (old self).all_roles())
+  spec rest = outline.filled(planned.outline, all_but(before.runs, planned.stranded), role)
+  claim if sent is some(chosen) {
+    succeeds
+      == (chosen.text == rest and layout.names_each_once(chosen.tags, drop, planned.stranded.size))
+  }
+
+  // Whoever can read none of the stranded passages gets just what removing would give them.
+  claim every reader: Role {
+    if succeeds and outline.are_hidden(planned.stranded.map(index => before.runs[index]), reader) {
+      visible(@text, reader) == rest.filter(letter => reader.sees(letter))
+    }
+  }
+
   parts = outline.split(@text, role)
   plan = Plan(parts.outline, role, wanted, @all_roles())
   removed = outline.fill(plan.outline, emptied(parts.runs, plan.stranded), role)
@@ -195,12 +217,35 @@ pub fn Circular.place(edit self, role: Role, wanted: [Letter], sent: Layout?, dr
     chosen.check_text(removed)
     chosen.tags
   } else {
-    dropped = Set.of(drop)
-    Suggestion(parts, role, plan).tags.filter(tag => not dropped.has(tag.number))
+    Suggestion(parts, role, plan).tags_without(drop)
   }
 
   layout.check_numbers(tags, drop, plan.stranded.size)
   @revise(layout.fill(removed, tags, plan.stranded.map(index => parts.runs[index])))
+}
+
+// Whether this is what removing would make of `before`, with each stranded passage that isn't in
+// `drop` put back whole, just once, at its tag.
+pub spec fn Circular.has_placed(
+  self,
+  before: Circular,
+  role: Role,
+  wanted: [Letter],
+  sent: Layout?,
+  drop: [Int],
+) -> Bool {
+  parts = outline.split(before.text, role)
+  plan = Plan(parts.outline, role, wanted, before.all_roles())
+  rest = outline.filled(plan.outline, all_but(parts.runs, plan.stranded), role)
+  tags = match sent {
+    some(chosen) => chosen.tags
+    none => Suggestion(parts, role, plan).tags_without(drop)
+  }
+
+  every index in plan.stranded { index < parts.runs.size }
+    and layout.names_each_once(tags, drop, plan.stranded.size)
+    and layout.are_in_order(tags, rest.size)
+    and @text == layout.filled(rest, tags, plan.stranded.map(index => parts.runs[index]))
 }
 
 // Whether this hides all that `before` did from the role, but for what that save strands.

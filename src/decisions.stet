@@ -180,14 +180,21 @@ fn decide_for(edit state: State, user_id: Str, id: Str, decision: Decision, now:
       and removes == (decision.verdict is :remove)
   }
 
+  claim before Circular.place(stored, _, _, _, _) {
+    stored.revision(:custodian) == decision.revision
+  }
+
   claim if succeeds and decision.verdict is not :reject {
     state.circulars.row(opened.save.circular) is some(after)
       and opened.wanted(old state) returns merged
       and after.copy_for(opened.role) == merged
       and if decision.verdict is :remove {
         after.lacks_just_stranded(opened.circular, opened.role, merged)
+      } else if decision.verdict is :place {
+        parse_layout(decision.layout, opened.circular.teams) returns sent
+          and after.has_placed(opened.circular, opened.role, merged, sent, decision.drop else [])
       } else {
-        decision.verdict is :place or after.hides_the_same(opened.circular, opened.role)
+        after.hides_the_same(opened.circular, opened.role)
       }
   }
 

@@ -44,6 +44,13 @@ pub fn Suggestion.new(before: Split, role: Role, plan: Plan) -> Suggestion {
   Suggestion { tags, origins }
 }
 
+pub fn Suggestion.tags_without(self, drop: [Int]) -> List<Tag> {
+  claim result == @tags.filter(tag => not drop.has(tag.number))
+
+  dropped = Set.of(drop)
+  @tags.filter(tag => not dropped.has(tag.number))
+}
+
 // The line of the full text on which each hidden run begins.
 fn first_lines(parts: Split, role: Role) -> List<Int> {
   var lines = List<Int>(), line = 1
