@@ -57,6 +57,8 @@ pub fn fill(text: [Letter], tags: [Tag], passages: [List<Letter>]) -> List<Lette
   var out = List<Letter>(), done: Size = 0
   for i, tag in tags {
     invariant done <= text.size and are_in_order(tags[..i], done)
+
+    // What is written so far is the start of the answer, wherever the next tag turns out to be.
     invariant every end in done..=text.size {
       out + text[done..end] == filled(text[..end], tags[..i], passages)
     }
@@ -96,6 +98,5 @@ proof fn filling_shows_nothing(
   if tags.last() is some(last) and last.at <= text.size and 1 <= last.number <= passages.size {
     filling_shows_nothing(text[..last.at], tags[..tags.size - 1], passages, reader)
     prove passages[last.number - 1].filter(letter => reader.sees(letter)) == []
-    prove text == text[..last.at] + text[last.at..]
   }
 }
