@@ -7,7 +7,8 @@
   that is renumbered, but not one that gains or loses its number along with that space.
 
 ## What must always hold
-1. Saving my copy never alters, removes or reorders a character that is hidden from me.
+1. Saving my copy never alters, removes or reorders a character that is hidden from me. Only a
+   custodian's decision removes or moves one that it strands.
 2. No reply shows me wording that is hidden from me, not even a conflict report or the change feed.
 3. An edit confined to passages that are hidden from me leaves my text and my revision number
    exactly as they were.

@@ -29,9 +29,11 @@ api $pat PUT /circulars/$id '{"revision":1,"role":"press",
 api $admin GET /circulars/$id    # Pay rises by ⟦finance|3%⟧ from May.
 
 held=$(api $pat PUT /circulars/$id '{"revision":2,"role":"press",
-  "text":"Leave is unchanged.\n"}' | field id)
-api $admin GET /held/$held/review
-api $admin POST /held/$held/decision '{"verdict":"remove","revision":2}'
+  "text":"Leave is unchanged.\nFrom May, the rise is .\n"}' | field id)
+api $admin GET /held/$held/review    # Its layout has ⟦1⟧ for the stranded 3%.
+api $admin POST /held/$held/decision '{"verdict":"place","revision":2,
+  "layout":"Leave is unchanged.\nFrom May, the rise is ⟦1⟧.\n"}'
+api $admin GET /circulars/$id    # From May, the rise is ⟦finance|3%⟧.
 api $pat GET "/circulars/$id/changes?after=1&role=press"
 ```
 
@@ -123,6 +125,34 @@ A sentence that is moved, and keeps fewer than half of its words, looks like one
 new one. So that merges with someone else's deleting or hiding it, in either order, and the edited
 sentence stays.
 
+**Placing what is stranded.** A review's `layout` is the full text that `remove` would give, with a tag
+for each entry of `stranded`: `⟦1⟧` for the first, and so on. `tags` has `{tag, line, followed}` for
+each, where `line` is where the passage begins in the custodian's present copy. If there's an obstacle,
+`layout` is null and `tags` is empty. The verdict `place` accepts the save, and takes two optional fields:
+- `layout` is the review's, with the tags moved anywhere, even into another passage. Each is replaced by
+  its entry, which keeps its own readers. Without it, the review's is used, less the tags in `drop`.
+- `drop` lists the numbers of the entries to remove.
+
+Each number has to appear just once, as a tag or in `drop`, and the rest of the layout has to have the
+same characters and readers as the review's. Otherwise you get 400 `bad_layout`, which names a tag or a
+line, and the save still waits. A valid layout is never held again.
+
+**A tag follows its line** in the author's copy, to the same place in that line, and `followed` is then
+true. The line break and any paragraph number are left out. What's left has to have a letter or digit,
+and just one line may read so, both now and once the save is accepted. Every other tag is where `keep`
+would put its passage, and passages that come to one place keep their old order.
+
+That's only a suggestion, so read the layout before you place it.
+- A tag doesn't follow a line that is reworded at all, even by a space or its marks, or one that reads
+  like another, such as "Clerk:" under two headings. Nor does it follow if its passage is a hidden line,
+  an otherwise empty numbered paragraph, or before or inside a paragraph's number.
+- A tag that hasn't followed may be against the wrong words, or run into another figure. `place` still
+  puts it there unless you move it or drop it.
+- One that has followed can be wrong too. Its row may now be under another heading, or be a new row that
+  reads as a deleted one did. A hidden paragraph that ends in its own line break goes with the line below.
+- An entry is all that is hidden from the author at one place, and can't be split. Passages that aren't
+  stranded have no tag, and can't be moved here. To change those, save the circular afterward.
+
 | Route | Who | What it does |
 |-|-|-|
 | `POST /login`, `/logout`, `/password` | anyone with an account | `{name, password}` gives a `token`. `/password` takes `{old_password, new_password}` |
@@ -135,11 +165,12 @@ sentence stays.
 | `PUT /circulars/:id` | staff | Saves `{revision, role, text}`. 200 has your new copy, 202 the held save's `id`, and 409 `conflict` the lines that clash and your current copy |
 | `GET /circulars/:id/changes?after=N&role=R` | staff | The next 200 `entries` of your role's feed, and a `patch` from revision N to the latest. Its `{at, remove, insert}` count UTF-8 bytes of revision N |
 | `GET /held`, `/held/:id` | its author, custodian | The saves that wait, paged like circulars, or one save's status |
-| `GET /held/:id/review` | custodian | Why it's held, what is stranded, and the text that it would give |
-| `POST /held/:id/decision` | custodian | `{verdict, revision}`, with the review's revision. `keep` and `remove` accept the save, and keep or remove what is stranded. `reject` drops it |
+| `GET /held/:id/review` | custodian | Why it's held, what is stranded, the text that it would give, and a `layout` with its `tags` |
+| `POST /held/:id/decision` | custodian | `{verdict, revision}`, with the review's revision. `keep` and `remove` accept the save, and keep or remove what is stranded. `place` accepts it with an optional `layout` and `drop`. `reject` drops it |
 
 A circular has at most 16 teams, a save can't grow its copy past 200,000 bytes, and an editor may have
-20 saves waiting. You can save from, or get a patch from, any of your role's last 1,000 revisions.
+20 saves waiting. You can save from, or get a patch from, any of your role's last 1,000 revisions. A
+layout is limited only by the request's size, which is 32 MB, as for a save.
 
 There is no storage quota, and no limit on a whole circular, since that would tell an editor how much
 is hidden. Those revisions are kept in memory, and once it's full nobody can save. The worst case for a
@@ -161,7 +192,12 @@ server library to know who is calling and to store the rows. `stet prove --list-
 - A custodian's `keep` leaves all the hidden characters too. `remove` takes out just the runs that
   the review lists as stranded, and puts the rest where `keep` would. Either is refused unless it
   names the circular's current revision.
-- A hidden character keeps its order with every character that the edits keep.
+- `place` gives what `remove` would, with each stranded passage that isn't in `drop` put at its tag,
+  whole, just once and with its own readers. It too has to name the current revision. The check of a
+  layout fails just if its text or its numbers are wrong, and no circular changes then. That the route
+  refuses a valid layout for no other reason than `keep` would is only tested.
+- A hidden character keeps its order with every character that the edits keep, unless a custodian
+  places it.
 - A save that isn't held leaves each hidden line on a line with no text that the editor sees, and
   nothing that was hidden on another line. That it's the right line, and that the saves described above
   aren't held, is only tested.
@@ -173,6 +209,8 @@ server library to know who is calling and to store the rows. `stet prove --list-
 - A download is made from just the characters that the caller's role may read. The text in a save's
   reply or a conflict report is that same copy, and a feed's patch quotes only that copy.
 - A role's revision number moves just when its copy changes, by one for a save or a decision.
+- A team that can read none of the stranded passages gets the text and revision that `remove` would give
+  it, wherever they're placed and whichever are dropped. That its feed is the same is only tested.
 - A change to what is hidden from you makes no difference to your next download, feed, list of held
   saves, held save's status or request for a review, even if it's refused.
 - Nor to the reply to your next save, so it never causes a conflict. The one exception is whether the
@@ -207,8 +245,10 @@ It's proved that no save gets past these checks.
   are merged in both orders.
 - The other reasons for holding a save or for a conflict, such as releasing a passage, or moving and
   editing a sentence that the other side has deleted or hidden, and that a harmless save gets neither.
+- The review's `layout` and `tags`: that it shows the text that `remove` would give, which tags follow their
+  lines, and that `place` takes its suggestions. They're compared with a plain model on drawn saves.
 - Where sentences end and what is inside one, and judging a longer copy in blocks.
-- Reading and writing the marks, rebuilding an earlier revision, and that a feed's patch gives the
+- Reading and writing the marks and tags, rebuilding an earlier revision, and that a feed's patch gives the
   latest text. The server is compared with a plain model, as four roles save from copies of any age.
 - That whole sequences of replies, from every route, have no trace of a hidden edit. The server runs
   with and without one, and what outsiders get is compared. Response times aren't.
