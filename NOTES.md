@@ -1,10 +1,13 @@
 # Notes
 
 ## Open questions
-- **Do two lines read alike if only their marks differ?** The ticket doesn't say. Here they don't, as for
-  own words. So a tag doesn't follow a line that the same save hides or releases part of.
-- **Is the space after a paragraph's number part of that number?** Here it isn't. So a tag follows a line
-  that is renumbered, but not one that gains or loses its number along with that space.
+- **May a note show an editor a passage that is hidden from them?** The ticket has custodians paste in
+  lines of the review, and gives the note to the save's author. Those lines can have hidden passages, so
+  that clashes with rule 2. Here the rule wins: the note is kept whole, and each reader gets it without
+  what their present role can't read.
+- **Should a note lose wording that is hidden after the decision, or that it quotes from the author's own
+  save?** Here it doesn't. To an outsider hiding looks like deleting, so a note would also have to lose
+  every line that has been deleted, such as the one that the decision was about.
 
 ## What must always hold
 1. Saving my copy never alters, removes or reorders a character that is hidden from me. Only a
@@ -40,13 +43,16 @@
     readers, or drops one that the custodian didn't name. Everything else is as `remove` would leave it.
 15. A team that can read none of the stranded passages gets the same text, revision and feed wherever
     they're placed, and whichever are dropped.
+16. A decision and its note are kept together or not at all, even across a crash. A note is never added
+    or replaced later.
+17. A decision does just the same to the circular, its revisions and its feeds with a note as without one.
 
 ## Other rules
 - To an outsider, hiding public text looks like deleting it, and counts as a revision of their copy.
-- No reply quotes an earlier revision, since its wording may have been hidden since. So feed entries
-  have sizes and no text, and a save that is repeated under an idempotency key gets 409
-  `already_done`. A role can still test guesses at wording that it once could read, by saving from
-  that revision.
+- No reply quotes an earlier revision, except in a custodian's note, since its wording may have been
+  hidden since. So feed entries have sizes and no text, and a save that is repeated under an idempotency
+  key gets 409 `already_done`. A role can still test guesses at wording that it once could read, by
+  saving from that revision.
 - A team can hide public text or write a new passage, but has to be among the passage's readers.
 - Marks come back tidied: readers in the circular's order, neighbors joined, and empty passages dropped.
 - Text that is typed exactly where something is hidden goes before it, unless it begins with a line
@@ -83,10 +89,16 @@
 - A space that is added at either end of a row changes it. After a line's only sentence and its full
   stop, added text is inside that sentence unless it ends in a full stop too.
 - Sending a held copy again gives the same held save. Its author is told only whether it was accepted
-  or rejected, and by whom.
+  or rejected, by whom, and what they may read of any note.
+- A note that is all hidden from its reader is `""`. An author who has moved to a team that the circular
+  isn't shared with gets the note without any of its passages.
 - A held save is merged with later saves when it's decided. It can only be rejected if they conflict,
   or if its author has left the team. Accepting it isn't subject to the size limit, and the feeds
   credit it to its author.
+- Lines don't read alike if their marks differ, so a tag doesn't follow a line that the same save hides or
+  releases part of.
+- The space after a paragraph's number isn't part of it. So a tag follows a line that is renumbered, but
+  not one that gains or loses its number along with that space.
 - A tag is written just as the review has it, so `⟦01⟧` isn't one. It may go in a passage's wording, but
   not in its list of readers. `⟦1|…⟧` is still a passage for a team named 1.
 - A `layout` or `drop` that is null counts as left out. An empty `drop` doesn't.
