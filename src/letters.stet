@@ -29,6 +29,14 @@ pub fn Readers.include_any(self, teams: Teams) -> Bool {
   }
 }
 
+pub fn in_both(one: Readers, other: Readers) -> Readers {
+  match (one, other) {
+    (:everyone, _) => other
+    (_, :everyone) => one
+    (:only(first), :only(second)) => :only(first & second)
+  }
+}
+
 pub fn Role.sees(self, letter: Letter) -> Bool {
   // A passage is hidden from just the teams that it doesn't list.
   claim result == match (self, letter.readers) {

@@ -4,7 +4,7 @@
 // The marks travel with the wording, so the service never has to guess whether something that was
 // typed or moved is confidential. They're rare characters, so nothing else needs escaping.
 import ./layout { Layout, Tag }
-import ./letters { Letter, Readers, Seat, Teams, team_at }
+import ./letters { Letter, Readers, Seat, Teams, in_both, team_at }
 import ./roles { RoleName }
 
 const opening = '⟦'
@@ -138,6 +138,44 @@ fn tag_number(source: Str) -> (Int, Str)? {
   following = try source[end..].strip_prefix("{closing}")
   number = try source[..end].to_int()
   if source[..end] == "{number}" { (number, following) } else { none }
+}
+
+// Returns every character of a text that may quote a review, marks and all. A passage's marks have
+// the same readers as its wording. A quotation can begin or end inside a passage, so broken marks
+// aren't refused, and hide all that they might enclose.
+pub fn parse_quoted(source: Str, teams: [RoleName]) -> List<Letter> {
+  var text = List<Letter>(), rest = source
+  var open = List<Readers>(), closed_at: Size = 0
+  for char in source.chars {
+    rest = rest[char.utf8_size()..]
+    if char == opening {
+      open.push(in_both(open.last() else :everyone, quoted_readers(rest, teams)))
+    }
+
+    text.push(Letter { char, readers: open.last() else :everyone })
+    if char != closing { continue }
+    match open.pop() {
+      some(:everyone) => continue
+      some(:only(_)) => {}
+      none => for edit letter in text[closed_at..] { letter.readers = custodians_only }
+    }
+
+    closed_at = text.size
+  }
+
+  text
+}
+
+const custodians_only = Readers.only(0)
+
+// Who may read what an opening mark encloses, given all that follows the mark. A tag is public.
+fn quoted_readers(following: Str, teams: [RoleName]) -> Readers {
+  if tag_number(following) is not none { return :everyone }
+  (names, wording) = following.cut('|')
+
+  // With no list of readers and no closing mark, this is just a bracket.
+  if wording is none and not following.contains("{closing}") { return :everyone }
+  :only(teams_named(names, teams) else return custodians_only)
 }
 
 // For a text that the service wrote or has already read. A circular never loses a team.

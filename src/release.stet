@@ -2,7 +2,7 @@
 // accident. It can't stop someone who may read a secret from typing it out in public.
 import diff
 import ./align { Edit }
-import ./letters { Letter, Readers }
+import ./letters { Letter, Readers, in_both }
 import ./prose { Span }
 import ./weave
 
@@ -97,12 +97,4 @@ fn is_wider(piece: [Letter], readers: [Readers]) -> Bool {
   }
 
   false
-}
-
-fn in_both(one: Readers, other: Readers) -> Readers {
-  match (one, other) {
-    (:everyone, _) => other
-    (_, :everyone) => one
-    (:only(first), :only(second)) => :only(first & second)
-  }
 }

@@ -1,0 +1,44 @@
+import ./samples { Piece, finance, hr, press, shown, spelled, teams }
+
+fn note(written: Str) -> Note { Note(written, teams) }
+
+test "a note's passage is only for its readers, who get it as it was written" {
+  pasted = note("Up ⟦hr, finance|3%⟧ in ⟦finance|May⟧.⟦custodian| Or not.⟧")
+  expect pasted.text_for(finance) == "Up ⟦hr, finance|3%⟧ in ⟦finance|May⟧."
+  expect pasted.text_for(hr) == "Up ⟦hr, finance|3%⟧ in ."
+  expect pasted.text_for(press) == "Up  in ." and pasted.text_for(none) == "Up  in ."
+}
+
+test "a tag or a lone opening bracket hides nothing" {
+  written = each("I moved ⟦1⟧ | and ⟦12⟧.", "Don't type ⟦ here.", "[[finance|3%]]", " \r\n\t")
+  expect note(written).text_for(press) == written and note(written).text_for(none) == written
+}
+
+test "broken marks hide all that they might enclose" {
+  (written, for_hr, for_press) = each(
+    ("See ⟦hr|Leeds\ncloses", "See ⟦hr|Leeds\ncloses", "See "),
+    ("Leeds\ncloses⟧ in May", " in May", " in May"),
+    ("hr|Leeds ⟦1⟧ closes⟧ in May", " in May", " in May"),
+    ("Up ⟦hr|3%⟧ Leeds⟧ in May", "Up ⟦hr|3%⟧ in May", "Up  in May"),
+    ("See ⟦hr|a⟦press|b⟧c⟦1⟧d⟧.", "See ⟦hr|ac⟦1⟧d⟧.", "See ."),
+    ("Up ⟦legal|3%⟧.", "Up .", "Up ."),
+    ("Up ⟦hr 3%⟧.", "Up .", "Up ."),
+    ("Up ⟦3%⟧ or ⟦hr|4%⟧.", "Up  or ⟦hr|4%⟧.", "Up  or ."),
+  )
+
+  expect note(written).text_for(hr) == for_hr and note(written).text_for(press) == for_press
+  expect note(written).text_for(:custodian) == written
+}
+
+test "a whole circular that is pasted reads as each role's own copy" (pieces: List<Piece>) {
+  pasted = note(shown(spelled(pieces)))
+  for role in [Role.custodian, finance, hr, press] {
+    expect samples.parsed(pasted.text_for(role)) == visible(spelled(pieces), role)
+  }
+}
+
+test "a custodian reads any jumble of marks as it was written" (choices: List<u8>) {
+  scraps = ["⟦", "⟧", "|", "hr", "1", "£", "\n"]
+  written = choices.map(choice => scraps[Int(choice) % scraps.size]).join("")
+  expect note(written).text_for(:custodian) == written
+}
