@@ -11,6 +11,6 @@ limits src/main.stet
   // Other routes get a circular's text only from a Visit, which is in the caller's own role.
   only src/access, src/history, src/saving may use src/circular.Circular.text_for
   only src/access, src/decisions may use src/circular.Circular.copy_for
-  only src/access may use src/history.History.text_at
+  only src/access may use src/history.History.text_at, src/notes.Note.text_for
   only src/decisions may use src/circular.Circular.preview, src/circular.Circular.accept
   only src/decisions may use src/circular.Circular.place

@@ -79,3 +79,10 @@ pub fn held_save(state: State, user_id: Str, id: Str) -> HeldSave {
   if not is_custodian and save.author_id != user_id { fail error.not_found() }
   save
 }
+
+// A note is read in the caller's present role, which may not be the one that they saved in.
+pub fn note_on(state: State, user_id: Str, save: HeldSave) -> Text? {
+  note = try save.note
+  circular = state.circulars.get(save.circular) else panic("a held save's circular is gone")
+  note.text_for(circular.role_named(employee(state, user_id).role))
+}

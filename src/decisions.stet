@@ -10,6 +10,7 @@ import ./layout { Fault, Layout }
 import ./letters { Letter, Role }
 import ./markup
 import ./merge { Merge }
+import ./notes { Note, NoteText }
 import ./planning { Concern }
 import ./requests
 import ./roles { RoleName }
@@ -145,6 +146,7 @@ data Decision is Json {
   revision: Revision,
   layout: Text? = none,
   drop: List<Int>? = none,
+  note: NoteText? = none,
 }
 
 fn decide(caller: SignedIn<Text>, request: Request, id: Str, decision: Decision) -> Response {
@@ -200,8 +202,9 @@ fn decide_for(edit state: State, user_id: Str, id: Str, decision: Decision, now:
 
   custodian = access.custodian(state, user_id)
   case = open_case(state, id)
+  note = decision.note.map(written => Note(written, case.circular.teams))
   if decision.verdict is :reject {
-    state.held.put(id, HeldSave { ..case.save, status: :rejected(custodian.name) })
+    state.held.put(id, HeldSave { ..case.save, status: :rejected(custodian.name), note })
     return
   }
 
@@ -229,7 +232,7 @@ fn decide_for(edit state: State, user_id: Str, id: Str, decision: Decision, now:
   }
 
   state.put_circular(case.save.circular, circular, case.save.author, now)
-  state.held.put(id, HeldSave { ..case.save, status: :accepted(custodian.name) })
+  state.held.put(id, HeldSave { ..case.save, status: :accepted(custodian.name), note })
 }
 
 fn parse_layout(source: Text?, teams: [RoleName]) -> Layout? {

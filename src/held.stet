@@ -1,5 +1,6 @@
 // Saves that wait for a custodian.
 import server/store
+import ./notes { Note }
 import ./roles { RoleName }
 
 // Both are copies for the editor's role: the one that was current, and the one that they want.
@@ -17,6 +18,7 @@ pub data HeldSave {
   role: RoleName,
   held_at: Moment,
   status: Status,
+  note: Note? = none,  // It comes with the decision.
 }
 
 // Whether both wait to make the same change to the same copy, whichever revision they came from.

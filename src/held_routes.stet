@@ -12,7 +12,7 @@ pub fn add_routes(edit router: http.Router<Text>) {
   router.read("GET /held/:id", show)
 }
 
-// An editor gets this too, so it has no wording, and doesn't say why the save was held.
+// An editor gets this too, so it has none of the save's wording, and doesn't say why it was held.
 pub data HeldReply is Json {
   id: Text,
   circular: Text,
@@ -21,6 +21,7 @@ pub data HeldReply is Json {
   held_at: Moment,
   status: Text,
   decided_by: Text?,
+  note: Text? = none,
 }
 
 fn reply_for(id: Str, save: HeldSave) -> HeldReply {
@@ -81,9 +82,10 @@ fn show(caller: SignedIn<Text>, request: Request, id: Str) -> HeldReply {
 pub fn status_for(state: State, user_id: Str, id: Str) -> HeldReply {
   claim if succeeds {
     state.held.row(id) is some(save)
-      and result == reply_for(id, save)
+      and result == HeldReply { ..reply_for(id, save), note: access.note_on(state, user_id, save) }
       and (save.author_id == user_id or state.staff.row(user_id)?.role == roles.custodian)
   }
 
-  reply_for(id, access.held_save(state, user_id, id))
+  found = access.held_save(state, user_id, id)
+  HeldReply { ..reply_for(id, found), note: access.note_on(state, user_id, found) }
 }

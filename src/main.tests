@@ -1207,6 +1207,134 @@ test "with nothing stranded, placing is the same as keeping" with scenarios {
   })
 }
 
+const rise = "Pay rises by ⟦finance|3%⟧ from April.\nLeave is unchanged.\n"
+const just_leave = "Leave is unchanged.\n"
+
+fn Office.decide_with_note(self, held: Str, verdict: Str, note: Str) -> Reply {
+  body = json.object().put("verdict", verdict).put("revision", 1).put("note", note)
+  @custodian.post("{held}/decision", body.finish())
+}
+
+// Returns a held save's status and note. A note that is null fails the test.
+fn status_of(client: TestClient, held: Str) -> (Text, Text?) {
+  reply = client.get(held)
+  if not reply.body.contains(`"note":`) { return (reply.text_at("status"), none) }
+  (reply.text_at("status"), reply.text_at("note"))
+}
+
+test "a note is for the save's author and the custodians, and outlasts a crash" with scenarios {
+  with_server(() => {
+    (office, note) = (Office(rise), "Please keep the first sentence.")
+    held = office.hold(just_leave)
+    expect status_of(office.press, held) == ("held", none)
+    expect office.decide_with_note(held, "reject", note).status() == 204
+    if each(false, true) {
+      kill()
+      start([])
+    }
+
+    expect refusal(office.decide_with_note(held, "reject", "Or not.")) == (409, "already_decided")
+    for client in [office.press, office.custodian] {
+      expect status_of(client, held) == ("rejected", note)
+    }
+
+    for client in [office.hr, hire("pia", "press")] { expect client.get(held).status() == 404 }
+    expect office.revisions() == [1, 1, 1, 1]
+  })
+}
+
+test "each verdict that accepts a save takes a note, which no copy or feed shows" with scenarios {
+  (verdict, left) = each((`"remove"`, ""), (`"keep"`, "⟦finance|3%⟧"), (`"place","drop":[1]`, ""))
+
+  with_server(() => {
+    office = Office(rise)
+    held = office.hold(just_leave)
+    body = `{"revision":1,"note":"Agreed.\n  Ask first next time. ","verdict":` + verdict + "}"
+    expect office.custodian.post("{held}/decision", body).status() == 204
+    expect status_of(office.press, held) == ("accepted", "Agreed.\n  Ask first next time. ")
+    for client in [office.custodian, office.finance, office.hr, office.press] {
+      seen = if client.name is "cora" | "fay" { left } else { "" }
+      expect office.copy_of(client) == (2, seen + just_leave)
+      for after in 0..=1 {
+        feed = office.feed(client, after)
+        expect feed.status() == 200 and not feed.contains("Agreed")
+      }
+    }
+  })
+}
+
+test "a note is text of 1 to 2,000 characters" with scenarios {
+  note = each("£".repeat(2000), " ")
+  with_server(() => {
+    office = Office(rise)
+    held = office.hold(just_leave)
+    for bad in [`""`, "7", `["a"]`, json.quote("£".repeat(2001))] {
+      body = `{"verdict":"reject","revision":1,"note":` + bad + "}"
+      expect refusal(office.custodian.post("{held}/decision", body)) == (400, "bad_request")
+      expect status_of(office.press, held) == ("held", none)
+    }
+
+    expect office.decide_with_note(held, "reject", note).status() == 204
+    expect status_of(office.press, held) == ("rejected", note)
+  })
+}
+
+test "a null note counts as left out, and none can be added later" with scenarios {
+  with_server(() => {
+    office = Office(rise)
+    held = office.hold(just_leave)
+    body = `{"verdict":"reject","revision":1,"note":null}`
+    expect office.custodian.post("{held}/decision", body).status() == 204
+    expect status_of(office.press, held) == ("rejected", none)
+    expect refusal(office.decide_with_note(held, "reject", "Too late.")) == (409, "already_decided")
+    expect status_of(office.press, held) == ("rejected", none)
+  })
+}
+
+test "a refused decision's note isn't kept" with scenarios {
+  with_server(() => {
+    office = Office(rise)
+    held = office.hold(just_leave)
+    expect office.replace(office.finance, "3%", "4%").status() == 200
+    expect refusal(office.decide_with_note(held, "remove", "First.")) == (409, "stale_review")
+    body = `{"verdict":"place","revision":2,"layout":"Leave is unchanged.\n","note":"Second."}`
+    expect refusal(office.custodian.post("{held}/decision", body)) == (400, "bad_layout")
+    expect status_of(office.press, held) == ("held", none)
+    expect office.decide(held.trim_prefix("/held/"), "remove").status() == 204
+    expect status_of(office.press, held) == ("accepted", none)
+  })
+}
+
+test "a save that is sent again doesn't get the rejected one's note" with scenarios {
+  with_server(() => {
+    office = Office(rise)
+    held = office.hold(just_leave)
+    body = `{"verdict":"reject","revision":1,"note":"Mine."}`
+    expect office.press.post("{held}/decision", body).status() == 403
+    expect office.decide_with_note(held, "reject", "Not yet.").status() == 204
+    again = office.hold(just_leave)
+    expect again != held and status_of(office.press, again) == ("held", none)
+    expect status_of(office.press, held) == ("rejected", "Not yet.")
+  })
+}
+
+test "a pasted passage shows only while the author's present role may read it" with scenarios {
+  with_server(() => {
+    (office, note) = (Office(rise), "Keep: Pay rises by ⟦finance|3%⟧ from ⟦press|April⟧.")
+    held = office.hold(just_leave)
+    expect office.decide_with_note(held, each("reject", "remove"), note).status() == 204
+    for (role, seen) in [
+      ("press", "Keep: Pay rises by  from ⟦press|April⟧."),
+      ("finance", "Keep: Pay rises by ⟦finance|3%⟧ from ."),
+      ("custodian", note),
+      ("legal", "Keep: Pay rises by  from ."),
+    ] {
+      move("pat", role)
+      expect status_of(office.press, held).1 == seen
+    }
+  })
+}
+
 // two_worlds can't make these requests up by itself.
 fn try_forbidden_writes(office: Office, held_id: Str) {
   staff_id = try_log_in("fay", "fay password").text_at("id")
