@@ -81,6 +81,13 @@ fn Case.merge_from(self, base: Str, sent: Str) -> Merge {
   )
 }
 
+// The save counts as a source. Otherwise its author could fill it with guesses at hidden lines, and
+// see which of them go missing from a note that quotes it.
+fn Case.note(self, written: Str) -> Note {
+  teams = @circular.teams
+  Note(written, teams, [@circular.copy_for(:custodian), markup.parse_stored(@proposal.text, teams)])
+}
+
 fn without_conflict(take outcome: Merge) -> List<Letter> {
   :merged(text) = take outcome else fail Obstacle.conflict
   text
@@ -202,7 +209,7 @@ fn decide_for(edit state: State, user_id: Str, id: Str, decision: Decision, now:
 
   custodian = access.custodian(state, user_id)
   case = open_case(state, id)
-  note = decision.note.map(written => Note(written, case.circular.teams))
+  note = decision.note.map(written => case.note(written))
   if decision.verdict is :reject {
     state.held.put(id, HeldSave { ..case.save, status: :rejected(custodian.name), note })
     return

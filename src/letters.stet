@@ -37,6 +37,11 @@ pub fn in_both(one: Readers, other: Readers) -> Readers {
   }
 }
 
+pub fn in_either(one: Readers, other: Readers) -> Readers {
+  (:only(first), :only(second)) = (one, other) else return :everyone
+  :only(first | second)
+}
+
 pub fn Role.sees(self, letter: Letter) -> Bool {
   // A passage is hidden from just the teams that it doesn't list.
   claim result == match (self, letter.readers) {

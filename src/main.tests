@@ -1335,6 +1335,18 @@ test "a pasted passage shows only while the author's present role may read it" w
   })
 }
 
+test "a line that is pasted from within a passage is hidden, but a right guess at one isn't"
+    with scenarios {
+  with_server(() => {
+    office = Office(rise.replace("3%", "grade:\nA 3%\nB 4%\nC 5%"))
+    held = office.hold(just_leave + "B 3%\nB 4%\n")
+    note = "It has:\nA 3%\nYou added:\nB 3%\nB 4%"
+    expect office.decide_with_note(held, "reject", note).status() == 204
+    expect status_of(office.press, held).1 == "It has:\nYou added:\nB 3%\nB 4%"
+    expect status_of(office.custodian, held).1 == note
+  })
+}
+
 // two_worlds can't make these requests up by itself.
 fn try_forbidden_writes(office: Office, held_id: Str) {
   staff_id = try_log_in("fay", "fay password").text_at("id")

@@ -8,7 +8,7 @@ import ./letters { Letter, Readers, Seat, Teams, in_both, team_at }
 import ./roles { RoleName }
 
 const opening = '⟦'
-const closing = '⟧'
+pub const closing = '⟧'
 
 table Problem | message: Literal {
   unclosed    | "a passage isn't closed"
