@@ -96,6 +96,19 @@ def most_sentences(admin, editors):
     assert merged["text"] == whole["text"].replace("Pay", "Fee").replace("May", "Jun")
 
 
+def most_lines_to_quote(admin, editors):
+    """A note's lines are looked up among the circular's, which are all different here."""
+    path = draft(admin, "It is ⟦custodian|1⟧ now.\nPay is due in May.\n")
+    for letter, team, editor in zip("abcdefghijklmnop", TEAMS, editors):
+        lines = "".join(f"{letter}{chr(0x3400 + n)}\n" for n in range(MAX_COPY // 5 - 30))
+        save(editor, path, 1, f"It is  now.\nPay is due in May.\n⟦{team}|{lines}⟧")
+    held = "/held/" + save(editor, path, 2, f"Pay is due in May.\n⟦{team}|{lines}⟧", 202)["id"]
+    note = lines[:999] + lines[:999].replace("p", "a") + "No"
+    decision = {"verdict": "place", "revision": 17, "note": note}
+    call(admin, "POST", held + "/decision", decision, 204, "look a note up among the most lines")
+    assert call(editor, "GET", held, label="read that note")["note"] == lines[:999] + "No"
+
+
 server = start()
 try:
     admin = log_in("admin")
@@ -106,5 +119,6 @@ try:
     largest_circular(admin, editors)
     longest_layouts(admin, editors)
     most_sentences(admin, editors)
+    most_lines_to_quote(admin, editors)
 finally:
     server.kill()

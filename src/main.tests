@@ -1417,6 +1417,27 @@ test "outsiders can't tell where stranded passages were placed, or which were dr
   })
 }
 
+test "outsiders can't tell what the passages in a note say" with scenarios {
+  set_time_limit(5m)
+  two_worlds.run(with_server, worlds => {
+    office = Office(rise)
+    held = office.hold(just_leave)
+    _ = worlds.secretly_either(
+      owner: office.custodian,
+      outsiders: [office.press, office.hr, anonymous()],
+      () => office.decide_with_note(held, "reject", rise),
+      () => office.decide_with_note(
+        held,
+        "reject",
+        rise.replace("finance|3%", "custodian|a tenth"),
+      ),
+    )
+
+    try_forbidden_writes(office, held.trim_prefix("/held/"))
+    worlds.also_get([held])
+  })
+}
+
 test "when placing races with a change to the figure, neither is lost or copied" with scenarios {
   with_server(() => {
     office = Office(pay_table)
@@ -1457,6 +1478,29 @@ test "whatever fails, an acknowledged save is kept, and a retry doesn't make it 
       == (3, grades.replace("£100", "£100 a week").replace("Leave", "Sick Leave"))
     expect office.custodian.get("{office.path}/changes").int_at("entries.size") == 3
     expect office.press.get("{office.path}/changes").int_at("entries.size") == 2
+  })
+}
+
+test "whatever fails as two decisions race, the one that is kept has its own note" with scenarios {
+  set_time_limit(5m)
+  with_server(() => {
+    office = Office(rise)
+    held = office.hold(just_leave)
+    sent = [("remove", "Yes."), ("reject", "No.")]
+    replies =
+      simulate(() => tasks.map_index(2, i => office.decide_with_note(held, sent[i].0, sent[i].1)))
+
+    (status, note) = status_of(office.press, held)
+    for i, reply in replies {
+      if reply.end is :status(204) { expect note == sent[i].1 }
+    }
+
+    stored = office.copy_of(office.custodian)
+    match status {
+      "accepted" => expect note == "Yes." and stored == (2, just_leave)
+      "rejected" => expect note == "No." and stored == (1, rise)
+      else => expect status == "held" and note is none and stored == (1, rise)
+    }
   })
 }
 

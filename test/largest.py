@@ -25,7 +25,11 @@ def longest_copy(admin, editors):
 
     held = "/held/" + save(editors[1], path, 3, prose(MAX_COPY), 202, "rewrite everything")["id"]
     review = call(admin, "GET", held + "/review", label="review that")
-    call(admin, "POST", held + "/decision", {"verdict": "keep", "revision": 3}, 204, "accept it")
+    note = "⟦team0|" + "𝄞" * 1991 + "⟧."
+    decision = {"verdict": "keep", "revision": 3, "note": note}
+    call(admin, "POST", held + "/decision", decision | {"note": "a" * ((32 << 20) - 100)}, 400, "refuse a 32 MB note")
+    call(admin, "POST", held + "/decision", decision, 204, "accept it, with the longest note")
+    assert [call(reader, "GET", held)["note"] for reader in [admin, editors[1]]] == [note, "."]
     assert call(admin, "GET", path)["text"] == review["text_if_kept"]
     return path
 
