@@ -82,6 +82,13 @@ pub fn held_save(state: State, user_id: Str, id: Str) -> HeldSave {
 
 // A note is read in the caller's present role, which may not be the one that they saved in.
 pub fn note_on(state: State, user_id: Str, save: HeldSave) -> Text? {
+  claim if succeeds {
+    match save.note {
+      some(kept) => result == kept.text_for(role_in(state, user_id, save.circular))
+      none => result is none
+    }
+  }
+
   note = try save.note
   circular = state.circulars.get(save.circular) else panic("a held save's circular is gone")
   note.text_for(circular.role_named(employee(state, user_id).role))

@@ -207,6 +207,14 @@ fn decide_for(edit state: State, user_id: Str, id: Str, decision: Decision, now:
       }
   }
 
+  // The note is stored in the same row as the verdict, and a refusal stores neither.
+  claim if fails { identical(state.held, (old state).held) }
+  claim if succeeds {
+    state.held.row(id) is some(decided)
+      and decided.status is not :waiting(_)
+      and decided.note == decision.note.map(written => opened.note(written))
+  }
+
   custodian = access.custodian(state, user_id)
   case = open_case(state, id)
   note = decision.note.map(written => case.note(written))
@@ -240,6 +248,35 @@ fn decide_for(edit state: State, user_id: Str, id: Str, decision: Decision, now:
 
   state.put_circular(case.save.circular, circular, case.save.author, now)
   state.held.put(id, HeldSave { ..case.save, status: :accepted(custodian.name), note })
+}
+
+// Makes a decision with its note and without. Nothing calls this code.
+pub fn note_alters_no_decision(
+  state: State,
+  user_id: Str,
+  id: Str,
+  decision: Decision,
+  now: Moment,
+) -> ProofOnly<Bool> fails nothing {
+  claim result
+
+  var noted = copy state, bare = copy state
+
+  // allow(lost-edit): The two are only compared.
+  is_made_noted = is_made(edit noted, user_id, id, decision, now)
+
+  // allow(lost-edit): The same goes for this.
+  is_made_bare = is_made(edit bare, user_id, id, Decision { ..decision, note: none }, now)
+  proof_only(
+    is_made_noted == is_made_bare
+      and identical(noted.circulars, bare.circulars)
+      and identical(noted.history, bare.history)
+  )
+}
+
+fn is_made(edit state: State, user_id: Str, id: Str, decision: Decision, now: Moment) -> Bool {
+  decide_for(edit state, user_id, id, decision, now) catch _ { return false }
+  true
 }
 
 fn parse_layout(source: Text?, teams: [RoleName]) -> Layout? {

@@ -144,6 +144,8 @@ fn tag_number(source: Str) -> (Int, Str)? {
 // the same readers as its wording. A quotation can begin or end inside a passage, so broken marks
 // aren't refused, and hide all that they might enclose.
 pub fn parse_quoted(source: Str, teams: [RoleName]) -> List<Letter> {
+  claim result.map(letter => letter.char) == source.char_list()
+
   var text = List<Letter>(), rest = source
   var open = List<Readers>(), closed_at: Size = 0
   for char in source.chars {

@@ -13,6 +13,8 @@ pub Note is store.Row
 // A line from within a longer passage is pasted without the mark that names its readers. So each
 // line, up to any closing mark, is also looked up in `sources`, the texts that the review shows.
 pub fn Note.new(written: Str, teams: [RoleName], sources: [List<Letter>]) -> Note {
+  claim result.text.map(letter => letter.char) == written.char_list()
+
   known = readers_by_wording(sources)
   var text = markup.parse_quoted(written, teams), start: Size = 0
   for line in written.split_inclusive('\n') {
@@ -51,6 +53,15 @@ pub fn Note.text_for(self, role: Role?) -> Text {
     some(reader) => visible(@text, reader)
     none => @text.filter(letter => letter.readers is :everyone)
   })
+}
+
+// What is hidden from a role makes no difference to what it gets, and nothing is kept from a
+// custodian.
+pub proof fn text_ignores_hidden(one: Note, other: Note, role: Role) {
+  require visible(one.text, role) == visible(other.text, role)
+
+  claim one.text_for(role) == other.text_for(role)
+  claim one.text_for(:custodian) == spelling(one.text)
 }
 
 fn spelling(text: [Letter]) -> Text { Text.from_chars(text.map(letter => letter.char)) }
