@@ -5,9 +5,11 @@
   lines of the review, and gives the note to the save's author. Those lines can have hidden passages, so
   that clashes with rule 2. Here the rule wins: the note is kept whole, and each reader gets it without
   what their present role can't read.
-- **Should a note lose wording that is hidden after the decision, or that it quotes from the author's own
-  save?** Here it doesn't. To an outsider hiding looks like deleting, so a note would also have to lose
+- **Should a note lose wording that is hidden only after the review, or that it quotes from the author's
+  own save?** Here it doesn't. To an outsider hiding looks like deleting, so a note would also have to lose
   every line that has been deleted, such as the one that the decision was about.
+- **Should a note with broken marks be refused?** The ticket lists no such refusal, so here it's taken, and
+  the author doesn't get what the marks might enclose. That can include the custodian's own words.
 
 ## What must always hold
 1. Saving my copy never alters, removes or reorders a character that is hidden from me. Only a

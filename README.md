@@ -32,7 +32,9 @@ held=$(api $pat PUT /circulars/$id '{"revision":2,"role":"press",
   "text":"Leave is unchanged.\nFrom May, the rise is .\n"}' | field id)
 api $admin GET /held/$held/review    # Its layout has ⟦1⟧ for the stranded 3%.
 api $admin POST /held/$held/decision '{"verdict":"place","revision":2,
-  "layout":"Leave is unchanged.\nFrom May, the rise is ⟦1⟧.\n"}'
+  "layout":"Leave is unchanged.\nFrom May, the rise is ⟦1⟧.\n",
+  "note":"Agreed. It now reads: From May, the rise is ⟦finance|3%⟧."}'
+api $pat GET /held/$held         # Its note is: Agreed. It now reads: From May, the rise is .
 api $admin GET /circulars/$id    # From May, the rise is ⟦finance|3%⟧.
 api $pat GET "/circulars/$id/changes?after=1&role=press"
 ```
@@ -153,6 +155,20 @@ That's only a suggestion, so read the layout before you place it.
 - An entry is all that is hidden from the author at one place, and can't be split. Passages that aren't
   stranded have no tag, and can't be moved here. To change those, save the circular afterward.
 
+**A note** may go with any verdict, as `note`. It's 1 to 2,000 characters, and keeps its spaces and line
+breaks. Once the save is decided, `GET /held/:id` has it, and it can't be added or replaced later.
+Custodians get it just as it was written. You can paste in lines of the review, since the save's author
+gets it without what is hidden from their present role:
+- A passage is left out, with its marks, unless they may read it. Tags such as `⟦1⟧` stay.
+- So is a line that reads just as a line of a hidden passage does, apart from the spaces around it, even
+  with no marks. It stays if they can read the same line elsewhere in the circular, or in their own save.
+- Broken marks hide all that they might enclose. A passage that isn't closed runs to the end of the note.
+  Only custodians get one whose readers aren't this circular's teams, or what comes before a `⟧` that
+  wasn't opened, back to the previous passage or the start of the note. So paste whole passages.
+
+Who may read each part is settled when you decide, and hiding the same wording later doesn't take it out
+of a note. Any other wording without marks is shown, even if you copied it from inside a passage.
+
 | Route | Who | What it does |
 |-|-|-|
 | `POST /login`, `/logout`, `/password` | anyone with an account | `{name, password}` gives a `token`. `/password` takes `{old_password, new_password}` |
@@ -164,9 +180,9 @@ That's only a suggestion, so read the layout before you place it.
 | `GET /circulars/:id` | staff | Your `text`, `revision` and `role` |
 | `PUT /circulars/:id` | staff | Saves `{revision, role, text}`. 200 has your new copy, 202 the held save's `id`, and 409 `conflict` the lines that clash and your current copy |
 | `GET /circulars/:id/changes?after=N&role=R` | staff | The next 200 `entries` of your role's feed, and a `patch` from revision N to the latest. Its `{at, remove, insert}` count UTF-8 bytes of revision N |
-| `GET /held`, `/held/:id` | its author, custodian | The saves that wait, paged like circulars, or one save's status |
+| `GET /held`, `/held/:id` | its author, custodian | The saves that wait, paged like circulars, or one save's status, with any `note` |
 | `GET /held/:id/review` | custodian | Why it's held, what is stranded, the text that it would give, and a `layout` with its `tags` |
-| `POST /held/:id/decision` | custodian | `{verdict, revision}`, with the review's revision. `keep` and `remove` accept the save, and keep or remove what is stranded. `place` accepts it with an optional `layout` and `drop`. `reject` drops it |
+| `POST /held/:id/decision` | custodian | `{verdict, revision}`, with the review's revision. `keep` and `remove` accept the save, and keep or remove what is stranded. `place` accepts it with an optional `layout` and `drop`. `reject` drops it. Each takes an optional `note` |
 
 A circular has at most 16 teams, a save can't grow its copy past 200,000 bytes, and an editor may have
 20 saves waiting. You can save from, or get a patch from, any of your role's last 1,000 revisions. A
@@ -217,7 +233,15 @@ server library to know who is calling and to store the rows. `stet prove --list-
   save is held. That depends on where something is hidden, and never on its wording, length or readers.
 - Those routes answer for the real caller, and send the reply that the proof is about.
 - The list of circulars has only ids, titles and your own revisions, and a held save's status has none
-  of its text. Only a custodian gets a review.
+  of its text, unless a note quotes it. Only a custodian gets a review.
+
+**Notes.**
+- A decision's note is stored with its verdict, exactly as written, and never changes. A refused decision
+  stores neither.
+- With a valid note or without, a decision is made or refused alike, and leaves the same circulars,
+  revisions and feeds.
+- A custodian gets all of a note, and what one of the circular's teams gets depends only on the characters
+  that it may read. Working out who may read each character is only tested, as is what other teams get.
 
 **Merging.** "Edits" here are those that the service works out from the two texts.
 - A save that gets 200 is stored as the caller's own copy, and is the merge of what they sent with
@@ -251,8 +275,11 @@ It's proved that no save gets past these checks.
 - Reading and writing the marks and tags, rebuilding an earlier revision, and that a feed's patch gives the
   latest text. The server is compared with a plain model, as four roles save from copies of any age.
 - That whole sequences of replies, from every route, have no trace of a hidden edit. The server runs
-  with and without one, and what outsiders get is compared. Response times aren't.
-- Which rows the two lists have, who may call the other routes, and that saves survive crashes and races.
+  with and without one, and what outsiders get is compared. Response times aren't. A note is an exception,
+  since it loses a line that reads as a hidden one does.
+- That whole lines of the circular show nothing hidden when they're pasted into a note, in any order.
+- Which rows the two lists have, who may call the other routes, and that saves, decisions and notes
+  survive crashes and races.
 
-Nothing can stop someone who knows a secret from typing it into the public text. Nor can the service
-tell if a client names its own role for a copy that was downloaded in another.
+Nothing can stop someone who knows a secret from typing it into the public text or a note. Nor can the
+service tell if a client names its own role for a copy that was downloaded in another.
