@@ -199,57 +199,61 @@ then hides from it.
 The proofs are about requests that finish, and say nothing of panics, time or memory. They trust the
 server library to know who is calling and to store the rows. `stet prove --list-claims` lists them.
 
+The service guesses an editor's **edits** by comparing two texts, and the proofs take that guess as given.
+So it isn't proved that a figure stays with the right words, or that a review lists the right passages as
+stranded. REVIEWS.md has cases where each goes wrong.
+
 ### Proved
 
 **Hidden text is kept.**
 - No route lets a team alter, remove or reorder a character that is hidden from it, or change its
   readers. Only the administrator gives out roles, and a held save is decided once, by a custodian.
   These three are also checked on every change.
-- A custodian's `keep` leaves all the hidden characters too. `remove` takes out just the runs that
+- A custodian's `keep` leaves all the hidden characters too. `remove` takes out just the passages that
   the review lists as stranded, and puts the rest where `keep` would. Either is refused unless it
   names the circular's current revision.
 - `place` gives what `remove` would, with each stranded passage that isn't in `drop` put at its tag,
-  whole, just once and with its own readers. It too has to name the current revision. The check of a
-  layout fails just if its text or its numbers are wrong, and no circular changes then. That the route
-  refuses a valid layout for no other reason than `keep` would is only tested.
-- A hidden character keeps its order with every character that the edits keep, unless a custodian
-  places it.
-- A save that isn't held leaves each hidden line on a line with no text that the editor sees, and
-  nothing that was hidden on another line. That it's the right line, and that the saves described above
-  aren't held, is only tested.
+  whole, just once and with its own readers. It too has to name the current revision.
+- A layout with the wrong text or numbers is refused, and changes nothing. That a valid one is accepted
+  whenever `keep` would be is only tested.
+- A hidden character never moves past a character that the edits keep, unless a custodian places it.
+- A save that isn't held never joins a hidden line to the editor's text, or to what is hidden on another
+  line. That it stays between the right paragraphs is only tested.
 - A save that is held, conflicts or is refused leaves every circular unchanged.
-- A copy is never saved or held unless it names the caller's present role. Nor does the feed start
-  from a revision without that.
+- A save has to name the caller's present role, and so does a request for the feed after a revision.
 
-**Hidden text isn't shown.**
+**Hidden text isn't shown.** None of this covers what a custodian quotes in a note.
 - A download is made from just the characters that the caller's role may read. The text in a save's
   reply or a conflict report is that same copy, and a feed's patch quotes only that copy.
 - A role's revision number moves just when its copy changes, by one for a save or a decision.
 - A team that can read none of the stranded passages gets the text and revision that `remove` would give
   it, wherever they're placed and whichever are dropped. That its feed is the same is only tested.
 - A change to what is hidden from you makes no difference to your next download, feed, list of held
-  saves, held save's status or request for a review, even if it's refused.
-- Nor to the reply to your next save, so it never causes a conflict. The one exception is whether the
-  save is held. That depends on where something is hidden, and never on its wording, length or readers.
-- Those routes answer for the real caller, and send the reply that the proof is about.
+  saves or held save's status, or to the error that you get in place of one of those or a review.
+- Nor does it alter the reply to your next save, so it never causes a conflict. The one exception is
+  whether the save is held. That depends on where something is hidden, and never on its wording, length
+  or readers.
+- Each of those replies is worked out for the person who asked, and is sent unaltered.
 - The list of circulars has only ids, titles and your own revisions, and a held save's status has none
-  of its text, unless a note quotes it. Only a custodian gets a review.
+  of its text. Only a custodian gets a review.
 
 **Notes.**
 - A decision's note is stored with its verdict, exactly as written, and never changes. A refused decision
   stores neither.
 - With a valid note or without, a decision is made or refused alike, and leaves the same circulars,
   revisions and feeds.
-- A custodian gets all of a note, and what one of the circular's teams gets depends only on the characters
-  that it may read. Working out who may read each character is only tested, as is what other teams get.
+- A custodian gets all of a note. An author in one of the circular's teams gets none of the parts that the
+  service recognized as hidden from them. Recognizing those parts is only tested, and it misses some lines
+  of a review (see REVIEWS.md). So it isn't proved that a note shows no hidden wording.
 
-**Merging.** "Edits" here are those that the service works out from the two texts.
+**Merging.**
 - A save that gets 200 is stored as the caller's own copy, and is the merge of what they sent with
   that copy as it was. An accepted held save is also merged with its author's copy as it is then.
-- If your copy is as the service rebuilds it for the revision that you name, there's no conflict.
-- Otherwise a merged text has every edit of both sides, whole, and no others. If both removed a
-  sentence, that very sentence isn't put somewhere else by just one of them. These hold whichever
-  save is the later one.
+- There's no conflict if nobody has changed your copy since the revision that you name. Rebuilding that
+  revision is only tested.
+- A merged text has every edit of both sides, whole, and no others.
+- If both sides' edits remove a sentence, and just one adds that very sentence somewhere else, they
+  don't merge, whichever is saved first.
 
 **Own words.**
 - A sentence's own words are found as described above, given where sentences and their numbers end.
@@ -261,14 +265,17 @@ server library to know who is calling and to store the rows. `stet prove --list-
 ### Checked on every save
 It's proved that no save gets past these checks.
 - The edits turn the one text into the other, and the editor ends up with exactly the merged copy.
-- An edit confined to what another role can't read leaves that role's text and revision alone.
+- An edit confined to what another role can't read leaves that role's text and revision alone, or else
+  the save is held. A custodian who then accepts it can change both.
 
 ### Only tested
 - That the edits are the ones that a person would say were made, so that figures stay with their
   labels. Tables, sections, numbered paragraphs and blank lines are drawn for this, and pairs of saves
   are merged in both orders.
-- The other reasons for holding a save or for a conflict, such as releasing a passage, or moving and
-  editing a sentence that the other side has deleted or hidden, and that a harmless save gets neither.
+- The other reasons for holding a save or for a conflict. They include releasing a passage, deleting a
+  hidden paragraph's number, two changes to one figure, and moving and editing a sentence that the other
+  side has deleted or hidden.
+- That a harmless save isn't held, and doesn't conflict.
 - The review's `layout` and `tags`: that it shows the text that `remove` would give, which tags follow their
   lines, and that `place` takes its suggestions. They're compared with a plain model on drawn saves.
 - Where sentences end and what is inside one, and judging a longer copy in blocks.
@@ -277,7 +284,9 @@ It's proved that no save gets past these checks.
 - That whole sequences of replies, from every route, have no trace of a hidden edit. The server runs
   with and without one, and what outsiders get is compared. Response times aren't. A note is an exception,
   since it loses a line that reads as a hidden one does.
-- That whole lines of the circular show nothing hidden when they're pasted into a note, in any order.
+- That whole lines of the circular, as it is when the save is decided, show nothing hidden when they're
+  pasted into a note.
+- What an author gets of a note after moving to a team outside the circular.
 - Which rows the two lists have, who may call the other routes, and that saves, decisions and notes
   survive crashes and races.
 
