@@ -1210,8 +1210,8 @@ test "with nothing stranded, placing is the same as keeping" with scenarios {
 const rise = "Pay rises by ⟦finance|3%⟧ from April.\nLeave is unchanged.\n"
 const just_leave = "Leave is unchanged.\n"
 
-fn Office.decide_with_note(self, held: Str, verdict: Str, note: Str) -> Reply {
-  body = json.object().put("verdict", verdict).put("revision", 1).put("note", note)
+fn Office.decide_with_note(self, held: Str, verdict: Str, note: Str, revision: Int = 1) -> Reply {
+  body = json.object().put("verdict", verdict).put("revision", revision).put("note", note)
   @custodian.post("{held}/decision", body.finish())
 }
 
@@ -1343,6 +1343,23 @@ test "a line that is pasted from within a passage is hidden, but a right guess a
     note = "It has:\nA 3%\nYou added:\nB 3%\nB 4%"
     expect office.decide_with_note(held, "reject", note).status() == 204
     expect status_of(office.press, held).1 == "It has:\nYou added:\nB 3%\nB 4%"
+    expect status_of(office.custodian, held).1 == note
+  })
+}
+
+test "a pasted line stays hidden if its passage is edited after the review" with scenarios {
+  (verdict, revision) = each(("reject", 1), ("remove", 2))
+  with_server(() => {
+    office = Office(rise + "⟦finance|Reserve:\nWe can go to 5.5%.\nTell nobody.⟧\n")
+    (held, note) = (office.hold(just_leave + "\n"), "See:\nWe can go to 5.5%.\nThanks")
+    expect office.replace(office.finance, "5.5%.", "5.5%, at a push.").status() == 200
+    if each(false, true) {
+      kill()
+      start([])
+    }
+
+    expect office.decide_with_note(held, verdict, note, revision).status() == 204
+    expect status_of(office.press, held).1 == "See:\nThanks"
     expect status_of(office.custodian, held).1 == note
   })
 }
