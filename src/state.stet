@@ -31,6 +31,8 @@ pub type State {
 
 pub State is store.Tables
 
+pub fn State.new() -> State { State {} }
+
 pub const database = saved_state.Database<State>.new()
 
 // The only way to store a circular, so that the feeds miss nothing.

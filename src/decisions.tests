@@ -1,0 +1,85 @@
+// These follow a save from the press office until it's decided, with no server.
+import ./held_routes
+import ./letters { Readers }
+import ./samples { parsed, shown, teams }
+import ./saving { EditedCopy, Outcome }
+import ./state { Employee }
+
+// Each person is named after their role. The circular's id is "c".
+fn office(text: Str) -> State {
+  var state = State()
+  for role in teams + [roles.custodian] { state.staff.put(role, Employee { name: role, role }) }
+  state.put_circular("c", Circular("Pay", teams, parsed(text)), "custodian", Moment.epoch())
+  state
+}
+
+// Downloads the role's copy, changes it and sends it back. If it's held, its id is "h".
+fn State.change(edit self, role: RoleName, changed: fn(Str) -> Text) -> Outcome {
+  visit = access.open(self, role, "c")
+  sent = EditedCopy { revision: visit.revision(), role, text: changed(visit.text()) }
+  saving.save_for(edit self, role, "c", sent, "h", Moment.epoch())
+}
+
+// Rejects the held save, and returns what its author gets of the note.
+fn State.reject(edit self, note: NoteText) -> Text? {
+  decision = Decision { verdict: :reject, revision: 1, note }
+  decide_for(edit self, "custodian", "h", decision, Moment.epoch())
+  expect held_routes.status_for(self, "custodian", "h").note == note
+  held_routes.status_for(self, "press", "h").note
+}
+
+const rise = "Pay rises by ⟦finance|3%⟧ from April.\n"
+const wordings: List<Text> = ["We can go to 5.5%.\n", "Leeds\n", "Tell nobody.\n", "York closes.\n"]
+
+table Showing | readers: Readers? {
+  nowhere     | none
+  public      | Readers.everyone
+  to_press    | Readers.only(5)
+  to_others   | Readers.only(1)
+}
+
+// Says where each of the wordings is shown.
+type Version = [Showing; 4]
+
+fn text_of(version: Version) -> Text {
+  var text = parsed(rise + "Leave is unchanged.\n")
+  for i, wording in wordings {
+    readers = version[i].readers else continue
+    text.extend(wording.char_list().map(char => Letter { char, readers }))
+  }
+
+  shown(text)
+}
+
+test "a note loses each line that was hidden while the save waited, unless its author can read it" (
+  earlier: Version,
+  when_held: Version,
+  later: List<Version>,
+) {
+  var state = office(text_of(earlier))
+  expect state.change("custodian", _ => text_of(when_held)) is :saved(_)
+  expect state.change("press", text => text.replace("Pay rises by  from April.\n", "")) is :held(_)
+  for version in later {
+    expect state.change("custodian", _ => text_of(version)) is :saved(_)
+  }
+
+  // The author's own save has what they could read when it was held.
+  var expected = ""
+  for i, wording in wordings {
+    states = ([when_held] + later).map(version => version[i])
+    is_readable = [states[0], states[states.size - 1]].any(it => it is :public | :to_press)
+    if is_readable or not states.has(:to_others) { expected += wording }
+  }
+
+  expect state.reject(wordings.join("")) == expected
+}
+
+test "a line stays out of a note however many revisions ago it was edited" {
+  var state = office(rise + "Leave is unchanged.\n⟦finance|Reserve:\nWe can go to 0.\n⟧")
+  expect state.change("press", _ => "Leave is unchanged.\n") is :held(_)
+  for n in 0..1_010 {
+    expect state.change("finance", text => text.replace("to {n}.", "to {n + 1}.")) is :saved(_)
+  }
+
+  expect state.reject("See:\nWe can go to 0.\nWe can go to 500.\nThanks") == "See:\nThanks"
+}
