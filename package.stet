@@ -13,4 +13,4 @@ limits src/main.stet
   only src/access, src/decisions may use src/circular.Circular.copy_for
   only src/access may use src/history.History.text_at, src/notes.Note.text_for
   only src/decisions may use src/circular.Circular.preview, src/circular.Circular.accept
-  only src/decisions may use src/circular.Circular.place
+  only src/decisions may use src/circular.Circular.place, src/history.History.each_former_passage

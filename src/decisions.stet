@@ -6,12 +6,14 @@ import server/verbs { Verbs }
 import ./access
 import ./circular { Circular, Revision }
 import ./held { HeldSave, Proposal }
+import ./history { History }
 import ./layout { Fault, Layout }
 import ./letters { Letter, Role }
 import ./markup
 import ./merge { Merge }
 import ./notes { Note, NoteText }
 import ./planning { Concern }
+import ./quoting { Quotes }
 import ./requests
 import ./roles { RoleName }
 import ./state { database, State }
@@ -83,9 +85,15 @@ fn Case.merge_from(self, base: Str, sent: Str) -> Merge {
 
 // The save counts as a source. Otherwise its author could fill it with guesses at hidden lines, and
 // see which of them go missing from a note that quotes it.
-fn Case.note(self, written: Str) -> Note {
+fn Case.note(self, history: History, written: Str) -> Note {
   teams = @circular.teams
-  Note(written, teams, [@circular.copy_for(:custodian), markup.parse_stored(@proposal.text, teams)])
+  var quotes = Quotes(written)
+
+  // The custodian may have pasted from any review since the save was held.
+  history.each_former_passage(@save.circular, @circular, @save.held_in, it => quotes.add_former(it))
+  quotes.add_present(@circular.copy_for(:custodian))
+  quotes.add_present(markup.parse_stored(@proposal.text, teams))
+  Note(quotes, teams)
 }
 
 fn without_conflict(take outcome: Merge) -> List<Letter> {
@@ -212,12 +220,12 @@ fn decide_for(edit state: State, user_id: Str, id: Str, decision: Decision, now:
   claim if succeeds {
     state.held.row(id) is some(decided)
       and decided.status is not :waiting(_)
-      and decided.note == decision.note.map(written => opened.note(written))
+      and decided.note == decision.note.map(written => opened.note((old state).history, written))
   }
 
   custodian = access.custodian(state, user_id)
   case = open_case(state, id)
-  note = decision.note.map(written => case.note(written))
+  note = decision.note.map(written => case.note(state.history, written))
   if decision.verdict is :reject {
     state.held.put(id, HeldSave { ..case.save, status: :rejected(custodian.name), note })
     return

@@ -6,7 +6,9 @@
 import server/store
 import ./circular { Circular, Revision }
 import ./letters { Role }
+import ./markup { Passage }
 import ./patch { Splice }
+import ./roles
 
 // How many revisions back a role's copy can be rebuilt.
 const kept_versions = 1_000
@@ -38,7 +40,8 @@ pub History is store.Tables
 
 pub fn History.new() -> History { History {} }
 
-// Adds an entry for each role that has a new revision. `before` is none for a new circular.
+// Adds an entry for each role that has a new revision. `before` is none for a new circular. The
+// custodians' versions are kept back to `waiting_since`, however long ago that is.
 pub fn History.record(
   edit self,
   id: Str,
@@ -46,6 +49,7 @@ pub fn History.record(
   after: Circular,
   author: Str,
   now: Moment,
+  waiting_since: Revision? = none,
 ) {
   // No other role's feed or earlier versions change.
   claim every key: (Text, Text, Int) {
@@ -67,7 +71,21 @@ pub fn History.record(
     })
 
     @undo.insert((id, name, revision), Undo(splices, text.size, previous))
-    @undo.remove((id, name, revision - kept_versions))
+    var oldest = revision - kept_versions
+    if role is :custodian and waiting_since is some(since) { oldest = min(oldest, since) }
+    @forget_before(id, name, oldest)
+  }
+}
+
+fn History.forget_before(edit self, id: Str, name: Str, oldest: Int) {
+  claim every key: (Text, Text, Int) {
+    if key.0 != id or key.1 != name { @agrees_with(old self, key) }
+  }
+
+  var revision = oldest
+  while @undo.has((id, name, revision)) {
+    @undo.remove((id, name, revision))
+    revision -= 1
   }
 }
 
@@ -120,6 +138,28 @@ pub fn History.text_at(self, id: Str, circular: Circular, role: Role, wanted: Re
   }
 
   text
+}
+
+// Calls `look` on each passage that has been changed or removed since the custodians' revision
+// `since`, as far back as versions are kept.
+pub fn History.each_former_passage(
+  self,
+  id: Str,
+  circular: Circular,
+  since: Revision,
+  look: fn(Passage),
+) {
+  var text = circular.text_for(:custodian)
+  for revision in reverse since..circular.revision(:custodian) {
+    undo = @undo.get((id, roles.custodian, revision + 1)) else return
+    earlier = patch.applied(text, undo.splices)
+    kept = Set.of(markup.passages(text))
+    for passage in markup.passages(earlier) {
+      if not kept.has(passage) { look(markup.parse_passage(passage, circular.teams)) }
+    }
+
+    text = earlier
+  }
 }
 
 // A role's text at the revision `wanted`, given its text at `latest`.

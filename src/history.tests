@@ -49,3 +49,24 @@ test "whichever lines change, undoing that takes little more than the copy or th
 
   expect undo_size(before, after) <= min(60 + before.size, 61 * lines.count(line => line.1))
 }
+
+test "the custodians' versions are kept while a save waits, and dropped afterward" {
+  var history = History {}, circular = Circular("Pay", teams, parsed("Up ⟦finance|1⟧ now"))
+  for revision in 2..=1_020 {
+    before = copy circular
+    expect circular.save(finance, parsed("Up ⟦finance|{revision}⟧ now"))
+    history.record(
+      "c",
+      before,
+      circular,
+      "ann",
+      Moment.epoch(),
+      if revision < 1_020 { 5 } else { none },
+    )
+    if revision == 1_019 {
+      expect history.undo.count_under(("c", "custodian")) == 1_019 - 5
+    }
+  }
+
+  for name in ["custodian", "finance"] { expect history.undo.count_under(("c", name)) == 1_000 }
+}

@@ -62,3 +62,5 @@ pub fn visible(text: [Letter], role: Role) -> List<Letter> {
 pub fn hidden(text: [Letter], role: Role) -> List<Letter> {
   text.filter(letter => not role.sees(letter))
 }
+
+pub fn spelling(text: [Letter]) -> Text { Text.from_chars(text.map(letter => letter.char)) }

@@ -185,6 +185,21 @@ pub fn parse_stored(source: Str, teams: [RoleName]) -> List<Letter> {
   parse(source, teams) catch _ { panic("a stored text is malformed") }
 }
 
+// Returns what is between each pair of marks in a text that the service wrote.
+pub fn passages(source: Str) -> List<Str> {
+  source.split_text("{opening}").list()[1..].map(rest => rest.cut_text("{closing}").0)
+}
+
+pub data Passage { readers: Readers, wording: Str }
+
+// Takes one that `passages` found.
+pub fn parse_passage(source: Str, teams: [RoleName]) -> Passage {
+  (names, rest) = source.cut('|')
+  (some(listed), some(wording)) =
+    (teams_named(names, teams), rest) else panic("a stored text is malformed")
+  Passage { readers: :only(listed), wording }
+}
+
 fn teams_named(names: Str, teams: [RoleName]) -> Teams? {
   var listed: Teams = 0
   for written in names.split(',') {

@@ -1,6 +1,10 @@
 import ./samples { Piece, finance, hr, parsed, press, shown, spelled, teams }
 
-fn note(written: Str) -> Note { Note(written, teams, []) }
+fn note(written: Str, circular: [Letter] = []) -> Note {
+  var quotes = Quotes(written)
+  quotes.add_present(circular)
+  Note(quotes, teams)
+}
 
 test "a note's passage is only for its readers, who get it as it was written" {
   pasted = note("Up ⟦hr, finance|3%⟧ in ⟦finance|May⟧.⟦custodian| Or not.⟧")
@@ -31,7 +35,7 @@ test "broken marks hide all that they might enclose" {
 }
 
 test "a whole circular that is pasted reads as each role's own copy" (pieces: List<Piece>) {
-  pasted = Note(shown(spelled(pieces)), teams, [spelled(pieces)])
+  pasted = note(shown(spelled(pieces)), spelled(pieces))
   for role in [Role.custodian, finance, hr, press] {
     expect parsed(pasted.text_for(role)) == visible(spelled(pieces), role)
   }
@@ -46,7 +50,7 @@ test "a custodian reads any jumble of marks as it was written" (choices: List<u8
 test "a line from within a passage keeps its readers, unless they may read it elsewhere" {
   source = parsed("⟦hr|These close:\nLeeds\nYork\n1\n\nHull⟧\nYork\n⟦finance|Hull⟧")
   written = "See ⟦1⟧:\n  Leeds\r\nYork\n\nHull\n⟦1⟧"
-  pasted = Note(written, teams, [source])
+  pasted = note(written, source)
   expect pasted.text_for(hr) == written
   expect pasted.text_for(finance) == "See ⟦1⟧:\nYork\n\nHull\n⟦1⟧"
   expect pasted.text_for(press) == "See ⟦1⟧:\nYork\n\n⟦1⟧"
@@ -54,7 +58,7 @@ test "a line from within a passage keeps its readers, unless they may read it el
 
 test "one passage's last line doesn't take the readers of another's first" {
   source = parsed("⟦press|Say\nnothing.⟧\n⟦hr|Leeds\ncloses.⟧")
-  expect Note("⟦press|Say\ncloses.⟧", teams, [source]).text_for(press) == "⟦press|Say\n⟧"
+  expect note("⟦press|Say\ncloses.⟧", source).text_for(press) == "⟦press|Say\n⟧"
 }
 
 test "whichever lines are pasted, in any order, none shows what is hidden" (
@@ -69,6 +73,6 @@ test "whichever lines are pasted, in any order, none shows what is hidden" (
 
   lines = shown(source).split('\n').list()
   written = choices.map(choice => lines[Int(choice) % lines.size]).join("\n")
-  pasted = Note(written, teams, [source])
+  pasted = note(written, source)
   expect not pasted.text_for(role).contains("#") and pasted.text_for(:custodian) == written
 }

@@ -107,6 +107,7 @@ pub fn save_for(
       author: visit.employee.name,
       role: visit.employee.role,
       held_at: now,
+      held_in: visit.circular.revision(:custodian),
       status: :waiting(proposal),
     }
 

@@ -37,7 +37,7 @@ pub const database = saved_state.Database<State>.new()
 
 // The only way to store a circular, so that the feeds miss nothing.
 pub fn State.put_circular(edit self, id: Str, take circular: Circular, author: Str, now: Moment) {
-  @history.record(id, @circulars.get(id), circular, author, now)
+  @history.record(id, @circulars.get(id), circular, author, now, held.waiting_since(@held, id))
   @circulars.put(id, circular)
 }
 
