@@ -1364,6 +1364,34 @@ test "a pasted line stays hidden if its passage is edited after the review" with
   })
 }
 
+const two_passages = """
+  Pay is due in May.
+  ⟦hr|Redundancies:
+  40 posts go in Leeds.⟧
+  Leave is unchanged.
+  ⟦hr|The depot closes in June.
+  Tell nobody.⟧
+  End.
+
+  """
+
+test "a hidden line is left out if it's run into another, or pasted after a mark" with scenarios {
+  (note, seen) = each(
+    ("40 posts go in Leeds.The depot closes in June.", ""),
+    (
+      "Ask first.\n> Pay is due in May.\n> 40 posts go in Leeds.",
+      "Ask first.\n> Pay is due in May.\n> ",
+    ),
+  )
+
+  with_server(() => {
+    office = Office(two_passages)
+    held = office.hold("Pay is due in May.\nEnd.\n")
+    expect office.decide_with_note(held, each("reject", "keep"), note).status() == 204
+    expect status_of(office.press, held).1 == seen and status_of(office.custodian, held).1 == note
+  })
+}
+
 // two_worlds can't make these requests up by itself.
 fn try_forbidden_writes(office: Office, held_id: Str) {
   staff_id = try_log_in("fay", "fay password").text_at("id")
