@@ -83,3 +83,44 @@ test "a line stays out of a note however many revisions ago it was edited" {
 
   expect state.reject("See:\nWe can go to 0.\nWe can go to 500.\nThanks") == "See:\nThanks"
 }
+
+// Only what is hidden from the press office has a "Z".
+table Scrap  | text: Str {
+  sentence   | "Leave is unchanged.\n"
+  heading    | "Pay\n"
+  shared     | "⟦hr,press|Say\nnothing.⟧"
+  word       | "⟦hr|Z1⟧"
+  words      | "⟦hr|Z2 Z3.⟧"
+  block      | "⟦hr|Z4\nZ5⟧"
+  padded     | "⟦hr| Z6 Z7\r\nZ8 ⟧"
+  others     | "⟦finance|Z9\nZ1 Z2⟧"
+  line_break | "\n"
+}
+
+test "whichever lines of a review are pasted, none shows what was always hidden" (
+  scraps: List<(Scrap, Bool)>,
+  choices: List<u8>,
+  is_edited: Bool,
+) {
+  var state = office(rise + scraps.map(((scrap, _)) => scrap.text).join("End.\n"))
+  kept = scraps.map(((scrap, is_kept)) => if is_kept and not scrap.text.contains("Z") {
+    scrap.text
+  } else {
+    ""
+  })
+
+  expect state.change("press", _ => kept.join("")) is :held(_)
+
+  review = review_for(state, "custodian", "h")
+  (some(text), some(some(layout))) = (review.text_if_kept, review.layout) else panic("no text")
+  lines =
+    ([text, layout] + review.stranded).flat_map(shown => shown.lines().map(line => "{line}\n"))
+  if is_edited {
+    expect state.change("custodian", now => now.replace("Z", "Y")) is :saved(_)
+  }
+
+  for pasted in lines + [choices.map(choice => lines[Int(choice) % lines.size]).join("")] {
+    var decided = copy state
+    if NoteText.of(pasted) is some(note) { expect decided.reject(note)?.contains("Z") == false }
+  }
+}

@@ -76,3 +76,16 @@ test "whichever lines are pasted, in any order, none shows what is hidden" (
   pasted = note(written, source)
   expect not pasted.text_for(role).contains("#") and pasted.text_for(:custodian) == written
 }
+
+const surroundings: List<Text> = ["", "> ", "\"", "x", "7", " and ", "\n", "⟦1⟧"]
+
+test "a hidden line of two words or more is left out wherever it stands" {
+  source = parsed("Pay is due.\n⟦hr|Closures:\n  40 posts go\nTell nobody.⟧\n")
+  (before, after) = (each(surroundings), each(surroundings))
+  pasted = note("See {before}40 posts go{after}!", source)
+  expect pasted.text_for(hr) == "See {before}40 posts go{after}!"
+
+  // A line that has nothing else goes with its line break.
+  rest = if before == "\n" and after == "\n" { "" } else { after }
+  expect pasted.text_for(press) == "See {before}{rest}!"
+}
