@@ -89,3 +89,19 @@ test "a hidden line of two words or more is left out wherever it stands" {
   rest = if before == "\n" and after == "\n" { "" } else { after }
   expect pasted.text_for(press) == "See {before}{rest}!"
 }
+
+test "wording that the author can read stays, and so does one hidden word within a line" {
+  source =
+    parsed("We cut 25 posts in ⟦press|May⟧, at most.\n⟦hr|5 posts\nposts in May\nat most\nLeeds⟧")
+  (written, for_press, for_finance) = each(
+    ("You wrote: We cut 25 posts.", "You wrote: We cut 25 posts.", "You wrote: We cut 25 posts."),
+    ("Not 5 posts, or 35 posts.", "Not , or 3.", "Not , or 3."),
+    ("Why posts in May?", "Why posts in May?", "Why ?"),
+    ("at most\nAsk Leeds.", "at most\nAsk Leeds.", "at most\nAsk Leeds."),
+    ("posts in MayLeeds\nOK", "posts in May\nOK", "OK"),
+  )
+
+  pasted = note(written, source)
+  expect pasted.text_for(press) == for_press and pasted.text_for(finance) == for_finance
+  expect pasted.text_for(hr) == written and pasted.text_for(none) == for_finance
+}

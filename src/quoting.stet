@@ -1,49 +1,199 @@
 // Finds the lines of passages that a note quotes. A line from within a longer passage is pasted
 // without the mark that names its readers, so it has to be looked up in the circular.
-import ./letters { Letter, Readers, in_both, in_either, spelling }
+import unicode
+import ./letters { Letter, Readers, Teams, in_both, in_either, max_teams, spelling, team_at }
 import ./markup { Passage }
+import ./prose { Span }
 
-// The keys are lines, without the space around them.
+// The maps' keys are lines that the note has, without the space around them. Spans and other places
+// in the note count its bytes.
 pub type Quotes {
   pub readonly written: Text,
-  present: Map<Text, Readers> = Map(),  // who may read it somewhere
-  former: Map<Text, Readers> = Map(),   // who could read it in every passage that had it
+  tails: List<Span>,                        // from each character to its line's end, sorted
+  in_passages: Map<Text, Readers> = Map(),  // who could read it in every passage that has had it
+  present: Map<Text, Readers> = Map(),      // who may now read it somewhere, as a line
+  public: Text = "",                        // all that everyone may now read
+  of_teams: List<Text> = List.filled(max_teams, ""),
 }
 
-pub fn Quotes.new(written: Str) -> Quotes { Quotes { written } }
+pub fn Quotes.new(written: Str) -> Quotes {
+  var tails = List<Span>(), end: Size = 0
+  for line in written.split_inclusive('\n') {
+    for (at, _) in unicode.char_indices(line) {
+      tails.push(Span { start: end + at, end: end + line.size })
+    }
 
-pub fn Quotes.add_former(edit self, passage: Passage) {
+    end += line.size
+  }
+
+  tails.sort_by(tail => written[tail.start..tail.end])
+  Quotes { written, tails }
+}
+
+pub fn Quotes.add_passage(edit self, passage: Passage) {
   for line in @quoted_lines(passage.wording) {
-    edit readers = @former.get_or_insert(line, passage.readers)
+    edit readers = @in_passages.get_or_insert(line, passage.readers)
     readers = in_both(readers, passage.readers)
   }
 }
 
+// Adds a text that its readers may still read.
 pub fn Quotes.add_present(edit self, text: [Letter]) {
-  for run in text.chunks_by(letter => letter.readers) {
-    for line in @quoted_lines(spelling(run)) {
-      edit readers = @present.get_or_insert(line, run[0].readers)
-      readers = in_either(readers, run[0].readers)
+  runs = text.chunks_by(letter => letter.readers).map(run => (run[0].readers, spelling(run)))
+  for (readers, wording) in runs {
+    if readers is :only(_) { @add_passage(Passage { readers, wording }) }
+    for line in @quoted_lines(wording) {
+      edit known = @present.get_or_insert(line, readers)
+      known = in_either(known, readers)
     }
   }
+
+  @public += reading(runs, readers => readers is :everyone)
+  for seat in 0..max_teams {
+    @of_teams[seat] += reading(runs, readers => readers.include_any(team_at(seat)))
+  }
+}
+
+// A wording may run on through a mark, or end at one. So this has the runs both joined and apart.
+fn reading(runs: [(Readers, Text)], is_shown: fn(Readers) -> Bool) -> Text {
+  shown = runs.filter_map(run => if is_shown(run.0) { run.1[..] } else { none })
+  "{shown.join("")}\n{shown.join("\n")}\n"
 }
 
 fn Quotes.quoted_lines(self, wording: Str) -> List<Text> {
   wording.split('\n').filter_map(line => {
-    if not line.is_blank() and @written.contains(line.trim()) { line.trim() } else { none }
+    if line.is_blank() or @tails_with(line.trim()).is_empty() { none } else { line.trim() }
   })
 }
 
-// Returns who may read each character of the note. Each line is looked up as far as any closing
-// mark.
+fn Quotes.tails_with(self, beginning: Str) -> [Span] {
+  rest = @tails[@tails.partition_point(tail => @written[tail.start..tail.end] < beginning)..]
+  rest[..rest.partition_point(tail => @written[tail.start..tail.end].starts_with(beginning))]
+}
+
+// One use of a passage's line, and who may be shown that line.
+data Quote { span: Span, readers: Readers }
+
+// Returns who may read each character of the note.
 pub fn Quotes.readers(self) -> List<Readers> {
-  var found = List<Readers>()
-  for line in @written.split_inclusive('\n') {
-    (wording, _) = line.cut_text("{markup.closing}")
-    readers = @present.get(wording.trim()) else @former.get(wording.trim()) else Readers.everyone
-    found.grow_by(wording.char_count(), readers)
-    found.grow_by(line.char_count() - wording.char_count(), :everyone)
+  var by_byte = List.filled(@written.size, Readers.everyone), all = List<Quote>()
+  var by_wording = Map<Text, Readers>()
+  for line, throughout in @in_passages {
+    readers = in_either(@present.get(line) else throughout, @phrase_readers(line))
+    spans = @tails_with(line).map(tail => Span { ..tail, end: tail.start + line.size })
+    all.extend(spans.map(span => Quote { span, readers }))
+    if not is_phrase(line) { continue }
+
+    // A hidden "5 posts" mustn't take part of a "25 posts" from those who can read that.
+    for span in spans {
+      whole = whole_words(@written, span)
+      others = by_wording.get_or_insert_by(whole, () => @phrase_readers(whole))
+      restrict(edit by_byte, span, in_either(readers, others))
+    }
   }
 
-  found
+  all.sort_by(quote => quote.span.start)
+  var start: Size = 0
+  for line in @written.split_inclusive('\n') {
+    end = start + line.cut_text("{markup.closing}").0.size
+    @restrict_line(edit by_byte, Span { start, end }, all)
+    start += line.size
+  }
+
+  unicode.char_indices(@written).map(((at, _)) => by_byte[at])
 }
+
+// A line of a review, as far as any closing mark, may be several lines of passages that the save
+// has run together. Each is then left out, however short it is, and the white space goes with the
+// last.
+fn Quotes.restrict_line(self, edit by_byte: List<Readers>, line: Span, all: [Quote]) {
+  pieces = pieces_of(@written, line, all)
+  if pieces.is_empty() { return }
+
+  wording = @written[line.start..line.end].trim()
+  of_whole = in_either(@present.get(wording) else nobody, @phrase_readers(wording))
+  var of_any = of_whole
+  for piece in pieces {
+    restrict(edit by_byte, piece.span, in_either(piece.readers, of_whole))
+    of_any = in_either(of_any, piece.readers)
+  }
+
+  restrict(edit by_byte, line, of_any)
+}
+
+// Returns the quotes that are part of any way to make up the whole line, apart from white space.
+// `all` is in the order of their starts.
+fn pieces_of(written: Str, line: Span, all: [Quote]) -> List<Quote> {
+  var reached = Set.of([past_space(written, line.start, line)]), begun = List<Quote>()
+  for quote in all[all.partition_point(it => it.span.start < line.start)..] {
+    if quote.span.end > line.end { break }
+    if not reached.has(quote.span.start) { continue }
+    _ = reached.add(past_space(written, quote.span.end, line))
+    begun.push(quote)
+  }
+
+  var finishes = Set.of([line.end]), pieces = List<Quote>()
+  for _, quote in reverse begun {
+    if not finishes.has(past_space(written, quote.span.end, line)) { continue }
+    _ = finishes.add(quote.span.start)
+    pieces.push(quote)
+  }
+
+  pieces
+}
+
+fn past_space(written: Str, at: Size, line: Span) -> Size {
+  line.end - written[at..line.end].trim_start().size
+}
+
+fn restrict(edit by_byte: List<Readers>, span: Span, allowed: Readers) {
+  for edit readers in by_byte[span.start..span.end] { readers = in_both(readers, allowed) }
+}
+
+const nobody = Readers.only(0)
+
+// Who may now read a wording of two words or more, even within a line. One word can turn up by
+// chance, so that doesn't count.
+fn Quotes.phrase_readers(self, wording: Str) -> Readers {
+  if not is_phrase(wording) { return nobody }
+  if has_whole(@public, wording) { return :everyone }
+
+  var teams: Teams = 0
+  for seat in 0..max_teams {
+    if has_whole(@of_teams[seat], wording) { teams |= team_at(seat) }
+  }
+
+  :only(teams)
+}
+
+fn is_phrase(wording: Str) -> Bool {
+  wording.char_list().chunks_by(is_in_word).count(run => is_in_word(run[0])) >= 2
+}
+
+// Whether the text has this wording, with no word cut short at either end.
+fn has_whole(text: Str, wording: Str) -> Bool {
+  var from: Size = 0
+  while text.bytes[from..].find_bytes(wording) is some(offset) {
+    start = from + offset
+    if not splits_word(text, start) and not splits_word(text, start + wording.size) { return true }
+    from = start + 1
+  }
+
+  false
+}
+
+fn whole_words(text: Str, part: Span) -> Str {
+  var start = part.start, end = part.end
+  while not text.is_boundary(start) or splits_word(text, start) { start -= 1 }
+  while not text.is_boundary(end) or splits_word(text, end) { end += 1 }
+  text[start..end]
+}
+
+fn splits_word(text: Str, at: Size) -> Bool {
+  text[..at].last_bytes(4).char_list().last() is some(before)
+    and text[at..].first_bytes(4).char_list().first() is some(after)
+    and is_in_word(before)
+    and is_in_word(after)
+}
+
+fn is_in_word(char: Char) -> Bool { prose.is_in_word(Letter { char }) }
