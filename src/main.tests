@@ -1207,6 +1207,43 @@ test "with nothing stranded, placing is the same as keeping" with scenarios {
   })
 }
 
+test "deleting a column is held, and the custodian says which figures stay" with scenarios {
+  separator = each(",", "\t")
+  [before, sent, layout, placed] = [
+    "Grade,Bonus,Pay\nClerk,⟦hr|£500⟧,\nNurse,,⟦hr|£28000⟧\n",
+    "Grade,Pay\nClerk,\nNurse,\n",
+    "Grade,Pay\nClerk,\nNurse,⟦2⟧\n",
+    "Grade,Pay\nClerk,\nNurse,⟦hr|£28000⟧\n",
+  ].map(text => text.replace(",", separator)) else panic("there are four")
+
+  with_server(() => {
+    office = Office(before)
+    held = office.hold(sent)
+    expect office.review(held).json_at("stranded") == `["⟦hr|£500⟧","⟦hr|£28000⟧"]`
+    expect office.place(held, 1, layout, drop: [1]).status() == 204
+    expect office.copy_of(office.custodian).1 == placed
+  })
+}
+
+test "a row that loses a cell has all its figures listed" with scenarios {
+  with_server(() => {
+    office = Office("| Grade | 2026 | 2027 |\n| Clerk | ⟦finance|£20,000⟧ | ⟦finance|£21,000⟧ |\n")
+    reply = office.save(office.press, 1, "| Grade | 2027 |\n| Clerk |  |\n")
+    expect stranded_by(office, reply) == `["⟦finance|£20,000⟧","⟦finance|£21,000⟧"]`
+  })
+}
+
+test "a row may lose a comma if its cells are parted by bars, but not a bar" with scenarios {
+  with_server(() => {
+    bonuses = "| Grade | Bonus | Pay |\n| Clerk | ⟦hr|£500⟧ | £21,000 |\n"
+    office = Office(bonuses)
+    reply = office.save(office.press, 1, "| Grade | Pay |\n| Clerk | £21,000 |\n")
+    expect stranded_by(office, reply) == `["⟦hr|£500⟧"]`
+    expect office.replace(office.press, "£21,000", "£950").status() == 200
+    expect office.copy_of(office.custodian).1 == bonuses.replace("£21,000", "£950")
+  })
+}
+
 const rise = "Pay rises by ⟦finance|3%⟧ from April.\nLeave is unchanged.\n"
 const just_leave = "Leave is unchanged.\n"
 
