@@ -1,0 +1,67 @@
+// Draws tables, and saves that delete a column or reword every row. These tests read only the text
+// that results, and share no code with the rule that they check.
+import ./circular { Circular }
+import ./letters
+import ./samples { finance, parsed, press, shown, teams }
+
+table Style | edge: Str | separator: Str {
+  commas    | ""        | ","
+  spaced    | ""        | ", "
+  tabs      | ""        | "\t"
+  bars      | ""        | "|"
+  boxed     | "|"       | " | "
+}
+
+// What a cell has, with @ for its row and column.
+table Cell | pattern: Str {
+  empty    | ""
+  figure   | "⟦finance|f@⟧"
+  signed   | "£⟦finance|f@⟧"
+  public   | "9@"
+  labeled  | "about ⟦finance|f@⟧"
+}
+
+type Rows = List<[Cell; 3]> where 1 <= it.size <= 4
+type Column = Int where 0 <= it < 3
+
+fn row(style: Style, index: Size, cells: [Cell], deleted: Column? = none) -> Text {
+  var parts: List<Text> = ["Grade {"A".repeat(index + 1)}"]
+  for column, cell in cells {
+    if column != deleted { parts.push(cell.pattern.replace("@", "{index}{column}")) }
+  }
+
+  "{style.edge}{parts.join(style.separator)}{style.edge}\n"
+}
+
+fn pay_table(style: Style, rows: [[Cell; 3]], deleted: Column? = none) -> Text {
+  "Rates\n" + List.filled_by(rows.size, i => row(style, i, rows[i], deleted)).join("")
+}
+
+fn public_part(text: Str) -> List<letters.Letter> { letters.visible(parsed(text), press) }
+
+test "whichever column is deleted, a row with a figure in a blank cell has all its figures listed" (
+  rows: Rows,
+  deleted: Column,
+) {
+  for style in Style.all {
+    circular = Circular("Pay", teams, parsed(pay_table(style, rows)))
+    listed = circular.preview(press, public_part(pay_table(style, rows, deleted))).stranded.join("")
+    for i, cells in rows {
+      if not cells.any(cell => cell is :figure | :signed) { continue }
+      for column, cell in cells {
+        expect cell is :empty | :public or listed.contains("f{i}{column}⟧")
+      }
+    }
+  }
+}
+
+test "rewording every row, with its label and separators left alone, is saved at once" (
+  rows: Rows,
+) {
+  if rows.size < 2 { return }
+  for style in Style.all {
+    var circular = Circular("Pay", teams, parsed(pay_table(style, rows)))
+    after = pay_table(style, rows).replace("Grade", "Pay band")
+    expect circular.save(press, public_part(after)) and circular.text_for(finance) == after
+  }
+}
