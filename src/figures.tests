@@ -83,7 +83,10 @@ test "rewording every row, and adding rows, is saved at once with each figure in
 
       var after = "Rates\n" + rows(labels, to)
       for label in added { after = after.replace("⟦finance|pay{label.spelling}⟧", "") }
-      expect saved("Rates\n" + rows(old_labels, from), after) == after
+
+      // A row with a figure in a blank cell mustn't lose its separators.
+      is_held = from is :columns and to is not :columns
+      expect saved("Rates\n" + rows(old_labels, from), after) == if is_held { none } else { after }
     }
   }
 }

@@ -2,6 +2,7 @@
 //
 // It's given the editor's outline, which has a blank for each run of hidden letters.
 import ./align { Edit, removes }
+import ./cells
 import ./hidden_lines { Blank, Lines }
 import ./letters { Letter, Role }
 import ./numbering
@@ -97,7 +98,8 @@ fn Reading.new(outline: [Letter], role: Role, take edits: List<Edit>) -> Reading
   (old_settings, new_settings) =
     (settings_in(outline, role), settings_in(weave.text_after(steps), role))
   reworded = Rewording(steps.filter(step => role.sees(step.letter)))
-  blanks = blanks_of(steps, role)
+  (new_copy, blanks) = (letters.visible(weave.text_after(steps), role), blanks_of(steps, role))
+  in_shortened_rows = cells.in_shortened_rows(seen, new_copy, blanks)
 
   var stranded = List<Size>()
   for index, blank in blanks {
@@ -109,12 +111,12 @@ fn Reading.new(outline: [Letter], role: Role, take edits: List<Edit>) -> Reading
 
     if survey.strands(blank.gap)
         or reworded.strands(blank.gap, blank.new_gap)
+        or in_shortened_rows.has(index)
         or survey.unsettles(blank.gap, old_settings[index], new_settings[index]) {
       stranded.push(index)
     }
   }
 
-  new_copy = letters.visible(weave.text_after(steps), role)
   stranded.extend(hidden_lines.joined(seen, new_copy, blanks, Set.of(stranded)))
   stranded.sort()
 

@@ -183,3 +183,15 @@ test "deleting every word strands all that is hidden" (pieces: List<Piece>) {
   full = spelled(pieces) + parsed("end")
   expect stranded_by(full, finance, []) == letters.hidden(full, finance)
 }
+
+test "a row that loses a separator beside a blank cell has everything in it stranded" {
+  full = "Clerk, senior\t⟦hr|A⟧\tabout ⟦hr|B⟧\t-\nNurse\tnone\tabout ⟦hr|C⟧\t-\n"
+  expect lost(full, "Clerk, senior\t\tabout \nNurse\tnone\tabout \n") == "AB"
+  expect lost(full, "Clerk senior\t\tabout \t-\nNurse\tnone\tabout \t-\n") == ""
+  expect lost(full, "Clerk, senior\t\tabout \t-\t\nNurse\tnone\tabout \t-\t\n") == ""
+}
+
+test "a hidden line or an empty numbered paragraph may lose its tabs" {
+  expect lost("One.\n\t⟦hr|A⟧\t\nTwo.\n", "One.\n\nTwo.\n") == ""
+  expect lost("1.\tOne.\n2.\t⟦hr|A⟧\n3.\tTwo.\n", "1. One.\n2. \n3. Two.\n") == ""
+}
