@@ -1,5 +1,6 @@
 // Notices a table's row that loses a cell. Blank cells look alike, so nothing says which of them
 // went, or which column a figure in one is now under.
+import ./align { Edit }
 import ./hidden_lines { Blank, Lines }
 import ./letters { Letter }
 import ./numbering
@@ -29,6 +30,22 @@ pub fn in_shortened_rows(old_copy: [Letter], new_copy: [Letter], blanks: [Blank]
   }
 
   found
+}
+
+// Returns where one side of a merge writes a passage in a blank cell, of a row that the other side
+// shortens in that way. Each is given only the edits that the other didn't make.
+pub fn clashes(base: [Letter], filling: [Edit], others: [Edit]) -> List<Size> {
+  gaps = filling.filter_map(change => if fills_a_cell(change) { change.start } else { none })
+  if gaps.is_empty() or others.is_empty() { return [] }
+
+  places = align.places(base.size, others)
+  blanks = gaps.map(gap => Blank { gap, new_gap: places[gap] })
+  in_shortened_rows(base, align.applied(base, others), blanks).map(index => gaps[index])
+}
+
+fn fills_a_cell(change: Edit) -> Bool {
+  change.added.any(letter => letter.readers is :only(_))
+    and not change.added.any(letter => letter.char == '\n')
 }
 
 fn is_separator(letter: Letter) -> Bool { letter.char is '\t' | '|' | ',' }

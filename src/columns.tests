@@ -2,6 +2,7 @@
 // that results, and share no code with the rule that they check.
 import ./circular { Circular }
 import ./letters
+import ./merge
 import ./samples { finance, parsed, press, shown, teams }
 
 table Style | edge: Str | separator: Str {
@@ -63,5 +64,25 @@ test "rewording every row, with its label and separators left alone, is saved at
     var circular = Circular("Pay", teams, parsed(pay_table(style, rows)))
     after = pay_table(style, rows).replace("Grade", "Pay band")
     expect circular.save(press, public_part(after)) and circular.text_for(finance) == after
+  }
+}
+
+test "a figure from another save merges into a reworded row, but not one that loses a cell" (
+  first: [Cell; 3],
+  second: [Cell; 3],
+  column: Column,
+  deleted: Column,
+) {
+  var cells = first.map(cell => if cell is :public { Cell.public } else { Cell.empty })
+  cells[column] = :figure
+  for style in Style.all {
+    other = shown(public_part(row(style, 1, second)))
+    filled = row(style, 0, cells) + other
+    (base, shortened) = (public_part(filled), public_part(row(style, 0, cells, deleted) + other))
+    expect merge.merge(base, parsed(filled), shortened) is not :merged(_)
+    expect merge.merge(base, shortened, parsed(filled)) is not :merged(_)
+
+    reworded = filled.replace("Grade", "Band")
+    expect merge.merge(base, parsed(filled), public_part(reworded)) == :merged(parsed(reworded))
   }
 }

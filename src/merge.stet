@@ -4,6 +4,7 @@
 // hidden from them, and an edit that they can't see never conflicts with theirs.
 import json { Json }
 import ./align { Edit, Matching }
+import ./cells
 import ./letters { Letter }
 import ./prose { Span }
 import ./stripping
@@ -12,7 +13,8 @@ import ./stripping
 pub data Conflict is Json { your_line: Int, current_line: Int }
 
 // `overlaps` lists every conflict, if any is between edits that overlap or touch, or add the same
-// sentence. With `strips`, all are in sentences that one side has stripped of their own words.
+// sentence. With `strips`, all are in sentences that one side has stripped of their own words, or
+// in rows that it has taken a cell from.
 pub type Merge = merged(List<Letter>) | overlaps(List<Conflict>) | strips(List<Conflict>)
 
 pub fn merge(base: [Letter], sent: [Letter], current: [Letter]) -> Merge {
@@ -65,7 +67,11 @@ fn merge_by(matching: Matching, base: [Letter], sent: [Letter], current: [Letter
 
   (yours, theirs) = (align.edits(base, sent, matching), align.edits(base, current, matching))
   Combined { changes, overlaps } = combine(base, yours, theirs)
-  stripped = stripping.clashes(base, yours, theirs)
+  (only_yours, only_theirs) = (align.without(yours, theirs), align.without(theirs, yours))
+  var stripped = stripping.clashes(base, yours, theirs)
+  stripped.extend(cells.clashes(base, only_yours, only_theirs))
+  stripped.extend(cells.clashes(base, only_theirs, only_yours))
+  stripped.sort()
   if overlaps.is_empty() and stripped.is_empty() {
     text = align.applied(base, changes.map(it => it.made))
     doubles = doubled(text, sent, current)
