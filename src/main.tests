@@ -1244,6 +1244,41 @@ test "a row may lose a comma if its cells are parted by bars, but not a bar" wit
   })
 }
 
+const clerks = "Clerks get ⟦finance|3%⟧ from April.\n"
+
+test "a save that changes a sentence and copies it is held" with scenarios {
+  with_server(() => {
+    office = Office(clerks)
+    reply = office.save(office.press, 1, "Nurses get  from April.\nClerks get  from May.\n")
+    expect stranded_by(office, reply) == `["⟦finance|3%⟧"]`
+  })
+}
+
+test "it isn't if the sentence is unchanged, or the new one has just half of its own words"
+    with scenarios {
+  (added, month) =
+    each(("Nurses get  from April.\n", "April"), ("Nurses get nothing from us.\n", "May"))
+  with_server(() => {
+    office = Office(clerks)
+    expect office.save(office.press, 1, "{added}Clerks get  from {month}.\n").status() == 200
+    expect office.copy_of(office.custodian).1 == added + clerks.replace("April", month)
+  })
+}
+
+test "changing and copying a sentence conflicts with someone else's change to it" with scenarios {
+  with_server(() => {
+    office = Office("Clerks get TBC from April.\n")
+    saves = [
+      (office.finance, clerks),
+      (office.press, "Nurses get TBC from April.\nClerks get TBC from May.\n"),
+    ]
+
+    first = each(0, 1)
+    expect office.save(saves[first].0, 1, saves[first].1).status() == 200
+    expect refusal(office.save(saves[1 - first].0, 1, saves[1 - first].1)) == (409, "conflict")
+  })
+}
+
 const rise = "Pay rises by ⟦finance|3%⟧ from April.\nLeave is unchanged.\n"
 const just_leave = "Leave is unchanged.\n"
 
