@@ -13,8 +13,8 @@ import ./stripping
 pub data Conflict is Json { your_line: Int, current_line: Int }
 
 // `overlaps` lists every conflict, if any is between edits that overlap or touch, or add the same
-// sentence. With `strips`, all are in sentences that one side has stripped of their own words, or
-// in rows that it has taken a cell from.
+// sentence. With `strips`, all are in sentences that one side has stripped of their own words or
+// copied, or in rows that it has taken a cell from.
 pub type Merge = merged(List<Letter>) | overlaps(List<Conflict>) | strips(List<Conflict>)
 
 pub fn merge(base: [Letter], sent: [Letter], current: [Letter]) -> Merge {
@@ -69,8 +69,8 @@ fn merge_by(matching: Matching, base: [Letter], sent: [Letter], current: [Letter
   Combined { changes, overlaps } = combine(base, yours, theirs)
   (only_yours, only_theirs) = (align.without(yours, theirs), align.without(theirs, yours))
   var stripped = stripping.clashes(base, yours, theirs)
-  stripped.extend(cells.clashes(base, only_yours, only_theirs))
-  stripped.extend(cells.clashes(base, only_theirs, only_yours))
+  stripped.extend(in_doubt(base, only_yours, only_theirs))
+  stripped.extend(in_doubt(base, only_theirs, only_yours))
   stripped.sort()
   if overlaps.is_empty() and stripped.is_empty() {
     text = align.applied(base, changes.map(it => it.made))
@@ -90,6 +90,11 @@ fn merge_by(matching: Matching, base: [Letter], sent: [Letter], current: [Letter
   conflicts.sort_by(conflict => (conflict.your_line, conflict.current_line))
   conflicts.dedup()
   if overlaps.is_empty() { :strips(conflicts) } else { :overlaps(conflicts) }
+}
+
+// Where one side's change could belong in either of two sentences or cells, after the other's.
+fn in_doubt(base: [Letter], one: [Edit], other: [Edit]) -> List<Size> {
+  stripping.copy_clashes(base, other, one) + cells.clashes(base, one, other)
 }
 
 // Both sides may add a sentence by edits that look different, as when one also deletes its

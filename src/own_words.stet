@@ -84,6 +84,32 @@ pub fn sentences(text: [Letter]) -> List<Sentence> {
   })
 }
 
+// Where a sentence is, and its wording without any paragraph number or the space around it.
+pub data Extent { span: Span, wording: Span }
+
+// These are where `sentences` are, and take far less memory than their words do.
+pub fn extents(text: [Letter]) -> List<Extent> {
+  var found = List<Extent>(), start: Size = 0
+  for end in 1..=text.size {
+    if end < text.size and not starts_sentence(text, end) { continue }
+    span = Span { start, end }
+    wording = prose.trimmed(text, without_number(text, span))
+    if wording.of(text).any(prose.is_in_word) { found.push(Extent { span, wording }) }
+    start = end
+  }
+
+  found
+}
+
+// The one at `index` among `sentences`, given all their extents.
+pub fn sentence_at(text: [Letter], all: [Extent], index: Size) -> Sentence {
+  neighbors = [all.get(index - 1), all.get(index + 1)].flat_map(neighbor => {
+    if neighbor is some(it) { words_in(text, it.wording) } else { [] }
+  })
+
+  Sentence { span: all[index].span, own: own_among(words_in(text, all[index].wording), neighbors) }
+}
+
 pub spec fn is_sentence(text: [Letter], span: Span) -> Bool {
   span.start < span.end <= text.size
     and starts_sentence(text, span.start)
@@ -146,7 +172,7 @@ pub fn without_number(text: [Letter], sentence: Span) -> Span {
   if is_number { Span { start: end, end: sentence.end } } else { sentence }
 }
 
-fn words_in(text: [Letter], within: Span) -> List<Word> {
+pub fn words_in(text: [Letter], within: Span) -> List<Word> {
   // Each is a whole run of letters and digits, and no letter or digit is left out.
   claim every word in result { is_word(text, within, word) }
   claim every at in within.start..within.end {

@@ -1,4 +1,4 @@
-import ./samples { parsed }
+import ./samples { Piece, parsed, spelled }
 
 // Each sentence's own words, with a slash between sentences.
 fn own(text: Str) -> Text {
@@ -32,4 +32,12 @@ test "a paragraph's number is no part of any sentence" {
 test "rows are neighbors across lines with no words, and dots don't split one" {
   expect own("Grade A\r\n\r\n-----\r\nGrade B\r\n") == "A/B"
   expect own("Grade A ....  a year\nGrade B ....  a year\n") == "A/B"
+}
+
+test "sentences are the same whether they're found together or one at a time" (
+  pieces: List<Piece>,
+) {
+  text = spelled(pieces)
+  all = extents(text)
+  expect List.filled_by(all.size, index => sentence_at(text, all, index)) == sentences(text)
 }

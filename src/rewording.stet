@@ -105,7 +105,7 @@ spec fn strips(
     and not has_most(sentence.own, sentence.own_spellings(), after, units, unit)
 }
 
-fn is_a_row(text: [Letter], sentence: Sentence) -> Bool {
+pub fn is_a_row(text: [Letter], sentence: Sentence) -> Bool {
   final_stop(text, sentence) is none and prose.starts_line(text, sentence.span.start)
 }
 

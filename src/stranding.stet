@@ -3,6 +3,7 @@
 // It's given the editor's outline, which has a blank for each run of hidden letters.
 import ./align { Edit, removes }
 import ./cells
+import ./copying
 import ./hidden_lines { Blank, Lines }
 import ./letters { Letter, Role }
 import ./numbering
@@ -100,6 +101,7 @@ fn Reading.new(outline: [Letter], role: Role, take edits: List<Edit>) -> Reading
   reworded = Rewording(steps.filter(step => role.sees(step.letter)))
   (new_copy, blanks) = (letters.visible(weave.text_after(steps), role), blanks_of(steps, role))
   in_shortened_rows = cells.in_shortened_rows(seen, new_copy, blanks)
+  copied = copying.originals(seen, edits).map(sentence => rewording.gaps_inside(seen, sentence))
 
   var stranded = List<Size>()
   for index, blank in blanks {
@@ -112,6 +114,7 @@ fn Reading.new(outline: [Letter], role: Role, take edits: List<Edit>) -> Reading
     if survey.strands(blank.gap)
         or reworded.strands(blank.gap, blank.new_gap)
         or in_shortened_rows.has(index)
+        or is_in_any(copied, blank.gap)
         or survey.unsettles(blank.gap, old_settings[index], new_settings[index]) {
       stranded.push(index)
     }
@@ -126,6 +129,10 @@ fn Reading.new(outline: [Letter], role: Role, take edits: List<Edit>) -> Reading
     is_deletion: blanks.any(blank => survey.strands(blank.gap)),
     loosened: blanks.count(blank => survey.loosens(blank.gap)),
   }
+}
+
+fn is_in_any(in_order: [Span], gap: Size) -> Bool {
+  in_order.get(in_order.partition_point(it => it.end <= gap)) is some(next) and next.start <= gap
 }
 
 fn blanks_of(steps: [Step], role: Role) -> List<Blank> {

@@ -195,3 +195,17 @@ test "a hidden line or an empty numbered paragraph may lose its tabs" {
   expect lost("One.\n\t⟦hr|A⟧\t\nTwo.\n", "One.\n\nTwo.\n") == ""
   expect lost("1.\tOne.\n2.\t⟦hr|A⟧\n3.\tTwo.\n", "1. One.\n2. \n3. Two.\n") == ""
 }
+
+test "a changed sentence is stranded by a copy, unless an unchanged one is between them" {
+  full = "Leave stays.\nClerks get ⟦hr|3%⟧ from April.\nAsk us.\n"
+  expect lost(full, "Nurses get  from April.\nLeave stays.\nClerks get  from May.\nAsk us.\n") == ""
+  expect lost(full, "Leave stays.\nClerks get  from May.\nAsk us.\nNurses get  from April.\n") == ""
+  expect lost(full, "Leave stays.\nClerks get  from May.\nAsk them.\nNurses get  from April.\n")
+    == "3%"
+}
+
+test "rewording rows that have the same label copies none of them" {
+  full = "Clerk: ⟦hr|1⟧ a year\nClerk: ⟦hr|2⟧ a year\nPorter: ⟦hr|3⟧ a year\nClerk: ⟦hr|4⟧ a year\n"
+  rows = shown(visible(parsed(full), press))
+  expect lost(full, rows.replace("a year", each("per annum", "approx. a year, as Clerk"))) == ""
+}

@@ -1,6 +1,7 @@
 // Finds the sentences that one side of a merge strips of half or more of their own words, while the
 // other side changes them. Merged, that change could be about something that its writer never saw.
 import ./align { Edit }
+import ./copying
 import ./letters { Letter }
 import ./own_words { Sentence }
 import ./prose { Span }
@@ -55,8 +56,8 @@ pub spec fn has_clash(base: [Letter], yours: [Edit], theirs: [Edit]) -> Bool {
   (original, you, they) = (Layout(base), Side(base, yours), Side(base, theirs))
   any sentence in own_words.sentences(base) {
     not sentence.own.is_empty()
-      and (is_stripped_at(base, theirs, sentence, you.changes(original, sentence))
-        or is_stripped_at(base, yours, sentence, they.changes(original, sentence)))
+      and (is_stripped_at(base, theirs, sentence, you.edited.changes(original, sentence))
+        or is_stripped_at(base, yours, sentence, they.edited.changes(original, sentence)))
   }
 }
 
@@ -67,6 +68,19 @@ spec fn is_stripped_at(base: [Letter], edits: [Edit], sentence: Sentence, gaps: 
     align.places(base.size, edits).get(nearest) is some(new_gap)
       and rewording.is_stripped(weave.weave(base, :custodian, edits), nearest, new_gap)
   }
+}
+
+// The same for the sentences that the first side changes and copies, and the other changes too.
+// Each is given only the edits that the other didn't make.
+pub fn copy_clashes(base: [Letter], copier: [Edit], others: [Edit]) -> List<Size> {
+  if copier.is_empty() or others.is_empty() { return [] }
+  originals = copying.originals(base, copier)
+  if originals.is_empty() { return [] }
+
+  (original, edited) = (Layout(base), Edited(base, others))
+  originals
+    .filter(sentence => not edited.changes(original, sentence).is_empty())
+    .map(sentence => sentence.own[0].span.start)
 }
 
 // Whether an edit removes the line break before this line.
@@ -124,12 +138,13 @@ fn clashes_in(base: [Letter], yours: [Edit], theirs: [Edit]) -> List<Size> {
   for done, sentence in all {
     invariant found.is_empty() == every i in 0..done {
       all[i].own.is_empty()
-        or not (is_stripped_at(base, theirs, all[i], you.changes(original, all[i]))
-          or is_stripped_at(base, yours, all[i], they.changes(original, all[i])))
+        or not (is_stripped_at(base, theirs, all[i], you.edited.changes(original, all[i]))
+          or is_stripped_at(base, yours, all[i], they.edited.changes(original, all[i])))
     }
 
     first = sentence.own.first() else continue
-    (your_gaps, their_gaps) = (you.changes(original, sentence), they.changes(original, sentence))
+    (your_gaps, their_gaps) =
+      (you.edited.changes(original, sentence), they.edited.changes(original, sentence))
     (they_strip, you_strip) =
       (they.strips_any(base, sentence, your_gaps), you.strips_any(base, sentence, their_gaps))
     prove they_strip == is_stripped_at(base, theirs, sentence, your_gaps)
@@ -141,10 +156,22 @@ fn clashes_in(base: [Letter], yours: [Edit], theirs: [Edit]) -> List<Size> {
 }
 
 // The edits that just one side made, and what they alone would do to the base.
-type Side { edits: List<Edit>, places: List<Size>, layout: Layout, rewording: Rewording }
+type Edited { edits: List<Edit>, places: List<Size>, layout: Layout }
+
+fn Edited.new(base: [Letter], edits: [Edit]) -> Edited {
+  claim result.places == align.places(base.size, edits)
+
+  Edited {
+    places: align.places(base.size, edits),
+    layout: Layout(align.applied(base, edits)),
+    edits: copy edits,
+  }
+}
+
+type Side { edited: Edited, rewording: Rewording }
 
 fn Side.new(base: [Letter], edits: [Edit]) -> Side {
-  claim result.places == align.places(base.size, edits)
+  claim result.edited.places == align.places(base.size, edits)
   claim every gap: Size {
     every new_gap: Size {
       result.rewording.has_no_home(gap, new_gap)
@@ -152,25 +179,20 @@ fn Side.new(base: [Letter], edits: [Edit]) -> Side {
     }
   }
 
-  Side {
-    places: align.places(base.size, edits),
-    layout: Layout(align.applied(base, edits)),
-    rewording: Rewording(weave.weave(base, :custodian, edits)),
-    edits: copy edits,
-  }
+  Side { edited: Edited(base, edits), rewording: Rewording(weave.weave(base, :custodian, edits)) }
 }
 
 // The other side's change is judged as a figure would be, if it were hidden at the same place.
 fn Side.strips_any(self, base: [Letter], sentence: Sentence, gaps: [Size]) -> Bool {
   claim result == any gap in gaps {
     nearest = nearest_inside(base, sentence, gap)
-    @places.get(nearest) is some(new_gap) and @rewording.has_no_home(nearest, new_gap)
+    @edited.places.get(nearest) is some(new_gap) and @rewording.has_no_home(nearest, new_gap)
   }
 
   inside = rewording.gaps_inside(base, sentence)
   gaps.any(gap => {
     nearest = gap.clamp(inside.start, inside.end - 1)
-    @rewording.strands(nearest, @places[nearest])
+    @rewording.strands(nearest, @edited.places[nearest])
   })
 }
 
@@ -181,7 +203,7 @@ spec fn nearest_inside(base: [Letter], sentence: Sentence, gap: Size) -> Size {
 
 // Returns where each edit to the sentence begins. An edit at its edge may only add a line or a
 // sentence beside it, so there are none if the sentence reads as it did.
-fn Side.changes(self, original: Layout, sentence: Sentence) -> List<Size> {
+fn Edited.changes(self, original: Layout, sentence: Sentence) -> List<Size> {
   anchor = sentence.own[0].span.start
   if reads_the_same(original, anchor, @layout, @places[anchor]) { return [] }
 
