@@ -1279,6 +1279,44 @@ test "changing and copying a sentence conflicts with someone else's change to it
   })
 }
 
+fn numbered(numbers: [Str], paragraphs: [Str]) -> Text {
+  List.filled_by(paragraphs.size, i => "{numbers[i]} {paragraphs[i]}\n").join("")
+}
+
+test "a hidden paragraph keeps a number to itself, whichever way they're written" with scenarios {
+  numbers = each(
+    ["1.1", "1.2", "1.3", "1.4"],
+    ["1.1.1", "1.1.2", "1.1.3", "1.1.4"],
+    ["(1)", "(2)", "(3)", "(4)"],
+    ["(a)", "(b)", "(c)", "(d)"],
+    ["a)", "b)", "c)", "d)"],
+    ["a.", "b.", "c.", "d."],
+    ["(i)", "(ii)", "(iii)", "(iv)"],
+  )
+
+  (monthly, weekly) = ("Clerks are paid monthly.", "Nurses are paid weekly.")
+  (posts, leave) = ("⟦hr|Forty posts go.⟧", "Leave is unchanged.")
+  with_server(() => {
+    office = Office(numbered(numbers, [monthly, posts, leave]))
+    reply = office.save(office.press, 1, numbered(numbers, [monthly, leave]))
+    expect stranded_by(office, reply) == "[\"{posts}\"]"
+
+    expect office.save(office.press, 1, numbered(numbers, [monthly, weekly, "", leave])).status()
+      == 200
+    expect office.copy_of(office.custodian).1 == numbered(numbers, [monthly, weekly, posts, leave])
+  })
+}
+
+test "a pay scale keeps each figure by its number" with scenarios {
+  with_server(() => {
+    scale = "1.1 ⟦finance|£100⟧\n1.2 ⟦finance|£200⟧\n1.3 ⟦finance|£300⟧\n"
+    office = Office(scale)
+    expect stranded_by(office, office.save(office.press, 1, "1.1 \n1.3 \n")) == `["⟦finance|£200⟧"]`
+    expect office.save(office.press, 1, "1.0 \n1.1 \n1.2 \n1.3 \n").status() == 200
+    expect office.copy_of(office.custodian).1 == "1.0 \n" + scale
+  })
+}
+
 const rise = "Pay rises by ⟦finance|3%⟧ from April.\nLeave is unchanged.\n"
 const just_leave = "Leave is unchanged.\n"
 
