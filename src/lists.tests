@@ -1,0 +1,121 @@
+// Draws numbered lists and pay scales, in each way that their numbers may be written. These tests
+// read only the text that results, and share no code with the rule that they check.
+import ./circular { Circular }
+import ./letters { Letter }
+import ./merge
+import ./samples { finance, parsed, press, teams }
+
+// The @ is for one of the series.
+table Style | pattern: Str | series: Str {
+  dotted    | "1.@"        | "8 9 10 11 12 13 14"
+  deep      | "20.10.@"    | "1 2 3 4 5 6 7"
+  digits    | "(@)"        | "1 2 3 4 5 6 7"
+  enclosed  | "(@)"        | "f g h i j k l"
+  closed    | "@)"         | "a b c d e f g"
+  stopped   | "@."         | "a b c d e f g"
+  roman     | "(@)"        | "i ii iii iv v vi vii"
+  late      | "@."         | "viii ix x xi xii xiii xiv"
+}
+
+fn Style.number(self, index: Size) -> Text {
+  @pattern.replace("@", @series.split(' ').list()[index])
+}
+
+fn public_part(text: Str) -> List<Letter> { letters.visible(parsed(text), press) }
+
+// Press sends back its share of `after`. Returns what finance then reads, or none if it's held.
+fn saved(before: Str, after: Str) -> Text? {
+  var circular = Circular("Pay", teams, parsed(before))
+  if circular.save(press, public_part(after)) { circular.text_for(finance) } else { none }
+}
+
+// A numbered paragraph, and what the editor does to it.
+type Paragraph = public | figure | hidden | added | deleted | deleted_hidden
+type Paragraphs = List<Paragraph> where it.size <= 6
+
+// No two public paragraphs share a word.
+fn listed(all: [Paragraph], left_out: [Paragraph], style: Style, line_break: Str) -> Text {
+  var text = "Rates{line_break}", count: Size = 0
+  for i, paragraph in all {
+    if left_out.has(paragraph) { continue }
+    (first, last) = ("W".repeat(i + 1), "w".repeat(i + 1) + "e")
+    wording = match paragraph {
+      :hidden | :deleted_hidden => "⟦finance|{first} {last}.⟧"
+      :figure => "{first} ⟦finance|£{i}⟧ {last}."
+      else => "{first} {last}."
+    }
+
+    text += "{style.number(count)} {wording}{line_break}"
+    count += 1
+  }
+
+  text
+}
+
+test "however a list is numbered and renumbered, a hidden paragraph stays whole or is held" (
+  all: Paragraphs,
+) {
+  // With nothing but numbers to show, it's a pay scale.
+  rows = all.filter(paragraph => paragraph is not :added)
+  if rows.size >= 2 and rows.all(row => row is :hidden | :deleted_hidden) { return }
+
+  // Replacing an empty paragraph with a new one looks just like typing in it.
+  is_typed_in = all.has(:added) and all.has(:deleted_hidden)
+
+  for style in Style.all {
+    for line_break in ["\n", "\n\n", "\r\n"] {
+      after = listed(all, [:deleted, :deleted_hidden], style, line_break)
+      outcome = saved(listed(all, [:added], style, line_break), after)
+      if all.has(:deleted_hidden) {
+        expect outcome is none or is_typed_in
+      } else {
+        expect outcome == after or (outcome is none and all.has(:deleted))
+      }
+    }
+  }
+}
+
+// What the editor does to the row that has one number of the series.
+type Row = absent | kept | added | deleted
+type Rows = List<Row> where it.size <= 7
+
+// The # in `wording` is for the row's figure.
+fn scale(rows: [Row], left_out: Row, style: Style, wording: Str) -> Text {
+  var text = "3. The scale is:\n"
+  for i, row in rows {
+    if row is :absent or row == left_out { continue }
+    figure = if row is :added { "" } else { "⟦finance|£{i}00⟧" }
+    text += "{style.number(i)} {wording.replace("#", figure)}\n"
+  }
+
+  text + "4. Ask us.\n"
+}
+
+test "a pay scale's figures stay by their numbers as rows are added, and deleting one is held" (
+  rows: Rows,
+) {
+  if rows.count(row => row is :kept | :deleted) < 2 { return }
+  for style in Style.all {
+    for wording in ["#", "# a year"] {
+      after = scale(rows, :deleted, style, wording)
+      outcome = saved(scale(rows, :added, style, wording), after)
+      if not rows.has(:deleted) {
+        expect outcome == after
+      } else if not rows.has(:added) {
+        expect outcome is none
+      }
+    }
+  }
+}
+
+test "rewording every row of a pay scale is saved at once, and merges with a new figure" {
+  (rows, style) = ([Row.kept; 3], each(Style.all))
+  [before, after] = ["Pay is # net a year", "Pay is # net per year"].map(
+    it => scale(rows, :absent, style, it)
+  ) else panic("there are two")
+
+  expect saved(before, after) == after
+  raised = parsed(before.replace("£100", "£150"))
+  expect merge.merge(parsed(before), raised, parsed(after))
+    == :merged(parsed(after.replace("£100", "£150")))
+}
