@@ -5,7 +5,7 @@
 // whole sentences, then the numbered paragraphs that look empty, and then words.
 import diff
 import ./letters { Letter, Teams, max_teams, team_at }
-import ./numbering
+import ./numbering { Scales }
 import ./own_words { Sentence }
 import ./prose { Span }
 
@@ -24,12 +24,28 @@ pub fn edits(before: [Letter], after: [Letter], matching: Matching = :by_words) 
   // This is checked on every call.
   claim applied(before, result) == after
 
+  (old_scales, new_scales) = (Scales(before), Scales(after))
   rewritten = around_untouched_teams(before, after)
-    .flat_map(region => match matching {
-      :by_words => unmatched_sentences(before, after, region, prose.sentences)
-      :by_rows => unmatched_sentences(before, after, region, sentences_with_indents)
+    .flat_map(
+      region => unmatched_sentences(
+        before,
+        after,
+        region,
+        part => (
+          sentences_to_match(before, part.before, old_scales, matching),
+          sentences_to_match(after, part.after, new_scales, matching),
+        ),
+      )
+    )
+    .flat_map(region => {
+      has_scale = old_scales.has_row_in(region.before)
+      unmatched(
+        before,
+        after,
+        region,
+        (text, span) => numbering.empty_paragraphs(text, span, has_scale),
+      )
     })
-    .flat_map(region => unmatched(before, after, region, numbering.empty_paragraphs))
 
   moved = moved_sentences(before, after, rewritten)
 
@@ -173,7 +189,19 @@ fn unmatched(
   within: Region,
   split: fn([Letter], Span) -> List<Span>,
 ) -> List<Region> {
-  (old_pieces, new_pieces) = (split(before, within.before), split(after, within.after))
+  unmatched_among(before, after, within, (split(before, within.before), split(after, within.after)))
+}
+
+// Those of the old text, and those of the new.
+type Pieces = (List<Span>, List<Span>)
+
+fn unmatched_among(
+  before: [Letter],
+  after: [Letter],
+  within: Region,
+  pieces: Pieces,
+) -> List<Region> {
+  (old_pieces, new_pieces) = pieces
   changes =
     diff.items(old_pieces.map(piece => piece.of(before)), new_pieces.map(piece => piece.of(after)))
   cut(within, old_pieces, new_pieces, changes).filter(region => region.differs(before, after))
@@ -186,12 +214,13 @@ fn unmatched_sentences(
   before: [Letter],
   after: [Letter],
   within: Region,
-  split: fn([Letter], Span) -> List<Span>,
+  split: fn(Region) -> Pieces,
 ) -> List<Region> {
-  repeated = repeated_sentences(before, within.before)
-  if repeated.is_empty() { return unmatched(before, after, within, split) }
+  pieces = split(within)
+  repeated = repeated_sentences(before, pieces.0)
+  if repeated.is_empty() { return unmatched_among(before, after, within, pieces) }
 
-  (old_pieces, new_pieces) = (split(before, within.before), split(after, within.after))
+  (old_pieces, new_pieces) = pieces
   var numbers = Map<List<Letter>, Size>()
   old_keys = keys_by_heading(before, old_pieces, repeated, edit numbers)
   new_keys = keys_by_heading(after, new_pieces, repeated, edit numbers)
@@ -202,13 +231,14 @@ fn unmatched_sentences(
   moved = moved_sentences(before, after, rest).difference(repeated)
   rest.flat_map(region => {
     is_move = has_any(before, region.before, moved) or has_any(after, region.after, moved)
-    if is_move { [region] } else { unmatched(before, after, region, split) }
+    if is_move { [region] } else { unmatched_among(before, after, region, split(region)) }
   })
 }
 
-fn repeated_sentences(text: [Letter], within: Span) -> Set<List<Letter>> {
+fn repeated_sentences(text: [Letter], pieces: [Span]) -> Set<List<Letter>> {
   var found = Set<List<Letter>>(), repeated = Set<List<Letter>>()
-  for sentence in prose.sentences(text, within) {
+  for piece in pieces {
+    sentence = prose.trimmed(text, piece)
     if not found.add(sentence.of(text)) { _ = repeated.add(sentence.of(text)) }
   }
 
@@ -257,13 +287,17 @@ fn cut(
   regions
 }
 
-// A figure that begins a sentence leaves a space, which has to be matched along with that sentence.
-fn sentences_with_indents(text: [Letter], within: Span) -> List<Span> {
-  prose.sentences(text, within).map(sentence => {
-    var start = sentence.start
-    while start > within.start and not prose.starts_sentence(text, start) { start -= 1 }
-    Span { start, end: sentence.end }
-  })
+fn sentences_to_match(
+  text: [Letter],
+  within: Span,
+  scales: Scales,
+  matching: Matching,
+) -> List<Span> {
+  found = prose.sentences(text, within, labeled: scales.starts)
+  if matching is :by_words { return found }
+
+  // A figure that begins a sentence leaves a space, which has to be matched along with it.
+  found.map(it => Span { ..it, start: max(prose.before_space(text, it.start), within.start) })
 }
 
 fn rows_to_pair(text: [Letter], matching: Matching) -> List<Sentence> {

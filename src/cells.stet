@@ -3,14 +3,14 @@
 import ./align { Edit }
 import ./hidden_lines { Blank, Lines }
 import ./letters { Letter }
-import ./numbering
+import ./numbering { Scales }
 import ./prose { Span }
 
 // Returns the index of each blank whose row has one in a blank cell, and is left with fewer of a
 // separator beside that cell. Hidden lines and empty numbered paragraphs aren't rows.
 pub fn in_shortened_rows(old_copy: [Letter], new_copy: [Letter], blanks: [Blank]) -> Set<Size> {
   (before, after, cells) = (Rows(old_copy), Rows(new_copy), blank_cells(old_copy))
-  in_empty_paragraphs = numbering.in_empty_paragraphs(old_copy)
+  in_empty_paragraphs = numbering.in_empty_paragraphs(old_copy, Scales(old_copy))
 
   var shortened = Set<Size>()
   for blank in blanks {

@@ -77,7 +77,7 @@ fn NewCopy.sentence_with(self, before: [Letter], part: Span) -> Size? {
 
 fn NewCopy.fate_of(self, before: [Letter], all: [Extent], i: Size) -> Fate {
   if @sentence_with(before, all[i].wording) is some(index)
-      and @wording(index) == all[i].wording.of(before) {
+      and unnumbered(@text, @sentences[index]) == unnumbered(before, all[i]) {
     return :unchanged(index)
   }
 
@@ -104,6 +104,11 @@ fn NewCopy.fate_of(self, before: [Letter], all: [Extent], i: Size) -> Fate {
   }
 
   :lost
+}
+
+// A paragraph and its copy can look like a pay scale, whose numbers are part of its wording.
+fn unnumbered(text: [Letter], sentence: Extent) -> [Letter] {
+  prose.trimmed(text, prose.without_number(text, sentence.span)).of(text)
 }
 
 fn NewCopy.on_line(self, line: Size) -> Span {

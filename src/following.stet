@@ -1,6 +1,6 @@
 // Finds where a place in a line has gone, when a save moves the line or renumbers it.
 import ./letters { Letter }
-import ./own_words
+import ./numbering { Scales }
 import ./prose { Span }
 
 // A gap is the place in a copy that has that many letters before it. For each gap in `before`, this
@@ -35,12 +35,13 @@ pub fn new_gaps(before: [Letter], after: [Letter], gaps: [Size]) -> List<Size?> 
 data Line { wording: Span, end: Size }
 
 fn lines_of(text: [Letter]) -> List<Line> {
+  scales = Scales(text)
   var lines = List<Line>(), start: Size = 0
   for end in 0..=text.size {
     if end < text.size and text[end].char != '\n' { continue }
     is_crlf = end < text.size and text.get(end - 1)?.char == '\r'
     line = Span { start, end: if is_crlf { end - 1 } else { end } }
-    lines.push(Line { wording: own_words.without_number(text, line), end })
+    lines.push(Line { wording: scales.without_number(text, line), end })
     start = end + 1
   }
 

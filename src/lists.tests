@@ -119,3 +119,15 @@ test "rewording every row of a pay scale is saved at once, and merges with a new
   expect merge.merge(parsed(before), raised, parsed(after))
     == :merged(parsed(after.replace("£100", "£150")))
 }
+
+test "hidden paragraphs that run on from a list's others aren't a pay scale" {
+  list = "1.1 Pay is\nmonthly.\n1.2 ⟦finance|One.⟧\n1.3 ⟦finance|Two.⟧\n"
+  after = "1.1 Ask us.\n1.2 Pay is\nmonthly.\n1.3 ⟦finance|One.⟧\n1.4 ⟦finance|Two.⟧\n"
+  expect saved(list, after) == after
+}
+
+test "a circular may have a list and a pay scale that are numbered alike" {
+  before = "(a) Pay is due.\n(b) ⟦finance|Posts go.⟧\n(c) See:\n(i) ⟦finance|£1⟧\n(ii) ⟦finance|£2⟧\n(d) Ask us.\n"
+  after = "(a) Pay is due.\n(b) Desks move.\n(c) ⟦finance|Posts go.⟧\n(d) See:\n(i) ⟦finance|£1⟧\n(ii) ⟦finance|£2⟧\n(iii) \n(e) Ask us.\n"
+  expect saved(before, after) == after
+}

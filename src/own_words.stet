@@ -2,6 +2,7 @@
 // has. They say what its hidden figures are about, as a row's label does.
 import unicode
 import ./letters { Letter }
+import ./numbering { Scales }
 import ./prose { Span }
 
 // A run of letters and digits, whoever may read them. So "A2" is one word, though it's two tokens.
@@ -33,7 +34,7 @@ pub fn sentences(text: [Letter]) -> List<Sentence> {
 
   // None that has a word is left out.
   claim every span: Span {
-    if is_sentence(text, span) and not words_of(text, span).is_empty() {
+    if is_sentence(text, span) and not words_of(text, Scales(text), span).is_empty() {
       result.any(it => it.span == span)
     }
   }
@@ -42,19 +43,20 @@ pub fn sentences(text: [Letter]) -> List<Sentence> {
   claim every i, sentence in result {
     are_own(
       sentence.own,
-      words_of(text, sentence.span),
-      (if i > 0 { words_of(text, result[i - 1].span) } else { [] })
-        + (if i + 1 < result.size { words_of(text, result[i + 1].span) } else { [] }),
+      words_of(text, Scales(text), sentence.span),
+      (if i > 0 { words_of(text, Scales(text), result[i - 1].span) } else { [] })
+        + (if i + 1 < result.size { words_of(text, Scales(text), result[i + 1].span) } else { [] }),
     )
   }
 
+  scales = Scales(text)
   var spans = List<Span>(), words = List<List<Word>>(), start: Size = 0
   for end in 1..text.size + 1 {
     invariant start < end and words.size == spans.size
     invariant start == 0 or start == text.size or starts_sentence(text, start)
     invariant every at in start + 1..end { at < text.size and not starts_sentence(text, at) }
     invariant every i, span in spans {
-      is_sentence(text, span) and span.end <= start and words[i] == words_of(text, span)
+      is_sentence(text, span) and span.end <= start and words[i] == words_of(text, scales, span)
     }
 
     invariant every j in 0..spans.size {
@@ -62,13 +64,15 @@ pub fn sentences(text: [Letter]) -> List<Sentence> {
     }
 
     invariant every span: Span {
-      if is_sentence(text, span) and span.start < start and not words_of(text, span).is_empty() {
+      if is_sentence(text, span)
+          and span.start < start
+          and not words_of(text, scales, span).is_empty() {
         spans.has(span)
       }
     }
 
     if end < text.size and not starts_sentence(text, end) { continue }
-    found = words_of(text, Span { start, end })
+    found = words_of(text, scales, Span { start, end })
     if not found.is_empty() {
       spans.push(Span { start, end })
       words.push(found)
@@ -89,11 +93,12 @@ pub data Extent { span: Span, wording: Span }
 
 // These are where `sentences` are, and take far less memory than their words do.
 pub fn extents(text: [Letter]) -> List<Extent> {
+  scales = Scales(text)
   var found = List<Extent>(), start: Size = 0
   for end in 1..=text.size {
     if end < text.size and not starts_sentence(text, end) { continue }
     span = Span { start, end }
-    wording = prose.trimmed(text, without_number(text, span))
+    wording = prose.trimmed(text, scales.without_number(text, span))
     if wording.of(text).any(prose.is_in_word) { found.push(Extent { span, wording }) }
     start = end
   }
@@ -132,8 +137,8 @@ spec fn are_own(own: [Word], words: [Word], neighbors: [Word]) -> Bool {
 
 fn Word.is_number(self) -> Bool { @spelling.chars.all(unicode.is_digit) }
 
-fn words_of(text: [Letter], sentence: Span) -> List<Word> {
-  words_in(text, without_number(text, sentence))
+fn words_of(text: [Letter], scales: Scales, sentence: Span) -> List<Word> {
+  words_in(text, scales.without_number(text, sentence))
 }
 
 // The dots that lead from a row's label to its figure don't end it.
@@ -159,17 +164,6 @@ fn own_among(words: [Word], neighbors: [Word]) -> List<Word> {
   lettered = own.filter(word => not word.is_number())
   if not lettered.is_empty() { return lettered }
   own.filter(word => word.spelling == own[0].spelling)
-}
-
-// Leaves out a paragraph's number, such as "2.", "2.1." or "2)".
-pub fn without_number(text: [Letter], sentence: Span) -> Span {
-  start = prose.trimmed(text, sentence).start
-  var end = start
-  while end < sentence.end and not text[end].char.is_space() { end += 1 }
-
-  is_number =
-    start < end and text[end - 1].char is '.' | ')' and prose.is_only_number(text[start..end - 1])
-  if is_number { Span { start: end, end: sentence.end } } else { sentence }
 }
 
 pub fn words_in(text: [Letter], within: Span) -> List<Word> {

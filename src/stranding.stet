@@ -6,7 +6,7 @@ import ./cells
 import ./copying
 import ./hidden_lines { Blank, Lines }
 import ./letters { Letter, Role }
-import ./numbering
+import ./numbering { Scales }
 import ./pinning
 import ./prose { Span }
 import ./rewording { Rewording }
@@ -96,8 +96,10 @@ fn Reading.new(outline: [Letter], role: Role, take edits: List<Edit>) -> Reading
 
   (seen, steps) = (letters.visible(outline, role), weave.weave(outline, role, edits))
   survey = Survey(seen, edits)
-  (old_settings, new_settings) =
-    (settings_in(outline, role), settings_in(weave.text_after(steps), role))
+
+  // Empty paragraphs don't become a pay scale when those around them are deleted.
+  old_settings = settings_in(outline, role, Scales(seen))
+  new_settings = settings_in(weave.text_after(steps), role, numbering.no_scales)
   reworded = Rewording(steps.filter(step => role.sees(step.letter)))
   (new_copy, blanks) = (letters.visible(weave.text_after(steps), role), blanks_of(steps, role))
   in_shortened_rows = cells.in_shortened_rows(seen, new_copy, blanks)
@@ -166,9 +168,9 @@ data Setting {
 }
 
 // Returns one for each blank.
-fn settings_in(outline: [Letter], role: Role) -> List<Setting> {
+fn settings_in(outline: [Letter], role: Role, scales: Scales) -> List<Setting> {
   seen = letters.visible(outline, role)
-  in_empty_paragraphs = numbering.in_empty_paragraphs(seen)
+  in_empty_paragraphs = numbering.in_empty_paragraphs(seen, scales)
   var found = List<Setting>()
   for at, letter in outline {
     if role.sees(letter) { continue }

@@ -3,6 +3,7 @@
 import ./align { Edit }
 import ./copying
 import ./letters { Letter }
+import ./numbering { Scales }
 import ./own_words { Sentence }
 import ./prose { Span }
 import ./rewording { Rewording }
@@ -220,9 +221,10 @@ data Unit { span: Span, wording: Span }
 type Layout { text: List<Letter>, sentences: List<Unit>, lines: List<Unit> }
 
 fn Layout.new(take text: List<Letter>) -> Layout {
+  scales = Scales(text)
   Layout {
-    sentences: units(text, own_words.starts_sentence),
-    lines: units(text, prose.starts_line),
+    sentences: units(text, scales, own_words.starts_sentence),
+    lines: units(text, scales, prose.starts_line),
     text,
   }
 }
@@ -249,11 +251,11 @@ fn reads_the_same(before: Layout, old_at: Size, after: Layout, new_at: Size) -> 
     or (before.ends_with_stop(old_line) and after.ends_with_stop(new_line))
 }
 
-fn units(text: [Letter], starts_unit: fn([Letter], Size) -> Bool) -> List<Unit> {
+fn units(text: [Letter], scales: Scales, starts_unit: fn([Letter], Size) -> Bool) -> List<Unit> {
   var found = List<Unit>(), start: Size = 0
   for end in 1..=text.size {
     if end < text.size and not starts_unit(text, end) { continue }
-    var span = own_words.without_number(text, Span { start, end })
+    var span = scales.without_number(text, Span { start, end })
     while span.start < span.end and text[span.end - 1].char is '\r' | '\n' { span.end -= 1 }
     found.push(Unit { span, wording: prose.trimmed(text, span) })
     start = end
