@@ -109,6 +109,40 @@ def most_lines_to_quote(admin, editors):
     assert call(editor, "GET", held, label="read that note")["note"] == lines[:999] + "No"
 
 
+def longest_wait(admin, editors):
+    """A note's lines are also looked up in every version of a long passage since the save was held."""
+    def passage(n):
+        return f"It is ⟦custodian|1⟧ now.\nPay is due in May.\n⟦team1|{lines}We can go to {n}.\n⟧"
+
+    lines = prose(MAX_COPY - 200) + "\n"
+    path = draft(admin, passage(0))
+    held = "/held/" + save(editors[0], path, 1, "Pay is due in May.\n", 202)["id"]
+    for n in range(1, 1101):
+        save(admin, path, n, passage(n))
+    decision = {"verdict": "reject", "revision": 1, "note": "> We can go to 0.\n" + lines[: lines.index("\n", 1800) + 1]}
+    call(admin, "POST", held + "/decision", decision, 204, "look a note up in 1,100 versions")
+    assert call(editors[0], "GET", held)["note"] == "> \n"
+
+
+def most_quotes(admin, editors):
+    """Every part of the note is a hidden line, and nearly matches all of the public text."""
+    for name, piece in [("words", "a "), ("letters", "a")]:
+        lines = "".join(piece * n + "\n" for n in range(1, 300))
+        path = draft(admin, f"It is ⟦custodian|{lines}⟧ now.\nPay is due in May.\n" + "aa " * 30_000)
+        held = "/held/" + save(editors[0], path, 1, "Pay is due in May.\n" + "aa " * 30_000, 202)["id"]
+        decision = {"verdict": "reject", "revision": 1, "note": (piece * 2000)[:2000]}
+        call(admin, "POST", held + "/decision", decision, 204, f"look up a note of repeated {name}")
+        assert "a" not in call(editors[0], "GET", held)["note"]
+
+
+def most_near_copies(admin, editor):
+    """Each changed sentence shares half of its own words with half of the added ones."""
+    count = MAX_COPY // len("a b c d  x.\na b y.\n") // 2
+    path = draft(admin, "It is ⟦custodian|1⟧ now.\n" + "a b c d x.\ne f g h x.\n" * count)
+    sent = "It is  now.\n" + "a b c d  x.\ne f g h  x.\n" * count + "a b y.\ne f y.\n" * (count - 10)
+    save(editor, path, 1, sent, label="add the most near copies")
+
+
 server = start()
 try:
     admin = log_in("admin")
@@ -120,5 +154,8 @@ try:
     longest_layouts(admin, editors)
     most_sentences(admin, editors)
     most_lines_to_quote(admin, editors)
+    most_quotes(admin, editors)
+    longest_wait(admin, editors)
+    most_near_copies(admin, editors[0])
 finally:
     server.kill()

@@ -79,6 +79,38 @@ def most_hidden_lines(admin, editor):
     assert call(admin, "GET", path)["text"] == paragraphs("New @.\n", secret)
 
 
+def most_cells(admin, editor):
+    labels = range(1001, 1001 + MAX_COPY // len("P1001,⟦team1|1⟧,⟦team1|2⟧\n".encode()))
+    path = draft(admin, "".join(f"P{n},⟦team1|1⟧,⟦team1|2⟧\n" for n in labels))
+    held = "/held/" + save(editor, path, 1, "".join(f"P{n},\n" for n in labels), 202, "delete a column")["id"]
+    assert len(call(admin, "GET", held + "/review", label="review that")["stranded"]) == 2 * len(labels)
+
+
+def most_copies(admin, editor):
+    labels = range(1001, 1001 + MAX_COPY // (2 * len("A1001 B1001 C1001 get  now.\n")))
+    path = draft(admin, "".join(f"A{n} B{n} C{n} get ⟦team1|1⟧ now.\n" for n in labels))
+    sent = "".join(f"X{n} B{n} C{n} get  now.\nA{n} B{n} Y{n} get  now.\n" for n in labels)
+    held = "/held/" + save(editor, path, 1, sent, 202, "change and copy every sentence")["id"]
+    assert len(call(admin, "GET", held + "/review", label="review that")["stranded"]) == len(labels)
+
+
+def longest_numbering(admin, editor):
+    def numbered(rows, first):
+        return "".join(f"1.{n} {row}\n" for n, row in enumerate(rows, first))
+
+    count = MAX_COPY // len("1.10000 ⟦team1|10000⟧\n".encode())
+    figures = [f"⟦team1|{n}⟧" for n in range(count)]
+    path = draft(admin, numbered(figures, 1))
+    save(editor, path, 1, numbered([""] * (count + 1), 0), label="add a row to the longest scale")
+    assert call(admin, "GET", path)["text"] == numbered([""] + figures, 0)
+
+    rows = [figure if n % 2 else f"Note {n}." for n, figure in enumerate(figures)]
+    path = draft(admin, numbered(rows, 1))
+    sent = numbered(["First."] + ["" if n % 2 else f"Note {n}." for n in range(count)], 1)
+    save(editor, path, 1, sent, label="renumber the longest list")
+    assert call(admin, "GET", path)["text"] == numbered(["First."] + rows, 1)
+
+
 def reversed_table(admin, editor, count):
     rows = [f"Post P{n}x: ⟦team1|£{20000 + n}⟧ a year\n" for n in range(count)]
     path = draft(admin, "".join(rows))
@@ -113,6 +145,9 @@ try:
     longest_table(admin, editors[0])
     longest_stale_table(admin, editors[0])
     most_hidden_lines(admin, editors[0])
+    most_cells(admin, editors[0])
+    most_copies(admin, editors[0])
+    longest_numbering(admin, editors[0])
     reversed_table(admin, editors[0], 2000)
     reversed_table(admin, editors[0], MAX_COPY // len("Post P1000x: ⟦team1|£20000⟧ a year\n".encode()))
     most_tags(admin, editors[0])
