@@ -84,15 +84,15 @@ def longest_layouts(admin, editors):
     assert call(admin, "GET", path)["text"].endswith("It is ⟦custodian|1⟧ now.")
 
 
-def most_sentences(admin, editors):
+def most_sentences(admin, editors, name, pair):
     """Judging every sentence of this at once would take more memory than a request may have."""
     path = draft(admin, "Pay is due in May.\n")
-    lines = "a\nb\n" * (MAX_COPY // 4 - 20)
+    lines = pair * (MAX_COPY // len(pair) - 20)
     for team, editor in zip(TEAMS, editors):
         save(editor, path, 1, f"Pay is due in May.\n⟦{team}|{lines}⟧")
     whole = call(admin, "GET", path)
     save(admin, path, whole["revision"], whole["text"].replace("Pay", "Fee"))
-    merged = save(admin, path, whole["revision"], whole["text"].replace("May", "Jun"), label="merge the most sentences")
+    merged = save(admin, path, whole["revision"], whole["text"].replace("May", "Jun"), label=f"merge the most {name}")
     assert merged["text"] == whole["text"].replace("Pay", "Fee").replace("May", "Jun")
 
 
@@ -152,7 +152,8 @@ try:
     hidden_lines(admin, editors[0])
     largest_circular(admin, editors)
     longest_layouts(admin, editors)
-    most_sentences(admin, editors)
+    for name, pair in [("sentences", "a\nb\n"), ("rows of a scale", "a.\nb.\n"), ("paragraphs", "1.1 a\n1.2 b\n")]:
+        most_sentences(admin, editors, name, pair)
     most_lines_to_quote(admin, editors)
     most_quotes(admin, editors)
     longest_wait(admin, editors)

@@ -23,6 +23,7 @@ pub fn clashes(
   }
 
   (only_yours, only_theirs) = (align.without(yours, theirs), align.without(theirs, yours))
+  scales = Scales(base)
   var found = List<Size>(), start: Size = 0
   for end in 1..=base.size {
     invariant if base.size <= block_size { start == 0 and found.is_empty() }
@@ -36,9 +37,11 @@ pub fn clashes(
     start = end
     (your_part, their_part) =
       (edits_in(base, block, only_yours), edits_in(base, block, only_theirs))
-    if your_part.is_empty() or their_part.is_empty() or not has_words(block.of(base)) { continue }
+    if your_part.is_empty() or their_part.is_empty() or not has_words(base, scales, block) {
+      continue
+    }
 
-    part = with_neighbors(base, block)
+    part = with_neighbors(base, scales, block)
     in_part = clashes_in(
       part.of(base),
       counted_from(part.start, your_part),
@@ -104,10 +107,13 @@ fn counted_from(origin: Size, edits: [Edit]) -> List<Edit> {
   edits.map(change => Edit { ..change, start: change.start - origin, end: change.end - origin })
 }
 
-fn has_words(text: [Letter]) -> Bool { not own_words.sentences(text).is_empty() }
+// A scale's row has a word, though on its own it would look like an empty paragraph.
+fn has_words(text: [Letter], scales: Scales, lines: Span) -> Bool {
+  scales.has_row_in(lines) or not own_words.sentences(lines.of(text)).is_empty()
+}
 
 // Adds lines on each side, as far as the neighboring sentences that own words depend on.
-fn with_neighbors(text: [Letter], lines: Span) -> Span {
+fn with_neighbors(text: [Letter], scales: Scales, lines: Span) -> Span {
   claim if lines.start == 0 and lines.end == text.size { result == lines }
 
   var start = lines.start, end = lines.end
@@ -115,14 +121,14 @@ fn with_neighbors(text: [Letter], lines: Span) -> Span {
     line_end = start
     start -= 1
     while not prose.starts_line(text, start) { start -= 1 }
-    if has_words(text[start..line_end]) { break }
+    if has_words(text, scales, Span { start, end: line_end }) { break }
   }
 
   while end < text.size {
     line_start = end
     end += 1
     while end < text.size and not prose.starts_line(text, end) { end += 1 }
-    if has_words(text[line_start..end]) { break }
+    if has_words(text, scales, Span { start: line_start, end }) { break }
   }
 
   Span { start, end }
