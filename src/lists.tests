@@ -131,3 +131,22 @@ test "a circular may have a list and a pay scale that are numbered alike" {
   after = "(a) Pay is due.\n(b) Desks move.\n(c) ⟦finance|Posts go.⟧\n(d) See:\n(i) ⟦finance|£1⟧\n(ii) ⟦finance|£2⟧\n(iii) \n(e) Ask us.\n"
   expect saved(before, after) == after
 }
+
+test "rewording every row alike is saved at once, though some rows have no figure yet" (
+  is_filled: [Bool; 4],
+) {
+  for style in Style.all.filter(it => not it.pattern.ends_with(".")) {
+    var before = "Rates\n"
+    for i, has_figure in is_filled {
+      before += "{style.number(i)} {if has_figure { "⟦finance|£{i}⟧" } else { "TBC" }} a year\n"
+    }
+
+    after = before.replace("a year", "per annum")
+    expect saved(before, after) == after
+  }
+}
+
+test "a number doesn't keep a figure in a paragraph that is replaced" {
+  before = "1.1 Clerks get ⟦finance|3%⟧.\n1.2 Senior Clerks get ⟦finance|4%⟧.\n"
+  expect saved(before, "1.1 Porters have .\n1.2 Senior Clerks get .\n") is none
+}

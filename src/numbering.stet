@@ -100,6 +100,30 @@ pub fn in_numbers(text: [Letter]) -> List<Bool> {
   found
 }
 
+// The same, but for lines that lose just the same words as the numbered line above or below.
+// They're rows that are reworded alike, so any number but a plain one is their label.
+pub fn in_numbers_but_labels(text: [Letter], is_removed: [Bool]) -> List<Bool> {
+  lines = numbered_lines(text, whole(text))
+  losses = lines.map(line => {
+    var lost = ""
+    for at in line.rest.start..line.rest.end {
+      if is_removed[at] and prose.is_in_word(text[at]) { lost.push_char(text[at].char) }
+    }
+
+    lost
+  })
+
+  var found = in_numbers(text)
+  for i, line in lines {
+    is_alike =
+      not losses[i].is_empty() and [i - 1, i + 1].any(other => losses.get(other) == losses[i])
+    if not is_alike or numerals.is_plain(line.numeral(text)) { continue }
+    for at in line.number.start..line.number.end { found[at] = false }
+  }
+
+  found
+}
+
 // A hidden paragraph leaves a number with only white space after it.
 fn empty_lines(text: [Letter], within: Span) -> List<NumberedLine> {
   numbered_lines(text, within)

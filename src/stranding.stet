@@ -218,10 +218,11 @@ fn Survey.new(seen: [Letter], edits: [Edit]) -> Survey {
     for at in change.start..change.end { is_removed[at] = true }
   }
 
+  in_numbers = numbering.in_numbers_but_labels(seen, is_removed)
   Survey {
     lines: Lines(seen),
-    sentences: units(seen, is_removed, prose.starts_sentence),
-    clauses: units(seen, is_removed, prose.starts_clause),
+    sentences: units(seen, is_removed, in_numbers, prose.starts_sentence),
+    clauses: units(seen, is_removed, in_numbers, prose.starts_clause),
     is_removed,
   }
 }
@@ -260,10 +261,10 @@ fn unit_at(all: [Unit], gap: Size) -> Unit? {
 fn units(
   seen: [Letter],
   is_removed: [Bool],
+  in_numbers: [Bool],
   starts_unit: fn([Letter], Size) -> Bool,
 ) -> List<Unit> {
   var found = List<Unit>(), start: Size = 0, has_a_word = false, keeps_a_word = false
-  in_numbers = numbering.in_numbers(seen)
   for at, letter in seen {
     if prose.is_in_word(letter) and not in_numbers[at] {
       has_a_word = true
