@@ -135,6 +135,16 @@ def most_quotes(admin, editors):
         assert "a" not in call(editors[0], "GET", held)["note"]
 
 
+def most_phrases(admin, editors):
+    """Each line of the note is looked for in every team's copy, and in the save."""
+    lines = "".join(f"{one} {other}\n" for one in "abcdefghijklmnopqrstuv" for other in "abcdefghijklmnopqrstuv")
+    public = "".join(f"{random.choice('abcdefghijklmnopqrstuv') * 2} " for _ in range(MAX_COPY // 3 - 1000))
+    path = draft(admin, f"It is ⟦custodian|{lines}⟧ now.\nPay is due in May.\n{public}")
+    held = "/held/" + save(editors[0], path, 1, f"Pay is due in May.\n{public}", 202)["id"]
+    call(admin, "POST", held + "/decision", {"verdict": "reject", "revision": 1, "note": lines}, 204, "look up the most phrases")
+    assert call(editors[0], "GET", held)["note"] == ""
+
+
 def most_near_copies(admin, editor):
     """Each changed sentence shares half of its own words with half of the added ones."""
     count = MAX_COPY // len("a b c d  x.\na b y.\n") // 2
@@ -156,6 +166,7 @@ try:
         most_sentences(admin, editors, name, pair)
     most_lines_to_quote(admin, editors)
     most_quotes(admin, editors)
+    most_phrases(admin, editors)
     longest_wait(admin, editors)
     most_near_copies(admin, editors[0])
 finally:

@@ -24,29 +24,7 @@ pub fn edits(before: [Letter], after: [Letter], matching: Matching = :by_words) 
   // This is checked on every call.
   claim applied(before, result) == after
 
-  (old_scales, new_scales) = (Scales(before), Scales(after))
-  rewritten = around_untouched_teams(before, after)
-    .flat_map(
-      region => unmatched_sentences(
-        before,
-        after,
-        region,
-        part => (
-          sentences_to_match(before, part.before, old_scales, matching),
-          sentences_to_match(after, part.after, new_scales, matching),
-        ),
-      )
-    )
-    .flat_map(region => {
-      has_scale = old_scales.has_row_in(region.before)
-      unmatched(
-        before,
-        after,
-        region,
-        (text, span) => numbering.empty_paragraphs(text, span, has_scale),
-      )
-    })
-
+  rewritten = rewritten_regions(before, after, matching)
   moved = moved_sentences(before, after, rewritten)
 
   by_words = rewritten.map(region => unmatched(before, after, region, prose.tokens))
@@ -73,6 +51,24 @@ pub fn edits(before: [Letter], after: [Letter], matching: Matching = :by_words) 
   found = with_line_breaks(before, regions.map(region => edit_of(before, after, region)))
   if applied(before, found) != after { panic("the edits don't turn one text into the other") }
   found
+}
+
+// What is left to match by words.
+fn rewritten_regions(before: [Letter], after: [Letter], matching: Matching) -> List<Region> {
+  (old_scales, new_scales) = (Scales(before), Scales(after))
+  around_sentences = around_untouched_teams(before, after).flat_map(region => {
+    unmatched_sentences(before, after, region, part => {
+      old_pieces = sentences_to_match(before, part.before, old_scales, matching)
+      (old_pieces, sentences_to_match(after, part.after, new_scales, matching))
+    })
+  })
+
+  around_sentences.flat_map(region => {
+    has_scale = old_scales.has_row_in(region.before)
+    unmatched(before, after, region, (text, span) => {
+      numbering.empty_paragraphs(text, span, has_scale)
+    })
+  })
 }
 
 pub fn applied(text: [Letter], changes: [Edit]) -> List<Letter> {

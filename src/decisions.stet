@@ -90,12 +90,10 @@ fn Case.note(self, history: History, written: Str) -> Note {
   var quotes = Quotes(written)
 
   // The custodian may have pasted from any review since the save was held.
-  history.each_former_passage(
-    @save.circular,
-    @circular,
-    @save.held_in,
-    it => quotes.add_passage(it),
-  )
+  history.each_former_passage(@save.circular, @circular, @save.held_in, passage => {
+    quotes.add_passage(passage)
+  })
+
   quotes.add_present(@circular.copy_for(:custodian))
   quotes.add_present(markup.parse_stored(@proposal.text, teams))
   Note(quotes, teams)

@@ -9,11 +9,11 @@ import ./prose { Span }
 // in the note count its bytes.
 pub type Quotes {
   pub readonly written: Text,
-  tails: List<Span>,                        // from each character to its line's end, sorted
+  tails: List<Span>,  // from each character to its line's end, sorted
   in_passages: Map<Text, Readers> = Map(),  // who could read it in every passage that has had it
-  present: Map<Text, Readers> = Map(),      // who may now read it somewhere, as a line
-  public: Text = "",                        // all that everyone may now read
-  of_teams: List<Text> = List.filled(max_teams, ""),
+  present: Map<Text, Readers> = Map(),  // who may now read it somewhere, as a line
+  public: Text = "",  // all that everyone may now read
+  of_teams: List<Text> = List.filled(max_teams, ""),  // the same for each seat
 }
 
 pub fn Quotes.new(written: Str) -> Quotes {
@@ -104,8 +104,8 @@ pub fn Quotes.readers(self) -> List<Readers> {
 }
 
 // A line of a review, as far as any closing mark, may be several lines of passages that the save
-// has run together. Each is then left out, however short it is, and the white space goes with the
-// last.
+// has run together. Each is then left out, however short it is. The white space is left out only
+// if they all are.
 fn Quotes.restrict_line(self, edit by_byte: List<Readers>, line: Span, all: [Quote]) {
   pieces = pieces_of(@written, line, all)
   if pieces.is_empty() { return }
