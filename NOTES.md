@@ -1,20 +1,19 @@
 # Notes
 
 ## Open questions
-- **May a note show an editor a passage that is hidden from them?** The ticket has custodians paste in
-  lines of the review, and gives the note to the save's author. Those lines can have hidden passages, so
-  that clashes with rule 2. Here the rule wins: the note is kept whole, and each reader gets it without
-  what their present role can't read.
-- **Should a note lose wording that is hidden only after the review, or that it quotes from the author's
-  own save?** Here it doesn't. To an outsider hiding looks like deleting, so a note would also have to lose
-  every line that has been deleted, such as the one that the decision was about.
-- **Should a note with broken marks be refused?** The ticket lists no such refusal, so here it's taken, and
-  the author doesn't get what the marks might enclose. That can include the custodian's own words.
+- **Should a merge be refused if it would put a new figure in a row that has just lost a cell?** The rule
+  for columns speaks only of holding a save. But if the column is deleted first, a stale copy that fills in
+  a blank cell has its figure land in the next column, against rule 19. Here that's a conflict.
+- **Is a sentence that was copied too still "unchanged" between a sentence and its copy?** If a paragraph
+  of two sentences is copied, nothing shows which second sentence is the old one. Here it doesn't count, so
+  the save is held, by rule 4.
 
 ## What must always hold
 1. Saving my copy never alters, removes or reorders a character that is hidden from me. Only a
    custodian's decision removes or moves one that it strands.
-2. No reply shows me wording that is hidden from me, not even a conflict report or the change feed.
+2. No reply shows me wording that is hidden from me, not even a conflict report, the change feed or a
+   note. The exception is wording that is hidden only after a note quotes it. A note may also quote my
+   own save back to me.
 3. An edit confined to passages that are hidden from me leaves my text and my revision number
    exactly as they were.
 4. Hidden passages keep their place among the text that survives. A deletion that would strand one
@@ -26,13 +25,13 @@
    each figure stays with its label. But it's held, by rule 4, if it removes the characters on both
    sides of each figure or every word of its clause, runs it into a number, or moves words in a way
    that looks like that. A label that changes places with a word, as from "A Grade" to "Grade A", may
-   count as moved.
+   count as moved. It's held by rule 19 if it removes a separator, so those have to be left alone too.
 8. Whether my save is held never depends on the wording that is hidden from me. I may learn that it's
    held, and so that something hidden lies there, but never its wording, length or readers.
 9. My change never lands in a sentence that someone else has since stripped of half or more of its own
    words, nor theirs in one that I have, unless we both removed them alike.
 10. If someone rewords every row of a table in the same way, away from the figures and with the labels
-    left alone, my figures still merge, each by its label. Two such rewordings are conflicts:
+    and separators left alone, my figures still merge, each by its label. Two such rewordings are conflicts:
     - If just one row says "TBC", that is one of its own words. Filling it in then takes half of them,
       and conflicts with any other change to that row.
     - Moving words past the label or the figure can look like moving the label, or editing the figure.
@@ -48,6 +47,8 @@
 16. A decision and its note are kept together or not at all, even across a crash. A note is never added
     or replaced later.
 17. A decision does just the same to the circular, its revisions and its feeds with a note as without one.
+18. A whole line pasted from a review never shows the author wording that has always been hidden from them.
+19. A figure in a blank cell never stays in a row that has lost a cell, unless a custodian decides so.
 
 ## Other rules
 - To an outsider, hiding public text looks like deleting it, and counts as a revision of their copy.
@@ -69,12 +70,20 @@
   before what is hidden on it.
 - A row that a copy has more than once belongs to the last sentence before it that isn't repeated. If
   that heading is moved, the row counts as moved too.
-- A number with nothing after it stands for the hidden paragraph that is there, however it's
-  renumbered. Replacing it with a new paragraph counts as typing in it, so the two share that number.
+- Replacing an empty numbered paragraph with a new one counts as typing in it, so the two share that number.
+- A Roman numeral has to be written in the usual way, so "did." isn't a paragraph's number, but "mix." is.
+- Whether rows are a pay scale is judged in the copy before the save. A figure in a passage that the editor
+  can read doesn't make its row read differently.
+- If a numbered row loses just the same words as the next, its number counts as a word that it keeps,
+  unless it's written as "2.", "2)" or "2.1."
+- A cell ends at the nearest tab, `|` or comma, of whichever kind, and even in prose. Splitting a row into
+  two lines can leave it with fewer separators.
+- Renumbering a sentence doesn't change it. One that is moved, or loses half or more of its own words,
+  counts as added where it ends up, and so may be a copy of a changed one.
 - An own word that is used twice in its sentence is lost only if both uses go. Changing who may read
   a word replaces it.
 - A sentence ends at a line break, or at `.`, `!` or `?` and a space. For own words, a line of dots
-  doesn't end one, a line with no words isn't one, and "2.1." and "2)" are paragraph numbers too.
+  doesn't end one, and a line with no words isn't one.
 - Splitting a sentence is held if the figure's part has half of the own words or fewer. But a row,
   which is a whole line with no full stop, may gain one, as in "approx.".
 - A hidden sentence or paragraph counts as inside the next sentence if that begins with a space or a
@@ -92,6 +101,8 @@
   stop, added text is inside that sentence unless it ends in a full stop too.
 - Sending a held copy again gives the same held save. Its author is told only whether it was accepted
   or rejected, by whom, and what they may read of any note.
+- A note is kept whole, and one with broken marks isn't refused. Its author may then lose the custodian's
+  own words, along with what the marks might enclose.
 - A note that is all hidden from its reader is `""`. An author who has moved to a team that the circular
   isn't shared with gets the note without any of its passages.
 - A held save is merged with later saves when it's decided. It can only be rejected if they conflict,

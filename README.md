@@ -64,6 +64,9 @@ other side changes anything inside that sentence. That refuses some harmless sav
 - A change that both sides made alike is made once, and counts for neither.
 - A held save is judged the same way when it's reviewed or decided.
 
+A change inside a sentence conflicts in just that way if the other side changes and copies it. So does a
+new passage in a blank cell, if the other side takes a separator from that row. Both are described below.
+
 Deleting a sentence conflicts with moving it, whichever is saved first. Either side counts as moving a
 sentence that it removes if it adds half or more of its words, anywhere. A move that both made alike
 is made once.
@@ -78,6 +81,11 @@ is made once.
 - run a hidden figure into a digit or another hidden figure, as by trimming the tabs at the end of a row,
   or typing a number just where one is hidden.
 - strand the hidden material inside a sentence, by removing half or more of its own words.
+- change a sentence that has something hidden inside it, and add another with more than half of its own
+  words, with no unchanged sentence between them. What is hidden inside the original is stranded. You can
+  still copy a sentence that you leave unchanged.
+- leave a row with fewer of the separator beside a blank cell that has something hidden in it, as by
+  deleting a column. All that is hidden in that row is stranded, even if every row is changed alike.
 - show a passage's words, or part of one, to more readers, unless a custodian is the one saving. A
   sign or other punctuation counts too, if the rest of its sentence reads as it did.
 - reorder another team's copy without editing any of it, supposing that they may read all that is
@@ -87,6 +95,20 @@ is made once.
 copy. It keeps a line to itself, whether or not the passage has a line break of its own. You can add,
 delete or reword the text on either side, and shorten a run of blank lines as far as one for each
 hidden line in it. That's saved at once, unless another rule holds it.
+
+**Cells** are parted by tabs, by `|` or by commas. One is blank if it shows no letter or digit in the
+editor's copy. Only the separators right beside it are counted, so a row of `|` cells may lose the comma
+of "£21,000". A hidden line or an empty numbered paragraph isn't a row, and keeps its own rules.
+
+**A paragraph's number** begins a sentence, and is followed by white space. It's written as `2.`, `2)`,
+`2.1.`, `1.2`, `1.2.3`, `(2)`, `(b)`, `b)`, `b.` or `(ii)`, with any digits, one small letter or a small
+Roman numeral. A number with nothing after it stands for the hidden paragraph that is there, however it's
+renumbered.
+
+**A pay scale** keeps each figure by its number instead. It's two or more rows running that show only a
+number, or the same wording after it, such as "a year". Rows that are numbered on from a paragraph that
+reads differently, or up to one, are part of that list and not a scale. Nor are rows numbered `2.`, `2)`
+or `2.1.`
 
 **A sentence's own words** are the distinct words in it that neither the sentence before it nor the
 one after it has, in the editor's copy before the save. In a table, they're usually a row's label.
@@ -114,6 +136,17 @@ saved at once, or merged with someone else's figure, and leave a figure against 
   that has the same rows looks like that too.
 - Rewording next to a figure that looks like a hidden paragraph: one that has a line to itself, comes
   after a full stop (`p.a. ⟦finance|£900⟧`), or touches a sentence's first word (`⟦finance|£900 ⟧is due`).
+- Deleting one column and adding another in the same save, or moving one, since each row has as many
+  separators as before. So can deleting a column if the figure's cell shows a letter or digit, if its row
+  shows only tabs, or if cells are parted by something else, such as spaces or semicolons.
+- Copying a sentence and changing the original, if either is left with half of the own words or fewer, or
+  an unchanged sentence is between them. The figure may then go with the copy. So it may if the sentence
+  has no own words, or is a row that is copied on its own line.
+- Renumbering a list that looks like a pay scale, because it has only hidden paragraphs, or they aren't
+  numbered on from the others. They stay by their old numbers.
+- Adding a row to a pay scale that looks like a list, because it has just one row, a row that shows more
+  than the others, or numbers such as `2.` Its figures keep their order, and not their numbers.
+- Renumbering around a hidden paragraph whose number is in another form, such as `2`, `(B)` or `IV.`
 
 Blank lines look alike, so a hidden line may end up on the other side of a new paragraph than you meant.
 If a save rewords a paragraph while it adds and deletes lines around it, or puts a very similar one on a
@@ -162,12 +195,21 @@ gets it without what is hidden from their present role:
 - A passage is left out, with its marks, unless they may read it. Tags such as `⟦1⟧` stay.
 - So is a line that reads just as a line of a hidden passage does, apart from the spaces around it, even
   with no marks. It stays if they can read the same line elsewhere in the circular, or in their own save.
+  The same goes for each part of a line that is several of those run together, so any whole line of a
+  review is safe to paste.
+- A hidden passage's line of two words or more is left out wherever it stands, as after `> `. It stays if
+  they can read that wording, as whole words, in their copy or their own save.
+- A passage counts if it was hidden from them at any time since the save was held, even if it has been
+  edited or deleted since, and whichever revision the decision names.
 - Broken marks hide all that they might enclose. A passage that isn't closed runs to the end of the note.
   Only custodians get one whose readers aren't this circular's teams, or what comes before a `⟧` that
   wasn't opened, back to the previous passage or the start of the note. So paste whole passages.
 
 Who may read each part is settled when you decide, and hiding the same wording later doesn't take it out
-of a note. Any other wording without marks is shown, even if you copied it from inside a passage.
+of a note. Any other wording without marks is shown, even if you copied it from inside a passage. That
+includes part of a line, one that you reworded or wrapped, a one-word line such as a figure that you put
+among other text, and a line that was gone before the save was held. For a save that was held by an earlier
+release, versions that it had already dropped can't be looked in.
 
 | Route | Who | What it does |
 |-|-|-|
@@ -192,7 +234,8 @@ There is no storage quota, and no limit on a whole circular, since that would te
 is hidden. Those revisions are kept in memory, and once it's full nobody can save. The worst case for a
 200,000-byte circular is 16 teams and 1,000 rewrites of all of it, which takes about 4 GB. A longer one
 takes more in proportion, and two teams can grow one without end, if one writes passages that the other
-then hides from it.
+then hides from it. While a save waits, all the custodians' later revisions of that circular are kept too,
+however many there are, so don't leave one waiting for ever.
 
 ## What is proved, and what is tested
 
@@ -243,8 +286,8 @@ stranded. REVIEWS.md has cases where each goes wrong.
 - With a valid note or without, a decision is made or refused alike, and leaves the same circulars,
   revisions and feeds.
 - A custodian gets all of a note. An author in one of the circular's teams gets none of the parts that the
-  service recognized as hidden from them. Recognizing those parts is only tested, and it misses some lines
-  of a review (see REVIEWS.md). So it isn't proved that a note shows no hidden wording.
+  service recognized as hidden from them. Recognizing those parts is only tested, so it isn't proved that a
+  note shows no hidden wording.
 
 **Merging.**
 - A save that gets 200 is stored as the caller's own copy, and is the merge of what they sent with
@@ -256,7 +299,8 @@ stranded. REVIEWS.md has cases where each goes wrong.
   don't merge, whichever is saved first.
 
 **Own words.**
-- A sentence's own words are found as described above, given where sentences and their numbers end.
+- A sentence's own words are found as described above, given where sentences and their numbers end, and
+  which rows are a pay scale's.
 - A save is held if its edits leave a hidden figure with half or fewer of its sentence's own words,
   or remove the characters on both sides of one that isn't a hidden line.
 - In a copy of up to 10,000 characters, a merge never puts one side's change where the other has
@@ -270,10 +314,11 @@ It's proved that no save gets past these checks.
 
 ### Only tested
 - That the edits are the ones that a person would say were made, so that figures stay with their
-  labels. Tables, sections, numbered paragraphs and blank lines are drawn for this, and pairs of saves
+  labels. Tables, sections, numbered paragraphs, pay scales and blank lines are drawn for this, and pairs of saves
   are merged in both orders.
 - The other reasons for holding a save or for a conflict. They include releasing a passage, deleting a
-  hidden paragraph's number, two changes to one figure, and moving and editing a sentence that the other
+  hidden paragraph's number, taking a cell from a row, changing and copying a sentence, two changes to one
+  figure, and moving and editing a sentence that the other
   side has deleted or hidden.
 - That a harmless save isn't held, and doesn't conflict.
 - The review's `layout` and `tags`: that it shows the text that `remove` would give, which tags follow their
@@ -284,8 +329,8 @@ It's proved that no save gets past these checks.
 - That whole sequences of replies, from every route, have no trace of a hidden edit. The server runs
   with and without one, and what outsiders get is compared. Response times aren't. A note is an exception,
   since it loses a line that reads as a hidden one does.
-- That whole lines of the circular, as it is when the save is decided, show nothing hidden when they're
-  pasted into a note.
+- That whole lines of a review show nothing hidden when they're pasted into a note, however the circular
+  has changed since, and that a hidden line of two words or more is left out wherever it stands.
 - What an author gets of a note after moving to a team outside the circular.
 - Which rows the two lists have, who may call the other routes, and that saves, decisions and notes
   survive crashes and races.

@@ -1,5 +1,8 @@
 # Reviews
 
+Bugs 1, 2, 4, 6 and 7 below have since been fixed, and so has the gap about a hidden line that is pasted after
+`> `, if it has two words or more. The reviews are left as they were written.
+
 ## 2027-01-07, of ba5ba37
 
 I read the code, and ran the built server. Five bugs are below, and then the known gaps that could hurt.
