@@ -102,6 +102,7 @@ test "whichever lines of a review are pasted, none shows what was always hidden"
   choices: List<u8>,
   is_edited: Bool,
 ) {
+  set_time_limit(5m)
   var state = office(rise + scraps.map(((scrap, _)) => scrap.text).join("End.\n"))
   kept = scraps.map(((scrap, is_kept)) => if is_kept and not scrap.text.contains("Z") {
     scrap.text

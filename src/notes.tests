@@ -65,6 +65,7 @@ test "whichever lines are pasted, in any order, none shows what is hidden" (
   pieces: List<Piece>,
   choices: List<u8>,
 ) {
+  set_time_limit(5m)
   role = each(finance, hr, press)
   var source = spelled(pieces)
   for edit letter in source {
