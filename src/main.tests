@@ -7,7 +7,10 @@ import server/two_worlds
 import ./letters
 import ./pay_model
 import ./samples
-import ./scene { Office, administrator, hire, log_in, save_as, try_draft, try_hire, try_log_in }
+import ./scene {
+  Office, administrator, held_id, hire, log_in, move, refusal, save_as, staff_id, status_of,
+  try_decide, try_draft, try_hire, try_log_in,
+}
 
 fn with_server(steps: fn()) { scenarios.run(main, settings: administrator, steps) }
 
@@ -86,18 +89,10 @@ test "a team finds a circular only once a custodian shares it" with scenarios {
 
 test "someone who moves to another team loses their old team's passages" with scenarios {
   with_server(() => {
-    (office, admin) = (Office(april), log_in("admin"))
-    id = try_log_in("fay", "fay password").text_at("id")
-    expect admin.put("/staff/{id}", `{"role":"press"}`).status() == 204
+    office = Office(april)
+    move("fay", "press")
     expect office.copy_of(office.finance) == office.copy_of(office.press)
   })
-}
-
-// Has the administrator give someone another role.
-fn move(name: Str, role: Str) {
-  id = try_log_in(name, "{name} password").text_at("id")
-  expect log_in("admin").put("/staff/{id}", json.object().put("role", role).finish()).status()
-    == 204
 }
 
 test "a filtered copy doesn't delete the passages that its editor has since been let into"
@@ -125,9 +120,7 @@ test "a filtered copy that a custodian sends doesn't delete what was hidden from
 
     expect refusal(save_as(office.custodian, office.path, "press", 1, sent))
       == (409, "role_changed")
-    for client in [office.custodian, office.finance, office.hr, office.press] {
-      expect office.copy_of(client).0 == 1
-    }
+    for client in office.everyone() { expect office.copy_of(client).0 == 1 }
 
     expect save_as(office.press, office.path, "press", 1, sent).status() == 200
     expect office.copy_of(office.finance).1 == "Pay rises by ⟦finance|3%⟧ from May.\n"
@@ -139,11 +132,6 @@ test "a filtered copy that a custodian sends doesn't delete what was hidden from
       expect office.press.get(feed + query).int_at("entries.size") == size
     }
   })
-}
-
-fn refusal(reply: Reply) -> (Int, Text) {
-  expect reply.status() >= 400
-  (reply.status(), reply.text_at("error"))
 }
 
 test "whatever roles someone moves between, one's revision is never taken for another's"
@@ -217,8 +205,7 @@ test "a custodian who moves to a team isn't sent a custodian's reply again" with
   with_server(() => {
     retrying = hire("cora", "custodian").with_header("idempotency-key", "k")
     expect try_draft(retrying, ["hr"], "Pay").status() == 201
-    id = try_log_in("cora", "cora password").text_at("id")
-    expect log_in("admin").put("/staff/{id}", `{"role":"press"}`).status() == 204
+    move("cora", "press")
 
     repeat = try_draft(retrying, ["hr"], "Pay")
     expect repeat.text_at("error") == "already_done" and not repeat.contains("Pay 2027")
@@ -519,7 +506,7 @@ test "only a custodian reviews a held save or decides on it" with scenarios {
   with_server(() => {
     office = Office(grades)
     id = delete_grade_a(office)
-    review = office.custodian.get("/held/{id}/review")
+    review = office.review(id)
     expect review.json_at("concerns") == `["strands_passage"]`
     expect review.json_at("stranded") == `["⟦finance|£100⟧"]`
     expect review.text_at("text_if_kept")
@@ -527,7 +514,7 @@ test "only a custodian reviews a held save or decides on it" with scenarios {
 
     for client in [office.press, office.finance] {
       expect client.get("/held/{id}/review").status() == 403
-      expect client.post("/held/{id}/decision", `{"verdict":"remove","revision":1}`).status() == 403
+      expect try_decide(client, id, `{"verdict":"remove","revision":1}`).status() == 403
     }
   })
 }
@@ -560,10 +547,9 @@ test "a decision can't remove wording that the custodian hasn't reviewed" with s
   with_server(() => {
     office = Office(grades)
     id = delete_grade_a(office)
-    expect office.custodian.get("/held/{id}/review").int_at("revision") == 1
+    expect office.review(id).int_at("revision") == 1
     expect office.replace(office.finance, "100", "100 plus a bonus").status() == 200
-    reply = office.custodian.post("/held/{id}/decision", `{"verdict":"remove","revision":1}`)
-    expect reply.text_at("error") == "stale_review"
+    expect office.decide(id, "remove", 1).text_at("error") == "stale_review"
   })
 }
 
@@ -575,15 +561,14 @@ test "a held save can only be rejected once it conflicts or its author has left"
     if obstacle == "conflict" {
       expect office.replace(office.hr, "A gets", "A earns").status() == 200
     } else {
-      author_id = try_log_in("pat", "pat password").text_at("id")
-      expect log_in("admin").delete("/staff/{author_id}").status() == 204
+      expect log_in("admin").delete("/staff/{staff_id("pat")}").status() == 204
     }
 
-    review = office.custodian.get("/held/{id}/review")
+    review = office.review(id)
     expect review.text_at("obstacle") == obstacle
     expect review.json_at("layout") == "null" and review.json_at("tags") == "[]"
     expect office.decide(id, "keep").text_at("error") == obstacle
-    expect refusal(office.place("/held/{id}", review.int_at("revision"), "⟧", [9]))
+    expect refusal(office.decide(id, "place", review.int_at("revision"), "⟧", [9]))
       == (409, obstacle)
     expect office.decide(id, "reject").status() == 204
   })
@@ -593,8 +578,7 @@ test "a held save can only be rejected once its author has moved to another team
   with_server(() => {
     office = Office(grades)
     id = delete_grade_a(office)
-    author_id = try_log_in("pat", "pat password").text_at("id")
-    expect log_in("admin").put("/staff/{author_id}", `{"role":"hr"}`).status() == 204
+    move("pat", "hr")
     expect office.decide(id, "keep").text_at("error") == "author_left"
     expect office.decide(id, "reject").status() == 204
   })
@@ -625,7 +609,7 @@ test "it takes a custodian to release a passage" with scenarios {
     office = Office(grades)
     id = office.replace(office.finance, "⟦finance|£100⟧", "£100").text_at("id")
     expect not office.press.get(office.path).contains("£100")
-    expect office.custodian.get("/held/{id}/review").json_at("concerns") == `["releases_wording"]`
+    expect office.review(id).json_at("concerns") == `["releases_wording"]`
 
     expect office.decide(id, "keep").status() == 204
     expect office.replace(office.custodian, "⟦hr|£200⟧", "£200").status() == 200
@@ -648,20 +632,13 @@ const allowances = """
 
   """
 
-// Expects that a save was held, and returns what its review lists as stranded, as JSON.
-fn stranded_by(office: Office, reply: Reply) -> Text {
-  expect reply.status() == 202
-  office.custodian.get("/held/{reply.text_at("id")}/review").json_at("stranded")
-}
-
 test "rows that are reordered and reworded are held, and nothing changes" with scenarios {
   with_server(() => {
     office = Office(pay_table)
-    everyone = [office.custodian, office.finance, office.hr, office.press]
-    before = everyone.map(client => office.copy_of(client))
+    before = office.everyone().map(client => office.copy_of(client))
     reply = office.save(office.press, 1, "Band C:  a year\nBand B:  a year\nBand A:  a year\n")
     expect reply.status() == 202
-    expect everyone.map(client => office.copy_of(client)) == before
+    expect office.everyone().map(client => office.copy_of(client)) == before
   })
 }
 
@@ -669,7 +646,7 @@ test "a row that is dropped from a reworded table strands its figure" with scena
   with_server(() => {
     office = Office(pay_table)
     rows = "Grade B:  per annum\nGrade C:  per annum\nGrade D:  per annum\n"
-    expect stranded_by(office, office.save(office.press, 1, rows)).contains("£21,000")
+    expect office.stranded_by(office.save(office.press, 1, rows)).contains("£21,000")
   })
 }
 
@@ -677,8 +654,8 @@ test "a row that gets a new label keeps its figure only if a custodian says so" 
   with_server(() => {
     office = Office(pay_table)
     reply = office.replace(office.press, "Grade B", "Grade X")
-    expect stranded_by(office, reply) == `["⟦finance|£25,500⟧"]`
-    expect office.decide(reply.text_at("id"), "keep").status() == 204
+    expect office.stranded_by(reply) == `["⟦finance|£25,500⟧"]`
+    expect office.decide(held_id(reply), "keep").status() == 204
     expect office.copy_of(office.finance) == (2, pay_table.replace("Grade B", "Grade X"))
   })
 }
@@ -688,7 +665,7 @@ test "a paragraph that is replaced by another strands its figure" with scenarios
     office = Office(allowances)
     reply =
       office.replace(office.press, "Overtime is paid at  an hour", "Parking is free at all sites")
-    expect stranded_by(office, reply) == `["⟦finance|£19⟧"]`
+    expect office.stranded_by(reply) == `["⟦finance|£19⟧"]`
   })
 }
 
@@ -761,10 +738,10 @@ test "deleting a hidden line is held, whether or not it has a line break of its 
   with_server(() => {
     office = Office("London allowance\n{london}\n{rest}")
     reply = office.save(office.press, 1, "London allowance\nLeeds allowance\n\nEnd.\n")
-    expect stranded_by(office, reply) == listed
+    expect office.stranded_by(reply) == listed
     expect office.copy_of(office.custodian) == (1, "London allowance\n{london}\n{rest}")
 
-    expect office.decide(reply.text_at("id"), "remove").status() == 204
+    expect office.decide(held_id(reply), "remove").status() == 204
     expect office.copy_of(office.custodian).1 == "London allowance\n{rest}"
   })
 }
@@ -774,8 +751,8 @@ test "typing on a hidden line is held, and joins it only if a custodian says so"
     office = Office(closures)
     reply =
       office.save(office.press, 1, "Pay rises in April.\nHours stay at 37.\nLeave is unchanged.\n")
-    expect stranded_by(office, reply) == `["⟦hr|Twelve posts will close.⟧"]`
-    expect office.decide(reply.text_at("id"), "keep").status() == 204
+    expect office.stranded_by(reply) == `["⟦hr|Twelve posts will close.⟧"]`
+    expect office.decide(held_id(reply), "keep").status() == 204
     expect office.copy_of(office.custodian).1 == closures.replace("⟦", "Hours stay at 37.⟦")
   })
 }
@@ -786,7 +763,7 @@ test "a stale copy keeps a line that was hidden after it was downloaded" with sc
     expect office.save(office.hr, 1, closures.replace("unchanged", "longer")).status() == 200
 
     joined = office.save(office.press, 1, "Pay rises in April.\nLeave is unchanged.\n")
-    expect stranded_by(office, joined) == `["⟦hr|Twelve posts will close.⟧"]`
+    expect office.stranded_by(joined) == `["⟦hr|Twelve posts will close.⟧"]`
 
     sent = "Pay rises in April.\nHours stay at 37.\n\nLeave is unchanged.\n"
     expect office.save(office.press, 1, sent).status() == 200
@@ -824,12 +801,11 @@ fn filled(grades_to_fill: [Str]) -> Text {
 
 // Saves from revision 1, and expects a conflict that changes nothing. Returns its lines, as JSON.
 fn refused_lines(office: Office, client: TestClient, text: Str) -> Text {
-  everyone = [office.custodian, office.finance, office.hr, office.press]
-  before = everyone.map(it => office.copy_of(it))
+  before = office.everyone().map(it => office.copy_of(it))
   reply = office.save(client, 1, text)
   expect reply.status() == 409 and reply.text_at("error") == "conflict"
   expect (reply.int_at("revision"), reply.text_at("text")) == office.copy_of(client)
-  expect everyone.map(it => office.copy_of(it)) == before
+  expect office.everyone().map(it => office.copy_of(it)) == before
   reply.json_at("conflicts")
 }
 
@@ -937,14 +913,14 @@ test "a new label doesn't conflict with a hidden edit to its row" with scenarios
   })
 }
 
-fn expect_only_rejection(office: Office, held_id: Str) {
-  expect office.custodian.get("/held/{held_id}/review").json_at("obstacle") == `"conflict"`
+fn expect_only_rejection(office: Office, id: Str) {
+  expect office.review(id).json_at("obstacle") == `"conflict"`
   for verdict in ["keep", "remove"] {
-    reply = office.decide(held_id, verdict)
+    reply = office.decide(id, verdict)
     expect reply.status() == 409 and reply.text_at("error") == "conflict"
   }
 
-  expect office.decide(held_id, "reject").status() == 204
+  expect office.decide(id, "reject").status() == 204
 }
 
 test "a held new label conflicts with a later change to its row" with scenarios {
@@ -1023,15 +999,6 @@ const c_first = "Grade C:  a year\nGrade A:  a year\nGrade B:  a year\n"
 const without_b = "Grade C:  a year\nGrade A:  a year\n"
 const without_b_layout = "⟦2⟧Grade C: ⟦finance|£31,200⟧ a year\nGrade A: ⟦1⟧ a year\n"
 
-// Has the press office save this from revision 1, and returns the held save's path.
-fn Office.hold(self, text: Str) -> Text {
-  reply = @save(@press, 1, text)
-  expect reply.status() == 202
-  "/held/{reply.text_at("id")}"
-}
-
-fn Office.review(self, held: Str) -> Reply { @custodian.get("{held}/review") }
-
 test "the review has a tag for each stranded figure, in its own row if that's left" with scenarios {
   with_server(() => {
     office = Office(pay_table)
@@ -1048,37 +1015,20 @@ test "the review has a tag for each stranded figure, in its own row if that's le
   })
 }
 
-fn Office.place(
-  self,
-  held: Str,
-  revision: Int,
-  layout: Str? = none,
-  drop: List<Int>? = none,
-) -> Reply {
-  var body = json.object().put("verdict", "place").put("revision", revision)
-  if layout is some(text) { body = body.put("layout", text) }
-  if drop is some(numbers) { body = body.put("drop", numbers) }
-  @custodian.post("{held}/decision", body.finish())
-}
-
-fn Office.revisions(self) -> List<Int> {
-  [@custodian, @finance, @hr, @press].map(client => @copy_of(client).0)
-}
-
 test "placing a sorted table puts each figure by its label, and outlasts a crash" with scenarios {
   with_server(() => {
     office = Office(pay_table)
-    held = office.hold(c_first)
-    placed = office.review(held).text_at("layout").replace("⟦1⟧", "⟦finance|£31,200⟧")
-    expect office.place(held, 1).status() == 204
+    id = office.hold(c_first)
+    placed = office.review(id).text_at("layout").replace("⟦1⟧", "⟦finance|£31,200⟧")
+    expect office.decide(id, "place", 1).status() == 204
     expect office.copy_of(office.finance) == (2, placed)
 
     kill()
     start([])
     expect office.copy_of(office.finance) == (2, placed) and office.revisions() == [2, 2, 2, 2]
     expect office.copy_of(office.press).1 == c_first and office.copy_of(office.hr).1 == c_first
-    expect office.press.get(held).text_at("status") == "accepted"
-    expect refusal(office.place(held, 2)) == (409, "already_decided")
+    expect office.press.get("/held/{id}").text_at("status") == "accepted"
+    expect refusal(office.decide(id, "place", 2)) == (409, "already_decided")
     expect refusal(office.save(office.finance, 1, pay_table.replace("31,200", "32,000")))
       == (409, "conflict")
   })
@@ -1087,12 +1037,12 @@ test "placing a sorted table puts each figure by its label, and outlasts a crash
 test "placing needs the present revision, and moves the present wording" with scenarios {
   with_server(() => {
     office = Office(pay_table)
-    held = office.hold(c_first)
-    expect office.review(held).int_at("revision") == 1
+    id = office.hold(c_first)
+    expect office.review(id).int_at("revision") == 1
     expect office.replace(office.finance, "31,200", "32,000").status() == 200
-    expect refusal(office.place(held, 1)) == (409, "stale_review")
-    expect refusal(office.place(held, 1, each("nonsense", "⟧"))) == (409, "stale_review")
-    expect office.place(held, 2).status() == 204
+    expect refusal(office.decide(id, "place", 1)) == (409, "stale_review")
+    expect refusal(office.decide(id, "place", 1, each("nonsense", "⟧"))) == (409, "stale_review")
+    expect office.decide(id, "place", 2).status() == 204
     expect office.copy_of(office.finance).1.lines()[0] == "Grade C: ⟦finance|£32,000⟧ a year"
   })
 }
@@ -1100,13 +1050,16 @@ test "placing needs the present revision, and moves the present wording" with sc
 test "placing drops just the figures that are named, and a slip changes nothing" with scenarios {
   with_server(() => {
     office = Office(pay_table)
-    held = office.hold(without_b)
+    id = office.hold(without_b)
     expect_bad_layout(
-      office.place(held, 1, drop: [2, 2]),
+      office.decide(id, "place", 1, drop: [2, 2]),
       "Tag 2 is placed or dropped more than once.",
     )
     for number in [0, 3, -1, Int.min_value(), Int.max_value()] {
-      expect_bad_layout(office.place(held, 1, drop: [number]), "The review has no tag {number}.")
+      expect_bad_layout(
+        office.decide(id, "place", 1, drop: [number]),
+        "The review has no tag {number}.",
+      )
     }
 
     changed = "the wording or its readers aren't those of the review."
@@ -1122,25 +1075,26 @@ test "placing drops just the figures that are named, and a slip changes nothing"
       ("⟦1⟧ a year\n", "⟦1⟧ a year\n\n", "On line 3, {changed}"),
       ("⟦1⟧", "⟦1⟧⟧", "On line 2, a passage is closed that wasn't opened."),
     ] {
-      expect_bad_layout(office.place(held, 1, without_b_layout.replace(from, to)), message)
+      expect_bad_layout(office.decide(id, "place", 1, without_b_layout.replace(from, to)), message)
     }
 
     expect_bad_layout(
-      office.place(held, 1, without_b_layout, [2]),
+      office.decide(id, "place", 1, without_b_layout, [2]),
       "Tag 2 is placed or dropped more than once.",
     )
 
     for verdict in ["keep", "remove", "reject"] {
       for field in [`"drop":[2]`, `"drop":[]`, `"layout":""`] {
         body = "\{\"verdict\":\"{verdict}\",\"revision\":1,{field}}"
-        expect refusal(office.custodian.post("{held}/decision", body)) == (400, "bad_request")
+        expect refusal(try_decide(office.custodian, id, body)) == (400, "bad_request")
       }
     }
 
-    expect office.press.post("{held}/decision", `{"verdict":"place","revision":1}`).status() == 403
-    expect office.revisions() == [1, 1, 1, 1] and office.press.get(held).text_at("status") == "held"
+    expect try_decide(office.press, id, `{"verdict":"place","revision":1}`).status() == 403
+    expect office.revisions() == [1, 1, 1, 1]
+      and office.press.get("/held/{id}").text_at("status") == "held"
 
-    expect office.place(held, 1, drop: [2]).status() == 204
+    expect office.decide(id, "place", 1, drop: [2]).status() == 204
     expect office.copy_of(office.finance).1
       == "Grade C: ⟦finance|£31,200⟧ a year\nGrade A: ⟦finance|£21,000⟧ a year\n"
   })
@@ -1154,9 +1108,9 @@ test "a figure follows its paragraph when that's moved and renumbered" with scen
   with_server(() => {
     (leave, hours) = ("Leave is unchanged.\n", "Hours stay at 37 a week for all staff.\n")
     office = Office("1. {leave}2. {hours}3. Overtime is ⟦finance|£19⟧ an hour.\n")
-    held = office.hold("1. Overtime is  an hour.\n2. {leave}3. {hours}")
-    expect office.review(held).json_at("tags") == `[{"tag":1,"line":3,"followed":true}]`
-    expect office.place(held, 1).status() == 204
+    id = office.hold("1. Overtime is  an hour.\n2. {leave}3. {hours}")
+    expect office.review(id).json_at("tags") == `[{"tag":1,"line":3,"followed":true}]`
+    expect office.decide(id, "place", 1).status() == 204
     expect office.copy_of(office.finance).1
       == "1. Overtime is ⟦finance|£19⟧ an hour.\n2. {leave}3. {hours}"
   })
@@ -1165,13 +1119,14 @@ test "a figure follows its paragraph when that's moved and renumbered" with scen
 test "a custodian moves a tag that couldn't follow its line" with scenarios {
   with_server(() => {
     office = Office("London\nClerk: ⟦finance|£900⟧\nLeeds\nClerk: ⟦finance|£700⟧\n")
-    held = office.hold("Leeds\nClerk: \nLondon\nClerk: \n")
-    expect office.review(held).json_at("tags") == `[{"tag":1,"line":2,"followed":false}]`
-    expect office.review(held).text_at("layout")
+    id = office.hold("Leeds\nClerk: \nLondon\nClerk: \n")
+    expect office.review(id).json_at("tags") == `[{"tag":1,"line":2,"followed":false}]`
+    expect office.review(id).text_at("layout")
       == "⟦1⟧Leeds\nClerk: ⟦finance|£700⟧\nLondon\nClerk: \n"
 
     figure = each("⟦finance|£700⟧", "⟦custodian, finance|£7⟧⟦hr|⟧⟦finance|00⟧")
-    expect office.place(held, 1, "Leeds\nClerk: {figure}\nLondon\nClerk: ⟦1⟧\n").status() == 204
+    expect office.decide(id, "place", 1, "Leeds\nClerk: {figure}\nLondon\nClerk: ⟦1⟧\n").status()
+      == 204
     expect office.copy_of(office.finance).1
       == "Leeds\nClerk: ⟦finance|£700⟧\nLondon\nClerk: ⟦finance|£900⟧\n"
   })
@@ -1181,8 +1136,8 @@ test "a figure that is placed in another passage keeps its own readers" with sce
   with_server(() => {
     rest = "Leave is unchanged.\nHours stay at 37. "
     office = Office("The reserve is ⟦finance|£2m⟧ now.\n{rest}⟦hr|Unions know of the fund.⟧\n")
-    held = office.hold("{rest}\n")
-    expect office.place(held, 1, "{rest}⟦hr|Unions know of the ⟦1⟧fund.⟧\n").status() == 204
+    id = office.hold("{rest}\n")
+    expect office.decide(id, "place", 1, "{rest}⟦hr|Unions know of the ⟦1⟧fund.⟧\n").status() == 204
     expect office.copy_of(office.custodian).1
       == "{rest}⟦hr|Unions know of the ⟧⟦finance|£2m⟧⟦hr|fund.⟧\n"
     expect office.copy_of(office.hr) == (2, "{rest}⟦hr|Unions know of the fund.⟧\n")
@@ -1201,7 +1156,7 @@ test "with nothing stranded, placing is the same as keeping" with scenarios {
   with_server(() => {
     office = Office(grades)
     id = office.replace(office.finance, "⟦finance|£100⟧", "£100").text_at("id")
-    kept = office.review("/held/{id}").text_at("text_if_kept")
+    kept = office.review(id).text_at("text_if_kept")
     expect office.decide(id, "place").status() == 204
     expect office.copy_of(office.custodian).1 == kept and office.revisions() == [2, 2, 2, 2]
   })
@@ -1218,9 +1173,9 @@ test "deleting a column is held, and the custodian says which figures stay" with
 
   with_server(() => {
     office = Office(before)
-    held = office.hold(sent)
-    expect office.review(held).json_at("stranded") == `["⟦hr|£500⟧","⟦hr|£28000⟧"]`
-    expect office.place(held, 1, layout, drop: [1]).status() == 204
+    id = office.hold(sent)
+    expect office.review(id).json_at("stranded") == `["⟦hr|£500⟧","⟦hr|£28000⟧"]`
+    expect office.decide(id, "place", 1, layout, drop: [1]).status() == 204
     expect office.copy_of(office.custodian).1 == placed
   })
 }
@@ -1229,7 +1184,7 @@ test "a row that loses a cell has all its figures listed" with scenarios {
   with_server(() => {
     office = Office("| Grade | 2026 | 2027 |\n| Clerk | ⟦finance|£20,000⟧ | ⟦finance|£21,000⟧ |\n")
     reply = office.save(office.press, 1, "| Grade | 2027 |\n| Clerk |  |\n")
-    expect stranded_by(office, reply) == `["⟦finance|£20,000⟧","⟦finance|£21,000⟧"]`
+    expect office.stranded_by(reply) == `["⟦finance|£20,000⟧","⟦finance|£21,000⟧"]`
   })
 }
 
@@ -1238,7 +1193,7 @@ test "a row may lose a comma if its cells are parted by bars, but not a bar" wit
     bonuses = "| Grade | Bonus | Pay |\n| Clerk | ⟦hr|£500⟧ | £21,000 |\n"
     office = Office(bonuses)
     reply = office.save(office.press, 1, "| Grade | Pay |\n| Clerk | £21,000 |\n")
-    expect stranded_by(office, reply) == `["⟦hr|£500⟧"]`
+    expect office.stranded_by(reply) == `["⟦hr|£500⟧"]`
     expect office.replace(office.press, "£21,000", "£950").status() == 200
     expect office.copy_of(office.custodian).1 == bonuses.replace("£21,000", "£950")
   })
@@ -1250,7 +1205,7 @@ test "a save that changes a sentence and copies it is held" with scenarios {
   with_server(() => {
     office = Office(clerks)
     reply = office.save(office.press, 1, "Nurses get  from April.\nClerks get  from May.\n")
-    expect stranded_by(office, reply) == `["⟦finance|3%⟧"]`
+    expect office.stranded_by(reply) == `["⟦finance|3%⟧"]`
   })
 }
 
@@ -1299,7 +1254,7 @@ test "a hidden paragraph keeps a number to itself, whichever way they're written
   with_server(() => {
     office = Office(numbered(numbers, [monthly, posts, leave]))
     reply = office.save(office.press, 1, numbered(numbers, [monthly, leave]))
-    expect stranded_by(office, reply) == "[\"{posts}\"]"
+    expect office.stranded_by(reply) == "[\"{posts}\"]"
 
     expect office.save(office.press, 1, numbered(numbers, [monthly, weekly, "", leave])).status()
       == 200
@@ -1311,7 +1266,7 @@ test "a pay scale keeps each figure by its number" with scenarios {
   with_server(() => {
     scale = "1.1 ⟦finance|£100⟧\n1.2 ⟦finance|£200⟧\n1.3 ⟦finance|£300⟧\n"
     office = Office(scale)
-    expect stranded_by(office, office.save(office.press, 1, "1.1 \n1.3 \n")) == `["⟦finance|£200⟧"]`
+    expect office.stranded_by(office.save(office.press, 1, "1.1 \n1.3 \n")) == `["⟦finance|£200⟧"]`
     expect office.save(office.press, 1, "1.0 \n1.1 \n1.2 \n1.3 \n").status() == 200
     expect office.copy_of(office.custodian).1 == "1.0 \n" + scale
   })
@@ -1320,35 +1275,26 @@ test "a pay scale keeps each figure by its number" with scenarios {
 const rise = "Pay rises by ⟦finance|3%⟧ from April.\nLeave is unchanged.\n"
 const just_leave = "Leave is unchanged.\n"
 
-fn Office.decide_with_note(self, held: Str, verdict: Str, note: Str, revision: Int = 1) -> Reply {
-  body = json.object().put("verdict", verdict).put("revision", revision).put("note", note)
-  @custodian.post("{held}/decision", body.finish())
-}
-
-// Returns a held save's status and note. A note that is null fails the test.
-fn status_of(client: TestClient, held: Str) -> (Text, Text?) {
-  reply = client.get(held)
-  if not reply.body.contains(`"note":`) { return (reply.text_at("status"), none) }
-  (reply.text_at("status"), reply.text_at("note"))
-}
-
 test "a note is for the save's author and the custodians, and outlasts a crash" with scenarios {
   with_server(() => {
     (office, note) = (Office(rise), "Please keep the first sentence.")
-    held = office.hold(just_leave)
-    expect status_of(office.press, held) == ("held", none)
-    expect office.decide_with_note(held, "reject", note).status() == 204
+    id = office.hold(just_leave)
+    expect status_of(office.press, id) == ("held", none)
+    expect office.decide(id, "reject", 1, note: note).status() == 204
     if each(false, true) {
       kill()
       start([])
     }
 
-    expect refusal(office.decide_with_note(held, "reject", "Or not.")) == (409, "already_decided")
+    expect refusal(office.decide(id, "reject", 1, note: "Or not.")) == (409, "already_decided")
     for client in [office.press, office.custodian] {
-      expect status_of(client, held) == ("rejected", note)
+      expect status_of(client, id) == ("rejected", note)
     }
 
-    for client in [office.hr, hire("pia", "press")] { expect client.get(held).status() == 404 }
+    for client in [office.hr, hire("pia", "press")] {
+      expect client.get("/held/{id}").status() == 404
+    }
+
     expect office.revisions() == [1, 1, 1, 1]
   })
 }
@@ -1358,11 +1304,11 @@ test "each verdict that accepts a save takes a note, which no copy or feed shows
 
   with_server(() => {
     office = Office(rise)
-    held = office.hold(just_leave)
+    id = office.hold(just_leave)
     body = `{"revision":1,"note":"Agreed.\n  Ask first next time. ","verdict":` + verdict + "}"
-    expect office.custodian.post("{held}/decision", body).status() == 204
-    expect status_of(office.press, held) == ("accepted", "Agreed.\n  Ask first next time. ")
-    for client in [office.custodian, office.finance, office.hr, office.press] {
+    expect try_decide(office.custodian, id, body).status() == 204
+    expect status_of(office.press, id) == ("accepted", "Agreed.\n  Ask first next time. ")
+    for client in office.everyone() {
       seen = if client.name is "cora" | "fay" { left } else { "" }
       expect office.copy_of(client) == (2, seen + just_leave)
       for after in 0..=1 {
@@ -1377,62 +1323,62 @@ test "a note is text of 1 to 2,000 characters" with scenarios {
   note = each("£".repeat(2000), " ")
   with_server(() => {
     office = Office(rise)
-    held = office.hold(just_leave)
+    id = office.hold(just_leave)
     for bad in [`""`, "7", `["a"]`, json.quote("£".repeat(2001))] {
       body = `{"verdict":"reject","revision":1,"note":` + bad + "}"
-      expect refusal(office.custodian.post("{held}/decision", body)) == (400, "bad_request")
-      expect status_of(office.press, held) == ("held", none)
+      expect refusal(try_decide(office.custodian, id, body)) == (400, "bad_request")
+      expect status_of(office.press, id) == ("held", none)
     }
 
-    expect office.decide_with_note(held, "reject", note).status() == 204
-    expect status_of(office.press, held) == ("rejected", note)
+    expect office.decide(id, "reject", 1, note: note).status() == 204
+    expect status_of(office.press, id) == ("rejected", note)
   })
 }
 
 test "a null note counts as left out, and none can be added later" with scenarios {
   with_server(() => {
     office = Office(rise)
-    held = office.hold(just_leave)
+    id = office.hold(just_leave)
     body = `{"verdict":"reject","revision":1,"note":null}`
-    expect office.custodian.post("{held}/decision", body).status() == 204
-    expect status_of(office.press, held) == ("rejected", none)
-    expect refusal(office.decide_with_note(held, "reject", "Too late.")) == (409, "already_decided")
-    expect status_of(office.press, held) == ("rejected", none)
+    expect try_decide(office.custodian, id, body).status() == 204
+    expect status_of(office.press, id) == ("rejected", none)
+    expect refusal(office.decide(id, "reject", 1, note: "Too late.")) == (409, "already_decided")
+    expect status_of(office.press, id) == ("rejected", none)
   })
 }
 
 test "a refused decision's note isn't kept" with scenarios {
   with_server(() => {
     office = Office(rise)
-    held = office.hold(just_leave)
+    id = office.hold(just_leave)
     expect office.replace(office.finance, "3%", "4%").status() == 200
-    expect refusal(office.decide_with_note(held, "remove", "First.")) == (409, "stale_review")
+    expect refusal(office.decide(id, "remove", 1, note: "First.")) == (409, "stale_review")
     body = `{"verdict":"place","revision":2,"layout":"Leave is unchanged.\n","note":"Second."}`
-    expect refusal(office.custodian.post("{held}/decision", body)) == (400, "bad_layout")
-    expect status_of(office.press, held) == ("held", none)
-    expect office.decide(held.trim_prefix("/held/"), "remove").status() == 204
-    expect status_of(office.press, held) == ("accepted", none)
+    expect refusal(try_decide(office.custodian, id, body)) == (400, "bad_layout")
+    expect status_of(office.press, id) == ("held", none)
+    expect office.decide(id, "remove").status() == 204
+    expect status_of(office.press, id) == ("accepted", none)
   })
 }
 
 test "a save that is sent again doesn't get the rejected one's note" with scenarios {
   with_server(() => {
     office = Office(rise)
-    held = office.hold(just_leave)
+    id = office.hold(just_leave)
     body = `{"verdict":"reject","revision":1,"note":"Mine."}`
-    expect office.press.post("{held}/decision", body).status() == 403
-    expect office.decide_with_note(held, "reject", "Not yet.").status() == 204
+    expect try_decide(office.press, id, body).status() == 403
+    expect office.decide(id, "reject", 1, note: "Not yet.").status() == 204
     again = office.hold(just_leave)
-    expect again != held and status_of(office.press, again) == ("held", none)
-    expect status_of(office.press, held) == ("rejected", "Not yet.")
+    expect again != id and status_of(office.press, again) == ("held", none)
+    expect status_of(office.press, id) == ("rejected", "Not yet.")
   })
 }
 
 test "a pasted passage shows only while the author's present role may read it" with scenarios {
   with_server(() => {
     (office, note) = (Office(rise), "Keep: Pay rises by ⟦finance|3%⟧ from ⟦press|April⟧.")
-    held = office.hold(just_leave)
-    expect office.decide_with_note(held, each("reject", "remove"), note).status() == 204
+    id = office.hold(just_leave)
+    expect office.decide(id, each("reject", "remove"), 1, note: note).status() == 204
     for (role, seen) in [
       ("press", "Keep: Pay rises by  from ⟦press|April⟧."),
       ("finance", "Keep: Pay rises by ⟦finance|3%⟧ from ."),
@@ -1440,7 +1386,7 @@ test "a pasted passage shows only while the author's present role may read it" w
       ("legal", "Keep: Pay rises by  from ."),
     ] {
       move("pat", role)
-      expect status_of(office.press, held).1 == seen
+      expect status_of(office.press, id).1 == seen
     }
   })
 }
@@ -1449,11 +1395,11 @@ test "a line that is pasted from within a passage is hidden, but a right guess a
     with scenarios {
   with_server(() => {
     office = Office(rise.replace("3%", "grade:\nA 3%\nB 4%\nC 5%"))
-    held = office.hold(just_leave + "B 3%\nB 4%\n")
+    id = office.hold(just_leave + "B 3%\nB 4%\n")
     note = "It has:\nA 3%\nYou added:\nB 3%\nB 4%"
-    expect office.decide_with_note(held, "reject", note).status() == 204
-    expect status_of(office.press, held).1 == "It has:\nYou added:\nB 3%\nB 4%"
-    expect status_of(office.custodian, held).1 == note
+    expect office.decide(id, "reject", 1, note: note).status() == 204
+    expect status_of(office.press, id).1 == "It has:\nYou added:\nB 3%\nB 4%"
+    expect status_of(office.custodian, id).1 == note
   })
 }
 
@@ -1461,16 +1407,16 @@ test "a pasted line stays hidden if its passage is edited after the review" with
   (verdict, revision) = each(("reject", 1), ("remove", 2))
   with_server(() => {
     office = Office(rise + "⟦finance|Reserve:\nWe can go to 5.5%.\nTell nobody.⟧\n")
-    (held, note) = (office.hold(just_leave + "\n"), "See:\nWe can go to 5.5%.\nThanks")
+    (id, note) = (office.hold(just_leave + "\n"), "See:\nWe can go to 5.5%.\nThanks")
     expect office.replace(office.finance, "5.5%.", "5.5%, at a push.").status() == 200
     if each(false, true) {
       kill()
       start([])
     }
 
-    expect office.decide_with_note(held, verdict, note, revision).status() == 204
-    expect status_of(office.press, held).1 == "See:\nThanks"
-    expect status_of(office.custodian, held).1 == note
+    expect office.decide(id, verdict, revision, note: note).status() == 204
+    expect status_of(office.press, id).1 == "See:\nThanks"
+    expect status_of(office.custodian, id).1 == note
   })
 }
 
@@ -1496,20 +1442,19 @@ test "a hidden line is left out if it's run into another, or pasted after a mark
 
   with_server(() => {
     office = Office(two_passages)
-    held = office.hold("Pay is due in May.\nEnd.\n")
-    expect office.decide_with_note(held, each("reject", "keep"), note).status() == 204
-    expect status_of(office.press, held).1 == seen and status_of(office.custodian, held).1 == note
+    id = office.hold("Pay is due in May.\nEnd.\n")
+    expect office.decide(id, each("reject", "keep"), 1, note: note).status() == 204
+    expect status_of(office.press, id).1 == seen and status_of(office.custodian, id).1 == note
   })
 }
 
 // two_worlds can't make these requests up by itself.
-fn try_forbidden_writes(office: Office, held_id: Str) {
-  staff_id = try_log_in("fay", "fay password").text_at("id")
+fn try_forbidden_writes(office: Office, id: Str) {
+  fay = staff_id("fay")
   for client in [office.press, office.hr, anonymous()] {
     status = if client.name == "guest" { 401 } else { 403 }
-    expect client.delete("/staff/{staff_id}").status() == status
-    expect client.post("/held/{held_id}/decision", `{"verdict":"keep","revision":1}`).status()
-      == status
+    expect client.delete("/staff/{fay}").status() == status
+    expect try_decide(client, id, `{"verdict":"keep","revision":1}`).status() == status
   }
 }
 
@@ -1557,17 +1502,17 @@ test "outsiders can't tell where stranded passages were placed, or which were dr
   set_time_limit(5m)
   two_worlds.run(with_server, worlds => {
     office = Office(pay_table + "⟦hr|Unions know.⟧\n")
-    held = office.hold(without_b + "\n")
+    id = office.hold(without_b + "\n")
     moved = without_b_layout.replace("⟦1⟧", "").replace("⟦2⟧", "") + "⟦hr|Unions ⟦2⟧know.⟧\n"
     _ = worlds.secretly_either(
       owner: office.finance,
       outsiders: [office.press, office.hr, anonymous()],
-      () => office.place(held, 1),
-      () => office.place(held, 1, moved, drop: [1]),
+      () => office.decide(id, "place", 1),
+      () => office.decide(id, "place", 1, moved, drop: [1]),
     )
 
     expect office.revisions() == [2, 2, 2, 2]
-    try_forbidden_writes(office, held.trim_prefix("/held/"))
+    try_forbidden_writes(office, id)
     worlds.also_get(["press", "hr"].map(role => "{office.path}/changes?after=1&role={role}"))
   })
 }
@@ -1576,29 +1521,25 @@ test "outsiders can't tell what the passages in a note say" with scenarios {
   set_time_limit(5m)
   two_worlds.run(with_server, worlds => {
     office = Office(rise)
-    held = office.hold(just_leave)
+    id = office.hold(just_leave)
     _ = worlds.secretly_either(
       owner: office.custodian,
       outsiders: [office.press, office.hr, anonymous()],
-      () => office.decide_with_note(held, "reject", rise),
-      () => office.decide_with_note(
-        held,
-        "reject",
-        rise.replace("finance|3%", "custodian|a tenth"),
-      ),
+      () => office.decide(id, "reject", 1, note: rise),
+      () => office.decide(id, "reject", 1, note: rise.replace("finance|3%", "custodian|a tenth")),
     )
 
-    try_forbidden_writes(office, held.trim_prefix("/held/"))
-    worlds.also_get([held])
+    try_forbidden_writes(office, id)
+    worlds.also_get(["/held/{id}"])
   })
 }
 
 test "when placing races with a change to the figure, neither is lost or copied" with scenarios {
   with_server(() => {
     office = Office(pay_table)
-    held = office.hold(c_first)
+    id = office.hold(c_first)
     statuses = simulate(only: [], () => tasks.map_index(3, i => {
-      if i < 2 { return office.place(held, 1).status() }
+      if i < 2 { return office.decide(id, "place", 1).status() }
       office.save(office.finance, 1, pay_table.replace("31,200", "32,000")).status()
     }))
 
@@ -1640,12 +1581,12 @@ test "whatever fails as two decisions race, the one that is kept has its own not
   set_time_limit(5m)
   with_server(() => {
     office = Office(rise)
-    held = office.hold(just_leave)
+    id = office.hold(just_leave)
     sent = [("remove", "Yes."), ("reject", "No.")]
     replies =
-      simulate(() => tasks.map_index(2, i => office.decide_with_note(held, sent[i].0, sent[i].1)))
+      simulate(() => tasks.map_index(2, i => office.decide(id, sent[i].0, 1, note: sent[i].1)))
 
-    (status, note) = status_of(office.press, held)
+    (status, note) = status_of(office.press, id)
     for i, reply in replies {
       if reply.end is :status(204) { expect note == sent[i].1 }
     }
@@ -1670,10 +1611,10 @@ fn set_up_team(name: Str) -> Customer {
   edited = "{name} gets .\n{name} has ⟦{name}|no leave⟧.\n"
   expect save_as(editor, path, name, 1, edited).status() == 200
   decided = save_as(editor, path, name, 2, "").text_at("id")
-  expect admin.post("/held/{decided}/decision", `{"verdict":"reject","revision":2}`).status() == 204
+  expect try_decide(admin, decided, `{"verdict":"reject","revision":2}`).status() == 204
   expect save_as(editor, path, name, 2, "Nothing").status() == 202
 
-  spare_id = try_log_in("{name}-spare", "{name}-spare password").text_at("id")
+  spare_id = staff_id("{name}-spare")
   Customer {
     people: [editor],
     staff: [admin],

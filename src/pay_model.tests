@@ -75,9 +75,7 @@ fn Model.expect_no_secret(self, reply: Reply, person: Person) {
   }
 }
 
-fn client_of(office: Office, person: Person) -> TestClient {
-  [office.custodian, office.finance, office.hr, office.press][Int(person)]
-}
+fn client_of(office: Office, person: Person) -> TestClient { office.everyone()[Int(person)] }
 
 fn Model.send(self, office: Office, person: Person, sheet: Sheet) -> Reply {
   reply =

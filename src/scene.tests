@@ -1,4 +1,5 @@
 // Helpers for the scenes, which run the real server on a simulated network, disk and clock.
+// They all name a held save by its id.
 import json
 import server/scenarios { Reply, TestClient, anonymous, as_user }
 
@@ -22,6 +23,20 @@ pub fn hire(name: Str, role: Str) -> TestClient {
   log_in(name)
 }
 
+pub fn staff_id(name: Str) -> Text { try_log_in(name, "{name} password").text_at("id") }
+
+// Has the administrator give someone another role.
+pub fn move(name: Str, role: Str) {
+  body = json.object().put("role", role).finish()
+  expect log_in("admin").put("/staff/{staff_id(name)}", body).status() == 204
+}
+
+// Expects that a request was refused, and returns the status and the error's code.
+pub fn refusal(reply: Reply) -> (Int, Text) {
+  expect reply.status() >= 400
+  (reply.status(), reply.text_at("error"))
+}
+
 pub fn try_draft(by: TestClient, teams: [Str], text: Str) -> Reply {
   body = json.object().put("title", "Pay 2027").put("teams", teams).put("text", text)
   by.post("/circulars", body.finish())
@@ -42,6 +57,10 @@ pub fn Office.new(text: Str) -> Office {
   (finance, hr, press) = (hire("fay", "finance"), hire("hal", "hr"), hire("pat", "press"))
   Office { custodian, finance, hr, press, path: "/circulars/{id}" }
 }
+
+pub fn Office.everyone(self) -> List<TestClient> { [@custodian, @finance, @hr, @press] }
+
+pub fn Office.revisions(self) -> List<Int> { @everyone().map(client => @copy_of(client).0) }
 
 // Returns the revision and the text that this client downloads.
 pub fn Office.copy_of(self, client: TestClient) -> (Int, Text) {
@@ -80,8 +99,47 @@ pub fn Office.feed(self, client: TestClient, after: Int) -> Reply {
   client.get("{@path}/changes?after={after}&role={first_role(client.name)}")
 }
 
-// Has the custodian decide on a held save, as the circular is now.
-pub fn Office.decide(self, id: Str, verdict: Str) -> Reply {
-  body = json.object().put("verdict", verdict).put("revision", @copy_of(@custodian).0)
-  @custodian.post("/held/{id}/decision", body.finish())
+// Has the press office save this from revision 1, expects that it's held, and returns its id.
+pub fn Office.hold(self, text: Str) -> Text { held_id(@save(@press, 1, text)) }
+
+// Expects that a save was held.
+pub fn held_id(reply: Reply) -> Text {
+  expect reply.status() == 202
+  reply.text_at("id")
+}
+
+pub fn Office.review(self, id: Str) -> Reply { @custodian.get("/held/{id}/review") }
+
+// Expects that a save was held, and returns what its review lists as stranded, as JSON.
+pub fn Office.stranded_by(self, reply: Reply) -> Text {
+  @review(held_id(reply)).json_at("stranded")
+}
+
+// Has the custodian decide on a held save. With no revision, that's as the circular is now.
+pub fn Office.decide(
+  self,
+  id: Str,
+  verdict: Str,
+  revision: Int? = none,
+  layout: Str? = none,
+  drop: List<Int>? = none,
+  note: Str? = none,
+) -> Reply {
+  var body =
+    json.object().put("verdict", verdict).put("revision", revision else @copy_of(@custodian).0)
+  if layout is some(text) { body = body.put("layout", text) }
+  if drop is some(numbers) { body = body.put("drop", numbers) }
+  if note is some(text) { body = body.put("note", text) }
+  try_decide(@custodian, id, body.finish())
+}
+
+pub fn try_decide(by: TestClient, id: Str, body: Str) -> Reply {
+  by.post("/held/{id}/decision", body)
+}
+
+// Returns a held save's status and note. A note that is null fails the test.
+pub fn status_of(client: TestClient, id: Str) -> (Text, Text?) {
+  reply = client.get("/held/{id}")
+  if not reply.body.contains(`"note":`) { return (reply.text_at("status"), none) }
+  (reply.text_at("status"), reply.text_at("note"))
 }
