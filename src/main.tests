@@ -4,282 +4,12 @@ import server/access_test { Customer }
 import server/request_search
 import server/scenarios { Reply, TestClient, anonymous, kill, start }
 import server/two_worlds
-import ./letters
-import ./pay_model
-import ./samples
-import ./scene {
-  Office, administrator, held_id, hire, log_in, move, refusal, save_as, staff_id, status_of,
-  try_decide, try_draft, try_hire, try_log_in,
-}
-
-fn with_server(steps: fn()) { scenarios.run(main, settings: administrator, steps) }
-
-test "only the administrator adds staff, and they outlast a crash" with scenarios {
-  with_server(() => {
-    (admin, cora) = (log_in("admin"), hire("cora", "custodian"))
-    expect try_hire(cora, "bob", "hr").status() == 403
-    expect try_hire(anonymous(), "bob", "hr").status() == 401
-    expect try_hire(admin, "bob", "Human Resources").status() == 400
-
-    kill()
-    start([])
-    expect try_hire(admin, "cora", "hr").status() == 409
-  })
-}
-
-test "the administrator lists staff, moves them and removes them" with scenarios {
-  with_server(() => {
-    admin = log_in("admin")
-    id = try_hire(admin, "bob", "hr").text_at("id")
-    bob = log_in("bob")
-    expect bob.get("/staff").status() == 403
-    expect bob.put("/staff/{id}", `{"role":"custodian"}`).status() == 403
-
-    expect admin.put("/staff/{id}", `{"role":"finance"}`).status() == 204
-    expect admin.get("/staff").contains(`"name":"bob","role":"finance"`)
-
-    expect admin.delete("/staff/{id}").status() == 204
-    expect admin.delete("/staff/{id}").status() == 404
-    expect bob.post("/logout", "").status() == 401
-    expect admin.get("/staff").int_at("staff.size") == 1
-  })
-}
-
-test "staff replace the password that they were given" with scenarios {
-  with_server(() => {
-    bob = hire("bob", "hr")
-    form = `{"old_password":"bob password","new_password":"only bob knows"}`
-    expect bob.post("/password", form).status() == 200
-    expect try_log_in("bob", "bob password").status() == 401
-    expect try_log_in("bob", "only bob knows").status() == 200
-  })
-}
-
-const april = """
-  Pay rises by ⟦finance|3.25%⟧ from April.
-  ⟦hr|Twelve posts will close.
-  ⟧Leave is unchanged.
-
-  """
-
-test "each role downloads its own copy" with scenarios {
-  with_server(() => {
-    office = Office(april)
-    expect office.copy_of(office.custodian) == (1, april)
-    expect office.copy_of(office.press) == (1, "Pay rises by  from April.\nLeave is unchanged.\n")
-    expect office.copy_of(office.finance)
-      == (1, "Pay rises by ⟦finance|3.25%⟧ from April.\nLeave is unchanged.\n")
-    expect anonymous().get(office.path).status() == 401
-  })
-}
-
-test "a team finds a circular only once a custodian shares it" with scenarios {
-  with_server(() => {
-    (office, legal) = (Office(april), hire("lee", "legal"))
-    expect legal.get(office.path).status() == 404
-    expect legal.get("/circulars").int_at("circulars.size") == 0
-    expect office.hr.post("{office.path}/teams", `{"team":"legal"}`).status() == 403
-
-    expect office.custodian.post("{office.path}/teams", `{"team":"legal"}`).status() == 204
-    expect office.copy_of(legal) == office.copy_of(office.press)
-    expect legal.get("/circulars").text_at("circulars.0.title") == "Pay 2027"
-    expect office.custodian.post("{office.path}/teams", `{"team":"legal"}`).status() == 400
-  })
-}
-
-test "someone who moves to another team loses their old team's passages" with scenarios {
-  with_server(() => {
-    office = Office(april)
-    move("fay", "press")
-    expect office.copy_of(office.finance) == office.copy_of(office.press)
-  })
-}
-
-test "a filtered copy doesn't delete the passages that its editor has since been let into"
-    with scenarios {
-  with_server(() => {
-    office = Office(april)
-    (revision, filtered) = office.copy_of(office.press)
-    move("pat", "custodian")
-
-    reply = office.save(office.press, revision, filtered.replace("April", "May"))
-    expect office.copy_of(office.custodian) == (1, april)
-    expect reply.status() == 409 and reply.text_at("error") == "role_changed"
-  })
-}
-
-test "a filtered copy that a custodian sends doesn't delete what was hidden from it"
-    with scenarios {
-  with_server(() => {
-    (office, sent) =
-      (Office("Pay rises by ⟦finance|3%⟧ from April.\n"), "Pay rises by  from May.\n")
-    unnamed = json.object().put("revision", 1).put("text", sent).finish()
-    for client in [office.custodian, office.press] {
-      expect refusal(client.put(office.path, unnamed)) == (400, "bad_request")
-    }
-
-    expect refusal(save_as(office.custodian, office.path, "press", 1, sent))
-      == (409, "role_changed")
-    for client in office.everyone() { expect office.copy_of(client).0 == 1 }
-
-    expect save_as(office.press, office.path, "press", 1, sent).status() == 200
-    expect office.copy_of(office.finance).1 == "Pay rises by ⟦finance|3%⟧ from May.\n"
-
-    feed = "{office.path}/changes"
-    expect refusal(office.press.get("{feed}?after=1")) == (400, "bad_request")
-    expect refusal(office.press.get("{feed}?after=1&role=hr")) == (409, "role_changed")
-    for (query, size) in [("?after=1&role=press", 1), ("?after=0", 2), ("", 2)] {
-      expect office.press.get(feed + query).int_at("entries.size") == size
-    }
-  })
-}
-
-test "whatever roles someone moves between, one's revision is never taken for another's"
-    with scenarios {
-  set_time_limit(5m)
-  all_roles: List<Str> = ["custodian", "finance", "press"]
-  from = each(all_roles)
-  to = each(all_roles.filter(role => role != from))
-  with_server(() => {
-    (office, mo) = (Office(april), hire("mo", from))
-    expect office.replace(office.finance, "3.25%", "4%").status() == 200
-    expect office.replace(office.hr, "April", "May").status() == 200
-    (revision, text) = office.copy_of(mo)
-
-    // The role in between can't open the circular.
-    for role in ["legal", to] { move("mo", role) }
-    expect office.replace(office.hr, "unchanged", "longer").status() == 200
-
-    before = office.copy_of(office.custodian)
-    feed = "{office.path}/changes?after={revision}"
-    unnamed = json.object().put("revision", revision).put("text", "Draft\n" + text).finish()
-    for reply in [mo.put(office.path, unnamed), mo.get(feed)] {
-      expect refusal(reply) == (400, "bad_request")
-    }
-
-    for reply in [
-      save_as(mo, office.path, from, revision, "Draft\n" + text),
-      mo.get("{feed}&role={from}"),
-    ] {
-      expect refusal(reply) == (409, "role_changed")
-    }
-
-    expect office.copy_of(office.custodian) == before
-
-    (latest, fresh) = office.copy_of(mo)
-    expect save_as(mo, office.path, to, latest, "Draft\n" + fresh).status() == 200
-    expect office.copy_of(office.custodian).1 == "Draft\n" + before.1
-    expect mo.get("{office.path}/changes?after={latest}&role={to}").json_at("patch")
-      == `[{"at":0,"remove":0,"insert":"Draft\n"}]`
-  })
-}
-
-test "a revision needs its role even if it can only be the present role's" with scenarios {
-  with_server(() => {
-    office = Office(april)
-    (_, text) = office.copy_of(office.press)
-    for role in ["", `"role":null,`] {
-      body = "\{{role}\"revision\":1,\"text\":{json.quote("Draft\n" + text)}}"
-      expect refusal(office.press.put(office.path, body)) == (400, "bad_request")
-
-      // This one would be held.
-      body_to_hold = "\{{role}\"revision\":1,\"text\":\"\"}"
-      expect refusal(office.press.put(office.path, body_to_hold)) == (400, "bad_request")
-    }
-
-    expect refusal(office.press.get("{office.path}/changes?after=1&role=")) == (400, "bad_request")
-    expect office.copy_of(office.custodian) == (1, april)
-    expect office.custodian.get("/held").int_at("held.size") == 0
-
-    move("hal", "hr")
-    move("pat", "finance")
-    expect office.replace(office.hr, "April", "May").status() == 200
-    (revision, fresh) = office.copy_of(office.press)
-    edited = fresh.replace("3.25%", "4%")
-    expect save_as(office.press, office.path, "finance", revision, edited).status() == 200
-    expect office.press.get("{office.path}/changes").status() == 200
-  })
-}
-
-test "a custodian who moves to a team isn't sent a custodian's reply again" with scenarios {
-  with_server(() => {
-    retrying = hire("cora", "custodian").with_header("idempotency-key", "k")
-    expect try_draft(retrying, ["hr"], "Pay").status() == 201
-    move("cora", "press")
-
-    repeat = try_draft(retrying, ["hr"], "Pay")
-    expect repeat.text_at("error") == "already_done" and not repeat.contains("Pay 2027")
-  })
-}
-
-test "a circular has up to 16 teams" with scenarios {
-  with_server(() => {
-    (admin, names) = (log_in("admin"), List.filled_by(17, i => "t{i}"))
-    teams = names.map(name => name[..])
-    expect try_draft(admin, teams, "Pay").text_at("error") == "bad_teams"
-    id = try_draft(admin, teams[..16], "Pay").text_at("id")
-    expect admin.post("/circulars/{id}/teams", `{"team":"t16"}`).text_at("error") == "bad_teams"
-  })
-}
-
-test "a bad draft is refused" with scenarios {
-  with_server(() => {
-    admin = log_in("admin")
-    expect try_draft(hire("hal", "hr"), ["hr"], "Pay").status() == 403
-    expect try_draft(admin, ["hr", "hr"], "Pay").text_at("error") == "bad_teams"
-    expect try_draft(admin, ["custodian"], "Pay").text_at("error") == "bad_teams"
-    expect try_draft(admin, ["hr"], "a".repeat(200_001)).status() == 413
-    expect try_draft(admin, ["hr"], "Pay\n⟦hr|3%").text_at("message")
-      == "On line 2, a passage isn't closed."
-    expect admin.get("/circulars").int_at("circulars.size") == 0
-  })
-}
-
-test "a save goes around hidden passages, and outlasts a crash" with scenarios {
-  with_server(() => {
-    office = Office(april)
-    reply = office.save(office.press, 1, "All pay rises by  from May.\nLeave is longer.\n")
-    expect reply.status() == 200 and reply.int_at("revision") == 2
-
-    kill()
-    start([])
-    edited = april.replace("Pay", "All pay").replace("April", "May").replace("unchanged", "longer")
-    expect office.copy_of(office.custodian) == (2, edited)
-  })
-}
-
-test "changing, adding or removing a passage doesn't show to outsiders" with scenarios {
-  with_server(() => {
-    office = Office(april)
-    before = (office.copy_of(office.hr), office.copy_of(office.press))
-    expect office.replace(office.finance, "3.25%", "4%").status() == 200
-    expect office.replace(office.finance, "Leave", "⟦finance|Sick ⟧Leave").status() == 200
-    expect office.replace(office.custodian, "⟦finance|4%⟧", "").status() == 200
-    expect office.copy_of(office.finance).0 == 4
-    expect (office.copy_of(office.hr), office.copy_of(office.press)) == before
-  })
-}
-
-test "a bad copy is refused" with scenarios {
-  with_server(() => {
-    office = Office(april)
-    expect office.replace(office.finance, "⟧", "").text_at("error") == "bad_marks"
-    expect office.replace(office.finance, "⟦finance", "⟦hr").text_at("error") == "not_your_passage"
-    expect office.replace(office.press, "Pay", "a".repeat(200_000)).text_at("error") == "too_long"
-    expect save_as(hire("lee", "legal"), office.path, "legal", 1, "").status() == 404
-    expect office.copy_of(office.custodian) == (1, april)
-  })
-}
-
-test "the limit on a copy's size doesn't count what is hidden" with scenarios {
-  with_server(() => {
-    office = Office("Pay ⟦hr|{"x".repeat(150_000)}⟧")
-    expect office.save(office.press, 1, "y".repeat(199_995) + " Pay ").status() == 200
-
-    // The others' copies are over the limit now. They can be edited, but can't grow.
-    expect office.replace(office.hr, "x⟧", "z⟧").status() == 200
-    expect office.replace(office.hr, "z⟧", "zz⟧").status() == 413
-  })
+import /src/letters
+import /src/samples
+import /src/scene {
+  Office, allowances, april, bonus, c_first, clerks, closures, grades, held_id, hire, just_leave,
+  log_in, move, overtime, pay_table, points, refusal, rise, save_as, spaced, staff_id, status_of,
+  try_decide, try_draft, two_passages, unfilled_table, with_server, without_b, without_b_layout,
 }
 
 test "a merge can't take a copy past the limit" with scenarios {
@@ -339,60 +69,6 @@ test "one editor can't flood the custodians' queue" with scenarios {
     expect office.save(office.press, 1, "Draft 20").text_at("error") == "too_many_held"
     expect office.save(office.hr, 1, "Draft 20").status() == 202
     expect office.replace(office.press, "April", "May").status() == 200
-  })
-}
-
-test "each role's feed has only the changes to its own copy" with scenarios {
-  with_server(() => {
-    office = Office(april)
-    expect office.replace(office.finance, "3.25%", "4%").status() == 200
-    expect office.replace(office.hr, "Pay", "All pay").status() == 200
-
-    whole = office.finance.get("{office.path}/changes")
-    expect [0, 1, 2].map(i => whole.text_at("entries.{i}.author")) == ["cora", "fay", "hal"]
-
-    feed = office.feed(office.press, 1)
-    expect feed.int_at("revision") == 2 and feed.int_at("entries.size") == 1
-    expect feed.int_at("entries.0.revision") == 2 and feed.text_at("entries.0.author") == "hal"
-    expect feed.int_at("entries.0.bytes_added") == 5 and feed.int_at("entries.0.bytes_removed") == 1
-    expect feed.json_at("patch") == `[{"at":0,"remove":1,"insert":"All p"}]`
-
-    expect office.feed(office.press, 2).body == `{"revision":2,"entries":[],"patch":[]}`
-    expect office.feed(office.press, 3).status() == 400
-  })
-}
-
-test "the feed comes 200 entries at a time" with scenarios {
-  set_time_limit(2m)
-  with_server(() => {
-    office = Office("Draft 1")
-    for revision in 1..=201 {
-      expect office.save(office.hr, revision, "Draft {revision + 1}").status() == 200
-    }
-
-    for (after, size) in [(0, 200), (1, 200), (200, 2)] {
-      feed = office.feed(office.press, after)
-      expect feed.int_at("revision") == 202 and feed.int_at("entries.size") == size
-      expect feed.int_at("entries.{size - 1}.revision") == after + size
-      expect feed.text_at("entries.0.author") == if after == 0 { "cora" } else { "hal" }
-    }
-  })
-}
-
-test "wording that is hidden later leaves the feed, and isn't replayed" with scenarios {
-  with_server(() => {
-    office = Office("Pay is under review.")
-    retrying = office.press.with_header("idempotency-key", "k")
-    expect office.save(retrying, 1, "Pay is frozen.").status() == 200
-    expect office.replace(office.custodian, "frozen", "⟦hr|frozen⟧").status() == 200
-
-    for after in 0..=3 {
-      feed = office.feed(office.press, after)
-      expect feed.status() == 200 and not feed.contains("frozen")
-    }
-
-    repeat = office.save(retrying, 1, "Pay is frozen.")
-    expect repeat.text_at("error") == "already_done" and not repeat.contains("frozen")
   })
 }
 
@@ -495,17 +171,10 @@ test "saves that race are all kept, unless they change the same word" with scena
   })
 }
 
-const grades = "Grade A gets ⟦finance|£100⟧.\nGrade B gets ⟦hr|£200⟧.\nLeave is unchanged.\n"
-
-// Has the press office delete the first line of `grades`, and returns the held save's id.
-fn delete_grade_a(office: Office) -> Text {
-  office.replace(office.press, "Grade A gets .\n", "").text_at("id")
-}
-
 test "only a custodian reviews a held save or decides on it" with scenarios {
   with_server(() => {
     office = Office(grades)
-    id = delete_grade_a(office)
+    id = office.delete_grade_a()
     review = office.review(id)
     expect review.json_at("concerns") == `["strands_passage"]`
     expect review.json_at("stranded") == `["⟦finance|£100⟧"]`
@@ -529,7 +198,7 @@ test "a custodian keeps what is stranded, removes it, or rejects the save" with 
 
   with_server(() => {
     office = Office(grades)
-    id = delete_grade_a(office)
+    id = office.delete_grade_a()
 
     // Work goes on while the save waits.
     expect office.replace(office.hr, "unchanged", "longer").status() == 200
@@ -546,7 +215,7 @@ test "a custodian keeps what is stranded, removes it, or rejects the save" with 
 test "a decision can't remove wording that the custodian hasn't reviewed" with scenarios {
   with_server(() => {
     office = Office(grades)
-    id = delete_grade_a(office)
+    id = office.delete_grade_a()
     expect office.review(id).int_at("revision") == 1
     expect office.replace(office.finance, "100", "100 plus a bonus").status() == 200
     expect office.decide(id, "remove", 1).text_at("error") == "stale_review"
@@ -557,7 +226,7 @@ test "a held save can only be rejected once it conflicts or its author has left"
   obstacle = each("conflict", "author_left")
   with_server(() => {
     office = Office(grades)
-    id = delete_grade_a(office)
+    id = office.delete_grade_a()
     if obstacle == "conflict" {
       expect office.replace(office.hr, "A gets", "A earns").status() == 200
     } else {
@@ -577,25 +246,17 @@ test "a held save can only be rejected once it conflicts or its author has left"
 test "a held save can only be rejected once its author has moved to another team" with scenarios {
   with_server(() => {
     office = Office(grades)
-    id = delete_grade_a(office)
+    id = office.delete_grade_a()
     move("pat", "hr")
     expect office.decide(id, "keep").text_at("error") == "author_left"
     expect office.decide(id, "reject").status() == 204
   })
 }
 
-test "the feeds credit an accepted save to its author" with scenarios {
-  with_server(() => {
-    office = Office(grades)
-    expect office.decide(delete_grade_a(office), "remove").status() == 204
-    expect office.feed(office.hr, 1).text_at("entries.0.author") == "pat"
-  })
-}
-
 test "when two decisions race, just one is made" with scenarios {
   with_server(() => {
     office = Office(grades)
-    id = delete_grade_a(office)
+    id = office.delete_grade_a()
     verdicts = ["remove", "reject"]
     statuses =
       simulate(only: [], () => tasks.map_index(2, i => office.decide(id, verdicts[i]).status()))
@@ -617,20 +278,6 @@ test "it takes a custodian to release a passage" with scenarios {
       == (3, "Grade A gets £100.\nGrade B gets £200.\nLeave is unchanged.\n")
   })
 }
-
-const pay_table = """
-  Grade A: ⟦finance|£21,000⟧ a year
-  Grade B: ⟦finance|£25,500⟧ a year
-  Grade C: ⟦finance|£31,200⟧ a year
-
-  """
-
-const allowances = """
-  1. The London allowance is ⟦finance|£4,100⟧ a year.
-  2. Overtime is paid at ⟦finance|£19⟧ an hour.
-  3. Send questions to the pay office.
-
-  """
 
 test "rows that are reordered and reworded are held, and nothing changes" with scenarios {
   with_server(() => {
@@ -677,12 +324,6 @@ test "losing exactly half of a sentence's own words strands its figure" with sce
   })
 }
 
-const points = """
-  Point 1 | 21,000 | 23,000 | ⟦finance|£900⟧
-  Point 2 | 24,000 | 26,000 | ⟦finance|£950⟧
-
-  """
-
 test "a rewording that keeps most own words is saved at once" with scenarios {
   per_annum = pay_table.replace("a year", "per annum")
   raised = points.replace("21", "22").replace("23", "25").replace("24", "27").replace("26", "28")
@@ -700,9 +341,6 @@ test "a rewording that keeps most own words is saved at once" with scenarios {
     expect office.copy_of(office.finance) == (2, after)
   })
 }
-
-const closures = "Pay rises in April.\n⟦hr|Twelve posts will close.⟧\nLeave is unchanged.\n"
-const spaced = "Pay rises in April.\n\n⟦hr|Twelve posts will close.⟧\n\nLeave is unchanged.\n"
 
 test "a hidden line keeps its line when a neighbor is added or deleted, or the gap is tidied"
     with scenarios {
@@ -785,11 +423,9 @@ test "a paragraph that is added above a hidden line merges with a change below i
   })
 }
 
-const blank_table = "Grade A: TBC a year\nGrade B: TBC a year\nGrade C: TBC a year\n"
-
 // Replaces the TBC in each of these grades' rows with its pay, marked for finance.
 fn filled(grades_to_fill: [Str]) -> Text {
-  var text = copy blank_table
+  var text = copy unfilled_table
   for (grade, pay) in [("A", "£21,000"), ("B", "£25,500"), ("C", "£31,200")] {
     if grades_to_fill.has(grade) {
       text = text.replace("{grade}: TBC", "{grade}: ⟦finance|{pay}⟧")
@@ -811,7 +447,7 @@ fn refused_lines(office: Office, client: TestClient, text: Str) -> Text {
 
 test "figures conflict with a table that has since been reordered and reworded" with scenarios {
   with_server(() => {
-    office = Office(blank_table)
+    office = Office(unfilled_table)
     rows = "Band C: TBC a year\nBand A: TBC a year\nBand B: TBC a year\n"
     expect office.save(office.press, 1, rows).status() == 200
     _ = refused_lines(office, office.finance, pay_table)
@@ -821,8 +457,8 @@ test "figures conflict with a table that has since been reordered and reworded" 
 
 test "figures merge with a table whose rows have since been reworded alike" with scenarios {
   with_server(() => {
-    office = Office(blank_table)
-    rows = blank_table.replace("Grade", "Band").replace("a year", "per annum")
+    office = Office(unfilled_table)
+    rows = unfilled_table.replace("Grade", "Band").replace("a year", "per annum")
     expect office.save(office.press, 1, rows).status() == 200
     expect office.save(office.finance, 1, pay_table).text_at("text")
       == pay_table.replace("Grade", "Band").replace("a year", "per annum")
@@ -831,7 +467,7 @@ test "figures merge with a table whose rows have since been reworded alike" with
 
 test "a figure conflicts with its own row's new label, and no other's" with scenarios {
   with_server(() => {
-    office = Office(blank_table)
+    office = Office(unfilled_table)
     expect office.replace(office.press, "Grade B", "Grade X").status() == 200
     expect refused_lines(office, office.finance, filled(["B"]))
       == `[{"your_line":2,"current_line":2}]`
@@ -842,7 +478,7 @@ test "a figure conflicts with its own row's new label, and no other's" with scen
 
 test "a figure merges with a new label that both sides gave its row" with scenarios {
   with_server(() => {
-    office = Office(blank_table)
+    office = Office(unfilled_table)
     expect office.replace(office.press, "Grade B", "Grade X").status() == 200
     both = filled(["B"]).replace("Grade B", "Grade X")
     expect office.save(office.finance, 1, both).status() == 200
@@ -862,8 +498,6 @@ test "a new label conflicts with a public figure that has since been changed" wi
     expect office.copy_of(office.press).1 == relabeled.replace("25,500", "26,000")
   })
 }
-
-const overtime = "Overtime is paid at £18.\n"
 
 test "a new rate merges with a sentence that has kept most of its own words" with scenarios {
   with_server(() => {
@@ -891,9 +525,9 @@ test "a new rate conflicts with losing half of the own words, whichever is first
 
 test "when a new label and a figure race, just one is saved" with scenarios {
   with_server(() => {
-    office = Office(blank_table)
+    office = Office(unfilled_table)
     clients = [office.press, office.finance]
-    texts = [blank_table.replace("Grade B", "Grade X"), filled(["B"])]
+    texts = [unfilled_table.replace("Grade B", "Grade X"), filled(["B"])]
     statuses = simulate(
       only: [],
       () => tasks.map_index(2, i => office.save(clients[i], 1, texts[i]).status()),
@@ -932,9 +566,6 @@ test "a held new label conflicts with a later change to its row" with scenarios 
   })
 }
 
-// The press office deletes this line, so that its save is held.
-const bonus = "Bonuses reach ⟦finance|£500⟧.\n"
-
 // Has HR make these edits in turn. After `held_after` of them, the press office saves `edited` from
 // revision 1. Returns the held save's id.
 fn hold_among(office: Office, edited: Str, edits: [(Str, Str)], held_after: Size) -> Text {
@@ -969,9 +600,9 @@ test "a held save counts the words that were removed before it was sent, too" wi
 test "a held save merges with a rewording of every row, whenever it was sent" with scenarios {
   held_after = each(0..=3)
   with_server(() => {
-    office = Office(blank_table + bonus)
+    office = Office(unfilled_table + bonus)
     edits: List<(Str, Str)> = [("Grade C", "Band C"), ("Grade A", "Band A"), ("Grade B", "Band B")]
-    edited = blank_table.replace("B: TBC", "B: £25,500")
+    edited = unfilled_table.replace("B: TBC", "B: £25,500")
     expect office.decide(hold_among(office, edited, edits, held_after), "remove").status() == 204
     expect office.copy_of(office.finance).1 == edited.replace("Grade", "Band")
   })
@@ -994,10 +625,6 @@ test "a held save doesn't redo a change that both sides made, once it's undone" 
     expect office.copy_of(office.finance).1 == overtime
   })
 }
-
-const c_first = "Grade C:  a year\nGrade A:  a year\nGrade B:  a year\n"
-const without_b = "Grade C:  a year\nGrade A:  a year\n"
-const without_b_layout = "⟦2⟧Grade C: ⟦finance|£31,200⟧ a year\nGrade A: ⟦1⟧ a year\n"
 
 test "the review has a tag for each stranded figure, in its own row if that's left" with scenarios {
   with_server(() => {
@@ -1144,14 +771,6 @@ test "a figure that is placed in another passage keeps its own readers" with sce
   })
 }
 
-test "a tag is a bad mark in a draft or a save" with scenarios {
-  with_server(() => {
-    (office, text) = (Office(pay_table), each("Pay ⟦1⟧", "⟦hr|Pay ⟦1⟧⟧"))
-    expect refusal(try_draft(office.custodian, ["hr"], text)) == (400, "bad_marks")
-    expect refusal(office.save(office.custodian, 1, text)) == (400, "bad_marks")
-  })
-}
-
 test "with nothing stranded, placing is the same as keeping" with scenarios {
   with_server(() => {
     office = Office(grades)
@@ -1198,8 +817,6 @@ test "a row may lose a comma if its cells are parted by bars, but not a bar" wit
     expect office.copy_of(office.custodian).1 == bonuses.replace("£21,000", "£950")
   })
 }
-
-const clerks = "Clerks get ⟦finance|3%⟧ from April.\n"
 
 test "a save that changes a sentence and copies it is held" with scenarios {
   with_server(() => {
@@ -1271,9 +888,6 @@ test "a pay scale keeps each figure by its number" with scenarios {
     expect office.copy_of(office.custodian).1 == "1.0 \n" + scale
   })
 }
-
-const rise = "Pay rises by ⟦finance|3%⟧ from April.\nLeave is unchanged.\n"
-const just_leave = "Leave is unchanged.\n"
 
 test "a note is for the save's author and the custodians, and outlasts a crash" with scenarios {
   with_server(() => {
@@ -1420,17 +1034,6 @@ test "a pasted line stays hidden if its passage is edited after the review" with
   })
 }
 
-const two_passages = """
-  Pay is due in May.
-  ⟦hr|Redundancies:
-  40 posts go in Leeds.⟧
-  Leave is unchanged.
-  ⟦hr|The depot closes in June.
-  Tell nobody.⟧
-  End.
-
-  """
-
 test "a hidden line is left out if it's run into another, or pasted after a mark" with scenarios {
   (note, seen) = each(
     ("40 posts go in Leeds.The depot closes in June.", ""),
@@ -1458,8 +1061,6 @@ fn try_forbidden_writes(office: Office, id: Str) {
   }
 }
 
-// The next two run in two worlds. The outsiders then try every route, and the test fails if they're
-// sent anything different.
 test "outsiders can't tell that a passage was edited" with scenarios {
   set_time_limit(5m)
   two_worlds.run(with_server, worlds => {
@@ -1476,7 +1077,7 @@ test "outsiders can't tell that a passage was edited" with scenarios {
     expect office.replace(office.hr, "unchanged", "longer").status() == 200
     expect office.save(office.press, 1, stale.replace("B gets", "B earns")).status() == 200
     expect office.save(office.press, 1, stale.replace("unchanged", "shorter")).status() == 409
-    try_forbidden_writes(office, delete_grade_a(office))
+    try_forbidden_writes(office, office.delete_grade_a())
     worlds.also_get(["press", "hr"].map(role => "{office.path}/changes?after=1&role={role}"))
   })
 }
@@ -1485,7 +1086,7 @@ test "outsiders can't tell what became of a stranded passage" with scenarios {
   set_time_limit(5m)
   two_worlds.run(with_server, worlds => {
     office = Office(grades)
-    id = delete_grade_a(office)
+    id = office.delete_grade_a()
     _ = worlds.secretly_either(
       owner: office.finance,
       outsiders: [office.press, anonymous()],
@@ -1554,29 +1155,6 @@ test "when placing races with a change to the figure, neither is lost or copied"
   })
 }
 
-// This runs many times, with a crash, a power loss, a full disk or a failed sync at each step.
-test "whatever fails, an acknowledged save is kept, and a retry doesn't make it twice"
-    with scenarios {
-  set_time_limit(5m)
-  with_server(() => {
-    office = Office(grades)
-    edits = [(office.finance, "£100", "£100 a week"), (office.press, "Leave", "Sick Leave")]
-    texts = edits.map(((client, from, to)) => office.copy_of(client).1.replace(from, to))
-    replies = simulate(() => tasks.map_index(2, i => office.save(edits[i].0, 1, texts[i])))
-    for i, reply in replies {
-      if reply.end is :status(200) {
-        expect office.copy_of(office.custodian).1.contains(edits[i].2)
-      }
-    }
-
-    for i, text in texts { expect office.save(edits[i].0, 1, text).status() == 200 }
-    expect office.copy_of(office.custodian)
-      == (3, grades.replace("£100", "£100 a week").replace("Leave", "Sick Leave"))
-    expect office.custodian.get("{office.path}/changes").int_at("entries.size") == 3
-    expect office.press.get("{office.path}/changes").int_at("entries.size") == 2
-  })
-}
-
 test "whatever fails as two decisions race, the one that is kept has its own note" with scenarios {
   set_time_limit(5m)
   with_server(() => {
@@ -1600,8 +1178,8 @@ test "whatever fails as two decisions race, the one that is kept has its own not
   })
 }
 
-// For the next two tests, a "customer" is a team with a circular of its own. They find each route
-// by themselves, and copy the requests that are sent here.
+// For access_test and request_search, a "customer" is a team with a circular of its own. They find
+// each route by themselves, and copy the requests that are sent here.
 fn set_up_team(name: Str) -> Customer {
   (admin, editor, spare) = (log_in("admin"), hire(name, name), hire("{name}-spare", name))
   text = "{name} gets ⟦custodian|£100⟧.\n{name} has ⟦{name}|leave⟧.\n"
@@ -1633,11 +1211,4 @@ test "each route keeps one team out of another's circulars" with scenarios {
 
 test "no sequence of requests breaks a rule" (seed: request_search.Seed) with scenarios {
   request_search.run(with_server, seed, set_up_team)
-}
-
-test "the server agrees with a plain table, whoever saves from whichever revision" (
-  actions: pay_model.Actions,
-) with scenarios {
-  set_time_limit(5m)
-  with_server(() => pay_model.compare(actions))
 }

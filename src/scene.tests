@@ -1,9 +1,12 @@
-// Helpers for the scenes, which run the real server on a simulated network, disk and clock.
-// They all name a held save by its id.
+// Helpers and sample texts for the tests in scenes/, which run the real server on a simulated
+// network, disk and clock. The helpers all name a held save by its id.
 import json
 import server/scenarios { Reply, TestClient, anonymous, as_user }
+import ./main
 
-pub const administrator = ["ADMIN_NAME=admin", "ADMIN_PASSWORD=admin password"]
+const administrator = ["ADMIN_NAME=admin", "ADMIN_PASSWORD=admin password"]
+
+pub fn with_server(steps: fn()) { scenarios.run(main.main, settings: administrator, steps) }
 
 pub fn try_log_in(name: Str, password: Str) -> Reply {
   anonymous().post("/login", json.object().put("name", name).put("password", password).finish())
@@ -143,3 +146,63 @@ pub fn status_of(client: TestClient, id: Str) -> (Text, Text?) {
   if not reply.body.contains(`"note":`) { return (reply.text_at("status"), none) }
   (reply.text_at("status"), reply.text_at("note"))
 }
+
+// Has the press office delete the first line of `grades`, and returns the held save's id.
+pub fn Office.delete_grade_a(self) -> Text { held_id(@replace(@press, "Grade A gets .\n", "")) }
+
+pub const april = """
+  Pay rises by ⟦finance|3.25%⟧ from April.
+  ⟦hr|Twelve posts will close.
+  ⟧Leave is unchanged.
+
+  """
+
+pub const grades = "Grade A gets ⟦finance|£100⟧.\nGrade B gets ⟦hr|£200⟧.\nLeave is unchanged.\n"
+pub const rise = "Pay rises by ⟦finance|3%⟧ from April.\nLeave is unchanged.\n"
+pub const just_leave = "Leave is unchanged.\n"
+pub const clerks = "Clerks get ⟦finance|3%⟧ from April.\n"
+pub const overtime = "Overtime is paid at £18.\n"
+
+// The press office deletes this line, so that its save is held.
+pub const bonus = "Bonuses reach ⟦finance|£500⟧.\n"
+
+pub const allowances = """
+  1. The London allowance is ⟦finance|£4,100⟧ a year.
+  2. Overtime is paid at ⟦finance|£19⟧ an hour.
+  3. Send questions to the pay office.
+
+  """
+
+pub const pay_table = """
+  Grade A: ⟦finance|£21,000⟧ a year
+  Grade B: ⟦finance|£25,500⟧ a year
+  Grade C: ⟦finance|£31,200⟧ a year
+
+  """
+
+pub const unfilled_table = "Grade A: TBC a year\nGrade B: TBC a year\nGrade C: TBC a year\n"
+
+// The press office's copy of `pay_table`, reordered, and the review's layout for the second.
+pub const c_first = "Grade C:  a year\nGrade A:  a year\nGrade B:  a year\n"
+pub const without_b = "Grade C:  a year\nGrade A:  a year\n"
+pub const without_b_layout = "⟦2⟧Grade C: ⟦finance|£31,200⟧ a year\nGrade A: ⟦1⟧ a year\n"
+
+pub const points = """
+  Point 1 | 21,000 | 23,000 | ⟦finance|£900⟧
+  Point 2 | 24,000 | 26,000 | ⟦finance|£950⟧
+
+  """
+
+pub const closures = "Pay rises in April.\n⟦hr|Twelve posts will close.⟧\nLeave is unchanged.\n"
+pub const spaced = "Pay rises in April.\n\n⟦hr|Twelve posts will close.⟧\n\nLeave is unchanged.\n"
+
+pub const two_passages = """
+  Pay is due in May.
+  ⟦hr|Redundancies:
+  40 posts go in Leeds.⟧
+  Leave is unchanged.
+  ⟦hr|The depot closes in June.
+  Tell nobody.⟧
+  End.
+
+  """
