@@ -118,10 +118,10 @@ test "whether a save is held doesn't depend on hidden wording, its length or its
 }
 
 // A line of digits, and what the editor does to it. Those that are true are marked for finance.
-data Line { digits: Digits, fate: Fate }
+data Line { digits: Digits, treatment: Treatment }
 type Digits = List<(Digit, Bool)> where 1 <= it.size <= 3
 type Digit = Int where 1 <= it <= 3
-type Fate = keep | delete | hide | unmark_first | unmark_all
+type Treatment = keep | delete | hide | unmark_first | unmark_all
 type Lines = List<Line> where it.size <= 4
 
 fn line_text(number: Size, digits: [(Digit, Bool)]) -> Text {
@@ -138,7 +138,7 @@ test "whatever else a team does to its copy, it can't take the marks off a digit
       (digit, is_marked) = line.digits[at]
       (
         digit,
-        match line.fate {
+        match line.treatment {
           :keep | :delete => is_marked
           :hide => true
           :unmark_first => is_marked and first != at
@@ -148,15 +148,15 @@ test "whatever else a team does to its copy, it can't take the marks off a digit
     })
 
     before += line_text(i, line.digits)
-    if line.fate is not :delete { after += line_text(i, digits) }
-    if first is not none and line.fate is :unmark_first | :unmark_all { is_release = true }
+    if line.treatment is not :delete { after += line_text(i, digits) }
+    if first is not none and line.treatment is :unmark_first | :unmark_all { is_release = true }
   }
 
   circular = drafted(parsed(before))
   expect circular.preview(finance, parsed(after)).concerns.has(:releases_wording) == is_release
 
   // Nor if every line is reworded too. README.md says why deleted lines are left out.
-  if is_release and lines.all(line => line.fate is not :delete) {
+  if is_release and lines.all(line => line.treatment is not :delete) {
     expect circular.preview(finance, parsed(after.replace("Grade", "Band"))).concerns
       == [:releases_wording]
   }

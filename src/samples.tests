@@ -1,4 +1,5 @@
 // Texts for the tests, in a circular of three teams.
+import ./circular { Circular }
 import ./letters { Letter, Readers, Role }
 import ./markup
 import ./roles { RoleName }
@@ -11,6 +12,20 @@ pub const press = Role.team(2)
 pub fn parsed(source: Str) -> List<Letter> { markup.parse_stored(source, teams) }
 
 pub fn shown(text: [Letter]) -> Text { markup.render(text, teams) }
+
+// What the press office reads of a text.
+pub fn public_part(text: Str) -> List<Letter> { letters.visible(parsed(text), press) }
+
+// Press sends back its share of `after`. Returns the whole circular, or none if that's held.
+pub fn saved(before: Str, after: Str) -> Text? {
+  var circular = Circular("Pay", teams, parsed(before))
+  if circular.save(press, public_part(after)) { circular.text_for(:custodian) } else { none }
+}
+
+// What the review would list as stranded by that save.
+pub fn stranded(before: Str, after: Str) -> List<Text> {
+  Circular("Pay", teams, parsed(before)).preview(press, public_part(after)).stranded
+}
 
 // Generated texts have few words and few sets of readers, so that two of them have much in common.
 pub table Word | spelling: Str {

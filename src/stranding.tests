@@ -1,6 +1,6 @@
 import ./letters { visible }
 import ./outline
-import ./samples { Piece, finance, parsed, press, shown, spelled }
+import ./samples { Piece, finance, parsed, press, public_part, shown, spelled }
 
 fn stranded_by(full: [Letter], role: Role, wanted: [Letter]) -> List<Letter> {
   parts = outline.split(full, role)
@@ -109,7 +109,7 @@ test "a figure is inside its row at either end of it, or after a line of dots" {
     "Grade @ ... ⟦hr|#⟧\r\n",
   )
   full = row.replace("@", "A").replace("#", "1") + row.replace("@", "B").replace("#", "2")
-  expect lost(full, shown(visible(parsed(full), press)).replace("B", "X")) == "2"
+  expect lost(full, shown(public_part(full)).replace("B", "X")) == "2"
 }
 
 test "a sentence with no own words needs only one of its words" {
@@ -124,7 +124,7 @@ test "own words make no difference to a hidden paragraph" {
     "Pay rises.⟦hr|\nSecret.⟧\nLeave stays.\n",
   )
 
-  seen = shown(visible(parsed(full), press))
+  seen = shown(public_part(full))
   expect lost(full, seen.replace("rises", "falls").replace("stays", "ends")) == ""
 }
 
@@ -206,6 +206,6 @@ test "a changed sentence is stranded by a copy, unless an unchanged one is betwe
 
 test "rewording rows that have the same label copies none of them" {
   full = "Clerk: ⟦hr|1⟧ a year\nClerk: ⟦hr|2⟧ a year\nPorter: ⟦hr|3⟧ a year\nClerk: ⟦hr|4⟧ a year\n"
-  rows = shown(visible(parsed(full), press))
+  rows = shown(public_part(full))
   expect lost(full, rows.replace("a year", each("per annum", "approx. a year, as Clerk"))) == ""
 }

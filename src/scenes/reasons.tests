@@ -1,6 +1,5 @@
 // Which saves are held, and what their reviews list as stranded.
 import server/scenarios
-import /src/letters
 import /src/samples
 import /src/scene {
   Office, allowances, clerks, closures, grades, held_id, pay_table, points, spaced, with_server,
@@ -67,7 +66,7 @@ test "a rewording that keeps most own words is saved at once" with scenarios {
 
   with_server(() => {
     office = Office(before)
-    sent = samples.shown(letters.visible(samples.parsed(after), samples.press))
+    sent = samples.shown(samples.public_part(after))
     expect office.save(office.press, 1, sent).status() == 200
     expect office.copy_of(office.finance) == (2, after)
   })

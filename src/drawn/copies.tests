@@ -1,9 +1,7 @@
 // Draws saves that copy a sentence, and reword the copy or the original. These tests read only the
 // text that results, and share no code with the rule that they check.
-import ./circular { Circular }
-import ./letters
-import ./merge
-import ./samples { finance, parsed, press, teams }
+import /src/merge
+import /src/samples { parsed, saved, stranded }
 
 // Which of a sentence's five words are replaced.
 type Replaced = [Bool; 5]
@@ -38,10 +36,10 @@ fn Save.before(self, setting: Setting, figure: Str) -> Text {
   setting.before.replace("@", sentence(untouched, "", @slot, figure) + setting.ending)
 }
 
-// The copy has `blank` where the original has its figure.
-fn Save.after(self, setting: Setting, figure: Str, blank: Str) -> Text {
+// The copy has `unfilled` where the original has its figure.
+fn Save.after(self, setting: Setting, figure: Str, unfilled: Str) -> Text {
   original = sentence(@original, "new", @slot, figure) + setting.ending
-  added = sentence(@copied, "other", @slot, blank) + setting.ending
+  added = sentence(@copied, "other", @slot, unfilled) + setting.ending
   setting.after.replace("@", if @is_above { added + original } else { original + added })
 }
 
@@ -56,13 +54,11 @@ test "a figure stays in its sentence if just the copy is reworded, and is held i
   save: Save,
 ) {
   for setting in Setting.all {
-    var circular = Circular("Pay", teams, parsed(save.before(setting, rise)))
-    after = save.after(setting, rise, "")
-    wanted = letters.visible(parsed(after), press)
+    (before, after) = (save.before(setting, rise), save.after(setting, rise, ""))
     if save.is_in_doubt() {
-      expect circular.preview(press, wanted).stranded == [rise]
+      expect stranded(before, after) == [rise]
     } else if save.original == untouched and save.copied != untouched {
-      expect circular.save(press, wanted) and circular.text_for(finance) == after
+      expect saved(before, after) == after
     }
   }
 }

@@ -1,9 +1,7 @@
 // Draws numbered lists and pay scales, in each way that their numbers may be written. These tests
 // read only the text that results, and share no code with the rule that they check.
-import ./circular { Circular }
-import ./letters { Letter }
-import ./merge
-import ./samples { finance, parsed, press, teams }
+import /src/merge
+import /src/samples { parsed, saved }
 
 // The @ is for one of the series.
 table Style | pattern: Str | series: Str {
@@ -21,20 +19,17 @@ fn Style.number(self, index: Size) -> Text {
   @pattern.replace("@", @series.split(' ').list()[index])
 }
 
-fn public_part(text: Str) -> List<Letter> { letters.visible(parsed(text), press) }
-
-// Press sends back its share of `after`. Returns what finance then reads, or none if it's held.
-fn saved(before: Str, after: Str) -> Text? {
-  var circular = Circular("Pay", teams, parsed(before))
-  if circular.save(press, public_part(after)) { circular.text_for(finance) } else { none }
-}
-
 // A numbered paragraph, and what the editor does to it.
 type Paragraph = public | figure | hidden | added | deleted | deleted_hidden
 type Paragraphs = List<Paragraph> where it.size <= 6
 
-// No two public paragraphs share a word.
-fn listed(all: [Paragraph], left_out: [Paragraph], style: Style, line_break: Str) -> Text {
+// No two public paragraphs share a word. `number` writes each one's number, from its index.
+fn listed(
+  all: [Paragraph],
+  left_out: [Paragraph],
+  line_break: Str,
+  number: fn(Size) -> Text,
+) -> Text {
   var text = "Rates{line_break}", count: Size = 0
   for i, paragraph in all {
     if left_out.has(paragraph) { continue }
@@ -45,11 +40,32 @@ fn listed(all: [Paragraph], left_out: [Paragraph], style: Style, line_break: Str
       else => "{first} {last}."
     }
 
-    text += "{style.number(count)} {wording}{line_break}"
+    text += "{number(count)}{wording}{line_break}"
     count += 1
   }
 
   text
+}
+
+fn expect_whole_or_held(all: [Paragraph], number: fn(Size) -> Text) {
+  // Replacing an empty paragraph with a new one looks just like typing in it.
+  is_typed_in = all.has(:added) and all.has(:deleted_hidden)
+
+  for line_break in ["\n", "\n\n", "\r\n"] {
+    after = listed(all, [:deleted, :deleted_hidden], line_break, number)
+    outcome = saved(listed(all, [:added], line_break, number), after)
+    if all.has(:deleted_hidden) {
+      expect outcome is none or is_typed_in
+    } else {
+      expect outcome == after or (outcome is none and all.has(:deleted))
+    }
+  }
+}
+
+test "however paragraphs are added, deleted and renumbered, a hidden one stays whole or is held" (
+  all: Paragraphs,
+) {
+  for mark in [". ", ") ", ".1.\t"] { expect_whole_or_held(all, index => "{index + 1}{mark}") }
 }
 
 test "however a list is numbered and renumbered, a hidden paragraph stays whole or is held" (
@@ -59,20 +75,27 @@ test "however a list is numbered and renumbered, a hidden paragraph stays whole 
   rows = all.filter(paragraph => paragraph is not :added)
   if rows.size >= 2 and rows.all(row => row is :hidden | :deleted_hidden) { return }
 
-  // Replacing an empty paragraph with a new one looks just like typing in it.
-  is_typed_in = all.has(:added) and all.has(:deleted_hidden)
+  for style in Style.all { expect_whole_or_held(all, index => "{style.number(index)} ") }
+}
 
-  for style in Style.all {
-    for line_break in ["\n", "\n\n", "\r\n"] {
-      after = listed(all, [:deleted, :deleted_hidden], style, line_break)
-      outcome = saved(listed(all, [:added], style, line_break), after)
-      if all.has(:deleted_hidden) {
-        expect outcome is none or is_typed_in
-      } else {
-        expect outcome == after or (outcome is none and all.has(:deleted))
-      }
-    }
-  }
+const numbered = "1. Pay rises.\n2. Leave stays.\n3. ⟦finance|Posts close.⟧\n4. Ask us.\n"
+
+test "a hidden paragraph keeps its own number when the others are renumbered" {
+  after = each(
+    "1. Pay rises.\n2. ⟦finance|Posts close.⟧\n3. Ask us.\n",
+    "1. Pay rises.\n2. Leave stays.\n3. Desks move.\n4. ⟦finance|Posts close.⟧\n5. Ask us.\n",
+  )
+
+  expect saved(numbered, after) == after
+}
+
+test "deleting its number strands it, though the next paragraph takes that number" {
+  expect saved(numbered, "1. Pay rises.\n2. Leave stays.\n3. Ask us.\n") is none
+}
+
+test "so does replacing the paragraphs on both sides of it, though their numbers stay" {
+  before = "1. Pay rises.\n⟦finance|Posts close.\n⟧2. Leave stays.\n"
+  expect saved(before, "1. Desks move.\n2. Hours fall.\n") is none
 }
 
 // What the editor does to the row that has one number of the series.

@@ -1,15 +1,6 @@
 // Draws saves to a text that has hidden lines. These tests read only the text that results, and
 // share no code with the rule that they check.
-import ./circular { Circular }
-import ./letters
-import ./samples { parsed, press, teams }
-
-// Press sends back its share of `after`. Returns the whole circular, or none if that's held.
-fn saved(before: Str, after: Str) -> Text? {
-  var circular = Circular("Pay", teams, parsed(before))
-  if not circular.save(press, letters.visible(parsed(after), press)) { return none }
-  circular.text_for(:custodian)
-}
+import /src/samples { saved }
 
 test "a hidden line keeps its place among the blank lines, and among renumbered paragraphs" {
   (before, after) = each(
@@ -34,7 +25,7 @@ test "an edit to passages doesn't move a hidden line among the public blank line
 }
 
 // What the editor does to a line.
-type Fate = keep | reword | replace | delete | add
+type Treatment = keep | reword | replace | delete | add
 
 // Each paragraph has words of its own, and up to as many that all of them have. With more in
 // common, a new one would look just like an old one that was reworded.
@@ -55,7 +46,7 @@ table Spacing | before: Str | after: Str | line_break: Str {
 }
 
 type Kind = paragraph | blank | hidden
-data Line { kind: Kind, fate: Fate }
+data Line { kind: Kind, treatment: Treatment }
 type Lines = List<Line> where it.size <= 10
 
 fn label(i: Size) -> Text { "old{"o".repeat(i)}x" }
@@ -70,8 +61,8 @@ fn secret(i: Size) -> Text { "⟦hr|secret {i}⟧" }
 fn written(lines: [Line], style: Style, spacing: Spacing, is_edited: Bool) -> Text {
   var text = "Rates{spacing.line_break}"
   for i, line in lines {
-    if line.fate == if is_edited { Fate.delete } else { Fate.add } { continue }
-    text += match (line.kind, if is_edited { line.fate } else { Fate.keep }) {
+    if line.treatment == if is_edited { Treatment.delete } else { Treatment.add } { continue }
+    text += match (line.kind, if is_edited { line.treatment } else { Treatment.keep }) {
       (:paragraph, :reword) => style.pattern.replace("@", "{own_words(i)} now")
       (_, :reword | :replace) => style.pattern.replace("@", "new{"n".repeat(i)}")
       (:paragraph, _) => style.pattern.replace("@", own_words(i))
@@ -85,17 +76,20 @@ fn written(lines: [Line], style: Style, spacing: Spacing, is_edited: Bool) -> Te
   text + "End" + spacing.line_break
 }
 
-fn is_hidden(line: Line) -> Bool { line.kind is :hidden and line.fate is not :add }
+fn is_hidden(line: Line) -> Bool { line.kind is :hidden and line.treatment is not :add }
 
-fn survives(line: Line) -> Bool { line.kind is :paragraph and line.fate is :keep | :reword }
+fn survives(line: Line) -> Bool {
+  line.kind is :paragraph and line.treatment is :keep | :reword
+}
 
 // If a save rewords a paragraph among lines that come and go, the words and line breaks that they
 // all have may match it with another. README.md gives that limit.
 fn is_unclear(lines: [Line]) -> Bool {
-  lines.has(Line { kind: :paragraph, fate: :reword })
-    and lines.any(line => line.fate is :delete | :replace)
+  lines.has(Line { kind: :paragraph, treatment: :reword })
+    and lines.any(line => line.treatment is :delete | :replace)
     and lines.any(
-      line => line.fate is :add | :replace or (line.fate is :reword and not survives(line))
+      line => line.treatment is :add | :replace
+        or (line.treatment is :reword and not survives(line))
     )
 }
 
@@ -107,7 +101,7 @@ fn expect_apart(lines: [Line], text: Str) {
       found = text.lines().find_where(it => it.trim() == secret(i))
       expect found is some(number) and number > previous
       previous = found else 0
-    } else if survives(line) and not (line.fate is :reword and is_unclear(lines)) {
+    } else if survives(line) and not (line.treatment is :reword and is_unclear(lines)) {
       found = text.lines().find_where(it => it.contains(label(i)))
       expect found is some(number) and number > previous
       previous = found else 0
@@ -131,7 +125,7 @@ test "whatever is done to any line, a hidden one keeps a line to itself or the s
 
 // Whether the paragraphs on both sides of a hidden line go, which another rule holds.
 fn loses_both_neighbors(lines: [Line]) -> Bool {
-  old_lines = lines.filter(line => line.fate is not :add)
+  old_lines = lines.filter(line => line.treatment is not :add)
   for i, line in old_lines {
     above = old_lines[..i].last_where(it => it.kind is :paragraph) else continue
     below = old_lines[i..].first_where(it => it.kind is :paragraph) else continue
@@ -145,7 +139,11 @@ test "however paragraphs are changed, a save that leaves the blank lines is made
   drawn: Lines,
 ) {
   lines = drawn.map(line => {
-    if line.kind is :paragraph or line.fate is :add { line } else { Line { ..line, fate: :keep } }
+    if line.kind is :paragraph or line.treatment is :add {
+      line
+    } else {
+      Line { ..line, treatment: :keep }
+    }
   })
 
   if loses_both_neighbors(lines) or is_unclear(lines) { return }
@@ -161,10 +159,10 @@ test "however paragraphs are changed, a save that leaves the blank lines is made
 // Whether each line of a run has something hidden on it, and whether the editor changes it.
 type Run = List<(Bool, Bool)> where it.size <= 6
 
-fn lines_of(run: Run, change: Fate) -> List<Line> {
+fn lines_of(run: Run, change: Treatment) -> List<Line> {
   run.map(((hides, is_changed)) => Line {
     kind: if hides { :hidden } else { :blank },
-    fate: if is_changed { change } else { :keep },
+    treatment: if is_changed { change } else { :keep },
   })
 }
 

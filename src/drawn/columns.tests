@@ -1,9 +1,7 @@
 // Draws tables, and saves that delete a column or reword every row. These tests read only the text
 // that results, and share no code with the rule that they check.
-import ./circular { Circular }
-import ./letters
-import ./merge
-import ./samples { finance, parsed, press, shown, teams }
+import /src/merge
+import /src/samples { parsed, public_part, saved, shown, stranded }
 
 table Style | edge: Str | separator: Str {
   commas    | ""        | ","
@@ -38,15 +36,12 @@ fn pay_table(style: Style, rows: [[Cell; 3]], deleted: Column? = none) -> Text {
   "Rates\n" + List.filled_by(rows.size, i => row(style, i, rows[i], deleted)).join("")
 }
 
-fn public_part(text: Str) -> List<letters.Letter> { letters.visible(parsed(text), press) }
-
-test "whichever column is deleted, a row with a figure in a blank cell has all its figures listed" (
+test "whichever column is deleted, a row with a figure in an empty cell lists all its figures" (
   rows: Rows,
   deleted: Column,
 ) {
   for style in Style.all {
-    circular = Circular("Pay", teams, parsed(pay_table(style, rows)))
-    listed = circular.preview(press, public_part(pay_table(style, rows, deleted))).stranded.join("")
+    listed = stranded(pay_table(style, rows), pay_table(style, rows, deleted)).join("")
     for i, cells in rows {
       if not cells.any(cell => cell is :figure | :signed) { continue }
       for column, cell in cells {
@@ -61,9 +56,8 @@ test "rewording every row, with its label and separators left alone, is saved at
 ) {
   if rows.size < 2 { return }
   for style in Style.all {
-    var circular = Circular("Pay", teams, parsed(pay_table(style, rows)))
     after = pay_table(style, rows).replace("Grade", "Pay band")
-    expect circular.save(press, public_part(after)) and circular.text_for(finance) == after
+    expect saved(pay_table(style, rows), after) == after
   }
 }
 

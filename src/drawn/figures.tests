@@ -1,64 +1,26 @@
 // Draws the saves that could put a hidden figure against the wrong words. These tests read only the
 // text that results, and share no code with the rule that they check.
-import ./circular { Circular }
-import ./letters
-import ./samples { finance, parsed, press, teams }
-
-// Press sends back its share of `after`. Returns what finance then reads, or none if it's held.
-fn saved(before: Str, after: Str) -> Text? {
-  var circular = Circular("Pay", teams, parsed(before))
-  if not circular.save(press, letters.visible(parsed(after), press)) { return none }
-  circular.text_for(finance)
-}
+import /src/samples { public_part, saved, shown }
+import ./tables { Label, Labels, Wording, rows }
 
 // The public words of the line that has this figure.
 fn words_beside(figure: Str, text: Str) -> List<Text> {
   line = text.lines().first_where(it => it.contains(figure)) else panic("a figure is gone")
-  public = samples.shown(letters.visible(parsed(line), press))
+  public = shown(public_part(line))
   public.split_in(ascii_set(" :|.")).map(word => "{word}")
 }
 
-table Label | spelling: Str {
-  a         | "A"
-  b         | "B"
-  a2        | "A2"
-  seven     | "7"
-  seventeen | "17"
-  senior    | "Senior"
-}
-
-// Rewording a row within one layout keeps the spaces that mark its figure's place.
-type Layout = label_first | label_last | figure_first | figure_last
-
-// A row, with @ for its label and # for its figure.
-table Wording | layout: Layout | pattern: Str {
-  grade       | :label_first   | "Grade @: # a year"
-  band        | :label_first   | "Band @: # per annum"
-  columns     | :label_first   | "| Level @ | # | gross |"
-  sentence    | :label_first   | "Staff in grade @ get # each year."
-  pay_for     | :label_last    | "Pay of # for grade @"
-  goes_to     | :label_last    | "Salary of # goes to band @."
-  yearly      | :figure_first  | "# a year for grade @"
-  reversed    | :figure_first  | "# for grade @ a year"
-  short       | :figure_last   | "Grade @: #"
-  long        | :figure_last   | "The yearly pay of band @ is #"
-}
-
-fn rows(labels: [Label], wording: Wording) -> Text {
-  row = wording.pattern.replace("#", "⟦finance|pay@⟧") + "\n"
-  labels.map(label => row.replace("@", label.spelling)).join("")
-}
-
-type Labels = List<Label> where it.size <= 6
+// The other shape is for filling a row in, which stale_copies.tests does.
+const wordings = Wording.all.filter(it => it.shape is not :appended)
 
 test "however rows are added, dropped, reordered and reworded, a figure stays with its label" (
   old_labels: Labels,
   new_labels: Labels,
 ) {
   labels = Set.of(old_labels).keys()
-  for from in Wording.all {
-    for to in Wording.all {
-      text = saved("Rates\n" + rows(labels, from), "Rates\n" + rows(new_labels, to)) else continue
+  for from in wordings {
+    for to in wordings {
+      text = saved(rows(labels, from, labels), rows(new_labels, to, new_labels)) else continue
 
       // In a table of one row, nothing shows which word is the label.
       for label in labels.filter(_ => labels.size > 1) {
@@ -76,17 +38,17 @@ test "rewording every row, and adding rows, is saved at once with each figure in
   old_labels = labels.filter(label => not added.has(label))
   if old_labels.size < 2 { return }
 
-  for from in Wording.all {
-    for to in Wording.all.filter(it => it.layout == from.layout) {
+  for from in wordings {
+    for to in wordings.filter(it => it.shape == from.shape) {
       // Moving words past the label while adding a row can look like a deletion, which is held.
-      if from != to and from.layout is :figure_first and old_labels != labels { continue }
+      if from != to and from.shape is :figure_first and old_labels != labels { continue }
 
-      var after = "Rates\n" + rows(labels, to)
+      var after = rows(labels, to, labels)
       for label in added { after = after.replace("⟦finance|pay{label.spelling}⟧", "") }
 
-      // A row with a figure in a blank cell mustn't lose its separators.
+      // A row with a figure in an empty cell mustn't lose its separators.
       is_held = from is :columns and to is not :columns
-      expect saved("Rates\n" + rows(old_labels, from), after) == if is_held { none } else { after }
+      expect saved(rows(old_labels, from, old_labels), after) == if is_held { none } else { after }
     }
   }
 }
@@ -177,63 +139,6 @@ test "whatever replaces a paragraph, a figure stays only with most of its own wo
       .map(word => "{word.spelling}")
     + ["due", "now"]
   expect 2 * own.count(word => words_beside("£1", text).has(word)) > own.size
-}
-
-const numbered = "1. Pay rises.\n2. Leave stays.\n3. ⟦finance|Posts close.⟧\n4. Ask us.\n"
-
-test "a hidden paragraph keeps its own number when the others are renumbered" {
-  after = each(
-    "1. Pay rises.\n2. ⟦finance|Posts close.⟧\n3. Ask us.\n",
-    "1. Pay rises.\n2. Leave stays.\n3. Desks move.\n4. ⟦finance|Posts close.⟧\n5. Ask us.\n",
-  )
-
-  expect saved(numbered, after) == after
-}
-
-test "deleting its number strands it, though the next paragraph takes that number" {
-  expect saved(numbered, "1. Pay rises.\n2. Leave stays.\n3. Ask us.\n") is none
-}
-
-test "so does replacing the paragraphs on both sides of it, though their numbers stay" {
-  before = "1. Pay rises.\n⟦finance|Posts close.\n⟧2. Leave stays.\n"
-  expect saved(before, "1. Desks move.\n2. Hours fall.\n") is none
-}
-
-// A numbered paragraph, and what the editor does to it.
-type Paragraph = public | hidden | added | deleted | deleted_hidden
-type Paragraphs = List<Paragraph> where it.size <= 6
-
-// No two public paragraphs share a word.
-fn listed(all: [Paragraph], left_out: [Paragraph], mark: Str, line_break: Str) -> Text {
-  var text = "Rates{line_break}", number = 0
-  for i, paragraph in all {
-    if left_out.has(paragraph) { continue }
-    number += 1
-    wording = "{"W".repeat(i + 1)} {"w".repeat(i + 1)}."
-    body = if paragraph is :hidden | :deleted_hidden { "⟦finance|{wording}⟧" } else { wording }
-    text += "{number}{mark}{body}{line_break}"
-  }
-
-  text
-}
-
-test "however paragraphs are added, deleted and renumbered, a hidden one stays whole or is held" (
-  all: Paragraphs,
-) {
-  // Replacing an empty paragraph with a new one looks just like typing in it.
-  is_typed_in = all.has(:added) and all.has(:deleted_hidden)
-
-  for mark in [". ", ") ", ".1.\t"] {
-    for line_break in ["\n", "\n\n", "\r\n"] {
-      after = listed(all, [:deleted, :deleted_hidden], mark, line_break)
-      outcome = saved(listed(all, [:added], mark, line_break), after)
-      if all.has(:deleted_hidden) {
-        expect outcome is none or is_typed_in
-      } else {
-        expect outcome == after or (outcome is none and all.has(:deleted))
-      }
-    }
-  }
 }
 
 test "trimming the end of a row doesn't run two figures together" {

@@ -1,10 +1,11 @@
 // Draws saves that move lines, and decisions that place what those strand. What is expected is
-// worked out from the ticket's words, and shares no code with the suggestions or the placing.
-import ./circular { Circular }
-import ./layout { Fault }
-import ./letters { Letter, hidden, visible }
-import ./markup
-import ./samples { Piece, finance, hr, parsed, press, shown, spelled, teams }
+// worked out from README.md's rules for tags, and shares no code with the suggestions or the
+// placing.
+import /src/circular { Circular }
+import /src/layout { Fault }
+import /src/letters { Letter, hidden, visible }
+import /src/markup
+import /src/samples { Piece, finance, hr, parsed, press, shown, spelled, teams }
 
 table Wording | text: Str {
   clerk       | " Clerk:  a year"

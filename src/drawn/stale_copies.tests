@@ -1,7 +1,8 @@
 // Draws pairs of saves from one revision, whose merge could give pay that neither editor wrote.
 // These tests read only the text that results, and share no code with the rule that they check.
-import ./merge
-import ./samples { parsed, shown }
+import /src/merge
+import /src/samples { parsed, shown }
+import ./tables { Labels, Wording, rows }
 
 // The merged text, or none for a conflict, with each of the two saves as the later one.
 fn both_ways(base: Str, one: Str, other: Str) -> List<Text?> {
@@ -11,55 +12,16 @@ fn both_ways(base: Str, one: Str, other: Str) -> List<Text?> {
   })
 }
 
-table Label | spelling: Str {
-  a         | "A"
-  b         | "B"
-  a2        | "A2"
-  seven     | "7"
-  seventeen | "17"
-  senior    | "Senior"
-}
-
-// A row, with @ for its label and # for its figure. Those of one layout differ only away from it.
-type Layout = label_first | label_last | figure_first | figure_last | appended
-
-table Wording | layout: Layout | blank: Str | pattern: Str {
-  grade       | :label_first   | "TBC"      | "Grade @: # a year"
-  band        | :label_first   | "TBC"      | "Band @: # per annum"
-  columns     | :label_first   | "TBC"      | "| Level @ | # | gross |"
-  sentence    | :label_first   | "TBC"      | "Staff in grade @ get # each year."
-  pay_for     | :label_last    | "TBC"      | "Pay of # for grade @"
-  goes_to     | :label_last    | "TBC"      | "Salary of # goes to band @."
-  yearly      | :figure_first  | "TBC"      | "# a year for grade @"
-  reversed    | :figure_first  | "TBC"      | "# for grade @ a year"
-  short       | :figure_last   | "TBC"      | "Grade @: #"
-  long        | :figure_last   | "TBC"      | "The yearly pay of band @ is #"
-  open        | :appended      | ""         | "Grade @ basic pay: #"
-  open_band   | :appended      | ""         | "Band @ gross pay: #"
-}
-
-fn rows(labels: [Label], wording: Wording, filled: [Label] = []) -> Text {
-  "Rates\n"
-    + labels
-      .map(label => {
-        figure = if filled.has(label) { "⟦finance|pay@⟧" } else { wording.blank }
-        wording.pattern.replace("#", figure).replace("@", label.spelling) + "\n"
-      })
-      .join("")
-}
-
-type Labels = List<Label> where it.size <= 6
-
 test "however a table is changed, a figure from another save lands by its label or not at all" (
   drawn: Labels,
   new_labels: Labels,
-  left_blank: Labels,
+  left_unfilled: Labels,
 ) {
   set_time_limit(5m)
 
   // In a table of one row, nothing shows which word is the label.
   labels = Set.of(drawn + [:a, :b]).keys()
-  filled = labels.filter(label => not left_blank.has(label))
+  filled = labels.filter(label => not left_unfilled.has(label))
   for from in Wording.all {
     for to in Wording.all {
       for outcome in both_ways(
@@ -80,15 +42,15 @@ test "however a table is changed, a figure from another save lands by its label 
 test "if every row is reworded alike, and rows are added, figures merge, each by its label" (
   drawn: Labels,
   added: Labels,
-  left_blank: Labels,
+  left_unfilled: Labels,
 ) {
   new_labels = Set.of(drawn + [:a, :b]).keys()
   labels = new_labels.filter(label => label is :a | :b or not added.has(label))
-  filled = labels.filter(label => not left_blank.has(label))
+  filled = labels.filter(label => not left_unfilled.has(label))
 
   // With the figure first, both changes count as overlaps. merge.tests has an example of each.
-  for from in Wording.all.filter(it => it.layout is not :figure_first) {
-    for to in Wording.all.filter(it => it.layout == from.layout) {
+  for from in Wording.all.filter(it => it.shape is not :figure_first) {
+    for to in Wording.all.filter(it => it.shape == from.shape) {
       (base, reworded) = (rows(labels, from), rows(new_labels, to))
       for outcome in both_ways(base, rows(labels, from, filled), reworded) {
         expect outcome == rows(new_labels, to, filled)
@@ -169,29 +131,29 @@ test "saves conflict just when one takes half of a sentence's own words and the 
 }
 
 // What one save does to a line. If both rewrite a line, they do so alike.
-type Fate = keep | delete | move | rewrite | move_and_rewrite
-type Fates = List<(Fate, Fate)> where it.size <= 5
+type Treatment = keep | delete | move | rewrite | move_and_rewrite
+type Treatments = List<(Treatment, Treatment)> where it.size <= 5
 
 // No two lines share a word. `move_and_rewrite` moves a line, and writes another in its place.
-fn lines_after(fates: [Fate], stop: Str) -> Text {
+fn lines_after(treatments: [Treatment], stop: Str) -> Text {
   var text = "Rates{stop}\n", moved = ""
-  for i, fate in fates {
+  for i, treatment in treatments {
     line = "old{"o".repeat(i)} line{"l".repeat(i)}{stop}\n"
-    if fate is :keep { text += line }
-    if fate is :rewrite | :move_and_rewrite { text += "new{"n".repeat(i)}{stop}\n" }
-    if fate is :move | :move_and_rewrite { moved += line }
+    if treatment is :keep { text += line }
+    if treatment is :rewrite | :move_and_rewrite { text += "new{"n".repeat(i)}{stop}\n" }
+    if treatment is :move | :move_and_rewrite { moved += line }
   }
 
   text + ["a", "b", "c", "d", "e", "f"].map(note => "{note}{stop}\n").join("") + moved
 }
 
 test "a merge has just the lines that neither save removed, and all that either wrote" (
-  fates: Fates,
+  treatments: Treatments,
 ) {
   for stop in ["", "."] {
-    base = lines_after(fates.map(_ => Fate.keep), stop)
+    base = lines_after(treatments.map(_ => Treatment.keep), stop)
     (one, other) =
-      (lines_after(fates.map(it => it.0), stop), lines_after(fates.map(it => it.1), stop))
+      (lines_after(treatments.map(it => it.0), stop), lines_after(treatments.map(it => it.1), stop))
     expected = Set.of((base + one + other).lines()).keys().filter(line => {
       not base.lines().has(line) or (one.lines().has(line) and other.lines().has(line))
     })
