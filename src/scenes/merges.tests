@@ -62,6 +62,17 @@ test "a conflict report has no hidden wording, even what the editor once saw" wi
   })
 }
 
+test "one report lists conflicts of different kinds, in the order of their lines" with scenarios {
+  with_server(() => {
+    office = Office("Pay is due in May.\nLeave is unchanged.\nOvertime is paid at £18.\n")
+    first = "Draft\nPay is due in June.\nLeave is unchanged.\nParking is set at £18.\n"
+    second = "Pay is due in March.\nLeave is unchanged.\nOvertime is paid at £19.\n"
+    expect office.save(office.press, 1, first).status() == 200
+    expect refused_lines(office, office.hr, second)
+      == `[{"your_line":1,"current_line":2},{"your_line":3,"current_line":4}]`
+  })
+}
+
 test "a merge can't take a copy past the limit" with scenarios {
   with_server(() => {
     (office, half) = (Office("One.\nTwo.\n"), "x".repeat(100_000) + "\n")
@@ -247,6 +258,22 @@ test "changing and copying a sentence conflicts with someone else's change to it
     first = each(0, 1)
     expect office.save(saves[first].0, 1, saves[first].1).status() == 200
     expect refusal(office.save(saves[1 - first].0, 1, saves[1 - first].1)) == (409, "conflict")
+  })
+}
+
+test "deleting a column conflicts with a later figure in it, and is held after an earlier one"
+    with scenarios {
+  (deleted, with_bonus) = ("Rates\nGrade,Pay\nClerk,\n", "Grade,Bonus,Pay\nClerk,⟦hr|£500⟧,\n")
+  is_press_first = each(true, false)
+  with_server(() => {
+    office = Office("Grade,Bonus,Pay\nClerk,,\n")
+    if is_press_first {
+      expect office.save(office.press, 1, deleted).status() == 200
+      expect refused_lines(office, office.hr, with_bonus) == `[{"your_line":2,"current_line":3}]`
+    } else {
+      expect office.save(office.hr, 1, with_bonus).status() == 200
+      expect office.stranded_by(office.save(office.press, 1, deleted)) == `["⟦hr|£500⟧"]`
+    }
   })
 }
 

@@ -151,6 +151,19 @@ test "a pasted line stays hidden if its passage is edited after the review" with
   })
 }
 
+test "so it does if its passage is deleted, and its lines end in CR LF" with scenarios {
+  with_server(() => {
+    passage = "⟦hr|Closures:\r\nThe café shuts.\r\nLeeds⟧"
+    office = Office(rise.replace("\n", "\r\n") + passage + "\r\n")
+    id = office.hold("Leave is unchanged.\r\n\r\n")
+    expect office.replace(office.hr, passage, "").status() == 200
+
+    note = "Ask first.\r\nLeeds\r\nYou hit \"The café shuts.\" in Leeds."
+    expect office.decide(id, "reject", note: note).status() == 204
+    expect status_of(office.press, id).1 == "Ask first.\r\nYou hit \"\" in Leeds."
+  })
+}
+
 test "a hidden line is left out if it's run into another, or pasted after a mark" with scenarios {
   (note, seen) = each(
     ("40 posts go in Leeds.The depot closes in June.", ""),

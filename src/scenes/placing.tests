@@ -122,6 +122,28 @@ test "a figure follows its paragraph when that's moved and renumbered" with scen
   })
 }
 
+test "so it does if that's lettered, and the save drops its carriage returns" with scenarios {
+  with_server(() => {
+    (leave, hours) = ("Leave is unchanged.", "Hours stay at 37 a week.")
+    office = Office("(a) Clerks get ⟦finance|3%⟧ now.\r\n(b) {leave}\r\n(c) {hours}\r\n")
+    id = office.hold("(a) {leave}\n(b) {hours}\n(c) Clerks get  now.\n")
+    expect office.review(id).json_at("tags") == `[{"tag":1,"line":1,"followed":true}]`
+    expect office.decide(id, "place").status() == 204
+    expect office.copy_of(office.custodian).1
+      == "(a) {leave}\n(b) {hours}\n(c) Clerks get ⟦finance|3%⟧ now.\n"
+  })
+}
+
+test "in a pay scale, a figure follows its number" with scenarios {
+  with_server(() => {
+    rows = [1, 2, 3].map(n => "1.{n} ⟦finance|£{n}00⟧ a year\n")
+    office = Office(rows.join(""))
+    id = office.hold("1.3  a year\n1.2  a year\n1.1  a year\n")
+    expect office.decide(id, "place").status() == 204
+    expect office.copy_of(office.custodian).1 == rows.reversed().join("")
+  })
+}
+
 test "a custodian moves a tag that couldn't follow its line" with scenarios {
   with_server(() => {
     office = Office("London\nClerk: ⟦finance|£900⟧\nLeeds\nClerk: ⟦finance|£700⟧\n")

@@ -37,6 +37,19 @@ test "a row that gets a new label keeps its figure only if a custodian says so" 
   })
 }
 
+test "a line of dots doesn't part a row's figure from its label" with scenarios {
+  with_server(() => {
+    rows = "Grade A .... ⟦finance|£100⟧ a year\nGrade B .... ⟦finance|£200⟧ a year\n"
+    office = Office(rows)
+    reply = office.save(office.press, 1, "Grade A ....  a year\nGrade X ....  a year\n")
+    expect office.stranded_by(reply) == `["⟦finance|£200⟧"]`
+
+    reworded = "Band A ....  a year\nBand B ....  a year\n"
+    expect office.save(office.press, 1, reworded).status() == 200
+    expect office.copy_of(office.custodian).1 == rows.replace("Grade", "Band")
+  })
+}
+
 test "a paragraph that is replaced by another strands its figure" with scenarios {
   with_server(() => {
     office = Office(allowances)
@@ -77,6 +90,14 @@ test "a save that changes a sentence and copies it is held" with scenarios {
     office = Office(clerks)
     reply = office.save(office.press, 1, "Nurses get  from April.\nClerks get  from May.\n")
     expect office.stranded_by(reply) == `["⟦finance|3%⟧"]`
+  })
+}
+
+test "so is one that copies the unchanged sentence between them too" with scenarios {
+  with_server(() => {
+    office = Office("Clerks get ⟦finance|3%⟧ from April. Ask us.\n")
+    sent = "Nurses get  from April. Ask us.\nClerks get  from May. Ask us.\n"
+    expect office.stranded_by(office.save(office.press, 1, sent)) == `["⟦finance|3%⟧"]`
   })
 }
 
