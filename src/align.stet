@@ -8,6 +8,7 @@ import ./letters { Letter, Teams, max_teams, team_at }
 import ./numbering { Scales }
 import ./own_words { Sentence }
 import ./prose { Span }
+import ./sentences
 
 // Replaces the letters from `start` up to `end`.
 pub data Edit { start: Size, end: Size, added: List<Letter> }
@@ -135,11 +136,7 @@ pub fn without(changes: [Edit], others: [Edit]) -> List<Edit> {
 // wording looks just like the text around it. So this first matches all the letters of each team
 // whose share of the text is unchanged.
 fn around_untouched_teams(before: [Letter], after: [Letter]) -> List<Region> {
-  whole = Region {
-    before: Span { start: 0, end: before.size },
-    after: Span { start: 0, end: after.size },
-  }
-
+  whole = Region { before: prose.whole(before), after: prose.whole(after) }
   var regions: List<Region> = if before == after { [] } else { [whole] }, untouched: Teams = 0
   for seat in 0..max_teams {
     regions = around_share(before, after, untouched | team_at(seat)) else continue
@@ -289,7 +286,7 @@ fn sentences_to_match(
   scales: Scales,
   matching: Matching,
 ) -> List<Span> {
-  found = prose.sentences(text, within, labeled: scales.starts)
+  found = sentences.to_match(text, within, labeled: scales.starts)
   if matching is :by_words { return found }
 
   // A figure that begins a sentence leaves a space, which has to be matched along with it.
@@ -299,7 +296,7 @@ fn sentences_to_match(
 fn rows_to_pair(text: [Letter], matching: Matching) -> List<Sentence> {
   match matching {
     :by_words => []
-    :by_rows => own_words.sentences(text).filter(sentence => not sentence.own.is_empty())
+    :by_rows => own_words.by_sentence(text).filter(sentence => not sentence.own.is_empty())
   }
 }
 
@@ -316,18 +313,16 @@ fn rows_in(rows: [Sentence], span: Span) -> [Sentence] {
   rest[..rest.partition_point(row => row.span.end <= span.end)]
 }
 
-pub fn sentences_in(text: [Letter], span: Span) -> List<List<Letter>> {
-  prose.sentences(text, span).map(sentence => copy sentence.of(text))
-}
-
 // The sentences that were removed in one place and added in another.
 fn moved_sentences(before: [Letter], after: [Letter], regions: [Region]) -> Set<List<Letter>> {
-  removed = Set.of(regions.flat_map(region => sentences_in(before, region.before)))
-  removed.intersection(Set.of(regions.flat_map(region => sentences_in(after, region.after))))
+  removed = Set.of(regions.flat_map(region => sentences.letters_to_match(before, region.before)))
+  removed.intersection(
+    Set.of(regions.flat_map(region => sentences.letters_to_match(after, region.after)))
+  )
 }
 
-fn has_any(text: [Letter], span: Span, sentences: Set<List<Letter>>) -> Bool {
-  sentences_in(text, span).any(sentence => sentences.has(sentence))
+fn has_any(text: [Letter], span: Span, wanted: Set<List<Letter>>) -> Bool {
+  sentences.letters_to_match(text, span).any(sentence => wanted.has(sentence))
 }
 
 // The first word that an edit removes, and the first that it puts there instead.

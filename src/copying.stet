@@ -2,14 +2,15 @@
 // so nothing says which one its figures, or someone else's change, belong in.
 import ./align { Edit }
 import ./letters { Letter }
-import ./own_words { Extent, Sentence }
+import ./own_words { Sentence }
 import ./prose { Span }
 import ./rewording
+import ./sentences { Extent }
 
 // Returns each sentence that the edits change, while they add another with more than half of its
 // own words, and leave no unchanged sentence between the two.
 pub fn originals(before: [Letter], edits: [Edit]) -> List<Sentence> {
-  (all, after) = (own_words.extents(before), NewCopy(before, edits))
+  (all, after) = (sentences.with_words(before), NewCopy(before, edits))
   fates = List.filled_by(all.size, i => after.fate_of(before, all, i))
   added = after.added(fates)
   if added.is_empty() { return [] }
@@ -54,15 +55,15 @@ type NewCopy { text: List<Letter>, places: List<Size>, sentences: List<Extent>, 
 
 fn NewCopy.new(before: [Letter], edits: [Edit]) -> NewCopy {
   text = align.applied(before, edits)
-  sentences = own_words.extents(text)
+  all = sentences.with_words(text)
   var lines = List<Size>(), line: Size = 0, done: Size = 0
-  for sentence in sentences {
+  for sentence in all {
     line += text[done..sentence.span.start].count(letter => letter.char == '\n')
     lines.push(line)
     done = sentence.span.start
   }
 
-  NewCopy { places: align.places(before.size, edits), text, sentences, lines }
+  NewCopy { places: align.places(before.size, edits), text, sentences: all, lines }
 }
 
 fn NewCopy.wording(self, index: Size) -> [Letter] { @sentences[index].wording.of(@text) }

@@ -7,6 +7,7 @@ import ./align { Edit, Matching }
 import ./cells
 import ./letters { Letter }
 import ./prose { Span }
+import ./sentences
 import ./stripping
 
 // Where two changes clash, by their lines in the text that was sent and in the current one.
@@ -100,7 +101,7 @@ fn in_doubt(base: [Letter], one: [Edit], other: [Edit]) -> List<Size> {
 // Both sides may add a sentence by edits that look different, as when one also deletes its
 // neighbor. Returns those that each side has once, and the merged text has twice running.
 fn doubled(merged: [Letter], sent: [Letter], current: [Letter]) -> List<Conflict> {
-  found = prose.sentences(merged, Span { start: 0, end: merged.size })
+  found = sentences.to_match(merged, prose.whole(merged))
   var repeated = Set<List<Letter>>()
   for i in 1..found.size {
     if found[i].of(merged) == found[i - 1].of(merged) { _ = repeated.add(found[i].of(merged)) }
@@ -119,12 +120,12 @@ fn doubled(merged: [Letter], sent: [Letter], current: [Letter]) -> List<Conflict
 }
 
 // Returns the line of each use of these sentences.
-fn lines_with(text: [Letter], sentences: Set<List<Letter>>) -> Map<List<Letter>, List<Int>> {
+fn lines_with(text: [Letter], wanted: Set<List<Letter>>) -> Map<List<Letter>, List<Int>> {
   var lines = Map<List<Letter>, List<Int>>(), line = 1, done: Size = 0
-  for found in prose.sentences(text, Span { start: 0, end: text.size }) {
+  for found in sentences.to_match(text, prose.whole(text)) {
     line += line_breaks(text[done..found.start])
     done = found.start
-    if sentences.has(found.of(text)) { lines.get_or_insert(found.of(text), []).push(line) }
+    if wanted.has(found.of(text)) { lines.get_or_insert(found.of(text), []).push(line) }
   }
 
   lines
@@ -249,7 +250,7 @@ fn moved_by_either(base: [Letter], shared: [Edit], yours: [Edit], theirs: [Edit]
   }
 
   new_words = [yours, theirs].map(side => Set.of(side.flat_map(change => spellings(change.added))))
-  prose.sentences(base, Span { start: 0, end: base.size }).filter(sentence => {
+  sentences.to_match(base, prose.whole(base)).filter(sentence => {
     for at in sentence.start..sentence.end {
       if prose.is_in_word(base[at]) and not is_removed[at] { return false }
     }
@@ -284,8 +285,8 @@ fn brings_back(base: [Letter], change: Edit, new_words: Set<List<Letter>>) -> Bo
 
 // A word that both replace isn't moved just because one uses it somewhere else.
 fn removed_sentences(base: [Letter], change: Edit) -> List<List<Letter>> {
-  prose.sentences(base, Span { start: change.start, end: change.end })
-    .filter(found => change.added.is_empty() or prose.is_whole_sentence(base, found))
+  sentences.to_match(base, Span { start: change.start, end: change.end })
+    .filter(found => change.added.is_empty() or sentences.is_whole(base, found))
     .map(found => copy found.of(base))
 }
 
@@ -301,7 +302,7 @@ fn sentences_added_by(changes: [Edit]) -> Set<List<Letter>> {
 }
 
 fn added_sentences(change: Edit) -> List<List<Letter>> {
-  align.sentences_in(change.added, Span { start: 0, end: change.added.size })
+  sentences.letters_to_match(change.added, prose.whole(change.added))
 }
 
 // Returns the line that each edit begins on, in the edited text.

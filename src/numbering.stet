@@ -9,21 +9,12 @@ import ./prose { Span }
 data NumberedLine { number: Span, rest: Span }
 
 fn numbered_lines(text: [Letter], within: Span) -> List<NumberedLine> {
-  var found = List<NumberedLine>(), start = within.start
-  for end in within.start + 1..=within.end {
-    if end < within.end and not prose.starts_line(text, end) { continue }
-    rest = prose.without_number(text, Span { start, end })
-    if start < rest.start and prose.starts_line(text, start) {
-      found.push(NumberedLine { number: Span { start, end: rest.start }, rest })
-    }
-
-    start = end
-  }
-
-  found
+  prose.pieces(text, within, prose.starts_line).filter_map(line => {
+    rest = prose.without_number(text, line)
+    if rest == line or not prose.starts_line(text, line.start) { return none }
+    NumberedLine { number: Span { ..line, end: rest.start }, rest }
+  })
 }
-
-fn whole(text: [Letter]) -> Span { Span { start: 0, end: text.size } }
 
 fn NumberedLine.numeral(self, text: [Letter]) -> Text {
   spelling(prose.trimmed(text, @number).of(text))
@@ -54,7 +45,7 @@ data Run { starts: List<Size>, style: Text, wording: Text, first: Text, last: Te
 
 fn runs_in(text: [Letter]) -> List<Run> {
   var runs = List<Run>(), done: Size = 0
-  for line in numbered_lines(text, whole(text)) {
+  for line in numbered_lines(text, prose.whole(text)) {
     number = line.numeral(text)
     numeral = numerals.parse(number) else continue
     (style, wording) = (numeral.style(), prose.row_wording(line.rest.of(text)))
@@ -92,7 +83,7 @@ pub fn Scales.without_number(self, text: [Letter], sentence: Span) -> Span {
 pub fn in_numbers(text: [Letter]) -> List<Bool> {
   var found = List.filled(text.size, false)
   scales = Scales(text)
-  for line in numbered_lines(text, whole(text)) {
+  for line in numbered_lines(text, prose.whole(text)) {
     if scales.has_row_in(line.number) { continue }
     for at in line.number.start..line.number.end { found[at] = true }
   }
@@ -103,7 +94,7 @@ pub fn in_numbers(text: [Letter]) -> List<Bool> {
 // The same, but for lines that lose just the same words as the numbered line above or below.
 // They're rows that are reworded alike, so any number but a plain one is their label.
 pub fn in_numbers_but_labels(text: [Letter], is_removed: [Bool]) -> List<Bool> {
-  lines = numbered_lines(text, whole(text))
+  lines = numbered_lines(text, prose.whole(text))
   losses = lines.map(line => {
     var lost = ""
     for at in line.rest.start..line.rest.end {
@@ -142,7 +133,7 @@ pub fn empty_paragraphs(text: [Letter], within: Span, has_scale: Bool) -> List<S
 // For each place between two letters, and at either end, whether it's in an empty paragraph.
 pub fn in_empty_paragraphs(text: [Letter], scales: Scales) -> List<Bool> {
   var found = List.filled(text.size + 1, false)
-  for line in empty_lines(text, whole(text)) {
+  for line in empty_lines(text, prose.whole(text)) {
     if scales.has_row_in(line.number) { continue }
     for gap in line.rest.start..=line.rest.end { found[gap] = not prose.starts_line(text, gap) }
   }

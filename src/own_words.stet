@@ -4,6 +4,7 @@ import unicode
 import ./letters { Letter }
 import ./numbering { Scales }
 import ./prose { Span }
+import ./sentences { Extent, is_sentence }
 
 // A run of letters and digits, whoever may read them. So "A2" is one word, though it's two tokens.
 pub data Word { span: Span, spelling: Text }
@@ -24,8 +25,7 @@ pub fn Sentence.own_spellings(self) -> List<Text> {
   Set.of(@own.map(word => word.spelling)).keys()
 }
 
-// A line with no words, such as a rule between two rows, isn't a sentence.
-pub fn sentences(text: [Letter]) -> List<Sentence> {
+pub fn by_sentence(text: [Letter]) -> List<Sentence> {
   // They're in order, and each runs from where one sentence starts to where the next does.
   claim every sentence in result { is_sentence(text, sentence.span) }
   claim every j in 0..result.size {
@@ -49,77 +49,23 @@ pub fn sentences(text: [Letter]) -> List<Sentence> {
     )
   }
 
-  scales = Scales(text)
-  var spans = List<Span>(), words = List<List<Word>>(), start: Size = 0
-  for end in 1..text.size + 1 {
-    invariant start < end and words.size == spans.size
-    invariant start == 0 or start == text.size or starts_sentence(text, start)
-    invariant every at in start + 1..end { at < text.size and not starts_sentence(text, at) }
-    invariant every i, span in spans {
-      is_sentence(text, span) and span.end <= start and words[i] == words_of(text, scales, span)
-    }
-
-    invariant every j in 0..spans.size {
-      every i in 0..j { spans[i].end <= spans[j].start }
-    }
-
-    invariant every span: Span {
-      if is_sentence(text, span)
-          and span.start < start
-          and not words_of(text, scales, span).is_empty() {
-        spans.has(span)
-      }
-    }
-
-    if end < text.size and not starts_sentence(text, end) { continue }
-    found = words_of(text, scales, Span { start, end })
-    if not found.is_empty() {
-      spans.push(Span { start, end })
-      words.push(found)
-    }
-
-    start = end
-  }
-
-  List.filled_by(spans.size, i => {
+  all = sentences.with_words(text)
+  words = all.map(sentence => words_in(text, sentence.wording))
+  List.filled_by(all.size, i => {
     previous = if i > 0 { words[i - 1][..] } else { [] }
     next = if i + 1 < words.size { words[i + 1][..] } else { [] }
-    Sentence { span: spans[i], own: own_among(words[i], previous + next) }
+    Sentence { span: all[i].span, own: own_among(words[i], previous + next) }
   })
 }
 
-// Where a sentence is, and its wording without any paragraph number or the space around it.
-pub data Extent { span: Span, wording: Span }
-
-// These are where `sentences` are, and take far less memory than their words do.
-pub fn extents(text: [Letter]) -> List<Extent> {
-  scales = Scales(text)
-  var found = List<Extent>(), start: Size = 0
-  for end in 1..=text.size {
-    if end < text.size and not starts_sentence(text, end) { continue }
-    span = Span { start, end }
-    wording = prose.trimmed(text, scales.without_number(text, span))
-    if wording.of(text).any(prose.is_in_word) { found.push(Extent { span, wording }) }
-    start = end
-  }
-
-  found
-}
-
-// The one at `index` among `sentences`, given all their extents.
+// The one at `index` among those of `by_sentence`. All their extents take far less memory than all
+// their words do.
 pub fn sentence_at(text: [Letter], all: [Extent], index: Size) -> Sentence {
   neighbors = [all.get(index - 1), all.get(index + 1)].flat_map(neighbor => {
     if neighbor is some(it) { words_in(text, it.wording) } else { [] }
   })
 
   Sentence { span: all[index].span, own: own_among(words_in(text, all[index].wording), neighbors) }
-}
-
-pub spec fn is_sentence(text: [Letter], span: Span) -> Bool {
-  span.start < span.end <= text.size
-    and starts_sentence(text, span.start)
-    and (span.end == text.size or starts_sentence(text, span.end))
-    and every at in span.start + 1..span.end { not starts_sentence(text, at) }
 }
 
 // A word is an own word if no neighbor has it. But one that is all digits counts only if every
@@ -137,18 +83,8 @@ spec fn are_own(own: [Word], words: [Word], neighbors: [Word]) -> Bool {
 
 fn Word.is_number(self) -> Bool { @spelling.chars.all(unicode.is_digit) }
 
-fn words_of(text: [Letter], scales: Scales, sentence: Span) -> List<Word> {
-  words_in(text, scales.without_number(text, sentence))
-}
-
-// The dots that lead from a row's label to its figure don't end it.
-pub fn starts_sentence(text: [Letter], at: Size) -> Bool {
-  if not prose.starts_sentence(text, at) { return false }
-  prose.starts_line(text, at) or is_final_stop(text, at - 2)
-}
-
-pub fn is_final_stop(text: [Letter], at: Size) -> Bool {
-  prose.ends_sentence(text[at]) and not (text[at].char == '.' and text.get(at - 1)?.char == '.')
+spec fn words_of(text: [Letter], scales: Scales, sentence: Span) -> [Word] {
+  words_in(text, sentences.wording_of(text, scales, sentence))
 }
 
 fn own_among(words: [Word], neighbors: [Word]) -> List<Word> {

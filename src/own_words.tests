@@ -2,7 +2,7 @@ import ./samples { Piece, parsed, spelled }
 
 // Each sentence's own words, with a slash between sentences.
 fn own(text: Str) -> Text {
-  sentences(parsed(text)).map(sentence => sentence.own_spellings().join(" ")).join("/")
+  by_sentence(parsed(text)).map(sentence => sentence.own_spellings().join(" ")).join("/")
 }
 
 test "own words are the distinct ones that neither neighbor has" {
@@ -38,6 +38,6 @@ test "sentences are the same whether they're found together or one at a time" (
   pieces: List<Piece>,
 ) {
   text = spelled(pieces)
-  all = extents(text)
-  expect List.filled_by(all.size, index => sentence_at(text, all, index)) == sentences(text)
+  all = sentences.with_words(text)
+  expect List.filled_by(all.size, index => sentence_at(text, all, index)) == by_sentence(text)
 }

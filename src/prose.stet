@@ -1,4 +1,4 @@
-// Finds the sentences, clauses and words of a text.
+// Cuts a text into lines, sentences, clauses and words. Where each of those begins is decided here.
 import unicode
 import ./letters { Letter, spelling }
 import ./numerals
@@ -8,11 +8,13 @@ pub data Span { start: Size, end: Size }
 
 pub fn Span.of(self, text: [Letter]) -> [Letter] { text[@start..@end] }
 
-type Kind = alphabetic | digit | blank | other
+pub fn whole(text: [Letter]) -> Span { Span { start: 0, end: text.size } }
+
+type Kind = alphabetic | digit | space | other
 
 fn kind_of(letter: Letter) -> Kind {
   match letter.char {
-    ' ' | '\t' => :blank
+    ' ' | '\t' => :space
     char if unicode.is_digit(char) => :digit
     char if unicode.is_letter(char) => :alphabetic
     else => :other
@@ -31,52 +33,78 @@ pub fn starts_sentence(text: [Letter], at: Size) -> Bool {
   at >= 2 and text[at - 1].char == ' ' and ends_sentence(text[at - 2])
 }
 
+// A leader is the line of dots between a row's label and its figure. To keep the two together, own
+// words are found in sentences that run on through one.
+pub fn starts_sentence_ignoring_leaders(text: [Letter], at: Size) -> Bool {
+  if not starts_sentence(text, at) { return false }
+  starts_line(text, at) or is_final_stop(text, at - 2)
+}
+
+// Whether this letter ends a sentence, and isn't the last dot of a leader.
+pub fn is_final_stop(text: [Letter], at: Size) -> Bool {
+  ends_sentence(text[at]) and not (text[at].char == '.' and text.get(at - 1)?.char == '.')
+}
+
 pub fn starts_clause(text: [Letter], at: Size) -> Bool {
   if starts_sentence(text, at) { return true }
   at >= 2 and text[at - 1].char == ' ' and text[at - 2].char is ',' | ';'
 }
 
-// Returns the sentences within a span, without the space around them. A paragraph's number, such
-// as "2." or "(b)", is no part of one, since it says nothing about which paragraph follows it. But
-// it's kept if nothing else tells a row from the next, or if its line starts at one of `labeled`,
-// which are in order.
-pub fn sentences(text: [Letter], within: Span, labeled: [Size] = []) -> List<Span> {
+// Cuts a span wherever a piece starts, by one of the tests above. No letter is left out.
+pub fn pieces(text: [Letter], within: Span, starts: fn([Letter], Size) -> Bool) -> List<Span> {
+  claim every span in result { is_piece(text, within, starts, span) }
+  claim every span: Span {
+    if is_piece(text, within, starts, span) { result.has(span) }
+  }
+
+  claim every j in 0..result.size {
+    every i in 0..j { result[i].end <= result[j].start }
+  }
+
   var found = List<Span>(), start = within.start
-  for end in within.start + 1..=within.end {
-    if end < within.end and not starts_sentence(text, end) { continue }
-    var span = Span { start, end }
-    rest = without_number(text, span)
-    if rest != span and starts_sentence(text, start) {
-      is_labeled = labeled.get(labeled.partition_point(at => at < start)) == start
-      if not is_labeled and not has_twin(text, start) { span = rest }
+  for end in within.start + 1..within.end + 1 {
+    invariant within.start <= start < end
+    invariant start == within.start or start == within.end or starts(text, start)
+    invariant every at in start + 1..end { at < within.end and not starts(text, at) }
+    invariant every span in found { is_piece(text, within, starts, span) and span.end <= start }
+    invariant every span: Span {
+      if is_piece(text, within, starts, span) and span.start < start { found.has(span) }
     }
 
-    sentence = trimmed(text, span)
-    wording = sentence.of(text)
-    unclosed = if wording.last()?.char == ')' { wording[..wording.size - 1] } else { wording }
-    if not is_only_number(unclosed) { found.push(sentence) }
+    if end < within.end and not starts(text, end) { continue }
+    found.push(Span { start, end })
     start = end
   }
 
   found
 }
 
-// Whether one that `sentences` found is whole, and wasn't cut short by the span that it was given.
-pub fn is_whole_sentence(text: [Letter], found: Span) -> Bool {
-  var start = before_space(text, found.start), end = found.end
-  if start < found.start and not starts_sentence(text, start) {
-    var number = start
-    while number > 0 and not text[number - 1].char.is_space() { number -= 1 }
-    if without_number(text, Span { start: number, end }).start == start {
-      start = before_space(text, number)
-    }
+spec fn is_piece(
+  text: [Letter],
+  within: Span,
+  starts: fn([Letter], Size) -> Bool,
+  span: Span,
+) -> Bool {
+  within.start <= span.start < span.end <= within.end
+    and (span.start == within.start or starts(text, span.start))
+    and (span.end == within.end or starts(text, span.end))
+    and every at in span.start + 1..span.end { not starts(text, at) }
+}
+
+// For each place between two letters, and at either end, which piece it's in, counted from 1.
+pub fn piece_numbers(text: [Letter], starts: fn([Letter], Size) -> Bool) -> List<Size> {
+  // The number goes up just where a piece starts.
+  claim result.size == text.size + 1
+  claim every at in 1..result.size { result[at] == result[at - 1] + Int(starts(text, at)) }
+
+  var numbers = List<Size>(), number: Size = 0
+  numbers.reserve(text.size + 1)
+  for at in 0..=text.size {
+    if starts(text, at) { number += 1 }
+    numbers.push(number)
   }
 
-  while end < text.size and not starts_sentence(text, end) and text[end].char.is_space() {
-    end += 1
-  }
-
-  starts_sentence(text, start) and (end == text.size or starts_sentence(text, end))
+  numbers
 }
 
 // Goes back over white space, but not past the start of a sentence.
@@ -108,7 +136,7 @@ pub fn row_wording(rest: [Letter]) -> Text {
 
 // Whether a numbered line starts here that isn't empty, and reads as the one above or below it
 // does.
-fn has_twin(text: [Letter], start: Size) -> Bool {
+pub fn has_twin(text: [Letter], start: Size) -> Bool {
   if not starts_line(text, start) { return false }
   line = line_at(text, start)
   rest = without_number(text, line).of(text)
@@ -151,10 +179,6 @@ pub fn trimmed(text: [Letter], span: Span) -> Span {
   Span { start, end }
 }
 
-fn is_only_number(text: [Letter]) -> Bool {
-  text.all(letter => letter.char.is_digit() or letter.char == '.')
-}
-
 // Returns the words, numbers, punctuation marks and line breaks within a span. Each has one set of
 // readers. Single spaces are left out, since any two texts share many by chance. Longer runs are
 // kept, since a hidden figure usually leaves two spaces that mark its place.
@@ -162,7 +186,7 @@ pub fn tokens(text: [Letter], within: Span) -> List<Span> {
   var found = List<Span>(), start = within.start
   for end in within.start + 1..=within.end {
     if end < within.end and is_one_token(text[end - 1], text[end]) { continue }
-    if end - start > 1 or kind_of(text[start]) is not :blank { found.push(Span { start, end }) }
+    if end - start > 1 or kind_of(text[start]) is not :space { found.push(Span { start, end }) }
     start = end
   }
 
@@ -175,7 +199,7 @@ fn is_one_token(left: Letter, right: Letter) -> Bool {
 
 // Returns just the words and numbers.
 pub fn words(text: [Letter]) -> List<List<Letter>> {
-  tokens(text, Span { start: 0, end: text.size })
+  tokens(text, whole(text))
     .filter(token => is_in_word(text[token.start]))
     .map(token => copy token.of(text))
 }

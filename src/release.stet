@@ -4,6 +4,7 @@ import diff
 import ./align { Edit }
 import ./letters { Letter, Readers, in_both }
 import ./prose { Span }
+import ./sentences
 import ./weave
 
 // Counting over the whole copy finds a word wherever it moves to. But the same word may go from the
@@ -11,10 +12,7 @@ import ./weave
 pub fn releases_wording(before: [Letter], after: [Letter], edits: [Edit]) -> Bool {
   gains_a_reader(before, after, text => prose.words(text))
     or gains_a_reader(before, after, text => whole_words(text).map(word => copy word.of(text)))
-    or gains_a_reader(before, after, text => align.sentences_in(text, Span {
-      start: 0,
-      end: text.size,
-    }))
+    or gains_a_reader(before, after, text => sentences.letters_to_match(text, prose.whole(text)))
     or unmarks_in_place(before, after, edits)
 }
 

@@ -3,6 +3,7 @@
 import ./letters { Letter }
 import ./own_words { Sentence, Word }
 import ./prose { Span }
+import ./sentences
 import ./weave { Step }
 
 // A sentence of the old copy, with the gaps that lie inside it. Its homes are the sentences of the
@@ -20,8 +21,8 @@ data Numbers { sentences: List<Size>, lines: List<Size> }
 
 fn Numbers.new(text: [Letter]) -> Numbers {
   Numbers {
-    sentences: numbered(text, own_words.starts_sentence),
-    lines: numbered(text, prose.starts_line),
+    sentences: prose.piece_numbers(text, prose.starts_sentence_ignoring_leaders),
+    lines: prose.piece_numbers(text, prose.starts_line),
   }
 }
 
@@ -47,7 +48,7 @@ pub fn Rewording.new(steps: [Step]) -> Rewording {
   }
 
   (before, after) = (weave.text_before(steps), NewCopy(steps))
-  all = own_words.sentences(before)
+  all = own_words.by_sentence(before)
   var sentences = List<OldSentence>()
   for done, sentence in all {
     invariant every earlier in sentences {
@@ -85,7 +86,7 @@ pub fn Rewording.new(steps: [Step]) -> Rewording {
 // left with half of that one's own words, or fewer.
 pub spec fn is_stripped(steps: [Step], gap: Size, new_gap: Size) -> Bool {
   before = weave.text_before(steps)
-  any sentence in own_words.sentences(before) {
+  any sentence in own_words.by_sentence(before) {
     strips(sentence, before, NewCopy(steps), gap, new_gap)
   }
 }
@@ -226,12 +227,12 @@ pub spec fn Rewording.has_no_home(self, gap: Size, new_gap: Size) -> Bool {
 
 fn final_stop(text: [Letter], sentence: Sentence) -> Size? {
   last = prose.trimmed(text, sentence.span).end - 1
-  if own_words.is_final_stop(text, last) { last } else { none }
+  if prose.is_final_stop(text, last) { last } else { none }
 }
 
 // What is hidden right before the first word, or after the full stop, stands between sentences.
 pub fn gaps_inside(text: [Letter], sentence: Sentence) -> Span {
-  claim if own_words.is_sentence(text, sentence.span) {
+  claim if sentences.is_sentence(text, sentence.span) {
     sentence.span.start <= result.start <= sentence.span.start + 1
       and result.start <= result.end
       and (result.end <= sentence.span.end or sentence.span.end == text.size)
@@ -291,18 +292,4 @@ fn new_place(word: Span, after: NewCopy) -> Size? {
   })
 
   if is_joined { none } else { start }
-}
-
-fn numbered(text: [Letter], starts_unit: fn([Letter], Size) -> Bool) -> List<Size> {
-  // The number goes up just where a unit starts.
-  claim result.size == text.size + 1
-  claim every at in 1..result.size { result[at] == result[at - 1] + Int(starts_unit(text, at)) }
-
-  var numbers = List<Size>(), number: Size = 0
-  for at in 0..=text.size {
-    if starts_unit(text, at) { number += 1 }
-    numbers.push(number)
-  }
-
-  numbers
 }

@@ -197,16 +197,21 @@ fn Survey.unsettles(self, gap: Size, before: Setting, after: Setting) -> Bool {
     return true
   }
 
-  is_figure = before.is_mid_sentence or unit_at(@sentences, gap) is not none
+  is_figure = before.is_mid_sentence or context_at(@sentences, gap) is not none
   is_figure
     and ((after.follows_number and not before.follows_number)
       or (after.precedes_number and not before.precedes_number))
 }
 
 // A sentence or a clause that has words, with the gaps that lie in it.
-data Unit { gaps: Span, keeps_a_word: Bool }
+data Context { gaps: Span, keeps_a_word: Bool }
 
-type Survey { is_removed: List<Bool>, lines: Lines, sentences: List<Unit>, clauses: List<Unit> }
+type Survey {
+  is_removed: List<Bool>,
+  lines: Lines,
+  sentences: List<Context>,
+  clauses: List<Context>,
+}
 
 fn Survey.new(seen: [Letter], edits: [Edit]) -> Survey {
   claim result.is_removed.size == seen.size and result.lines.are_of(seen)
@@ -221,8 +226,8 @@ fn Survey.new(seen: [Letter], edits: [Edit]) -> Survey {
   in_numbers = numbering.in_numbers_but_labels(seen, is_removed)
   Survey {
     lines: Lines(seen),
-    sentences: units(seen, is_removed, in_numbers, prose.starts_sentence),
-    clauses: units(seen, is_removed, in_numbers, prose.starts_clause),
+    sentences: contexts(seen, is_removed, in_numbers, prose.starts_sentence),
+    clauses: contexts(seen, is_removed, in_numbers, prose.starts_clause),
     is_removed,
   }
 }
@@ -230,8 +235,8 @@ fn Survey.new(seen: [Letter], edits: [Edit]) -> Survey {
 fn Survey.strands(self, gap: Size) -> Bool {
   is_inside_removal = 0 < gap < @is_removed.size and @is_removed[gap - 1] and @is_removed[gap]
   if is_inside_removal and not @keeps_empty_line(gap) { return true }
-  if unit_at(@clauses, gap) is some(clause) and not clause.keeps_a_word { return true }
-  if unit_at(@sentences, gap) is some(sentence) { return not sentence.keeps_a_word }
+  if context_at(@clauses, gap) is some(clause) and not clause.keeps_a_word { return true }
+  if context_at(@sentences, gap) is some(sentence) { return not sentence.keeps_a_word }
 
   // It stands between sentences, and either of them is enough to keep its place.
   next = first_not_before(@sentences, gap)
@@ -249,42 +254,36 @@ fn Survey.loosens(self, gap: Size) -> Bool {
   @is_removed.get(gap - 1) == true or @is_removed.get(gap) == true
 }
 
-fn first_not_before(all: [Unit], gap: Size) -> Size {
-  all.partition_point(unit => unit.gaps.end <= gap)
+fn first_not_before(all: [Context], gap: Size) -> Size {
+  all.partition_point(context => context.gaps.end <= gap)
 }
 
-fn unit_at(all: [Unit], gap: Size) -> Unit? {
-  unit = try all.get(first_not_before(all, gap))
-  if unit.gaps.start <= gap { unit } else { none }
+fn context_at(all: [Context], gap: Size) -> Context? {
+  context = try all.get(first_not_before(all, gap))
+  if context.gaps.start <= gap { context } else { none }
 }
 
-fn units(
+fn contexts(
   seen: [Letter],
   is_removed: [Bool],
   in_numbers: [Bool],
-  starts_unit: fn([Letter], Size) -> Bool,
-) -> List<Unit> {
-  var found = List<Unit>(), start: Size = 0, has_a_word = false, keeps_a_word = false
-  for at, letter in seen {
-    if prose.is_in_word(letter) and not in_numbers[at] {
+  starts: fn([Letter], Size) -> Bool,
+) -> List<Context> {
+  prose.pieces(seen, prose.whole(seen), starts).filter_map(piece => {
+    var has_a_word = false, keeps_a_word = false
+    for at in piece.start..piece.end {
+      if in_numbers[at] or not prose.is_in_word(seen[at]) { continue }
       has_a_word = true
-      if not is_removed[at] { keeps_a_word = true }
+      keeps_a_word = not is_removed[at]
+      if keeps_a_word { break }
     }
 
-    is_closed = starts_unit(seen, at + 1)
-    if not is_closed and at + 1 < seen.size { continue }
-    if has_a_word {
-      // What is hidden right before a unit's first word ends in its own space or line break, so it
-      // stands apart. What is hidden after a last unit that is left open completes it.
-      first_gap = if prose.is_in_word(seen[start]) { start + 1 } else { start }
-      last_gap = if is_closed { at } else { at + 1 }
-      found.push(Unit { gaps: Span { start: first_gap, end: last_gap + 1 }, keeps_a_word })
-    }
+    if not has_a_word { return none }
 
-    start = at + 1
-    has_a_word = false
-    keeps_a_word = false
-  }
-
-  found
+    // What is hidden right before the first word ends in its own space or line break, so it stands
+    // apart. What is hidden after a last piece that is left open completes it.
+    first_gap = if prose.is_in_word(seen[piece.start]) { piece.start + 1 } else { piece.start }
+    last_gap = if starts(seen, piece.end) { piece.end - 1 } else { piece.end }
+    Context { gaps: Span { start: first_gap, end: last_gap + 1 }, keeps_a_word }
+  })
 }

@@ -57,8 +57,8 @@ pub fn clashes(
 // only the edits that the other didn't make.
 pub spec fn has_clash(base: [Letter], yours: [Edit], theirs: [Edit]) -> Bool {
   if base.is_empty() or yours.is_empty() or theirs.is_empty() { return false }
-  (original, you, they) = (Layout(base), Side(base, yours), Side(base, theirs))
-  any sentence in own_words.sentences(base) {
+  (original, you, they) = (Bodies(base), Side(base, yours), Side(base, theirs))
+  any sentence in own_words.by_sentence(base) {
     not sentence.own.is_empty()
       and (is_stripped_at(base, theirs, sentence, you.edited.changes(original, sentence))
         or is_stripped_at(base, yours, sentence, they.edited.changes(original, sentence)))
@@ -81,7 +81,7 @@ pub fn copy_clashes(base: [Letter], copier: [Edit], others: [Edit]) -> List<Size
   originals = copying.originals(base, copier)
   if originals.is_empty() { return [] }
 
-  (original, edited) = (Layout(base), Edited(base, others))
+  (original, edited) = (Bodies(base), Edited(base, others))
   originals
     .filter(sentence => not edited.changes(original, sentence).is_empty())
     .map(sentence => sentence.own[0].span.start)
@@ -109,7 +109,7 @@ fn counted_from(origin: Size, edits: [Edit]) -> List<Edit> {
 
 // A scale's row has a word, though on its own it would look like an empty paragraph.
 fn has_words(text: [Letter], scales: Scales, lines: Span) -> Bool {
-  scales.has_row_in(lines) or not own_words.sentences(lines.of(text)).is_empty()
+  scales.has_row_in(lines) or not own_words.by_sentence(lines.of(text)).is_empty()
 }
 
 // Adds lines on each side, as far as the neighboring sentences that own words depend on.
@@ -139,9 +139,9 @@ fn clashes_in(base: [Letter], yours: [Edit], theirs: [Edit]) -> List<Size> {
     result.is_empty() != has_clash(base, yours, theirs)
   }
 
-  (original, you, they) = (Layout(base), Side(base, yours), Side(base, theirs))
+  (original, you, they) = (Bodies(base), Side(base, yours), Side(base, theirs))
   var found = List<Size>()
-  all = own_words.sentences(base)
+  all = own_words.by_sentence(base)
   for done, sentence in all {
     invariant found.is_empty() == every i in 0..done {
       all[i].own.is_empty()
@@ -163,14 +163,14 @@ fn clashes_in(base: [Letter], yours: [Edit], theirs: [Edit]) -> List<Size> {
 }
 
 // The edits that just one side made, and what they alone would do to the base.
-type Edited { edits: List<Edit>, places: List<Size>, layout: Layout }
+type Edited { edits: List<Edit>, places: List<Size>, bodies: Bodies }
 
 fn Edited.new(base: [Letter], edits: [Edit]) -> Edited {
   claim result.places == align.places(base.size, edits)
 
   Edited {
     places: align.places(base.size, edits),
-    layout: Layout(align.applied(base, edits)),
+    bodies: Bodies(align.applied(base, edits)),
     edits: copy edits,
   }
 }
@@ -210,9 +210,9 @@ spec fn nearest_inside(base: [Letter], sentence: Sentence, gap: Size) -> Size {
 
 // Returns where each edit to the sentence begins. An edit at its edge may only add a line or a
 // sentence beside it, so there are none if the sentence reads as it did.
-fn Edited.changes(self, original: Layout, sentence: Sentence) -> List<Size> {
+fn Edited.changes(self, original: Bodies, sentence: Sentence) -> List<Size> {
   anchor = sentence.own[0].span.start
-  if reads_the_same(original, anchor, @layout, @places[anchor]) { return [] }
+  if reads_the_same(original, anchor, @bodies, @places[anchor]) { return [] }
 
   Span { start, end } = sentence.span
   last_gap = if prose.starts_line(original.text, end) { end - 1 } else { end }
@@ -222,30 +222,30 @@ fn Edited.changes(self, original: Layout, sentence: Sentence) -> List<Size> {
 
 // A sentence or a line, without its paragraph number or line break. `wording` is also without the
 // space around it.
-data Unit { span: Span, wording: Span }
+data Body { span: Span, wording: Span }
 
-type Layout { text: List<Letter>, sentences: List<Unit>, lines: List<Unit> }
+type Bodies { text: List<Letter>, sentences: List<Body>, lines: List<Body> }
 
-fn Layout.new(take text: List<Letter>) -> Layout {
+fn Bodies.new(take text: List<Letter>) -> Bodies {
   scales = Scales(text)
-  Layout {
-    sentences: units(text, scales, own_words.starts_sentence),
-    lines: units(text, scales, prose.starts_line),
+  Bodies {
+    sentences: bodies_of(text, scales, prose.starts_sentence_ignoring_leaders),
+    lines: bodies_of(text, scales, prose.starts_line),
     text,
   }
 }
 
 // Returns the sentence and the line that a word is in.
-fn Layout.around(self, at: Size) -> (Unit, Unit)? {
-  sentence = try @sentences.get(@sentences.partition_point(unit => unit.span.end <= at))
-  (sentence, try @lines.get(@lines.partition_point(unit => unit.span.end <= at)))
+fn Bodies.around(self, at: Size) -> (Body, Body)? {
+  sentence = try @sentences.get(@sentences.partition_point(body => body.span.end <= at))
+  (sentence, try @lines.get(@lines.partition_point(body => body.span.end <= at)))
 }
 
-fn Layout.ends_with_stop(self, line: Unit) -> Bool {
-  line.wording.start < line.wording.end and own_words.is_final_stop(@text, line.wording.end - 1)
+fn Bodies.ends_with_stop(self, line: Body) -> Bool {
+  line.wording.start < line.wording.end and prose.is_final_stop(@text, line.wording.end - 1)
 }
 
-fn reads_the_same(before: Layout, old_at: Size, after: Layout, new_at: Size) -> Bool {
+fn reads_the_same(before: Bodies, old_at: Size, after: Bodies, new_at: Size) -> Bool {
   (old_sentence, old_line) = before.around(old_at) else panic("an own word is in no sentence")
   (new_sentence, new_line) = after.around(new_at) else return false
   if old_sentence.wording.of(before.text) != new_sentence.wording.of(after.text) { return false }
@@ -257,15 +257,10 @@ fn reads_the_same(before: Layout, old_at: Size, after: Layout, new_at: Size) -> 
     or (before.ends_with_stop(old_line) and after.ends_with_stop(new_line))
 }
 
-fn units(text: [Letter], scales: Scales, starts_unit: fn([Letter], Size) -> Bool) -> List<Unit> {
-  var found = List<Unit>(), start: Size = 0
-  for end in 1..=text.size {
-    if end < text.size and not starts_unit(text, end) { continue }
-    var span = scales.without_number(text, Span { start, end })
+fn bodies_of(text: [Letter], scales: Scales, starts: fn([Letter], Size) -> Bool) -> List<Body> {
+  prose.pieces(text, prose.whole(text), starts).map(piece => {
+    var span = scales.without_number(text, piece)
     while span.start < span.end and text[span.end - 1].char is '\r' | '\n' { span.end -= 1 }
-    found.push(Unit { span, wording: prose.trimmed(text, span) })
-    start = end
-  }
-
-  found
+    Body { span, wording: prose.trimmed(text, span) }
+  })
 }
