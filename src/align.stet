@@ -332,7 +332,8 @@ fn Renaming.reversed(self) -> Renaming { Renaming { from: @to, to: @from } }
 
 fn renamings_in(before: [Letter], after: [Letter], regions: [Region]) -> List<Renaming> {
   regions.filter_map(region => {
-    (removed, added) = (prose.words(region.before.of(before)), prose.words(region.after.of(after)))
+    (removed, added) =
+      (prose.word_tokens(region.before.of(before)), prose.word_tokens(region.after.of(after)))
     renaming = Renaming { from: try removed.first(), to: try added.first() }
     if renaming.from == renaming.to { none } else { renaming }
   })

@@ -63,4 +63,16 @@ pub fn hidden(text: [Letter], role: Role) -> List<Letter> {
   text.filter(letter => not role.sees(letter))
 }
 
-pub fn spelling(text: [Letter]) -> Text { Text.from_chars(text.map(letter => letter.char)) }
+// The characters, whoever may read them.
+pub fn spelling(text: [Letter]) -> Text {
+  claim result.char_list() == text.map(letter => letter.char)
+
+  var out = ""
+  for at, letter in text {
+    invariant out.char_list() == text[..at].map(it => it.char)
+
+    out.push_char(letter.char)
+  }
+
+  out
+}

@@ -190,7 +190,7 @@ fn combine(base: [Letter], yours: [Edit], theirs: [Edit]) -> Combined {
   claim undoes_no_removal(result.changes, base, yours, theirs)
 
   (only_yours, only_theirs) = (align.without(yours, theirs), align.without(theirs, yours))
-  new_words = Set.of(only_yours.flat_map(change => prose.words(change.added)))
+  new_words = Set.of(only_yours.flat_map(change => prose.word_tokens(change.added)))
   new_sentences = sentences_added_by(only_yours + only_theirs)
   moved = moved_by_either(base, align.without(yours, only_yours), only_yours, only_theirs)
 
@@ -260,8 +260,8 @@ fn moved_by_either(base: [Letter], shared: [Edit], yours: [Edit], theirs: [Edit]
   })
 }
 
-fn spellings(text: [Letter]) -> List<List<Char>> {
-  prose.words(text).map(word => word.map(letter => letter.char))
+fn spellings(text: [Letter]) -> List<Text> {
+  prose.word_tokens(text).map(word => letters.spelling(word))
 }
 
 fn has_half<Word: Key>(added: Set<Word>, words: [Word]) -> Bool {
@@ -277,10 +277,10 @@ fn removes_any(change: Edit, sentences: [Span]) -> Bool {
 // merge would publish it again in its new place. So for the later save, part of a sentence counts
 // too.
 fn brings_back(base: [Letter], change: Edit, new_words: Set<List<Letter>>) -> Bool {
-  removed = prose.words(base[change.start..change.end])
+  removed = prose.word_tokens(base[change.start..change.end])
   if not removed.is_empty() and removed.all(word => new_words.has(word)) { return true }
 
-  removed_sentences(base, change).any(sentence => has_half(new_words, prose.words(sentence)))
+  removed_sentences(base, change).any(sentence => has_half(new_words, prose.word_tokens(sentence)))
 }
 
 // A word that both replace isn't moved just because one uses it somewhere else.

@@ -6,7 +6,6 @@ import ./numbering { Scales }
 import ./prose { Span }
 import ./sentences { Extent, is_sentence }
 
-// A run of letters and digits, whoever may read them. So "A2" is one word, though it's two tokens.
 pub data Word { span: Span, spelling: Text }
 
 // The span runs up to where the next sentence could start. `own` has every use of each own word.
@@ -104,45 +103,14 @@ fn own_among(words: [Word], neighbors: [Word]) -> List<Word> {
 
 pub fn words_in(text: [Letter], within: Span) -> List<Word> {
   // Each is a whole run of letters and digits, and no letter or digit is left out.
-  claim every word in result { is_word(text, within, word) }
+  claim every word in result {
+    prose.is_word(text, within, word.span)
+      and word.spelling.char_list() == word.span.of(text).map(letter => letter.char)
+  }
+
   claim every at in within.start..within.end {
     if prose.is_in_word(text[at]) { result.any(word => word.span.start <= at < word.span.end) }
   }
 
-  var found = List<Word>(), spelling = "", start = within.start
-  for at in within.start..within.end + 1 {
-    invariant within.start <= start <= at and (at <= within.end or start == at)
-    invariant start == within.start or start > within.end or not prose.is_in_word(text[start - 1])
-    invariant every inside in start..at { inside < text.size and prose.is_in_word(text[inside]) }
-    invariant start == at and spelling == ""
-      or (at <= text.size and spelling.char_list() == text[start..at].map(letter => letter.char))
-    invariant every done in within.start..min(start, within.end) {
-      done < text.size
-        and if prose.is_in_word(text[done]) {
-          found.any(word => word.span.start <= done < word.span.end)
-        } else {
-          true
-        }
-    }
-
-    if at < within.end and prose.is_in_word(text[at]) {
-      spelling.push_char(text[at].char)
-      continue
-    }
-
-    if start < at { found.push(Word { span: Span { start, end: at }, spelling }) }
-    spelling = ""
-    start = at + 1
-  }
-
-  found
-}
-
-spec fn is_word(text: [Letter], within: Span, word: Word) -> Bool {
-  Span { start, end } = word.span
-  within.start <= start < end <= min(within.end, text.size)
-    and every at in start..end { prose.is_in_word(text[at]) }
-    and (start == within.start or not prose.is_in_word(text[start - 1]))
-    and (end == within.end or (end < text.size and not prose.is_in_word(text[end])))
-    and word.spelling.char_list() == text[start..end].map(letter => letter.char)
+  prose.words(text, within).map(span => Word { span, spelling: letters.spelling(span.of(text)) })
 }

@@ -19,7 +19,7 @@ pub fn pinned(
   take edits: List<Edit>,
 ) -> List<Edit> {
   seen = letters.visible(outline, role)
-  old_lines = lines_of(seen, hidden_gaps(outline, role))
+  old_lines = lines_by_kind(seen, hidden_gaps(outline, role))
   if not old_lines.any(line => line.kind is :hidden) { return edits }
 
   kept = kept_by(edits, seen.size)
@@ -36,25 +36,22 @@ pub fn pinned(
   edits_between(seen, wanted, kept_around(pins, kept, seen, wanted), anchors)
 }
 
-// What follows the last line break counts as a line, even if it's empty.
-fn lines_of(text: [Letter], hidden_at: [Size]) -> List<Line> {
-  var lines = List<Line>(), start: Size = 0
-  for at in 0..=text.size {
-    if at < text.size and text[at].char != '\n' { continue }
-    is_crlf = at < text.size and text.get(at - 1) == Letter { ..text[at], char: '\r' }
-    end = if is_crlf { at - 1 } else { at }
-    hides = hidden_at.get(hidden_at.partition_point(gap => gap < start)) is some(gap) and gap <= at
-    is_blank = text[start..end].all(hidden_lines.is_white)
-    lines.push(Line {
-      span: Span { start, end },
-      letters: text[start..end],
+fn lines_by_kind(text: [Letter], hidden_at: [Size]) -> List<Line> {
+  prose.lines(text).map(line => {
+    // A line break is pinned as a whole. So a CR with other readers than its LF is part of the
+    // line.
+    is_split = line.wording.end < line.end and text[line.end - 1].readers != text[line.end].readers
+    span = if is_split { Span { ..line.wording, end: line.end } } else { line.wording }
+
+    hides = hidden_at.get(hidden_at.partition_point(gap => gap < span.start)) is some(gap)
+      and gap <= line.end
+    is_blank = span.of(text).all(hidden_lines.is_white)
+    Line {
+      span,
+      letters: span.of(text),
       kind: if not is_blank { :text } else if hides { :hidden } else { :blank },
-    })
-
-    start = at + 1
-  }
-
-  lines
+    }
+  })
 }
 
 // A place in the old copy, and the place in the new one that it's matched with.
@@ -88,7 +85,7 @@ fn best_pins(
   anchors: [Point],
   old_lines: [Line],
 ) -> List<Pin> {
-  new_lines = lines_of(wanted, [])
+  new_lines = lines_by_kind(wanted, [])
   end = Point { before: seen.size, after: wanted.size }
 
   narrow = stretches(anchors, end, old_lines).map(it => Fit(it, old_lines, new_lines))

@@ -107,6 +107,31 @@ pub fn piece_numbers(text: [Letter], starts: fn([Letter], Size) -> Bool) -> List
   numbers
 }
 
+// `wording` leaves out the line break, whether that's LF or CR LF. `end` is at the line feed, or at
+// the end of the text.
+pub data LineSpan { wording: Span, end: Size }
+
+// What follows the last line break counts as a line, even if it's empty.
+pub fn lines(text: [Letter]) -> List<LineSpan> {
+  var found = List<LineSpan>(), start: Size = 0
+  for end in 0..=text.size {
+    if end < text.size and text[end].char != '\n' { continue }
+    is_crlf = end < text.size and text.get(end - 1)?.char == '\r'
+    found.push(LineSpan { wording: Span { start, end: if is_crlf { end - 1 } else { end } }, end })
+    start = end + 1
+  }
+
+  found
+}
+
+// The line that a letter is on, with its line break.
+pub fn line_around(text: [Letter], at: Size) -> Span {
+  var start = at, end = at + 1
+  while not starts_line(text, start) { start -= 1 }
+  while end < text.size and not starts_line(text, end) { end += 1 }
+  Span { start, end }
+}
+
 // Goes back over white space, but not past the start of a sentence.
 pub fn before_space(text: [Letter], at: Size) -> Size {
   var start = at
@@ -138,14 +163,14 @@ pub fn row_wording(rest: [Letter]) -> Text {
 // does.
 pub fn has_twin(text: [Letter], start: Size) -> Bool {
   if not starts_line(text, start) { return false }
-  line = line_at(text, start)
+  line = line_around(text, start)
   rest = without_number(text, line).of(text)
   if rest.all(letter => letter.char.is_space()) { return false }
 
   (above, below) =
     (text[..start].find_last_where(is_telling), text[line.end..].find_where(is_telling))
   [above, below.map(at => line.end + at)].any(at => {
-    other = line_at(text, at else return false)
+    other = line_around(text, at else return false)
     other_rest = without_number(text, other)
     other_rest != other and row_wording(other_rest.of(text)) == row_wording(rest)
   })
@@ -153,14 +178,6 @@ pub fn has_twin(text: [Letter], start: Size) -> Bool {
 
 // A line with none of these, such as a rule between two rows, has no words and no number.
 fn is_telling(letter: Letter) -> Bool { is_in_word(letter) or letter.char is '.' | ')' }
-
-// With its line break.
-fn line_at(text: [Letter], at: Size) -> Span {
-  var start = at, end = at + 1
-  while not starts_line(text, start) { start -= 1 }
-  while end < text.size and not starts_line(text, end) { end += 1 }
-  Span { start, end }
-}
 
 pub fn trimmed(text: [Letter], span: Span) -> Span {
   claim if span.start <= span.end { span.start <= result.start <= result.end <= span.end }
@@ -197,9 +214,50 @@ fn is_one_token(left: Letter, right: Letter) -> Bool {
   left.readers == right.readers and kind_of(left) == kind_of(right) and kind_of(left) is not :other
 }
 
-// Returns just the words and numbers.
-pub fn words(text: [Letter]) -> List<List<Letter>> {
+// Returns the letters of the tokens that are words or numbers. So these end at a mark, and "A2" is
+// two of them.
+pub fn word_tokens(text: [Letter]) -> List<List<Letter>> {
   tokens(text, whole(text))
     .filter(token => is_in_word(text[token.start]))
     .map(token => copy token.of(text))
+}
+
+// A word is a run of letters and digits. It runs on through marks, which may be around part of a
+// figure.
+pub fn words(text: [Letter], within: Span) -> List<Span> {
+  // Each is a whole run, and no letter or digit is left out.
+  claim every word in result { is_word(text, within, word) }
+  claim every at in within.start..within.end {
+    at < text.size
+      and if is_in_word(text[at]) { result.any(word => word.start <= at < word.end) } else { true }
+  }
+
+  var found = List<Span>(), start = within.start
+  for at in within.start..within.end + 1 {
+    invariant within.start <= start <= at and (at <= within.end or start == at)
+    invariant start == within.start or start > within.end or not is_in_word(text[start - 1])
+    invariant every inside in start..at { inside < text.size and is_in_word(text[inside]) }
+    invariant every done in within.start..min(start, within.end) {
+      done < text.size
+        and if is_in_word(text[done]) {
+          found.any(word => word.start <= done < word.end)
+        } else {
+          true
+        }
+    }
+
+    if at < within.end and is_in_word(text[at]) { continue }
+    if start < at { found.push(Span { start, end: at }) }
+    start = at + 1
+  }
+
+  found
+}
+
+pub spec fn is_word(text: [Letter], within: Span, word: Span) -> Bool {
+  Span { start, end } = word
+  within.start <= start < end <= min(within.end, text.size)
+    and every at in start..end { is_in_word(text[at]) }
+    and (start == within.start or not is_in_word(text[start - 1]))
+    and (end == within.end or (end < text.size and not is_in_word(text[end])))
 }

@@ -2,16 +2,18 @@
 // accident. It can't stop someone who may read a secret from typing it out in public.
 import diff
 import ./align { Edit }
-import ./letters { Letter, Readers, in_both }
-import ./prose { Span }
+import ./letters { Letter, Readers, in_both, spelling }
+import ./prose
 import ./sentences
 import ./weave
 
 // Counting over the whole copy finds a word wherever it moves to. But the same word may go from the
 // public text as well, and even out the count. So this also counts sentences, and matches words.
 pub fn releases_wording(before: [Letter], after: [Letter], edits: [Edit]) -> Bool {
-  gains_a_reader(before, after, text => prose.words(text))
-    or gains_a_reader(before, after, text => whole_words(text).map(word => copy word.of(text)))
+  gains_a_reader(before, after, text => prose.word_tokens(text))
+    or gains_a_reader(before, after, text => {
+      prose.words(text, prose.whole(text)).map(word => copy word.of(text))
+    })
     or gains_a_reader(before, after, text => sentences.letters_to_match(text, prose.whole(text)))
     or unmarks_in_place(before, after, edits)
 }
@@ -27,7 +29,7 @@ fn gains_a_reader(
   for piece in split(after) { gains.get_or_insert(piece, 0) += 1 }
 
   // For each spelling, who could read each of its letters in all the pieces that went.
-  var gone = Map<List<Char>, List<Readers>>()
+  var gone = Map<Text, List<Readers>>()
   for piece, gain in gains {
     if gain >= 0 { continue }
     edit readers = gone.get_or_insert(spelling(piece), List.filled(piece.size, Readers.everyone))
@@ -45,7 +47,8 @@ fn unmarks_in_place(before: [Letter], after: [Letter], edits: [Edit]) -> Bool {
   // Among repeated sentences, even the edits may take a mere addition or deletion for a move.
   if is_within(before, after) or is_within(after, before) { return false }
 
-  (old_words, new_words) = (whole_words(before), whole_words(after))
+  (old_words, new_words) =
+    (prose.words(before, prose.whole(before)), prose.words(after, prose.whole(after)))
   changes = diff.items(
     old_words.map(word => spelling(word.of(before))),
     new_words.map(word => spelling(word.of(after))),
@@ -71,20 +74,6 @@ fn is_within(part: [Letter], whole: [Letter]) -> Bool {
 
   found == part.size
 }
-
-// Unlike those of prose.words, these run on through marks, which may be around part of a figure.
-fn whole_words(text: [Letter]) -> List<Span> {
-  var found = List<Span>(), start: Size = 0
-  for end in 0..=text.size {
-    if end < text.size and prose.is_in_word(text[end]) { continue }
-    if start < end { found.push(Span { start, end }) }
-    start = end + 1
-  }
-
-  found
-}
-
-fn spelling(piece: [Letter]) -> List<Char> { piece.map(letter => letter.char) }
 
 // Whether any letter but white space has a reader besides those that are listed for it.
 fn is_wider(piece: [Letter], readers: [Readers]) -> Bool {

@@ -118,17 +118,15 @@ fn with_neighbors(text: [Letter], scales: Scales, lines: Span) -> Span {
 
   var start = lines.start, end = lines.end
   while start > 0 {
-    line_end = start
-    start -= 1
-    while not prose.starts_line(text, start) { start -= 1 }
-    if has_words(text, scales, Span { start, end: line_end }) { break }
+    above = prose.line_around(text, start - 1)
+    start = above.start
+    if has_words(text, scales, above) { break }
   }
 
   while end < text.size {
-    line_start = end
-    end += 1
-    while end < text.size and not prose.starts_line(text, end) { end += 1 }
-    if has_words(text, scales, Span { start: line_start, end }) { break }
+    below = prose.line_around(text, end)
+    end = below.end
+    if has_words(text, scales, below) { break }
   }
 
   Span { start, end }
