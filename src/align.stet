@@ -65,9 +65,8 @@ fn rewritten_regions(before: [Letter], after: [Letter], matching: Matching) -> L
   })
 
   around_sentences.flat_map(region => {
-    has_scale = old_scales.has_row_in(region.before)
     unmatched(before, after, region, (text, span) => {
-      numbering.empty_paragraphs(text, span, has_scale)
+      old_scales.empty_paragraphs(region.before, text, span)
     })
   })
 }
@@ -286,7 +285,7 @@ fn sentences_to_match(
   scales: Scales,
   matching: Matching,
 ) -> List<Span> {
-  found = sentences.to_match(text, within, labeled: scales.starts)
+  found = sentences.to_match(text, within, scales)
   if matching is :by_words { return found }
 
   // A figure that begins a sentence leaves a space, which has to be matched along with it.

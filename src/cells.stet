@@ -10,7 +10,7 @@ import ./prose { Span }
 // separator beside that cell. Hidden lines and empty numbered paragraphs aren't rows.
 pub fn in_shortened_rows(old_copy: [Letter], new_copy: [Letter], blanks: [Blank]) -> Set<Size> {
   (before, after, cells) = (Rows(old_copy), Rows(new_copy), blank_cells(old_copy))
-  in_empty_paragraphs = numbering.in_empty_paragraphs(old_copy, Scales(old_copy))
+  in_empty_paragraphs = Scales(old_copy).in_empty_paragraphs(old_copy)
 
   var shortened = Set<Size>()
   for blank in blanks {

@@ -2,10 +2,11 @@
 // so nothing says which one its figures, or someone else's change, belong in.
 import ./align { Edit }
 import ./letters { Letter }
+import ./numbering { no_scales }
 import ./own_words { Sentence }
 import ./prose { Span }
 import ./rewording
-import ./sentences { Extent }
+import ./sentences { Extent, wording_of }
 
 // Returns each sentence that the edits change, while they add another with more than half of its
 // own words, and leave no unchanged sentence between the two.
@@ -78,7 +79,8 @@ fn NewCopy.sentence_with(self, before: [Letter], part: Span) -> Size? {
 
 fn NewCopy.fate_of(self, before: [Letter], all: [Extent], i: Size) -> Fate {
   if @sentence_with(before, all[i].wording) is some(index)
-      and unnumbered(@text, @sentences[index]) == unnumbered(before, all[i]) {
+      and wording_of(@text, no_scales, @sentences[index].span).of(@text)
+        == wording_of(before, no_scales, all[i].span).of(before) {
     return :unchanged(index)
   }
 
@@ -105,11 +107,6 @@ fn NewCopy.fate_of(self, before: [Letter], all: [Extent], i: Size) -> Fate {
   }
 
   :lost
-}
-
-// A paragraph and its copy can look like a pay scale, whose numbers are part of its wording.
-fn unnumbered(text: [Letter], sentence: Extent) -> [Letter] {
-  prose.trimmed(text, prose.without_number(text, sentence.span)).of(text)
 }
 
 fn NewCopy.on_line(self, line: Size) -> Span {

@@ -1,18 +1,15 @@
-// Reads a paragraph's number.
+// Reads the number that begins a paragraph or a row. numbering.stet says which of those it is.
 
-// Digits with a full stop or a closing bracket, such as "2.", "2.1." or "2)".
-pub fn is_plain(number: Str) -> Bool {
-  (number.ends_with(".") or number.ends_with(")")) and is_dotted(number[..number.size - 1])
-}
+// A plain one is digits with a full stop or a closing bracket, such as "2.", "2.1." or "2)". It
+// never numbers a pay scale, so nothing needs its parts. The others are such as "1.2", "(2)",
+// "(b)", "b)", "b." or "(ii)".
+pub type Numeral = plain | other(Parts)
 
-fn is_dotted(text: Str) -> Bool { text.bytes.all(byte => byte.is_digit() or byte == '.') }
-
-// Any other kind of number, such as "1.2", "(2)", "(b)", "b)", "b." or "(ii)". Of those parts,
-// `counter` is the one that changes from each paragraph to the next.
-pub data Numeral { prefix: Str, counter: Str, suffix: Str }
+// `counter` is the part that changes from each line to the next.
+pub data Parts { prefix: Str, counter: Str, suffix: Str }
 
 pub fn parse(number: Str) -> Numeral? {
-  if is_plain(number) { return none }
+  if is_plain(number) { return :plain }
   (opening, closing) = if number.starts_with("(") and number.ends_with(")") {
     (1, 1)
   } else {
@@ -28,13 +25,19 @@ pub fn parse(number: Str) -> Numeral? {
   }
 
   if not is_valid { return none }
-  Numeral { prefix: number[..end - counter.size], counter, suffix: number[end..] }
+  :other(Parts { prefix: number[..end - counter.size], counter, suffix: number[end..] })
 }
+
+fn is_plain(number: Str) -> Bool {
+  (number.ends_with(".") or number.ends_with(")")) and is_dotted(number[..number.size - 1])
+}
+
+fn is_dotted(text: Str) -> Bool { text.bytes.all(byte => byte.is_digit() or byte == '.') }
 
 fn is_letter(text: Str) -> Bool { text.size == 1 and text[0] is 'a'..='z' }
 
 // Whether `next` would come straight after this in one list.
-pub fn Numeral.is_followed_by(self, next: Numeral) -> Bool {
+pub fn Parts.is_followed_by(self, next: Parts) -> Bool {
   if @prefix != next.prefix or @suffix != next.suffix { return false }
   if is_letter(@counter)
       and is_letter(next.counter)
@@ -49,7 +52,7 @@ pub fn Numeral.is_followed_by(self, next: Numeral) -> Bool {
 fn value_of(counter: Str) -> Int? { counter.to_int() else roman_value(counter) }
 
 // The same for all the numbers of one level, so "1.9" is like "2.1", but not like "2.1.1" or "(b)".
-pub fn Numeral.style(self) -> Text {
+pub fn Parts.style(self) -> Text {
   "{@prefix.starts_with("(")} {@prefix.count(".")} {@counter[0].is_digit()} {@suffix}"
 }
 
@@ -93,9 +96,11 @@ fn roman(value: Int) -> Text {
 }
 
 expect ["1.2", "10.2.3", "(2)", "(2.1)", "(b)", "b)", "b.", "(ii)", "xiv.", "iv)"].all(
-  it => parse(it) is not none
+  it => parse(it) is some(:other(_))
 )
 
+expect ["2.", "2.1.", "2)"].all(it => parse(it) is some(:plain))
+
 expect [
-  "", "2", "2.", ".5", "1..2", "b", "ii", "(B)", "ab.", "did.", "iiii)", "()", "(", "(b.", "1.b",
+  "", "2", ".5", "1..2", "b", "ii", "(B)", "ab.", "did.", "iiii)", "()", "(", "(b.", "1.b",
 ].all(it => parse(it) is none)

@@ -6,7 +6,7 @@ import ./align { Edit, Region }
 import ./blank_runs { Line, Pin }
 import ./hidden_lines
 import ./letters { Letter, Role, Teams }
-import ./numbering
+import ./numbering { Scales }
 import ./outline { hidden_gaps }
 import ./prose { Span }
 import ./rewording { Rewording }
@@ -93,7 +93,7 @@ fn best_pins(
 
   untouched = ~touched_teams(seen, edits)
   reworded = Rewording(weave.weave(seen, :custodian, edits))
-  in_numbers = numbering.in_numbers(seen)
+  in_numbers = Scales(seen).in_numbers(seen)
   firm = anchors.filter(point => {
     is_by_chance = in_numbers[point.before]
       or reworded.strands(point.before, point.after)

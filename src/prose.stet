@@ -1,7 +1,6 @@
 // Cuts a text into lines, sentences, clauses and words. Where each of those begins is decided here.
 import unicode
-import ./letters { Letter, spelling }
-import ./numerals
+import ./letters { Letter }
 
 // The letters from `start`, up to but not including `end`.
 pub data Span { start: Size, end: Size }
@@ -22,6 +21,8 @@ fn kind_of(letter: Letter) -> Kind {
 }
 
 pub fn is_in_word(letter: Letter) -> Bool { kind_of(letter) is :alphabetic | :digit }
+
+pub fn is_alphabetic(letter: Letter) -> Bool { kind_of(letter) is :alphabetic }
 
 pub fn ends_sentence(letter: Letter) -> Bool { letter.char is '.' | '!' | '?' }
 
@@ -138,46 +139,6 @@ pub fn before_space(text: [Letter], at: Size) -> Size {
   while not starts_sentence(text, start) and text[start - 1].char.is_space() { start -= 1 }
   start
 }
-
-// Leaves out a paragraph's number, and any indent before it.
-pub fn without_number(text: [Letter], sentence: Span) -> Span {
-  var start = sentence.start
-  while start < sentence.end and text[start].char.is_space() { start += 1 }
-  var end = start
-  while end < sentence.end and not text[end].char.is_space() { end += 1 }
-
-  if start == end or text[end - 1].char is not '.' | ')' | '0'..='9' { return sentence }
-  number = spelling(text[start..end])
-  is_number = numerals.is_plain(number) or numerals.parse(number) is not none
-  if is_number { Span { start: end, end: sentence.end } } else { sentence }
-}
-
-// What follows a row's number, without white space or any figure that is in a passage.
-pub fn row_wording(rest: [Letter]) -> Text {
-  spelling(rest.filter(letter => {
-    kind_of(letter) is :alphabetic or (letter.readers is :everyone and not letter.char.is_space())
-  }))
-}
-
-// Whether a numbered line starts here that isn't empty, and reads as the one above or below it
-// does.
-pub fn has_twin(text: [Letter], start: Size) -> Bool {
-  if not starts_line(text, start) { return false }
-  line = line_around(text, start)
-  rest = without_number(text, line).of(text)
-  if rest.all(letter => letter.char.is_space()) { return false }
-
-  (above, below) =
-    (text[..start].find_last_where(is_telling), text[line.end..].find_where(is_telling))
-  [above, below.map(at => line.end + at)].any(at => {
-    other = line_around(text, at else return false)
-    other_rest = without_number(text, other)
-    other_rest != other and row_wording(other_rest.of(text)) == row_wording(rest)
-  })
-}
-
-// A line with none of these, such as a rule between two rows, has no words and no number.
-fn is_telling(letter: Letter) -> Bool { is_in_word(letter) or letter.char is '.' | ')' }
 
 pub fn trimmed(text: [Letter], span: Span) -> Span {
   claim if span.start <= span.end { span.start <= result.start <= result.end <= span.end }

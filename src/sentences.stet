@@ -1,23 +1,13 @@
 // Finds a text's sentences, in the two ways that they're needed: to match them with another text's,
 // and to find their own words.
 import ./letters { Letter }
-import ./numbering { Scales }
+import ./numbering { Scales, no_scales }
 import ./prose { Span }
 
-// Returns the sentences within a span, without the space around them. A paragraph's number, such
-// as "2." or "(b)", is no part of one, since it says nothing about which paragraph follows it. But
-// it's kept if nothing else tells a row from the next, or if its line starts at one of `labeled`,
-// which are in order.
-pub fn to_match(text: [Letter], within: Span, labeled: [Size] = []) -> List<Span> {
+// Returns the sentences within a span, without any paragraph number or the space around them.
+pub fn to_match(text: [Letter], within: Span, scales: Scales = no_scales) -> List<Span> {
   prose.pieces(text, within, prose.starts_sentence).filter_map(piece => {
-    var span = piece
-    rest = prose.without_number(text, span)
-    if rest != span and prose.starts_sentence(text, piece.start) {
-      is_labeled = labeled.get(labeled.partition_point(at => at < piece.start)) == piece.start
-      if not is_labeled and not prose.has_twin(text, piece.start) { span = rest }
-    }
-
-    sentence = prose.trimmed(text, span)
+    sentence = prose.trimmed(text, scales.part_to_match(text, piece))
     if is_only_number(sentence.of(text)) { none } else { sentence }
   })
 }
@@ -38,7 +28,7 @@ pub fn is_whole(text: [Letter], found: Span) -> Bool {
   if start < found.start and not prose.starts_sentence(text, start) {
     var number = start
     while number > 0 and not text[number - 1].char.is_space() { number -= 1 }
-    if prose.without_number(text, Span { start: number, end }).start == start {
+    if no_scales.without_number(text, Span { start: number, end }).start == start {
       start = prose.before_space(text, number)
     }
   }

@@ -97,7 +97,6 @@ fn Reading.new(outline: [Letter], role: Role, take edits: List<Edit>) -> Reading
   (seen, steps) = (letters.visible(outline, role), weave.weave(outline, role, edits))
   survey = Survey(seen, edits)
 
-  // Empty paragraphs don't become a pay scale when those around them are deleted.
   old_settings = settings_in(outline, role, Scales(seen))
   new_settings = settings_in(weave.text_after(steps), role, numbering.no_scales)
   reworded = Rewording(steps.filter(step => role.sees(step.letter)))
@@ -170,7 +169,7 @@ data Setting {
 // Returns one for each blank.
 fn settings_in(outline: [Letter], role: Role, scales: Scales) -> List<Setting> {
   seen = letters.visible(outline, role)
-  in_empty_paragraphs = numbering.in_empty_paragraphs(seen, scales)
+  in_empty_paragraphs = scales.in_empty_paragraphs(seen)
   var found = List<Setting>()
   for at, letter in outline {
     if role.sees(letter) { continue }
@@ -223,7 +222,7 @@ fn Survey.new(seen: [Letter], edits: [Edit]) -> Survey {
     for at in change.start..change.end { is_removed[at] = true }
   }
 
-  in_numbers = numbering.in_numbers_but_labels(seen, is_removed)
+  in_numbers = Scales(seen).in_numbers_once_edited(seen, is_removed)
   Survey {
     lines: Lines(seen),
     sentences: contexts(seen, is_removed, in_numbers, prose.starts_sentence),
