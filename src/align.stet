@@ -106,22 +106,6 @@ pub spec fn edited(text: [Letter], changes: [Edit], end: Int) -> [Letter] {
   edited(text, changes[..changes.size - 1], last.start) + last.added + text[last.end..end]
 }
 
-// Where each letter of a text, and then its end, is once the edits are applied. A letter that is
-// removed is where its replacement begins.
-pub fn places(size: Size, changes: [Edit]) -> List<Size> {
-  var found = List<Size>(), at: Size = 0
-  for change in changes {
-    while found.size < change.end {
-      found.push(at)
-      if found.size <= change.start { at += 1 }
-    }
-
-    at += change.added.size
-  }
-
-  found + List.filled_by(size + 1 - found.size, i => at + i)
-}
-
 pub fn without(changes: [Edit], others: [Edit]) -> List<Edit> {
   claim every change: Edit {
     result.has(change) == (changes.has(change) and not others.has(change))

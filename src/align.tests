@@ -50,19 +50,6 @@ test "the edits are apart, and turn one text into the other" (
   for i in 1..changes.size { expect changes[i - 1].end < changes[i].start }
 }
 
-test "each kept letter is found at its new place" (
-  old_pieces: List<Piece>,
-  new_pieces: List<Piece>,
-) {
-  (before, after) = (spelled(old_pieces), spelled(new_pieces))
-  changes = edits(before, after)
-  found = places(before.size, changes)
-  expect found.is_sorted() and found.size == before.size + 1 and found.last() == after.size
-  for at, letter in before {
-    expect changes.any(change => change.start <= at < change.end) or after[found[at]] == letter
-  }
-}
-
 test "matching by rows turns one text into the other too" (
   old_pieces: List<Piece>,
   new_pieces: List<Piece>,

@@ -3,6 +3,7 @@
 import ./align { Edit }
 import ./hidden_lines { Blank, Lines }
 import ./letters { Letter }
+import ./new_copy { NewCopy }
 import ./numbering { Scales }
 import ./prose { Span }
 
@@ -38,9 +39,9 @@ pub fn clashes(base: [Letter], filling: [Edit], others: [Edit]) -> List<Size> {
   gaps = filling.filter_map(change => if fills_a_cell(change) { change.start } else { none })
   if gaps.is_empty() or others.is_empty() { return [] }
 
-  places = align.places(base.size, others)
-  blanks = gaps.map(gap => Blank { gap, new_gap: places[gap] })
-  in_shortened_rows(base, align.applied(base, others), blanks).map(index => gaps[index])
+  after = NewCopy.of(base, others)
+  blanks = gaps.map(gap => Blank { gap, new_gap: after.places[gap] })
+  in_shortened_rows(base, after.text, blanks).map(index => gaps[index])
 }
 
 fn fills_a_cell(change: Edit) -> Bool {

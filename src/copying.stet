@@ -1,29 +1,29 @@
 // Notices a sentence that a save both changes and copies. Either of the two could be the original,
 // so nothing says which one its figures, or someone else's change, belong in.
-import ./align { Edit }
 import ./letters { Letter }
+import ./new_copy { NewCopy }
 import ./numbering { no_scales }
 import ./own_words { Sentence }
 import ./prose { Span }
 import ./rewording
 import ./sentences { Extent, wording_of }
 
-// Returns each sentence that the edits change, while they add another with more than half of its
-// own words, and leave no unchanged sentence between the two.
-pub fn originals(before: [Letter], edits: [Edit]) -> List<Sentence> {
-  (all, after) = (sentences.with_words(before), NewCopy(before, edits))
-  fates = List.filled_by(all.size, i => after.fate_of(before, all, i))
-  added = after.added(fates)
+// Returns each sentence that a save changes, while it adds another with more than half of its own
+// words, and leaves no unchanged sentence between the two.
+pub fn originals(before: [Letter], after: NewCopy) -> List<Sentence> {
+  (all, new) = (sentences.with_words(before), NewSentences(after))
+  successors = List.filled_by(all.size, i => new.successor_of(before, all, i))
+  added = new.added(successors)
   if added.is_empty() { return [] }
 
   // If an unchanged sentence is copied too, the one that is between them may be that copy.
-  copied = Set.of(added.map(index => copy after.wording(index)))
+  copied = Set.of(added.map(index => copy new.wording(index)))
 
   var found = List<Sentence>(), changed = List<Size>(), rest = added[..]
   for i in 0..=all.size {
-    end = match fates.get(i) {
-      none => after.sentences.size
-      some(:unchanged(index)) if not copied.has(after.wording(index)) => index
+    end = match successors.get(i) {
+      none => new.sentences.size
+      some(:unchanged(index)) if not copied.has(new.wording(index)) => index
       some(:changed(_)) => {
         changed.push(i)
         continue
@@ -33,7 +33,7 @@ pub fn originals(before: [Letter], edits: [Edit]) -> List<Sentence> {
 
     count = rest.partition_point(index => index < end)
     if count > 0 and not changed.is_empty() {
-      var nearby = WordIndex(after, rest[..count])
+      var nearby = WordIndex(new, rest[..count])
       for at in changed {
         sentence = own_words.sentence_at(before, all, at)
         if nearby.has_most_of(sentence.own_spellings()) { found.push(sentence) }
@@ -49,37 +49,32 @@ pub fn originals(before: [Letter], edits: [Edit]) -> List<Sentence> {
 
 // Which sentences of the new copy an old one has become. A row may become several, on one line. One
 // that is `lost` is stranded, or conflicts, whether it's copied or not.
-type Fate = unchanged(Size) | changed(Span) | lost
+type Successor = unchanged(Size) | changed(Indexes) | lost
 
-// `places` has where each letter of the old copy is in this one, and `lines` each sentence's line.
-type NewCopy { text: List<Letter>, places: List<Size>, sentences: List<Extent>, lines: List<Size> }
+data Indexes { start: Size, end: Size }
 
-fn NewCopy.new(before: [Letter], edits: [Edit]) -> NewCopy {
-  text = align.applied(before, edits)
-  all = sentences.with_words(text)
-  var lines = List<Size>(), line: Size = 0, done: Size = 0
-  for sentence in all {
-    line += text[done..sentence.span.start].count(letter => letter.char == '\n')
-    lines.push(line)
-    done = sentence.span.start
-  }
+// The new copy's sentences, and the line that each is on.
+type NewSentences { after: read NewCopy, sentences: List<Extent>, lines: List<Size> }
 
-  NewCopy { places: align.places(before.size, edits), text, sentences: all, lines }
+fn NewSentences.new(after: NewCopy) -> NewSentences {
+  (all, lines) =
+    (sentences.with_words(after.text), prose.piece_numbers(after.text, prose.starts_line))
+  NewSentences { after, lines: all.map(sentence => lines[sentence.span.start]), sentences: all }
 }
 
-fn NewCopy.wording(self, index: Size) -> [Letter] { @sentences[index].wording.of(@text) }
+fn NewSentences.wording(self, index: Size) -> [Letter] { @sentences[index].wording.of(@after.text) }
 
 // The sentence that these letters of the old copy are in, if they're still there.
-fn NewCopy.sentence_with(self, before: [Letter], part: Span) -> Size? {
-  place = @places[part.start]
-  if @text[place..].first_items(part.end - part.start) != part.of(before) { return none }
+fn NewSentences.sentence_with(self, before: [Letter], part: Span) -> Size? {
+  place = @after.places[part.start]
+  if @after.text[place..].first_items(part.end - part.start) != part.of(before) { return none }
   index = @sentences.partition_point(sentence => sentence.span.end <= place)
   if (try @sentences.get(index)).span.start <= place { index } else { none }
 }
 
-fn NewCopy.fate_of(self, before: [Letter], all: [Extent], i: Size) -> Fate {
+fn NewSentences.successor_of(self, before: [Letter], all: [Extent], i: Size) -> Successor {
   if @sentence_with(before, all[i].wording) is some(index)
-      and wording_of(@text, no_scales, @sentences[index].span).of(@text)
+      and wording_of(@after.text, no_scales, @sentences[index].span).of(@after.text)
         == wording_of(before, no_scales, all[i].span).of(before) {
     return :unchanged(index)
   }
@@ -96,7 +91,7 @@ fn NewCopy.fate_of(self, before: [Letter], all: [Extent], i: Size) -> Fate {
   kept = words.filter_map(word => {
     index = try @sentence_with(before, word.span)
     (
-      if is_row { @on_line(@lines[index]) } else { Span { start: index, end: index + 1 } },
+      if is_row { @on_line(@lines[index]) } else { Indexes { start: index, end: index + 1 } },
       word.spelling,
     )
   })
@@ -109,18 +104,18 @@ fn NewCopy.fate_of(self, before: [Letter], all: [Extent], i: Size) -> Fate {
   :lost
 }
 
-fn NewCopy.on_line(self, line: Size) -> Span {
-  Span {
+fn NewSentences.on_line(self, line: Size) -> Indexes {
+  Indexes {
     start: @lines.partition_point(it => it < line),
     end: @lines.partition_point(it => it <= line),
   }
 }
 
 // The sentences that no old one has become.
-fn NewCopy.added(self, fates: [Fate]) -> List<Size> {
+fn NewSentences.added(self, successors: [Successor]) -> List<Size> {
   var is_added = List.filled(@sentences.size, true)
-  for fate in fates {
-    match fate {
+  for successor in successors {
+    match successor {
       :unchanged(index) => is_added[index] = false
       :changed(indexes) => for index in indexes.start..indexes.end { is_added[index] = false }
       :lost => {}
@@ -133,10 +128,10 @@ fn NewCopy.added(self, fates: [Fate]) -> List<Size> {
 // Which of some sentences have each word. The counts are all 0 between calls.
 type WordIndex { uses: Map<Text, List<Size>>, counts: List<Size> }
 
-fn WordIndex.new(after: NewCopy, indexes: [Size]) -> WordIndex {
+fn WordIndex.new(new: NewSentences, indexes: [Size]) -> WordIndex {
   var uses = Map<Text, List<Size>>()
   for i, index in indexes {
-    for word in own_words.words_in(after.text, after.sentences[index].wording) {
+    for word in own_words.words_in(new.after.text, new.sentences[index].wording) {
       edit users = uses.get_or_insert(word.spelling, [])
       if users.last() != i { users.push(i) }
     }

@@ -6,6 +6,7 @@ import json { Json }
 import ./align { Edit, Matching }
 import ./cells
 import ./letters { Letter }
+import ./new_copy { NewCopy }
 import ./prose { Span }
 import ./sentences
 import ./stripping
@@ -131,12 +132,12 @@ fn lines_with(text: [Letter], wanted: Set<List<Letter>>) -> Map<List<Letter>, Li
   lines
 }
 
-type Side = you | them | both
+type Author = you | them | both
 
-data Authored { made: Edit, by: Side }
+data Authored { made: Edit, by: Author }
 
-spec fn edits_by(changes: [Authored], side: Side) -> [Edit] {
-  changes.filter(it => it.by == side or it.by is :both).map(it => it.made)
+spec fn edits_by(changes: [Authored], author: Author) -> [Edit] {
+  changes.filter(it => it.by == author or it.by is :both).map(it => it.made)
 }
 
 spec fn sides_are_apart(changes: [Authored]) -> Bool {
@@ -320,7 +321,7 @@ fn lines_of(base: [Letter], edits: [Edit]) -> List<Int> {
 
 // Returns the line that each of these letters of the base is on, in the edited text.
 fn lines_at(positions: [Size], base: [Letter], edits: [Edit], edited: [Letter]) -> List<Int> {
-  places = align.places(base.size, edits)
+  places = NewCopy.of(base, edits).places
   var lines = List<Int>(), line = 1, done: Size = 0
   for at in positions {
     line += line_breaks(edited[done..places[at]])

@@ -6,11 +6,11 @@ import ./align { Edit, Region }
 import ./blank_runs { Line, Pin }
 import ./hidden_lines
 import ./letters { Letter, Role, Teams }
+import ./new_copy { NewCopy }
 import ./numbering { Scales }
 import ./outline { hidden_gaps }
 import ./prose { Span }
 import ./rewording { Rewording }
-import ./weave
 
 pub fn pinned(
   outline: [Letter],
@@ -92,7 +92,7 @@ fn best_pins(
   if narrow.all(fit => fit.is_whole) { return narrow.flat_map(fit => fit.pins) }
 
   untouched = ~touched_teams(seen, edits)
-  reworded = Rewording(weave.weave(seen, :custodian, edits))
+  reworded = Rewording(seen, NewCopy.of(seen, edits))
   in_numbers = Scales(seen).in_numbers(seen)
   firm = anchors.filter(point => {
     is_by_chance = in_numbers[point.before]

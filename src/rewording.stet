@@ -1,54 +1,44 @@
 // Notices a sentence that loses half or more of its own words, and so may no longer be about the
 // same thing as the figures that are hidden in it.
 import ./letters { Letter }
+import ./new_copy { NewCopy }
 import ./own_words { Sentence, Word }
 import ./prose { Span }
 import ./sentences
-import ./weave { Step }
 
 // A sentence of the old copy, with the gaps that lie inside it. Its homes are the sentences of the
 // new copy, or for a row the lines, that have more than half of its own words.
 data OldSentence { gaps: Span, is_row: Bool, homes: Set<Size> }
 
-pub type Rewording { sentences: List<OldSentence>, numbers: Numbers }
+pub type Rewording { sentences: List<OldSentence>, numbers: PieceNumbers }
   claim every sentence in @sentences { sentence.gaps.start <= sentence.gaps.end }
   claim every j in 0..@sentences.size {
     every i in 0..j { @sentences[i].gaps.end <= @sentences[j].gaps.start }
   }
 
 // For each place in the new copy, which sentence and which line it's in.
-data Numbers { sentences: List<Size>, lines: List<Size> }
+data PieceNumbers { sentences: List<Size>, lines: List<Size> }
 
-fn Numbers.new(text: [Letter]) -> Numbers {
-  Numbers {
+fn PieceNumbers.new(text: [Letter]) -> PieceNumbers {
+  PieceNumbers {
     sentences: prose.piece_numbers(text, prose.starts_sentence_ignoring_leaders),
     lines: prose.piece_numbers(text, prose.starts_line),
   }
 }
 
 // A row is one sentence, even if it gains an abbreviation with a full stop.
-fn Numbers.of(self, is_row: Bool) -> [Size] {
+fn PieceNumbers.of(self, is_row: Bool) -> [Size] {
   if is_row { @lines } else { @sentences }
 }
 
-// The new copy, and where each letter of the old one is in it.
-data NewCopy { text: List<Letter>, places: List<Size?>, numbers: Numbers }
-
-fn NewCopy.new(steps: [Step]) -> NewCopy {
-  text = weave.text_after(steps)
-  NewCopy { numbers: Numbers(text), places: new_places(steps), text }
-}
-
-// Takes the steps of the editor's own copy.
-pub fn Rewording.new(steps: [Step]) -> Rewording {
+pub fn Rewording.new(before: [Letter], after: NewCopy) -> Rewording {
   claim every gap: Size {
     every new_gap: Size {
-      result.has_no_home(gap, new_gap) == is_stripped(steps, gap, new_gap)
+      result.has_no_home(gap, new_gap) == is_stripped(before, after, gap, new_gap)
     }
   }
 
-  (before, after) = (weave.text_before(steps), NewCopy(steps))
-  all = own_words.by_sentence(before)
+  (all, numbers) = (own_words.by_sentence(before), PieceNumbers(after.text))
   var sentences = List<OldSentence>()
   for done, sentence in all {
     invariant every earlier in sentences {
@@ -64,8 +54,8 @@ pub fn Rewording.new(steps: [Step]) -> Rewording {
       every new_gap: Size {
         (any it in sentences {
           it.gaps.start <= gap < it.gaps.end
-            and after.numbers.of(it.is_row).get(new_gap) is some(unit)
-            and not it.homes.has(unit)
+            and numbers.of(it.is_row).get(new_gap) is some(piece)
+            and not it.homes.has(piece)
         }) == any it in all[..done] { strips(it, before, after, gap, new_gap) }
       }
     }
@@ -75,20 +65,17 @@ pub fn Rewording.new(steps: [Step]) -> Rewording {
     sentences.push(OldSentence {
       gaps: gaps_inside(before, sentence),
       is_row,
-      homes: homes_of(sentence, is_row, after),
+      homes: homes_of(sentence, after, numbers.of(is_row)),
     })
   }
 
-  Rewording { sentences, numbers: after.numbers }
+  Rewording { sentences, numbers }
 }
 
 // Whether `gap` is inside a sentence of the old copy, and the sentence or row that has `new_gap` is
 // left with half of that one's own words, or fewer.
-pub spec fn is_stripped(steps: [Step], gap: Size, new_gap: Size) -> Bool {
-  before = weave.text_before(steps)
-  any sentence in own_words.by_sentence(before) {
-    strips(sentence, before, NewCopy(steps), gap, new_gap)
-  }
+pub spec fn is_stripped(before: [Letter], after: NewCopy, gap: Size, new_gap: Size) -> Bool {
+  any sentence in own_words.by_sentence(before) { strips(sentence, before, after, gap, new_gap) }
 }
 
 spec fn strips(
@@ -100,21 +87,22 @@ spec fn strips(
 ) -> Bool {
   if sentence.own.is_empty() { return false }
   gaps = gaps_inside(before, sentence)
-  units = after.numbers.of(is_a_row(before, sentence))
+  numbers = PieceNumbers(after.text)
+  pieces = numbers.of(is_a_row(before, sentence))
   gaps.start <= gap < gaps.end
-    and units.get(new_gap) is some(unit)
-    and not has_most(sentence.own, sentence.own_spellings(), after, units, unit)
+    and pieces.get(new_gap) is some(piece)
+    and not has_most(sentence.own, sentence.own_spellings(), after, pieces, piece)
 }
 
 pub fn is_a_row(text: [Letter], sentence: Sentence) -> Bool {
   final_stop(text, sentence) is none and prose.starts_line(text, sentence.span.start)
 }
 
-fn homes_of(sentence: Sentence, is_row: Bool, after: NewCopy) -> Set<Size> {
+// `pieces` has which sentence or line each place of the new copy is in.
+fn homes_of(sentence: Sentence, after: NewCopy, pieces: [Size]) -> Set<Size> {
   spec spellings = sentence.own_spellings()
-  spec units = after.numbers.of(is_row)
   claim every home: Size {
-    result.has(home) == has_most(sentence.own, spellings, after, units, home)
+    result.has(home) == has_most(sentence.own, spellings, after, pieces, home)
   }
 
   var kept = Map<Size, Set<Text>>()
@@ -122,35 +110,35 @@ fn homes_of(sentence: Sentence, is_row: Bool, after: NewCopy) -> Set<Size> {
     invariant every home: Size {
       every spelling: Text {
         (kept.get(home) is some(words) and words.has(spelling))
-          == has_spelling(sentence.own[..done], spelling, after, units, home)
+          == has_spelling(sentence.own[..done], spelling, after, pieces, home)
       }
     }
 
     place = new_place(word.span, after) else continue
-    _ = kept.get_or_insert(after.numbers.of(is_row)[place], Set()).add(word.spelling)
+    _ = kept.get_or_insert(pieces[place], Set()).add(word.spelling)
   }
 
   count = sentence.own_spellings().size
   prove every home: Size {
     (kept.get(home)?.size else 0)
-      == spellings.count(spelling => has_spelling(sentence.own, spelling, after, units, home))
+      == spellings.count(spelling => has_spelling(sentence.own, spelling, after, pieces, home))
   } by {
     if kept.get(home) is some(words) {
       size_of_subset(words, spellings)
       count_same(
         spellings,
         spelling => words.has(spelling),
-        spelling => has_spelling(sentence.own, spelling, after, units, home),
+        spelling => has_spelling(sentence.own, spelling, after, pieces, home),
       )
     } else {
-      count_range(spellings, spelling => has_spelling(sentence.own, spelling, after, units, home))
+      count_range(spellings, spelling => has_spelling(sentence.own, spelling, after, pieces, home))
     }
   }
 
   var homes = Set<Size>()
   for home, words in kept {
-    invariant every unit: Size {
-      homes.has(unit) == (not _rest.has(unit) and 2 * (kept.get(unit)?.size else 0) > count)
+    invariant every piece: Size {
+      homes.has(piece) == (not _rest.has(piece) and 2 * (kept.get(piece)?.size else 0) > count)
     }
 
     if 2 * words.size > count { _ = homes.add(home) }
@@ -177,24 +165,25 @@ spec fn has_most(
   own: [Word],
   spellings: [Text],
   after: NewCopy,
-  units: [Size],
-  unit: Size,
+  pieces: [Size],
+  piece: Size,
 ) -> Bool {
-  2 * spellings.count(spelling => has_spelling(own, spelling, after, units, unit)) > spellings.size
+  2 * spellings.count(spelling => has_spelling(own, spelling, after, pieces, piece))
+    > spellings.size
 }
 
 spec fn has_spelling(
   own: [Word],
   spelling: Text,
   after: NewCopy,
-  units: [Size],
-  unit: Size,
+  pieces: [Size],
+  piece: Size,
 ) -> Bool {
   any word in own {
     word.spelling == spelling
-      and after.places.get(word.span.start) is some(some(place))
+      and after.places.get(word.span.start) is some(place)
       and is_whole_at(word.span, place, after)
-      and units.get(place) == unit
+      and pieces.get(place) == piece
   }
 }
 
@@ -202,7 +191,7 @@ spec fn has_spelling(
 spec fn is_whole_at(word: Span, place: Int, after: NewCopy) -> Bool {
   end = place + word.end - word.start
   every at in word.start..word.end {
-    after.places.get(at) is some(some(found)) and found == place + at - word.start
+    after.is_kept.get(at) == true and after.places.get(at) == place + at - word.start
   }
     and not (1 <= place <= after.text.size and prose.is_in_word(after.text[place - 1]))
     and not (0 <= end < after.text.size and prose.is_in_word(after.text[end]))
@@ -220,8 +209,8 @@ pub fn Rewording.strands(self, gap: Size, new_gap: Size) -> Bool {
 pub spec fn Rewording.has_no_home(self, gap: Size, new_gap: Size) -> Bool {
   any sentence in @sentences {
     sentence.gaps.start <= gap < sentence.gaps.end
-      and @numbers.of(sentence.is_row).get(new_gap) is some(unit)
-      and not sentence.homes.has(unit)
+      and @numbers.of(sentence.is_row).get(new_gap) is some(piece)
+      and not sentence.homes.has(piece)
   }
 }
 
@@ -249,42 +238,18 @@ pub fn gaps_inside(text: [Letter], sentence: Sentence) -> Span {
   Span { start: if prose.is_in_word(text[start]) { start + 1 } else { start }, end: last_gap + 1 }
 }
 
-// Where each letter of the old copy is in the new one, or none if it's removed.
-fn new_places(steps: [Step]) -> List<Size?> {
-  claim result.size == steps.count(step => step.fate is not :added)
-  claim every i, step in steps {
-    step.fate is :added
-      or (result.get(steps[..i].count(it => it.fate is not :added)) is some(place) and match place {
-        some(at) => step.fate is :kept and at == steps[..i].count(it => it.fate is not :removed)
-        none => step.fate is :removed
-      })
-  }
-
-  var places = List<Size?>(), at: Size = 0
-  for step in steps {
-    if step.fate is not :added {
-      places.push(if step.fate is :kept { at } else { none })
-    }
-
-    if step.fate is not :removed { at += 1 }
-  }
-
-  places
-}
-
 // Returns none unless the word is still whole.
 fn new_place(word: Span, after: NewCopy) -> Size? {
-  claim after.places.get(word.start) is some(first)
-    and result
-      == if first is some(place) and is_whole_at(word, place, after) { first } else { none }
+  claim after.places.get(word.start) is some(place)
+    and if is_whole_at(word, place, after) { result == place } else { result is none }
 
-  start = try after.places[word.start]
+  start = after.places[word.start]
   for at in word.start..word.end {
     invariant every done in word.start..at {
-      after.places.get(done) is some(some(found)) and found == start + done - word.start
+      after.is_kept.get(done) == true and after.places.get(done) == start + done - word.start
     }
 
-    if after.places[at] != start + at - word.start { return none }
+    if not after.is_kept[at] or after.places[at] != start + at - word.start { return none }
   }
 
   is_joined = [start - 1, start + word.end - word.start].any(at => {

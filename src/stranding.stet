@@ -6,6 +6,7 @@ import ./cells
 import ./copying
 import ./hidden_lines { Blank, Lines }
 import ./letters { Letter, Role }
+import ./new_copy { NewCopy }
 import ./numbering { Scales }
 import ./pinning
 import ./prose { Span }
@@ -79,7 +80,12 @@ spec fn loses_context(
   (removes(edits, gap - 1) and removes(edits, gap) and not hidden_lines.is_on_empty_line(seen, gap))
     or (Size.of(gap) is some(from)
       and Size.of(new_gap) is some(to)
-      and rewording.is_stripped(steps.filter(step => role.sees(step.letter)), from, to))
+      and rewording.is_stripped(
+        seen,
+        NewCopy(steps.filter(step => role.sees(step.letter))),
+        from,
+        to,
+      ))
 }
 
 // A custodian is asked when in doubt. So matching by rows never clears what looks like a deletion,
@@ -99,10 +105,10 @@ fn Reading.new(outline: [Letter], role: Role, take edits: List<Edit>) -> Reading
 
   old_settings = settings_in(outline, role, Scales(seen))
   new_settings = settings_in(weave.text_after(steps), role, numbering.no_scales)
-  reworded = Rewording(steps.filter(step => role.sees(step.letter)))
-  (new_copy, blanks) = (letters.visible(weave.text_after(steps), role), blanks_of(steps, role))
-  in_shortened_rows = cells.in_shortened_rows(seen, new_copy, blanks)
-  copied = copying.originals(seen, edits).map(sentence => rewording.gaps_inside(seen, sentence))
+  (after, blanks) = (NewCopy(steps.filter(step => role.sees(step.letter))), blanks_of(steps, role))
+  reworded = Rewording(seen, after)
+  in_shortened_rows = cells.in_shortened_rows(seen, after.text, blanks)
+  copied = copying.originals(seen, after).map(sentence => rewording.gaps_inside(seen, sentence))
 
   var stranded = List<Size>()
   for index, blank in blanks {
@@ -121,7 +127,7 @@ fn Reading.new(outline: [Letter], role: Role, take edits: List<Edit>) -> Reading
     }
   }
 
-  stranded.extend(hidden_lines.joined(seen, new_copy, blanks, Set.of(stranded)))
+  stranded.extend(hidden_lines.joined(seen, after.text, blanks, Set.of(stranded)))
   stranded.sort()
 
   Reading {

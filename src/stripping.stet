@@ -3,11 +3,12 @@
 import ./align { Edit }
 import ./copying
 import ./letters { Letter }
+import ./new_copy { NewCopy }
 import ./numbering { Scales }
 import ./own_words { Sentence }
 import ./prose { Span }
 import ./rewording { Rewording }
-import ./weave
+import ./sides { Bodies, Side }
 
 // Returns where each such sentence's first own word is, in order. Judging takes hundreds of bytes a
 // letter, so this goes a block of lines at a time, and skips those that only one side has edited.
@@ -60,17 +61,17 @@ pub spec fn has_clash(base: [Letter], yours: [Edit], theirs: [Edit]) -> Bool {
   (original, you, they) = (Bodies(base), Side(base, yours), Side(base, theirs))
   any sentence in own_words.by_sentence(base) {
     not sentence.own.is_empty()
-      and (is_stripped_at(base, theirs, sentence, you.edited.changes(original, sentence))
-        or is_stripped_at(base, yours, sentence, they.edited.changes(original, sentence)))
+      and (is_stripped_at(base, they.after, sentence, you.changes(base, original, sentence))
+        or is_stripped_at(base, you.after, sentence, they.changes(base, original, sentence)))
   }
 }
 
-// Whether these edits strip the sentence around any of the gaps.
-spec fn is_stripped_at(base: [Letter], edits: [Edit], sentence: Sentence, gaps: [Size]) -> Bool {
+// Whether this new copy strips the sentence around any of the gaps.
+spec fn is_stripped_at(base: [Letter], after: NewCopy, sentence: Sentence, gaps: [Size]) -> Bool {
   any gap in gaps {
     nearest = nearest_inside(base, sentence, gap)
-    align.places(base.size, edits).get(nearest) is some(new_gap)
-      and rewording.is_stripped(weave.weave(base, :custodian, edits), nearest, new_gap)
+    after.places.get(nearest) is some(new_gap)
+      and rewording.is_stripped(base, after, nearest, new_gap)
   }
 }
 
@@ -78,12 +79,12 @@ spec fn is_stripped_at(base: [Letter], edits: [Edit], sentence: Sentence, gaps: 
 // Each is given only the edits that the other didn't make.
 pub fn copy_clashes(base: [Letter], copier: [Edit], others: [Edit]) -> List<Size> {
   if copier.is_empty() or others.is_empty() { return [] }
-  originals = copying.originals(base, copier)
+  originals = copying.originals(base, NewCopy.of(base, copier))
   if originals.is_empty() { return [] }
 
-  (original, edited) = (Bodies(base), Edited(base, others))
+  (original, other) = (Bodies(base), Side(base, others))
   originals
-    .filter(sentence => not edited.changes(original, sentence).is_empty())
+    .filter(sentence => not other.changes(base, original, sentence).is_empty())
     .map(sentence => sentence.own[0].span.start)
 }
 
@@ -138,127 +139,50 @@ fn clashes_in(base: [Letter], yours: [Edit], theirs: [Edit]) -> List<Size> {
   }
 
   (original, you, they) = (Bodies(base), Side(base, yours), Side(base, theirs))
+  (your_rewording, their_rewording) = (Rewording(base, you.after), Rewording(base, they.after))
   var found = List<Size>()
   all = own_words.by_sentence(base)
   for done, sentence in all {
     invariant found.is_empty() == every i in 0..done {
       all[i].own.is_empty()
-        or not (is_stripped_at(base, theirs, all[i], you.edited.changes(original, all[i]))
-          or is_stripped_at(base, yours, all[i], they.edited.changes(original, all[i])))
+        or not (is_stripped_at(base, they.after, all[i], you.changes(base, original, all[i]))
+          or is_stripped_at(base, you.after, all[i], they.changes(base, original, all[i])))
     }
 
     first = sentence.own.first() else continue
     (your_gaps, their_gaps) =
-      (you.edited.changes(original, sentence), they.edited.changes(original, sentence))
-    (they_strip, you_strip) =
-      (they.strips_any(base, sentence, your_gaps), you.strips_any(base, sentence, their_gaps))
-    prove they_strip == is_stripped_at(base, theirs, sentence, your_gaps)
-    prove you_strip == is_stripped_at(base, yours, sentence, their_gaps)
+      (you.changes(base, original, sentence), they.changes(base, original, sentence))
+    they_strip = strips_any(base, they.after, their_rewording, sentence, your_gaps)
+    you_strip = strips_any(base, you.after, your_rewording, sentence, their_gaps)
+    prove they_strip == is_stripped_at(base, they.after, sentence, your_gaps)
+    prove you_strip == is_stripped_at(base, you.after, sentence, their_gaps)
     if they_strip or you_strip { found.push(first.span.start) }
   }
 
   found
 }
 
-// The edits that just one side made, and what they alone would do to the base.
-type Edited { edits: List<Edit>, places: List<Size>, bodies: Bodies }
-
-fn Edited.new(base: [Letter], edits: [Edit]) -> Edited {
-  claim result.places == align.places(base.size, edits)
-
-  Edited {
-    places: align.places(base.size, edits),
-    bodies: Bodies(align.applied(base, edits)),
-    edits: copy edits,
-  }
-}
-
-type Side { edited: Edited, rewording: Rewording }
-
-fn Side.new(base: [Letter], edits: [Edit]) -> Side {
-  claim result.edited.places == align.places(base.size, edits)
-  claim every gap: Size {
-    every new_gap: Size {
-      result.rewording.has_no_home(gap, new_gap)
-        == rewording.is_stripped(weave.weave(base, :custodian, edits), gap, new_gap)
-    }
-  }
-
-  Side { edited: Edited(base, edits), rewording: Rewording(weave.weave(base, :custodian, edits)) }
-}
-
 // The other side's change is judged as a figure would be, if it were hidden at the same place.
-fn Side.strips_any(self, base: [Letter], sentence: Sentence, gaps: [Size]) -> Bool {
+fn strips_any(
+  base: [Letter],
+  after: NewCopy,
+  reworded: Rewording,
+  sentence: Sentence,
+  gaps: [Size],
+) -> Bool {
   claim result == any gap in gaps {
     nearest = nearest_inside(base, sentence, gap)
-    @edited.places.get(nearest) is some(new_gap) and @rewording.has_no_home(nearest, new_gap)
+    after.places.get(nearest) is some(new_gap) and reworded.has_no_home(nearest, new_gap)
   }
 
   inside = rewording.gaps_inside(base, sentence)
   gaps.any(gap => {
     nearest = gap.clamp(inside.start, inside.end - 1)
-    @rewording.strands(nearest, @edited.places[nearest])
+    reworded.strands(nearest, after.places[nearest])
   })
 }
 
 spec fn nearest_inside(base: [Letter], sentence: Sentence, gap: Size) -> Size {
   inside = rewording.gaps_inside(base, sentence)
   max(inside.start, min(gap, inside.end - 1))
-}
-
-// Returns where each edit to the sentence begins. An edit at its edge may only add a line or a
-// sentence beside it, so there are none if the sentence reads as it did.
-fn Edited.changes(self, original: Bodies, sentence: Sentence) -> List<Size> {
-  anchor = sentence.own[0].span.start
-  if reads_the_same(original, anchor, @bodies, @places[anchor]) { return [] }
-
-  Span { start, end } = sentence.span
-  last_gap = if prose.starts_line(original.text, end) { end - 1 } else { end }
-  rest = @edits[@edits.partition_point(change => change.end < start)..]
-  rest[..rest.partition_point(change => change.start <= last_gap)].map(change => change.start)
-}
-
-// A sentence or a line, without its paragraph number or line break. `wording` is also without the
-// space around it.
-data Body { span: Span, wording: Span }
-
-type Bodies { text: List<Letter>, sentences: List<Body>, lines: List<Body> }
-
-fn Bodies.new(take text: List<Letter>) -> Bodies {
-  scales = Scales(text)
-  Bodies {
-    sentences: bodies_of(text, scales, prose.starts_sentence_ignoring_leaders),
-    lines: bodies_of(text, scales, prose.starts_line),
-    text,
-  }
-}
-
-// Returns the sentence and the line that a word is in.
-fn Bodies.around(self, at: Size) -> (Body, Body)? {
-  sentence = try @sentences.get(@sentences.partition_point(body => body.span.end <= at))
-  (sentence, try @lines.get(@lines.partition_point(body => body.span.end <= at)))
-}
-
-fn Bodies.ends_with_stop(self, line: Body) -> Bool {
-  line.wording.start < line.wording.end and prose.is_final_stop(@text, line.wording.end - 1)
-}
-
-fn reads_the_same(before: Bodies, old_at: Size, after: Bodies, new_at: Size) -> Bool {
-  (old_sentence, old_line) = before.around(old_at) else panic("an own word is in no sentence")
-  (new_sentence, new_line) = after.around(new_at) else return false
-  if old_sentence.wording.of(before.text) != new_sentence.wording.of(after.text) { return false }
-  if old_sentence.wording != old_line.wording { return true }
-
-  // It has a line to itself. So all that is added to that line is inside it, even a figure after
-  // "p.a.", except for whole sentences beside a whole sentence.
-  old_line.span.of(before.text) == new_line.span.of(after.text)
-    or (before.ends_with_stop(old_line) and after.ends_with_stop(new_line))
-}
-
-fn bodies_of(text: [Letter], scales: Scales, starts: fn([Letter], Size) -> Bool) -> List<Body> {
-  prose.pieces(text, prose.whole(text), starts).map(piece => {
-    var span = scales.without_number(text, piece)
-    while span.start < span.end and text[span.end - 1].char is '\r' | '\n' { span.end -= 1 }
-    Body { span, wording: prose.trimmed(text, span) }
-  })
 }
