@@ -129,7 +129,7 @@ pub fn Circular.save(edit self, role: Role, wanted: [Letter]) -> Bool {
   claim counts_revisions(old self, self)
 
   // Whether it's held depends only on the role's outline. If it isn't, each hidden run goes where
-  // the plan has put its blank.
+  // the plan has put its placeholder.
   spec before = outline.split(old @text, role)
   spec planned = Plan(before.outline, role, wanted, (old self).all_roles())
   claim result == planned.concerns.is_empty()

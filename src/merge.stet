@@ -4,12 +4,12 @@
 // hidden from them, and an edit that they can't see never conflicts with theirs.
 import json { Json }
 import ./align { Edit, Matching }
-import ./cells
+import ./reasons/lost_cell
 import ./letters { Letter }
 import ./new_copy { NewCopy }
 import ./prose { Span }
 import ./sentences
-import ./stripping
+import ./reasons/lost_own_words
 
 // Where two changes clash, by their lines in the text that was sent and in the current one.
 pub data Conflict is Json { your_line: Int, current_line: Int }
@@ -52,7 +52,7 @@ pub fn merge(base: [Letter], sent: [Letter], current: [Letter]) -> Merge {
 // Whether `text` is the base with all the edits of both sides, and no others. Each is made whole,
 // and neither side's runs into the other's, or into a sentence that the other has stripped.
 spec fn keeps_both(text: [Letter], base: [Letter], yours: [Edit], theirs: [Edit]) -> Bool {
-  stripping.clashes(base, yours, theirs).is_empty() and any all: List<Authored> {
+  lost_own_words.clashes(base, yours, theirs).is_empty() and any all: List<Authored> {
     edits_by(all, :you) == yours
       and edits_by(all, :them) == theirs
       and align.in_order(all.map(it => it.made))
@@ -70,7 +70,7 @@ fn merge_by(matching: Matching, base: [Letter], sent: [Letter], current: [Letter
   (yours, theirs) = (align.edits(base, sent, matching), align.edits(base, current, matching))
   Combined { changes, overlaps } = combine(base, yours, theirs)
   (only_yours, only_theirs) = (align.without(yours, theirs), align.without(theirs, yours))
-  var stripped = stripping.clashes(base, yours, theirs)
+  var stripped = lost_own_words.clashes(base, yours, theirs)
   stripped.extend(in_doubt(base, only_yours, only_theirs))
   stripped.extend(in_doubt(base, only_theirs, only_yours))
   stripped.sort()
@@ -96,7 +96,7 @@ fn merge_by(matching: Matching, base: [Letter], sent: [Letter], current: [Letter
 
 // Where one side's change could belong in either of two sentences or cells, after the other's.
 fn in_doubt(base: [Letter], one: [Edit], other: [Edit]) -> List<Size> {
-  stripping.copy_clashes(base, other, one) + cells.clashes(base, one, other)
+  lost_own_words.copy_clashes(base, other, one) + lost_cell.clashes(base, one, other)
 }
 
 // Both sides may add a sentence by edits that look different, as when one also deletes its

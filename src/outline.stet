@@ -1,22 +1,22 @@
 // Splits a text into its outline for a role, and the runs of letters that are hidden from that
 // role.
 //
-// An outline is the role's copy, with one blank wherever something is hidden. It has no trace of
-// the hidden wording, its length or its readers, so whatever is worked out from it can't give those
-// away.
+// An outline is the role's copy, with one placeholder wherever something is hidden. It has no trace
+// of the hidden wording, its length or its readers, so whatever is worked out from it can't give
+// those away.
 part proofs/outline
 
 import ./letters { Letter, Role, hidden, visible }
 
 // No team may read this.
-const blank = Letter { char: '_', readers: :only(0) }
+const placeholder = Letter { char: '_', readers: :only(0) }
 
-// There's a run for each blank, in order.
+// There's a run for each placeholder, in order.
 pub data Split { outline: List<Letter>, runs: List<List<Letter>> }
 
 pub fn split(text: [Letter], role: Role) -> Split {
   claim result.outline == outline_of(text, role)
-  claim result.runs.size == blanks_in(result.outline, role)
+  claim result.runs.size == placeholders_in(result.outline, role)
   claim are_hidden(result.runs, role)
   claim filled(result.outline, result.runs, role) == text
   claim visible(result.outline, role) == visible(text, role)
@@ -25,10 +25,10 @@ pub fn split(text: [Letter], role: Role) -> Split {
   var outline = List<Letter>(), runs = List<List<Letter>>()
   for at, letter in text {
     invariant outline == outline_of(text[..at], role)
-    invariant runs.size == blanks_in(outline, role)
+    invariant runs.size == placeholders_in(outline, role)
     invariant filled(outline, runs, role) == text[..at]
     invariant if at > 0 and not role.sees(text[at - 1]) {
-      outline.last() == blank and not role.sees(blank)
+      outline.last() == placeholder and not role.sees(placeholder)
     }
 
     spec outline_before = outline
@@ -39,7 +39,7 @@ pub fn split(text: [Letter], role: Role) -> Split {
       runs[runs.size - 1].push(letter)
       proof later_runs_are_unused(outline[..outline.size - 1], runs_before, runs, role)
     } else {
-      outline.push(blank)
+      outline.push(placeholder)
       runs.push([letter])
       proof later_runs_are_unused(outline_before, runs_before, runs, role)
     }
@@ -49,9 +49,9 @@ pub fn split(text: [Letter], role: Role) -> Split {
   Split { outline, runs }
 }
 
-// Puts the runs back in place of the blanks.
+// Puts the runs back in place of the placeholders.
 pub fn fill(outline: [Letter], runs: [List<Letter>], role: Role) -> List<Letter> {
-  proved require runs.size == blanks_in(outline, role) and are_hidden(runs, role)
+  proved require runs.size == placeholders_in(outline, role) and are_hidden(runs, role)
 
   claim result == filled(outline, runs, role)
   claim visible(result, role) == visible(outline, role)
@@ -59,7 +59,8 @@ pub fn fill(outline: [Letter], runs: [List<Letter>], role: Role) -> List<Letter>
 
   var text = List<Letter>(), next: Size = 0
   for at, letter in outline {
-    invariant next == blanks_in(outline[..at], role) and text == filled(outline[..at], runs, role)
+    invariant next == placeholders_in(outline[..at], role)
+      and text == filled(outline[..at], runs, role)
 
     if role.sees(letter) {
       text.push(letter)
@@ -73,7 +74,7 @@ pub fn fill(outline: [Letter], runs: [List<Letter>], role: Role) -> List<Letter>
   text
 }
 
-// For each blank, how many letters of the role's copy come before it.
+// For each placeholder, how many letters of the role's copy come before it.
 pub fn hidden_gaps(outline: [Letter], role: Role) -> List<Size> {
   var gaps = List<Size>()
   for at, letter in outline {
@@ -93,10 +94,10 @@ pub spec fn outline_of(text: [Letter], role: Role) -> [Letter] {
   rest = text[..text.size - 1]
   if role.sees(last) { return outline_of(rest, role) + [last] }
   if rest.last() is some(previous) and not role.sees(previous) { return outline_of(rest, role) }
-  outline_of(rest, role) + [blank]
+  outline_of(rest, role) + [placeholder]
 }
 
-pub spec fn blanks_in(outline: [Letter], role: Role) -> Int {
+pub spec fn placeholders_in(outline: [Letter], role: Role) -> Int {
   outline.count(letter => not role.sees(letter))
 }
 
@@ -112,8 +113,8 @@ pub spec fn filled(outline: [Letter], runs: [List<Letter>], role: Role) -> [Lett
   last = outline.last() else return []
   rest = outline[..outline.size - 1]
   if role.sees(last) { return filled(rest, runs, role) + [last] }
-  if blanks_in(rest, role) >= runs.size { return filled(rest, runs, role) }
-  filled(rest, runs, role) + runs[blanks_in(rest, role)]
+  if placeholders_in(rest, role) >= runs.size { return filled(rest, runs, role) }
+  filled(rest, runs, role) + runs[placeholders_in(rest, role)]
 }
 
 // Replacing something hidden with anything else that is hidden leaves the outline as it was.
@@ -132,7 +133,7 @@ pub proof fn outline_ignores_wording(
   if not after.is_empty() {
     outline_ignores_wording(before, one, other, after[..after.size - 1], role)
   } else {
-    run_is_one_blank(before, one, role)
-    run_is_one_blank(before, other, role)
+    run_is_one_placeholder(before, one, role)
+    run_is_one_placeholder(before, other, role)
   }
 }

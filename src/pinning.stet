@@ -3,8 +3,8 @@
 // Align sees only the two copies, where any line break matches any other. This is also given the
 // outline, which says which of the blank lines matter.
 import ./align { Edit, Region }
+import ./blank_lines
 import ./blank_runs { Line, Pin }
-import ./hidden_lines
 import ./letters { Letter, Role, Teams }
 import ./new_copy { NewCopy }
 import ./numbering { Scales }
@@ -29,7 +29,7 @@ pub fn pinned(
   untouched = ~touched_teams(seen, edits)
   anchors = kept.flat_map(run => List.filled_by(run.size, i => run.start.plus(i))).filter(point => {
     letter = seen[point.before]
-    not hidden_lines.is_white(letter) or letter.readers.include_any(untouched)
+    not blank_lines.is_white(letter) or letter.readers.include_any(untouched)
   })
 
   pins = best_pins(seen, wanted, edits, anchors, old_lines)
@@ -45,7 +45,7 @@ fn lines_by_kind(text: [Letter], hidden_at: [Size]) -> List<Line> {
 
     hides = hidden_at.get(hidden_at.partition_point(gap => gap < span.start)) is some(gap)
       and gap <= line.end
-    is_blank = span.of(text).all(hidden_lines.is_white)
+    is_blank = span.of(text).all(blank_lines.is_white)
     Line {
       span,
       letters: span.of(text),

@@ -4,7 +4,7 @@
 // circular.
 import ./letters { Letter, Role, visible }
 import ./outline { might_read }
-import ./release
+import ./reasons/released_wording
 import ./stranding { Reading }
 import ./weave
 
@@ -12,16 +12,16 @@ import ./weave
 pub type Concern = strands_passage | releases_wording | disturbs_team
 
 pub data Plan {
-  outline: List<Letter>,  // after the save, with every blank kept
-  stranded: List<Size>,   // which of the blanks, counted from 0
+  outline: List<Letter>,  // after the save, with every placeholder kept
+  stranded: List<Size>,   // which of the placeholders, counted from 0
   concerns: List<Concern>,
 }
 
 pub fn Plan.new(before: [Letter], role: Role, wanted: [Letter], all_roles: [Role]) -> Plan {
-  // So what weave claims about the places of hidden letters holds for the blanks.
+  // So what weave claims about the places of hidden letters holds for the placeholders.
   spec reading = stranding.best_reading(before, role, wanted)
   claim result.outline == weave.text_after(weave.weave(before, role, reading.edits))
-  claim outline.blanks_in(result.outline, role) == outline.blanks_in(before, role)
+  claim outline.placeholders_in(result.outline, role) == outline.placeholders_in(before, role)
   claim visible(result.outline, role) == wanted
 
   claim result.stranded == reading.stranded
@@ -43,7 +43,7 @@ pub fn Plan.new(before: [Letter], role: Role, wanted: [Letter], all_roles: [Role
 
   var concerns = List<Concern>()
   if not stranded.is_empty() { concerns.push(:strands_passage) }
-  if role is :team(_) and release.releases_wording(seen, wanted, edits) {
+  if role is :team(_) and released_wording.releases_wording(seen, wanted, edits) {
     concerns.push(:releases_wording)
   }
 

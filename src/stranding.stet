@@ -1,10 +1,11 @@
 // Finds the hidden material that an edit would leave without the text that it belongs to.
 //
-// It's given the editor's outline, which has a blank for each run of hidden letters.
+// It's given the editor's outline, which has a placeholder for each run of hidden letters.
 import ./align { Edit, removes }
-import ./cells
-import ./copying
-import ./hidden_lines { Blank, Lines }
+import ./reasons/lost_cell
+import ./reasons/copied_sentence
+import ./blank_lines { Lines }
+import ./reasons/joined_line
 import ./letters { Letter, Role }
 import ./new_copy { NewCopy }
 import ./numbering { Scales }
@@ -16,9 +17,9 @@ import ./weave { Step, gap_after }
 // One way to tell what an editor did, and what that would do to the hidden material.
 pub data Reading {
   edits: List<Edit>,          // to the editor's copy
-  stranded: List<Size> = [],  // which of the blanks, counted from 0
+  stranded: List<Size> = [],  // which of the placeholders, counted from 0
   is_deletion: Bool = false,  // whether any is stranded even without counting own words
-  loosened: Size = 0,         // how many blanks lose a character that they touch
+  loosened: Size = 0,         // how many placeholders lose a character that they touch
 }
 
 // Matching by words can pair a row's words with its neighbor's, and so misplace figures whose
@@ -44,15 +45,15 @@ pub fn best_reading(outline: [Letter], role: Role, wanted: [Letter]) -> Reading 
 pub spec fn keeps_lines(outline: [Letter], role: Role, edits: [Edit]) -> Bool {
   if outline.all(letter => role.sees(letter)) { return true }
   steps = weave.weave(outline, role, edits)
-  hidden_lines.are_apart(
+  joined_line.are_apart(
     letters.visible(outline, role),
     letters.visible(weave.text_after(steps), role),
-    blanks_of(steps, role),
+    weave.sites_of(steps, role),
   )
 }
 
-// Whether every blank but a hidden line keeps a character that it touches, and every one keeps more
-// than half of the own words of any sentence that it's in.
+// Whether every placeholder but a hidden line keeps a character that it touches, and every one
+// keeps more than half of the own words of any sentence that it's in.
 pub spec fn keeps_context(outline: [Letter], role: Role, edits: [Edit]) -> Bool {
   if outline.all(letter => role.sees(letter)) { return true }
   steps = weave.weave(outline, role, edits)
@@ -77,7 +78,7 @@ spec fn loses_context(
   gap: Int,
   new_gap: Int,
 ) -> Bool {
-  (removes(edits, gap - 1) and removes(edits, gap) and not hidden_lines.is_on_empty_line(seen, gap))
+  (removes(edits, gap - 1) and removes(edits, gap) and not blank_lines.is_on_blank_line(seen, gap))
     or (Size.of(gap) is some(from)
       and Size.of(new_gap) is some(to)
       and rewording.is_stripped(
@@ -105,36 +106,38 @@ fn Reading.new(outline: [Letter], role: Role, take edits: List<Edit>) -> Reading
 
   old_settings = settings_in(outline, role, Scales(seen))
   new_settings = settings_in(weave.text_after(steps), role, numbering.no_scales)
-  (after, blanks) = (NewCopy(steps.filter(step => role.sees(step.letter))), blanks_of(steps, role))
+  (after, sites) =
+    (NewCopy(steps.filter(step => role.sees(step.letter))), weave.sites_of(steps, role))
   reworded = Rewording(seen, after)
-  in_shortened_rows = cells.in_shortened_rows(seen, after.text, blanks)
-  copied = copying.originals(seen, after).map(sentence => rewording.gaps_inside(seen, sentence))
+  in_shortened_rows = lost_cell.in_shortened_rows(seen, after.text, sites)
+  copied =
+    copied_sentence.originals(seen, after).map(sentence => rewording.gaps_inside(seen, sentence))
 
   var stranded = List<Size>()
-  for index, blank in blanks {
+  for index, site in sites {
     invariant if stranded.is_empty() {
-      every done in blanks[..index] {
+      every done in sites[..index] {
         not loses_context(seen, steps, role, edits, done.gap, done.new_gap)
       }
     }
 
-    if survey.strands(blank.gap)
-        or reworded.strands(blank.gap, blank.new_gap)
+    if survey.strands(site.gap)
+        or reworded.strands(site.gap, site.new_gap)
         or in_shortened_rows.has(index)
-        or is_in_any(copied, blank.gap)
-        or survey.unsettles(blank.gap, old_settings[index], new_settings[index]) {
+        or is_in_any(copied, site.gap)
+        or survey.unsettles(site.gap, old_settings[index], new_settings[index]) {
       stranded.push(index)
     }
   }
 
-  stranded.extend(hidden_lines.joined(seen, after.text, blanks, Set.of(stranded)))
+  stranded.extend(joined_line.joined(seen, after.text, sites, Set.of(stranded)))
   stranded.sort()
 
   Reading {
     edits,
     stranded,
-    is_deletion: blanks.any(blank => survey.strands(blank.gap)),
-    loosened: blanks.count(blank => survey.loosens(blank.gap)),
+    is_deletion: sites.any(site => survey.strands(site.gap)),
+    loosened: sites.count(site => survey.loosens(site.gap)),
   }
 }
 
@@ -142,37 +145,15 @@ fn is_in_any(in_order: [Span], gap: Size) -> Bool {
   in_order.get(in_order.partition_point(it => it.end <= gap)) is some(next) and next.start <= gap
 }
 
-fn blanks_of(steps: [Step], role: Role) -> List<Blank> {
-  claim result.size == steps.count(step => not role.sees(step.letter))
-  claim every i, step in steps {
-    role.sees(step.letter)
-      or (result.get(steps[..i].count(it => not role.sees(it.letter))) is some(blank)
-        and blank.gap == gap_after(steps[..i], role, :added)
-        and blank.new_gap == gap_after(steps[..i], role, :removed))
-  }
-
-  var blanks = List<Blank>(), gap: Size = 0, new_gap: Size = 0
-  for step in steps {
-    if role.sees(step.letter) {
-      if step.fate is not :added { gap += 1 }
-      if step.fate is not :removed { new_gap += 1 }
-    } else {
-      blanks.push(Blank { gap, new_gap })
-    }
-  }
-
-  blanks
-}
-
-// What is right next to a blank.
+// What is right next to a placeholder.
 data Setting {
   is_numbered_paragraph: Bool,  // Its line has a number, and nothing else.
-  follows_number: Bool,         // It touches a digit or another blank on this side.
+  follows_number: Bool,         // It touches a digit or another placeholder on this side.
   precedes_number: Bool,
   is_mid_sentence: Bool,
 }
 
-// Returns one for each blank.
+// Returns one for each placeholder.
 fn settings_in(outline: [Letter], role: Role, scales: Scales) -> List<Setting> {
   seen = letters.visible(outline, role)
   in_empty_paragraphs = scales.in_empty_paragraphs(seen)
@@ -239,7 +220,7 @@ fn Survey.new(seen: [Letter], edits: [Edit]) -> Survey {
 
 fn Survey.strands(self, gap: Size) -> Bool {
   is_inside_removal = 0 < gap < @is_removed.size and @is_removed[gap - 1] and @is_removed[gap]
-  if is_inside_removal and not @keeps_empty_line(gap) { return true }
+  if is_inside_removal and not @keeps_blank_line(gap) { return true }
   if context_at(@clauses, gap) is some(clause) and not clause.keeps_a_word { return true }
   if context_at(@sentences, gap) is some(sentence) { return not sentence.keeps_a_word }
 
@@ -250,9 +231,9 @@ fn Survey.strands(self, gap: Size) -> Bool {
 }
 
 // A hidden line belongs to its line break, and not to the spaces and tabs around it.
-fn Survey.keeps_empty_line(self, gap: Size) -> Bool {
+fn Survey.keeps_blank_line(self, gap: Size) -> Bool {
   line_break = @lines.numbers.partition_point(line => line <= @lines.numbers[gap]) - 1
-  @lines.is_empty_at(gap) and @is_removed.get(line_break) == false
+  @lines.is_blank_at(gap) and @is_removed.get(line_break) == false
 }
 
 fn Survey.loosens(self, gap: Size) -> Bool {

@@ -184,7 +184,7 @@ test "deleting every word strands all that is hidden" (pieces: List<Piece>) {
   expect stranded_by(full, finance, []) == letters.hidden(full, finance)
 }
 
-test "a row that loses a separator beside a blank cell has everything in it stranded" {
+test "a row that loses a separator beside an empty cell has everything in it stranded" {
   full = "Clerk, senior\t⟦hr|A⟧\tabout ⟦hr|B⟧\t-\nNurse\tnone\tabout ⟦hr|C⟧\t-\n"
   expect lost(full, "Clerk, senior\t\tabout \nNurse\tnone\tabout \n") == "AB"
   expect lost(full, "Clerk senior\t\tabout \t-\nNurse\tnone\tabout \t-\n") == ""

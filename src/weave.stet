@@ -8,6 +8,10 @@ pub type Fate = kept | removed | added
 // A list of these tells what becomes of each letter of the full text, and where new ones go.
 pub data Step { letter: Letter, fate: Fate }
 
+// Where something is hidden. Gap n is the place in the editor's copy that has n letters before it.
+// It's at `gap` before the save, and at `new_gap` after it. `index` counts the sites from 0.
+pub data Site { index: Size, gap: Size, new_gap: Size }
+
 pub fn text_before(steps: [Step]) -> List<Letter> {
   steps.filter(step => step.fate is not :added).map(step => step.letter)
 }
@@ -49,6 +53,29 @@ pub fn weave(text: [Letter], role: Role, edits: [Edit]) -> List<Step> {
   for change in edits[next..] { steps.append(additions(change)) }
   proof hidden_letters_stay(steps, role)
   steps
+}
+
+// Returns one for each hidden letter, which in an outline stands for a whole run.
+pub fn sites_of(steps: [Step], role: Role) -> List<Site> {
+  claim result.size == steps.count(step => not role.sees(step.letter))
+  claim every i, step in steps {
+    role.sees(step.letter)
+      or (result.get(steps[..i].count(it => not role.sees(it.letter))) is some(site)
+        and site.gap == gap_after(steps[..i], role, :added)
+        and site.new_gap == gap_after(steps[..i], role, :removed))
+  }
+
+  var sites = List<Site>(), gap: Size = 0, new_gap: Size = 0
+  for step in steps {
+    if role.sees(step.letter) {
+      if step.fate is not :added { gap += 1 }
+      if step.fate is not :removed { new_gap += 1 }
+    } else {
+      sites.push(Site { index: sites.size, gap, new_gap })
+    }
+  }
+
+  sites
 }
 
 spec fn removes_as_told(steps: [Step], role: Role, edits: [Edit]) -> Bool {

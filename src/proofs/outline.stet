@@ -1,11 +1,11 @@
 part of outline
 
-proof fn run_is_one_blank(before: [Letter], run: [Letter], role: Role) {
+proof fn run_is_one_placeholder(before: [Letter], run: [Letter], role: Role) {
   require not run.is_empty() and every letter in run { not role.sees(letter) }
 
-  claim outline_of(before + run, role) == outline_of(before + [blank], role)
+  claim outline_of(before + run, role) == outline_of(before + [placeholder], role)
 
-  if run.size > 1 { run_is_one_blank(before, run[..run.size - 1], role) }
+  if run.size > 1 { run_is_one_placeholder(before, run[..run.size - 1], role) }
 }
 
 proof fn later_runs_are_unused(
@@ -14,8 +14,8 @@ proof fn later_runs_are_unused(
   other: [List<Letter>],
   role: Role,
 ) {
-  require blanks_in(outline, role) <= min(one.size, other.size)
-  require every i in 0..blanks_in(outline, role) { one[i] == other[i] }
+  require placeholders_in(outline, role) <= min(one.size, other.size)
+  require every i in 0..placeholders_in(outline, role) { one[i] == other[i] }
 
   claim filled(outline, one, role) == filled(outline, other, role)
 
@@ -26,26 +26,27 @@ proof fn later_runs_are_unused(
 
 // Filling gives the role the outline's copy, and hides just the runs from it.
 proof fn filling_hides_the_runs(outline: [Letter], runs: [List<Letter>], role: Role) {
-  require are_hidden(runs, role) and blanks_in(outline, role) <= runs.size
+  require are_hidden(runs, role) and placeholders_in(outline, role) <= runs.size
 
   claim filled(outline, runs, role).filter(letter => role.sees(letter))
     == outline.filter(letter => role.sees(letter))
   claim filled(outline, runs, role).filter(letter => not role.sees(letter))
-    == joined(runs[..blanks_in(outline, role)])
+    == joined(runs[..placeholders_in(outline, role)])
 
   if outline.last() is some(last) {
     rest = outline[..outline.size - 1]
     filling_hides_the_runs(rest, runs, role)
     if not role.sees(last) {
-      run = runs[blanks_in(rest, role)]
+      run = runs[placeholders_in(rest, role)]
       prove run.filter(letter => role.sees(letter)) == []
       prove run.filter(letter => not role.sees(letter)) == run
-      prove runs[..blanks_in(outline, role)] == runs[..blanks_in(rest, role)] + [run]
+      prove runs[..placeholders_in(outline, role)] == runs[..placeholders_in(rest, role)] + [run]
     }
   }
 }
 
-// What a reader gets of a filled text depends only on their own letters, and where the blanks are.
+// What a reader gets of a filled text depends only on their own letters, and where the placeholders
+// are.
 pub proof fn same_for_a_reader(
   one: [Letter],
   other: [Letter],

@@ -1,14 +1,14 @@
 // Finds the sentences that one side of a merge strips of half or more of their own words, while the
 // other side changes them. Merged, that change could be about something that its writer never saw.
-import ./align { Edit }
-import ./copying
-import ./letters { Letter }
-import ./new_copy { NewCopy }
-import ./numbering { Scales }
-import ./own_words { Sentence }
-import ./prose { Span }
-import ./rewording { Rewording }
-import ./sides { Bodies, Side }
+import ../align { Edit }
+import ./copied_sentence
+import ../letters { Letter }
+import ../new_copy { NewCopy }
+import ../numbering { Scales }
+import ../own_words { Sentence }
+import ../prose { Span }
+import ../rewording { Rewording }
+import ../sides { Bodies, Side }
 
 // Returns where each such sentence's first own word is, in order. Judging takes hundreds of bytes a
 // letter, so this goes a block of lines at a time, and skips those that only one side has edited.
@@ -79,7 +79,7 @@ spec fn is_stripped_at(base: [Letter], after: NewCopy, sentence: Sentence, gaps:
 // Each is given only the edits that the other didn't make.
 pub fn copy_clashes(base: [Letter], copier: [Edit], others: [Edit]) -> List<Size> {
   if copier.is_empty() or others.is_empty() { return [] }
-  originals = copying.originals(base, NewCopy.of(base, copier))
+  originals = copied_sentence.originals(base, NewCopy.of(base, copier))
   if originals.is_empty() { return [] }
 
   (original, other) = (Bodies(base), Side(base, others))

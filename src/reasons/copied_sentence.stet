@@ -1,12 +1,12 @@
 // Notices a sentence that a save both changes and copies. Either of the two could be the original,
 // so nothing says which one its figures, or someone else's change, belong in.
-import ./letters { Letter }
-import ./new_copy { NewCopy }
-import ./numbering { no_scales }
-import ./own_words { Sentence }
-import ./prose { Span }
-import ./rewording
-import ./sentences { Extent, wording_of }
+import ../letters { Letter }
+import ../new_copy { NewCopy }
+import ../numbering { no_scales }
+import ../own_words { Sentence }
+import ../prose { Span }
+import ../rewording
+import ../sentences { Extent, wording_of }
 
 // Returns each sentence that a save changes, while it adds another with more than half of its own
 // words, and leaves no unchanged sentence between the two.

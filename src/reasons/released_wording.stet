@@ -1,11 +1,11 @@
 // Notices a save that shows a passage's wording to more readers, as when its marks are deleted by
 // accident. It can't stop someone who may read a secret from typing it out in public.
 import diff
-import ./align { Edit }
-import ./letters { Letter, Readers, in_both, spelling }
-import ./prose
-import ./sentences
-import ./weave
+import ../align { Edit }
+import ../letters { Letter, Readers, in_both, spelling }
+import ../prose
+import ../sentences
+import ../weave
 
 // Counting over the whole copy finds a word wherever it moves to. But the same word may go from the
 // public text as well, and even out the count. So this also counts sentences, and matches words.

@@ -1,4 +1,4 @@
-import ./samples { Piece, Word, parsed, spelled }
+import ../samples { Piece, Word, parsed, spelled }
 
 fn releases(before: Str, after: Str) -> Bool {
   (from, to) = (parsed(before), parsed(after))

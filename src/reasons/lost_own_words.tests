@@ -1,4 +1,4 @@
-import ./samples { Piece, parsed, spelled }
+import ../samples { Piece, parsed, spelled }
 
 // A piece of the base, with what each side puts in its place, if anything.
 data Slot { piece: Piece, yours: List<Piece>?, theirs: List<Piece>? }
