@@ -94,6 +94,20 @@ pub spec fn removes(changes: [Edit], at: Int) -> Bool {
   changes.any(change => change.start <= at < change.end)
 }
 
+// For each of a text's letters, whether an edit removes it.
+pub fn removed_letters(size: Size, changes: [Edit]) -> List<Bool> {
+  claim result.size == size
+  claim every at in 0..size { result[at] == removes(changes, at) }
+  claim every change in changes { change.start >= change.end or change.end <= size }
+
+  var is_removed = List.filled(size, false)
+  for change in changes {
+    for at in change.start..change.end { is_removed[at] = true }
+  }
+
+  is_removed
+}
+
 pub spec fn in_order(changes: [Edit]) -> Bool {
   every i in 1..changes.size { changes[i - 1].end <= changes[i].start }
 }

@@ -245,11 +245,7 @@ fn is_clear_before(base: [Letter], first: Edit, second: Edit) -> Bool {
 fn moved_by_either(base: [Letter], shared: [Edit], yours: [Edit], theirs: [Edit]) -> List<Span> {
   if shared.is_empty() { return [] }
 
-  var is_removed = List.filled(base.size, false)
-  for change in shared {
-    for at in change.start..change.end { is_removed[at] = true }
-  }
-
+  is_removed = align.removed_letters(base.size, shared)
   new_words = [yours, theirs].map(side => Set.of(side.flat_map(change => spellings(change.added))))
   sentences.to_match(base, prose.whole(base)).filter(sentence => {
     for at in sentence.start..sentence.end {

@@ -4,6 +4,7 @@
 // circular.
 import ./letters { Letter, Role, visible }
 import ./outline { might_read }
+import ./reasons/disturbed_team
 import ./reasons/released_wording
 import ./stranding { Reading }
 import ./weave
@@ -47,14 +48,6 @@ pub fn Plan.new(before: [Letter], role: Role, wanted: [Letter], all_roles: [Role
     concerns.push(:releases_wording)
   }
 
-  // An editor who reorders passages that they share with different teams can carry one past
-  // something hidden. That changes a team's copy, though nothing in it was edited. The
-  // editor mustn't learn who may read what is hidden, so this supposes that every team may.
-  disturbs = all_roles.any(other => {
-    visible(seen, other) == visible(wanted, other)
-      and might_read(before, other, role) != might_read(after, other, role)
-  })
-
-  if disturbs { concerns.push(:disturbs_team) }
+  if disturbed_team.disturbs_team(before, after, role, all_roles) { concerns.push(:disturbs_team) }
   Plan { outline: after, stranded, concerns }
 }

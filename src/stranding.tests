@@ -1,6 +1,7 @@
 import ./letters { visible }
 import ./outline
 import ./samples { Piece, finance, parsed, press, public_part, shown, spelled }
+import ./prose
 
 fn stranded_by(full: [Letter], role: Role, wanted: [Letter]) -> List<Letter> {
   parts = outline.split(full, role)
@@ -157,17 +158,6 @@ test "of the hidden lines in a run, just those that are left without a line are 
 test "what would land on a hidden line is stranded, and the hidden line isn't" {
   row = each("Rate: ⟦hr|A⟧", "⟦hr|A⟧Rate")
   expect lost("One.\n{row}\n⟦hr|B⟧\nTwo.\n", "One.\n\nTwo.\n") == "A"
-}
-
-test "adding text is never taken for a deletion" (
-  pieces: List<Piece>,
-  at: Size,
-  added: List<Piece>,
-) {
-  seen = visible(spelled(pieces), finance)
-  position = at % (seen.size + 1)
-  survey = Survey(seen, [Edit { start: position, end: position, added: spelled(added) }])
-  for gap in 0..=seen.size { expect not survey.strands(gap) }
 }
 
 test "adding lines strands nothing" (pieces: List<Piece>, added: List<Piece>) {

@@ -7,6 +7,17 @@ import ../own_words { Sentence }
 import ../prose { Span }
 import ../rewording
 import ../sentences { Extent, wording_of }
+import ../survey { Survey }
+import ../weave { Site }
+
+pub fn stranded(survey: Survey) -> List<Site> {
+  inside =
+    originals(survey.before, survey.after).map(it => rewording.gaps_inside(survey.before, it))
+  survey.sites.filter(site => {
+    inside.get(inside.partition_point(gaps => gaps.end <= site.gap)) is some(next)
+      and next.start <= site.gap
+  })
+}
 
 // Returns each sentence that a save changes, while it adds another with more than half of its own
 // words, and leaves no unchanged sentence between the two.

@@ -2,6 +2,7 @@
 // on a line that is blank in the editor's copy.
 import ../blank_lines { Lines, is_on_blank_line, line_at }
 import ../letters { Letter }
+import ../survey { Survey }
 import ../weave { Site }
 
 // Whether each hidden line is still on a blank line, along with nothing that was hidden on
@@ -17,22 +18,19 @@ pub spec fn are_apart(before: [Letter], after: [Letter], sites: [Site]) -> Bool 
   }
 }
 
-// Returns the index of each site that keeps a hidden line from having a line to itself. Those that
-// are already stranded are left out, so that removing them doesn't take a hidden line too.
-pub fn joined(
-  old_copy: [Letter],
-  new_copy: [Letter],
-  sites: [Site],
-  stranded: Set<Size>,
-) -> List<Size> {
-  claim if stranded.is_empty() and result.is_empty() { are_apart(old_copy, new_copy, sites) }
+// Returns each site that keeps a hidden line from having a line to itself. Those whose indexes are
+// `already` stranded are left out, so that removing them doesn't take a hidden line too.
+pub fn stranded(survey: Survey, already: Set<Size>) -> List<Site> {
+  spec old_copy = survey.before
+  spec new_copy = survey.after.text
+  claim if already.is_empty() and result.is_empty() { are_apart(old_copy, new_copy, survey.sites) }
 
-  (before, after) = (Lines(old_copy), Lines(new_copy))
+  (before, after, sites) = (survey.lines, Lines(survey.after.text), survey.sites)
 
   // If several come to share a line, it belongs to the last, whose line break ends it.
   var owners = Map<Size, Size>()
   for index, site in sites {
-    invariant if stranded.is_empty() {
+    invariant if already.is_empty() {
       every done in sites[..index] {
         done.gap <= old_copy.size
           and if is_on_blank_line(old_copy, done.gap) {
@@ -43,14 +41,14 @@ pub fn joined(
       }
     }
 
-    if before.is_blank_at(site.gap) and not stranded.has(index) {
+    if before.is_blank_at(site.gap) and not already.has(site.index) {
       owners[after.numbers[site.new_gap]] = before.numbers[site.gap]
     }
   }
 
-  var found = List<Size>()
+  var found = List<Site>()
   for index, site in sites {
-    invariant if stranded.is_empty() and found.is_empty() {
+    invariant if already.is_empty() and found.is_empty() {
       every done in sites[..index] {
         done.new_gap <= new_copy.size
           and if is_on_blank_line(new_copy, done.new_gap) {
@@ -71,7 +69,7 @@ pub fn joined(
       before.is_blank_at(site.gap)
     }
 
-    if is_joined and not stranded.has(index) { found.push(index) }
+    if is_joined and not already.has(site.index) { found.push(site) }
   }
 
   found

@@ -6,11 +6,16 @@ import ../letters { Letter }
 import ../new_copy { NewCopy }
 import ../numbering { Scales }
 import ../prose { Span }
+import ../survey { Survey }
 import ../weave { Site }
 
-// Returns the index of each site whose row has one in an empty cell, and is left with fewer of a
+pub fn stranded(survey: Survey) -> List<Site> {
+  in_shortened_rows(survey.before, survey.after.text, survey.sites)
+}
+
+// Returns each site whose row has one in an empty cell, and is left with fewer of a
 // separator beside that cell. Hidden lines and empty numbered paragraphs aren't rows.
-pub fn in_shortened_rows(old_copy: [Letter], new_copy: [Letter], sites: [Site]) -> Set<Size> {
+fn in_shortened_rows(old_copy: [Letter], new_copy: [Letter], sites: [Site]) -> List<Site> {
   (before, after, cells) = (Rows(old_copy), Rows(new_copy), empty_cells(old_copy))
   in_empty_paragraphs = Scales(old_copy).in_empty_paragraphs(old_copy)
 
@@ -26,12 +31,7 @@ pub fn in_shortened_rows(old_copy: [Letter], new_copy: [Letter], sites: [Site]) 
     if is_shortened { _ = shortened.add(before.lines.numbers[site.gap]) }
   }
 
-  var found = Set<Size>()
-  for index, site in sites {
-    if shortened.has(before.lines.numbers[site.gap]) { _ = found.add(index) }
-  }
-
-  found
+  sites.filter(site => shortened.has(before.lines.numbers[site.gap]))
 }
 
 // Returns where one side of a merge writes a passage in an empty cell, of a row that the other side
@@ -47,7 +47,7 @@ pub fn clashes(base: [Letter], filling: [Edit], others: [Edit]) -> List<Size> {
     new_gap: after.places[gaps[index]],
   })
 
-  in_shortened_rows(base, after.text, sites).map(index => gaps[index])
+  in_shortened_rows(base, after.text, sites).map(site => site.gap)
 }
 
 fn fills_a_cell(change: Edit) -> Bool {

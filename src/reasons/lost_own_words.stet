@@ -9,6 +9,19 @@ import ../own_words { Sentence }
 import ../prose { Span }
 import ../rewording { Rewording }
 import ../sides { Bodies, Side }
+import ../survey { Survey }
+import ../weave { Site }
+
+pub fn stranded(survey: Survey) -> List<Site> {
+  claim if result.is_empty() {
+    every site in survey.sites {
+      not rewording.is_stripped(survey.before, survey.after, site.gap, site.new_gap)
+    }
+  }
+
+  reworded = Rewording(survey.before, survey.after)
+  survey.sites.filter(site => reworded.strands(site.gap, site.new_gap))
+}
 
 // Returns where each such sentence's first own word is, in order. Judging takes hundreds of bytes a
 // letter, so this goes a block of lines at a time, and skips those that only one side has edited.
