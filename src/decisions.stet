@@ -69,7 +69,7 @@ fn Case.wanted(self, state: State) -> List<Letter> {
   // Own words are judged from the copy that was downloaded. But what was merged before the save was
   // held stays merged, so that a change which both sides made isn't made again once it's undone.
   since_downloaded = without_conflict(@merge_from(stale.downloaded, stale.sent))
-  if since_held is :strips(_) { since_downloaded } else { without_conflict(since_held) }
+  if since_held is :in_doubt(_) { since_downloaded } else { without_conflict(since_held) }
 }
 
 fn Case.merge_from(self, base: Str, sent: Str) -> Merge {

@@ -4,7 +4,7 @@ import ./samples { Piece, parsed, shown, spelled }
 fn outcome(base: Str, sent: Str, current: Str) -> Text {
   match merge(parsed(base), parsed(sent), parsed(current)) {
     :merged(text) => shown(text)
-    :overlaps(all) | :strips(all) => "conflicts {all.map(it => (it.your_line, it.current_line))}"
+    :collides(all) | :in_doubt(all) => "conflicts {all.map(it => (it.your_line, it.current_line))}"
   }
 }
 

@@ -1,5 +1,5 @@
-// Notices a sentence that loses half or more of its own words, and so may no longer be about the
-// same thing as the figures that are hidden in it.
+// Counts how many of each sentence's own words a save leaves together. With half or fewer, it may
+// no longer be about the same thing.
 import ./letters { Letter }
 import ./new_copy { NewCopy }
 import ./own_words { Sentence, Word }

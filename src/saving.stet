@@ -5,11 +5,12 @@ import server/http { Request, Response, SignedIn }
 import server/verbs { Verbs }
 import ./access { Visit }
 import ./circular { Revision }
+import ./conflicts { Conflict }
 import ./held { HeldSave, HeldSaves, Proposal, StaleCopy }
 import ./history { History }
 import ./letters { Letter, Role }
 import ./markup
-import ./merge { Conflict }
+import ./merge
 import ./requests
 import ./roles { RoleName }
 import ./state { database, State }
@@ -168,7 +169,7 @@ fn prepared(copies: Copies, sent: Str) -> Prepared {
   (base, edited) = (markup.parse_stored(downloaded, copies.teams), parse_copy(copies, sent))
   wanted = match merge.merge(base, edited, copies.current) {
     :merged(text) => text
-    :overlaps(conflicts) | :strips(conflicts) => return :conflicts(conflicts)
+    :collides(conflicts) | :in_doubt(conflicts) => return :conflicts(conflicts)
   }
 
   current = markup.render(copies.current, copies.teams)

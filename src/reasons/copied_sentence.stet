@@ -1,5 +1,6 @@
 // Notices a sentence that a save both changes and copies. Either of the two could be the original,
 // so nothing says which one its figures, or someone else's change, belong in.
+import ../align { Edit }
 import ../letters { Letter }
 import ../new_copy { NewCopy }
 import ../numbering { no_scales }
@@ -7,6 +8,7 @@ import ../own_words { Sentence }
 import ../prose { Span }
 import ../rewording
 import ../sentences { Extent, wording_of }
+import ../sides { Bodies, Side }
 import ../survey { Survey }
 import ../weave { Site }
 
@@ -19,9 +21,26 @@ pub fn stranded(survey: Survey) -> List<Site> {
   })
 }
 
+// Returns the first own word of each sentence that one side changes and copies, and the other
+// changes too.
+pub fn clashes(base: [Letter], yours: [Edit], theirs: [Edit]) -> List<Size> {
+  if yours.is_empty() or theirs.is_empty() { return [] }
+  copied_by(base, yours, theirs) + copied_by(base, theirs, yours)
+}
+
+fn copied_by(base: [Letter], copier: [Edit], others: [Edit]) -> List<Size> {
+  copied = originals(base, NewCopy.of(base, copier))
+  if copied.is_empty() { return [] }
+
+  (original, other) = (Bodies(base), Side(base, others))
+  copied
+    .filter(sentence => not other.changes(base, original, sentence).is_empty())
+    .map(sentence => sentence.own[0].span.start)
+}
+
 // Returns each sentence that a save changes, while it adds another with more than half of its own
 // words, and leaves no unchanged sentence between the two.
-pub fn originals(before: [Letter], after: NewCopy) -> List<Sentence> {
+fn originals(before: [Letter], after: NewCopy) -> List<Sentence> {
   (all, new) = (sentences.with_words(before), NewSentences(after))
   successors = List.filled_by(all.size, i => new.successor_of(before, all, i))
   added = new.added(successors)

@@ -13,6 +13,31 @@ pub fn stranded(survey: Survey) -> List<Site> {
   in_shortened_rows(survey.before, survey.after.text, survey.sites)
 }
 
+// Returns where one side writes a passage in an empty cell, of a row that the other shortens.
+pub fn clashes(base: [Letter], yours: [Edit], theirs: [Edit]) -> List<Size> {
+  if yours.is_empty() or theirs.is_empty() { return [] }
+  filled_by(base, yours, theirs) + filled_by(base, theirs, yours)
+}
+
+fn filled_by(base: [Letter], filling: [Edit], others: [Edit]) -> List<Size> {
+  gaps = filling.filter_map(change => if fills_a_cell(change) { change.start } else { none })
+  if gaps.is_empty() { return [] }
+
+  after = NewCopy.of(base, others)
+  sites = List.filled_by(gaps.size, index => Site {
+    index,
+    gap: gaps[index],
+    new_gap: after.places[gaps[index]],
+  })
+
+  in_shortened_rows(base, after.text, sites).map(site => site.gap)
+}
+
+fn fills_a_cell(change: Edit) -> Bool {
+  change.added.any(letter => letter.readers is :only(_))
+    and not change.added.any(letter => letter.char == '\n')
+}
+
 // Returns each site whose row has one in an empty cell, and is left with fewer of a
 // separator beside that cell. Hidden lines and empty numbered paragraphs aren't rows.
 fn in_shortened_rows(old_copy: [Letter], new_copy: [Letter], sites: [Site]) -> List<Site> {
@@ -32,27 +57,6 @@ fn in_shortened_rows(old_copy: [Letter], new_copy: [Letter], sites: [Site]) -> L
   }
 
   sites.filter(site => shortened.has(before.lines.numbers[site.gap]))
-}
-
-// Returns where one side of a merge writes a passage in an empty cell, of a row that the other side
-// shortens in that way. Each is given only the edits that the other didn't make.
-pub fn clashes(base: [Letter], filling: [Edit], others: [Edit]) -> List<Size> {
-  gaps = filling.filter_map(change => if fills_a_cell(change) { change.start } else { none })
-  if gaps.is_empty() or others.is_empty() { return [] }
-
-  after = NewCopy.of(base, others)
-  sites = List.filled_by(gaps.size, index => Site {
-    index,
-    gap: gaps[index],
-    new_gap: after.places[gaps[index]],
-  })
-
-  in_shortened_rows(base, after.text, sites).map(site => site.gap)
-}
-
-fn fills_a_cell(change: Edit) -> Bool {
-  change.added.any(letter => letter.readers is :only(_))
-    and not change.added.any(letter => letter.char == '\n')
 }
 
 fn is_separator(letter: Letter) -> Bool { letter.char is '\t' | '|' | ',' }

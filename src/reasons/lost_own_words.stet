@@ -1,7 +1,7 @@
-// Finds the sentences that one side of a merge strips of half or more of their own words, while the
-// other side changes them. Merged, that change could be about something that its writer never saw.
+// Notices a sentence that is stripped of half or more of its own words. A figure that is hidden in
+// it, or the other side's change in a merge, could then be about something that its writer never
+// saw.
 import ../align { Edit }
-import ./copied_sentence
 import ../letters { Letter }
 import ../new_copy { NewCopy }
 import ../numbering { Scales }
@@ -23,8 +23,9 @@ pub fn stranded(survey: Survey) -> List<Site> {
   survey.sites.filter(site => reworded.strands(site.gap, site.new_gap))
 }
 
-// Returns where each such sentence's first own word is, in order. Judging takes hundreds of bytes a
-// letter, so this goes a block of lines at a time, and skips those that only one side has edited.
+// Returns the first own word of each sentence that one side strips and the other changes, in order.
+// Judging takes hundreds of bytes a letter, so this goes a block of lines at a time, and skips
+// those that only one side has edited.
 pub fn clashes(
   base: [Letter],
   yours: [Edit],
@@ -32,11 +33,8 @@ pub fn clashes(
   block_size: Size = 10_000,
 ) -> List<Size> {
   // That a longer text is judged as if it were one block is only tested.
-  claim if base.size <= block_size and result.is_empty() {
-    not has_clash(base, align.without(yours, theirs), align.without(theirs, yours))
-  }
+  claim if base.size <= block_size and result.is_empty() { not has_clash(base, yours, theirs) }
 
-  (only_yours, only_theirs) = (align.without(yours, theirs), align.without(theirs, yours))
   scales = Scales(base)
   var found = List<Size>(), start: Size = 0
   for end in 1..=base.size {
@@ -44,13 +42,12 @@ pub fn clashes(
 
     if end < base.size {
       if end - start < block_size or not prose.starts_line(base, end) { continue }
-      if joins_at(only_yours, end) or joins_at(only_theirs, end) { continue }
+      if joins_at(yours, end) or joins_at(theirs, end) { continue }
     }
 
     block = Span { start, end }
     start = end
-    (your_part, their_part) =
-      (edits_in(base, block, only_yours), edits_in(base, block, only_theirs))
+    (your_part, their_part) = (edits_in(base, block, yours), edits_in(base, block, theirs))
     if your_part.is_empty() or their_part.is_empty() or not has_words(base, scales, block) {
       continue
     }
@@ -67,8 +64,7 @@ pub fn clashes(
   found
 }
 
-// Whether either side changes a sentence, at a place where the other has stripped it. Each is given
-// only the edits that the other didn't make.
+// Whether either side changes a sentence, at a place where the other has stripped it.
 pub spec fn has_clash(base: [Letter], yours: [Edit], theirs: [Edit]) -> Bool {
   if base.is_empty() or yours.is_empty() or theirs.is_empty() { return false }
   (original, you, they) = (Bodies(base), Side(base, yours), Side(base, theirs))
@@ -86,19 +82,6 @@ spec fn is_stripped_at(base: [Letter], after: NewCopy, sentence: Sentence, gaps:
     after.places.get(nearest) is some(new_gap)
       and rewording.is_stripped(base, after, nearest, new_gap)
   }
-}
-
-// The same for the sentences that the first side changes and copies, and the other changes too.
-// Each is given only the edits that the other didn't make.
-pub fn copy_clashes(base: [Letter], copier: [Edit], others: [Edit]) -> List<Size> {
-  if copier.is_empty() or others.is_empty() { return [] }
-  originals = copied_sentence.originals(base, NewCopy.of(base, copier))
-  if originals.is_empty() { return [] }
-
-  (original, other) = (Bodies(base), Side(base, others))
-  originals
-    .filter(sentence => not other.changes(base, original, sentence).is_empty())
-    .map(sentence => sentence.own[0].span.start)
 }
 
 // Whether an edit removes the line break before this line.

@@ -7,7 +7,8 @@ test "the size of a block makes no difference" (slots: List<Slot>) {
   base = spelled(slots.map(slot => slot.piece))
   yours = align.edits(base, spelled(slots.flat_map(slot => slot.yours else [slot.piece])))
   theirs = align.edits(base, spelled(slots.flat_map(slot => slot.theirs else [slot.piece])))
-  expect clashes(base, yours, theirs, block_size: 1) == clashes(base, yours, theirs, base.size)
+  (one, other) = (align.without(yours, theirs), align.without(theirs, yours))
+  expect clashes(base, one, other, block_size: 1) == clashes(base, one, other, base.size)
 }
 
 test "a row's neighbors count, though they're in other blocks" {
