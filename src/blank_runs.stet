@@ -4,13 +4,16 @@
 import ./letters { Letter }
 import ./prose { Span }
 
-pub type Kind = text | blank | hidden
+pub type LineKind = text | blank | hidden
 
 // A line of the editor's copy. The span and the letters leave out its line break.
-pub data Line { span: Span, letters: [Letter], kind: Kind }
+pub data Line { span: Span, letters: [Letter], kind: LineKind }
 
 // A hidden line, and the blank line that it goes on.
 pub data Pin { before: Span, after: Span }
+
+// The indexes of some blank lines that come together.
+data Run { start: Size, end: Size }
 
 // Whether there are still as many blank lines as the runs with a hidden line had.
 pub fn has_room(before: [Line], after: [Line]) -> Bool {
@@ -46,22 +49,22 @@ pub fn pins(before: [Line], after: [Line]) -> List<Pin> {
   top + middle + bottom.reversed()
 }
 
-// The indexes of the blank lines before, between and after the text. The first and last may be
+// The blank lines before, between and after the text. The first and last may be
 // empty.
-fn runs(lines: [Line]) -> List<Span> {
-  var found = List<Span>(), start: Size = 0
+fn runs(lines: [Line]) -> List<Run> {
+  var found = List<Run>(), start: Size = 0
   for at, line in lines {
     if line.kind is not :text { continue }
-    if start < at or at == 0 { found.push(Span { start, end: at }) }
+    if start < at or at == 0 { found.push(Run { start, end: at }) }
     start = at + 1
   }
 
-  found + [Span { start, end: lines.size }]
+  found + [Run { start, end: lines.size }]
 }
 
-fn size_of(run: Span) -> Size { run.end - run.start }
+fn size_of(run: Run) -> Size { run.end - run.start }
 
-fn line_for_line(before: [Line], from: Span, after: [Line], to: Span) -> List<Pin> {
+fn line_for_line(before: [Line], from: Run, after: [Line], to: Run) -> List<Pin> {
   var found = List<Pin>()
   for i, line in before[from.start..from.end] {
     new_line = after[to.start + i]
@@ -74,22 +77,22 @@ fn line_for_line(before: [Line], from: Span, after: [Line], to: Span) -> List<Pi
 }
 
 // Whether a run has lost blank lines, and gained at least as many lines of text.
-fn is_typed_in(run: Span, to: [Span]) -> Bool {
+fn is_typed_in(run: Run, to: [Run]) -> Bool {
   to.size > 1 and to.sum(size_of) < size_of(run) <= to[to.size - 1].end - to[0].start
 }
 
 // The lines below what was typed are counted from the bottom, and the rest from the top.
-fn around_typing(before: [Line], run: Span, after: [Line], to: [Span]) -> List<Pin> {
+fn around_typing(before: [Line], run: Run, after: [Line], to: [Run]) -> List<Pin> {
   last = to[to.size - 1]
   cut = run.end - size_of(last)
-  line_for_line(before, Span { ..run, end: cut }, after, to[0])
-    + line_for_line(before, Span { ..run, start: cut }, after, last)
+  line_for_line(before, Run { ..run, end: cut }, after, to[0])
+    + line_for_line(before, Run { ..run, start: cut }, after, last)
 }
 
 // A blank line, its run, and how many blank lines come before it in all the runs.
-data Slot { line: Size, run: Span, rank: Size }
+data Slot { line: Size, run: Run, rank: Size }
 
-fn slots(all: [Span]) -> List<Slot> {
+fn slots(all: [Run]) -> List<Slot> {
   var found = List<Slot>()
   for run in all {
     for line in run.start..run.end { found.push(Slot { line, run, rank: found.size }) }
@@ -99,7 +102,7 @@ fn slots(all: [Span]) -> List<Slot> {
 }
 
 // Gives the hidden lines the blank lines that are left, in order, for as long as there are any.
-fn shared_out(before: [Line], from: [Span], after: [Line], to: [Span]) -> List<Pin> {
+fn shared_out(before: [Line], from: [Run], after: [Line], to: [Run]) -> List<Pin> {
   (some(first), some(last)) = (from.first(), from.last()) else return []
   (old_slots, new_slots) = (slots(from), slots(to))
 

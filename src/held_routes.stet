@@ -13,7 +13,7 @@ pub fn add_routes(edit router: http.Router<Text>) {
 }
 
 // An editor gets this too, so it has none of the save's wording, and doesn't say why it was held.
-pub data HeldReply is Json {
+pub data StatusReply is Json {
   id: Text,
   circular: Text,
   author: Text,
@@ -24,7 +24,7 @@ pub data HeldReply is Json {
   note: Text? = none,
 }
 
-fn reply_for(id: Str, save: HeldSave) -> HeldReply {
+fn reply_for(id: Str, save: HeldSave) -> StatusReply {
   (status, decided_by): (Str, Text?) = match save.status {
     :waiting(_) => ("held", none)
     :accepted(by) => ("accepted", by)
@@ -32,7 +32,7 @@ fn reply_for(id: Str, save: HeldSave) -> HeldReply {
   }
 
   HeldSave { circular, author, role, held_at, .. } = save
-  HeldReply { id, circular, author, role, held_at, status, decided_by }
+  StatusReply { id, circular, author, role, held_at, status, decided_by }
 }
 
 // What a waiting save proposes makes no difference to that.
@@ -42,7 +42,7 @@ pub proof fn reply_ignores_proposal(id: Str, save: HeldSave, one: Proposal, othe
 }
 
 data ListQuery is http.Query { from: Text = "" }
-pub data ListReply is Json { held: List<HeldReply>, next: Text? }
+pub data ListReply is Json { held: List<StatusReply>, next: Text? }
 
 fn list(caller: SignedIn<Text>, request: Request, wanted: ListQuery) -> ListReply {
   claim before list_for(_, user_id, _) { user_id == caller.id }
@@ -70,7 +70,7 @@ pub fn list_for(state: State, user_id: Str, from: Str) -> ListReply {
   ListReply { held: page.items, next: page.next }
 }
 
-fn show(caller: SignedIn<Text>, request: Request, id: Str) -> HeldReply {
+fn show(caller: SignedIn<Text>, request: Request, id: Str) -> StatusReply {
   claim before status_for(_, user_id, _) { user_id == caller.id }
   claim if succeeds {
     any status_for(_, _, _) returned reply { reply == result }
@@ -79,13 +79,14 @@ fn show(caller: SignedIn<Text>, request: Request, id: Str) -> HeldReply {
   database.read(request, state => status_for(state, caller.id, id))
 }
 
-pub fn status_for(state: State, user_id: Str, id: Str) -> HeldReply {
+pub fn status_for(state: State, user_id: Str, id: Str) -> StatusReply {
   claim if succeeds {
     state.held.row(id) is some(save)
-      and result == HeldReply { ..reply_for(id, save), note: access.note_on(state, user_id, save) }
+      and result
+        == StatusReply { ..reply_for(id, save), note: access.note_on(state, user_id, save) }
       and (save.author_id == user_id or state.staff.row(user_id)?.role == roles.custodian)
   }
 
   found = access.held_save(state, user_id, id)
-  HeldReply { ..reply_for(id, found), note: access.note_on(state, user_id, found) }
+  StatusReply { ..reply_for(id, found), note: access.note_on(state, user_id, found) }
 }

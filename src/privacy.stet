@@ -36,7 +36,7 @@ type Reply =
   | download(Download)
   | changes(FeedReply)
   | held_list(held_routes.ListReply)
-  | held_status(held_routes.HeldReply)
+  | held_status(held_routes.StatusReply)
   | review(ReviewReply)
 
 type Answer<T> = replied(T) | refused(error.Error)

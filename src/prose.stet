@@ -7,6 +7,10 @@ pub data Span { start: Size, end: Size }
 
 pub fn Span.of(self, text: [Letter]) -> [Letter] { text[@start..@end] }
 
+// Gap n is the place that has n letters before it. These are from `start`, up to but not including
+// `end`.
+pub data Gaps { start: Size, end: Size }
+
 pub fn whole(text: [Letter]) -> Span { Span { start: 0, end: text.size } }
 
 type Kind = alphabetic | digit | space | other

@@ -3,13 +3,15 @@
 import unicode
 import ./letters { Letter, Readers, Teams, in_both, in_either, max_teams, spelling, team_at }
 import ./markup { Passage }
-import ./prose { Span }
+import ./prose
 
-// The maps' keys are lines that the note has, without the space around them. Spans and other places
-// in the note count its bytes.
+// Part of a note. Like every other place in one, it's counted in bytes.
+data ByteRange { start: Size, end: Size }
+
+// The maps' keys are lines that the note has, without the space around them.
 pub type Quotes {
   pub readonly written: Text,
-  tails: List<Span>,  // from each character to its line's end, sorted
+  tails: List<ByteRange>,  // from each character to its line's end, sorted
   in_passages: Map<Text, Readers> = Map(),  // who could read it in every passage that has had it
   present: Map<Text, Readers> = Map(),  // who may now read it somewhere, as a line
   public: Text = "",  // all that everyone may now read
@@ -17,10 +19,10 @@ pub type Quotes {
 }
 
 pub fn Quotes.new(written: Str) -> Quotes {
-  var tails = List<Span>(), end: Size = 0
+  var tails = List<ByteRange>(), end: Size = 0
   for line in written.split_inclusive('\n') {
     for (at, _) in unicode.char_indices(line) {
-      tails.push(Span { start: end + at, end: end + line.size })
+      tails.push(ByteRange { start: end + at, end: end + line.size })
     }
 
     end += line.size
@@ -66,13 +68,13 @@ fn Quotes.quoted_lines(self, wording: Str) -> List<Text> {
   })
 }
 
-fn Quotes.tails_with(self, beginning: Str) -> [Span] {
+fn Quotes.tails_with(self, beginning: Str) -> [ByteRange] {
   rest = @tails[@tails.partition_point(tail => @written[tail.start..tail.end] < beginning)..]
   rest[..rest.partition_point(tail => @written[tail.start..tail.end].starts_with(beginning))]
 }
 
 // One use of a passage's line, and who may be shown that line.
-data Quote { span: Span, readers: Readers }
+data Quote { range: ByteRange, readers: Readers }
 
 // Returns who may read each character of the note.
 pub fn Quotes.readers(self) -> List<Readers> {
@@ -80,23 +82,23 @@ pub fn Quotes.readers(self) -> List<Readers> {
   var by_wording = Map<Text, Readers>()
   for line, throughout in @in_passages {
     readers = in_either(@present.get(line) else throughout, @phrase_readers(line))
-    spans = @tails_with(line).map(tail => Span { ..tail, end: tail.start + line.size })
-    all.extend(spans.map(span => Quote { span, readers }))
+    ranges = @tails_with(line).map(tail => ByteRange { ..tail, end: tail.start + line.size })
+    all.extend(ranges.map(range => Quote { range, readers }))
     if not is_phrase(line) { continue }
 
     // A hidden "5 posts" mustn't take part of a "25 posts" from those who can read that.
-    for span in spans {
-      whole = whole_words(@written, span)
+    for range in ranges {
+      whole = widened_to_words(@written, range)
       others = by_wording.get_or_insert_by(whole, () => @phrase_readers(whole))
-      restrict(edit by_byte, span, in_either(readers, others))
+      restrict(edit by_byte, range, in_either(readers, others))
     }
   }
 
-  all.sort_by(quote => quote.span.start)
+  all.sort_by(quote => quote.range.start)
   var start: Size = 0
   for line in @written.split_inclusive('\n') {
     end = start + line.cut_text("{markup.closing}").0.size
-    @restrict_line(edit by_byte, Span { start, end }, all)
+    @restrict_line(edit by_byte, ByteRange { start, end }, all)
     start += line.size
   }
 
@@ -106,7 +108,7 @@ pub fn Quotes.readers(self) -> List<Readers> {
 // A line of a review, as far as any closing mark, may be several lines of passages that the save
 // has run together. Each is then left out, however short it is. The white space is left out only
 // if they all are.
-fn Quotes.restrict_line(self, edit by_byte: List<Readers>, line: Span, all: [Quote]) {
+fn Quotes.restrict_line(self, edit by_byte: List<Readers>, line: ByteRange, all: [Quote]) {
   pieces = pieces_of(@written, line, all)
   if pieces.is_empty() { return }
 
@@ -114,7 +116,7 @@ fn Quotes.restrict_line(self, edit by_byte: List<Readers>, line: Span, all: [Quo
   of_whole = in_either(@present.get(wording) else nobody, @phrase_readers(wording))
   var of_any = of_whole
   for piece in pieces {
-    restrict(edit by_byte, piece.span, in_either(piece.readers, of_whole))
+    restrict(edit by_byte, piece.range, in_either(piece.readers, of_whole))
     of_any = in_either(of_any, piece.readers)
   }
 
@@ -123,31 +125,31 @@ fn Quotes.restrict_line(self, edit by_byte: List<Readers>, line: Span, all: [Quo
 
 // Returns the quotes that are part of any way to make up the whole line, apart from white space.
 // `all` is in the order of their starts.
-fn pieces_of(written: Str, line: Span, all: [Quote]) -> List<Quote> {
+fn pieces_of(written: Str, line: ByteRange, all: [Quote]) -> List<Quote> {
   var reached = Set.of([past_space(written, line.start, line)]), begun = List<Quote>()
-  for quote in all[all.partition_point(it => it.span.start < line.start)..] {
-    if quote.span.end > line.end { break }
-    if not reached.has(quote.span.start) { continue }
-    _ = reached.add(past_space(written, quote.span.end, line))
+  for quote in all[all.partition_point(it => it.range.start < line.start)..] {
+    if quote.range.end > line.end { break }
+    if not reached.has(quote.range.start) { continue }
+    _ = reached.add(past_space(written, quote.range.end, line))
     begun.push(quote)
   }
 
   var finishes = Set.of([line.end]), pieces = List<Quote>()
   for _, quote in reverse begun {
-    if not finishes.has(past_space(written, quote.span.end, line)) { continue }
-    _ = finishes.add(quote.span.start)
+    if not finishes.has(past_space(written, quote.range.end, line)) { continue }
+    _ = finishes.add(quote.range.start)
     pieces.push(quote)
   }
 
   pieces
 }
 
-fn past_space(written: Str, at: Size, line: Span) -> Size {
+fn past_space(written: Str, at: Size, line: ByteRange) -> Size {
   line.end - written[at..line.end].trim_start().size
 }
 
-fn restrict(edit by_byte: List<Readers>, span: Span, allowed: Readers) {
-  for edit readers in by_byte[span.start..span.end] { readers = in_both(readers, allowed) }
+fn restrict(edit by_byte: List<Readers>, range: ByteRange, allowed: Readers) {
+  for edit readers in by_byte[range.start..range.end] { readers = in_both(readers, allowed) }
 }
 
 const nobody = Readers.only(0)
@@ -182,7 +184,7 @@ fn has_whole(text: Str, wording: Str) -> Bool {
   false
 }
 
-fn whole_words(text: Str, part: Span) -> Str {
+fn widened_to_words(text: Str, part: ByteRange) -> Str {
   var start = part.start, end = part.end
   while not text.is_boundary(start) or splits_word(text, start) { start -= 1 }
   while not text.is_boundary(end) or splits_word(text, end) { end += 1 }

@@ -3,12 +3,12 @@
 import ./letters { Letter }
 import ./new_copy { NewCopy }
 import ./own_words { Sentence, Word }
-import ./prose { Span }
+import ./prose { Gaps, Span }
 import ./sentences
 
 // A sentence of the old copy, with the gaps that lie inside it. Its homes are the sentences of the
 // new copy, or for a row the lines, that have more than half of its own words.
-data OldSentence { gaps: Span, is_row: Bool, homes: Set<Size> }
+data OldSentence { gaps: Gaps, is_row: Bool, homes: Set<Size> }
 
 pub type Rewording { sentences: List<OldSentence>, numbers: PieceNumbers }
   claim every sentence in @sentences { sentence.gaps.start <= sentence.gaps.end }
@@ -220,7 +220,7 @@ fn final_stop(text: [Letter], sentence: Sentence) -> Size? {
 }
 
 // What is hidden right before the first word, or after the full stop, stands between sentences.
-pub fn gaps_inside(text: [Letter], sentence: Sentence) -> Span {
+pub fn gaps_inside(text: [Letter], sentence: Sentence) -> Gaps {
   claim if sentences.is_sentence(text, sentence.span) {
     sentence.span.start <= result.start <= sentence.span.start + 1
       and result.start <= result.end
@@ -235,7 +235,7 @@ pub fn gaps_inside(text: [Letter], sentence: Sentence) -> Span {
   Span { start, end } = sentence.span
   last_gap =
     final_stop(text, sentence) else (if prose.starts_line(text, end) { end - 1 } else { end })
-  Span { start: if prose.is_in_word(text[start]) { start + 1 } else { start }, end: last_gap + 1 }
+  Gaps { start: if prose.is_in_word(text[start]) { start + 1 } else { start }, end: last_gap + 1 }
 }
 
 // Returns none unless the word is still whole.

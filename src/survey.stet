@@ -5,7 +5,7 @@ import ./blank_lines { Lines }
 import ./letters { Letter, Role }
 import ./new_copy { NewCopy }
 import ./numbering { Scales }
-import ./prose { Span }
+import ./prose { Gaps }
 import ./weave { Site }
 
 // The fields below `sites` are all about the copy before the save.
@@ -52,7 +52,7 @@ pub fn Survey.loosens(self, gap: Size) -> Bool {
 }
 
 // A sentence or a clause that has words, with the gaps that lie in it.
-pub data Context { gaps: Span, keeps_a_word: Bool }
+pub data Context { gaps: Gaps, keeps_a_word: Bool }
 
 pub fn first_not_before(all: [Context], gap: Size) -> Size {
   all.partition_point(context => context.gaps.end <= gap)
@@ -84,6 +84,6 @@ fn contexts(
     // apart. What is hidden after a last piece that is left open completes it.
     first_gap = if prose.is_in_word(seen[piece.start]) { piece.start + 1 } else { piece.start }
     last_gap = if starts(seen, piece.end) { piece.end - 1 } else { piece.end }
-    Context { gaps: Span { start: first_gap, end: last_gap + 1 }, keeps_a_word }
+    Context { gaps: Gaps { start: first_gap, end: last_gap + 1 }, keeps_a_word }
   })
 }

@@ -8,8 +8,8 @@ pub type Fate = kept | removed | added
 // A list of these tells what becomes of each letter of the full text, and where new ones go.
 pub data Step { letter: Letter, fate: Fate }
 
-// Where something is hidden. Gap n is the place in the editor's copy that has n letters before it.
-// It's at `gap` before the save, and at `new_gap` after it. `index` counts the sites from 0.
+// Where something is hidden in the editor's copy: at `gap` before the save, and at `new_gap` after
+// it. `index` counts the sites from 0.
 pub data Site { index: Size, gap: Size, new_gap: Size }
 
 pub fn text_before(steps: [Step]) -> List<Letter> {

@@ -16,8 +16,11 @@ pub fn clashes(merged: [Letter], sent: [Letter], current: [Letter]) -> List<(Siz
 
   in_current = uses(current, repeated)
   uses(sent, repeated).filter_map((sentence, starts) => {
-    ([yours], some([theirs])) = (starts, in_current.get(sentence)) else return none
-    (yours, theirs)
+    if starts is [yours] and in_current.get(sentence) is some([theirs]) {
+      (yours, theirs)
+    } else {
+      none
+    }
   })
 }
 
