@@ -319,7 +319,7 @@ fn moved_sentences(before: [Letter], after: [Letter], regions: [Region]) -> Set<
 }
 
 fn has_any(text: [Letter], span: Span, wanted: Set<List<Letter>>) -> Bool {
-  sentences.letters_to_match(text, span).any(sentence => wanted.has(sentence))
+  not wanted.is_empty() and sentences.to_match(text, span).any(it => wanted.has(it.of(text)))
 }
 
 // The first word that an edit removes, and the first that it puts there instead.

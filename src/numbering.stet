@@ -23,7 +23,7 @@ import ./numerals
 import ./prose { Span }
 
 // Leaves out the number and any indent before it, whether or not it's a label.
-fn after_number(text: [Letter], sentence: Span) -> Span {
+inline fn after_number(text: [Letter], sentence: Span) -> Span {
   var start = sentence.start
   while start < sentence.end and text[start].char.is_space() { start += 1 }
   var end = start
@@ -158,9 +158,9 @@ pub fn Scales.in_empty_paragraphs(self, text: [Letter]) -> List<Bool> {
 
 // Case 2. This is like `without_number`, but takes any piece of a sentence.
 pub fn Scales.part_to_match(self, text: [Letter], piece: Span) -> Span {
-  if not prose.starts_sentence(text, piece.start) { return piece }
-  rest = @without_number(text, piece)
-  if rest != piece and has_twin(text, piece.start) { piece } else { rest }
+  rest = after_number(text, piece)
+  if rest == piece or not prose.starts_sentence(text, piece.start) { return piece }
+  if @has_row_in(piece) or has_twin(text, piece.start) { piece } else { rest }
 }
 
 // Whether a numbered line starts here that isn't empty, and reads as the one above or below it

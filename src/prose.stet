@@ -144,7 +144,7 @@ pub fn before_space(text: [Letter], at: Size) -> Size {
   start
 }
 
-pub fn trimmed(text: [Letter], span: Span) -> Span {
+pub inline fn trimmed(text: [Letter], span: Span) -> Span {
   claim if span.start <= span.end { span.start <= result.start <= result.end <= span.end }
   claim if span.start <= span.end {
     every at in span.start..span.end {
