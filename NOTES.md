@@ -102,8 +102,6 @@ There are no open questions. The limits that these rules mention are listed in R
   the same in its place. Its words count as added whatever marks they're given.
 - If both sides remove just part of a sentence, it's a conflict if the later save adds those words
   elsewhere, since they may have been hidden. It isn't if the earlier one does, along with others.
-- It's a conflict if each side has a sentence once, and merging would give it twice running, as when
-  both add it and one also deletes the sentence before it.
 - A space that is added at either end of a row changes it. After a line's only sentence and its full
   stop, added text is inside that sentence unless it ends in a full stop too.
 

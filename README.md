@@ -1,16 +1,25 @@
 # Circular with hidden passages
 
-An HTTP service where staff edit a pay circular that has confidential figures and paragraphs in it.
+This is an HTTP service where staff edit a pay circular that has confidential figures and paragraphs in it.
 Each editor downloads the text that their team may read, changes it freely and sends it back whole.
 The service merges that around what is hidden from them, and asks a custodian when it can't.
 
+It's proved that a team's save never alters what is hidden from it, and that its downloads, feeds and
+conflict reports never show that. It's only tested that a hidden figure stays with the right words, and
+sometimes it doesn't. See [Limits](#limits), and [what is proved](#what-is-proved-and-what-is-tested).
+
 ## Running it
+
+Build the server and start it:
 
     stet build
     ADMIN_NAME=admin ADMIN_PASSWORD='a long password' tmp/main
 
 It listens on `HOST` and `PORT` (127.0.0.1:8080), and keeps its data in `DATA` (data/). The
-administrator makes the accounts, and is also the first custodian. In another shell:
+administrator makes the accounts, and is also the first custodian.
+
+Run this example in another shell. Pat, of the press office, edits around a figure that only finance may
+read. Then Pat rewrites its sentence, so that save is held until the administrator places the figure.
 
 ```sh
 api() { curl -s -H "Authorization: Bearer $1" -X "$2" "127.0.0.1:8080$3" ${4:+--json "$4"}; echo; }
@@ -39,7 +48,7 @@ api $admin GET /circulars/$id    # From May, the rise is ⟦finance|3%⟧.
 api $pat GET "/circulars/$id/changes?after=1&role=press"
 ```
 
-## How it works
+## Using it
 
 **Roles.** Each person is a `custodian`, who sees everything, or belongs to one team. A team sees the
 circulars that are shared with it. Each role numbers the revisions of its own copy, from 1.
@@ -50,53 +59,132 @@ or remove the marks and save. Only these two brackets are marks, so `[[…]]` is
 
 **Saving.** Name the `revision` and the `role` that came with your download. Without a role you get 400
 `bad_request`, and if it isn't your present one, 409 `role_changed`. The feed has the same rule, but
-needs no role if `after` is 0.
+needs no role if `after` is 0. If others have saved since, their changes are merged with yours. The save is
+then made (200), [held for a custodian](#why-a-save-is-held) (202) or refused as a
+[conflict](#why-two-saves-conflict) (409).
 
-If others have saved since, their changes are merged with yours. Changes conflict if they overlap or
-touch, or are to one word or figure.
+**Send an idempotency key with every save.** Put a new random value in the `idempotency-key` header, and
+use the same one if you retry. For a day, a repeat of a save that was made then gets 409 `already_done`, and
+a repeat of one that was held gets the same `id`. Without a key, a repeat is merged as a new save, which
+[can do harm](#repeated-saves).
 
-They also conflict if one side removes half or more of a sentence's own words (see below), and the
-other side changes anything inside that sentence. That refuses some harmless saves.
-- The two sides are your changes, and all those saved since you downloaded your copy. It doesn't
-  matter which is yours, or whether the sentence has a hidden figure.
-- Only what shows in your role's copy counts, and own words are taken in the copy that you downloaded.
-- Text added at either end of a row is inside it. A whole new line before or after it isn't.
-- A change that both sides made alike is made once, and counts for neither.
-- A held save is judged the same way when it's reviewed or decided.
+| Route | Who | What it does |
+|-|-|-|
+| `POST /login`, `/logout`, `/password` | anyone with an account | `{name, password}` gives a `token`. `/password` takes `{old_password, new_password}` |
+| `GET`, `POST /staff` | administrator | Lists staff, or adds `{name, password, role}` |
+| `PUT`, `DELETE /staff/:id` | administrator | Sets `{role}`, or removes them |
+| `POST /circulars` | custodian | Drafts `{title, teams, text}` |
+| `POST /circulars/:id/teams` | custodian | Shares it with `{team}` |
+| `GET /circulars` | staff | Lists your circulars, 100 at a time. Pass `next` as `?from=` |
+| `GET /circulars/:id` | staff | Your `text`, `revision` and `role` |
+| `PUT /circulars/:id` | staff | Saves `{revision, role, text}`. 200 has your new copy, 202 the held save's `id`, and 409 `conflict` the lines that clash and your current copy |
+| `GET /circulars/:id/changes?after=N&role=R` | staff | The next 200 `entries` of your role's feed, and a `patch` from revision N to the latest. Its `{at, remove, insert}` count UTF-8 bytes of revision N |
+| `GET /held`, `/held/:id` | its author, custodian | The saves that wait, paged like circulars, or one save's status, with any `note` |
+| `GET /held/:id/review` | custodian | Why it's held, what is stranded, the text that it would give, and a `layout` with its `tags` |
+| `POST /held/:id/decision` | custodian | `{verdict, revision}`, with the review's revision. `keep` and `remove` accept the save, and keep or remove what is stranded. `place` accepts it with an optional `layout` and `drop`. `reject` drops it. Each takes an optional `note` |
 
-A change inside a sentence conflicts in just that way if the other side changes and copies it. So does a
-new passage in a blank cell, if the other side takes a separator from that row. Both are described below.
+## The rules
 
-Deleting a sentence conflicts with moving it, whichever is saved first. Either side counts as moving a
-sentence that it removes if it adds half or more of its words, anywhere. A move that both made alike
-is made once.
+Each reason below has a file of the same name in src/reasons/. The words that they rely on, such as a
+sentence's own words, are explained under [Terms](#terms).
 
-**A save is held** whole, until a custodian decides, if it would:
-- strand hidden material, by removing the characters on both sides of it, or every word of its
-  clause, sentence or line. A hidden paragraph is stranded when the sentences on both sides of it
-  go, or its number does. Moving text counts as removing it, and so does swapping two rows' labels.
-  The spaces and tabs around a hidden line (see below) may go.
-- join a hidden line to another line, by deleting it or typing on it. The review lists it
-  as stranded.
-- run a hidden figure into a digit or another hidden figure, as by trimming the tabs at the end of a row,
-  or typing a number just where one is hidden.
-- strand the hidden material inside a sentence, by removing half or more of its own words.
-- change a sentence that has something hidden inside it, and add another with more than half of its own
-  words, with no unchanged sentence between them. What is hidden inside the original is stranded. You can
-  still copy a sentence that you leave unchanged.
-- leave a row with fewer of the separator beside a blank cell that has something hidden in it, as by
-  deleting a column. All that is hidden in that row is stranded, even if every row is changed alike.
-- show a passage's words, or part of one, to more readers, unless a custodian is the one saving. A
-  sign or other punctuation counts too, if the rest of its sentence reads as it did.
-- reorder another team's copy without editing any of it, supposing that they may read all that is
-  hidden from the editor.
+### Why a save is held
 
-**A hidden line** is whatever is hidden on a line that is empty, or only spaces and tabs, in the editor's
-copy. It keeps a line to itself, whether or not the passage has a line break of its own. You can add,
+A held save changes nothing until a custodian decides on it. These reasons leave something hidden
+**stranded**, and the review gives them as the concern `strands_passage`:
+- **Lost surroundings.** The save removes the characters on both sides of it, or every word of its clause,
+  sentence or line. A hidden paragraph is stranded when the sentences on both sides of it go. Moving a
+  sentence counts as removing it, and so does swapping two rows' labels. Other moved text counts if the
+  service sees that it moved. The spaces and tabs around a hidden line may go.
+- **Lost own words.** The save removes half or more of the own words of the sentence that it's in.
+- **Copied sentence.** The save changes the sentence that it's in, and adds another with more than half of
+  its own words, with no unchanged sentence between them. You can still copy a sentence that you leave
+  unchanged.
+- **Lost cell.** The save leaves a row with fewer of the separator beside an empty cell that has something
+  hidden in it, as by deleting a column. All that is hidden in that row is stranded, even if every row is
+  changed alike.
+- **Lost number.** The save removes a hidden paragraph's number.
+- **Joined number.** The save puts a digit or another hidden figure right against a hidden figure, as by
+  trimming the tabs at the end of a row, or typing bare digits just where one is hidden.
+- **Joined line.** The save joins a hidden line to another line, by deleting it or typing on it.
+
+Two more reasons strand nothing:
+- **Released wording** (`releases_wording`). The save is seen to show a passage's words, or part of one, to
+  more readers, and isn't a custodian's. A sign or other punctuation counts too, if the rest of its sentence
+  reads as it did.
+- **Disturbed team** (`disturbs_team`). The save would reorder another team's copy without editing any of
+  it, supposing that they may read all that is hidden from the editor.
+
+### Why two saves conflict
+
+The two sides are your changes, and all those saved since you downloaded your copy. Only what shows in your
+role's copy counts. An edit that the service finds alike on both sides is made once, and counts for neither.
+A held save is judged in the same way when it's reviewed or decided.
+- **Overlap.** The changes overlap or touch, or have no white space between them, as in one word or in
+  `25,000`.
+- **Moved sentence.** One side deletes a sentence and the other moves it, whichever is saved first. A side
+  counts as moving a sentence that it removes if it adds half or more of its words, anywhere. A move that
+  both made alike is made once.
+- **Doubled sentence.** Each side has a sentence once, and merging would give it twice running.
+- **Lost own words.** One side removes half or more of a sentence's own words, as they were in the copy that
+  you downloaded, and the other changes anything inside that sentence. Text that is added at either end of
+  a row is inside it, and a whole new line before or after it isn't.
+- **Copied sentence.** One side changes and copies a sentence, and the other changes anything inside it.
+- **Lost cell.** One side writes a passage in an empty cell, and the other takes a separator from that row.
+
+For the last three, it doesn't matter which side is yours, or whether the text already has a hidden figure.
+
+### Deciding on a held save
+
+**Placing what is stranded.** A review's `layout` is the full text that `remove` would give, with a tag
+for each entry of `stranded`: `⟦1⟧` for the first, and so on. `tags` has `{tag, line, followed}` for
+each, where `line` is where the passage begins in the custodian's present copy. If there's an obstacle,
+`layout` is null and `tags` is empty. The verdict `place` accepts the save, and takes two optional fields:
+- `layout` is the review's, with the tags moved anywhere, even into another passage. Each is replaced by
+  its entry, which keeps its own readers. Without it, the review's is used, less the tags in `drop`.
+- `drop` lists the numbers of the entries to remove.
+
+Each number has to appear just once, as a tag or in `drop`, and the rest of the layout has to have the
+same characters and readers as the review's. Otherwise you get 400 `bad_layout`, which names a tag or a
+line, and the save still waits. A valid layout is never held again.
+
+**A tag follows its line** in the author's copy, to the same place in that line, and `followed` is then
+true. The line break and any paragraph number are left out. What's left has to have a letter or digit,
+and just one line may read so, both now and once the save is accepted. Every other tag is where `keep`
+would put its passage, and passages that come to one place keep their old order.
+
+That's only a suggestion, so read the layout before you place it. A tag doesn't follow a line that is
+reworded at all, even by a space or its marks, or one that reads like another, such as "Clerk:" under two
+headings. Nor does it follow if its passage is a hidden line, an otherwise empty numbered paragraph, or
+before or inside a paragraph's number.
+
+**A note** may go with any verdict, as `note`. It's 1 to 2,000 characters, and keeps its spaces and line
+breaks. Once the save is decided, `GET /held/:id` has it, and it can't be added or replaced later.
+Custodians get it just as it was written. You can paste in lines of the review, since the save's author
+gets it without what is hidden from their present role:
+- A passage is left out, with its marks, unless they may read it. Tags such as `⟦1⟧` stay.
+- So is a line that reads just as a line of a hidden passage does, apart from the spaces around it, even
+  with no marks. It stays if they can read the same line elsewhere in the circular, or in their own save.
+  The same goes for each part of a line that is several of those run together, so any whole line of a
+  review is safe to paste.
+- A hidden passage's line of two words or more is left out wherever it stands, as after `> `. It stays if
+  they can read that wording, as whole words, in their copy or their own save.
+- A passage counts if it was hidden from them at any time since the save was held, even if it has been
+  edited or deleted since, and whichever revision the decision names.
+- Broken marks hide all that they might enclose. A passage that isn't closed runs to the end of the note.
+  Only custodians get one whose readers aren't this circular's teams, or what comes before a `⟧` that
+  wasn't opened, back to the previous passage or the start of the note. So paste whole passages.
+
+Who may read each part is settled when you decide.
+
+### Terms
+
+**A hidden line** is whatever is hidden on a blank line of the editor's copy, which is one with nothing
+but spaces and tabs. It keeps a line to itself, whether or not the passage has a line break of its own. You can add,
 delete or reword the text on either side, and shorten a run of blank lines as far as one for each
 hidden line in it. That's saved at once, unless another rule holds it.
 
-**Cells** are parted by tabs, by `|` or by commas. One is blank if it shows no letter or digit in the
+**Cells** are parted by tabs, by `|` or by commas. One is empty if it shows no letter or digit in the
 editor's copy. Only the separators right beside it are counted, so a row of `|` cells may lose the comma
 of "£21,000". A hidden line or an empty numbered paragraph isn't a row, and keeps its own rules.
 
@@ -121,111 +209,103 @@ one after it has, in the editor's copy before the save. In a table, they're usua
 So changing "Grade B" to "Grade X" is held, even if it's harmless, and changing "Grade" to "Band" in
 every row isn't. In the same way, the first conflicts with filling in B's pay, and the second merges.
 
-**What this can still miss.** The service sees two texts, and not what the editor meant. These can be
-saved at once, or merged with someone else's figure, and leave a figure against the wrong words:
-- Changing fewer than half of the own words, even the one that matters, as from "The London allowance
-  is" to "The Leeds allowance is". Several small saves can replace a whole sentence around a hidden figure that way. So
-  can the two sides of a merge between them, since each is counted alone.
-- Adding words and removing none, as from "Grade B" to "Grade B trainee".
-- Changing a number in a sentence that has other own words, as from "Clerk, point 1" to "Clerk, point
+## Limits
+
+The service sees two texts, and not what the editor meant. So it holds or refuses some harmless saves, and
+misses some harmful ones. Unless it says otherwise, each case below is saved or merged with no warning.
+
+### A figure can end up against the wrong words
+- A save may change fewer than half of the own words, even the one that matters, as from "The London
+  allowance is" to "The Leeds allowance is". Several small saves can replace a whole sentence that way, and
+  so can the two sides of a merge, since each is counted alone.
+- It may add words and remove none, as from "Grade B" to "Grade B trainee". A new clause for porters that is
+  put before a like one for clerks takes the clerks' figure.
+- It may change a number in a sentence that has other own words, as from "Clerk, point 1" to "Clerk, point
   2", or any number but the first in one that hasn't.
-- Changing a word that a neighbor has too, or a sentence that has no own words, such as the row
+- It may change a word that a neighbor has too, or a sentence that has no own words, such as the row
   "Clerk" next to "Senior Clerk".
-- Changing what a figure means from outside its sentence, as in a table's heading, or a label
-  that a full stop parts from the figure (`Grade B: approx. £900`). Replacing a section with a new one
-  that has the same rows looks like that too.
-- Rewording next to a figure that looks like a hidden paragraph: one that has a line to itself, comes
+- It may change what a figure means from outside its sentence, as in a table's heading, or a label that a
+  full stop parts from the figure (`Grade B: approx. £900`). Replacing a section with a new one that has the
+  same rows looks like that too.
+- It may reword next to a figure that looks like a hidden paragraph: one that has a line to itself, comes
   after a full stop (`p.a. ⟦finance|£900⟧`), or touches a sentence's first word (`⟦finance|£900 ⟧is due`).
-- Deleting one column and adding another in the same save, or moving one, since each row has as many
-  separators as before. So can deleting a column if the figure's cell shows a letter or digit, if its row
-  shows only tabs, or if cells are parted by something else, such as spaces or semicolons.
-- Copying a sentence and changing the original, if either is left with half of the own words or fewer, or
-  an unchanged sentence is between them. The figure may then go with the copy. So it may if the sentence
-  has no own words, or is a row that is copied on its own line.
-- Renumbering a list that looks like a pay scale, because it has only hidden paragraphs, or they aren't
-  numbered on from the others. They stay by their old numbers.
-- Adding a row to a pay scale that looks like a list, because it has just one row, a row that shows more
-  than the others, or numbers such as `2.` Its figures keep their order, and not their numbers.
-- Renumbering around a hidden paragraph whose number is in another form, such as `2`, `(B)` or `IV.`
+- Deleting the first of two like clauses, as in "by 3% for clerks and 5% for nurses", gives its figure to the
+  second. If both are hidden the save is held, but the review lists the wrong one, and `place` can't put
+  that right. If someone else has just filled the first one in, the two saves merge.
+- Reordering the like clauses of a sentence leaves the figures in their old order.
+- Copying a sentence and changing the original can give the figure to the copy, if either is left with half
+  of the own words or fewer, or an unchanged sentence is between them. So it can if the sentence has no own
+  words, or is a row that is copied on its own line.
+- A lost cell isn't noticed if one save deletes a column and adds another, or moves one, since each row has
+  as many separators as before. Nor is it if the figure's cell shows a letter or digit, if its row shows only
+  tabs, or if cells are parted by something else, such as spaces or semicolons.
 
-Blank lines look alike, so a hidden line may end up on the other side of a new paragraph than you meant.
-If a save rewords a paragraph while it adds and deletes lines around it, or puts a very similar one on a
-hidden line's other side, the wrong two may be matched. The save is then held, or the line is misplaced
-in the same way.
+### A figure can be garbled
+- Typing `2%` or `£2k` just where a figure is hidden runs the two together, since no digit touches it. That
+  happens even if the new one is in another team's passage, so that neither team sees both.
+- Closing up the double space that a hidden figure leaves, as a spelling checker would, runs the figure into
+  the next word.
+- Changes to two parts of a figure with a space in it are both made, so `£26 000` and `£25 500` merge into
+  `£26 500`. In the same way, `31 May` and `30 June` merge into `31 June`.
 
-Taking the marks off a word can be missed if the same save rewords its sentence and also deletes or
-hides the same word in the public text.
+### Numbered paragraphs and pay scales can be mistaken
+- A list looks like a pay scale if it has only hidden paragraphs, or they aren't numbered on from the
+  others. When it's renumbered, they stay by their old numbers.
+- A pay scale looks like a list if it has just one row, a row that shows more than the others, or numbers
+  such as `2.` When a row is added, its figures keep their order, and not their numbers. Deleting a row is
+  held, but the review can list the wrong figure.
+- Rows that read alike but for `a.`, `b.` and so on are handled less well than with `a)`. Filling in some of
+  them can conflict with rewording them all, as with `1.` and `2.` Cutting two such rows to one can list the
+  wrong figure.
+- Deleting an empty numbered paragraph next to another may list the other.
+- Moving an empty numbered paragraph leaves its passage behind, if a new paragraph takes its number.
+- A hidden paragraph doesn't keep its number if that's in another form, such as `2`, `(B)` or `IV.`
 
-A sentence that is moved, and keeps fewer than half of its words, looks like one that is deleted and a
-new one. So that merges with someone else's deleting or hiding it, in either order, and the edited
-sentence stays.
+### A hidden line can be misplaced
+- Blank lines look alike, so a hidden line may end up on the other side of a new paragraph than you meant.
+- If a save rewords a paragraph while it adds and deletes lines around it, or puts a very similar one on a
+  hidden line's other side, the wrong two may be matched. The save is then held, or the line is misplaced.
+- Deleting all that a hidden line is about leaves it under whatever came before. The same goes for a hidden
+  figure on the line below its label.
 
-**Placing what is stranded.** A review's `layout` is the full text that `remove` would give, with a tag
-for each entry of `stranded`: `⟦1⟧` for the first, and so on. `tags` has `{tag, line, followed}` for
-each, where `line` is where the passage begins in the custodian's present copy. If there's an obstacle,
-`layout` is null and `tags` is empty. The verdict `place` accepts the save, and takes two optional fields:
-- `layout` is the review's, with the tags moved anywhere, even into another passage. Each is replaced by
-  its entry, which keeps its own readers. Without it, the review's is used, less the tags in `drop`.
-- `drop` lists the numbers of the entries to remove.
+### Hidden wording can get out
+- Nothing can stop someone who knows a secret from typing it into the public text or a note. A release isn't
+  noticed if the wording is retyped differently, as from `21500` to `21,500`, or if its case changes.
+- Taking the marks off a word can be missed if the same save rewords its sentence, and also deletes or hides
+  the same word in the public text, or adds a like sentence that hides the same word.
+- A sentence that is moved, and keeps fewer than half of its words, looks like one that is deleted and a new
+  one. So that merges with someone else's deleting or hiding it, in either order, and the new one stays.
+- A role can test guesses at wording that it once could read, by saving from that revision.
+- If a custodian accepts a save that was held as `disturbs_team`, that team's copy and revision can change,
+  though nothing that it reads was edited.
+- The service can't tell if a client names its own role for a copy that was downloaded in another.
 
-Each number has to appear just once, as a tag or in `drop`, and the rest of the layout has to have the
-same characters and readers as the review's. Otherwise you get 400 `bad_layout`, which names a tag or a
-line, and the save still waits. A valid layout is never held again.
+### Repeated saves
+An idempotency key prevents all of these, except where two people add the same lines.
+- Sending a save again can add its lines twice, if someone has since changed the text next to them. So can
+  two people who add the same lines, if one also changes that text.
+- Sending a save again can publish a line that it added, even if someone has since hidden that line.
+- Sending a held copy again queues a second held save, if someone has since changed the author's copy.
 
-**A tag follows its line** in the author's copy, to the same place in that line, and `followed` is then
-true. The line break and any paragraph number are left out. What's left has to have a letter or digit,
-and just one line may read so, both now and once the save is accepted. Every other tag is where `keep`
-would put its passage, and passages that come to one place keep their old order.
-
-That's only a suggestion, so read the layout before you place it.
-- A tag doesn't follow a line that is reworded at all, even by a space or its marks, or one that reads
-  like another, such as "Clerk:" under two headings. Nor does it follow if its passage is a hidden line,
-  an otherwise empty numbered paragraph, or before or inside a paragraph's number.
-- A tag that hasn't followed may be against the wrong words, or run into another figure. `place` still
-  puts it there unless you move it or drop it.
+### A review's layout can be wrong
+- A tag that hasn't followed its line may be against the wrong words, or run into another figure. `place`
+  still puts it there unless you move it or drop it.
 - One that has followed can be wrong too. Its row may now be under another heading, or be a new row that
   reads as a deleted one did. A hidden paragraph that ends in its own line break goes with the line below.
 - An entry is all that is hidden from the author at one place, and can't be split. Passages that aren't
   stranded have no tag, and can't be moved here. To change those, save the circular afterward.
 
-**A note** may go with any verdict, as `note`. It's 1 to 2,000 characters, and keeps its spaces and line
-breaks. Once the save is decided, `GET /held/:id` has it, and it can't be added or replaced later.
-Custodians get it just as it was written. You can paste in lines of the review, since the save's author
-gets it without what is hidden from their present role:
-- A passage is left out, with its marks, unless they may read it. Tags such as `⟦1⟧` stay.
-- So is a line that reads just as a line of a hidden passage does, apart from the spaces around it, even
-  with no marks. It stays if they can read the same line elsewhere in the circular, or in their own save.
-  The same goes for each part of a line that is several of those run together, so any whole line of a
-  review is safe to paste.
-- A hidden passage's line of two words or more is left out wherever it stands, as after `> `. It stays if
-  they can read that wording, as whole words, in their copy or their own save.
-- A passage counts if it was hidden from them at any time since the save was held, even if it has been
-  edited or deleted since, and whichever revision the decision names.
-- Broken marks hide all that they might enclose. A passage that isn't closed runs to the end of the note.
-  Only custodians get one whose readers aren't this circular's teams, or what comes before a `⟧` that
-  wasn't opened, back to the previous passage or the start of the note. So paste whole passages.
+### A note can show too much, or too little
+- You can't see beforehand what the author will get of a note, and you can't take one back. Hiding the same
+  wording later doesn't take it out.
+- Unmarked wording that isn't recognized is shown, even if you copied it from inside a passage. That includes
+  part of a line, one that you reworded or wrapped, a one-word line such as a figure that you put among other
+  text, and a line that was gone before the save was held. For a save that was held by an earlier release,
+  versions that it had already dropped can't be looked in.
+- A note with broken marks isn't refused, and its author may lose your own words too. One that ends in a
+  stray `⟧` can reach them as `""`.
 
-Who may read each part is settled when you decide, and hiding the same wording later doesn't take it out
-of a note. Any other wording without marks is shown, even if you copied it from inside a passage. That
-includes part of a line, one that you reworded or wrapped, a one-word line such as a figure that you put
-among other text, and a line that was gone before the save was held. For a save that was held by an earlier
-release, versions that it had already dropped can't be looked in.
-
-| Route | Who | What it does |
-|-|-|-|
-| `POST /login`, `/logout`, `/password` | anyone with an account | `{name, password}` gives a `token`. `/password` takes `{old_password, new_password}` |
-| `GET`, `POST /staff` | administrator | Lists staff, or adds `{name, password, role}` |
-| `PUT`, `DELETE /staff/:id` | administrator | Sets `{role}`, or removes them |
-| `POST /circulars` | custodian | Drafts `{title, teams, text}` |
-| `POST /circulars/:id/teams` | custodian | Shares it with `{team}` |
-| `GET /circulars` | staff | Lists your circulars, 100 at a time. Pass `next` as `?from=` |
-| `GET /circulars/:id` | staff | Your `text`, `revision` and `role` |
-| `PUT /circulars/:id` | staff | Saves `{revision, role, text}`. 200 has your new copy, 202 the held save's `id`, and 409 `conflict` the lines that clash and your current copy |
-| `GET /circulars/:id/changes?after=N&role=R` | staff | The next 200 `entries` of your role's feed, and a `patch` from revision N to the latest. Its `{at, remove, insert}` count UTF-8 bytes of revision N |
-| `GET /held`, `/held/:id` | its author, custodian | The saves that wait, paged like circulars, or one save's status, with any `note` |
-| `GET /held/:id/review` | custodian | Why it's held, what is stranded, the text that it would give, and a `layout` with its `tags` |
-| `POST /held/:id/decision` | custodian | `{verdict, revision}`, with the review's revision. `keep` and `remove` accept the save, and keep or remove what is stranded. `place` accepts it with an optional `layout` and `drop`. `reject` drops it. Each takes an optional `note` |
-
+### Sizes
 A circular has at most 16 teams, a save can't grow its copy past 200,000 bytes, and an editor may have
 20 saves waiting. You can save from, or get a patch from, any of your role's last 1,000 revisions. A
 layout is limited only by the request's size, which is 32 MB, as for a save.
@@ -244,7 +324,7 @@ server library to know who is calling and to store the rows. `stet prove --list-
 
 The service guesses an editor's **edits** by comparing two texts, and the proofs take that guess as given.
 So it isn't proved that a figure stays with the right words, or that a review lists the right passages as
-stranded. REVIEWS.md has cases where each goes wrong.
+stranded. [Limits](#limits) has cases where each goes wrong.
 
 ### Proved
 
@@ -313,16 +393,17 @@ It's proved that no save gets past these checks.
   the save is held. A custodian who then accepts it can change both.
 
 ### Only tested
+These are checked by tests, and aren't proved.
 - That the edits are the ones that a person would say were made, so that figures stay with their
-  labels. Tables, sections, numbered paragraphs, pay scales and blank lines are drawn for this, and pairs of saves
-  are merged in both orders.
-- The other reasons for holding a save or for a conflict. They include releasing a passage, deleting a
-  hidden paragraph's number, taking a cell from a row, changing and copying a sentence, two changes to one
-  figure, and moving and editing a sentence that the other
-  side has deleted or hidden.
+  labels. The tests generate tables, sections, numbered paragraphs, pay scales and blank lines for this,
+  and merge pairs of saves in both orders.
+- The other reasons for holding a save: lost number, joined number, copied sentence, lost cell, released
+  wording, and surroundings that are lost as a whole clause or sentence.
+- The other reasons for a conflict: copied sentence, lost cell, doubled sentence, two changes to one word or
+  figure that don't touch, and a moved sentence that is edited too.
 - That a harmless save isn't held, and doesn't conflict.
 - The review's `layout` and `tags`: that it shows the text that `remove` would give, which tags follow their
-  lines, and that `place` takes its suggestions. They're compared with a plain model on drawn saves.
+  lines, and that `place` takes its suggestions. They're compared with a plain model on generated saves.
 - Where sentences end and what is inside one, and judging a longer copy in blocks.
 - Reading and writing the marks and tags, rebuilding an earlier revision, and that a feed's patch gives the
   latest text. The server is compared with a plain model, as four roles save from copies of any age.
@@ -334,6 +415,3 @@ It's proved that no save gets past these checks.
 - What an author gets of a note after moving to a team outside the circular.
 - Which rows the two lists have, who may call the other routes, and that saves, decisions and notes
   survive crashes and races.
-
-Nothing can stop someone who knows a secret from typing it into the public text or a note. Nor can the
-service tell if a client names its own role for a copy that was downloaded in another.

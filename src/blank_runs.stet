@@ -49,8 +49,7 @@ pub fn pins(before: [Line], after: [Line]) -> List<Pin> {
   top + middle + bottom.reversed()
 }
 
-// The blank lines before, between and after the text. The first and last may be
-// empty.
+// The blank lines before, between and after the text. The first and last runs may be empty.
 fn runs(lines: [Line]) -> List<Run> {
   var found = List<Run>(), start: Size = 0
   for at, line in lines {

@@ -11,9 +11,8 @@ import ./reasons/lost_cell
 import ./reasons/lost_own_words
 import ./reasons/overlap { Authored, Combined, edits_by, sides_are_apart, undoes_no_removal }
 
-// A merge is `in_doubt` if the edits could all be made, but a change might land in the wrong
-// sentence or cell: see `doubts_between`. With any other conflict it `collides`, and lists them
-// all.
+// A merge is `in_doubt` if the edits could all be made, but one might land in the wrong sentence or
+// cell. If they overlap or double a sentence, it `collides`, and that lists any doubts too.
 pub type Merge = merged(List<Letter>) | collides(List<Conflict>) | in_doubt(List<Conflict>)
 
 pub fn merge(base: [Letter], sent: [Letter], current: [Letter]) -> Merge {

@@ -32,6 +32,7 @@ pub fn by_sentence(text: [Letter]) -> List<Sentence> {
   }
 
   // None that has a word is left out.
+  claim result.size == sentences.with_words(text).size
   claim every span: Span {
     if is_sentence(text, span) and not words_of(text, Scales(text), span).is_empty() {
       result.any(it => it.span == span)

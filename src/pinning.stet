@@ -38,8 +38,7 @@ pub fn pinned(
 
 fn lines_by_kind(text: [Letter], hidden_at: [Size]) -> List<Line> {
   prose.lines(text).map(line => {
-    // A line break is pinned as a whole. So a CR with other readers than its LF is part of the
-    // line.
+    // A line break is pinned as a whole. So a CR whose readers aren't its LF's is in the line.
     is_split = line.wording.end < line.end and text[line.end - 1].readers != text[line.end].readers
     span = if is_split { Span { ..line.wording, end: line.end } } else { line.wording }
 

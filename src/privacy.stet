@@ -128,6 +128,30 @@ pub fn hidden_change_alters_no_save(
 
   spec is_one_held = (before is :replied(:saved(_)) and is_held(after))
     or (after is :replied(:saved(_)) and is_held(before))
+
+  // Comparing each kind of reply on its own keeps the search short.
+  prove if is_hidden and change.keeps_outline_of(user_id, old state) { not is_one_held } by {
+    prove if before is :replied(:saved(_)) { after is :replied(:saved(_)) }
+    prove if after is :replied(:saved(_)) { before is :replied(:saved(_)) }
+  }
+
+  prove if is_hidden and not is_one_held { identical(before, after) } by {
+    prove if is_hidden and (before is :replied(:conflict(_)) or after is :replied(:conflict(_))) {
+      identical(before, after)
+    }
+
+    prove if is_hidden and before is :replied(:saved(_)) and after is :replied(:saved(_)) {
+      identical(before, after)
+    }
+
+    prove if is_hidden and is_held(before) and is_held(after) { identical(before, after) }
+    prove if is_hidden and before is :refused(_) and not is_held(before) {
+      identical(before, after)
+    }
+
+    prove if is_hidden and after is :refused(_) and not is_held(after) { identical(before, after) }
+  }
+
   proof_only(
     not is_hidden
       or identical(before, after)

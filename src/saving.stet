@@ -75,6 +75,8 @@ pub fn save_for(
       and after.hides_the_same(before, role)
       and reply.text == after.text_for(role)
       and reply.revision == after.revision(role)
+      and reply.text == markup.render(wanted, before.teams)
+      and reply.revision == before.revision(role) + Int(wanted != before.copy_for(role))
   }
 
   // Otherwise no circular changes, and a conflict report quotes only the user's current copy.

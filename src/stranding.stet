@@ -106,6 +106,7 @@ fn Reading.new(outline: [Letter], role: Role, take edits: List<Edit>) -> Reading
   claim if result.stranded.is_empty() { keeps_lines(outline, role, result.edits) }
 
   survey = Survey(outline, role, edits)
+  proof weave.visible_after(weave.weave(outline, role, edits), role)
   deleted = lost_surroundings.stranded(survey)
   var stranded = deleted
     + lost_own_words.stranded(survey)

@@ -97,6 +97,14 @@ proof fn hidden_letters_stay(steps: [Step], role: Role) {
   if not steps.is_empty() { hidden_letters_stay(steps[..steps.size - 1], role) }
 }
 
+// The role's own steps give its new copy.
+pub proof fn visible_after(steps: [Step], role: Role) {
+  claim text_after(steps.filter(step => role.sees(step.letter)))
+    == letters.visible(text_after(steps), role)
+
+  if not steps.is_empty() { visible_after(steps[..steps.size - 1], role) }
+}
+
 fn additions(change: Edit) -> List<Step> {
   change.added.map(letter => Step { letter, fate: :added })
 }

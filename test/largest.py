@@ -49,16 +49,16 @@ def longest_table(admin, editor):
 
 def longest_stale_table(admin, editor):
     labels = range(1001, 1001 + MAX_COPY // len("Grade 1001: TBC a year\n") - 100)
-    blank = "".join(f"Grade {n}: TBC a year\n" for n in labels)
-    filled = blank.replace("TBC", "900")
+    unfilled = "".join(f"Grade {n}: TBC a year\n" for n in labels)
+    filled = unfilled.replace("TBC", "900")
 
-    path = draft(admin, blank)
+    path = draft(admin, unfilled)
     save(editor, path, 1, "".join(f"Band X{n}: TBC a week\n" for n in labels))
     clashes = save(admin, path, 1, filled, 409, "fill the longest table after it's relabeled")["conflicts"]
     assert clashes == [{"your_line": n, "current_line": n} for n in range(1, len(labels) + 1)]
 
-    path = draft(admin, blank + "Bonuses reach ⟦custodian|1⟧.\n")
-    reworded = "Band 1000: TBC a week\n" + blank.replace("Grade", "Band").replace("year", "week")
+    path = draft(admin, unfilled + "Bonuses reach ⟦custodian|1⟧.\n")
+    reworded = "Band 1000: TBC a week\n" + unfilled.replace("Grade", "Band").replace("year", "week")
     save(admin, path, 1, reworded + "Bonuses reach ⟦custodian|1⟧.\n")
     held = "/held/" + save(editor, path, 1, filled, 202, "and after it's reworded and gains a row")["id"]
     save(admin, path, 2, "Pay\n" + reworded + "Bonuses reach ⟦custodian|1⟧.\n")

@@ -1,6 +1,5 @@
 // Draws saves that move lines, and decisions that place what those strand. What is expected is
-// worked out from README.md's rules for tags, and shares no code with the suggestions or the
-// placing.
+// worked out from README.md's rules, and shares no code with the suggestions or the placing.
 import /src/circular { Circular }
 import /src/layout { Fault }
 import /src/letters { Letter, hidden, visible }

@@ -1,6 +1,5 @@
-// Notices a sentence that is stripped of half or more of its own words. A figure that is hidden in
-// it, or the other side's change in a merge, could then be about something that its writer never
-// saw.
+// Notices a sentence that is stripped of half or more of its own words. A hidden figure in it, or
+// the other side's change in a merge, could then be about something that its writer never saw.
 import ../align { Edit }
 import ../letters { Letter }
 import ../new_copy { NewCopy }
@@ -8,6 +7,7 @@ import ../numbering { Scales }
 import ../own_words { Sentence }
 import ../prose { Span }
 import ../rewording { Rewording }
+import ../sentences
 import ../sides { Bodies, Side }
 import ../survey { Survey }
 import ../weave { Site }
@@ -106,7 +106,7 @@ fn counted_from(origin: Size, edits: [Edit]) -> List<Edit> {
 
 // A scale's row has a word, though on its own it would look like an empty paragraph.
 fn has_words(text: [Letter], scales: Scales, lines: Span) -> Bool {
-  scales.has_row_in(lines) or not own_words.by_sentence(lines.of(text)).is_empty()
+  scales.has_row_in(lines) or not sentences.with_words(lines.of(text)).is_empty()
 }
 
 // Adds lines on each side, as far as the neighboring sentences that own words depend on.
