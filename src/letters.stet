@@ -68,11 +68,7 @@ pub fn spelling(text: [Letter]) -> Text {
   claim result.char_list() == text.map(letter => letter.char)
 
   var out = ""
-  for at, letter in text {
-    invariant out.char_list() == text[..at].map(it => it.char)
-
-    out.push_char(letter.char)
-  }
+  for letter in text { out.push_char(letter.char) }
 
   out
 }

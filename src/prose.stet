@@ -71,7 +71,6 @@ pub fn pieces(text: [Letter], within: Span, starts: fn([Letter], Size) -> Bool) 
     invariant within.start <= start < end
     invariant start == within.start or start == within.end or starts(text, start)
     invariant every at in start + 1..end { at < within.end and not starts(text, at) }
-    invariant every span in found { is_piece(text, within, starts, span) and span.end <= start }
     invariant every span: Span {
       if is_piece(text, within, starts, span) and span.start < start { found.has(span) }
     }

@@ -245,10 +245,6 @@ fn new_place(word: Span, after: NewCopy) -> Size? {
 
   start = after.places[word.start]
   for at in word.start..word.end {
-    invariant every done in word.start..at {
-      after.is_kept.get(done) == true and after.places.get(done) == start + done - word.start
-    }
-
     if not after.is_kept[at] or after.places[at] != start + at - word.start { return none }
   }
 

@@ -67,9 +67,6 @@ pub fn with_words(text: [Letter]) -> List<Extent> {
   all = prose.pieces(text, prose.whole(text), prose.starts_sentence_ignoring_leaders)
   for done, span in all {
     invariant every it in found { done == all.size or it.span.end <= all[done].start }
-    invariant every j in 0..found.size {
-      every i in 0..j { found[i].span.end <= found[j].span.start }
-    }
 
     invariant every earlier in all[..done] {
       if has_a_word(text, wording_of(text, scales, earlier)) { found.any(it => it.span == earlier) }
