@@ -179,10 +179,10 @@ Who may read each part is settled when you decide.
 
 ### Terms
 
-**A hidden line** is whatever is hidden on a blank line of the editor's copy, which is one with nothing
-but spaces and tabs. It keeps a line to itself, whether or not the passage has a line break of its own. You can add,
-delete or reword the text on either side, and shorten a run of blank lines as far as one for each
-hidden line in it. That's saved at once, unless another rule holds it.
+**A hidden line** is whatever is hidden on a blank line of the editor's copy, which is one that is empty or
+has only spaces and tabs. It keeps a line to itself, whether or not the passage has a line break of its own.
+You can add, delete or reword the text on either side, and shorten a run of blank lines as far as one for
+each hidden line in it. That's saved at once, unless another rule holds it.
 
 **Cells** are parted by tabs, by `|` or by commas. One is empty if it shows no letter or digit in the
 editor's copy. Only the separators right beside it are counted, so a row of `|` cells may lose the comma
